@@ -1,0 +1,1 @@
+// Simulates water moving through an irrigation canal, for a training program in C.
