@@ -1,0 +1,77 @@
+// Keeps account of the water. It's counted in whole milliliters, so that rounding can't lose any,
+// and only this module can move it. The hydraulics say how much they want moved, and each method
+// moves as much of that as is there.
+
+pub type Milliliters = Int where it >= 0
+
+pub const milliliters_per_cubic_meter = 1e6
+
+pub type Ledger {
+  pub readonly initial: Int,
+  // What came in through the headgate, less any that ran back.
+  pub readonly supplied: Int = 0,
+  // For each cell.
+  pub readonly stored: List<Milliliters>,
+  // For each offtake.
+  pub readonly delivered: List<Milliliters>,
+  // For each cell.
+  pub readonly spilled: List<Milliliters>,
+  pub readonly passed: Milliliters = 0,
+} where spilled.size == stored.size
+  // Every drop is accounted for.
+  claim @initial + @supplied == @stored.sum() + @delivered.sum() + @spilled.sum() + @passed
+
+pub fn Ledger.new(take stored: List<Milliliters>, offtake_count: Size) -> Ledger {
+  var initial = 0
+  for amount in stored { initial += amount }
+
+  spilled = List<Milliliters>.filled(stored.size, 0)
+  Ledger { initial, stored, spilled, delivered: List<Milliliters>.filled(offtake_count, 0) }
+}
+
+// Moves water across a face, and returns how much. Face n lies just upstream of cell n, so the
+// first is the headgate and the last is the tail. A negative amount goes upstream.
+pub fn Ledger.cross(edit self, face: Size, wanted: Int) -> Int {
+  require face <= @stored.size, @stored.size > 0
+
+  // It moves all that's wanted, unless that would overdraw a cell or come in over the tail.
+  spec above = if face == 0 { max(wanted, 0) } else { (old @stored)[face - 1] }
+  spec below = if face == (old @stored).size { 0 } else { (old @stored)[face] }
+  claim result == max(-below, min(wanted, above))
+  claim @supplied == old @supplied + if face == 0 { result } else { 0 }
+  claim @passed == old @passed + if face == @stored.size { result } else { 0 }
+  claim @delivered == old @delivered and @spilled == old @spilled
+
+  is_head = face == 0
+  is_tail = face == @stored.size
+  var amount = max(wanted, if is_tail { 0 } else { -@stored[face] })
+  if not is_head { amount = min(amount, @stored[face - 1]) }
+
+  if is_head { @supplied += amount } else { @stored[face - 1] -= amount }
+  if is_tail { @passed += amount } else { @stored[face] += amount }
+  amount
+}
+
+// Moves water from a cell to a farm, and returns how much.
+pub fn Ledger.deliver(edit self, cell: Size, offtake: Size, wanted: Milliliters) -> Milliliters {
+  claim result == min(wanted, (old @stored)[cell])
+  claim @delivered[offtake] == (old @delivered)[offtake] + result
+  claim @stored[cell] == (old @stored)[cell] - result
+
+  amount = min(wanted, @stored[cell])
+  @stored[cell] -= amount
+  @delivered[offtake] += amount
+  amount
+}
+
+// Spills whatever a cell holds beyond its capacity.
+pub fn Ledger.spill(edit self, cell: Size, capacity: Milliliters) {
+  claim @stored[cell] == min((old @stored)[cell], capacity)
+  claim @spilled[cell] == (old @spilled)[cell] + max((old @stored)[cell] - capacity, 0)
+
+  excess = @stored[cell] - capacity
+  if excess <= 0 { return }
+
+  @stored[cell] -= excess
+  @spilled[cell] += excess
+}
