@@ -1,0 +1,160 @@
+// A canal as the trainer describes it. Lengths are in meters. The numbers are plain floats that
+// `check` tests, since a ranged type would abort a C caller where this can give it a reason.
+
+// A whole canal, from its source to its tail.
+pub data Plan {
+  // From upstream to downstream. The first one's sluice is the headgate.
+  reaches: List<Reach>,
+  offtakes: List<Offtake> = [],
+  // The level of the bed at the headgate. Every level in a reading is on the same datum.
+  bed_level: F64 = 0.0,
+  // How far the river or reservoir behind the headgate stands above that bed.
+  source_depth: F64,
+  // The height of the weir that ends the last reach. With 0, the water just falls off the end.
+  tail_weir_height: F64 = 0.0,
+  // The longest that a cell may be. Shorter cells give sharper waves, and take more time.
+  cell_length: F64 = 50.0,
+}
+
+// A stretch of rectangular channel.
+pub data Reach {
+  length: F64,
+  width: F64,
+  // The bed's fall in each meter.
+  slope: F64,
+  // The height of the banks above the bed.
+  bank_height: F64,
+  // Manning's n, which is about 0.015 for concrete and 0.025 for earth.
+  roughness: F64,
+  // How far the bed steps down at the head of this reach.
+  drop: F64 = 0.0,
+  // The reach starts as a level pool, this deep at its lower end. With 0, it starts dry.
+  start_depth: F64 = 0.0,
+  // The gate at the head of this reach, if it has one.
+  sluice: Sluice? = none,
+}
+
+// A gate across the canal.
+pub data Sluice {
+  width: F64,
+  // The height of its sill above the higher of the beds on its two sides.
+  sill_height: F64 = 0.0,
+}
+
+// A gate in the bank, which leads to a farm.
+pub data Offtake {
+  // The index of the reach that it's on.
+  reach: Int,
+  // How far it is from the head of that reach.
+  distance: F64,
+  width: F64,
+  // The height of its sill above the canal's bed.
+  sill_height: F64 = 0.0,
+  // How far the water in the farm's ditch stands above that sill.
+  ditch_depth: F64 = 0.0,
+}
+
+// The upper limits are well beyond any real canal, and keep counts of milliliters inside 64 bits.
+pub const max_height = 20.0
+const max_width = 200.0
+pub const max_cells = 100_000
+
+// Each number in a plan, with its range.
+pub table Field       | low: F64    | high: F64 {
+  bed_level           | -1e4        | 1e4
+  source_depth        | 0.0         | max_height
+  tail_weir_height    | 0.0         | max_height
+  cell_length         | 1.0         | 1000.0
+  reach_length        | 1.0         | 1e6
+  reach_width         | 0.1         | max_width
+  reach_slope         | -0.1        | 0.1
+  reach_bank_height   | 0.1         | max_height
+  reach_roughness     | 0.001       | 0.2
+  reach_drop          | -max_height | max_height
+  reach_start_depth   | 0.0         | max_height
+  sluice_width        | 0.01        | max_width
+  sluice_sill_height  | 0.0         | max_height
+  offtake_width       | 0.01        | max_width
+  offtake_sill_height | 0.0         | max_height
+  offtake_ditch_depth | 0.0         | max_height
+}
+
+// `index` is that of the reach or the offtake that has the field. It's none for the plan's own.
+pub data BadNumber { field: Field, index: Int? }
+
+// Why a plan was refused.
+pub type BadPlan =
+  | out_of_range(BadNumber)
+  // There's no first reach, or it has no sluice.
+  | no_headgate
+  // This reach's start_depth is more than its bank_height.
+  | starts_over_banks(Int)
+  // This offtake names a reach that isn't there, or a distance that's outside its reach.
+  | offtake_off_canal(Int)
+  | too_many_cells
+
+BadPlan is Shown {
+  fn text(self) -> Text {
+    match self {
+      :out_of_range(BadNumber { field, index }) => {
+        place = if index is some(at) { "[{at}]" } else { "" }
+        "{field.name}{place} must be from {field.low} to {field.high}"
+      }
+      :no_headgate => "the canal must begin with a reach that has a sluice"
+      :starts_over_banks(reach) => "reach {reach} starts with water above its banks"
+      :offtake_off_canal(offtake) => "offtake {offtake} isn't at a point on any reach"
+      :too_many_cells => "the canal needs more than {max_cells} cells, so raise cell_length"
+    }
+  }
+}
+
+pub fn Plan.check(self) fails BadPlan {
+  check_range(:bed_level, @bed_level)
+  check_range(:source_depth, @source_depth)
+  check_range(:tail_weir_height, @tail_weir_height)
+  check_range(:cell_length, @cell_length)
+  if @reaches.is_empty() or @reaches[0].sluice is none { fail :no_headgate }
+
+  var cell_count = 0
+  for index, reach in @reaches {
+    reach.check(index)
+    cell_count += reach.cell_count(@cell_length)
+    if cell_count > max_cells { fail :too_many_cells }
+  }
+
+  for index, offtake in @offtakes { offtake.check(index, @reaches) }
+}
+
+fn Reach.check(self, index: Int) fails BadPlan {
+  check_range(:reach_length, @length, index)
+  check_range(:reach_width, @width, index)
+  check_range(:reach_slope, @slope, index)
+  check_range(:reach_bank_height, @bank_height, index)
+  check_range(:reach_roughness, @roughness, index)
+  check_range(:reach_drop, @drop, index)
+  check_range(:reach_start_depth, @start_depth, index)
+  if @start_depth > @bank_height { fail :starts_over_banks(index) }
+
+  if @sluice is some(sluice) {
+    check_range(:sluice_width, sluice.width, index)
+    check_range(:sluice_sill_height, sluice.sill_height, index)
+  }
+}
+
+fn Offtake.check(self, index: Int, reaches: [Reach]) fails BadPlan {
+  reach = reaches.get(@reach) else fail :offtake_off_canal(index)
+  if not 0.0 <= @distance <= reach.length { fail :offtake_off_canal(index) }
+
+  check_range(:offtake_width, @width, index)
+  check_range(:offtake_sill_height, @sill_height, index)
+  check_range(:offtake_ditch_depth, @ditch_depth, index)
+}
+
+fn check_range(field: Field, value: F64, index: Int? = none) fails BadPlan {
+  if not field.low <= value <= field.high { fail :out_of_range(BadNumber { field, index }) }
+}
+
+// A reach has at least two cells, so that no cell has a gate at both ends.
+pub fn Reach.cell_count(self, cell_length: F64) -> Size {
+  max(2, (@length / cell_length).ceil().to_int(0, 1 << 32) else panic("the lengths were checked"))
+}

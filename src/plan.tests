@@ -1,0 +1,64 @@
+import ./samples { channel, gated, two_farms }
+
+test "a sound plan is accepted" { expect two_farms().check() succeeds }
+
+fn with_number(field: Field, value: F64) -> Plan {
+  var plan = two_farms()
+  match field {
+    :bed_level => plan.bed_level = value
+    :source_depth => plan.source_depth = value
+    :tail_weir_height => plan.tail_weir_height = value
+    :cell_length => plan.cell_length = value
+    :reach_length => plan.reaches[1].length = value
+    :reach_width => plan.reaches[1].width = value
+    :reach_slope => plan.reaches[1].slope = value
+    :reach_bank_height => plan.reaches[1].bank_height = value
+    :reach_roughness => plan.reaches[1].roughness = value
+    :reach_drop => plan.reaches[1].drop = value
+    :reach_start_depth => plan.reaches[1].start_depth = value
+    :sluice_width => plan.reaches[1].sluice = Sluice { width: value }
+    :sluice_sill_height => plan.reaches[1].sluice = Sluice { width: 1.0, sill_height: value }
+    :offtake_width => plan.offtakes[1].width = value
+    :offtake_sill_height => plan.offtakes[1].sill_height = value
+    :offtake_ditch_depth => plan.offtakes[1].ditch_depth = value
+  }
+
+  plan
+}
+
+test "any number that's out of range is refused, by name" {
+  field = each(Field.all)
+  value = each(field.low - 0.001, field.high + 0.001, F64.nan(), F64.infinity())
+  is_plans_own = field is :bed_level | :source_depth | :tail_weir_height | :cell_length
+  expected = BadNumber { field, index: if is_plans_own { none } else { 1 } }
+  expect with_number(field, value).check() fails :out_of_range(expected)
+}
+
+test "a canal needs a headgate" {
+  expect Plan { reaches: [], source_depth: 1.0 }.check() fails :no_headgate
+  expect Plan { reaches: [channel(100.0)], source_depth: 1.0 }.check() fails :no_headgate
+}
+
+test "a reach can start full, but no fuller" {
+  expect with_number(:reach_start_depth, 1.8).check() succeeds
+  expect with_number(:reach_start_depth, 1.81).check() fails :starts_over_banks(1)
+}
+
+test "an offtake has to be on a reach" {
+  var plan = two_farms()
+  (reach, distance) = each((-1, 0.0), (2, 0.0), (1, -0.1), (1, 600.1), (1, F64.nan()))
+  plan.offtakes[1] = Offtake { reach, distance, width: 1.0 }
+  expect plan.check() fails :offtake_off_canal(1)
+}
+
+test "the cells are limited over the whole canal" {
+  var plan = Plan { reaches: [gated(6e4), channel(4e4)], source_depth: 1.0, cell_length: 1.0 }
+  expect plan.check() succeeds
+  plan.reaches[1].length += 0.5
+  expect plan.check() fails :too_many_cells
+}
+
+test "a refusal says which number is wrong" {
+  problem = BadPlan.out_of_range(BadNumber { field: :reach_width, index: 3 })
+  expect "{problem}" == "reach_width[3] must be from 0.1 to 200"
+}

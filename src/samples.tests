@@ -1,0 +1,24 @@
+// Canals that the tests share.
+import ./plan { Offtake, Plan, Reach, Sluice }
+
+// A dry earth channel, with no gate.
+pub fn channel(length: F64) -> Reach {
+  Reach { length, width: 3.0, slope: 0.0002, bank_height: 1.8, roughness: 0.025 }
+}
+
+// The same, with a sluice at its head.
+pub fn gated(length: F64) -> Reach { Reach { ..channel(length), sluice: Sluice { width: 2.0 } } }
+
+// Two reaches, with a farm just above the check gate between them and another near the tail.
+pub fn two_farms() -> Plan {
+  Plan {
+    reaches: [gated(600.0), gated(600.0)],
+    offtakes: [
+      Offtake { reach: 0, distance: 600.0, width: 0.6, sill_height: 0.2 },
+      Offtake { reach: 1, distance: 500.0, width: 0.6, sill_height: 0.2 },
+    ],
+    source_depth: 2.0,
+    tail_weir_height: 0.4,
+    cell_length: 100.0,
+  }
+}
