@@ -1,0 +1,46 @@
+import ./samples { channel, gated, two_farms }
+
+fn kinds(grid: Grid) -> Text {
+  grid.faces
+    .map(face => match face {
+      :open(_) => "."
+      :sluice(_) => "S"
+      :weir(_) => "W"
+    })
+    .join("")
+}
+
+test "reaches meet at a sluice, at a drop, or in open channel" {
+  reaches = [gated(150.0), channel(10.0), Reach { ..channel(101.0), drop: 0.5 }, gated(100.0)]
+  grid = Grid(Plan { reaches, source_depth: 1.0 })
+  expect kinds(grid) == "S....W..S.W"
+  expect grid.heads == [0, 3, 5, 8]
+  expect grid.cells.map(cell => cell.reach) == [0, 0, 0, 1, 1, 2, 2, 2, 3, 3]
+}
+
+test "the bed follows the slopes and the drops, and a sill is on the higher side" {
+  upper = Reach { ..gated(100.0), slope: 0.01 }
+  lower = Reach { ..upper, drop: 2.0, sluice: Sluice { width: 1.0, sill_height: 0.125 } }
+  grid = Grid(Plan { reaches: [upper, lower], bed_level: 10.0, source_depth: 1.0 })
+  expect grid.source_level == 11.0
+  expect grid.cells.map(cell => cell.distance) == [25.0, 75.0, 125.0, 175.0]
+  expect grid.cells.map(cell => cell.bed) == [9.75, 9.25, 6.75, 6.25]
+  expect grid.faces[0] == :sluice(Gate { width: 2.0, sill: 10.0, opening: 0.0 })
+  expect grid.faces[2] == :sluice(Gate { width: 1.0, sill: 9.375, opening: 0.0 })
+}
+
+test "a reach starts as a level pool at its lower end" {
+  (slope, liters) = each((0.01, [0, 0, 37_500, 112_500]), (-0.01, [112_500, 37_500, 0, 0]))
+  grid =
+    Grid(Plan { reaches: [Reach { ..gated(200.0), slope, start_depth: 1.0 }], source_depth: 1.0 })
+  expect grid.cells.map(cell => cell.start_volume) == liters.map(amount => amount * 1000)
+  expect grid.cells.all(cell => cell.capacity == 270_000_000)
+}
+
+test "an offtake at the end of a reach stays above the next gate" {
+  expect Grid(two_farms()).outlets.map(outlet => outlet.cell) == [5, 11]
+}
+
+test "a bad plan isn't laid out" {
+  expect Grid(Plan { reaches: [], source_depth: 1.0 }) fails :no_headgate
+}
