@@ -1,0 +1,60 @@
+import ./plan { Reach, Sluice }
+import ./samples { channel, gated }
+
+fn Simulation.run(edit self, seconds: Int) {
+  for _ in 0..seconds { @run_second() }
+}
+
+fn Simulation.depth(self, cell: Size) -> F64 { @level(cell) - @grid.cells[cell].bed }
+
+// A canal that water can't enter or leave.
+fn basin(reaches: List<Reach>, cell_length: F64) -> Simulation {
+  Simulation(Plan { reaches, source_depth: 0.0, tail_weir_height: 20.0, cell_length })
+}
+
+test "a level pool stays still, across changes of slope and width and at its shore" {
+  upper = Reach { ..gated(400.0), slope: 0.004, start_depth: 1.0 }
+  lower = Reach { ..channel(300.0), slope: 0.001, width: 7.0, start_depth: 1.3 }
+  var canal = basin([upper, lower], 50.0)
+  before = copy canal.ledger.stored
+  expect before[0] == 0
+
+  canal.run(600)
+  expect canal.ledger.stored == before
+}
+
+// A wide, smooth, flat channel, with a step in the water's surface 200 m along it.
+fn dam_break(upper_depth: F64, lower_depth: F64) -> Simulation {
+  flume = Reach { length: 200.0, width: 100.0, slope: 0.0, bank_height: 2.5, roughness: 0.001 }
+  upper = Reach { ..flume, start_depth: upper_depth, sluice: Sluice { width: 1.0 } }
+  basin([upper, Reach { ..flume, start_depth: lower_depth }], 1.0)
+}
+
+test "a dam break onto a dry bed follows Ritter's solution" {
+  var canal = dam_break(1.0, 0.0)
+  canal.run(20)
+
+  celerity = 9.81.sqrt()
+  for index, cell in canal.grid.cells {
+    speed = ((cell.distance - 200.0) / 20.0).clamp(-celerity, 2.0 * celerity)
+    expect canal.depth(index).is_near((2.0 * celerity - speed).powi(2) / (9.0 * 9.81), 0.03)
+  }
+}
+
+test "a bore has the height and the speed of Stoker's solution, in either direction" {
+  is_mirrored = each(false, true)
+  var canal = if is_mirrored { dam_break(1.0, 2.0) } else { dam_break(2.0, 1.0) }
+  canal.run(20)
+
+  // It's 1.454 m deep, and travels at 4.183 m/s, which is 84 m in this time.
+  depths = List.filled_by(200, at => canal.depth(if is_mirrored { 199 - at } else { 200 + at }))
+  expect depths[..60].all(depth => depth.is_near(1.454, 0.01))
+  expect depths.find_where(depth => depth < 1.227) is some(83..=85)
+}
+
+test "a ripple travels at the square root of g times the depth" {
+  var canal = dam_break(2.002, 2.0)
+  canal.run(30)
+  depths = List.filled_by(200, at => canal.depth(200 + at))
+  expect depths.find_where(depth => depth < 2.0005) is some(131..=135)
+}
