@@ -1,8 +1,9 @@
 // Steps the water in a canal forward, a second at a time.
 import ./channel { Motion, Side, next_motion }
-import ./gate { gravity }
+import ./gate { Gate, gravity }
 import ./grid { Grid, to_milliliters }
 import ./ledger { Ledger, Milliliters, milliliters_per_cubic_meter }
+import ./passage { Pool, volume_through }
 import ./plan { BadPlan, Plan }
 
 // The share of a cell that the fastest wave may cross in one step.
@@ -23,6 +24,23 @@ pub fn Simulation.new(plan: Plan) -> Simulation fails BadPlan {
 }
 
 pub fn Simulation.level(self, cell: Size) -> F64 { @grid.cells[cell].level(@ledger.stored[cell]) }
+
+// Returns the water just upstream of a face.
+pub fn Simulation.pool_above(self, face: Size) -> Pool {
+  if face == 0 { :fixed(@grid.source_level) } else { @pool(face - 1) }
+}
+
+// Returns the water just downstream of a face. Beyond the tail, it falls away to the canal's bed.
+pub fn Simulation.pool_below(self, face: Size) -> Pool {
+  if face == @grid.cells.size { :fixed(@grid.cells[face - 1].bed) } else { @pool(face) }
+}
+
+fn Simulation.pool(self, cell: Size) -> Pool { :cell(@grid.cells[cell], @ledger.stored[cell]) }
+
+pub fn Simulation.set_sluice(edit self, face: Size, opening: F64) {
+  :sluice(gate) = edit @grid.faces[face] else panic("that face has no sluice")
+  gate.opening = opening
+}
 
 // Runs one second, in as many steps as stability needs. Their lengths depend only on the water.
 pub fn Simulation.run_second(edit self) {
@@ -50,9 +68,12 @@ fn Simulation.crossing_rate(self) -> F64 {
   rate
 }
 
+// The gates go after the open faces, so that the levels they settle on are those that the step ends
+// with. A steady flow then doesn't depend on the step's length.
 fn Simulation.step(edit self, seconds: F64) {
   @accelerate(seconds)
   @cross_open_faces(seconds)
+  @cross_gates(seconds)
 }
 
 // Finds the motion at every open face, from the state at the start of the step.
@@ -81,6 +102,31 @@ fn Simulation.cross_open_faces(edit self, seconds: F64) {
     moved = @ledger.cross(index, to_milliliters(@motions[index].flow * seconds))
     @motions[index].flow = flow_of(moved, seconds)
   }
+}
+
+fn Simulation.cross_gates(edit self, seconds: F64) {
+  for face in 0..@grid.faces.size {
+    gate = match @grid.faces[face] {
+      :open(_) => continue
+      :sluice(gate) | :weir(gate) => gate
+    }
+
+    wanted = volume_through(gate, @pool_above(face), @pool_below(face), seconds)
+    flow = flow_of(@ledger.cross(face, wanted), seconds)
+    @motions[face] = Motion { velocity: @exit_velocity(face, flow), flow }
+  }
+}
+
+// Returns how fast a gate's flow enters the cell that receives it. The jet spends itself close to
+// the gate, so this is the cell's mean velocity, and at most the critical one.
+fn Simulation.exit_velocity(self, face: Size, flow: F64) -> F64 {
+  index = if flow > 0.0 { face } else { face - 1 }
+  if flow == 0.0 or not 0 <= index < @grid.cells.size { return 0.0 }
+
+  cell = @grid.cells[index]
+  unit_flow = flow / cell.width
+  critical_depth = (unit_flow * unit_flow / gravity).cbrt()
+  unit_flow / max(cell.depth(@ledger.stored[index]), critical_depth)
 }
 
 fn flow_of(moved: Int, seconds: F64) -> F64 { F64(moved) / (milliliters_per_cubic_meter * seconds) }

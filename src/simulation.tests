@@ -58,3 +58,72 @@ test "a ripple travels at the square root of g times the depth" {
   depths = List.filled_by(200, at => canal.depth(200 + at))
   expect depths.find_where(depth => depth < 2.0005) is some(131..=135)
 }
+
+fn Simulation.is_steady(self, share: F64) -> Bool {
+  flow = @motions[0].flow
+  flow > 0.0 and @motions.all(motion => motion.flow.is_near(flow, share * flow))
+}
+
+// The slope that Manning's formula needs to carry a flow at a depth.
+fn friction_slope(reach: Reach, flow: F64, depth: F64) -> F64 {
+  area = reach.width * depth
+  radius = area / (reach.width + 2.0 * depth)
+  (reach.roughness * flow / (area * radius.pow(2.0 / 3.0))).powi(2)
+}
+
+test "a long reach settles at Manning's depth, whether it's mild or steep" {
+  reach = Reach { ..gated(2000.0), slope: each(0.002, 0.05) }
+  var canal = Simulation(Plan { reaches: [reach], source_depth: 1.5, cell_length: 100.0 })
+  canal.set_sluice(0, 0.2)
+  canal.run(6000)
+
+  expect canal.is_steady(0.001)
+  slope = friction_slope(reach, canal.motions[0].flow, canal.depth(10))
+  expect slope.is_near(reach.slope, 0.005 * reach.slope)
+}
+
+test "the pool behind a weir follows the backwater equation" {
+  reach = Reach { ..gated(1000.0), slope: 0.0005, start_depth: 1.2 }
+  var canal = Simulation(Plan { reaches: [reach], source_depth: 2.0, tail_weir_height: 0.8 })
+  canal.set_sluice(0, 0.3)
+  canal.run(6000)
+  expect canal.is_steady(0.001)
+
+  // This walks upstream from the last cell, a meter at a time.
+  flow = canal.motions[0].flow
+  var depth = canal.depth(19)
+  expect depth.is_near(0.8 + (flow / (1.705 * 3.0)).pow(2.0 / 3.0), 0.005)
+  for cell in reverse 0..19 {
+    for _ in 0..50 {
+      froude_squared = (flow / 3.0).powi(2) / (9.81 * depth.powi(3))
+      depth -= (reach.slope - friction_slope(reach, flow, depth)) / (1.0 - froude_squared)
+    }
+
+    expect canal.depth(cell).is_near(depth, 0.005)
+  }
+}
+
+test "a canal that's closed at its end settles at its source's level, from above or below" {
+  reach = Reach { ..gated(200.0), start_depth: each(0.0, 1.7) }
+  plan = Plan { reaches: [reach, gated(200.0)], source_depth: 1.0 }
+  var canal = Simulation(plan)
+  canal.set_sluice(0, 0.5)
+  canal.run(4000)
+
+  expect every cell in 0..4 { canal.level(cell).is_near(1.0, 0.002) }
+  expect canal.ledger.stored[4..].sum() == 0
+}
+
+test "water below a drop doesn't hold back the reach above it" {
+  flume = Reach { ..gated(200.0), bank_height: 3.0 }
+  stored_above = [0.0, 0.8].map(tail_weir_height => {
+    reaches: List<Reach> = [flume, Reach { ..flume, sluice: none, drop: 1.5 }]
+    var canal = Simulation(Plan { reaches, source_depth: 1.5, tail_weir_height })
+    canal.set_sluice(0, 0.2)
+    canal.run(3000)
+    expect canal.is_steady(0.001)
+    copy canal.ledger.stored[..4]
+  })
+
+  expect stored_above[0] == stored_above[1]
+}

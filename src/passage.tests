@@ -1,0 +1,49 @@
+// A square meter of canal, so a liter is a millimeter deep.
+fn tank(liters: Int) -> Pool {
+  cell = Cell {
+    reach: 0,
+    distance: 0.5,
+    length: 1.0,
+    width: 1.0,
+    bed: 0.0,
+    bank_height: 2.0,
+    roughness: 0.02,
+    capacity: 2_000_000,
+    start_volume: 0,
+  }
+
+  :cell(cell, liters * 1000)
+}
+
+test "between fixed levels, a gate passes what its law says" {
+  gate = Gate { width: 1.0, sill: 0.0, opening: 0.3 }
+  moved = volume_through(gate, :fixed(2.0), :fixed(1.5), 0.5)
+  expect F64(moved).is_near(gate.flow(2.0, 1.5) * 0.5e6, 1.0)
+  expect volume_through(gate, :fixed(1.5), :fixed(2.0), 0.5) == -moved
+}
+
+test "a huge gate levels two small pools, and goes no further" {
+  gate = Gate { width: 200.0, sill: 0.0, opening: 5.0 }
+  expect volume_through(gate, tank(1000), tank(0), 1.0) is 499_000..=500_000
+}
+
+type Liters = Int where 0 <= it <= 2500
+type Centimeters = Int where 0 <= it <= 300
+
+test "the search agrees with plain bisection" (
+  high: Liters,
+  low: Liters,
+  width: Centimeters,
+  opening: Centimeters,
+) {
+  gate = Gate { width: F64(width + 1) / 10.0, sill: 0.1, opening: F64(opening) / 100.0 }
+  (above, below) = (tank(max(high, low)), tank(min(high, low)))
+
+  var expected = 0
+  for bit in reverse 0..32 {
+    more = expected + (1 << bit)
+    if gate.flow(above.level(-more), below.level(more)) * 1e6 >= F64(more) { expected = more }
+  }
+
+  expect (volume_through(gate, above, below, 1.0) - expected).abs() <= 1
+}
