@@ -14,13 +14,16 @@ pub type Simulation {
   pub readonly ledger: Ledger,
   // For each face, in the latest step.
   pub readonly motions: List<Motion>,
+  // For each offtake, in the latest step.
+  pub readonly offtake_flows: List<F64>,
 }
 
 pub fn Simulation.new(plan: Plan) -> Simulation fails BadPlan {
   grid = Grid(plan)
   ledger = Ledger(grid.cells.map(cell => cell.start_volume), grid.outlets.size)
   motions = List.filled(grid.faces.size, Motion {})
-  Simulation { grid, ledger, motions }
+  offtake_flows = List.filled(grid.outlets.size, 0.0)
+  Simulation { grid, ledger, motions, offtake_flows }
 }
 
 pub fn Simulation.level(self, cell: Size) -> F64 { @grid.cells[cell].level(@ledger.stored[cell]) }
@@ -40,6 +43,10 @@ fn Simulation.pool(self, cell: Size) -> Pool { :cell(@grid.cells[cell], @ledger.
 pub fn Simulation.set_sluice(edit self, face: Size, opening: F64) {
   :sluice(gate) = edit @grid.faces[face] else panic("that face has no sluice")
   gate.opening = opening
+}
+
+pub fn Simulation.set_offtake(edit self, offtake: Size, opening: F64) {
+  @grid.outlets[offtake].gate.opening = opening
 }
 
 // Runs one second, in as many steps as stability needs. Their lengths depend only on the water.
@@ -74,6 +81,8 @@ fn Simulation.step(edit self, seconds: F64) {
   @accelerate(seconds)
   @cross_open_faces(seconds)
   @cross_gates(seconds)
+  @deliver(seconds)
+  @spill()
 }
 
 // Finds the motion at every open face, from the state at the start of the step.
@@ -127,6 +136,22 @@ fn Simulation.exit_velocity(self, face: Size, flow: F64) -> F64 {
   unit_flow = flow / cell.width
   critical_depth = (unit_flow * unit_flow / gravity).cbrt()
   unit_flow / max(cell.depth(@ledger.stored[index]), critical_depth)
+}
+
+fn Simulation.deliver(edit self, seconds: F64) {
+  for index, outlet in @grid.outlets {
+    wanted = volume_through(outlet.gate, @pool(outlet.cell), :fixed(outlet.ditch_level), seconds)
+
+    // A ditch never gives water back, as if it had a flap.
+    moved = @ledger.deliver(outlet.cell, index, max(wanted, 0))
+    @offtake_flows[index] = flow_of(moved, seconds)
+  }
+}
+
+// A bank is a weir that's as long as its cell, so it sheds any excess with almost no head. This
+// goes last, so that only water which found no other way out is spilled.
+fn Simulation.spill(edit self) {
+  for index, cell in @grid.cells { @ledger.spill(index, cell.capacity) }
 }
 
 fn flow_of(moved: Int, seconds: F64) -> F64 { F64(moved) / (milliliters_per_cubic_meter * seconds) }

@@ -1,5 +1,5 @@
 import ./plan { Reach, Sluice }
-import ./samples { channel, gated }
+import ./samples { channel, gated, two_farms }
 
 fn Simulation.run(edit self, seconds: Int) {
   for _ in 0..seconds { @run_second() }
@@ -126,4 +126,60 @@ test "water below a drop doesn't hold back the reach above it" {
   })
 
   expect stored_above[0] == stored_above[1]
+}
+
+test "a farm gets what its gate's law says, and the rest goes on" {
+  var canal = Simulation(two_farms())
+  for face in copy canal.grid.heads { canal.set_sluice(face, 0.2) }
+  canal.set_offtake(0, 0.2)
+  canal.run(15_000)
+
+  outlet = canal.grid.outlets[0]
+  expected = outlet.gate.flow(canal.level(outlet.cell), outlet.ditch_level)
+  expect expected > 0.1 and canal.offtake_flows[0].is_near(expected, 1e-5)
+  expect canal.motions[0].flow.is_near(expected + canal.motions[12].flow, 0.005)
+  expect canal.ledger.delivered[0] > 0 and canal.ledger.delivered[1] == 0
+}
+
+test "a ditch that's higher than the canal neither takes water nor gives it" {
+  var plan = two_farms()
+  plan.reaches[0].start_depth = 0.8
+  plan.offtakes[0].ditch_depth = 1.0
+  var canal = Simulation(plan)
+  canal.set_offtake(0, 0.3)
+  canal.run(60)
+  expect canal.ledger.stored.sum() == canal.ledger.initial
+  expect canal.ledger.delivered == [0, 0]
+}
+
+test "a closed check gate sends the flow over the lowest bank" {
+  var plan = two_farms()
+  plan.reaches[0].slope = 0.002
+  var canal = Simulation(plan)
+  canal.set_sluice(0, 0.2)
+  while canal.ledger.spilled.sum() == 0 { canal.run_second() }
+  expect canal.depth(5).is_near(1.8, 1e-9)
+
+  canal.run(3000)
+  before = canal.ledger.spilled[5]
+  canal.run(100)
+  expect flow_of(canal.ledger.spilled[5] - before, 100.0).is_near(canal.motions[0].flow, 0.005)
+  expect canal.ledger.spilled.sum() == canal.ledger.spilled[5]
+}
+
+test "a reach runs dry and refills, and then flows as it did the first time" {
+  reach = Reach { ..gated(200.0), slope: 0.01 }
+  var canal = Simulation(Plan { reaches: [reach], source_depth: 1.5 })
+  canal.set_sluice(0, 0.2)
+  canal.run(1000)
+  full = canal.ledger.stored.sum()
+
+  canal.set_sluice(0, 0.0)
+  canal.run(30_000)
+  expect every cell in 0..4 { canal.depth(cell) < 0.001 }
+
+  canal.set_sluice(0, 0.2)
+  canal.run(1000)
+  expect (canal.ledger.stored.sum() - full).abs() < full / 10_000
+  expect canal.ledger.supplied == canal.ledger.stored.sum() + canal.ledger.passed
 }
