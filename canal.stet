@@ -1,1 +1,200 @@
 // Simulates water moving through an irrigation canal, for a training program in C.
+//
+// Lengths and levels are in meters, flows in cubic meters a second, and volumes in milliliters.
+// A sluice goes by the index of the reach that it heads, and an offtake by its index in the plan.
+import ./src/gate { Gate, Regime }
+import ./src/plan { BadPlan, Plan, max_height }
+import ./src/simulation { Simulation }
+
+export const micros_per_second = 1_000_000
+
+// With the limits on a plan, this keeps the totals of milliliters inside 64 bits.
+const max_days = 1000
+const max_micros = max_days * 86_400 * micros_per_second
+
+// A canal, its gate settings and its water, at some time into a lesson.
+pub type Canal { simulation: Simulation, micros: Int where 0 <= it <= max_micros }
+
+// Why a call on a canal was refused. The canal is left as it was.
+pub type BadRequest =
+  | no_such_sluice
+  | no_such_offtake
+  | bad_opening
+  | negative_time
+  | lesson_too_long
+
+BadRequest is Shown {
+  fn text(self) -> Text {
+    match self {
+      :no_such_sluice => "there's no sluice at the head of that reach"
+      :no_such_offtake => "there's no such offtake"
+      :bad_opening => "an opening must be from 0 to {max_height} meters"
+      :negative_time => "time can't go backward"
+      :lesson_too_long => "a lesson can't last more than {max_days} days"
+    }
+  }
+}
+
+// Says in English what's wrong with a plan.
+export fn describe_bad_plan(problem: BadPlan) -> Text { "{problem}" }
+
+// Says in English what's wrong with a request.
+export fn describe_bad_request(problem: BadRequest) -> Text { "{problem}" }
+
+// Builds a canal, with all of its gates closed and its water at rest. It keeps none of the plan.
+export fn Canal.new(plan: Plan) -> Canal fails BadPlan {
+  Canal { simulation: Simulation(plan), micros: 0 }
+}
+
+// Sets the gap under the sluice at the head of a reach. Reach 0's is the headgate.
+export fn Canal.set_sluice(edit self, reach: Int, opening: F64) fails BadRequest {
+  claim if fails { identical(self, old self) }
+
+  (face, _) = @find_sluice(reach)
+  check_opening(opening)
+  @simulation.set_sluice(face, opening)
+}
+
+// Sets the gap under an offtake's gate.
+export fn Canal.set_offtake(edit self, offtake: Int, opening: F64) fails BadRequest {
+  claim if fails { identical(self, old self) }
+
+  if not 0 <= offtake < @simulation.grid.outlets.size { fail :no_such_offtake }
+  check_opening(opening)
+  @simulation.set_offtake(offtake, opening)
+}
+
+fn check_opening(opening: F64) fails BadRequest {
+  if not 0.0 <= opening <= max_height { fail :bad_opening }
+}
+
+// Returns the sluice at the head of a reach, and its face.
+fn Canal.find_sluice(self, reach: Int) -> (Size, Gate) fails BadRequest {
+  face = @simulation.grid.heads.get(reach) else fail :no_such_sluice
+  :sluice(gate) = @simulation.grid.faces[face] else fail :no_such_sluice
+  (face, gate)
+}
+
+// Lets time pass. The water moves each time that the lesson's clock reaches a whole second, so it
+// makes no difference how a stretch of time is split among calls.
+export fn Canal.advance(edit self, microseconds: Int) fails BadRequest {
+  claim fails == not 0 <= microseconds <= max_micros - old @micros
+  claim if fails { identical(self, old self) }
+
+  if microseconds < 0 { fail :negative_time }
+  if microseconds > max_micros - @micros { fail :lesson_too_long }
+
+  end = @micros + microseconds
+  for _ in @micros / micros_per_second..end / micros_per_second { @simulation.run_second() }
+  @micros = end
+}
+
+// Returns how many microseconds the lesson has run.
+export fn Canal.elapsed(self) -> Int { @micros }
+
+// Where all the water has gone since the lesson began, in milliliters. The first two add up to
+// exactly the other four.
+pub data Accounts {
+  // What the canal started with.
+  initial: Int,
+  // What came in through the headgate, less any that ran back.
+  supplied: Int,
+  stored: Int,
+  delivered: Int,
+  spilled: Int,
+  // What went over the tail weir.
+  passed: Int,
+}
+
+export fn Canal.accounts(self) -> Accounts {
+  claim result.initial + result.supplied
+    == result.stored + result.delivered + result.spilled + result.passed
+  claim result.stored >= 0 and result.delivered >= 0 and result.spilled >= 0 and result.passed >= 0
+
+  ledger = @simulation.ledger
+  Accounts {
+    initial: ledger.initial,
+    supplied: ledger.supplied,
+    stored: ledger.stored.sum(),
+    delivered: ledger.delivered.sum(),
+    spilled: ledger.spilled.sum(),
+    passed: ledger.passed,
+  }
+}
+
+// The water in one cell of the canal.
+pub data CellReading {
+  reach: Int,
+  // From the headgate to the cell's middle.
+  distance: F64,
+  // The levels of the bed, the top of the banks and the water, which is the bed's in a dry cell.
+  bed: F64,
+  bank: F64,
+  level: F64,
+  // The flows at the cell's upper and lower ends. Downstream is positive.
+  inflow: F64,
+  outflow: F64,
+  // What has gone over its banks since the lesson began.
+  spilled: Int,
+}
+
+// Returns every cell, from the headgate to the tail.
+export fn Canal.profile(self) -> List<CellReading> {
+  List.filled_by(@simulation.grid.cells.size, index => {
+    cell = @simulation.grid.cells[index]
+    CellReading {
+      reach: cell.reach,
+      distance: cell.distance,
+      bed: cell.bed,
+      bank: cell.bed + cell.bank_height,
+      level: @simulation.level(index),
+      inflow: @simulation.motions[index].flow,
+      outflow: @simulation.motions[index + 1].flow,
+      spilled: @simulation.ledger.spilled[index],
+    }
+  })
+}
+
+// A gate, and the water at it. A new setting shows at once in `opening` and `regime`, and in `flow`
+// once the water has moved.
+pub data GateReading {
+  regime: Regime,
+  opening: F64,
+  // The level of the sill. The lip is `opening` above it.
+  sill: F64,
+  upstream_level: F64,
+  // For an offtake, this is the level in the farm's ditch.
+  downstream_level: F64,
+  flow: F64,
+}
+
+// An offtake's gate, and what its farm has had since the lesson began.
+pub data OfftakeReading { gate: GateReading, delivered: Int }
+
+// Reads the sluice at the head of a reach.
+export fn Canal.sluice(self, reach: Int) -> GateReading fails BadRequest {
+  (face, gate) = @find_sluice(reach)
+  (above, below) = (@simulation.pool_above(face), @simulation.pool_below(face))
+  read_gate(gate, above.level(), below.level(), @simulation.motions[face].flow)
+}
+
+export fn Canal.offtake(self, offtake: Int) -> OfftakeReading fails BadRequest {
+  outlet = @simulation.grid.outlets.get(offtake) else fail :no_such_offtake
+  flow = @simulation.offtake_flows[offtake]
+  OfftakeReading {
+    gate: read_gate(outlet.gate, @simulation.level(outlet.cell), outlet.ditch_level, flow),
+    delivered: @simulation.ledger.delivered[offtake],
+  }
+}
+
+fn read_gate(gate: Gate, upstream_level: F64, downstream_level: F64, flow: F64) -> GateReading {
+  regime = gate.regime(upstream_level, downstream_level)
+  GateReading {
+    regime,
+    opening: gate.opening,
+    sill: gate.sill,
+    upstream_level,
+    downstream_level,
+    flow,
+  }
+}

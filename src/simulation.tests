@@ -82,6 +82,22 @@ test "a long reach settles at Manning's depth, whether it's mild or steep" {
   expect slope.is_near(reach.slope, 0.005 * reach.slope)
 }
 
+test "a front runs down a dry reach at the speed of the steady flow behind it" {
+  reach = Reach { ..gated(5000.0), slope: 0.002 }
+  var canal = Simulation(Plan { reaches: [reach], source_depth: 1.5 })
+  canal.set_sluice(0, 0.2)
+  while canal.depth(50) < 0.01 { canal.run_second() }
+
+  var seconds = 0
+  while canal.depth(90) < 0.01 {
+    canal.run_second()
+    seconds += 1
+  }
+
+  speed = canal.motions[0].flow / (3.0 * canal.depth(10))
+  expect (2000.0 / F64(seconds)).is_near(speed, 0.02 * speed)
+}
+
 test "the pool behind a weir follows the backwater equation" {
   reach = Reach { ..gated(1000.0), slope: 0.0005, start_depth: 1.2 }
   var canal = Simulation(Plan { reaches: [reach], source_depth: 2.0, tail_weir_height: 0.8 })

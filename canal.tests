@@ -1,0 +1,95 @@
+import ./src/plan { Offtake, Reach }
+import ./src/samples { channel, gated, two_farms }
+
+fn Canal.run(edit self, time: Duration) { @advance(time.micros()) }
+
+test "open the headgate at dawn, and the far farm sees nothing for hours" {
+  farm = Offtake { reach: 0, distance: 7800.0, width: 0.6 }
+  plan = Plan { reaches: [gated(8000.0)], offtakes: [farm], source_depth: 2.0, cell_length: 200.0 }
+  var canal = Canal(plan)
+  canal.set_sluice(0, 0.2)
+  canal.set_offtake(0, 0.2)
+
+  canal.run(3h)
+  expect canal.offtake(0).delivered == 0
+  expect canal.accounts().stored == canal.accounts().supplied
+
+  canal.run(3h)
+  expect canal.offtake(0).gate.flow > 0.05
+  expect canal.offtake(0).delivered == canal.accounts().delivered
+}
+
+test "closing a check gate backs up the canal, which drowns the headgate and slows it" {
+  var plan = two_farms()
+  for edit reach in plan.reaches { reach.slope = 0.0006 }
+  var canal = Canal(plan)
+  canal.set_sluice(0, 0.15)
+  canal.set_sluice(1, 1.5)
+  canal.set_offtake(0, 0.1)
+  canal.run(2h)
+  (headgate, farm) = (canal.sluice(0), canal.offtake(0).gate)
+  expect (headgate.regime, canal.sluice(1).regime) == (:free, :clear)
+
+  canal.set_sluice(1, 0.1)
+  canal.run(2h)
+  expect canal.sluice(0).regime == :drowned
+  expect canal.sluice(0).flow < 0.8 * headgate.flow
+  expect canal.offtake(0).gate.flow > 1.2 * farm.flow
+}
+
+test "the readings agree with each other" {
+  var canal = Canal(Plan { ..two_farms(), bed_level: 100.0 })
+  canal.set_sluice(0, 0.3)
+  canal.set_sluice(1, 0.2)
+  canal.run(30m)
+
+  (cells, check) = (canal.profile(), canal.sluice(1))
+  expect canal.sluice(0).upstream_level == 102.0
+  expect (check.upstream_level, check.downstream_level) == (cells[5].level, cells[6].level)
+  expect check.flow > 0.0 and check.flow == cells[5].outflow and check.flow == cells[6].inflow
+  expect (check.opening, check.sill) == (0.2, cells[5].bed)
+  expect (cells[6].reach, cells[6].distance) == (1, 650.0)
+  expect cells[6].bank.is_near(101.67, 1e-9)
+
+  var cubic_meters = 0.0
+  for cell in cells { cubic_meters += (cell.level - cell.bed) * 3.0 * 100.0 }
+  expect (cubic_meters * 1e6).is_near(F64(canal.accounts().stored), 1.0)
+}
+
+test "a lesson ends the same at sixty frames a second as in one jump" {
+  var watched = Canal(two_farms())
+  watched.set_sluice(0, 0.3)
+  var skipped = copy watched
+  for _ in 0..36_000 { watched.advance(16_667) }
+  skipped.advance(16_667 * 36_000)
+
+  expect watched.elapsed() == 600_012_000
+  expect watched.accounts().supplied > 0
+  expect watched == skipped
+}
+
+test "a bad request is refused, and changes nothing" {
+  var canal = Canal(Plan { ..two_farms(), reaches: [gated(600.0), channel(600.0)] })
+  canal.advance(1)
+  before = copy canal
+
+  for reach in [-1, 1, 2] {
+    expect canal.set_sluice(reach, 0.1) fails :no_such_sluice
+    expect canal.sluice(reach) fails :no_such_sluice
+  }
+
+  for offtake in [-1, 2] {
+    expect canal.set_offtake(offtake, 0.1) fails :no_such_offtake
+    expect canal.offtake(offtake) fails :no_such_offtake
+  }
+
+  for opening in [-0.1, 20.1, F64.nan(), F64.infinity()] {
+    expect canal.set_sluice(0, opening) fails :bad_opening
+    expect canal.set_offtake(0, opening) fails :bad_opening
+  }
+
+  expect canal.advance(-1) fails :negative_time
+  expect canal.run(24h * 1000) fails :lesson_too_long
+  expect canal.advance(Int.max_value()) fails :lesson_too_long
+  expect canal == before
+}
