@@ -81,12 +81,60 @@ export fn Canal.advance(edit self, microseconds: Int) fails BadRequest {
   claim fails == not 0 <= microseconds <= max_micros - old @micros
   claim if fails { identical(self, old self) }
 
+  // The outcome depends only on how many whole seconds the clock has passed.
+  claim if succeeds { @micros == old @micros + microseconds }
+  claim identical(
+    @simulation,
+    after(old @simulation, @micros / micros_per_second - old @micros / micros_per_second),
+  )
+
   if microseconds < 0 { fail :negative_time }
   if microseconds > max_micros - @micros { fail :lesson_too_long }
 
   end = @micros + microseconds
-  for _ in @micros / micros_per_second..end / micros_per_second { @simulation.run_second() }
+  for done in 0..end / micros_per_second - @micros / micros_per_second {
+    invariant identical(@simulation, after(old @simulation, done))
+
+    @simulation.run_second()
+  }
+
   @micros = end
+}
+
+// Only claims call this, since they can't call a method that edits.
+fn a_second_later(take simulation: Simulation) -> Simulation {
+  simulation.run_second()
+  simulation
+}
+
+spec fn after(start: Simulation, seconds: Int) -> Simulation {
+  if seconds <= 0 { start } else { a_second_later(after(start, seconds - 1)) }
+}
+
+proof fn seconds_add_up(start: Simulation, first: Int, second: Int) {
+  require first >= 0, second >= 0
+  claim identical(after(after(start, first), second), after(start, first + second))
+
+  if second > 0 { seconds_add_up(start, first, second - 1) }
+}
+
+// Fast-forwarding doesn't change how a lesson ends: two advances leave a canal exactly as one does.
+pub fn splitting_time_changes_nothing(canal: Canal, first: Size, second: Size) -> ProofOnly<Bool> {
+  require canal.micros + first + second <= max_micros
+  claim succeeds and result
+
+  var watched = copy canal, skipped = copy canal
+  watched.advance(first)
+  spec halfway = watched.micros / micros_per_second
+  watched.advance(second)
+  skipped.advance(first + second)
+
+  proof seconds_add_up(
+    canal.simulation,
+    halfway - canal.micros / micros_per_second,
+    watched.micros / micros_per_second - halfway,
+  )
+  proof_only(identical(watched, skipped))
 }
 
 // Returns how many microseconds the lesson has run.
