@@ -12,7 +12,7 @@ const film_depth = 1e-4
 pub data Motion { velocity: F64 = 0.0, flow: F64 = 0.0 }
 
 // One of a face's two cells, and the motion at that cell's other face.
-pub data Side { level: F64, volume: F64, beyond: Motion }
+pub data Side { level: F64, width: F64, volume: F64, beyond: Motion }
 
 // Returns the motion at an open face after a step of `seconds`.
 pub fn next_motion(
@@ -23,7 +23,8 @@ pub fn next_motion(
   seconds: F64,
 ) -> Motion {
   surface_slope = (above.level - below.level) / section.span
-  frictionless = carried_velocity(now, above, below, seconds) + gravity * surface_slope * seconds
+  carried = carried_velocity(section, now, above, below, seconds)
+  frictionless = carried + gravity * surface_slope * seconds
 
   // The depth is taken on the side that the water leaves, so a dry cell gives nothing.
   depth = (if frictionless > 0.0 { above.level } else { below.level }) - section.bed
@@ -34,13 +35,16 @@ pub fn next_motion(
 }
 
 // Mixes the velocity of the water that has arrived from either side into the face's own.
-fn carried_velocity(now: Motion, above: Side, below: Side, seconds: F64) -> F64 {
-  from_above = max(0.0, (above.beyond.flow + now.flow) / 2.0) * seconds
-  from_below = max(0.0, -(below.beyond.flow + now.flow) / 2.0) * seconds
+fn carried_velocity(section: Section, now: Motion, above: Side, below: Side, seconds: F64) -> F64 {
+  // Only the share of a wider cell that's in line with the face counts. That gives Bernoulli's drop
+  // where the canal narrows, and keeps a change of width from adding energy.
+  (above_share, below_share) = (section.width / above.width, section.width / below.width)
+  from_above = max(0.0, (above.beyond.flow * above_share + now.flow) / 2.0) * seconds
+  from_below = max(0.0, -(below.beyond.flow * below_share + now.flow) / 2.0) * seconds
   arrived = from_above + from_below
   if arrived == 0.0 { return now.velocity }
 
-  volume = max((above.volume + below.volume) / 2.0, arrived)
+  volume = max((above.volume * above_share + below.volume * below_share) / 2.0, arrived)
   momentum_gained = from_above * (above.beyond.velocity - now.velocity)
     + from_below * (below.beyond.velocity - now.velocity)
   now.velocity + momentum_gained / volume

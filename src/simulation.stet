@@ -101,7 +101,7 @@ fn Simulation.accelerate(edit self, seconds: F64) {
 
 fn Simulation.side(self, cell: Size, beyond: Motion) -> Side {
   volume = F64(@ledger.stored[cell]) / milliliters_per_cubic_meter
-  Side { level: @level(cell), volume, beyond }
+  Side { level: @level(cell), width: @grid.cells[cell].width, volume, beyond }
 }
 
 fn Simulation.cross_open_faces(edit self, seconds: F64) {
@@ -133,9 +133,12 @@ fn Simulation.exit_velocity(self, face: Size, flow: F64) -> F64 {
   if flow == 0.0 or not 0 <= index < @grid.cells.size { return 0.0 }
 
   cell = @grid.cells[index]
-  unit_flow = flow / cell.width
-  critical_depth = (unit_flow * unit_flow / gravity).cbrt()
-  unit_flow / max(cell.depth(@ledger.stored[index]), critical_depth)
+  unit_flow = flow.abs() / cell.width
+
+  // A flow whose critical depth is above the banks goes over them, and not faster down the canal.
+  critical_depth = min((unit_flow * unit_flow / gravity).cbrt(), cell.bank_height)
+  critical_speed = (gravity * critical_depth).sqrt()
+  min(unit_flow / cell.depth(@ledger.stored[index]), critical_speed).copysign(flow)
 }
 
 fn Simulation.deliver(edit self, seconds: F64) {

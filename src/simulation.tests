@@ -119,6 +119,21 @@ test "the pool behind a weir follows the backwater equation" {
   }
 }
 
+test "the surface dips by Bernoulli's amount where the canal narrows" {
+  wide = Reach { ..gated(100.0), width: 6.0, slope: 0.0, roughness: 0.001, start_depth: 1.0 }
+  reaches: List<Reach> = [wide, Reach { ..wide, width: 2.0, sluice: none }]
+  var canal =
+    Simulation(Plan { reaches, source_depth: 2.0, tail_weir_height: 0.6, cell_length: 10.0 })
+  canal.set_sluice(0, 0.3)
+  canal.run(4000)
+  expect canal.is_steady(0.001)
+
+  flow = canal.motions[0].flow
+  (slow, fast) = (flow / (6.0 * canal.depth(5)), flow / (2.0 * canal.depth(15)))
+  dip = (fast * fast - slow * slow) / (2.0 * 9.81)
+  expect (canal.level(5) - canal.level(15)).is_near(dip, 0.1 * dip)
+}
+
 test "a canal that's closed at its end settles at its source's level, from above or below" {
   reach = Reach { ..gated(200.0), start_depth: each(0.0, 1.7) }
   plan = Plan { reaches: [reach, gated(200.0)], source_depth: 1.0 }

@@ -1,0 +1,146 @@
+// Plays lessons on random canals. The odd ones use the whole of each range that a plan allows.
+import random
+import ./plan { Field, Offtake, Plan, Reach, Sluice }
+import ./simulation { Simulation }
+
+// Returns a value for a field. It's often at an end of the range, and otherwise near `usual`.
+fn draw(edit rng: random.Rng, field: Field, usual: F64) -> F64 {
+  match rng.below(8) {
+    0 => field.low
+    1 => field.high
+    else => (usual * (4.0 * rng.float() - 2.0).exp()).clamp(field.low, field.high)
+  }
+}
+
+fn draw_reach(edit rng: random.Rng, cell_length: F64, is_first: Bool) -> Reach {
+  bank_height = draw(edit rng, :reach_bank_height, 1.5)
+  sluice = Sluice {
+    width: draw(edit rng, :sluice_width, 2.0),
+    sill_height: draw(edit rng, :sluice_sill_height, 0.05),
+  }
+
+  Reach {
+    length: max(1.0, cell_length * 6.0 * rng.float()),
+    width: draw(edit rng, :reach_width, 3.0),
+    slope: draw(edit rng, :reach_slope, 0.001),
+    bank_height,
+    roughness: draw(edit rng, :reach_roughness, 0.02),
+    drop: if rng.below(3) == 0 { draw(edit rng, :reach_drop, 0.3) } else { 0.0 },
+    start_depth: bank_height * F64(rng.below(3)) / 2.0,
+    sluice: if is_first or rng.below(2) == 0 { sluice } else { none },
+  }
+}
+
+fn draw_plan(edit rng: random.Rng) -> Plan {
+  cell_length = draw(edit rng, :cell_length, 20.0)
+  reaches = List.filled_by(1 + rng.below(4), index => draw_reach(edit rng, cell_length, index == 0))
+  offtakes = List.filled_by(rng.below(4), _ => {
+    reach = rng.below(reaches.size)
+    Offtake {
+      reach,
+      distance: reaches[reach].length * F64(rng.below(3)) / 2.0,
+      width: draw(edit rng, :offtake_width, 0.5),
+      sill_height: draw(edit rng, :offtake_sill_height, 0.1),
+      ditch_depth: draw(edit rng, :offtake_ditch_depth, 0.2),
+    }
+  })
+
+  Plan {
+    reaches,
+    offtakes,
+    bed_level: draw(edit rng, :bed_level, 100.0),
+    source_depth: draw(edit rng, :source_depth, 2.0),
+    tail_weir_height: draw(edit rng, :tail_weir_height, 0.3),
+    cell_length,
+  }
+}
+
+fn move_gates(edit rng: random.Rng, edit canal: Simulation) {
+  openings = [0.0, 0.0, 1e-300, 0.01, 0.3, 1.0, 20.0]
+  for face in 0..canal.grid.faces.size {
+    if canal.grid.faces[face] is :sluice(_) { canal.set_sluice(face, openings[rng.below(7)]) }
+  }
+
+  for offtake in 0..canal.grid.outlets.size { canal.set_offtake(offtake, openings[rng.below(7)]) }
+}
+
+// The speed of a dam break's front, if it had the canal's whole height to fall from. No water can
+// go faster unless the scheme is making energy.
+fn speed_limit(canal: Simulation) -> F64 {
+  var top = canal.grid.source_level, bottom = canal.grid.source_level
+  for cell in canal.grid.cells {
+    (top, bottom) = (max(top, cell.bed + cell.bank_height), min(bottom, cell.bed))
+  }
+
+  2.0 * (9.81 * (top - bottom)).sqrt()
+}
+
+fn play_odd_lesson(seed: u32) {
+  var rng = random.new(seed)
+  var canal = Simulation(draw_plan(edit rng))
+  limit = speed_limit(canal)
+
+  for second in 0..200 {
+    if second % 50 == 0 { move_gates(edit rng, edit canal) }
+    before = copy canal.ledger
+    canal.run_second()
+
+    ledger = canal.ledger
+    gone = ledger.delivered.sum() + ledger.spilled.sum() + ledger.passed
+    expect ledger.initial + ledger.supplied == ledger.stored.sum() + gone
+    expect canal.motions.all(motion => motion.velocity.abs() <= limit)
+
+    for index, cell in canal.grid.cells {
+      expect ledger.stored[index] <= cell.capacity
+      if canal.grid.faces[index] is :sluice(gate) and gate.opening == 0.0 {
+        expect canal.motions[index].flow == 0.0
+      }
+    }
+
+    for index, outlet in canal.grid.outlets {
+      if outlet.gate.opening == 0.0 { expect ledger.delivered[index] == before.delivered[index] }
+    }
+  }
+}
+
+test "no canal loses water, overfills, leaks at a closed gate or blows up" (seed: u32) {
+  play_odd_lesson(seed)
+}
+
+test "a gate that floods a small ditch doesn't speed it up" { play_odd_lesson(25) }
+
+test "a great change of width adds no energy" {
+  play_odd_lesson(each(1_446_790_380, 4_085_090_825))
+}
+
+fn draw_usual_reach(edit rng: random.Rng, is_first: Bool) -> Reach {
+  width = 1.5 + 3.0 * rng.float()
+  Reach {
+    length: 40.0 + 100.0 * rng.float(),
+    width,
+    slope: 0.004 * rng.float().powi(2),
+    bank_height: 1.0 + rng.float(),
+    roughness: 0.015 + 0.02 * rng.float(),
+    drop: if rng.below(3) == 0 { rng.float() } else { 0.0 },
+    sluice: if is_first or rng.below(2) == 0 { Sluice { width: width * 0.7 } } else { none },
+  }
+}
+
+test "under fixed settings, an everyday canal settles and no gate hunts" (seed: u32) {
+  var rng = random.new(seed)
+  reaches = List.filled_by(3, index => draw_usual_reach(edit rng, index == 0))
+  offtakes: List<Offtake> = [Offtake { reach: rng.below(3), distance: 40.0, width: 0.6 }]
+  var canal = Simulation(Plan { reaches, offtakes, source_depth: 1.5, tail_weir_height: 0.3 })
+  canal.set_offtake(0, 0.3 * rng.float())
+  for index, reach in reaches {
+    if reach.sluice is not none { canal.set_sluice(canal.grid.heads[index], 0.2 + rng.float()) }
+  }
+
+  for _ in 0..8000 { canal.run_second() }
+
+  settled = copy canal.motions
+  for _ in 0..50 {
+    canal.run_second()
+    for face, motion in canal.motions { expect motion.flow.is_near(settled[face].flow, 0.002) }
+  }
+}
