@@ -158,6 +158,9 @@ export fn Canal.accounts(self) -> Accounts {
   claim result.initial + result.supplied
     == result.stored + result.delivered + result.spilled + result.passed
   claim result.stored >= 0 and result.delivered >= 0 and result.spilled >= 0 and result.passed >= 0
+  claim result.stored == @simulation.ledger.stored.sum()
+  claim result.delivered == @simulation.ledger.delivered.sum()
+  claim result.spilled == @simulation.ledger.spilled.sum()
 
   ledger = @simulation.ledger
   Accounts {

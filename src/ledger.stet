@@ -57,6 +57,7 @@ pub fn Ledger.deliver(edit self, cell: Size, offtake: Size, wanted: Milliliters)
   claim result == min(wanted, (old @stored)[cell])
   claim @delivered[offtake] == (old @delivered)[offtake] + result
   claim @stored[cell] == (old @stored)[cell] - result
+  claim every other, amount in @delivered { other == offtake or amount == (old @delivered)[other] }
 
   amount = min(wanted, @stored[cell])
   @stored[cell] -= amount
@@ -68,6 +69,8 @@ pub fn Ledger.deliver(edit self, cell: Size, offtake: Size, wanted: Milliliters)
 pub fn Ledger.spill(edit self, cell: Size, capacity: Milliliters) {
   claim @stored[cell] == min((old @stored)[cell], capacity)
   claim @spilled[cell] == (old @spilled)[cell] + max((old @stored)[cell] - capacity, 0)
+  claim every other, amount in @stored { other == cell or amount == (old @stored)[other] }
+  claim every other, amount in @spilled { other == cell or amount == (old @spilled)[other] }
 
   excess = @stored[cell] - capacity
   if excess <= 0 { return }

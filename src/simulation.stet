@@ -17,6 +17,8 @@ pub type Simulation {
   // For each offtake, in the latest step.
   pub readonly offtake_flows: List<F64>,
 }
+  claim @ledger.stored.size == @grid.cells.size
+  claim @ledger.delivered.size == @grid.outlets.size
 
 pub fn Simulation.new(plan: Plan) -> Simulation fails BadPlan {
   grid = Grid(plan)
@@ -78,11 +80,32 @@ fn Simulation.crossing_rate(self) -> F64 {
 // The gates go after the open faces, so that the levels they settle on are those that the step ends
 // with. A steady flow then doesn't depend on the step's length.
 fn Simulation.step(edit self, seconds: F64) {
+  claim @spilled_only_when_full(old @ledger)
+  claim @closed_farms_got_nothing(old @ledger)
+
   @accelerate(seconds)
   @cross_open_faces(seconds)
   @cross_gates(seconds)
   @deliver(seconds)
   @spill()
+}
+
+// No cell is over its banks, and any that has spilled is full to them.
+spec fn Simulation.spilled_only_when_full(self, before: Ledger) -> Bool {
+  before.spilled.size == @grid.cells.size and every index, cell in @grid.cells {
+    has_spilled = @ledger.spilled[index] != before.spilled[index]
+    if has_spilled {
+      @ledger.stored[index] == cell.capacity
+    } else {
+      @ledger.stored[index] <= cell.capacity
+    }
+  }
+}
+
+spec fn Simulation.closed_farms_got_nothing(self, before: Ledger) -> Bool {
+  before.delivered.size == @grid.outlets.size and every index, outlet in @grid.outlets {
+    if outlet.gate.opening <= 0.0 { @ledger.delivered[index] == before.delivered[index] }
+  }
 }
 
 // Finds the motion at every open face, from the state at the start of the step.
@@ -142,6 +165,9 @@ fn Simulation.exit_velocity(self, face: Size, flow: F64) -> F64 {
 }
 
 fn Simulation.deliver(edit self, seconds: F64) {
+  claim @closed_farms_got_nothing(old @ledger)
+  claim @ledger.spilled == old @ledger.spilled
+
   for index, outlet in @grid.outlets {
     wanted = volume_through(outlet.gate, @pool(outlet.cell), :fixed(outlet.ditch_level), seconds)
 
@@ -154,6 +180,8 @@ fn Simulation.deliver(edit self, seconds: F64) {
 // A bank is a weir that's as long as its cell, so it sheds any excess with almost no head. This
 // goes last, so that only water which found no other way out is spilled.
 fn Simulation.spill(edit self) {
+  claim @spilled_only_when_full(old @ledger)
+
   for index, cell in @grid.cells { @ledger.spill(index, cell.capacity) }
 }
 
