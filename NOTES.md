@@ -15,3 +15,16 @@
 5. A move takes as long to reach the far end as it would in a real canal, and still water stays still.
 6. Water spills only where the canal is full to its banks.
 7. A bad number from the trainer is refused, and changes nothing.
+
+## Other rules
+- The water moves each time that the clock reaches a whole second. A gate moves at once, and a
+  setting made partway through a second counts for all of that second.
+- A gate that's shut has a fourth regime, closed. An open one with no water at it is clear.
+- Water never goes over the top of a gate. It goes over the banks instead, as soon as it tops them.
+- A sill's height is measured from the bed at the middle of the neighboring cell, the higher one if
+  there are two. The headgate's is from the plan's bed level, unless the first cell is higher.
+- A gate that's clear still costs a little head, as its frame would.
+- A step in the bed with no sluice, and the tail, are weirs. Water ponds behind one until it can pass,
+  even at the foot of a steep reach.
+- A drained cell keeps a film of about 0.1 mm, which counts as stored.
+- Offtakes in the same cell draw in the plan's order, which shows only when the cell is nearly dry.

@@ -154,6 +154,7 @@ pub data Accounts {
   passed: Int,
 }
 
+// Totals the water in the whole canal.
 export fn Canal.accounts(self) -> Accounts {
   claim result.initial + result.supplied
     == result.stored + result.delivered + result.spilled + result.passed
@@ -229,6 +230,7 @@ export fn Canal.sluice(self, reach: Int) -> GateReading fails BadRequest {
   read_gate(gate, above.level(), below.level(), @simulation.motions[face].flow)
 }
 
+// Reads an offtake.
 export fn Canal.offtake(self, offtake: Int) -> OfftakeReading fails BadRequest {
   outlet = @simulation.grid.outlets.get(offtake) else fail :no_such_offtake
   flow = @simulation.offtake_flows[offtake]
