@@ -26,5 +26,5 @@
 - A gate that's clear still costs a little head, as its frame would.
 - A step in the bed with no sluice, and the tail, are weirs. Water ponds behind one until it can pass,
   even at the foot of a steep reach.
-- A drained cell keeps a film of about 0.1 mm, which counts as stored.
+- Water under 0.1 mm deep doesn't run along the canal, so a drained reach keeps a film, as stored.
 - Offtakes in the same cell draw in the plan's order, which shows only when the cell is nearly dry.

@@ -20,8 +20,12 @@ pub type Ledger {
 } where spilled.size == stored.size
   // Every drop is accounted for.
   claim @initial + @supplied == @stored.sum() + @delivered.sum() + @spilled.sum() + @passed
+  // Nothing can balance the accounts by changing what the canal began with.
+  claim every method { @initial == old @initial }
 
 pub fn Ledger.new(take stored: List<Milliliters>, offtake_count: Size) -> Ledger {
+  claim result.initial == stored.sum() and result.supplied == 0
+
   var initial = 0
   for amount in stored { initial += amount }
 
