@@ -93,3 +93,35 @@ test "a bad request is refused, and changes nothing" {
   expect canal.advance(Int.max_value()) fails :lesson_too_long
   expect canal == before
 }
+
+// One reach that starts dry, with some farms at its end.
+fn farms_at_the_tail(farms: List<Offtake>, tail_weir_height: F64, cell_length: F64) -> Canal {
+  reaches: List<Reach> = [Reach { ..gated(500.0), slope: 0.0005 }]
+  Canal(Plan { reaches, offtakes: farms, source_depth: 2.0, tail_weir_height, cell_length })
+}
+
+// Two farms at one place share all that the headgate passes. Their gates differ only in width.
+fn settled_neighbors(widths: [F64], cell_length: F64) -> Canal {
+  farms = widths.map(width => Offtake { reach: 0, distance: 500.0, width, ditch_depth: 1.0 })
+  var canal = farms_at_the_tail(farms, 3.0, cell_length)
+  canal.set_sluice(0, 0.1)
+  for farm in 0..farms.size { canal.set_offtake(farm, 0.5) }
+  canal.run(12h)
+  canal
+}
+
+test "two farms alike at one place each get half" {
+  set_time_limit(120s)
+  canal = settled_neighbors([1.0, 1.0], each(10.0, 50.0))
+  (first, second) = (canal.offtake(0).gate.flow, canal.offtake(1).gate.flow)
+  expect first.is_near(second, 0.001 * second)
+  expect first.is_near(canal.sluice(0).flow / 2.0, 0.001 * first)
+  expect first.is_near(0.33, 0.005)
+}
+
+test "a farm twice as wide as its neighbor gets twice as much, whichever is listed first" {
+  set_time_limit(120s)
+  (widths, wide, narrow) = each(([1.0, 0.5], 0, 1), ([0.5, 1.0], 1, 0))
+  canal = settled_neighbors(widths, each(10.0, 50.0))
+  expect (canal.offtake(wide).gate.flow / canal.offtake(narrow).gate.flow).is_near(2.0, 0.002)
+}
