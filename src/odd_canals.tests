@@ -31,19 +31,21 @@ fn draw_reach(edit rng: random.Rng, cell_length: F64, is_first: Bool) -> Reach {
   }
 }
 
+fn draw_offtake(edit rng: random.Rng, reaches: [Reach]) -> Offtake {
+  reach = rng.below(reaches.size)
+  Offtake {
+    reach,
+    distance: reaches[reach].length * F64(rng.below(3)) / 2.0,
+    width: draw(edit rng, :offtake_width, 0.5),
+    sill_height: draw(edit rng, :offtake_sill_height, 0.1),
+    ditch_depth: draw(edit rng, :offtake_ditch_depth, 0.2),
+  }
+}
+
 fn draw_plan(edit rng: random.Rng) -> Plan {
   cell_length = draw(edit rng, :cell_length, 20.0)
   reaches = List.filled_by(1 + rng.below(4), index => draw_reach(edit rng, cell_length, index == 0))
-  offtakes = List.filled_by(rng.below(4), _ => {
-    reach = rng.below(reaches.size)
-    Offtake {
-      reach,
-      distance: reaches[reach].length * F64(rng.below(3)) / 2.0,
-      width: draw(edit rng, :offtake_width, 0.5),
-      sill_height: draw(edit rng, :offtake_sill_height, 0.1),
-      ditch_depth: draw(edit rng, :offtake_ditch_depth, 0.2),
-    }
-  })
+  offtakes = List.filled_by(rng.below(4), _ => draw_offtake(edit rng, reaches))
 
   Plan {
     reaches,
@@ -55,13 +57,24 @@ fn draw_plan(edit rng: random.Rng) -> Plan {
   }
 }
 
-fn move_gates(edit rng: random.Rng, edit canal: Simulation) {
+// It has so many farms that most share a cell, or stand beside a gate.
+fn draw_crowded_plan(edit rng: random.Rng) -> Plan {
+  var plan = draw_plan(edit rng)
+  for _ in 0..5 * plan.reaches.size { plan.offtakes.push(draw_offtake(edit rng, plan.reaches)) }
+  plan
+}
+
+fn draw_opening(edit rng: random.Rng) -> F64 {
   openings = [0.0, 0.0, 1e-300, 0.01, 0.3, 1.0, 20.0]
+  openings[rng.below(7)]
+}
+
+fn move_gates(edit rng: random.Rng, edit canal: Simulation) {
   for face in 0..canal.grid.faces.size {
-    if canal.grid.faces[face] is :sluice(_) { canal.set_sluice(face, openings[rng.below(7)]) }
+    if canal.grid.faces[face] is :sluice(_) { canal.set_sluice(face, draw_opening(edit rng)) }
   }
 
-  for offtake in 0..canal.grid.outlets.size { canal.set_offtake(offtake, openings[rng.below(7)]) }
+  for offtake in 0..canal.grid.outlets.size { canal.set_offtake(offtake, draw_opening(edit rng)) }
 }
 
 // The speed of a dam break's front, if it had the canal's whole height to fall from. No water can
@@ -111,6 +124,33 @@ test "a gate that floods a small ditch doesn't speed it up" { play_odd_lesson(25
 
 test "a great change of width adds no energy" {
   play_odd_lesson(each(1_446_790_380, 4_085_090_825))
+}
+
+test "listing the farms in another order changes nothing, to the milliliter" (seed: u32) {
+  var rng = random.new(seed)
+  plan = draw_crowded_plan(edit rng)
+  var order = List.filled_by(plan.offtakes.size, index => index)
+  rng.shuffle(edit order)
+  var canal = Simulation(plan)
+  var shuffled = Simulation(Plan { ..plan, offtakes: order.map(index => plan.offtakes[index]) })
+
+  for second in 0..60 {
+    if second % 20 == 0 {
+      move_gates(edit rng, edit canal)
+      for index, face in canal.grid.faces {
+        if face is :sluice(gate) { shuffled.set_sluice(index, gate.opening) }
+      }
+
+      for place, farm in order {
+        shuffled.set_offtake(place, canal.grid.outlets[farm].gate.opening)
+      }
+    }
+
+    canal.run_second()
+    shuffled.run_second()
+    expect shuffled.ledger.delivered == order.map(farm => canal.ledger.delivered[farm])
+    expect shuffled.ledger.stored == canal.ledger.stored
+  }
 }
 
 fn draw_usual_reach(edit rng: random.Rng, is_first: Bool) -> Reach {
