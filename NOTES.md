@@ -15,6 +15,7 @@
 5. A move takes as long to reach the far end as it would in a real canal, and still water stays still.
 6. Water spills only where the canal is full to its banks.
 7. A bad number from the trainer is refused, and changes nothing.
+8. A farm's water doesn't depend on its place in the plan's list, even when water is short.
 
 ## Other rules
 - The water moves each time that the clock reaches a whole second. A gate moves at once, and a
@@ -27,4 +28,5 @@
 - A step in the bed with no sluice, and the tail, are weirs. Water ponds behind one until it can pass,
   even at the foot of a steep reach.
 - Water under 0.1 mm deep doesn't run along the canal, so a drained reach keeps a film, as stored.
-- Offtakes in the same cell draw in the plan's order, which shows only when the cell is nearly dry.
+- Offtakes in the same cell draw at one level. Each one's water is rounded down to whole milliliters
+  in each step, and what's left over stays in the canal.

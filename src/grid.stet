@@ -41,6 +41,19 @@ pub data Grid {
   // The face at the head of each reach.
   heads: List<Size>,
   outlets: List<Outlet>,
+  // For each cell, the indexes of its outlets.
+  outlets_by_cell: List<List<Size>>,
+}
+
+// The outlets of one cell.
+pub data Farms { outlets: [Outlet], indexes: [Size] }
+
+pub fn Grid.farms(self, cell: Size) -> Farms {
+  Farms { outlets: @outlets, indexes: @outlets_by_cell[cell] }
+}
+
+pub fn Farms.sum(self, amount: fn(Outlet) -> Int) -> Int {
+  @indexes.sum(index => amount(@outlets[index]))
 }
 
 // Lays out a plan, with all of its gates closed.
@@ -70,7 +83,11 @@ pub fn Grid.new(plan: Plan) -> Grid fails BadPlan {
   faces.push(:weir(weir(last.width, last.bed + plan.tail_weir_height)))
 
   outlets = place_offtakes(plan, cells, heads)
-  Grid { source_level: plan.bed_level + plan.source_depth, cells, faces, heads, outlets }
+  var outlets_by_cell = List.filled(cells.size, List<Size>())
+  for index, outlet in outlets { outlets_by_cell[outlet.cell].push(index) }
+
+  source_level = plan.bed_level + plan.source_depth
+  Grid { source_level, cells, faces, heads, outlets, outlets_by_cell }
 }
 
 // `distance` and `head_bed` say where the reach begins.

@@ -1,19 +1,6 @@
-// A square meter of canal, so a liter is a millimeter deep.
-fn tank(liters: Int) -> Pool {
-  cell = Cell {
-    reach: 0,
-    distance: 0.5,
-    length: 1.0,
-    width: 1.0,
-    bed: 0.0,
-    bank_height: 2.0,
-    roughness: 0.02,
-    capacity: 2_000_000,
-    start_volume: 0,
-  }
+import ./samples { square_meter }
 
-  :cell(cell, liters * 1000)
-}
+fn tank(liters: Int) -> Pool { :cell(square_meter(), liters * 1000) }
 
 test "between fixed levels, a gate passes what its law says" {
   gate = Gate { width: 1.0, sill: 0.0, opening: 0.3 }

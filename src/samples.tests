@@ -1,4 +1,5 @@
 // Canals that the tests share.
+import ./grid { Cell }
 import ./plan { Offtake, Plan, Reach, Sluice }
 
 // A dry earth channel, with no gate.
@@ -20,5 +21,20 @@ pub fn two_farms() -> Plan {
     source_depth: 2.0,
     tail_weir_height: 0.4,
     cell_length: 100.0,
+  }
+}
+
+// A square meter of canal, so a liter is a millimeter deep.
+pub fn square_meter() -> Cell {
+  Cell {
+    reach: 0,
+    distance: 0.5,
+    length: 1.0,
+    width: 1.0,
+    bed: 0.0,
+    bank_height: 2.0,
+    roughness: 0.02,
+    capacity: 2_000_000,
+    start_volume: 0,
   }
 }

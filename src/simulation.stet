@@ -5,6 +5,7 @@ import ./grid { Grid, to_milliliters }
 import ./ledger { Ledger, Milliliters, milliliters_per_cubic_meter }
 import ./passage { Pool, volume_through }
 import ./plan { BadPlan, Plan }
+import ./sharing { Sharing }
 
 // The share of a cell that the fastest wave may cross in one step.
 const courant_number = 0.5
@@ -168,12 +169,14 @@ fn Simulation.deliver(edit self, seconds: F64) {
   claim @closed_farms_got_nothing(old @ledger)
   claim @ledger.spilled == old @ledger.spilled
 
-  for index, outlet in @grid.outlets {
-    wanted = volume_through(outlet.gate, @pool(outlet.cell), :fixed(outlet.ditch_level), seconds)
+  for cell, indexes in @grid.outlets_by_cell {
+    if indexes.is_empty() { continue }
 
-    // A ditch never gives water back, as if it had a flap.
-    moved = @ledger.deliver(outlet.cell, index, max(wanted, 0))
-    @offtake_flows[index] = flow_of(moved, seconds)
+    sharing = Sharing(@grid.cells[cell], @ledger.stored[cell], @grid.farms(cell), seconds)
+    for index in indexes {
+      moved = @ledger.deliver(cell, index, sharing.share(@grid.outlets[index]))
+      @offtake_flows[index] = flow_of(moved, seconds)
+    }
   }
 }
 

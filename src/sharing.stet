@@ -1,0 +1,52 @@
+// Shares out a cell's water among its farms, for one step.
+//
+// They all draw at once, each as its gate's law says for the level that they leave between them.
+// The sums are of whole milliliters, so not even their rounding depends on the farms' order.
+import ./balance { balance_point }
+import ./grid { Cell, Farms, Outlet }
+import ./ledger { Milliliters, milliliters_per_cubic_meter }
+
+pub type Sharing { level: F64, seconds: F64, cutback: Cutback? = none }
+
+// A level moves by whole milliliters, so there may be none at which the farms want just what the
+// cell has given up. They then want `excess` too much, and `fall` less than that at `next_level`,
+// which is a milliliter lower. Each gives up the same fraction of its own part of that fall, so a
+// large gate that's barely flowing doesn't short its neighbors.
+type Cutback { next_level: F64, excess: Int, fall: Int } where 0 < excess <= fall
+
+pub fn Sharing.new(cell: Cell, volume: Int, farms: Farms, seconds: F64) -> Sharing {
+  taken = balance_point(amount => F64(total_demand(farms, cell.level(volume - amount), seconds)))
+  level = cell.level(volume - taken)
+  wanted = total_demand(farms, level, seconds)
+  if wanted == taken { return Sharing { level, seconds } }
+
+  next_level = cell.level(volume - taken - 1)
+  fall = wanted - total_demand(farms, next_level, seconds)
+  Sharing { level, seconds, cutback: Cutback { next_level, excess: wanted - taken, fall } }
+}
+
+// Returns what one of the farms gets.
+pub fn Sharing.share(self, outlet: Outlet) -> Milliliters {
+  claim if outlet.gate.opening <= 0.0 { result == 0 }
+
+  wanted = demand(outlet, @level, @seconds)
+  cutback = @cutback else return wanted
+  own_fall = wanted - demand(outlet, cutback.next_level, @seconds)
+  cut = own_fall.mul_div(cutback.excess, cutback.fall, :ceiling)
+    else panic("a fraction of an Int fits")
+  wanted - cut
+}
+
+fn total_demand(farms: Farms, level: F64, seconds: F64) -> Int {
+  farms.sum(outlet => demand(outlet, level, seconds))
+}
+
+// Returns what an offtake would pass if the canal stayed at a level.
+fn demand(outlet: Outlet, level: F64, seconds: F64) -> Milliliters {
+  // A ditch never gives water back, as if it had a flap.
+  flow = outlet.gate.flow(level, outlet.ditch_level)
+  if flow <= 0.0 { return 0 }
+
+  volume = flow * seconds * milliliters_per_cubic_meter
+  volume.to_int(0, 1 << 56) else panic("a gate's flow is out of range")
+}
