@@ -1,4 +1,4 @@
-import ./src/plan { Offtake, Reach }
+import ./src/plan { Offtake, Reach, Sluice }
 import ./src/samples { channel, gated, two_farms }
 
 fn Canal.run(edit self, time: Duration) { @advance(time.micros()) }
@@ -124,4 +124,77 @@ test "a farm twice as wide as its neighbor gets twice as much, whichever is list
   (widths, wide, narrow) = each(([1.0, 0.5], 0, 1), ([0.5, 1.0], 1, 0))
   canal = settled_neighbors(widths, each(10.0, 50.0))
   expect (canal.offtake(wide).gate.flow / canal.offtake(narrow).gate.flow).is_near(2.0, 0.002)
+}
+
+// Two flat reaches, with one farm beside the check gate between them and another near the tail.
+data CheckLesson {
+  near_farm: Offtake = Offtake { reach: 0, distance: 500.0, width: 1.0 },
+  check_opening: F64 = 0.3,
+  far_opening: F64 = 0.1,
+}
+
+fn CheckLesson.settled_check(self, cell_length: F64) -> GateReading {
+  flat = Reach { ..gated(500.0), slope: 0.0, start_depth: 1.2 }
+  var canal = Canal(Plan {
+    reaches: [flat, Reach { ..flat, sluice: Sluice { width: 3.0 } }],
+    offtakes: [@near_farm, Offtake { reach: 1, distance: 400.0, width: 0.3 }],
+    source_depth: 2.0,
+    tail_weir_height: 3.0,
+    cell_length,
+  })
+
+  canal.set_sluice(0, 0.25)
+  canal.set_sluice(1, @check_opening)
+  canal.set_offtake(0, 0.4)
+  canal.set_offtake(1, @far_opening)
+  canal.run(12h)
+  canal.sluice(1)
+}
+
+fn GateReading.fall(self) -> F64 { @upstream_level - @downstream_level }
+
+test "the water falls across a check gate that has a farm just above it" {
+  set_time_limit(120s)
+  check = CheckLesson {}.settled_check(each(10.0, 50.0))
+  expect check.regime == :drowned
+  expect 0.0010 <= check.fall() <= 0.0012
+  expect check.flow.is_near(0.092, 0.001)
+}
+
+test "it falls further across that check at a smaller opening" {
+  set_time_limit(120s)
+  check = CheckLesson { check_opening: 0.1 }.settled_check(each(10.0, 50.0))
+  expect 0.011 <= check.fall() <= 0.0125
+}
+
+test "it stands level across that check when nothing is drawn below" {
+  set_time_limit(120s)
+  check = CheckLesson { far_opening: 0.0 }.settled_check(each(10.0, 50.0))
+  expect check.fall().abs() <= 0.0001
+}
+
+test "a check gate with a farm just below it passes what its levels call for" {
+  set_time_limit(120s)
+  near_farm = Offtake { reach: 1, distance: 0.0, width: 1.0 }
+  check = CheckLesson { near_farm }.settled_check(each(10.0, 50.0))
+  gate = Gate { width: 3.0, sill: 0.0, opening: 0.3 }
+  expected = gate.flow(check.upstream_level, check.downstream_level)
+  expect check.flow > 1.0
+  expect check.flow.is_near(expected, 0.01 * expected)
+}
+
+test "nothing goes over the tail weir while a farm holds the water below its crest" {
+  set_time_limit(120s)
+  farm = Offtake { reach: 0, distance: 500.0, width: 1.0 }
+  var canal = farms_at_the_tail([farm], 0.53, each(10.0, 50.0))
+  canal.set_sluice(0, 0.085)
+  canal.set_offtake(0, 1.0)
+  canal.run(12h)
+
+  cells = canal.profile()
+  tail = cells[cells.size - 1]
+  expect tail.outflow == 0.0
+  expect (tail.level - tail.bed).is_near(0.525, 0.001)
+  expect canal.sluice(0).flow.is_near(0.641, 0.001)
+  expect canal.offtake(0).gate.flow.is_near(canal.sluice(0).flow, 1e-5)
 }
