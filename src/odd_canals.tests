@@ -1,5 +1,7 @@
 // Plays lessons on random canals. The odd ones use the whole of each range that a plan allows.
 import random
+import ../canal { Canal, GateReading }
+import ./gate { Gate, weir }
 import ./plan { Field, Offtake, Plan, Reach, Sluice }
 import ./simulation { Simulation }
 
@@ -183,4 +185,116 @@ test "under fixed settings, an everyday canal settles and no gate hunts" (seed: 
     canal.run_second()
     for face, motion in canal.motions { expect motion.flow.is_near(settled[face].flow, 0.002) }
   }
+}
+
+fn move_every_gate(edit rng: random.Rng, edit lesson: Canal, plan: Plan) {
+  for index, reach in plan.reaches {
+    if reach.sluice is not none { lesson.set_sluice(index, draw_opening(edit rng)) }
+  }
+
+  for offtake in 0..plan.offtakes.size { lesson.set_offtake(offtake, draw_opening(edit rng)) }
+}
+
+// A sluice, a weir or an offtake, as the trainer sees it.
+data Sighting { gate: Gate, above: F64, below: F64, flow: F64, is_one_way: Bool = false }
+
+fn sighting(reading: GateReading, width: F64) -> Sighting {
+  Sighting {
+    gate: Gate { width, sill: reading.sill, opening: reading.opening },
+    above: reading.upstream_level,
+    below: reading.downstream_level,
+    flow: reading.flow,
+  }
+}
+
+// Returns every gate and weir, from just the plan and the readings.
+fn sightings(lesson: Canal, plan: Plan) -> List<Sighting> {
+  var found = List<Sighting>()
+  for index, offtake in plan.offtakes {
+    found.push(Sighting { ..sighting(lesson.offtake(index).gate, offtake.width), is_one_way: true })
+  }
+
+  cells = lesson.profile()
+  for index, reach in plan.reaches {
+    if reach.sluice is some(sluice) {
+      found.push(sighting(lesson.sluice(index), sluice.width))
+    } else if reach.drop != 0.0 {
+      head = cells.count(cell => cell.reach < index)
+      (upper, lower) = (cells[head - 1], cells[head])
+      step = weir(min(reach.width, plan.reaches[index - 1].width), max(upper.bed, lower.bed))
+      found.push(Sighting {
+        gate: step,
+        above: upper.level,
+        below: lower.level,
+        flow: lower.inflow,
+      })
+    }
+  }
+
+  last = cells[cells.size - 1]
+  tail = weir(plan.reaches[last.reach].width, last.bed + plan.tail_weir_height)
+  found.push(Sighting { gate: tail, above: last.level, below: last.bed, flow: last.outflow })
+  found
+}
+
+fn Sighting.runs_downhill(self) -> Bool {
+  if @flow > 0.0 { return @above > max(@below, @gate.sill) }
+  @flow == 0.0 or (@below > max(@above, @gate.sill) and not @is_one_way)
+}
+
+// Rounding to whole milliliters may move a level by `level_error`, and a flow by `flow_error`.
+fn Sighting.follows_its_levels(self, level_error: F64, flow_error: F64) -> Bool {
+  least = @gate.flow(@above - level_error, @below + level_error)
+  most = @gate.flow(@above + level_error, @below - level_error)
+  if @is_one_way and most <= 0.0 { return @flow == 0.0 }
+  least - flow_error <= @flow <= most + flow_error
+}
+
+// Looks at every gate in every second, so it doesn't wait for the canal to settle.
+fn watch_the_gates(edit rng: random.Rng, plan: Plan, seconds: Int) {
+  // The rounding is a milliliter for each gate at a cell, and a milliliter in each step.
+  start = Simulation(plan)
+  var level_error = 0.0, steps_per_second = 1.0
+  for index, cell in start.grid.cells {
+    milliliters = F64(2 + start.grid.outlets.count(outlet => outlet.cell == index))
+    level_error = max(level_error, milliliters * 1e-6 / (cell.length * cell.width))
+    steps_per_second = max(steps_per_second, 4.0 * speed_limit(start) / cell.length)
+  }
+
+  var lesson = Canal(plan)
+  for second in 0..seconds {
+    if second % (seconds / 3) == 0 { move_every_gate(edit rng, edit lesson, plan) }
+    lesson.advance(1_000_000)
+
+    seen = sightings(lesson, plan)
+    expect seen.filter(one => not one.runs_downhill()) == []
+    expect seen.filter(one => not one.follows_its_levels(level_error, steps_per_second * 1e-6))
+      == []
+  }
+}
+
+test "every gate of an odd canal runs downhill, at the rate that its levels call for" (seed: u32) {
+  var rng = random.new(seed)
+  plan = draw_crowded_plan(edit rng)
+  watch_the_gates(edit rng, plan, 60)
+}
+
+test "so does every gate of an everyday canal that has farms on both sides of each" (seed: u32) {
+  var rng = random.new(seed)
+  reaches = List.filled_by(3, index => Reach {
+    ..draw_usual_reach(edit rng, index == 0),
+    start_depth: rng.float(),
+  })
+
+  offtakes = List.filled_by(9, index => Offtake {
+    reach: index % 3,
+    distance: if index < 3 { 0.0 } else { reaches[index % 3].length },
+    width: 0.2 + rng.float(),
+    sill_height: 0.3 * rng.float(),
+    ditch_depth: rng.float(),
+  })
+
+  cell_length = 10.0 + 40.0 * rng.float()
+  plan = Plan { reaches, offtakes, source_depth: 1.5, tail_weir_height: rng.float(), cell_length }
+  watch_the_gates(edit rng, plan, 900)
 }
