@@ -11,11 +11,14 @@
 2. Fast-forwarding a lesson doesn't change how it ends.
 3. A gate is free, drowned or clear of the water according to the levels on its two sides. Backing
    up the canal slows a drowned gate, and leaves a free one alone.
-4. A closed gate passes nothing, and no gate passes water uphill.
+4. A closed gate passes nothing. By the levels that the trainer is shown, no gate passes water uphill,
+   and no weir passes it from below its crest, to within 0.1 mm.
 5. A move takes as long to reach the far end as it would in a real canal, and still water stays still.
 6. Water spills only where the canal is full to its banks.
 7. A bad number from the trainer is refused, and changes nothing.
 8. A farm's water doesn't depend on its place in the plan's list, even when water is short.
+9. Once a canal has settled, each sluice and offtake passes what its opening and the two levels in its
+   reading call for, to within 1%, apart from rounding to whole milliliters.
 
 ## Other rules
 - The water moves each time that the clock reaches a whole second. A gate moves at once, and a

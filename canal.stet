@@ -226,8 +226,8 @@ pub data OfftakeReading { gate: GateReading, delivered: Int }
 // Reads the sluice at the head of a reach.
 export fn Canal.sluice(self, reach: Int) -> GateReading fails BadRequest {
   (face, gate) = @find_sluice(reach)
-  (above, below) = (@simulation.pool_above(face), @simulation.pool_below(face))
-  read_gate(gate, above.level(), below.level(), @simulation.motions[face].flow)
+  (above, below) = (@simulation.level_above(face), @simulation.level(face))
+  read_gate(gate, above, below, @simulation.motions[face].flow)
 }
 
 // Reads an offtake.

@@ -1,11 +1,12 @@
 // Solves for an amount of water whose own moving changes how much should move.
 
 // Returns an amount that's less than one from its own `demand`, or else the last that's short of
-// it. The demand mustn't rise as the amount grows.
+// it. The demand mustn't rise as the amount grows, except by rounding, which the answer may then be
+// off by. `first` is the demand at 0.
 //
 // This is the Illinois form of false position, and it usually takes three or four tries.
-pub fn balance_point(demand: fn(Int) -> F64) -> Size {
-  var low = 0, low_gap = demand(0)
+pub fn balance_point(first: F64, demand: fn(Int) -> F64) -> Size {
+  var low = 0, low_gap = first
   if low_gap < 1.0 { return 0 }
 
   var high = (low_gap + 1.0).to_int(0, 1 << 56) else panic("a gate's flow is out of range")

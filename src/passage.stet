@@ -1,20 +1,23 @@
-// Works out how much water gets through a gate in one step.
+// Works out how much water gets through a sluice or over a weir in one step.
 //
-// The gate's law is applied to the levels at the end of the step. Applied to those at the start, it
-// would overshoot and rattle, since a drowned gate's flow changes without limit as the levels meet.
+// The gate's law is applied to the levels at the end of the step, once the farms on either side
+// have drawn. Applied to those at the start, it would overshoot and rattle, since a drowned gate's
+// flow changes without limit as the levels meet.
 import ./balance { balance_point }
 import ./gate { Gate }
-import ./grid { Cell }
+import ./grid { Cell, Farms }
 import ./ledger { milliliters_per_cubic_meter }
+import ./sharing { volume_left }
 
-// The water on one side of a gate. A source or a ditch is so large that its level doesn't change.
-pub type Pool = fixed(F64) | cell(Cell, Int)
+// The water on one side of a gate. The source is so large that its level doesn't change.
+pub type Pool = fixed(F64) | cell(Cell, Int, Farms)
 
-// Returns the level once the pool has gained some milliliters, or lost them if that's negative.
-pub fn Pool.level(self, gained: Int = 0) -> F64 {
+// Returns the level that the pool ends a step with, if the gate gives it some milliliters, or takes
+// them if that's negative.
+fn Pool.final_level(self, gained: Int, seconds: F64) -> F64 {
   match self {
     :fixed(level) => level
-    :cell(cell, volume) => cell.level(volume + gained)
+    :cell(cell, volume, farms) => cell.level(volume_left(cell, volume + gained, farms, seconds))
   }
 }
 
@@ -22,16 +25,27 @@ pub fn Pool.level(self, gained: Int = 0) -> F64 {
 pub fn volume_through(gate: Gate, above: Pool, below: Pool, seconds: F64) -> Int {
   // A closed gate passes nothing, and no gate passes water uphill.
   claim if gate.opening <= 0.0 { result == 0 }
-  claim if result > 0 { above.level() > below.level() }
-  claim if result < 0 { above.level() < below.level() }
+  claim if result > 0 {
+    above.final_level(0, seconds) > below.final_level(0, seconds)
+  }
 
-  flow = gate.flow(above.level(), below.level())
-  if flow > 0.0 { return volume_downhill(gate, above, below, seconds) }
-  if flow < 0.0 { return -volume_downhill(gate, below, above, seconds) }
+  claim if result < 0 {
+    above.final_level(0, seconds) < below.final_level(0, seconds)
+  }
+
+  flow = flow_after(gate, above, below, 0, seconds)
+  if flow > 0.0 { return volume_downhill(gate, above, below, flow, seconds) }
+  if flow < 0.0 { return -volume_downhill(gate, below, above, -flow, seconds) }
   0
 }
 
-fn volume_downhill(gate: Gate, high: Pool, low: Pool, seconds: F64) -> Size {
+// `flow` is the gate's with nothing moved.
+fn volume_downhill(gate: Gate, high: Pool, low: Pool, flow: F64, seconds: F64) -> Size {
   scale = seconds * milliliters_per_cubic_meter
-  balance_point(moved => gate.flow(high.level(-moved), low.level(moved)) * scale)
+  balance_point(flow * scale, moved => flow_after(gate, high, low, moved, seconds) * scale)
+}
+
+// Returns the flow that the step's final levels call for, if `moved` milliliters go through.
+fn flow_after(gate: Gate, giver: Pool, taker: Pool, moved: Int, seconds: F64) -> F64 {
+  gate.flow(giver.final_level(-moved, seconds), taker.final_level(moved, seconds))
 }

@@ -1,6 +1,8 @@
 import ./samples { square_meter }
 
-fn tank(liters: Int) -> Pool { :cell(square_meter(), liters * 1000) }
+fn tank(liters: Int) -> Pool {
+  :cell(square_meter(), liters * 1000, Farms { outlets: [], indexes: [] })
+}
 
 test "between fixed levels, a gate passes what its law says" {
   gate = Gate { width: 1.0, sill: 0.0, opening: 0.3 }
@@ -29,7 +31,8 @@ test "the search agrees with plain bisection" (
   var expected = 0
   for bit in reverse 0..32 {
     more = expected + (1 << bit)
-    if gate.flow(above.level(-more), below.level(more)) * 1e6 >= F64(more) { expected = more }
+    flow = gate.flow(above.final_level(-more, 1.0), below.final_level(more, 1.0))
+    if flow * 1e6 >= F64(more) { expected = more }
   }
 
   expect (volume_through(gate, above, below, 1.0) - expected).abs() <= 1

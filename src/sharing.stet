@@ -6,7 +6,8 @@ import ./balance { balance_point }
 import ./grid { Cell, Farms, Outlet }
 import ./ledger { Milliliters, milliliters_per_cubic_meter }
 
-pub type Sharing { level: F64, seconds: F64, cutback: Cutback? = none }
+// `wanted` is what the farms' gates would pass in all, at `level`.
+pub type Sharing { level: F64, wanted: Int, seconds: F64, cutback: Cutback? = none }
 
 // A level moves by whole milliliters, so there may be none at which the farms want just what the
 // cell has given up. They then want `excess` too much, and `fall` less than that at `next_level`,
@@ -15,14 +16,16 @@ pub type Sharing { level: F64, seconds: F64, cutback: Cutback? = none }
 type Cutback { next_level: F64, excess: Int, fall: Int } where 0 < excess <= fall
 
 pub fn Sharing.new(cell: Cell, volume: Int, farms: Farms, seconds: F64) -> Sharing {
-  taken = balance_point(amount => F64(total_demand(farms, cell.level(volume - amount), seconds)))
+  first = F64(total_demand(farms, cell.level(volume), seconds))
+  taken =
+    balance_point(first, amount => F64(total_demand(farms, cell.level(volume - amount), seconds)))
   level = cell.level(volume - taken)
   wanted = total_demand(farms, level, seconds)
-  if wanted == taken { return Sharing { level, seconds } }
+  if wanted == taken { return Sharing { level, wanted, seconds } }
 
   next_level = cell.level(volume - taken - 1)
   fall = wanted - total_demand(farms, next_level, seconds)
-  Sharing { level, seconds, cutback: Cutback { next_level, excess: wanted - taken, fall } }
+  Sharing { level, wanted, seconds, cutback: Cutback { next_level, excess: wanted - taken, fall } }
 }
 
 // Returns what one of the farms gets.
@@ -35,6 +38,15 @@ pub fn Sharing.share(self, outlet: Outlet) -> Milliliters {
   cut = own_fall.mul_div(cutback.excess, cutback.fall, :ceiling)
     else panic("a fraction of an Int fits")
   wanted - cut
+}
+
+// Returns what a cell holds once its farms have had their shares.
+pub fn volume_left(cell: Cell, volume: Int, farms: Farms, seconds: F64) -> Int {
+  if farms.indexes.is_empty() { return volume }
+
+  sharing = Sharing(cell, volume, farms, seconds)
+  if sharing.cutback is none { return volume - sharing.wanted }
+  volume - farms.sum(outlet => sharing.share(outlet))
 }
 
 fn total_demand(farms: Farms, level: F64, seconds: F64) -> Int {

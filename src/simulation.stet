@@ -5,7 +5,7 @@ import ./grid { Grid, to_milliliters }
 import ./ledger { Ledger, Milliliters, milliliters_per_cubic_meter }
 import ./passage { Pool, volume_through }
 import ./plan { BadPlan, Plan }
-import ./sharing { Sharing }
+import ./sharing { Sharing, volume_left }
 
 // The share of a cell that the fastest wave may cross in one step.
 const courant_number = 0.5
@@ -31,17 +31,24 @@ pub fn Simulation.new(plan: Plan) -> Simulation fails BadPlan {
 
 pub fn Simulation.level(self, cell: Size) -> F64 { @grid.cells[cell].level(@ledger.stored[cell]) }
 
+// Returns the level just upstream of a face.
+pub fn Simulation.level_above(self, face: Size) -> F64 {
+  if face == 0 { @grid.source_level } else { @level(face - 1) }
+}
+
 // Returns the water just upstream of a face.
-pub fn Simulation.pool_above(self, face: Size) -> Pool {
+fn Simulation.pool_above(self, face: Size) -> Pool {
   if face == 0 { :fixed(@grid.source_level) } else { @pool(face - 1) }
 }
 
 // Returns the water just downstream of a face. Beyond the tail, it falls away to the canal's bed.
-pub fn Simulation.pool_below(self, face: Size) -> Pool {
+fn Simulation.pool_below(self, face: Size) -> Pool {
   if face == @grid.cells.size { :fixed(@grid.cells[face - 1].bed) } else { @pool(face) }
 }
 
-fn Simulation.pool(self, cell: Size) -> Pool { :cell(@grid.cells[cell], @ledger.stored[cell]) }
+fn Simulation.pool(self, cell: Size) -> Pool {
+  :cell(@grid.cells[cell], @ledger.stored[cell], @grid.farms(cell))
+}
 
 pub fn Simulation.set_sluice(edit self, face: Size, opening: F64) {
   :sluice(gate) = edit @grid.faces[face] else panic("that face has no sluice")
@@ -78,8 +85,10 @@ fn Simulation.crossing_rate(self) -> F64 {
   rate
 }
 
-// The gates go after the open faces, so that the levels they settle on are those that the step ends
-// with. A steady flow then doesn't depend on the step's length.
+// The levels that each gate settles on have to be those that the step ends with, since the trainer
+// is shown them, and a steady flow then doesn't depend on the step's length. So the gates go after
+// the open faces, and allow for what the farms will draw next. No cell has a gate at both ends, and
+// spilling changes no level.
 fn Simulation.step(edit self, seconds: F64) {
   claim @spilled_only_when_full(old @ledger)
   claim @closed_farms_got_nothing(old @ledger)
@@ -146,13 +155,13 @@ fn Simulation.cross_gates(edit self, seconds: F64) {
 
     wanted = volume_through(gate, @pool_above(face), @pool_below(face), seconds)
     flow = flow_of(@ledger.cross(face, wanted), seconds)
-    @motions[face] = Motion { velocity: @exit_velocity(face, flow), flow }
+    @motions[face] = Motion { velocity: @exit_velocity(face, flow, seconds), flow }
   }
 }
 
 // Returns how fast a gate's flow enters the cell that receives it. The jet spends itself close to
 // the gate, so this is the cell's mean velocity, and at most the critical one.
-fn Simulation.exit_velocity(self, face: Size, flow: F64) -> F64 {
+fn Simulation.exit_velocity(self, face: Size, flow: F64, seconds: F64) -> F64 {
   index = if flow > 0.0 { face } else { face - 1 }
   if flow == 0.0 or not 0 <= index < @grid.cells.size { return 0.0 }
 
@@ -162,7 +171,8 @@ fn Simulation.exit_velocity(self, face: Size, flow: F64) -> F64 {
   // A flow whose critical depth is above the banks goes over them, and not faster down the canal.
   critical_depth = min((unit_flow * unit_flow / gravity).cbrt(), cell.bank_height)
   critical_speed = (gravity * critical_depth).sqrt()
-  min(unit_flow / cell.depth(@ledger.stored[index]), critical_speed).copysign(flow)
+  depth = cell.depth(volume_left(cell, @ledger.stored[index], @grid.farms(index), seconds))
+  min(unit_flow / depth, critical_speed).copysign(flow)
 }
 
 fn Simulation.deliver(edit self, seconds: F64) {

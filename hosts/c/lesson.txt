@@ -12,10 +12,10 @@ m3/s   headgate      upper check   lower check   near farm   far farm  spilled m
 16:00  1.40 free     1.25 free     1.25 clear         0.15       0.51           0
 17:00  1.40 free     1.25 free     1.25 clear         0.15       0.51           0
 17:00  The upper check is shut.
-18:00  1.00 drowned  0.00 closed   1.13 clear         0.30       0.51         193
+18:00  1.00 drowned  0.00 closed   1.13 clear         0.30       0.51         194
 19:00  1.03 drowned  0.00 closed   0.80 clear         0.30       0.50        2874
-20:00  1.03 drowned  0.00 closed   0.55 clear         0.30       0.48        5496
-21:00  1.03 drowned  0.00 closed   0.37 clear         0.30       0.45        8118
-22:00  1.03 drowned  0.00 closed   0.24 clear         0.30       0.41       10741
-23:00  1.03 drowned  0.00 closed   0.15 clear         0.30       0.38       13363
-Of 78506 m3 supplied, 12434 is stored, 31626 was delivered, 13363 spilled and 21083 passed on.
+20:00  1.03 drowned  0.00 closed   0.55 clear         0.30       0.48        5497
+21:00  1.03 drowned  0.00 closed   0.37 clear         0.30       0.45        8119
+22:00  1.03 drowned  0.00 closed   0.24 clear         0.30       0.42       10741
+23:00  1.03 drowned  0.00 closed   0.15 clear         0.30       0.38       13364
+Of 78506 m3 supplied, 12440 is stored, 31690 was delivered, 13364 spilled and 21012 passed on.
