@@ -6,6 +6,8 @@
 //
 // This is the Illinois form of false position, and it usually takes three or four tries.
 pub fn balance_point(first: F64, demand: fn(Int) -> F64) -> Size {
+  claim if result > 0 { demand(result) > 0.0 }
+
   var low = 0, low_gap = first
   if low_gap < 1.0 { return 0 }
 
@@ -13,11 +15,16 @@ pub fn balance_point(first: F64, demand: fn(Int) -> F64) -> Size {
   var high_gap = demand(high) - F64(high), was_low = false
 
   while high - low > 1 {
+    invariant low == 0 or demand(low) > 0.0
     decreases high - low
 
     estimate = F64(low) + F64(high - low) * low_gap / (low_gap - high_gap)
     guess = estimate.to_int_clamped(low + 1, high - 1)
-    gap = demand(guess) - F64(guess)
+    wanted = demand(guess)
+    gap = wanted - F64(guess)
+    prove F64(guess) >= 1.0
+    prove if gap > -1.0 { wanted > 0.0 }
+    prove identical(wanted, demand(guess))
     if gap.abs() < 1.0 { return guess }
 
     // If the same end moves twice, the other counts for less, so that it isn't left behind.

@@ -42,6 +42,7 @@ pub fn Gate.flow(self, upstream: F64, downstream: F64) -> F64 {
   claim if @opening <= 0.0 { result == 0.0 }
   claim if result > 0.0 { upstream > downstream }
   claim if result < 0.0 { upstream < downstream }
+  claim if result > 0.0 { upstream > @sill }
 
   (head, tail) = @depths(upstream, downstream)
   if @opening <= 0.0 or head <= 0.0 { return 0.0 }

@@ -33,14 +33,31 @@ pub fn volume_through(gate: Gate, above: Pool, below: Pool, seconds: F64) -> Int
     above.final_level(0, seconds) < below.final_level(0, seconds)
   }
 
+  // Nor does it pass so much that the water ends up uphill, or at or below the sill.
+  claim if result > 0 and 0.0 < seconds <= 1.0 {
+    runs_downhill(gate, above.final_level(-result, seconds), below.final_level(result, seconds))
+  }
+
+  claim if result < 0 and 0.0 < seconds <= 1.0 {
+    runs_downhill(gate, below.final_level(result, seconds), above.final_level(-result, seconds))
+  }
+
   flow = flow_after(gate, above, below, 0, seconds)
   if flow > 0.0 { return volume_downhill(gate, above, below, flow, seconds) }
   if flow < 0.0 { return -volume_downhill(gate, below, above, -flow, seconds) }
   0
 }
 
+spec fn runs_downhill(gate: Gate, from_level: F64, to_level: F64) -> Bool {
+  from_level > to_level and from_level > gate.sill
+}
+
 // `flow` is the gate's with nothing moved.
 fn volume_downhill(gate: Gate, high: Pool, low: Pool, flow: F64, seconds: F64) -> Size {
+  claim if result > 0 and 0.0 < seconds <= 1.0 {
+    flow_after(gate, high, low, result, seconds) > 0.0
+  }
+
   scale = seconds * milliliters_per_cubic_meter
   balance_point(flow * scale, moved => flow_after(gate, high, low, moved, seconds) * scale)
 }
