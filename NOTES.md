@@ -1,10 +1,4 @@
 # Notes
-## Open questions
-- SPEC.md names four places for water to go, and none is back upstream. If the canal stands higher
-  than its source, water does run back through an open headgate here, and comes off what was supplied.
-- SPEC.md doesn't say what lies beyond the canal. Here the source keeps one level, each farm ditch
-  keeps one level and never gives water back, and the tail is a weir that nothing backs up.
-
 ## Rules that must always hold
 1. Every drop is stored, delivered, spilled or passed downstream, even when a reach runs dry and
    refills. No place ever holds less than nothing.
@@ -21,6 +15,10 @@
    reading call for, to within 1%, apart from rounding to whole milliliters.
 
 ## Other rules
+- If the canal stands higher than its source, water runs back through an open headgate, and comes off
+  what was supplied.
+- The source and the farm ditches keep their levels, a ditch gives nothing back, and nothing backs up
+  the tail weir.
 - The water moves each time that the clock reaches a whole second. A gate moves at once, and a
   setting made partway through a second counts for all of that second.
 - A gate that's shut has a fourth regime, closed. An open one with no water at it is clear.

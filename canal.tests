@@ -37,6 +37,17 @@ test "closing a check gate backs up the canal, which drowns the headgate and slo
   expect canal.offtake(0).gate.flow > 1.2 * farm.flow
 }
 
+test "water runs back through an open headgate, and comes off what was supplied" {
+  reach = Reach { ..gated(200.0), start_depth: 1.7 }
+  var canal = Canal(Plan { reaches: [reach], source_depth: 1.0, tail_weir_height: 3.0 })
+  canal.set_sluice(0, 0.2)
+  canal.run(1m)
+
+  (headgate, water) = (canal.sluice(0), canal.accounts())
+  expect headgate.flow < 0.0 and headgate.upstream_level == 1.0
+  expect water.supplied < 0 and water.supplied == water.stored - water.initial
+}
+
 test "the readings agree with each other" {
   var canal = Canal(Plan { ..two_farms(), bed_level: 100.0 })
   canal.set_sluice(0, 0.3)
