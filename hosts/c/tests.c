@@ -114,8 +114,9 @@ static void test_refusals(void) {
 }
 
 // It has the most cells that are allowed, all as large as they can be, and they start full.
+// Two farms share the end of each reach.
 static void test_largest_canal(void) {
-  enum { REACHES = 100 };
+  enum { REACHES = 100, FARMS = 2 * REACHES };
   canal_Reach reaches[REACHES];
   for (int index = 0; index < REACHES; index++) {
     reaches[index] = (canal_Reach){
@@ -123,13 +124,27 @@ static void test_largest_canal(void) {
       .sluice = {.is_some = true, .value = {.width = 200}},
     };
   }
-  canal_Plan plan = {.reaches = {.data = reaches, .size = REACHES}, .source_depth = 20, .cell_length = 1000};
+  canal_Offtake farms[FARMS];
+  for (int index = 0; index < FARMS; index++) {
+    farms[index] = (canal_Offtake){.reach = index % REACHES, .distance = 1e6, .width = 200};
+  }
+  canal_Plan plan = {
+    .reaches = {.data = reaches, .size = REACHES},
+    .offtakes = {.data = farms, .size = FARMS},
+    .source_depth = 20,
+    .cell_length = 1000,
+  };
   canal_CanalOrBadPlan made = canal_Canal_new(&plan);
   EXPECT(made.kind == canal_CanalOrBadPlan_ok);
 
   for (int index = 0; index < REACHES; index++) SUCCEEDS(canal_Canal_set_sluice(&made.ok, index, 20));
+  for (int index = 0; index < FARMS; index++) SUCCEEDS(canal_Canal_set_offtake(&made.ok, index, 20));
   SUCCEEDS(canal_Canal_advance(&made.ok, 300 * SECOND));
   EXPECT(is_balanced(&made.ok) && canal_Canal_accounts(&made.ok).passed > 0);
+  for (int index = 0; index < REACHES; index++) {
+    int64_t delivered = canal_Canal_offtake(&made.ok, index).ok.delivered;
+    EXPECT(delivered > 0 && delivered == canal_Canal_offtake(&made.ok, index + REACHES).ok.delivered);
+  }
 
   canal_CellReadingList cells = canal_Canal_profile(&made.ok);
   EXPECT(cells.size == 100000);
