@@ -57,7 +57,7 @@ fn total_demand(farms: Farms, level: F64, seconds: F64) -> Int {
 fn demand(outlet: Outlet, level: F64, seconds: F64) -> Milliliters {
   // A ditch never gives water back, as if it had a flap.
   flow = outlet.gate.flow(level, outlet.ditch_level)
-  if flow <= 0.0 { return 0 }
+  if not flow > 0.0 { return 0 }
 
   volume = flow * seconds * milliliters_per_cubic_meter
   volume.to_int(0, 1 << 56) else panic("a gate's flow is out of range")

@@ -38,3 +38,9 @@ test "water that's over the banks doesn't add to a farm's share" {
   outlet = farm(0.1, 0.0)
   expect F64(shares(5_000_000, [outlet])[0]).is_near(outlet.gate.flow(2.0, 0.0) * 1e6, 1.0)
 }
+
+// A plan may have such heights, and the gate law's products underflow on them.
+test "a dry cell gives nothing to a farm whose sill and ditch are vanishingly low" {
+  gate = Gate { width: 1.0, sill: 1e-301, opening: 0.3 }
+  expect shares(0, [Outlet { cell: 0, gate, ditch_level: 1e-300 }]) == [0]
+}
