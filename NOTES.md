@@ -1,4 +1,10 @@
 # Notes
+## Open questions
+- Should a drowned gate be held to Henry's exact solution? Here, what a gate's levels "call for" in
+  rule 9 is the library's own gate law, which smooths that solution so that gates don't chatter. It
+  passes 1.5% more at a 0.3 m opening between depths of 1.39 m and 1.23 m, and up to about 10% more
+  just after a gate drowns.
+
 ## Rules that must always hold
 1. Every drop is stored, delivered, spilled or passed downstream, even when a reach runs dry and
    refills. No place ever holds less than nothing.

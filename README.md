@@ -55,7 +55,9 @@ cells, and a lesson may last 1,000 days. Don't use a canal on two threads while 
   first-order finite volumes on a staggered grid.
 - A gate is **clear** if its lip is above the water on both sides, **drowned** if the water below
   would push the hydraulic jump back onto it, and otherwise **free**.
-- Long cells bring a front early. On 8 km of dry canal it took 238 minutes with cells of 10 m, 232
+- Each gate's flow is solved for the levels that a step ends with, which are those in its reading.
+  The farms in a cell draw at once, together with any sluice or weir beside them.
+ bring a front early. On 8 km of dry canal it took 238 minutes with cells of 10 m, 232
   with 50 m and 214 with 200 m.
 - The sample's 11 km, in cells of 50 m, takes about 1.5 s for a day. The shortest cell sets the time
   step, so a reach of only a few meters slows the whole canal.
@@ -70,14 +72,19 @@ These hold for every call that returns.
 - The gate law passes nothing through a closed gate, and nothing uphill. It calls an open gate clear
   exactly when the lip is at or above both levels. A free gate's flow doesn't depend on the level
   below it, and raising a clear gate changes nothing.
+- The amount that's worked out for a sluice or a weir never leaves the side that it comes from at or
+  below the other side, or the sill, by the levels that it expects once the farms have drawn. That
+  the readings then show those levels is only tested.
 - A refused setting or advance changes nothing.
 
 ## What's only tested
 - That the water behaves as it should: still pools, dam breaks onto wet and dry beds, the speeds of
   ripples and fronts, Manning's depth, backwater curves, narrowings, and drying and refilling. Most
   are compared with exact solutions, and none with a real canal.
-- Where a gate turns from free to drowned, how much it passes, that backing it up slows it, and that
-  the sluices are given the right levels.
+- Where a gate turns from free to drowned, how much it passes, and that backing it up slows it.
+- That by the readings, every sluice, weir and offtake runs downhill, and passes what the gate law
+  gives for its levels, apart from rounding. Random canals are held to this after every second.
+- That the order of the farms in a plan changes nothing, to the milliliter.
 - That bad plans and settings are refused, and that the readings show the canal's state.
 - That the scheme stays stable, on random canals from the whole of each range. Indexes and sums are
   checked as the library runs, and a failed check aborts the program.
