@@ -57,7 +57,7 @@ cells, and a lesson may last 1,000 days. Don't use a canal on two threads while 
   would push the hydraulic jump back onto it, and otherwise **free**.
 - Each gate's flow is solved for the levels that a step ends with, which are those in its reading.
   The farms in a cell draw at once, together with any sluice or weir beside them.
- bring a front early. On 8 km of dry canal it took 238 minutes with cells of 10 m, 232
+- Long cells bring a front early. On 8 km of dry canal it took 238 minutes with cells of 10 m, 232
   with 50 m and 214 with 200 m.
 - The sample's 11 km, in cells of 50 m, takes about 1.5 s for a day. The shortest cell sets the time
   step, so a reach of only a few meters slows the whole canal.
