@@ -1,9 +1,6 @@
 # Notes
 ## Open questions
-- Should a drowned gate be held to Henry's exact solution? Here, what a gate's levels "call for" in
-  rule 9 is the library's own gate law, which smooths that solution so that gates don't chatter. It
-  passes 1.5% more at a 0.3 m opening between depths of 1.39 m and 1.23 m, and up to about 10% more
-  just after a gate drowns.
+None.
 
 ## Rules that must always hold
 1. Every drop is stored, delivered, spilled or passed downstream, even when a reach runs dry and
@@ -18,7 +15,8 @@
 7. A bad number from the trainer is refused, and changes nothing.
 8. A farm's water doesn't depend on its place in the plan's list, even when water is short.
 9. Once a canal has settled, each sluice and offtake passes what its opening and the two levels in its
-   reading call for, to within 1%, apart from rounding to whole milliliters.
+   reading call for, to within 1%, apart from rounding to whole milliliters. The 1% is against the
+   library's own gate law, which stays as it is, and not against Henry's exact solution.
 
 ## Other rules
 - If the canal stands higher than its source, water runs back through an open headgate, and comes off

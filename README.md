@@ -55,6 +55,10 @@ cells, and a lesson may last 1,000 days. Don't use a canal on two threads while 
   first-order finite volumes on a staggered grid.
 - A gate is **clear** if its lip is above the water on both sides, **drowned** if the water below
   would push the hydraulic jump back onto it, and otherwise **free**.
+- A drowned gate passes from 0 to 14% more than the exact solution of Henry's equations, which the
+  gate law smooths so that gates don't chatter. The gap is widest (13.9%) just after a gate drowns at
+  an opening of 0.4 of the depth above it. It's nearly as wide (13.4%) when the lip is just under
+  water that's almost level.
 - Each gate's flow is solved for the levels that a step ends with, which are those in its reading.
   The farms in a cell draw at once, together with any sluice or weir beside them.
 - Long cells bring a front early. On 8 km of dry canal it took 238 minutes with cells of 10 m, 232
@@ -81,7 +85,8 @@ These hold for every call that returns.
 - That the water behaves as it should: still pools, dam breaks onto wet and dry beds, the speeds of
   ripples and fronts, Manning's depth, backwater curves, narrowings, and drying and refilling. Most
   are compared with exact solutions, and none with a real canal.
-- Where a gate turns from free to drowned, how much it passes, and that backing it up slows it.
+- Where a gate turns from free to drowned, how much it passes, and that backing it up slows it. The
+  distance from Henry's solution is measured on a grid over the whole drowned range, and at random.
 - That by the readings, every sluice, weir and offtake runs downhill, and passes what the gate law
   gives for its levels, apart from rounding. Random canals are held to this after every second.
 - That the order of the farms in a plan changes nothing, to the milliliter.

@@ -47,7 +47,7 @@ test "a clear gate passes what a broad-crested weir does" {
   expect is_within(0.011, weir(3.0, 0.0).flow(head, -1.0), 1.705 * 3.0 * head.pow(1.5))
 }
 
-// The gap is widest just after a gate drowns, where the law bridges a jump in that solution.
+// At these small openings, the gap narrows as the water below rises.
 test "a drowned gate is close to the exact solution of Henry's equations" {
   opening = each(0.05, 0.3, 0.6)
   (tail, gap) = each((1.6, 0.07), (1.8, 0.03), (1.99, 0.01))
@@ -56,6 +56,89 @@ test "a drowned gate is close to the exact solution of Henry's equations" {
   over_jet = k / 2.0 + (k * k / 4.0 - k * 2.0 + tail * tail).sqrt()
   expected = jet * (2.0 * 9.81 * (2.0 - over_jet)).sqrt()
   expect is_within(gap, opened(opening).flow(2.0, tail), expected)
+}
+
+// Solves Henry's equations by bisection, for the flow through a meter's width of a drowned gate.
+// Energy is kept as far as the jet, and momentum from there to the water below.
+fn henrys_flow(opening: F64, head: F64, tail: F64) -> F64 {
+  jet = 0.61 * opening
+
+  // The water over the jet is the deepest that balances the momentum, so the search starts where
+  // the surplus is least.
+  var shallow = 2.0 * jet * (1.0 - jet / tail), deep = tail
+  for _ in 0..50 {
+    over_jet = (shallow + deep) / 2.0
+    momentum = 2.0 * jet * jet * (head - over_jet)
+    surplus = (over_jet * over_jet - tail * tail) / 2.0 + momentum / jet - momentum / tail
+    if surplus > 0.0 { deep = over_jet } else { shallow = over_jet }
+  }
+
+  jet * (2.0 * 9.81 * (head - deep)).sqrt()
+}
+
+// Returns the share by which a drowned gate passes more than Henry's equations give.
+fn excess_over_henry(gate: Gate, head: F64, tail: F64) -> F64 {
+  flow = gate.flow(gate.sill + head, gate.sill + tail)
+  flow / (gate.width * henrys_flow(gate.opening, head, tail)) - 1.0
+}
+
+test "a gate that's open 0.338 m between depths of 0.857 m and 0.647 m is 14% above Henry" {
+  gate = Gate { width: 2.69, sill: 0.0, opening: 0.338 }
+  expect gate.regime(0.857, 0.647) == :drowned
+  expect (2.69 * henrys_flow(0.338, 0.857, 0.647)).is_near(1.649, 0.003)
+  expect gate.flow(0.857, 0.647).is_near(1.877, 0.003)
+}
+
+// README.md quotes these figures.
+test "over the whole drowned range, a gate passes from 0 to 14% more than Henry's equations give" {
+  var widest = 0.0, widest_when_level = 0.0
+  for step in 1..200 {
+    gate = opened(F64(step) / 200.0)
+    limit = drowning_depth(1.0, 0.61 * gate.opening)
+    for position in 0..=100 {
+      submergence = (F64(position) / 100.0).clamp(1e-6, 1.0 - 1e-6)
+      tail = limit + (1.0 - limit) * submergence
+      expect gate.regime(1.0, tail) == :drowned
+
+      excess = excess_over_henry(gate, 1.0, tail)
+      expect -1e-6 <= excess <= 0.14
+      widest = max(widest, excess)
+      if position == 100 { widest_when_level = max(widest_when_level, excess) }
+    }
+  }
+
+  expect widest.is_near(0.139, 0.001)
+  expect widest_when_level.is_near(0.134, 0.001)
+}
+
+type Millionths = Int where 1 <= it < 1_000_000
+
+test "so does a drowned gate of any size, on a sill at any level" (
+  size: Millionths,
+  lift: Millionths,
+  submergence: Millionths,
+  sill: i8,
+) {
+  head = 0.01 + 20.0 * F64(size) / 1e6
+  gate = Gate { width: 3.0, sill: F64(sill), opening: head * F64(lift) / 1e6 }
+  limit = drowning_depth(head, 0.61 * gate.opening)
+  tail = limit + (head - limit) * F64(submergence) / 1e6
+  expect -1e-4 <= excess_over_henry(gate, head, tail) <= 0.14
+}
+
+// Rule 9 is measured against the law, so no other test would notice a small change in it.
+test "the gate law stays as it is" {
+  (opening, head, tail, flow) = each(
+    (0.3, 2.0, 0.5, 1.092642),
+    (0.05, 2.0, 1.0, 0.140034),
+    (0.338, 0.857, 0.647, 0.696977),
+    (0.3, 1.39, 1.23, 0.382261),
+    (1.9, 2.0, 1.99, 0.811175),
+    (3.0, 2.0, 0.5, 4.772618),
+    (3.0, 2.0, 1.9, 2.575588),
+  )
+
+  expect opened(opening).flow(head, tail).is_near(flow, 1e-6)
 }
 
 // The law has no scale of its own, so one level above the gate stands for all.
