@@ -48,7 +48,8 @@ int main(void) {
 
 Lengths are in meters, flows in cubic meters a second, and volumes in whole milliliters. out/canal.h
 explains each field, and [src/plan.stet](src/plan.stet) has their ranges. A canal may have 100,000
-cells, and a lesson may last 1,000 days. Don't use a canal on two threads while one is changing it.
+cells and 1,000,000 offtakes, and a lesson may last 1,000 days. Don't use a canal on two threads while
+one is changing it.
 
 ## The model
 - Channels are rectangular, with Manning's friction. The shallow-water equations are stepped by

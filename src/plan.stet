@@ -58,6 +58,7 @@ pub data Offtake {
 pub const max_height = 20.0
 const max_width = 200.0
 pub const max_cells = 100_000
+pub const max_offtakes = 1_000_000
 
 // Each number in a plan, with its range.
 pub table Field       | low: F64    | high: F64 {
@@ -92,6 +93,7 @@ pub type BadPlan =
   // This offtake names a reach that isn't there, or a distance that's outside its reach.
   | offtake_off_canal(Int)
   | too_many_cells
+  | too_many_offtakes
 
 BadPlan is Shown {
   fn text(self) -> Text {
@@ -104,6 +106,7 @@ BadPlan is Shown {
       :starts_over_banks(reach) => "reach {reach} starts with water above its banks"
       :offtake_off_canal(offtake) => "offtake {offtake} isn't at a point on any reach"
       :too_many_cells => "the canal needs more than {max_cells} cells, so raise cell_length"
+      :too_many_offtakes => "a canal can't have more than {max_offtakes} offtakes"
     }
   }
 }
@@ -122,6 +125,7 @@ pub fn Plan.check(self) fails BadPlan {
     if cell_count > max_cells { fail :too_many_cells }
   }
 
+  if @offtakes.size > max_offtakes { fail :too_many_offtakes }
   for index, offtake in @offtakes { offtake.check(index, @reaches) }
 }
 

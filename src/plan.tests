@@ -58,7 +58,22 @@ test "the cells are limited over the whole canal" {
   expect plan.check() fails :too_many_cells
 }
 
-test "a refusal says which number is wrong" {
-  problem = BadPlan.out_of_range(BadNumber { field: :reach_width, index: 3 })
-  expect "{problem}" == "reach_width[3] must be from 0.1 to 200"
+test "a refusal says what's wrong" {
+  (problem, words) = each(
+    (
+      BadPlan.out_of_range(BadNumber { field: :reach_width, index: 3 }),
+      "reach_width[3] must be from 0.1 to 200",
+    ),
+    (
+      BadPlan.out_of_range(BadNumber { field: :cell_length, index: none }),
+      "cell_length must be from 1 to 1000",
+    ),
+    (BadPlan.no_headgate, "the canal must begin with a reach that has a sluice"),
+    (BadPlan.starts_over_banks(2), "reach 2 starts with water above its banks"),
+    (BadPlan.offtake_off_canal(4), "offtake 4 isn't at a point on any reach"),
+    (BadPlan.too_many_cells, "the canal needs more than 100000 cells, so raise cell_length"),
+    (BadPlan.too_many_offtakes, "a canal can't have more than 1000000 offtakes"),
+  )
+
+  expect "{problem}" == words
 }

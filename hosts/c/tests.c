@@ -152,9 +152,48 @@ static void test_largest_canal(void) {
   canal_drop_Canal(&made.ok);
 }
 
+// The widest farms there are, all at one place in a full canal.
+static canal_CanalOrBadPlan try_build_crowd(int farm_count) {
+  canal_Reach reach = {
+    .length = 2000, .width = 200, .bank_height = 20, .roughness = 0.02, .start_depth = 20,
+    .sluice = {.is_some = true, .value = {.width = 200}},
+  };
+  canal_Offtake *farms = malloc(farm_count * sizeof *farms);
+  EXPECT(farms != NULL);
+  for (int index = 0; index < farm_count; index++) farms[index] = (canal_Offtake){.width = 200};
+  canal_Plan plan = {
+    .reaches = {.data = &reach, .size = 1},
+    .offtakes = {.data = farms, .size = farm_count},
+    .cell_length = 1000,
+  };
+  canal_CanalOrBadPlan made = canal_Canal_new(&plan);
+  free(farms);
+  return made;
+}
+
+// Two and a half million of these farms used to be accepted, and then abort the first advance.
+static void test_most_farms(void) {
+  enum { MOST = 1000000 };
+  const int too_many[] = {MOST + 1, 2500000};
+  for (int index = 0; index < 2; index++) {
+    canal_CanalOrBadPlan refused = try_build_crowd(too_many[index]);
+    EXPECT(refused.kind == canal_CanalOrBadPlan_failed && refused.failed.kind == canal_BadPlan_too_many_offtakes);
+  }
+
+  canal_CanalOrBadPlan made = try_build_crowd(MOST);
+  EXPECT(made.kind == canal_CanalOrBadPlan_ok);
+  for (int index = 0; index < MOST; index++) SUCCEEDS(canal_Canal_set_offtake(&made.ok, index, 20));
+  SUCCEEDS(canal_Canal_advance(&made.ok, SECOND));
+
+  int64_t share = canal_Canal_offtake(&made.ok, 0).ok.delivered;
+  EXPECT(is_balanced(&made.ok) && share > 0 && canal_Canal_accounts(&made.ok).delivered == MOST * share);
+  canal_drop_Canal(&made.ok);
+}
+
 int main(void) {
   test_fast_forwarding();
   test_refusals();
   test_largest_canal();
+  test_most_farms();
   puts("The C tests passed.");
 }
