@@ -5,8 +5,9 @@
 import ./src/gate { Gate, Regime }
 import ./src/plan { BadPlan, Plan, max_height }
 import ./src/simulation { Simulation }
+import ./src/units
 
-export const micros_per_second = 1_000_000
+export const micros_per_second = units.micros_per_second
 
 // With the limits on a plan, this keeps the totals of milliliters inside 64 bits.
 const max_days = 1000
@@ -78,6 +79,7 @@ fn Canal.find_sluice(self, reach: Int) -> (Size, Gate) fails BadRequest {
 // Lets time pass. The water moves each time that the lesson's clock reaches a whole second, so it
 // makes no difference how a stretch of time is split among calls.
 export fn Canal.advance(edit self, microseconds: Int) fails BadRequest {
+  claim terminates
   claim fails == not 0 <= microseconds <= max_micros - old @micros
   claim if fails { identical(self, old self) }
 

@@ -6,14 +6,14 @@ fn tank(liters: Int) -> Pool {
 
 test "between fixed levels, a gate passes what its law says" {
   gate = Gate { width: 1.0, sill: 0.0, opening: 0.3 }
-  moved = volume_through(gate, :fixed(2.0), :fixed(1.5), 0.5)
+  moved = volume_through(gate, :fixed(2.0), :fixed(1.5), 500_000)
   expect F64(moved).is_near(gate.flow(2.0, 1.5) * 0.5e6, 1.0)
-  expect volume_through(gate, :fixed(1.5), :fixed(2.0), 0.5) == -moved
+  expect volume_through(gate, :fixed(1.5), :fixed(2.0), 500_000) == -moved
 }
 
 test "a huge gate levels two small pools, and goes no further" {
   gate = Gate { width: 200.0, sill: 0.0, opening: 5.0 }
-  expect volume_through(gate, tank(1000), tank(0), 1.0) is 499_000..=500_000
+  expect volume_through(gate, tank(1000), tank(0), 1_000_000) is 499_000..=500_000
 }
 
 type Liters = Int where 0 <= it <= 2500
@@ -31,9 +31,9 @@ test "the search agrees with plain bisection" (
   var expected = 0
   for bit in reverse 0..32 {
     more = expected + (1 << bit)
-    flow = gate.flow(above.final_level(-more, 1.0), below.final_level(more, 1.0))
+    flow = gate.flow(above.final_level(-more, 1_000_000), below.final_level(more, 1_000_000))
     if flow * 1e6 >= F64(more) { expected = more }
   }
 
-  expect (volume_through(gate, above, below, 1.0) - expected).abs() <= 1
+  expect (volume_through(gate, above, below, 1_000_000) - expected).abs() <= 1
 }

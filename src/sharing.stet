@@ -4,10 +4,11 @@
 // The sums are of whole milliliters, so not even their rounding depends on the farms' order.
 import ./balance { balance_point }
 import ./grid { Cell, Farms, Outlet }
-import ./ledger { Milliliters, milliliters_per_cubic_meter }
+import ./ledger { Milliliters }
+import ./units { Micros }
 
 // `wanted` is what the farms' gates would pass in all, at `level`.
-pub type Sharing { level: F64, wanted: Int, seconds: F64, cutback: Cutback? = none }
+pub type Sharing { level: F64, wanted: Int, micros: Micros, cutback: Cutback? = none }
 
 // A level moves by whole milliliters, so there may be none at which the farms want just what the
 // cell has given up. They then want `excess` too much, and `fall` less than that at `next_level`,
@@ -15,50 +16,50 @@ pub type Sharing { level: F64, wanted: Int, seconds: F64, cutback: Cutback? = no
 // large gate that's barely flowing doesn't short its neighbors.
 type Cutback { next_level: F64, excess: Int, fall: Int } where 0 < excess <= fall
 
-pub fn Sharing.new(cell: Cell, volume: Int, farms: Farms, seconds: F64) -> Sharing {
-  first = F64(total_demand(farms, cell.level(volume), seconds))
+pub fn Sharing.new(cell: Cell, volume: Int, farms: Farms, micros: Micros) -> Sharing {
+  first = F64(total_demand(farms, cell.level(volume), micros))
   taken =
-    balance_point(first, amount => F64(total_demand(farms, cell.level(volume - amount), seconds)))
+    balance_point(first, amount => F64(total_demand(farms, cell.level(volume - amount), micros)))
   level = cell.level(volume - taken)
-  wanted = total_demand(farms, level, seconds)
-  if wanted == taken { return Sharing { level, wanted, seconds } }
+  wanted = total_demand(farms, level, micros)
+  if wanted == taken { return Sharing { level, wanted, micros } }
 
   next_level = cell.level(volume - taken - 1)
-  fall = wanted - total_demand(farms, next_level, seconds)
-  Sharing { level, wanted, seconds, cutback: Cutback { next_level, excess: wanted - taken, fall } }
+  fall = wanted - total_demand(farms, next_level, micros)
+  Sharing { level, wanted, micros, cutback: Cutback { next_level, excess: wanted - taken, fall } }
 }
 
 // Returns what one of the farms gets.
 pub fn Sharing.share(self, outlet: Outlet) -> Milliliters {
   claim if outlet.gate.opening <= 0.0 { result == 0 }
 
-  wanted = demand(outlet, @level, @seconds)
+  wanted = demand(outlet, @level, @micros)
   cutback = @cutback else return wanted
-  own_fall = wanted - demand(outlet, cutback.next_level, @seconds)
+  own_fall = wanted - demand(outlet, cutback.next_level, @micros)
   cut = own_fall.mul_div(cutback.excess, cutback.fall, :ceiling)
     else panic("a fraction of an Int fits")
   wanted - cut
 }
 
 // Returns what a cell holds once its farms have had their shares.
-pub fn volume_left(cell: Cell, volume: Int, farms: Farms, seconds: F64) -> Int {
+pub fn volume_left(cell: Cell, volume: Int, farms: Farms, micros: Micros) -> Int {
   if farms.indexes.is_empty() { return volume }
 
-  sharing = Sharing(cell, volume, farms, seconds)
+  sharing = Sharing(cell, volume, farms, micros)
   if sharing.cutback is none { return volume - sharing.wanted }
   volume - farms.sum(outlet => sharing.share(outlet))
 }
 
-fn total_demand(farms: Farms, level: F64, seconds: F64) -> Int {
-  farms.sum(outlet => demand(outlet, level, seconds))
+fn total_demand(farms: Farms, level: F64, micros: Micros) -> Int {
+  farms.sum(outlet => demand(outlet, level, micros))
 }
 
 // Returns what an offtake would pass if the canal stayed at a level.
-fn demand(outlet: Outlet, level: F64, seconds: F64) -> Milliliters {
+fn demand(outlet: Outlet, level: F64, micros: Micros) -> Milliliters {
   // A ditch never gives water back, as if it had a flap.
   flow = outlet.gate.flow(level, outlet.ditch_level)
   if not flow > 0.0 { return 0 }
 
-  volume = flow * seconds * milliliters_per_cubic_meter
+  volume = flow * F64(micros)
   volume.to_int(0, 1 << 56) else panic("a gate's flow is out of range")
 }

@@ -6,6 +6,7 @@ import ./ledger { Ledger, Milliliters, milliliters_per_cubic_meter }
 import ./passage { Pool, volume_through }
 import ./plan { BadPlan, Plan }
 import ./sharing { Sharing, volume_left }
+import ./units { Micros, flow_of, micros_per_second, to_seconds }
 
 // The share of a cell that the fastest wave may cross in one step.
 const courant_number = 0.5
@@ -61,16 +62,22 @@ pub fn Simulation.set_offtake(edit self, offtake: Size, opening: F64) {
 
 // Runs one second, in as many steps as stability needs. Their lengths depend only on the water.
 pub fn Simulation.run_second(edit self) {
-  var left = 1.0
-  loop {
-    steps = (left * @crossing_rate() / courant_number).ceil()
-    if not steps > 1.0 { break }
+  var left = micros_per_second
+  while left > 0 {
+    decreases left
 
-    @step(left / steps)
-    left -= left / steps
+    micros = step_length(left, @crossing_rate())
+    @step(micros)
+    left -= micros
   }
+}
 
-  @step(left)
+// Divides what's left of a second into equal steps, and returns the length of the first.
+fn step_length(left: Micros, crossing_rate: F64) -> Micros {
+  claim result <= left
+
+  steps = (to_seconds(left) * crossing_rate / courant_number).ceil()
+  left / steps.to_int_clamped(1, left)
 }
 
 // Returns the most cells that a wave could cross in a second. It takes every cell to be full, since
@@ -89,14 +96,14 @@ fn Simulation.crossing_rate(self) -> F64 {
 // is shown them, and a steady flow then doesn't depend on the step's length. So the gates go after
 // the open faces, and allow for what the farms will draw next. No cell has a gate at both ends, and
 // spilling changes no level.
-fn Simulation.step(edit self, seconds: F64) {
+fn Simulation.step(edit self, micros: Micros) {
   claim @spilled_only_when_full(old @ledger)
   claim @closed_farms_got_nothing(old @ledger)
 
-  @accelerate(seconds)
-  @cross_open_faces(seconds)
-  @cross_gates(seconds)
-  @deliver(seconds)
+  @accelerate(micros)
+  @cross_open_faces(micros)
+  @cross_gates(micros)
+  @deliver(micros)
   @spill()
 }
 
@@ -119,7 +126,8 @@ spec fn Simulation.closed_farms_got_nothing(self, before: Ledger) -> Bool {
 }
 
 // Finds the motion at every open face, from the state at the start of the step.
-fn Simulation.accelerate(edit self, seconds: F64) {
+fn Simulation.accelerate(edit self, micros: Micros) {
+  seconds = to_seconds(micros)
   var previous = @motions[0]
   for face in 1..@grid.cells.size {
     now = @motions[face]
@@ -137,31 +145,31 @@ fn Simulation.side(self, cell: Size, beyond: Motion) -> Side {
   Side { level: @level(cell), width: @grid.cells[cell].width, volume, beyond }
 }
 
-fn Simulation.cross_open_faces(edit self, seconds: F64) {
+fn Simulation.cross_open_faces(edit self, micros: Micros) {
   for index, face in @grid.faces {
     if face is not :open(_) { continue }
 
-    moved = @ledger.cross(index, to_milliliters(@motions[index].flow * seconds))
-    @motions[index].flow = flow_of(moved, seconds)
+    moved = @ledger.cross(index, to_milliliters(@motions[index].flow * to_seconds(micros)))
+    @motions[index].flow = flow_of(moved, micros)
   }
 }
 
-fn Simulation.cross_gates(edit self, seconds: F64) {
+fn Simulation.cross_gates(edit self, micros: Micros) {
   for face in 0..@grid.faces.size {
     gate = match @grid.faces[face] {
       :open(_) => continue
       :sluice(gate) | :weir(gate) => gate
     }
 
-    wanted = volume_through(gate, @pool_above(face), @pool_below(face), seconds)
-    flow = flow_of(@ledger.cross(face, wanted), seconds)
-    @motions[face] = Motion { velocity: @exit_velocity(face, flow, seconds), flow }
+    wanted = volume_through(gate, @pool_above(face), @pool_below(face), micros)
+    flow = flow_of(@ledger.cross(face, wanted), micros)
+    @motions[face] = Motion { velocity: @exit_velocity(face, flow, micros), flow }
   }
 }
 
 // Returns how fast a gate's flow enters the cell that receives it. The jet spends itself close to
 // the gate, so this is the cell's mean velocity, and at most the critical one.
-fn Simulation.exit_velocity(self, face: Size, flow: F64, seconds: F64) -> F64 {
+fn Simulation.exit_velocity(self, face: Size, flow: F64, micros: Micros) -> F64 {
   index = if flow > 0.0 { face } else { face - 1 }
   if flow == 0.0 or not 0 <= index < @grid.cells.size { return 0.0 }
 
@@ -171,21 +179,21 @@ fn Simulation.exit_velocity(self, face: Size, flow: F64, seconds: F64) -> F64 {
   // A flow whose critical depth is above the banks goes over them, and not faster down the canal.
   critical_depth = min((unit_flow * unit_flow / gravity).cbrt(), cell.bank_height)
   critical_speed = (gravity * critical_depth).sqrt()
-  depth = cell.depth(volume_left(cell, @ledger.stored[index], @grid.farms(index), seconds))
+  depth = cell.depth(volume_left(cell, @ledger.stored[index], @grid.farms(index), micros))
   min(unit_flow / depth, critical_speed).copysign(flow)
 }
 
-fn Simulation.deliver(edit self, seconds: F64) {
+fn Simulation.deliver(edit self, micros: Micros) {
   claim @closed_farms_got_nothing(old @ledger)
   claim @ledger.spilled == old @ledger.spilled
 
   for cell, indexes in @grid.outlets_by_cell {
     if indexes.is_empty() { continue }
 
-    sharing = Sharing(@grid.cells[cell], @ledger.stored[cell], @grid.farms(cell), seconds)
+    sharing = Sharing(@grid.cells[cell], @ledger.stored[cell], @grid.farms(cell), micros)
     for index in indexes {
       moved = @ledger.deliver(cell, index, sharing.share(@grid.outlets[index]))
-      @offtake_flows[index] = flow_of(moved, seconds)
+      @offtake_flows[index] = flow_of(moved, micros)
     }
   }
 }
@@ -197,5 +205,3 @@ fn Simulation.spill(edit self) {
 
   for index, cell in @grid.cells { @ledger.spill(index, cell.capacity) }
 }
-
-fn flow_of(moved: Int, seconds: F64) -> F64 { F64(moved) / (milliliters_per_cubic_meter * seconds) }

@@ -194,7 +194,7 @@ test "a closed check gate sends the flow over the lowest bank" {
   canal.run(3000)
   before = canal.ledger.spilled[5]
   canal.run(100)
-  expect flow_of(canal.ledger.spilled[5] - before, 100.0).is_near(canal.motions[0].flow, 0.005)
+  expect (F64(canal.ledger.spilled[5] - before) / 100e6).is_near(canal.motions[0].flow, 0.005)
   expect canal.ledger.spilled.sum() == canal.ledger.spilled[5]
 }
 
@@ -213,4 +213,15 @@ test "a reach runs dry and refills, and then flows as it did the first time" {
   canal.run(1000)
   expect (canal.ledger.stored.sum() - full).abs() < full / 10_000
   expect canal.ledger.supplied == canal.ledger.stored.sum() + canal.ledger.passed
+}
+
+test "a second is divided into as few steps as keep a wave within half a cell" {
+  expect step_length(1_000_000, each(0.0, 0.5)) == 1_000_000
+  expect step_length(1_000_000, 0.51) == 500_000
+  expect step_length(1_000_000, 1.5) == 333_333
+  expect step_length(333_334, 1.4) == 333_334
+}
+
+test "a step is never shorter than a microsecond" {
+  expect step_length(each(1, 1_000_000), each(1e9, F64.infinity())) == 1
 }

@@ -1,0 +1,12 @@
+// The time in one step is counted in whole microseconds, as the lesson's clock is. A cubic meter a
+// second is a milliliter a microsecond, so a flow times a step's length is a volume.
+
+pub const micros_per_second = 1_000_000
+
+// The length of a step.
+pub type Micros = Int where 1 <= it <= micros_per_second
+
+pub fn to_seconds(micros: Micros) -> F64 { F64(micros) / F64(micros_per_second) }
+
+// Returns the flow that moves some milliliters in a step.
+pub fn flow_of(moved: Int, micros: Micros) -> F64 { F64(moved) / F64(micros) }
