@@ -1,39 +1,56 @@
 // Solves for an amount of water whose own moving changes how much should move.
+import ./plan { max_offtakes }
+import ./units { max_passed }
 
-// Returns an amount that's less than one from its own `demand`, or else the last that's short of
-// it. The demand mustn't rise as the amount grows, except by rounding, which the answer may then be
-// off by. `first` is the demand at 0.
+// The most milliliters that the gates at one cell can ask for in a step.
+pub const max_demand = max_offtakes * max_passed
+
+pub type Demand = Int where 0 <= it <= max_demand
+
+// Returns an amount that equals its own `demand`, or else one that's short of it, where one more
+// would be too much. `first` is the demand at 0.
 //
 // This is the Illinois form of false position, and it usually takes three or four tries.
-pub fn balance_point(first: F64, demand: fn(Int) -> F64) -> Size {
-  claim if result > 0 { demand(result) > 0.0 }
+pub fn balance_point(first: Demand, demand: fn(Demand) -> Demand) -> Demand {
+  claim if first == demand(0) {
+    demand(result) == result or (result < demand(result) and demand(result + 1) <= result)
+  }
 
-  var low = 0, low_gap = first
-  if low_gap < 1.0 { return 0 }
+  claim if first == 0 { result == 0 }
 
-  var high = (low_gap + 1.0).to_int(0, 1 << 56) else panic("a gate's flow is out of range")
-  var high_gap = demand(high) - F64(high), was_low = false
+  if first == 0 { return 0 }
 
+  // The demand should fall as the amount grows, so it's only rounding that can raise this bound.
+  var low: Demand = 0, low_gap = F64(first), high = first, wanted = demand(high)
+  while wanted > high {
+    invariant low < high and wanted == demand(high)
+    invariant if first == demand(0) { low < demand(low) }
+    decreases max_demand - high
+
+    (low, low_gap, high) = (high, F64(wanted - high), wanted)
+    wanted = demand(high)
+  }
+
+  if wanted == high { return high }
+
+  var high_gap = F64(wanted - high), was_low = false
   while high - low > 1 {
-    invariant low == 0 or demand(low) > 0.0
+    invariant low < high and demand(high) < high
+    invariant if first == demand(0) { low < demand(low) }
     decreases high - low
 
     estimate = F64(low) + F64(high - low) * low_gap / (low_gap - high_gap)
-    guess = estimate.to_int_clamped(low + 1, high - 1)
-    wanted = demand(guess)
-    gap = wanted - F64(guess)
-    prove F64(guess) >= 1.0
-    prove if gap > -1.0 { wanted > 0.0 }
-    prove identical(wanted, demand(guess))
-    if gap.abs() < 1.0 { return guess }
+    guess = (estimate + 0.5).to_int_clamped(low + 1, high - 1)
+    gap = demand(guess) - guess
+    if gap == 0 { return guess }
 
     // If the same end moves twice, the other counts for less, so that it isn't left behind.
-    if gap > 0.0 {
+    if gap > 0 {
       if was_low { high_gap /= 2.0 }
-      (low, low_gap, was_low) = (guess, gap, true)
+      (low, low_gap, was_low) = (guess, F64(gap), true)
     } else {
       if not was_low { low_gap /= 2.0 }
-      (high, high_gap, was_low) = (guess, gap, false)
+      (high, high_gap, was_low) = (guess, F64(gap), false)
     }
   }
 

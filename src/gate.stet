@@ -1,5 +1,6 @@
 // Judges how a gate is flowing, and how much it passes, from the water levels on its two sides.
 // Lengths are in meters, and flows in cubic meters a second.
+import ./units { Micros, Passed, max_flow }
 
 pub const gravity = 9.81
 
@@ -51,6 +52,24 @@ pub fn Gate.flow(self, upstream: F64, downstream: F64) -> F64 {
   speed = (2.0 * gravity * driving_head(head, tail, jet)).sqrt()
   rate = (@width * jet * speed).abs()
   if upstream > downstream { rate } else if upstream < downstream { -rate } else { 0.0 }
+}
+
+// Returns the whole milliliters that pass from one side to the other in a step, if the levels hold.
+// It's 0 if the water runs the other way.
+pub fn Gate.volume(self, from_level: F64, to_level: F64, micros: Micros) -> Passed {
+  claim if @opening <= 0.0 { result == 0 }
+  claim if result > 0 { @runs_downhill(from_level, to_level) }
+  claim result <= max_flow * micros
+
+  // The law can underflow to NaN at heights near 1e-300 m, which is no flow.
+  flow = @flow(from_level, to_level)
+  if not flow > 0.0 { return 0 }
+  (flow * F64(micros)).to_int_clamped(0, max_flow * micros)
+}
+
+// Whether water can cross from one level to another, which takes a fall and a depth over the sill.
+pub spec fn Gate.runs_downhill(self, from_level: F64, to_level: F64) -> Bool {
+  from_level > to_level and from_level > @sill
 }
 
 // Returns the depths over the sill on the higher side and on the lower.

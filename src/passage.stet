@@ -3,11 +3,11 @@
 // The gate's law is applied to the levels at the end of the step, once the farms on either side
 // have drawn. Applied to those at the start, it would overshoot and rattle, since a drowned gate's
 // flow changes without limit as the levels meet.
-import ./balance { balance_point }
+import ./balance { Demand, balance_point }
 import ./gate { Gate }
 import ./grid { Cell, Farms }
 import ./sharing { volume_left }
-import ./units { Micros }
+import ./units { Micros, Passed, max_flow, max_passed }
 
 // The water on one side of a gate. The source is so large that its level doesn't change.
 pub type Pool = fixed(F64) | cell(Cell, Int, Farms)
@@ -26,37 +26,54 @@ pub fn volume_through(gate: Gate, above: Pool, below: Pool, micros: Micros) -> I
   // A closed gate passes nothing, and no gate passes water uphill.
   claim if gate.opening <= 0.0 { result == 0 }
   claim if result > 0 { above.final_level(0, micros) > below.final_level(0, micros) }
-
   claim if result < 0 { above.final_level(0, micros) < below.final_level(0, micros) }
 
   // Nor does it pass so much that the water ends up uphill, or at or below the sill.
   claim if result > 0 {
-    runs_downhill(gate, above.final_level(-result, micros), below.final_level(result, micros))
+    gate.runs_downhill(above.final_level(-result, micros), below.final_level(result, micros))
   }
 
   claim if result < 0 {
-    runs_downhill(gate, below.final_level(result, micros), above.final_level(-result, micros))
+    gate.runs_downhill(below.final_level(result, micros), above.final_level(-result, micros))
   }
 
-  flow = flow_after(gate, above, below, 0, micros)
-  if flow > 0.0 { return volume_downhill(gate, above, below, flow, micros) }
-  if flow < 0.0 { return -volume_downhill(gate, below, above, -flow, micros) }
-  0
+  // It passes what the final levels call for, to the milliliter.
+  claim if above.final_level(0, micros) > below.final_level(0, micros) {
+    is_called_for(gate, above, below, result, micros)
+  } else {
+    is_called_for(gate, below, above, -result, micros)
+  }
+
+  claim result.abs() <= max_flow * micros
+
+  (upstream, downstream) = (above.final_level(0, micros), below.final_level(0, micros))
+  if upstream > downstream {
+    volume_downhill(gate, above, below, gate.volume(upstream, downstream, micros), micros)
+  } else {
+    -volume_downhill(gate, below, above, gate.volume(downstream, upstream, micros), micros)
+  }
 }
 
-spec fn runs_downhill(gate: Gate, from_level: F64, to_level: F64) -> Bool {
-  from_level > to_level and from_level > gate.sill
+// Whether the levels that `moved` leaves call for just that much, or else call for more, when one
+// more milliliter would be too much.
+spec fn is_called_for(gate: Gate, high: Pool, low: Pool, moved: Int, micros: Micros) -> Bool {
+  0 <= moved <= max_passed
+    and (volume_after(gate, high, low, moved, micros) == moved
+      or volume_after(gate, high, low, moved + 1, micros)
+        <= moved
+        < volume_after(gate, high, low, moved, micros))
 }
 
-// `flow` is the gate's with nothing moved.
-fn volume_downhill(gate: Gate, high: Pool, low: Pool, flow: F64, micros: Micros) -> Size {
-  claim if result > 0 { flow_after(gate, high, low, result, micros) > 0.0 }
+// `first` is what the gate would pass with nothing moved.
+fn volume_downhill(gate: Gate, high: Pool, low: Pool, first: Passed, micros: Micros) -> Passed {
+  proved require first == volume_after(gate, high, low, 0, micros)
+  claim is_called_for(gate, high, low, result, micros)
+  claim if first == 0 { result == 0 }
 
-  scale = F64(micros)
-  balance_point(flow * scale, moved => flow_after(gate, high, low, moved, micros) * scale)
+  balance_point(first, moved => volume_after(gate, high, low, moved, micros))
 }
 
-// Returns the flow that the step's final levels call for, if `moved` milliliters go through.
-fn flow_after(gate: Gate, giver: Pool, taker: Pool, moved: Int, micros: Micros) -> F64 {
-  gate.flow(giver.final_level(-moved, micros), taker.final_level(moved, micros))
+// Returns what the step's final levels call for, if `moved` milliliters go through.
+fn volume_after(gate: Gate, giver: Pool, taker: Pool, moved: Demand, micros: Micros) -> Passed {
+  gate.volume(giver.final_level(-moved, micros), taker.final_level(moved, micros), micros)
 }

@@ -5,7 +5,7 @@
 import ./balance { balance_point }
 import ./grid { Cell, Farms, Outlet }
 import ./ledger { Milliliters }
-import ./units { Micros }
+import ./units { Micros, Passed }
 
 // `wanted` is what the farms' gates would pass in all, at `level`.
 pub type Sharing { level: F64, wanted: Int, micros: Micros, cutback: Cutback? = none }
@@ -17,9 +17,8 @@ pub type Sharing { level: F64, wanted: Int, micros: Micros, cutback: Cutback? = 
 type Cutback { next_level: F64, excess: Int, fall: Int } where 0 < excess <= fall
 
 pub fn Sharing.new(cell: Cell, volume: Int, farms: Farms, micros: Micros) -> Sharing {
-  first = F64(total_demand(farms, cell.level(volume), micros))
-  taken =
-    balance_point(first, amount => F64(total_demand(farms, cell.level(volume - amount), micros)))
+  first = total_demand(farms, cell.level(volume), micros)
+  taken = balance_point(first, amount => total_demand(farms, cell.level(volume - amount), micros))
   level = cell.level(volume - taken)
   wanted = total_demand(farms, level, micros)
   if wanted == taken { return Sharing { level, wanted, micros } }
@@ -54,12 +53,8 @@ fn total_demand(farms: Farms, level: F64, micros: Micros) -> Int {
   farms.sum(outlet => demand(outlet, level, micros))
 }
 
-// Returns what an offtake would pass if the canal stayed at a level.
-fn demand(outlet: Outlet, level: F64, micros: Micros) -> Milliliters {
-  // A ditch never gives water back, as if it had a flap.
-  flow = outlet.gate.flow(level, outlet.ditch_level)
-  if not flow > 0.0 { return 0 }
-
-  volume = flow * F64(micros)
-  volume.to_int(0, 1 << 56) else panic("a gate's flow is out of range")
+// Returns what an offtake would pass if the canal stayed at a level. A ditch never gives water
+// back, as if it had a flap.
+fn demand(outlet: Outlet, level: F64, micros: Micros) -> Passed {
+  outlet.gate.volume(level, outlet.ditch_level, micros)
 }

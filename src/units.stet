@@ -6,6 +6,13 @@ pub const micros_per_second = 1_000_000
 // The length of a step.
 pub type Micros = Int where 1 <= it <= micros_per_second
 
+// In cubic meters a second. The largest gate that a plan allows passes under a third of this.
+pub const max_flow = 100_000
+
+// What one gate passes in a step, in milliliters.
+pub const max_passed = max_flow * micros_per_second
+pub type Passed = Int where 0 <= it <= max_passed
+
 pub fn to_seconds(micros: Micros) -> F64 { F64(micros) / F64(micros_per_second) }
 
 // Returns the flow that moves some milliliters in a step.
