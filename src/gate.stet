@@ -1,5 +1,7 @@
 // Judges how a gate is flowing, and how much it passes, from the water levels on its two sides.
 // Lengths are in meters, and flows in cubic meters a second.
+part gate_limits
+
 import ./units { Micros, Passed, max_flow }
 
 pub const gravity = 9.81

@@ -166,3 +166,19 @@ test "a wider opening or a higher level above never passes less" {
     }
   }
 }
+
+test "the largest gate passes under a third of the cap, and its volume is its flow" {
+  gate = Gate { width: 200.0, sill: 0.0, opening: 20.0 }
+  expect gate.flow(20.0, 0.0).is_near(30_185.0, 1.0)
+  expect F64(gate.volume(20.0, 0.0, 1_000_000)).is_near(gate.flow(20.0, 0.0) * 1e6, 1.0)
+  expect gate.volume(0.0, 20.0, 1_000_000) == 0
+}
+
+// The proof of the cap leaves these out.
+test "a vanishing opening or depth passes nothing" {
+  tiny = each(5e-324, 1e-300, 1e-160, 1e-30, 1e-20)
+  (opening, head) =
+    each((tiny, tiny), (tiny, 2.0 * tiny), (tiny, 1e-25), (tiny, 20.0), (20.0, tiny))
+  tail = each(-1.0, -tiny / 4.0, 0.0, tiny / 2.0, head / 2.0, 0.99 * head)
+  expect Gate { width: 200.0, sill: 0.0, opening }.volume(head, tail, 1_000_000) == 0
+}
