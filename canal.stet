@@ -44,12 +44,30 @@ export fn describe_bad_request(problem: BadRequest) -> Text { "{problem}" }
 
 // Builds a canal, with all of its gates closed and its water at rest. It keeps none of the plan.
 export fn Canal.new(plan: Plan) -> Canal fails BadPlan {
+  claim succeeds == plan.is_sound()
+  claim if succeeds { result.simulation.grid.has_gates_of(plan) }
+
   Canal { simulation: Simulation(plan), micros: 0 }
 }
 
 // Sets the gap under the sluice at the head of a reach. Reach 0's is the headgate.
 export fn Canal.set_sluice(edit self, reach: Int, opening: F64) fails BadRequest {
+  spec before = old @simulation
+  claim succeeds == (before.grid.has_sluice(reach) and 0.0 <= opening <= 20.0)
   claim if fails { identical(self, old self) }
+
+  // It moves just that gate, and no water.
+  claim @simulation.has_water_of(before) and @micros == old @micros
+  claim if succeeds {
+    @simulation.grid.moved_only_sluice(before.grid, before.grid.heads[reach], opening)
+  }
+
+  claim if succeeds { identical(@sluice(reach).opening, opening) }
+  claim every other: Int {
+    if other != reach and (old self).sluice(other) returns reading {
+      identical(@sluice(other), reading)
+    }
+  }
 
   (face, _) = @find_sluice(reach)
   check_opening(opening)
@@ -58,7 +76,17 @@ export fn Canal.set_sluice(edit self, reach: Int, opening: F64) fails BadRequest
 
 // Sets the gap under an offtake's gate.
 export fn Canal.set_offtake(edit self, offtake: Int, opening: F64) fails BadRequest {
+  spec before = old @simulation
+  claim succeeds == (0 <= offtake < before.grid.outlets.size and 0.0 <= opening <= 20.0)
   claim if fails { identical(self, old self) }
+
+  // It moves just that gate, and no water.
+  claim @simulation.has_water_of(before) and @micros == old @micros
+  claim if succeeds {
+    @simulation.grid.moved_only_offtake(before.grid, offtake, opening)
+  }
+
+  claim if succeeds { identical(@offtake(offtake).gate.opening, opening) }
 
   if not 0 <= offtake < @simulation.grid.outlets.size { fail :no_such_offtake }
   check_opening(opening)
@@ -83,6 +111,9 @@ export fn Canal.advance(edit self, microseconds: Int) fails BadRequest {
   claim fails == not 0 <= microseconds <= max_micros - old @micros
   claim if fails { identical(self, old self) }
 
+  // No gate moves by itself.
+  claim identical(@simulation.grid, old @simulation.grid)
+
   // The outcome depends only on how many whole seconds the clock has passed.
   claim if succeeds { @micros == old @micros + microseconds }
   claim identical(
@@ -96,6 +127,7 @@ export fn Canal.advance(edit self, microseconds: Int) fails BadRequest {
   end = @micros + microseconds
   for done in 0..end / micros_per_second - @micros / micros_per_second {
     invariant identical(@simulation, after(old @simulation, done))
+    invariant identical(@simulation.grid, old @simulation.grid)
 
     @simulation.run_second()
   }
@@ -227,6 +259,8 @@ pub data OfftakeReading { gate: GateReading, delivered: Int }
 
 // Reads the sluice at the head of a reach.
 export fn Canal.sluice(self, reach: Int) -> GateReading fails BadRequest {
+  claim succeeds == @simulation.grid.has_sluice(reach)
+
   (face, gate) = @find_sluice(reach)
   (above, below) = (@simulation.level_above(face), @simulation.level(face))
   read_gate(gate, above, below, @simulation.motions[face].flow)
@@ -234,6 +268,8 @@ export fn Canal.sluice(self, reach: Int) -> GateReading fails BadRequest {
 
 // Reads an offtake.
 export fn Canal.offtake(self, offtake: Int) -> OfftakeReading fails BadRequest {
+  claim succeeds == (0 <= offtake < @simulation.grid.outlets.size)
+
   outlet = @simulation.grid.outlets.get(offtake) else fail :no_such_offtake
   flow = @simulation.offtake_flows[offtake]
   OfftakeReading {

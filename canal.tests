@@ -105,6 +105,37 @@ test "a bad request is refused, and changes nothing" {
   expect canal == before
 }
 
+test "a refused request is put into words" {
+  (problem, words) = each(
+    (BadRequest.no_such_sluice, "there's no sluice at the head of that reach"),
+    (BadRequest.no_such_offtake, "there's no such offtake"),
+    (BadRequest.bad_opening, "an opening must be from 0 to 20 meters"),
+    (BadRequest.negative_time, "time can't go backward"),
+    (BadRequest.lesson_too_long, "a lesson can't last more than 1000 days"),
+  )
+
+  expect describe_bad_request(problem) == words
+}
+
+test "a new setting shows at once in its gate's opening and regime, and in no other reading" {
+  var canal = Canal(two_farms())
+  for index in 0..2 {
+    canal.set_sluice(index, 0.3)
+    canal.set_offtake(index, 0.1)
+  }
+
+  canal.run(30m)
+  before = copy canal
+  canal.set_sluice(1, 0.0)
+  canal.set_offtake(0, 20.0)
+
+  expect canal.sluice(1) == GateReading { ..before.sluice(1), opening: 0.0, regime: :closed }
+  expect canal.offtake(0).gate
+    == GateReading { ..before.offtake(0).gate, opening: 20.0, regime: :clear }
+  expect (canal.sluice(0), canal.offtake(1)) == (before.sluice(0), before.offtake(1))
+  expect (canal.profile(), canal.accounts()) == (before.profile(), before.accounts())
+}
+
 // One reach that starts dry, with some farms at its end.
 fn farms_at_the_tail(farms: List<Offtake>, tail_weir_height: F64, cell_length: F64) -> Canal {
   reaches: List<Reach> = [Reach { ..gated(500.0), slope: 0.0005 }]

@@ -3,46 +3,94 @@
 // middle.
 import ./gate { Gate, weir }
 import ./ledger { Milliliters, milliliters_per_cubic_meter }
-import ./plan { BadPlan, Plan, Reach, Sluice }
+import ./plan { BadPlan, Offtake, Plan, Reach, Sluice, max_cells, max_offtakes }
+
+// These ranges follow from those of a plan, with room for rounding.
+pub type Elevation = F64 where -2e7 <= it <= 2e7
+pub type Length = F64 where 0.49 <= it <= 1001.0
+pub type Width = F64 where 0.1 <= it <= 200.0
+pub const max_capacity = 4_100_000_000_000
 
 pub data Cell {
   reach: Size,
   // From the headgate to the cell's middle.
   distance: F64,
-  length: F64,
-  width: F64,
-  bed: F64,
-  bank_height: F64,
-  roughness: F64,
+  length: Length,
+  width: Width,
+  bed: Elevation,
+  bank_height: F64 where 0.1 <= it <= 20.0,
+  roughness: F64 where 0.001 <= it <= 0.2,
   // What it holds when it's full to its banks.
   capacity: Milliliters,
   start_volume: Milliliters,
 }
+  where start_volume <= capacity <= max_capacity
+    and (F64(capacity) / (length * width * milliliters_per_cubic_meter) - bank_height).abs() <= 2e-5
 
 // The channel where two cells meet with nothing between them.
 pub data Section {
-  width: F64,
+  width: Width,
   // The higher of the two beds.
-  bed: F64,
+  bed: Elevation,
   // The distance between the cells' middles.
-  span: F64,
-  roughness: F64,
+  span: F64 where 0.4 <= it <= 1100.0,
+  roughness: F64 where 0.0009 <= it <= 0.22,
 }
 
 pub type Face = open(Section) | sluice(Gate) | weir(Gate)
 
+// Whether the face's floor is at or above a cell's bed.
+pub spec fn Face.stands_on(self, cell: Cell) -> Bool {
+  match self {
+    :open(section) => section.bed >= cell.bed
+    :sluice(gate) | :weir(gate) => gate.sill >= cell.bed
+  }
+}
+
+// Whether a cell can lie between two faces. It can't have a gate at both ends.
+pub spec fn Cell.fits_between(self, upper: Face, lower: Face) -> Bool {
+  upper.stands_on(self) and lower.stands_on(self) and (upper is :open(_) or lower is :open(_))
+}
+
 // An offtake, in its place on the grid.
 pub data Outlet { cell: Size, gate: Gate, ditch_level: F64 }
 
-pub data Grid {
-  source_level: F64,
-  cells: List<Cell>,
-  faces: List<Face>,
+pub type Grid {
+  pub readonly source_level: F64,
+  pub readonly cells: List<Cell>,
+  pub readonly faces: List<Face>,
   // The face at the head of each reach.
-  heads: List<Size>,
-  outlets: List<Outlet>,
+  pub readonly heads: List<Size>,
+  pub readonly outlets: List<Outlet>,
   // For each cell, the indexes of its outlets.
-  outlets_by_cell: List<List<Size>>,
+  pub readonly outlets_by_cell: List<List<Size>>,
+}
+  claim 0 < @cells.size <= max_cells and @faces.size == @cells.size + 1
+  claim @faces[0] is :sluice(_) and @faces[@cells.size] is :weir(_)
+  claim every index, cell in @cells { cell.fits_between(@faces[index], @faces[index + 1]) }
+  claim are_heads(@heads, @cells.size)
+  claim @outlets.size <= max_offtakes and every outlet in @outlets { outlet.is_in(@cells) }
+  claim @outlets_by_cell.size == @cells.size and are_grouped(@outlets, @outlets_by_cell)
+
+spec fn are_heads(heads: [Size], cell_count: Int) -> Bool {
+  every index, head in heads {
+    head < cell_count and every other in 0..index { heads[other] < head }
+  }
+}
+
+spec fn Outlet.is_in(self, cells: [Cell]) -> Bool {
+  @cell < cells.size and @gate.sill >= cells[@cell].bed
+}
+
+// Whether each outlet is listed under its own cell, and no other.
+spec fn are_grouped(outlets: [Outlet], by_cell: [List<Size>]) -> Bool {
+  every cell, indexes in by_cell {
+    indexes.size <= outlets.size
+      and every index in indexes { index < outlets.size and outlets[index].cell == cell }
+  }
+    and every index, outlet in outlets {
+      outlet.cell < by_cell.size and by_cell[outlet.cell].has(index)
+    }
 }
 
 // The outlets of one cell.
@@ -56,77 +104,202 @@ pub fn Farms.sum(self, amount: fn(Outlet) -> Int) -> Int {
   @indexes.sum(index => amount(@outlets[index]))
 }
 
+pub fn Grid.set_sluice(edit self, face: Size, opening: F64) {
+  proved require face < @faces.size and @faces[face] is :sluice(_)
+  claim @moved_only_sluice(old self, face, opening)
+
+  :sluice(gate) = @faces[face] else never
+  @faces[face] = :sluice(Gate { ..gate, opening })
+}
+
+pub fn Grid.set_offtake(edit self, offtake: Size, opening: F64) {
+  proved require offtake < @outlets.size
+  claim @moved_only_offtake(old self, offtake, opening)
+
+  @outlets[offtake].gate.opening = opening
+}
+
+// Whether the grid is as it was, except that the sluice at a face has a new opening.
+pub spec fn Grid.moved_only_sluice(self, before: Grid, face: Int, opening: F64) -> Bool {
+  @has_layout_of(before)
+    and identical(@outlets, before.outlets)
+    and before.faces.get(face) is some(:sluice(gate))
+    and identical(@faces, before.faces.with_item_at(face, :sluice(Gate { ..gate, opening })))
+}
+
+// The same, for an offtake.
+pub spec fn Grid.moved_only_offtake(self, before: Grid, offtake: Int, opening: F64) -> Bool {
+  @has_layout_of(before)
+    and identical(@faces, before.faces)
+    and before.outlets.get(offtake) is some(outlet)
+    and identical(@outlets, before.outlets.with_item_at(offtake, Outlet {
+      ..outlet,
+      gate: Gate { ..outlet.gate, opening },
+    }))
+}
+
+spec fn Grid.has_layout_of(self, other: Grid) -> Bool {
+  identical(@source_level, other.source_level)
+    and identical(@cells, other.cells)
+    and @heads == other.heads
+    and @outlets_by_cell == other.outlets_by_cell
+}
+
+pub spec fn Grid.has_sluice(self, reach: Int) -> Bool {
+  0 <= reach < @heads.size and @faces[@heads[reach]] is :sluice(_)
+}
+
+// Whether the grid has a sluice for just the reaches that a plan gives one, and all of its
+// offtakes.
+pub spec fn Grid.has_gates_of(self, plan: Plan) -> Bool {
+  @outlets.size == plan.offtakes.size
+    and @heads.size == plan.reaches.size
+    and every index, reach in plan.reaches { @has_sluice(index) == (reach.sluice is not none) }
+}
+
 // Lays out a plan, with all of its gates closed.
 pub fn Grid.new(plan: Plan) -> Grid fails BadPlan {
+  claim succeeds == plan.is_sound()
+  claim if succeeds { result.has_gates_of(plan) }
+
   plan.check()
 
   var cells = List<Cell>(), faces = List<Face>(), heads = List<Size>()
   var distance = 0.0, bed = plan.bed_level
   for index, reach in plan.reaches {
-    heads.push(cells.size)
-    bed -= reach.drop
-    for position, cell in divide(reach, index, distance, bed, plan.cell_length) {
-      faces.push(match cells.last() {
-        none =>
-          sluice_face(reach.sluice else panic("the plan has a headgate"), plan.bed_level, cell)
-        some(above) => if position == 0 { join(above, cell, reach) } else { open_face(above, cell) }
-      })
-
-      cells.push(cell)
+    invariant cells.size == plan.reaches[..index].sum(done => done.cells_needed(plan.cell_length))
+    invariant cells.size <= max_cells and (cells.size == 0) == (index == 0)
+    invariant bed.abs() <= 1e4 + 121.0 * F64(cells.size)
+    invariant are_laid(cells, faces)
+    invariant heads.size == index and are_heads(heads, cells.size)
+    invariant every done, head in heads {
+      head + plan.reaches[done].cells_needed(plan.cell_length) <= cells.size
+        and (faces[head] is :sluice(_)) == (plan.reaches[done].sluice is not none)
     }
 
+    heads.push(cells.size)
+    bed -= reach.drop
+    stretch = divide(reach, index, distance, bed, plan.cell_length)
+    head = match cells.last() {
+      none => sluice_face(reach.sluice else never, plan.bed_level, stretch[0])
+      some(above) => join(above, stretch[0], reach)
+    }
+
+    lay(edit cells, edit faces, head, stretch)
     distance += reach.length
     bed -= reach.slope * reach.length
   }
 
-  last = cells.last() else panic("the plan has a reach")
+  last = cells[cells.size - 1]
   faces.push(:weir(weir(last.width, last.bed + plan.tail_weir_height)))
 
-  outlets = place_offtakes(plan, cells, heads)
-  var outlets_by_cell = List.filled(cells.size, List<Size>())
-  for index, outlet in outlets { outlets_by_cell[outlet.cell].push(index) }
-
+  outlets = plan.offtakes.map(offtake => place_offtake(offtake, plan, cells, heads))
+  outlets_by_cell = group_outlets(outlets, cells.size)
   source_level = plan.bed_level + plan.source_depth
   Grid { source_level, cells, faces, heads, outlets, outlets_by_cell }
 }
 
+// Whether some whole reaches have been laid, with a face above each of their cells.
+spec fn are_laid(cells: [Cell], faces: [Face]) -> Bool {
+  faces.size == cells.size
+    and if cells.size > 0 {
+      faces[0] is :sluice(_)
+        and faces[cells.size - 1] is :open(_)
+        and faces[cells.size - 1].stands_on(cells[cells.size - 1])
+        and every index in 0..cells.size - 1 {
+          cells[index].fits_between(faces[index], faces[index + 1])
+        }
+    }
+}
+
+// Adds the cells of one reach, below the face at its head.
+fn lay(edit cells: List<Cell>, edit faces: List<Face>, head: Face, stretch: [Cell]) {
+  proved require are_laid(cells, faces), stretch.size >= 2, head.stands_on(stretch[0])
+  proved require if cells.last() is some(above) {
+    head.stands_on(above)
+  } else {
+    head is :sluice(_)
+  }
+
+  claim are_laid(cells, faces) and cells.size == (old cells).size + stretch.size
+  claim identical(faces[..=(old faces).size], old faces + [head])
+
+  cells.extend(stretch)
+  faces.push(head)
+  faces.append(List.filled_by(stretch.size - 1, at => open_face(stretch[at], stretch[at + 1])))
+}
+
 // `distance` and `head_bed` say where the reach begins.
 fn divide(reach: Reach, index: Size, distance: F64, head_bed: F64, cell_length: F64) -> List<Cell> {
+  proved require reach.is_sound(), 1.0 <= cell_length <= 1000.0, head_bed.abs() <= 1.5e7
+  claim result.size == reach.cells_needed(cell_length)
+  claim reach.length <= 1002.0 * F64(result.size)
+
   count = reach.cell_count(cell_length)
   length = reach.length / F64(count)
-  lowest_bed = head_bed - max(0.0, reach.slope * reach.length)
-
   List.filled_by(count, position => {
     along = (F64(position) + 0.5) * length
-    bed = head_bed - reach.slope * along
-    start_depth = max(0.0, reach.start_depth - (bed - lowest_bed))
-    Cell {
-      reach: index,
-      distance: distance + along,
-      length,
-      width: reach.width,
-      bed,
-      bank_height: reach.bank_height,
-      roughness: reach.roughness,
-      capacity: to_milliliters(length * reach.width * reach.bank_height),
-      start_volume: to_milliliters(length * reach.width * start_depth),
-    }
+    prove 0.0 <= along <= reach.length
+    make_cell(reach, index, distance, head_bed, length, along)
   })
+}
+
+// `along` is the distance from the head of the reach to the cell's middle.
+fn make_cell(
+  reach: Reach,
+  index: Size,
+  distance: F64,
+  head_bed: F64,
+  length: Length,
+  along: F64,
+) -> Cell {
+  proved require reach.is_sound(), head_bed.abs() <= 1.5e7, 0.0 <= along <= reach.length
+
+  lowest_bed = head_bed - max(0.0, reach.slope * reach.length)
+  bed = head_bed - reach.slope * along
+  prove bed >= lowest_bed
+  start_depth = max(0.0, reach.start_depth - (bed - lowest_bed))
+  prove 0.0 <= start_depth <= reach.bank_height
+  area = length * reach.width
+  prove 0.0 <= area * start_depth <= area * reach.bank_height <= 4.01e6
+  proof rounding_keeps_order(area * start_depth, area * reach.bank_height)
+  proof capacity_is_close(area, reach.bank_height)
+  Cell {
+    reach: index,
+    distance: distance + along,
+    length,
+    width: reach.width,
+    bed,
+    bank_height: reach.bank_height,
+    roughness: reach.roughness,
+    capacity: to_milliliters(area * reach.bank_height),
+    start_volume: to_milliliters(area * start_depth),
+  }
 }
 
 // Returns the face at the head of a reach. A step in the bed is a weir, since water falls off it
 // and doesn't run down it.
 fn join(above: Cell, below: Cell, reach: Reach) -> Face {
+  proved require reach.is_sound()
+  claim result.stands_on(above) and result.stands_on(below)
+  claim (result is :sluice(_)) == (reach.sluice is not none)
+
   if reach.sluice is some(sluice) { return sluice_face(sluice, above.bed, below) }
   if reach.drop == 0.0 { return open_face(above, below) }
   :weir(weir(min(above.width, below.width), max(above.bed, below.bed)))
 }
 
-fn sluice_face(sluice: Sluice, bed_above: F64, below: Cell) -> Face {
+fn sluice_face(sluice: Sluice, bed_above: Elevation, below: Cell) -> Face {
+  proved require 0.0 <= sluice.sill_height <= 20.0
+  claim result is :sluice(gate) and gate.sill >= bed_above and gate.sill >= below.bed
+
   :sluice(Gate { width: sluice.width, sill: max(bed_above, below.bed) + sluice.sill_height })
 }
 
 fn open_face(above: Cell, below: Cell) -> Face {
+  claim never panics
+  claim result is :open(_) and result.stands_on(above) and result.stands_on(below)
+
   lengths = above.length + below.length
   :open(Section {
     width: min(above.width, below.width),
@@ -136,25 +309,57 @@ fn open_face(above: Cell, below: Cell) -> Face {
   })
 }
 
-fn place_offtakes(plan: Plan, cells: [Cell], heads: [Size]) -> List<Outlet> {
-  plan.offtakes.map(offtake => {
-    first = heads[offtake.reach]
-    count = plan.reaches[offtake.reach].cell_count(plan.cell_length)
+fn place_offtake(offtake: Offtake, plan: Plan, cells: [Cell], heads: [Size]) -> Outlet {
+  proved require plan.is_sound(), offtake.is_sound(plan.reaches), heads.size == plan.reaches.size
+  proved require heads[offtake.reach] + plan.reaches[offtake.reach].cells_needed(plan.cell_length)
+    <= cells.size
+  claim result.is_in(cells)
 
-    // One that's at the very end of its reach belongs to the last cell.
-    cell = first + (offtake.distance / cells[first].length).floor().to_int_clamped(0, count - 1)
-    sill = cells[cell].bed + offtake.sill_height
-    Outlet {
-      cell,
-      gate: Gate { width: offtake.width, sill },
-      ditch_level: sill + offtake.ditch_depth,
-    }
-  })
+  first = heads[offtake.reach]
+  count = plan.reaches[offtake.reach].cell_count(plan.cell_length)
+
+  // One that's at the very end of its reach belongs to the last cell.
+  cell = first + (offtake.distance / cells[first].length).floor().to_int_clamped(0, count - 1)
+  sill = cells[cell].bed + offtake.sill_height
+  Outlet {
+    cell,
+    gate: Gate { width: offtake.width, sill },
+    ditch_level: sill + offtake.ditch_depth,
+  }
+}
+
+fn group_outlets(outlets: [Outlet], cell_count: Size) -> List<List<Size>> {
+  proved require every outlet in outlets { outlet.cell < cell_count }
+  claim result.size == cell_count and are_grouped(outlets, result)
+
+  var by_cell = List.filled(cell_count, List<Size>())
+  for index, outlet in outlets {
+    invariant by_cell.size == cell_count and are_grouped(outlets[..index], by_cell)
+
+    by_cell[outlet.cell].push(index)
+  }
+
+  by_cell
 }
 
 // Rounds a number of cubic meters, which may be negative.
 pub fn to_milliliters(volume: F64) -> Int {
   (volume * milliliters_per_cubic_meter).round().to_int() else panic("a volume is out of range")
+}
+
+proof fn rounding_keeps_order(less: F64, more: F64) {
+  require 0.0 <= less <= more <= 4.01e6
+  claim 0 <= to_milliliters(less) <= to_milliliters(more) <= max_capacity
+
+  prove less * 1e6 <= more * 1e6
+  prove (less * 1e6).round() <= (more * 1e6).round()
+}
+
+proof fn capacity_is_close(area: F64, height: F64) {
+  require 0.048 <= area <= 200_300.0, 0.1 <= height <= 20.0
+  claim (F64(to_milliliters(area * height)) / (area * 1e6) - height).abs() <= 2e-5
+
+  prove (F64(to_milliliters(area * height)) - area * height * 1e6).abs() <= 0.51
 }
 
 pub fn Cell.depth(self, volume: Int) -> F64 {

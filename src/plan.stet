@@ -111,7 +111,54 @@ BadPlan is Shown {
   }
 }
 
+spec fn Field.allows(self, value: F64) -> Bool { @low <= value <= @high }
+
+// Whether a canal can be built from a plan.
+pub spec fn Plan.is_sound(self) -> Bool {
+  Field.bed_level.allows(@bed_level)
+    and Field.source_depth.allows(@source_depth)
+    and Field.tail_weir_height.allows(@tail_weir_height)
+    and Field.cell_length.allows(@cell_length)
+    and @reaches.size > 0
+    and @reaches[0].sluice is not none
+    and every reach in @reaches { reach.is_sound() }
+    and @reaches.sum(reach => reach.cells_needed(@cell_length)) <= max_cells
+    and @offtakes.size <= max_offtakes
+    and every offtake in @offtakes { offtake.is_sound(@reaches) }
+}
+
+pub spec fn Reach.is_sound(self) -> Bool {
+  Field.reach_length.allows(@length)
+    and Field.reach_width.allows(@width)
+    and Field.reach_slope.allows(@slope)
+    and Field.reach_bank_height.allows(@bank_height)
+    and Field.reach_roughness.allows(@roughness)
+    and Field.reach_drop.allows(@drop)
+    and Field.reach_start_depth.allows(@start_depth)
+    and @start_depth <= @bank_height
+    and if @sluice is some(sluice) {
+      Field.sluice_width.allows(sluice.width)
+        and Field.sluice_sill_height.allows(sluice.sill_height)
+    }
+}
+
+pub spec fn Offtake.is_sound(self, reaches: [Reach]) -> Bool {
+  0 <= @reach < reaches.size
+    and 0.0 <= @distance <= reaches[@reach].length
+    and Field.offtake_width.allows(@width)
+    and Field.offtake_sill_height.allows(@sill_height)
+    and Field.offtake_ditch_depth.allows(@ditch_depth)
+}
+
+pub spec fn Reach.cells_needed(self, cell_length: F64) -> Int {
+  claim result >= 2
+
+  max(2, (@length / cell_length).ceil().to_int() else 0)
+}
+
 pub fn Plan.check(self) fails BadPlan {
+  claim succeeds == @is_sound()
+
   check_range(:bed_level, @bed_level)
   check_range(:source_depth, @source_depth)
   check_range(:tail_weir_height, @tail_weir_height)
@@ -120,6 +167,9 @@ pub fn Plan.check(self) fails BadPlan {
 
   var cell_count = 0
   for index, reach in @reaches {
+    invariant cell_count == @reaches[..index].sum(done => done.cells_needed(@cell_length))
+    invariant cell_count <= max_cells
+
     reach.check(index)
     cell_count += reach.cell_count(@cell_length)
     if cell_count > max_cells { fail :too_many_cells }
@@ -130,6 +180,8 @@ pub fn Plan.check(self) fails BadPlan {
 }
 
 fn Reach.check(self, index: Int) fails BadPlan {
+  claim succeeds == @is_sound()
+
   check_range(:reach_length, @length, index)
   check_range(:reach_width, @width, index)
   check_range(:reach_slope, @slope, index)
@@ -146,6 +198,8 @@ fn Reach.check(self, index: Int) fails BadPlan {
 }
 
 fn Offtake.check(self, index: Int, reaches: [Reach]) fails BadPlan {
+  claim succeeds == @is_sound(reaches)
+
   reach = reaches.get(@reach) else fail :offtake_off_canal(index)
   if not 0.0 <= @distance <= reach.length { fail :offtake_off_canal(index) }
 
@@ -160,5 +214,10 @@ fn check_range(field: Field, value: F64, index: Int? = none) fails BadPlan {
 
 // A reach has at least two cells, so that no cell has a gate at both ends.
 pub fn Reach.cell_count(self, cell_length: F64) -> Size {
-  max(2, (@length / cell_length).ceil().to_int(0, 1 << 32) else panic("the lengths were checked"))
+  proved require @is_sound(), Field.cell_length.allows(cell_length)
+  claim result == @cells_needed(cell_length)
+  claim result <= 1_000_001
+  claim 0.49 <= @length / F64(result) <= 1001.0
+
+  max(2, (@length / cell_length).ceil().to_int() else never)
 }

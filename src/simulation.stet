@@ -21,8 +21,12 @@ pub type Simulation {
 }
   claim @ledger.stored.size == @grid.cells.size
   claim @ledger.delivered.size == @grid.outlets.size
+  claim @motions.size == @grid.faces.size and @offtake_flows.size == @grid.outlets.size
 
 pub fn Simulation.new(plan: Plan) -> Simulation fails BadPlan {
+  claim succeeds == plan.is_sound()
+  claim if succeeds { result.grid.has_gates_of(plan) }
+
   grid = Grid(plan)
   ledger = Ledger(grid.cells.map(cell => cell.start_volume), grid.outlets.size)
   motions = List.filled(grid.faces.size, Motion {})
@@ -52,16 +56,30 @@ fn Simulation.pool(self, cell: Size) -> Pool {
 }
 
 pub fn Simulation.set_sluice(edit self, face: Size, opening: F64) {
-  :sluice(gate) = edit @grid.faces[face] else panic("that face has no sluice")
-  gate.opening = opening
+  proved require face < @grid.faces.size and @grid.faces[face] is :sluice(_)
+  claim @grid.moved_only_sluice(old @grid, face, opening) and @has_water_of(old self)
+
+  @grid.set_sluice(face, opening)
 }
 
 pub fn Simulation.set_offtake(edit self, offtake: Size, opening: F64) {
-  @grid.outlets[offtake].gate.opening = opening
+  proved require offtake < @grid.outlets.size
+  claim @grid.moved_only_offtake(old @grid, offtake, opening) and @has_water_of(old self)
+
+  @grid.set_offtake(offtake, opening)
+}
+
+// Whether every volume, total and flow is the same as in another canal.
+pub spec fn Simulation.has_water_of(self, other: Simulation) -> Bool {
+  identical(@ledger, other.ledger)
+    and identical(@motions, other.motions)
+    and identical(@offtake_flows, other.offtake_flows)
 }
 
 // Runs one second, in as many steps as stability needs. Their lengths depend only on the water.
 pub fn Simulation.run_second(edit self) {
+  claim identical(@grid, old @grid)
+
   var left = micros_per_second
   while left > 0 {
     decreases left
