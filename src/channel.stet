@@ -3,7 +3,7 @@
 // Gravity acts on the slope of the surface, so a level pool stays still on any bed, and momentum is
 // carried along with the water, so a bore travels at the right speed.
 import ./gate { gravity }
-import ./grid { Section }
+import ./grid { Section, Width }
 
 // A film that's thinner than this, in meters, stays where it is.
 const film_depth = 1e-4
@@ -11,8 +11,20 @@ const film_depth = 1e-4
 // How water is crossing a face, in meters and cubic meters a second. Downstream is positive.
 pub data Motion { velocity: F64 = 0.0, flow: F64 = 0.0 }
 
+// No water comes near this speed. It's only the one that friction is proved to hold any water to,
+// which shows that the scheme can't run away to infinity or NaN.
+const speed_bound = 2e8
+
+pub spec fn Motion.is_bounded(self) -> Bool {
+  @velocity.abs() <= speed_bound and @flow.abs() <= 1e19
+}
+
 // One of a face's two cells, and the motion at that cell's other face.
-pub data Side { level: F64, width: F64, volume: F64, beyond: Motion }
+pub data Side { level: F64, width: Width, volume: F64, beyond: Motion }
+
+pub spec fn Side.is_bounded(self, section: Section) -> Bool {
+  -2e7 <= @level <= section.bed + 20.01 and 0.0 <= @volume <= 1e14 and @beyond.is_bounded()
+}
 
 // Returns the motion at an open face after a step of `seconds`.
 pub fn next_motion(
@@ -22,9 +34,15 @@ pub fn next_motion(
   below: Side,
   seconds: F64,
 ) -> Motion {
+  proved require now.is_bounded(), above.is_bounded(section), below.is_bounded(section)
+  proved require 0.9e-6 <= seconds <= 1.0
+  claim result.is_bounded()
+
   surface_slope = (above.level - below.level) / section.span
   carried = carried_velocity(section, now, above, below, seconds)
   frictionless = carried + gravity * surface_slope * seconds
+  prove surface_slope.abs() <= 1.01e8
+  prove frictionless.abs() <= speed_bound + 2e-4 + 1e9 * seconds
 
   // The depth is taken on the side that the water leaves, so a dry cell gives nothing.
   depth = (if frictionless > 0.0 { above.level } else { below.level }) - section.bed
@@ -36,24 +54,68 @@ pub fn next_motion(
 
 // Mixes the velocity of the water that has arrived from either side into the face's own.
 fn carried_velocity(section: Section, now: Motion, above: Side, below: Side, seconds: F64) -> F64 {
+  proved require now.is_bounded(), above.is_bounded(section), below.is_bounded(section)
+  proved require 0.0 <= seconds <= 1.0
+  claim result.abs() <= speed_bound + 1e-4
+
   // Only the share of a wider cell that's in line with the face counts. That gives Bernoulli's drop
   // where the canal narrows, and keeps a change of width from adding energy.
   (above_share, below_share) = (section.width / above.width, section.width / below.width)
   from_above = max(0.0, (above.beyond.flow * above_share + now.flow) / 2.0) * seconds
   from_below = max(0.0, -(below.beyond.flow * below_share + now.flow) / 2.0) * seconds
-  arrived = from_above + from_below
-  if arrived == 0.0 { return now.velocity }
+  own_volume = (above.volume * above_share + below.volume * below_share) / 2.0
+  mixed_velocity(
+    Water { volume: own_volume, velocity: now.velocity },
+    Water { volume: from_above, velocity: above.beyond.velocity },
+    Water { volume: from_below, velocity: below.beyond.velocity },
+  )
+}
 
-  volume = max((above.volume * above_share + below.volume * below_share) / 2.0, arrived)
-  momentum_gained = from_above * (above.beyond.velocity - now.velocity)
-    + from_below * (below.beyond.velocity - now.velocity)
-  now.velocity + momentum_gained / volume
+data Water { volume: F64, velocity: F64 }
+
+spec fn Water.is_bounded(self) -> Bool { 0.0 <= @volume <= 1e25 and @velocity.abs() <= speed_bound }
+
+// The water that arrives takes the place of as much of the face's own, so it makes no new speed.
+fn mixed_velocity(own: Water, first: Water, second: Water) -> F64 {
+  proved require own.is_bounded(), first.is_bounded(), second.is_bounded()
+  claim result.abs() <= speed_bound + 1e-4
+
+  // Any less than this might underflow.
+  arrived = first.volume + second.volume
+  if arrived < 1e-30 { return own.velocity }
+
+  momentum_gained = first.volume * (first.velocity - own.velocity)
+    + second.volume * (second.velocity - own.velocity)
+  own.velocity + momentum_gained / max(own.volume, arrived)
 }
 
 // Applies Manning's friction at the step's final velocity, by solving v + drag * v * |v| =
 // frictionless. That can only slow the water, however thin it is, and never turns it around.
 fn with_friction(section: Section, depth: F64, frictionless: F64, seconds: F64) -> F64 {
+  proved require film_depth <= depth <= 20.02, 0.9e-6 <= seconds <= 1.0
+  proved require frictionless.abs() <= speed_bound + 2e-4 + 1e9 * seconds
+  claim result.abs() <= speed_bound
+
   radius = section.width * depth / (section.width + 2.0 * depth)
-  drag = gravity * section.roughness * section.roughness * seconds / (radius * radius.cbrt())
+  prove 1e-5 <= radius <= 20.1
+  drag = gravity * section.roughness * section.roughness * seconds / (radius * cube_root(radius))
+  prove 1e-7 * seconds <= drag <= 1e12
+  proof drag_holds_the_speed(frictionless, drag, seconds)
   2.0 * frictionless / (1.0 + (1.0 + 4.0 * drag * frictionless.abs()).sqrt())
+}
+
+// The prover can't follow `cbrt`, so this states its range. That changes nothing from 1e-6 to 27.
+fn cube_root(radius: F64) -> F64 {
+  claim 0.01 <= result <= 3.0
+
+  radius.cbrt().max_ignoring_nan(0.01).min_ignoring_nan(3.0)
+}
+
+// At the bound, friction takes away more speed than the steepest surface can add.
+proof fn drag_holds_the_speed(frictionless: F64, drag: F64, seconds: F64) {
+  require 0.9e-6 <= seconds <= 1.0, 1e-7 * seconds <= drag <= 1e12
+  require frictionless.abs() <= speed_bound + 2e-4 + 1e9 * seconds
+
+  claim (2.0 * frictionless / (1.0 + (1.0 + 4.0 * drag * frictionless.abs()).sqrt())).abs()
+    <= speed_bound
 }

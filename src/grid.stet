@@ -4,6 +4,7 @@
 import ./gate { Gate, weir }
 import ./ledger { Milliliters, milliliters_per_cubic_meter }
 import ./plan { BadPlan, Offtake, Plan, Reach, Sluice, max_cells, max_offtakes }
+import ./units { conversion_is_bounded }
 
 // These ranges follow from those of a plan, with room for rounding.
 pub type Elevation = F64 where -2e7 <= it <= 2e7
@@ -342,9 +343,11 @@ fn group_outlets(outlets: [Outlet], cell_count: Size) -> List<List<Size>> {
   by_cell
 }
 
-// Rounds a number of cubic meters, which may be negative.
-pub fn to_milliliters(volume: F64) -> Int {
-  (volume * milliliters_per_cubic_meter).round().to_int() else panic("a volume is out of range")
+// Rounds a number of cubic meters.
+fn to_milliliters(volume: F64) -> Int {
+  proved require 0.0 <= volume <= 1e12
+
+  (volume * milliliters_per_cubic_meter).round().to_int() else never
 }
 
 proof fn rounding_keeps_order(less: F64, more: F64) {
@@ -368,4 +371,15 @@ pub fn Cell.depth(self, volume: Int) -> F64 {
 
 // Water that's beyond the cell's capacity is on its way over the banks, and doesn't raise the
 // level.
-pub fn Cell.level(self, volume: Int) -> F64 { @bed + @depth(min(volume, @capacity)) }
+pub fn Cell.level(self, volume: Int) -> F64 {
+  claim if volume >= 0 { result >= @bed }
+  claim if volume <= 0 { result <= @bed }
+  claim -1e15 <= result <= @bed + @bank_height + 1e-4
+
+  spec area = @length * @width * milliliters_per_cubic_meter
+  prove -2e7 <= @bed <= 2e7 and 48_000.0 <= area <= 2.1e11 and 0.1 <= @bank_height <= 20.0
+  proof conversion_is_bounded(min(volume, @capacity))
+  prove -9.3e18 <= F64(min(volume, @capacity)) <= F64(@capacity) <= 5e12
+  prove -2e14 <= @depth(min(volume, @capacity)) <= F64(@capacity) / area <= @bank_height + 3e-5
+  @bed + @depth(min(volume, @capacity))
+}

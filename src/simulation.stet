@@ -1,7 +1,7 @@
 // Steps the water in a canal forward, a second at a time.
 import ./channel { Motion, Side, next_motion }
 import ./gate { Gate, gravity }
-import ./grid { Grid, to_milliliters }
+import ./grid { Grid }
 import ./ledger { Ledger, Milliliters, milliliters_per_cubic_meter }
 import ./passage { Pool, volume_through }
 import ./plan { BadPlan, Plan }
@@ -22,6 +22,7 @@ pub type Simulation {
   claim @ledger.stored.size == @grid.cells.size
   claim @ledger.delivered.size == @grid.outlets.size
   claim @motions.size == @grid.faces.size and @offtake_flows.size == @grid.outlets.size
+  claim every motion in @motions { motion.is_bounded() }
 
 pub fn Simulation.new(plan: Plan) -> Simulation fails BadPlan {
   claim succeeds == plan.is_sound()
@@ -148,6 +149,8 @@ fn Simulation.accelerate(edit self, micros: Micros) {
   seconds = to_seconds(micros)
   var previous = @motions[0]
   for face in 1..@grid.cells.size {
+    invariant previous.is_bounded()
+
     now = @motions[face]
     if @grid.faces[face] is :open(section) {
       (above, below) = (@side(face - 1, previous), @side(face, @motions[face + 1]))
@@ -167,7 +170,9 @@ fn Simulation.cross_open_faces(edit self, micros: Micros) {
   for index, face in @grid.faces {
     if face is not :open(_) { continue }
 
-    moved = @ledger.cross(index, to_milliliters(@motions[index].flow * to_seconds(micros)))
+    // The ledger moves no more than a cell holds, which always fits in an Int.
+    wanted = (@motions[index].flow * F64(micros)).round().to_int_clamped()
+    moved = @ledger.cross(index, wanted)
     @motions[index].flow = flow_of(moved, micros)
   }
 }
@@ -188,6 +193,8 @@ fn Simulation.cross_gates(edit self, micros: Micros) {
 // Returns how fast a gate's flow enters the cell that receives it. The jet spends itself close to
 // the gate, so this is the cell's mean velocity, and at most the critical one.
 fn Simulation.exit_velocity(self, face: Size, flow: F64, micros: Micros) -> F64 {
+  claim result.abs() <= 15.0
+
   index = if flow > 0.0 { face } else { face - 1 }
   if flow == 0.0 or not 0 <= index < @grid.cells.size { return 0.0 }
 
@@ -195,10 +202,14 @@ fn Simulation.exit_velocity(self, face: Size, flow: F64, micros: Micros) -> F64 
   unit_flow = flow.abs() / cell.width
 
   // A flow whose critical depth is above the banks goes over them, and not faster down the canal.
-  critical_depth = min((unit_flow * unit_flow / gravity).cbrt(), cell.bank_height)
+  critical_depth = (unit_flow * unit_flow / gravity).cbrt()
+    .max_ignoring_nan(0.0)
+    .min_ignoring_nan(cell.bank_height)
   critical_speed = (gravity * critical_depth).sqrt()
   depth = cell.depth(volume_left(cell, @ledger.stored[index], @grid.farms(index), micros))
-  min(unit_flow / depth, critical_speed).copysign(flow)
+  mean_speed = unit_flow / depth
+  speed = if 0.0 <= mean_speed < critical_speed { mean_speed } else { critical_speed }
+  if flow > 0.0 { speed } else { -speed }
 }
 
 fn Simulation.deliver(edit self, micros: Micros) {

@@ -13,7 +13,24 @@ pub const max_flow = 100_000
 pub const max_passed = max_flow * micros_per_second
 pub type Passed = Int where 0 <= it <= max_passed
 
-pub fn to_seconds(micros: Micros) -> F64 { F64(micros) / F64(micros_per_second) }
+pub fn to_seconds(micros: Micros) -> F64 {
+  claim 0.9e-6 <= result <= 1.0
+
+  F64(micros) / F64(micros_per_second)
+}
 
 // Returns the flow that moves some milliliters in a step.
-pub fn flow_of(moved: Int, micros: Micros) -> F64 { F64(moved) / F64(micros) }
+pub fn flow_of(moved: Int, micros: Micros) -> F64 {
+  claim (result > 0.0) == (moved > 0) and (result < 0.0) == (moved < 0)
+  claim result.abs() <= 1e19
+
+  proof conversion_is_bounded(moved)
+  prove 1.0 <= F64(micros) <= 1e6
+  F64(moved) / F64(micros)
+}
+
+pub proof fn conversion_is_bounded(volume: Int) {
+  require -(1 << 63) <= volume < 1 << 63
+
+  claim F64(volume).abs() <= 9.3e18
+}
