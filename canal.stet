@@ -2,7 +2,13 @@
 //
 // Lengths and levels are in meters, flows in cubic meters a second, and volumes in milliliters.
 // A sluice goes by the index of the reach that it heads, and an offtake by its index in the plan.
+
+// A panic would abort the trainer in the middle of a lesson.
+must not panic
+must terminate
+
 import ./src/gate { Gate, Regime }
+import ./src/ledger { max_water, total }
 import ./src/plan { BadPlan, Plan, max_height }
 import ./src/simulation { Simulation }
 import ./src/units
@@ -15,6 +21,7 @@ const max_micros = max_days * 86_400 * micros_per_second
 
 // A canal, its gate settings and its water, at some time into a lesson.
 pub type Canal { simulation: Simulation, micros: Int where 0 <= it <= max_micros }
+  claim @simulation.has_room_for(max_micros - @micros / micros_per_second * micros_per_second)
 
 // Why a call on a canal was refused. The canal is left as it was.
 pub type BadRequest =
@@ -107,7 +114,6 @@ fn Canal.find_sluice(self, reach: Int) -> (Size, Gate) fails BadRequest {
 // Lets time pass. The water moves each time that the lesson's clock reaches a whole second, so it
 // makes no difference how a stretch of time is split among calls.
 export fn Canal.advance(edit self, microseconds: Int) fails BadRequest {
-  claim terminates
   claim fails == not 0 <= microseconds <= max_micros - old @micros
   claim if fails { identical(self, old self) }
 
@@ -128,6 +134,7 @@ export fn Canal.advance(edit self, microseconds: Int) fails BadRequest {
   for done in 0..end / micros_per_second - @micros / micros_per_second {
     invariant identical(@simulation, after(old @simulation, done))
     invariant identical(@simulation.grid, old @simulation.grid)
+    invariant @simulation.gained_at_most(old @simulation.ledger, done * micros_per_second)
 
     @simulation.run_second()
   }
@@ -137,7 +144,10 @@ export fn Canal.advance(edit self, microseconds: Int) fails BadRequest {
 
 // Only claims call this, since they can't call a method that edits.
 fn a_second_later(take simulation: Simulation) -> Simulation {
-  simulation.run_second()
+  if simulation.ledger.initial + simulation.ledger.supplied <= max_water - units.max_passed {
+    simulation.run_second()
+  }
+
   simulation
 }
 
@@ -201,9 +211,9 @@ export fn Canal.accounts(self) -> Accounts {
   Accounts {
     initial: ledger.initial,
     supplied: ledger.supplied,
-    stored: ledger.stored.sum(),
-    delivered: ledger.delivered.sum(),
-    spilled: ledger.spilled.sum(),
+    stored: total(ledger.stored),
+    delivered: total(ledger.delivered),
+    spilled: total(ledger.spilled),
     passed: ledger.passed,
   }
 }

@@ -1,10 +1,11 @@
 // Divides a plan into cells, which hold water, and the faces between them, which pass it. Face n
 // lies just upstream of cell n. Each cell has a level bed, at the height of the canal's at its
 // middle.
+import ./balance { Demand }
 import ./gate { Gate, weir }
 import ./ledger { Milliliters, milliliters_per_cubic_meter }
 import ./plan { BadPlan, Offtake, Plan, Reach, Sluice, max_cells, max_offtakes }
-import ./units { conversion_is_bounded }
+import ./units { Passed, conversion_is_bounded }
 
 // These ranges follow from those of a plan, with room for rounding.
 pub type Elevation = F64 where -2e7 <= it <= 2e7
@@ -96,12 +97,15 @@ spec fn are_grouped(outlets: [Outlet], by_cell: [List<Size>]) -> Bool {
 
 // The outlets of one cell.
 pub data Farms { outlets: [Outlet], indexes: [Size] }
+  where indexes.size <= max_offtakes and indexes.all(index => index < outlets.size)
 
 pub fn Grid.farms(self, cell: Size) -> Farms {
+  proved require cell < @cells.size
+
   Farms { outlets: @outlets, indexes: @outlets_by_cell[cell] }
 }
 
-pub fn Farms.sum(self, amount: fn(Outlet) -> Int) -> Int {
+pub fn Farms.sum(self, amount: fn(Outlet) -> Passed) -> Demand {
   @indexes.sum(index => amount(@outlets[index]))
 }
 

@@ -3,18 +3,22 @@
 // The gate's law is applied to the levels at the end of the step, once the farms on either side
 // have drawn. Applied to those at the start, it would overshoot and rattle, since a drowned gate's
 // flow changes without limit as the levels meet.
-import ./balance { Demand, balance_point }
+import ./balance { Demand, balance_point, max_demand }
 import ./gate { Gate }
 import ./grid { Cell, Farms }
+import ./ledger { max_water }
 import ./sharing { volume_left }
 import ./units { Micros, Passed, max_flow, max_passed }
 
+type Stored = Int where 0 <= it <= max_water
+type Gain = Int where -max_demand <= it <= max_demand
+
 // The water on one side of a gate. The source is so large that its level doesn't change.
-pub type Pool = fixed(F64) | cell(Cell, Int, Farms)
+pub type Pool = fixed(F64) | cell(Cell, Stored, Farms)
 
 // Returns the level that the pool ends a step with, if the gate gives it some milliliters, or takes
 // them if that's negative.
-fn Pool.final_level(self, gained: Int, micros: Micros) -> F64 {
+fn Pool.final_level(self, gained: Gain, micros: Micros) -> F64 {
   match self {
     :fixed(level) => level
     :cell(cell, volume, farms) => cell.level(volume_left(cell, volume + gained, farms, micros))

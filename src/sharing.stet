@@ -2,13 +2,16 @@
 //
 // They all draw at once, each as its gate's law says for the level that they leave between them.
 // The sums are of whole milliliters, so not even their rounding depends on the farms' order.
-import ./balance { balance_point }
+import ./balance { Demand, balance_point, max_demand }
 import ./grid { Cell, Farms, Outlet }
-import ./ledger { Milliliters }
+import ./ledger { max_water }
 import ./units { Micros, Passed }
 
+// What a cell would hold if a gate gave or took some amount, which may overdraw it.
+pub type Volume = Int where -max_demand <= it <= max_water + max_demand
+
 // `wanted` is what the farms' gates would pass in all, at `level`.
-pub type Sharing { level: F64, wanted: Int, micros: Micros, cutback: Cutback? = none }
+pub type Sharing { level: F64, wanted: Demand, micros: Micros, cutback: Cutback? = none }
 
 // A level moves by whole milliliters, so there may be none at which the farms want just what the
 // cell has given up. They then want `excess` too much, and `fall` less than that at `next_level`,
@@ -16,7 +19,7 @@ pub type Sharing { level: F64, wanted: Int, micros: Micros, cutback: Cutback? = 
 // large gate that's barely flowing doesn't short its neighbors.
 type Cutback { next_level: F64, excess: Int, fall: Int } where 0 < excess <= fall
 
-pub fn Sharing.new(cell: Cell, volume: Int, farms: Farms, micros: Micros) -> Sharing {
+pub fn Sharing.new(cell: Cell, volume: Volume, farms: Farms, micros: Micros) -> Sharing {
   first = total_demand(farms, cell.level(volume), micros)
   taken = balance_point(first, amount => total_demand(farms, cell.level(volume - amount), micros))
   level = cell.level(volume - taken)
@@ -29,19 +32,18 @@ pub fn Sharing.new(cell: Cell, volume: Int, farms: Farms, micros: Micros) -> Sha
 }
 
 // Returns what one of the farms gets.
-pub fn Sharing.share(self, outlet: Outlet) -> Milliliters {
+pub fn Sharing.share(self, outlet: Outlet) -> Passed {
   claim if outlet.gate.opening <= 0.0 { result == 0 }
 
   wanted = demand(outlet, @level, @micros)
   cutback = @cutback else return wanted
   own_fall = wanted - demand(outlet, cutback.next_level, @micros)
-  cut = own_fall.mul_div(cutback.excess, cutback.fall, :ceiling)
-    else panic("a fraction of an Int fits")
+  cut = own_fall.mul_div(cutback.excess, cutback.fall, :ceiling) else never
   wanted - cut
 }
 
 // Returns what a cell holds once its farms have had their shares.
-pub fn volume_left(cell: Cell, volume: Int, farms: Farms, micros: Micros) -> Int {
+pub fn volume_left(cell: Cell, volume: Volume, farms: Farms, micros: Micros) -> Int {
   if farms.indexes.is_empty() { return volume }
 
   sharing = Sharing(cell, volume, farms, micros)
@@ -49,7 +51,7 @@ pub fn volume_left(cell: Cell, volume: Int, farms: Farms, micros: Micros) -> Int
   volume - farms.sum(outlet => sharing.share(outlet))
 }
 
-fn total_demand(farms: Farms, level: F64, micros: Micros) -> Int {
+fn total_demand(farms: Farms, level: F64, micros: Micros) -> Demand {
   farms.sum(outlet => demand(outlet, level, micros))
 }
 

@@ -5,7 +5,7 @@ fn farm(width: F64, ditch_level: F64) -> Outlet {
   Outlet { cell: 0, gate: Gate { width, sill: 0.0, opening: 0.3 }, ditch_level }
 }
 
-fn shares(volume: Int, outlets: [Outlet]) -> List<Milliliters> {
+fn shares(volume: Int, outlets: [Outlet]) -> List<Passed> {
   indexes = List<Size>.filled_by(outlets.size, index => index)
   sharing = Sharing(square_meter(), volume, Farms { outlets, indexes }, 1_000_000)
   outlets.map(outlet => sharing.share(outlet))

@@ -1,12 +1,12 @@
 // Steps the water in a canal forward, a second at a time.
 import ./channel { Motion, Side, next_motion }
 import ./gate { Gate, gravity }
-import ./grid { Grid }
-import ./ledger { Ledger, Milliliters, milliliters_per_cubic_meter }
+import ./grid { Grid, max_capacity }
+import ./ledger { Ledger, Milliliters, max_water, milliliters_per_cubic_meter }
 import ./passage { Pool, volume_through }
-import ./plan { BadPlan, Plan }
+import ./plan { BadPlan, Plan, max_cells }
 import ./sharing { Sharing, volume_left }
-import ./units { Micros, flow_of, micros_per_second, to_seconds }
+import ./units { Micros, flow_of, max_flow, micros_per_second, to_seconds }
 
 // The share of a cell that the fastest wave may cross in one step.
 const courant_number = 0.5
@@ -27,6 +27,9 @@ pub type Simulation {
 pub fn Simulation.new(plan: Plan) -> Simulation fails BadPlan {
   claim succeeds == plan.is_sound()
   claim if succeeds { result.grid.has_gates_of(plan) }
+  claim if succeeds {
+    result.ledger.initial <= max_cells * max_capacity and result.ledger.supplied == 0
+  }
 
   grid = Grid(plan)
   ledger = Ledger(grid.cells.map(cell => cell.start_volume), grid.outlets.size)
@@ -35,24 +38,36 @@ pub fn Simulation.new(plan: Plan) -> Simulation fails BadPlan {
   Simulation { grid, ledger, motions, offtake_flows }
 }
 
-pub fn Simulation.level(self, cell: Size) -> F64 { @grid.cells[cell].level(@ledger.stored[cell]) }
+pub fn Simulation.level(self, cell: Size) -> F64 {
+  proved require cell < @grid.cells.size
+
+  @grid.cells[cell].level(@ledger.stored[cell])
+}
 
 // Returns the level just upstream of a face.
 pub fn Simulation.level_above(self, face: Size) -> F64 {
+  proved require face < @grid.faces.size
+
   if face == 0 { @grid.source_level } else { @level(face - 1) }
 }
 
 // Returns the water just upstream of a face.
 fn Simulation.pool_above(self, face: Size) -> Pool {
+  proved require face < @grid.faces.size
+
   if face == 0 { :fixed(@grid.source_level) } else { @pool(face - 1) }
 }
 
 // Returns the water just downstream of a face. Beyond the tail, it falls away to the canal's bed.
 fn Simulation.pool_below(self, face: Size) -> Pool {
+  proved require face < @grid.faces.size
+
   if face == @grid.cells.size { :fixed(@grid.cells[face - 1].bed) } else { @pool(face) }
 }
 
 fn Simulation.pool(self, cell: Size) -> Pool {
+  proved require cell < @grid.cells.size
+
   :cell(@grid.cells[cell], @ledger.stored[cell], @grid.farms(cell))
 }
 
@@ -77,12 +92,25 @@ pub spec fn Simulation.has_water_of(self, other: Simulation) -> Bool {
     and identical(@offtake_flows, other.offtake_flows)
 }
 
+// Whether the accounts would still fit in 64 bits if the headgate ran at its most for some time.
+pub spec fn Simulation.has_room_for(self, micros: Int) -> Bool {
+  @ledger.initial + @ledger.supplied + max_flow * micros <= max_water
+}
+
+pub spec fn Simulation.gained_at_most(self, before: Ledger, micros: Int) -> Bool {
+  @ledger.initial == before.initial and @ledger.supplied <= before.supplied + max_flow * micros
+}
+
 // Runs one second, in as many steps as stability needs. Their lengths depend only on the water.
 pub fn Simulation.run_second(edit self) {
+  proved require @has_room_for(micros_per_second)
+  claim @gained_at_most(old @ledger, micros_per_second)
   claim identical(@grid, old @grid)
 
   var left = micros_per_second
   while left > 0 {
+    invariant 0 <= left <= micros_per_second
+    invariant @gained_at_most(old @ledger, micros_per_second - left)
     decreases left
 
     micros = step_length(left, @crossing_rate())
@@ -116,6 +144,8 @@ fn Simulation.crossing_rate(self) -> F64 {
 // the open faces, and allow for what the farms will draw next. No cell has a gate at both ends, and
 // spilling changes no level.
 fn Simulation.step(edit self, micros: Micros) {
+  proved require @has_room_for(micros)
+  claim @gained_at_most(old @ledger, micros)
   claim @spilled_only_when_full(old @ledger)
   claim @closed_farms_got_nothing(old @ledger)
 
@@ -162,11 +192,15 @@ fn Simulation.accelerate(edit self, micros: Micros) {
 }
 
 fn Simulation.side(self, cell: Size, beyond: Motion) -> Side {
+  proved require cell < @grid.cells.size
+
   volume = F64(@ledger.stored[cell]) / milliliters_per_cubic_meter
   Side { level: @level(cell), width: @grid.cells[cell].width, volume, beyond }
 }
 
 fn Simulation.cross_open_faces(edit self, micros: Micros) {
+  claim @gained_at_most(old @ledger, 0)
+
   for index, face in @grid.faces {
     if face is not :open(_) { continue }
 
@@ -178,7 +212,12 @@ fn Simulation.cross_open_faces(edit self, micros: Micros) {
 }
 
 fn Simulation.cross_gates(edit self, micros: Micros) {
+  proved require @has_room_for(micros)
+  claim @gained_at_most(old @ledger, micros)
+
   for face in 0..@grid.faces.size {
+    invariant @gained_at_most(old @ledger, if face == 0 { 0 } else { micros })
+
     gate = match @grid.faces[face] {
       :open(_) => continue
       :sluice(gate) | :weir(gate) => gate
