@@ -8,7 +8,7 @@ must not panic
 must terminate
 
 import ./src/gate { Gate, Regime }
-import ./src/ledger { max_water, total }
+import ./src/ledger { Ledger, max_water, total }
 import ./src/plan { BadPlan, Plan, max_height }
 import ./src/simulation { Simulation }
 import ./src/units
@@ -120,6 +120,29 @@ export fn Canal.advance(edit self, microseconds: Int) fails BadRequest {
   // No gate moves by itself.
   claim identical(@simulation.grid, old @simulation.grid)
 
+  // A closed gate passes nothing in any step, and reads no flow once the water has moved.
+  spec has_moved = old @micros % micros_per_second + microseconds >= micros_per_second
+  claim before Ledger.cross(_, face, wanted) {
+    if (old @simulation).grid.is_closed(face) { wanted == 0 }
+  }
+
+  claim if @sluice(0) returns headgate and headgate.regime is :closed {
+    @accounts().supplied == (old self).accounts().supplied
+  }
+
+  claim every reach: Int {
+    if succeeds and has_moved and @sluice(reach) returns gate and gate.regime is :closed {
+      gate.flow == 0.0
+    }
+  }
+
+  claim every offtake: Int {
+    if @offtake(offtake) returns farm and farm.gate.regime is :closed {
+      farm.delivered == (old self).offtake(offtake).delivered
+        and if succeeds and has_moved { farm.gate.flow == 0.0 }
+    }
+  }
+
   // The outcome depends only on how many whole seconds the clock has passed.
   claim if succeeds { @micros == old @micros + microseconds }
   claim identical(
@@ -135,6 +158,8 @@ export fn Canal.advance(edit self, microseconds: Int) fails BadRequest {
     invariant identical(@simulation, after(old @simulation, done))
     invariant identical(@simulation.grid, old @simulation.grid)
     invariant @simulation.gained_at_most(old @simulation.ledger, done * micros_per_second)
+    invariant @simulation.closed_gates_passed_nothing(old @simulation.ledger)
+    invariant done == 0 or @simulation.closed_gates_show_no_flow()
 
     @simulation.run_second()
   }
@@ -203,6 +228,8 @@ export fn Canal.accounts(self) -> Accounts {
   claim result.initial + result.supplied
     == result.stored + result.delivered + result.spilled + result.passed
   claim result.stored >= 0 and result.delivered >= 0 and result.spilled >= 0 and result.passed >= 0
+  claim result.initial == @simulation.ledger.initial and result.passed == @simulation.ledger.passed
+  claim result.supplied == @simulation.ledger.supplied
   claim result.stored == @simulation.ledger.stored.sum()
   claim result.delivered == @simulation.ledger.delivered.sum()
   claim result.spilled == @simulation.ledger.spilled.sum()

@@ -70,7 +70,7 @@ pub type Grid {
   claim 0 < @cells.size <= max_cells and @faces.size == @cells.size + 1
   claim @faces[0] is :sluice(_) and @faces[@cells.size] is :weir(_)
   claim every index, cell in @cells { cell.fits_between(@faces[index], @faces[index + 1]) }
-  claim are_heads(@heads, @cells.size)
+  claim are_heads(@heads, @cells.size) and @heads.first() == 0
   claim @outlets.size <= max_offtakes and every outlet in @outlets { outlet.is_in(@cells) }
   claim @outlets_by_cell.size == @cells.size and are_grouped(@outlets, @outlets_by_cell)
 
@@ -150,6 +150,10 @@ spec fn Grid.has_layout_of(self, other: Grid) -> Bool {
     and @outlets_by_cell == other.outlets_by_cell
 }
 
+pub spec fn Grid.is_closed(self, face: Int) -> Bool {
+  @faces.get(face) is some(:sluice(gate)) and gate.opening <= 0.0
+}
+
 pub spec fn Grid.has_sluice(self, reach: Int) -> Bool {
   0 <= reach < @heads.size and @faces[@heads[reach]] is :sluice(_)
 }
@@ -177,6 +181,7 @@ pub fn Grid.new(plan: Plan) -> Grid fails BadPlan {
     invariant bed.abs() <= 1e4 + 121.0 * F64(cells.size)
     invariant are_laid(cells, faces)
     invariant heads.size == index and are_heads(heads, cells.size)
+    invariant index == 0 or heads[0] == 0
     invariant every done, head in heads {
       head + plan.reaches[done].cells_needed(plan.cell_length) <= cells.size
         and (faces[head] is :sluice(_)) == (plan.reaches[done].sluice is not none)

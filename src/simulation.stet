@@ -106,11 +106,14 @@ pub fn Simulation.run_second(edit self) {
   proved require @has_room_for(micros_per_second)
   claim @gained_at_most(old @ledger, micros_per_second)
   claim identical(@grid, old @grid)
+  claim @closed_gates_passed_nothing(old @ledger) and @closed_gates_show_no_flow()
 
   var left = micros_per_second
   while left > 0 {
     invariant 0 <= left <= micros_per_second
     invariant @gained_at_most(old @ledger, micros_per_second - left)
+    invariant @closed_gates_passed_nothing(old @ledger)
+    invariant left == micros_per_second or @closed_gates_show_no_flow()
     decreases left
 
     micros = step_length(left, @crossing_rate())
@@ -147,7 +150,7 @@ fn Simulation.step(edit self, micros: Micros) {
   proved require @has_room_for(micros)
   claim @gained_at_most(old @ledger, micros)
   claim @spilled_only_when_full(old @ledger)
-  claim @closed_farms_got_nothing(old @ledger)
+  claim @closed_gates_passed_nothing(old @ledger) and @closed_gates_show_no_flow()
 
   @accelerate(micros)
   @cross_open_faces(micros)
@@ -165,6 +168,29 @@ spec fn Simulation.spilled_only_when_full(self, before: Ledger) -> Bool {
     } else {
       @ledger.stored[index] <= cell.capacity
     }
+  }
+}
+
+// These are the gates that have totals.
+pub spec fn Simulation.closed_gates_passed_nothing(self, before: Ledger) -> Bool {
+  @closed_farms_got_nothing(before)
+    and if @grid.is_closed(0) { @ledger.supplied == before.supplied }
+}
+
+pub spec fn Simulation.closed_gates_show_no_flow(self) -> Bool {
+  @closed_sluices_show_no_flow(@grid.faces.size) and @closed_farms_show_no_flow(@grid.cells.size)
+}
+
+// This and the next are about those above some face or cell.
+spec fn Simulation.closed_sluices_show_no_flow(self, end: Int) -> Bool {
+  every face, motion in @motions {
+    if face < end and @grid.is_closed(face) { motion.flow == 0.0 }
+  }
+}
+
+spec fn Simulation.closed_farms_show_no_flow(self, end: Int) -> Bool {
+  every index, outlet in @grid.outlets {
+    if outlet.cell < end and outlet.gate.opening <= 0.0 { @offtake_flows[index] == 0.0 }
   }
 }
 
@@ -199,7 +225,7 @@ fn Simulation.side(self, cell: Size, beyond: Motion) -> Side {
 }
 
 fn Simulation.cross_open_faces(edit self, micros: Micros) {
-  claim @gained_at_most(old @ledger, 0)
+  claim @ledger.initial == old @ledger.initial and @ledger.supplied == old @ledger.supplied
 
   for index, face in @grid.faces {
     if face is not :open(_) { continue }
@@ -214,8 +240,12 @@ fn Simulation.cross_open_faces(edit self, micros: Micros) {
 fn Simulation.cross_gates(edit self, micros: Micros) {
   proved require @has_room_for(micros)
   claim @gained_at_most(old @ledger, micros)
+  claim if @grid.is_closed(0) { @ledger.supplied == old @ledger.supplied }
+  claim @closed_sluices_show_no_flow(@grid.faces.size)
 
   for face in 0..@grid.faces.size {
+    invariant @closed_sluices_show_no_flow(face)
+    invariant if @grid.is_closed(0) { @ledger.supplied == old @ledger.supplied }
     invariant @gained_at_most(old @ledger, if face == 0 { 0 } else { micros })
 
     gate = match @grid.faces[face] {
@@ -253,13 +283,21 @@ fn Simulation.exit_velocity(self, face: Size, flow: F64, micros: Micros) -> F64 
 
 fn Simulation.deliver(edit self, micros: Micros) {
   claim @closed_farms_got_nothing(old @ledger)
+  claim @closed_farms_show_no_flow(@grid.cells.size)
   claim @ledger.spilled == old @ledger.spilled
 
   for cell, indexes in @grid.outlets_by_cell {
+    invariant @closed_farms_show_no_flow(cell)
+
     if indexes.is_empty() { continue }
 
     sharing = Sharing(@grid.cells[cell], @ledger.stored[cell], @grid.farms(cell), micros)
-    for index in indexes {
+    for done, index in indexes {
+      invariant @closed_farms_show_no_flow(cell)
+      invariant every farm in indexes[..done] {
+        if @grid.outlets[farm].gate.opening <= 0.0 { @offtake_flows[farm] == 0.0 }
+      }
+
       moved = @ledger.deliver(cell, index, sharing.share(@grid.outlets[index]))
       @offtake_flows[index] = flow_of(moved, micros)
     }
