@@ -21,6 +21,7 @@ const max_micros = max_days * 86_400 * micros_per_second
 
 // A canal, its gate settings and its water, at some time into a lesson.
 pub type Canal { simulation: Simulation, micros: Int where 0 <= it <= max_micros }
+  claim @simulation.is_within_banks()
   claim @simulation.has_room_for(max_micros - @micros / micros_per_second * micros_per_second)
 
 // Why a call on a canal was refused. The canal is left as it was.
@@ -143,6 +144,9 @@ export fn Canal.advance(edit self, microseconds: Int) fails BadRequest {
     }
   }
 
+  // A cell's spill only grows if some step of this advance left it full to its banks.
+  claim @simulation.spilled_only_in_full_steps(old @simulation.ledger)
+
   // The outcome depends only on how many whole seconds the clock has passed.
   claim if succeeds { @micros == old @micros + microseconds }
   claim identical(
@@ -159,6 +163,8 @@ export fn Canal.advance(edit self, microseconds: Int) fails BadRequest {
     invariant identical(@simulation.grid, old @simulation.grid)
     invariant @simulation.gained_at_most(old @simulation.ledger, done * micros_per_second)
     invariant @simulation.closed_gates_passed_nothing(old @simulation.ledger)
+    invariant @simulation.spilled_only_in_full_steps(old @simulation.ledger)
+    invariant @simulation.is_within_banks()
     invariant done == 0 or @simulation.closed_gates_show_no_flow()
 
     @simulation.run_second()
@@ -263,6 +269,16 @@ pub data CellReading {
 
 // Returns every cell, from the headgate to the tail.
 export fn Canal.profile(self) -> List<CellReading> {
+  claim result.size == @simulation.grid.cells.size
+  claim every index, cell in result { cell.spilled == @simulation.ledger.spilled[index] }
+
+  // The water is between the bed and the top of the banks, and at the top if the cell is full. The
+  // 0.1 mm allows for rounding a cell's capacity to the milliliter.
+  claim every index, cell in result {
+    cell.bed <= cell.level <= cell.bank + 1e-4
+      and if @simulation.is_full(index) { cell.level >= cell.bank - 1e-4 }
+  }
+
   List.filled_by(@simulation.grid.cells.size, index => {
     cell = @simulation.grid.cells[index]
     CellReading {

@@ -384,6 +384,7 @@ pub fn Cell.level(self, volume: Int) -> F64 {
   claim if volume >= 0 { result >= @bed }
   claim if volume <= 0 { result <= @bed }
   claim -1e15 <= result <= @bed + @bank_height + 1e-4
+  claim if volume >= @capacity { result >= @bed + @bank_height - 1e-4 }
 
   spec area = @length * @width * milliliters_per_cubic_meter
   prove -2e7 <= @bed <= 2e7 and 48_000.0 <= area <= 2.1e11 and 0.1 <= @bank_height <= 20.0

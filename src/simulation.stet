@@ -26,7 +26,7 @@ pub type Simulation {
 
 pub fn Simulation.new(plan: Plan) -> Simulation fails BadPlan {
   claim succeeds == plan.is_sound()
-  claim if succeeds { result.grid.has_gates_of(plan) }
+  claim if succeeds { result.grid.has_gates_of(plan) and result.is_within_banks() }
   claim if succeeds {
     result.ledger.initial <= max_cells * max_capacity and result.ledger.supplied == 0
   }
@@ -106,6 +106,7 @@ pub fn Simulation.run_second(edit self) {
   proved require @has_room_for(micros_per_second)
   claim @gained_at_most(old @ledger, micros_per_second)
   claim identical(@grid, old @grid)
+  claim @is_within_banks() and @spilled_only_in_full_steps(old @ledger)
   claim @closed_gates_passed_nothing(old @ledger) and @closed_gates_show_no_flow()
 
   var left = micros_per_second
@@ -114,6 +115,8 @@ pub fn Simulation.run_second(edit self) {
     invariant @gained_at_most(old @ledger, micros_per_second - left)
     invariant @closed_gates_passed_nothing(old @ledger)
     invariant left == micros_per_second or @closed_gates_show_no_flow()
+    invariant @spilled_only_in_full_steps(old @ledger)
+    invariant left == micros_per_second or @is_within_banks()
     decreases left
 
     micros = step_length(left, @crossing_rate())
@@ -168,6 +171,22 @@ spec fn Simulation.spilled_only_when_full(self, before: Ledger) -> Bool {
     } else {
       @ledger.stored[index] <= cell.capacity
     }
+  }
+}
+
+pub spec fn Simulation.is_within_banks(self) -> Bool {
+  every index, cell in @grid.cells { @ledger.stored[index] <= cell.capacity }
+}
+
+pub spec fn Simulation.is_full(self, cell: Int) -> Bool {
+  0 <= cell < @grid.cells.size and @ledger.stored[cell] == @grid.cells[cell].capacity
+}
+
+// Whether each cell that has spilled was full at the end of one of the steps that were taken.
+pub spec fn Simulation.spilled_only_in_full_steps(self, before: Ledger) -> Bool {
+  before.spilled.size == @grid.cells.size and every cell, spilled in @ledger.spilled {
+    spilled == before.spilled[cell]
+      or any Simulation.step(stepped, _) returned _ { stepped.is_full(cell) }
   }
 }
 
