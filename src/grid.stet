@@ -99,8 +99,14 @@ spec fn are_grouped(outlets: [Outlet], by_cell: [List<Size>]) -> Bool {
 pub data Farms { outlets: [Outlet], indexes: [Size] }
   where indexes.size <= max_offtakes and indexes.all(index => index < outlets.size)
 
+// Whether no farm's sill is below a cell's bed.
+pub spec fn Farms.stand_on(self, cell: Cell) -> Bool {
+  every index in @indexes { @outlets[index].gate.sill >= cell.bed }
+}
+
 pub fn Grid.farms(self, cell: Size) -> Farms {
   proved require cell < @cells.size
+  claim result.stand_on(@cells[cell])
 
   Farms { outlets: @outlets, indexes: @outlets_by_cell[cell] }
 }
@@ -392,4 +398,16 @@ pub fn Cell.level(self, volume: Int) -> F64 {
   prove -9.3e18 <= F64(min(volume, @capacity)) <= F64(@capacity) <= 5e12
   prove -2e14 <= @depth(min(volume, @capacity)) <= F64(@capacity) / area <= @bank_height + 3e-5
   @bed + @depth(min(volume, @capacity))
+}
+
+pub proof fn more_water_stands_higher(cell: Cell, less: Int, more: Int) {
+  require -(1 << 62) <= less <= more < 1 << 63
+
+  claim cell.level(less) <= cell.level(more)
+
+  (low, high) = (min(less, cell.capacity), min(more, cell.capacity))
+  prove -5e18 <= F64(low) <= F64(high) <= 5e12
+  prove 48_000.0 <= cell.length * cell.width * milliliters_per_cubic_meter <= 2.1e11
+  prove -2e14 <= cell.depth(low) <= cell.depth(high) <= 2e14
+  prove -2e7 <= cell.bed <= 2e7
 }

@@ -2,8 +2,10 @@
 //
 // They all draw at once, each as its gate's law says for the level that they leave between them.
 // The sums are of whole milliliters, so not even their rounding depends on the farms' order.
+part sharing_proofs
+
 import ./balance { Demand, balance_point, max_demand }
-import ./grid { Cell, Farms, Outlet }
+import ./grid { Cell, Farms, Outlet, more_water_stands_higher }
 import ./ledger { max_water }
 import ./units { Micros, Passed }
 
@@ -20,6 +22,8 @@ pub type Sharing { level: F64, wanted: Demand, micros: Micros, cutback: Cutback?
 type Cutback { next_level: F64, excess: Int, fall: Int } where 0 < excess <= fall
 
 pub fn Sharing.new(cell: Cell, volume: Volume, farms: Farms, micros: Micros) -> Sharing {
+  claim result.is_for(cell, volume, farms) and result.micros == micros
+
   first = total_demand(farms, cell.level(volume), micros)
   taken = balance_point(first, amount => total_demand(farms, cell.level(volume - amount), micros))
   level = cell.level(volume - taken)
@@ -42,11 +46,19 @@ pub fn Sharing.share(self, outlet: Outlet) -> Passed {
   wanted - cut
 }
 
+pub spec fn Sharing.given_to(self, farms: Farms) -> Int {
+  farms.indexes.sum(index => @share(farms.outlets[index]))
+}
+
 // Returns what a cell holds once its farms have had their shares.
 pub fn volume_left(cell: Cell, volume: Volume, farms: Farms, micros: Micros) -> Int {
+  claim result == volume - Sharing(cell, volume, farms, micros).given_to(farms)
+  claim volume - max_demand <= result <= volume
+
   if farms.indexes.is_empty() { return volume }
 
   sharing = Sharing(cell, volume, farms, micros)
+  proof shares_add_up(sharing, cell, volume, farms)
   if sharing.cutback is none { return volume - sharing.wanted }
   volume - farms.sum(outlet => sharing.share(outlet))
 }
