@@ -21,7 +21,7 @@ const max_micros = max_days * 86_400 * micros_per_second
 
 // A canal, its gate settings and its water, at some time into a lesson.
 pub type Canal { simulation: Simulation, micros: Int where 0 <= it <= max_micros }
-  claim @simulation.is_within_banks()
+  claim @simulation.is_within_banks() and @simulation.runs_downhill()
   claim @simulation.has_room_for(max_micros - @micros / micros_per_second * micros_per_second)
 
 // Why a call on a canal was refused. The canal is left as it was.
@@ -164,7 +164,7 @@ export fn Canal.advance(edit self, microseconds: Int) fails BadRequest {
     invariant @simulation.gained_at_most(old @simulation.ledger, done * micros_per_second)
     invariant @simulation.closed_gates_passed_nothing(old @simulation.ledger)
     invariant @simulation.spilled_only_in_full_steps(old @simulation.ledger)
-    invariant @simulation.is_within_banks()
+    invariant @simulation.is_within_banks() and @simulation.runs_downhill()
     invariant done == 0 or @simulation.closed_gates_show_no_flow()
 
     @simulation.run_second()
@@ -279,6 +279,14 @@ export fn Canal.profile(self) -> List<CellReading> {
       and if @simulation.is_full(index) { cell.level >= cell.bank - 1e-4 }
   }
 
+  // The sluice or weir below each cell runs downhill, and from above its sill or crest.
+  claim every index, cell in result {
+    below = if index + 1 < result.size { result[index + 1].level } else { cell.bed }
+    @simulation.grid.faces[index + 1].runs_downhill(cell.outflow, cell.level, below)
+  }
+
+  claim every index in 1..result.size { identical(result[index].inflow, result[index - 1].outflow) }
+
   List.filled_by(@simulation.grid.cells.size, index => {
     cell = @simulation.grid.cells[index]
     CellReading {
@@ -314,6 +322,15 @@ pub data OfftakeReading { gate: GateReading, delivered: Int }
 export fn Canal.sluice(self, reach: Int) -> GateReading fails BadRequest {
   claim succeeds == @simulation.grid.has_sluice(reach)
 
+  // Whichever way the water runs, it comes from the higher side, and from above the sill.
+  claim if succeeds and result.flow > 0.0 {
+    result.upstream_level > result.downstream_level and result.upstream_level > result.sill
+  }
+
+  claim if succeeds and result.flow < 0.0 {
+    result.downstream_level > result.upstream_level and result.downstream_level > result.sill
+  }
+
   (face, gate) = @find_sluice(reach)
   (above, below) = (@simulation.level_above(face), @simulation.level(face))
   read_gate(gate, above, below, @simulation.motions[face].flow)
@@ -322,6 +339,14 @@ export fn Canal.sluice(self, reach: Int) -> GateReading fails BadRequest {
 // Reads an offtake.
 export fn Canal.offtake(self, offtake: Int) -> OfftakeReading fails BadRequest {
   claim succeeds == (0 <= offtake < @simulation.grid.outlets.size)
+
+  // Water only runs toward the farm, and only while the canal is above the ditch and the sill.
+  claim if succeeds and result.gate.flow != 0.0 {
+    gate = result.gate
+    gate.flow > 0.0
+      and gate.upstream_level > gate.downstream_level
+      and gate.upstream_level > gate.sill
+  }
 
   outlet = @simulation.grid.outlets.get(offtake) else fail :no_such_offtake
   flow = @simulation.offtake_flows[offtake]

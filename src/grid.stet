@@ -49,6 +49,16 @@ pub spec fn Face.stands_on(self, cell: Cell) -> Bool {
   }
 }
 
+// Whether a flow across the face goes with the levels on its two sides. In open channel, momentum
+// can carry water uphill.
+pub spec fn Face.runs_downhill(self, flow: F64, above: F64, below: F64) -> Bool {
+  match self {
+    :open(_) => true
+    :sluice(gate) | :weir(gate) => (if flow > 0.0 { gate.runs_downhill(above, below) })
+      and (if flow < 0.0 { gate.runs_downhill(below, above) })
+  }
+}
+
 // Whether a cell can lie between two faces. It can't have a gate at both ends.
 pub spec fn Cell.fits_between(self, upper: Face, lower: Face) -> Bool {
   upper.stands_on(self) and lower.stands_on(self) and (upper is :open(_) or lower is :open(_))

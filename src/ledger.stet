@@ -58,6 +58,10 @@ pub fn Ledger.cross(edit self, face: Size, wanted: Int) -> Int {
   claim @supplied == old @supplied + if face == 0 { result } else { 0 }
   claim @passed == old @passed + if face == @stored.size { result } else { 0 }
   claim @delivered == old @delivered and @spilled == old @spilled
+  claim every cell, amount in @stored {
+    gained = if cell == face { result } else if cell == face - 1 { -result } else { 0 }
+    amount == (old @stored)[cell] + gained
+  }
 
   is_head = face == 0
   is_tail = face == @stored.size
@@ -76,6 +80,7 @@ pub fn Ledger.deliver(edit self, cell: Size, offtake: Size, wanted: Milliliters)
   claim @delivered[offtake] == (old @delivered)[offtake] + result
   claim @stored[cell] == (old @stored)[cell] - result
   claim every other, amount in @delivered { other == offtake or amount == (old @delivered)[other] }
+  claim every other, amount in @stored { other == cell or amount == (old @stored)[other] }
 
   amount = min(wanted, @stored[cell])
   @stored[cell] -= amount

@@ -10,15 +10,15 @@ import ./ledger { max_water }
 import ./sharing { volume_left }
 import ./units { Micros, Passed, max_flow, max_passed }
 
-type Stored = Int where 0 <= it <= max_water
-type Gain = Int where -max_demand <= it <= max_demand
+pub type Stored = Int where 0 <= it <= max_water
+pub type Gain = Int where -max_demand <= it <= max_demand
 
 // The water on one side of a gate. The source is so large that its level doesn't change.
 pub type Pool = fixed(F64) | cell(Cell, Stored, Farms)
 
 // Returns the level that the pool ends a step with, if the gate gives it some milliliters, or takes
 // them if that's negative.
-fn Pool.final_level(self, gained: Gain, micros: Micros) -> F64 {
+pub fn Pool.final_level(self, gained: Gain, micros: Micros) -> F64 {
   match self {
     :fixed(level) => level
     :cell(cell, volume, farms) => cell.level(volume_left(cell, volume + gained, farms, micros))

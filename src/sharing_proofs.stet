@@ -25,6 +25,15 @@ pub proof fn farms_draw_downhill(cell: Cell, volume: Volume, farms: Farms, micro
   }
 }
 
+pub proof fn shares_so_far(sharing: Sharing, farms: Farms, done: Size) {
+  require done < farms.indexes.size
+
+  spec before = farms.indexes[..done].sum(farm => sharing.share(farms.outlets[farm]))
+  spec after = farms.indexes[..done + 1].sum(farm => sharing.share(farms.outlets[farm]))
+  claim after == before + sharing.share(farms.outlets[farms.indexes[done]])
+  claim after <= sharing.given_to(farms)
+}
+
 // What the cell gives up to come down to `level`.
 spec fn Sharing.taken(self) -> Int { @wanted - (@cutback?.excess else 0) }
 

@@ -5,7 +5,7 @@ import ./grid { Grid, max_capacity }
 import ./ledger { Ledger, Milliliters, max_water, milliliters_per_cubic_meter }
 import ./passage { Pool, volume_through }
 import ./plan { BadPlan, Plan, max_cells }
-import ./sharing { Sharing, volume_left }
+import ./sharing { Sharing, farms_draw_downhill, shares_so_far, volume_left }
 import ./units { Micros, flow_of, max_flow, micros_per_second, to_seconds }
 
 // The share of a cell that the fastest wave may cross in one step.
@@ -27,6 +27,7 @@ pub type Simulation {
 pub fn Simulation.new(plan: Plan) -> Simulation fails BadPlan {
   claim succeeds == plan.is_sound()
   claim if succeeds { result.grid.has_gates_of(plan) and result.is_within_banks() }
+  claim if succeeds { result.runs_downhill() }
   claim if succeeds {
     result.ledger.initial <= max_cells * max_capacity and result.ledger.supplied == 0
   }
@@ -74,6 +75,7 @@ fn Simulation.pool(self, cell: Size) -> Pool {
 pub fn Simulation.set_sluice(edit self, face: Size, opening: F64) {
   proved require face < @grid.faces.size and @grid.faces[face] is :sluice(_)
   claim @grid.moved_only_sluice(old @grid, face, opening) and @has_water_of(old self)
+  claim if (old self).runs_downhill() { @runs_downhill() }
 
   @grid.set_sluice(face, opening)
 }
@@ -81,6 +83,7 @@ pub fn Simulation.set_sluice(edit self, face: Size, opening: F64) {
 pub fn Simulation.set_offtake(edit self, offtake: Size, opening: F64) {
   proved require offtake < @grid.outlets.size
   claim @grid.moved_only_offtake(old @grid, offtake, opening) and @has_water_of(old self)
+  claim if (old self).runs_downhill() { @runs_downhill() }
 
   @grid.set_offtake(offtake, opening)
 }
@@ -106,6 +109,7 @@ pub fn Simulation.run_second(edit self) {
   proved require @has_room_for(micros_per_second)
   claim @gained_at_most(old @ledger, micros_per_second)
   claim identical(@grid, old @grid)
+  claim @runs_downhill()
   claim @is_within_banks() and @spilled_only_in_full_steps(old @ledger)
   claim @closed_gates_passed_nothing(old @ledger) and @closed_gates_show_no_flow()
 
@@ -116,7 +120,7 @@ pub fn Simulation.run_second(edit self) {
     invariant @closed_gates_passed_nothing(old @ledger)
     invariant left == micros_per_second or @closed_gates_show_no_flow()
     invariant @spilled_only_in_full_steps(old @ledger)
-    invariant left == micros_per_second or @is_within_banks()
+    invariant left == micros_per_second or (@is_within_banks() and @runs_downhill())
     decreases left
 
     micros = step_length(left, @crossing_rate())
@@ -154,12 +158,65 @@ fn Simulation.step(edit self, micros: Micros) {
   claim @gained_at_most(old @ledger, micros)
   claim @spilled_only_when_full(old @ledger)
   claim @closed_gates_passed_nothing(old @ledger) and @closed_gates_show_no_flow()
+  claim @runs_downhill()
 
   @accelerate(micros)
   @cross_open_faces(micros)
   @cross_gates(micros)
   @deliver(micros)
   @spill()
+}
+
+// Whether every sluice, weir and offtake runs downhill, by the flows and levels that are shown.
+pub spec fn Simulation.runs_downhill(self) -> Bool {
+  @faces_run_downhill() and @farms_run_downhill(@grid.cells.size)
+}
+
+spec fn Simulation.faces_run_downhill(self) -> Bool {
+  every index, face in @grid.faces {
+    face.runs_downhill(@motions[index].flow, @level_above(index), @level_below(index))
+  }
+}
+
+spec fn Simulation.level_below(self, face: Int) -> F64 {
+  require 0 <= face <= @grid.cells.size
+
+  if face == @grid.cells.size { @grid.cells[face - 1].bed } else { @level(face) }
+}
+
+spec fn Simulation.farms_run_downhill(self, end: Int) -> Bool {
+  every index, outlet in @grid.outlets {
+    flow = @offtake_flows[index]
+    if outlet.cell < end and flow != 0.0 {
+      flow > 0.0 and outlet.gate.runs_downhill(@level(outlet.cell), outlet.ditch_level)
+    }
+  }
+}
+
+// Whether a face will run downhill once the farms have drawn.
+spec fn Simulation.will_run_downhill(self, face: Int, micros: Micros) -> Bool {
+  require 0 <= face < @grid.faces.size
+
+  above = if face == 0 { @grid.source_level } else { @final_level(face - 1, micros) }
+  below = if face == @grid.cells.size {
+    @grid.cells[face - 1].bed
+  } else {
+    @final_level(face, micros)
+  }
+
+  @grid.faces[face].runs_downhill(@motions[face].flow, above, below)
+}
+
+spec fn Simulation.final_level(self, cell: Int, micros: Micros) -> F64 {
+  require 0 <= cell < @grid.cells.size
+
+  @grid.cells[cell].level(left_after_farms(@grid, cell, @ledger.stored[cell], micros))
+}
+
+spec fn left_after_farms(grid: Grid, cell: Int, stored: Int, micros: Micros) -> Int {
+  require 0 <= cell < grid.cells.size, 0 <= stored <= max_water
+
+  volume_left(grid.cells[cell], stored, grid.farms(cell), micros)
 }
 
 // No cell is over its banks, and any that has spilled is full to them.
@@ -261,21 +318,47 @@ fn Simulation.cross_gates(edit self, micros: Micros) {
   claim @gained_at_most(old @ledger, micros)
   claim if @grid.is_closed(0) { @ledger.supplied == old @ledger.supplied }
   claim @closed_sluices_show_no_flow(@grid.faces.size)
+  claim every face in 0..@grid.faces.size { @will_run_downhill(face, micros) }
 
   for face in 0..@grid.faces.size {
     invariant @closed_sluices_show_no_flow(face)
     invariant if @grid.is_closed(0) { @ledger.supplied == old @ledger.supplied }
     invariant @gained_at_most(old @ledger, if face == 0 { 0 } else { micros })
+    invariant every done in 0..face { @will_run_downhill(done, micros) }
 
-    gate = match @grid.faces[face] {
-      :open(_) => continue
-      :sluice(gate) | :weir(gate) => gate
+    match @grid.faces[face] {
+      :open(_) => {}
+      :sluice(gate) | :weir(gate) => @cross_gate(face, gate, micros)
     }
-
-    wanted = volume_through(gate, @pool_above(face), @pool_below(face), micros)
-    flow = flow_of(@ledger.cross(face, wanted), micros)
-    @motions[face] = Motion { velocity: @exit_velocity(face, flow, micros), flow }
   }
+}
+
+fn Simulation.cross_gate(edit self, face: Size, gate: Gate, micros: Micros) {
+  proved require face < @grid.faces.size, if face == 0 { @has_room_for(micros) }
+  proved require @grid.faces[face] is :sluice(own) | :weir(own) and identical(own, gate)
+  claim @gained_at_most(old @ledger, if face == 0 { micros } else { 0 })
+  claim if face > 0 or gate.opening <= 0.0 { @ledger.supplied == old @ledger.supplied }
+  claim if gate.opening <= 0.0 { @motions[face].flow == 0.0 }
+  claim @will_run_downhill(face, micros)
+  claim every other, motion in @motions {
+    other == face or identical(motion, (old @motions)[other])
+  }
+
+  claim every cell, volume in @ledger.stored {
+    face - 1 <= cell <= face or volume == (old @ledger.stored)[cell]
+  }
+
+  (above, below) = (@pool_above(face), @pool_below(face))
+  wanted = volume_through(gate, above, below, micros)
+
+  // The water stays over the sill, so there's enough for all that's wanted.
+  prove if wanted > 0 and face > 0 { wanted <= @ledger.stored[face - 1] }
+  prove if wanted < 0 { face < @grid.cells.size and -wanted <= @ledger.stored[face] }
+
+  moved = @ledger.cross(face, wanted)
+  prove moved == wanted
+  flow = flow_of(moved, micros)
+  @motions[face] = Motion { velocity: @exit_velocity(face, flow, micros), flow }
 }
 
 // Returns how fast a gate's flow enters the cell that receives it. The jet spends itself close to
@@ -302,24 +385,71 @@ fn Simulation.exit_velocity(self, face: Size, flow: F64, micros: Micros) -> F64 
 
 fn Simulation.deliver(edit self, micros: Micros) {
   claim @closed_farms_got_nothing(old @ledger)
-  claim @closed_farms_show_no_flow(@grid.cells.size)
+  claim @closed_farms_show_no_flow(@grid.cells.size) and @farms_run_downhill(@grid.cells.size)
   claim @ledger.spilled == old @ledger.spilled
+  claim every cell, volume in @ledger.stored {
+    volume == left_after_farms(@grid, cell, (old @ledger.stored)[cell], micros)
+  }
 
-  for cell, indexes in @grid.outlets_by_cell {
-    invariant @closed_farms_show_no_flow(cell)
-
-    if indexes.is_empty() { continue }
-
-    sharing = Sharing(@grid.cells[cell], @ledger.stored[cell], @grid.farms(cell), micros)
-    for done, index in indexes {
-      invariant @closed_farms_show_no_flow(cell)
-      invariant every farm in indexes[..done] {
-        if @grid.outlets[farm].gate.opening <= 0.0 { @offtake_flows[farm] == 0.0 }
-      }
-
-      moved = @ledger.deliver(cell, index, sharing.share(@grid.outlets[index]))
-      @offtake_flows[index] = flow_of(moved, micros)
+  for cell in 0..@grid.cells.size {
+    invariant @closed_farms_got_nothing(old @ledger)
+    invariant @closed_farms_show_no_flow(cell) and @farms_run_downhill(cell)
+    invariant every other, volume in @ledger.stored {
+      before = (old @ledger.stored)[other]
+      volume == if other < cell { left_after_farms(@grid, other, before, micros) } else { before }
     }
+
+    if not @grid.outlets_by_cell[cell].is_empty() { @deliver_from(cell, micros) }
+  }
+}
+
+fn Simulation.deliver_from(edit self, cell: Size, micros: Micros) {
+  proved require cell < @grid.cells.size
+  claim @closed_farms_got_nothing(old @ledger)
+  claim @ledger.stored[cell] == left_after_farms(@grid, cell, (old @ledger.stored)[cell], micros)
+  claim every other, volume in @ledger.stored {
+    other == cell or volume == (old @ledger.stored)[other]
+  }
+
+  claim every index, outlet in @grid.outlets {
+    flow = @offtake_flows[index]
+    if outlet.cell != cell {
+      identical(flow, (old @offtake_flows)[index])
+    } else {
+      flow == 0.0
+        or (flow > 0.0
+          and not outlet.gate.opening <= 0.0
+          and outlet.gate.runs_downhill(@level(cell), outlet.ditch_level))
+    }
+  }
+
+  farms = @grid.farms(cell)
+  sharing = Sharing(@grid.cells[cell], @ledger.stored[cell], farms, micros)
+  proof farms_draw_downhill(@grid.cells[cell], @ledger.stored[cell], farms, micros)
+  prove sharing.given_to(farms) <= @ledger.stored[cell]
+  for done, index in farms.indexes {
+    invariant @closed_farms_got_nothing(old @ledger)
+    invariant @ledger.stored[cell]
+      == (old @ledger.stored)[cell]
+        - farms.indexes[..done].sum(farm => sharing.share(farms.outlets[farm]))
+    invariant every other, volume in @ledger.stored {
+      other == cell or volume == (old @ledger.stored)[other]
+    }
+
+    invariant every farm in farms.indexes[..done] {
+      identical(@offtake_flows[farm], flow_of(sharing.share(farms.outlets[farm]), micros))
+    }
+
+    invariant every farm, outlet in @grid.outlets {
+      outlet.cell == cell or identical(@offtake_flows[farm], (old @offtake_flows)[farm])
+    }
+
+    share = sharing.share(farms.outlets[index])
+    proof shares_so_far(sharing, farms, done)
+    prove share <= @ledger.stored[cell]
+    moved = @ledger.deliver(cell, index, share)
+    prove moved == share
+    @offtake_flows[index] = flow_of(moved, micros)
   }
 }
 
@@ -327,6 +457,14 @@ fn Simulation.deliver(edit self, micros: Micros) {
 // goes last, so that only water which found no other way out is spilled.
 fn Simulation.spill(edit self) {
   claim @spilled_only_when_full(old @ledger)
+  claim every cell in 0..@grid.cells.size { identical(@level(cell), (old self).level(cell)) }
 
-  for index, cell in @grid.cells { @ledger.spill(index, cell.capacity) }
+  for index, cell in @grid.cells {
+    invariant every other, volume in @ledger.stored {
+      before = (old @ledger.stored)[other]
+      volume == if other < index { min(before, @grid.cells[other].capacity) } else { before }
+    }
+
+    @ledger.spill(index, cell.capacity)
+  }
 }
