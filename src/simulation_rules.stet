@@ -1,0 +1,129 @@
+// The terms that the claims on a simulation are written in.
+part of simulation
+
+// Whether every volume, total and flow is the same as in another canal.
+pub spec fn Simulation.has_water_of(self, other: Simulation) -> Bool {
+  identical(@ledger, other.ledger)
+    and identical(@motions, other.motions)
+    and identical(@offtake_flows, other.offtake_flows)
+}
+
+// Whether the accounts would still fit in 64 bits if the headgate ran at its most for some time.
+pub spec fn Simulation.has_room_for(self, micros: Int) -> Bool {
+  @ledger.initial + @ledger.supplied + max_flow * micros <= max_water
+}
+
+// Whether no more was supplied than the headgate could pass in some time.
+pub spec fn Simulation.gained_at_most(self, before: Ledger, micros: Int) -> Bool {
+  @ledger.initial == before.initial and @ledger.supplied <= before.supplied + max_flow * micros
+}
+
+// Whether every sluice, weir and offtake runs downhill, by the flows and levels that are shown.
+pub spec fn Simulation.runs_downhill(self) -> Bool {
+  @faces_run_downhill() and @farms_run_downhill(@grid.cells.size)
+}
+
+spec fn Simulation.faces_run_downhill(self) -> Bool {
+  every index, face in @grid.faces {
+    face.runs_downhill(@motions[index].flow, @level_above(index), @level_below(index))
+  }
+}
+
+spec fn Simulation.level_below(self, face: Int) -> F64 {
+  require 0 <= face <= @grid.cells.size
+
+  if face == @grid.cells.size { @grid.cells[face - 1].bed } else { @level(face) }
+}
+
+// This is about the farms in the cells above `end`.
+spec fn Simulation.farms_run_downhill(self, end: Int) -> Bool {
+  every index, outlet in @grid.outlets {
+    flow = @offtake_flows[index]
+    if outlet.cell < end and flow != 0.0 {
+      flow > 0.0 and outlet.gate.runs_downhill(@level(outlet.cell), outlet.ditch_level)
+    }
+  }
+}
+
+// Whether a face will run downhill once the farms have drawn.
+spec fn Simulation.will_run_downhill(self, face: Int, micros: Micros) -> Bool {
+  require 0 <= face < @grid.faces.size
+
+  above = if face == 0 { @grid.source_level } else { @final_level(face - 1, micros) }
+  below = if face == @grid.cells.size {
+    @grid.cells[face - 1].bed
+  } else {
+    @final_level(face, micros)
+  }
+
+  @grid.faces[face].runs_downhill(@motions[face].flow, above, below)
+}
+
+spec fn Simulation.final_level(self, cell: Int, micros: Micros) -> F64 {
+  require 0 <= cell < @grid.cells.size
+
+  @grid.cells[cell].level(left_after_farms(@grid, cell, @ledger.stored[cell], micros))
+}
+
+spec fn left_after_farms(grid: Grid, cell: Int, stored: Int, micros: Micros) -> Int {
+  require 0 <= cell < grid.cells.size, 0 <= stored <= max_water
+
+  volume_left(grid.cells[cell], stored, grid.farms(cell), micros)
+}
+
+// No cell is over its banks, and any that has spilled is full to them.
+spec fn Simulation.spilled_only_when_full(self, before: Ledger) -> Bool {
+  before.spilled.size == @grid.cells.size and every index, cell in @grid.cells {
+    has_spilled = @ledger.spilled[index] != before.spilled[index]
+    if has_spilled {
+      @ledger.stored[index] == cell.capacity
+    } else {
+      @ledger.stored[index] <= cell.capacity
+    }
+  }
+}
+
+pub spec fn Simulation.is_within_banks(self) -> Bool {
+  every index, cell in @grid.cells { @ledger.stored[index] <= cell.capacity }
+}
+
+pub spec fn Simulation.is_full(self, cell: Int) -> Bool {
+  0 <= cell < @grid.cells.size and @ledger.stored[cell] == @grid.cells[cell].capacity
+}
+
+// Whether each cell that has spilled was full at the end of one of the steps that were taken.
+pub spec fn Simulation.spilled_only_in_full_steps(self, before: Ledger) -> Bool {
+  before.spilled.size == @grid.cells.size and every cell, spilled in @ledger.spilled {
+    spilled == before.spilled[cell]
+      or any Simulation.step(stepped, _) returned _ { stepped.is_full(cell) }
+  }
+}
+
+// These are the gates that have totals.
+pub spec fn Simulation.closed_gates_passed_nothing(self, before: Ledger) -> Bool {
+  @closed_farms_got_nothing(before)
+    and if @grid.is_closed(0) { @ledger.supplied == before.supplied }
+}
+
+pub spec fn Simulation.closed_gates_show_no_flow(self) -> Bool {
+  @closed_sluices_show_no_flow(@grid.faces.size) and @closed_farms_show_no_flow(@grid.cells.size)
+}
+
+// This and the next are about the gates above `end`, which is a face or a cell.
+spec fn Simulation.closed_sluices_show_no_flow(self, end: Int) -> Bool {
+  every face, motion in @motions {
+    if face < end and @grid.is_closed(face) { motion.flow == 0.0 }
+  }
+}
+
+spec fn Simulation.closed_farms_show_no_flow(self, end: Int) -> Bool {
+  every index, outlet in @grid.outlets {
+    if outlet.cell < end and outlet.gate.opening <= 0.0 { @offtake_flows[index] == 0.0 }
+  }
+}
+
+spec fn Simulation.closed_farms_got_nothing(self, before: Ledger) -> Bool {
+  before.delivered.size == @grid.outlets.size and every index, outlet in @grid.outlets {
+    if outlet.gate.opening <= 0.0 { @ledger.delivered[index] == before.delivered[index] }
+  }
+}
