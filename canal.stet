@@ -173,8 +173,11 @@ export fn Canal.advance(edit self, microseconds: Int) fails BadRequest {
   @micros = end
 }
 
-// Only claims call this, since they can't call a method that edits.
+// Only claims call this, since they can't call a method that edits. A canal always passes its test.
 fn a_second_later(take simulation: Simulation) -> Simulation {
+  claim never panics
+  claim terminates
+
   if simulation.ledger.initial + simulation.ledger.supplied <= max_water - units.max_passed {
     simulation.run_second()
   }
@@ -270,7 +273,11 @@ pub data CellReading {
 // Returns every cell, from the headgate to the tail.
 export fn Canal.profile(self) -> List<CellReading> {
   claim result.size == @simulation.grid.cells.size
-  claim every index, cell in result { cell.spilled == @simulation.ledger.spilled[index] }
+  claim every index, cell in result {
+    identical(cell.level, @simulation.level(index))
+      and identical(cell.inflow, @simulation.motions[index].flow)
+      and cell.spilled == @simulation.ledger.spilled[index]
+  }
 
   // The water is between the bed and the top of the banks, and at the top if the cell is full. The
   // 0.1 mm allows for rounding a cell's capacity to the milliliter.
@@ -315,12 +322,29 @@ pub data GateReading {
   flow: F64,
 }
 
+// Whether the regime is the one that the reading's own numbers give. The width plays no part in it.
+spec fn GateReading.has_its_regime(self) -> Bool {
+  @regime == Gate { width: 1.0, sill: @sill, opening: @opening }.regime(
+    @upstream_level, @downstream_level,
+  )
+}
+
 // An offtake's gate, and what its farm has had since the lesson began.
 pub data OfftakeReading { gate: GateReading, delivered: Int }
 
 // Reads the sluice at the head of a reach.
 export fn Canal.sluice(self, reach: Int) -> GateReading fails BadRequest {
   claim succeeds == @simulation.grid.has_sluice(reach)
+  claim if succeeds { result.has_its_regime() }
+
+  // It shows the same water as the profile does.
+  claim if succeeds {
+    (cells, face) = (@profile(), @simulation.grid.heads[reach])
+    above = if face == 0 { @simulation.grid.source_level } else { cells[face - 1].level }
+    identical(result.upstream_level, above)
+      and identical(result.downstream_level, cells[face].level)
+      and identical(result.flow, cells[face].inflow)
+  }
 
   // Whichever way the water runs, it comes from the higher side, and from above the sill.
   claim if succeeds and result.flow > 0.0 {
@@ -339,6 +363,13 @@ export fn Canal.sluice(self, reach: Int) -> GateReading fails BadRequest {
 // Reads an offtake.
 export fn Canal.offtake(self, offtake: Int) -> OfftakeReading fails BadRequest {
   claim succeeds == (0 <= offtake < @simulation.grid.outlets.size)
+  claim if succeeds { result.gate.has_its_regime() }
+
+  // It shows the same water as the profile and the accounts do.
+  claim if succeeds {
+    identical(result.gate.upstream_level, @profile()[@simulation.grid.outlets[offtake].cell].level)
+      and result.delivered == @simulation.ledger.delivered[offtake]
+  }
 
   // Water only runs toward the farm, and only while the canal is above the ditch and the sill.
   claim if succeeds and result.gate.flow != 0.0 {
