@@ -41,6 +41,34 @@ test "an offtake at the end of a reach stays above the next gate" {
   expect Grid(two_farms()).outlets.map(outlet => outlet.cell) == [5, 11]
 }
 
+test "an offtake is in the cell that it's beside, with its sill above that bed and its ditch above that" {
+  (distance, cell) = each((0.0, 2), (49.9, 2), (50.0, 3), (99.9, 3), (150.0, 5), (200.0, 5))
+  farm = Offtake { reach: 1, distance, width: 0.6, sill_height: 0.25, ditch_depth: 0.5 }
+  reaches = [gated(100.0), channel(200.0)]
+  grid = Grid(Plan { reaches, offtakes: [farm], bed_level: 10.0, source_depth: 1.0 })
+
+  sill = grid.cells[cell].bed + 0.25
+  gate = Gate { width: 0.6, sill, opening: 0.0 }
+  expect grid.outlets == [Outlet { cell, gate, ditch_level: sill + 0.5 }]
+}
+
+test "a step up or down in the bed is a weir, with its crest on the higher side" {
+  (drop, crest) = each((0.5, 0.0), (-0.5, 0.5))
+  flat = Reach { ..gated(100.0), slope: 0.0 }
+  lower = Reach { ..flat, width: 2.0, drop, sluice: none }
+  grid = Grid(Plan { reaches: [flat, lower], source_depth: 1.0 })
+  expect grid.faces[2] == :weir(weir(2.0, crest))
+}
+
+test "where two reaches meet in open channel, each one's roughness counts by its cell's length" {
+  upper = Reach { ..gated(20.0), slope: 0.0, roughness: 0.01 }
+  lower = Reach { ..channel(60.0), slope: 0.0, roughness: 0.05, width: 2.0 }
+  grid = Grid(Plan { reaches: [upper, lower], source_depth: 1.0 })
+  :open(section) = grid.faces[2] else panic("the reaches meet in open channel")
+  expect (section.width, section.span) == (2.0, 20.0)
+  expect section.roughness.is_near(0.04, 1e-12)
+}
+
 test "a bad plan isn't laid out" {
   expect Grid(Plan { reaches: [], source_depth: 1.0 }) fails :no_headgate
 }

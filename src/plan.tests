@@ -34,6 +34,24 @@ test "any number that's out of range is refused, by name" {
   expect with_number(field, value).check() fails :out_of_range(expected)
 }
 
+// The claims and the test above take the ranges from the table, so they'd miss a change in it.
+test "each number has the range that trainers were given" {
+  field = each(Field.all)
+  expect (field.low, field.high) == match field {
+    :bed_level => (-10_000.0, 10_000.0)
+    :cell_length => (1.0, 1000.0)
+    :reach_length => (1.0, 1e6)
+    :reach_width => (0.1, 200.0)
+    :reach_slope => (-0.1, 0.1)
+    :reach_bank_height => (0.1, 20.0)
+    :reach_roughness => (0.001, 0.2)
+    :reach_drop => (-20.0, 20.0)
+    :sluice_width | :offtake_width => (0.01, 200.0)
+    :source_depth | :reach_start_depth | :offtake_ditch_depth => (0.0, 20.0)
+    :tail_weir_height | :sluice_sill_height | :offtake_sill_height => (0.0, 20.0)
+  }
+}
+
 test "a canal needs a headgate" {
   expect Plan { reaches: [], source_depth: 1.0 }.check() fails :no_headgate
   expect Plan { reaches: [channel(100.0)], source_depth: 1.0 }.check() fails :no_headgate
