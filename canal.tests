@@ -37,6 +37,21 @@ test "closing a check gate backs up the canal, which drowns the headgate and slo
   expect canal.offtake(0).gate.flow > 1.2 * farm.flow
 }
 
+test "one long advance with the check and a farm shut spills only above the check, and feeds neither" {
+  var plan = two_farms()
+  plan.reaches[0].slope = 0.002
+  var canal = Canal(plan)
+  canal.set_sluice(0, 0.2)
+  canal.set_offtake(1, 0.2)
+  canal.run(2h)
+
+  (cells, water) = (canal.profile(), canal.accounts())
+  expect water.spilled > 0 and cells[5].spilled == water.spilled
+  expect cells[5].level.is_near(cells[5].bank, 1e-6)
+  expect cells[6..].all(cell => cell.level == cell.bed)
+  expect (water.delivered, water.passed) == (0, 0)
+}
+
 test "water runs back through an open headgate, and comes off what was supplied" {
   reach = Reach { ..gated(200.0), start_depth: 1.7 }
   var canal = Canal(Plan { reaches: [reach], source_depth: 1.0, tail_weir_height: 3.0 })

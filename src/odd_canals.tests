@@ -298,3 +298,55 @@ test "so does every gate of an everyday canal that has farms on both sides of ea
   plan = Plan { reaches, offtakes, source_depth: 1.5, tail_weir_height: rng.float(), cell_length }
   watch_the_gates(edit rng, plan, 900)
 }
+
+// Its cells are so long that each second is one step, which is the one that the flows are from.
+test "the flows that are shown account for each cell's gain, to the milliliter" (seed: u32) {
+  var rng = random.new(seed)
+  reaches = List.filled_by(3, index => Reach {
+    ..draw_usual_reach(edit rng, index == 0),
+    length: 100.0,
+    start_depth: F64(rng.below(2)),
+  })
+
+  offtakes = List.filled_by(4, _ => Offtake { reach: rng.below(3), distance: 0.0, width: 0.6 })
+  plan = Plan { reaches, offtakes, source_depth: 2.0 }
+  var lesson = Canal(plan)
+  for second in 0..300 {
+    if second % 100 == 0 { move_every_gate(edit rng, edit lesson, plan) }
+    before = lesson.profile()
+    lesson.advance(1_000_000)
+
+    for index, cell in lesson.profile() {
+      var net_flow = cell.inflow - cell.outflow
+      for farm, offtake in offtakes {
+        if index == 2 * offtake.reach { net_flow -= lesson.offtake(farm).gate.flow }
+      }
+
+      kept = (cell.level - before[index].level) * 50.0 * reaches[cell.reach].width
+      spilled = F64(cell.spilled - before[index].spilled) / 1e6
+      expect net_flow.is_near(kept + spilled, 1e-8)
+    }
+  }
+}
+
+test "a level pool stays still in any everyday canal, whatever is done with its sluices" (
+  seed: u32,
+) {
+  var rng = random.new(seed)
+  var reaches = List<Reach>(), bed = 0.0
+  for index in 0..4 {
+    reach = draw_usual_reach(edit rng, index == 0)
+    bed -= reach.drop + reach.slope * reach.length
+    reaches.push(Reach { ..reach, bank_height: 10.0, start_depth: 0.5 - bed })
+  }
+
+  plan = Plan { reaches, source_depth: 0.5, tail_weir_height: 20.0, cell_length: 20.0 }
+  var lesson = Canal(plan)
+  for _ in 0..5 {
+    move_every_gate(edit rng, edit lesson, plan)
+    lesson.advance(60_000_000)
+    for cell in lesson.profile() {
+      expect cell.level.is_near(0.5, 1e-6) and cell.outflow.abs() <= 1e-4
+    }
+  }
+}

@@ -225,3 +225,24 @@ test "a second is divided into as few steps as keep a wave within half a cell" {
 test "a step is never shorter than a microsecond" {
   expect step_length(each(1, 1_000_000), each(1e9, F64.infinity())) == 1
 }
+
+test "the fastest wave is carried by the current, in either direction" {
+  var canal = basin([gated(100.0)], 50.0)
+  canal.motions[1].velocity = each(-3.0, 3.0)
+  expect canal.crossing_rate().is_near((3.0 + (9.81 * 1.8).sqrt()) / 50.0, 1e-12)
+}
+
+test "water that runs back through a sluice does just what it would going forward" {
+  empty = Reach { ..gated(100.0), slope: 0.0 }
+  full = Reach { ..empty, start_depth: 1.5 }
+  var forward = basin([full, empty], 10.0), backward = basin([empty, full], 10.0)
+  forward.set_sluice(10, 0.4)
+  backward.set_sluice(10, 0.4)
+  forward.run(60)
+  backward.run(60)
+
+  expect forward.motions[10].flow > 0.5
+  for cell in 0..20 {
+    expect backward.depth(19 - cell).is_near(forward.depth(cell), 1e-5)
+  }
+}
