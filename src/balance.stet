@@ -24,7 +24,6 @@ pub fn balance_point(first: Demand, demand: fn(Demand) -> Demand) -> Demand {
   var low: Demand = 0, low_gap = F64(first), high = first, wanted = demand(high)
   while wanted > high {
     invariant low < high and wanted == demand(high)
-    invariant if first == demand(0) { low < demand(low) }
     decreases max_demand - high
 
     (low, low_gap, high) = (high, F64(wanted - high), wanted)

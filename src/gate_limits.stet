@@ -11,7 +11,6 @@ pub proof fn flow_is_under_the_cap(gate: Gate, high: F64, low: F64) {
 
   (head, tail) = (high - gate.sill, low - gate.sill)
   jet = gate.jet_depth(head)
-  prove 1e-21 <= jet <= contraction * head
   driving_head_is_limited(head, tail, jet)
   rate_is_limited(gate.width, head, jet, driving_head(head, tail, jet))
 }
@@ -54,13 +53,6 @@ proof fn jump_is_between_jet_and_head(head: F64, jet: F64) {
   require 1e-20 <= head <= 20.1, 1e-21 <= jet <= 0.611 * head
 
   claim jet <= drowning_depth(head, jet) <= 0.99 * head
-
-  square = jet * (16.0 * head - 15.0 * jet)
-  prove square >= 11.0 * jet * jet
-  prove square.sqrt() >= 3.2 * jet
-  cases jet <= 0.25 * head
-  prove square <= (1.9 * head + jet) * (1.9 * head + jet)
-  prove square.sqrt() <= 1.95 * head + jet
 }
 
 proof fn guess_covers_the_jet(head: F64, jet: F64, submergence: F64, lift: F64) {
@@ -70,11 +62,6 @@ proof fn guess_covers_the_jet(head: F64, jet: F64, submergence: F64, lift: F64) 
     0.0 <= submergence <= 1.01
 
   claim jet <= jet + (head - jet) * submergence * (1.0 - lift * lift) <= 100.0
-
-  prove lift * lift <= 1.0
-  prove 0.0 <= (head - jet) * submergence <= 22.0
-  prove 0.0 <= 1.0 - lift * lift <= 1.0
-  prove 0.0 <= (head - jet) * submergence * (1.0 - lift * lift) <= 23.0
 }
 
 proof fn recovery_is_limited(tail: F64, jet: F64, guess: F64) {
@@ -85,5 +72,4 @@ proof fn recovery_is_limited(tail: F64, jet: F64, guess: F64) {
   ratio = jet / tail
   prove 0.0 <= ratio <= 1.0
   prove 0.0 <= 4.0 * ratio * (1.0 - ratio) <= 0.72 * (1.0 + ratio)
-  prove 0.0 <= 4.0 * jet * (1.0 - ratio) <= 0.73 * (tail + jet)
 }

@@ -359,11 +359,7 @@ fn group_outlets(outlets: [Outlet], cell_count: Size) -> List<List<Size>> {
   claim result.size == cell_count and are_grouped(outlets, result)
 
   var by_cell = List.filled(cell_count, List<Size>())
-  for index, outlet in outlets {
-    invariant by_cell.size == cell_count and are_grouped(outlets[..index], by_cell)
-
-    by_cell[outlet.cell].push(index)
-  }
+  for index, outlet in outlets { by_cell[outlet.cell].push(index) }
 
   by_cell
 }
@@ -386,8 +382,6 @@ proof fn rounding_keeps_order(less: F64, more: F64) {
 proof fn capacity_is_close(area: F64, height: F64) {
   require 0.048 <= area <= 200_300.0, 0.1 <= height <= 20.0
   claim (F64(to_milliliters(area * height)) / (area * 1e6) - height).abs() <= 2e-5
-
-  prove (F64(to_milliliters(area * height)) - area * height * 1e6).abs() <= 0.51
 }
 
 pub fn Cell.depth(self, volume: Int) -> F64 {

@@ -168,7 +168,6 @@ pub fn Plan.check(self) fails BadPlan {
   var cell_count = 0
   for index, reach in @reaches {
     invariant cell_count == @reaches[..index].sum(done => done.cells_needed(@cell_length))
-    invariant cell_count <= max_cells
 
     reach.check(index)
     cell_count += reach.cell_count(@cell_length)

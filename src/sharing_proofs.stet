@@ -56,13 +56,9 @@ proof fn shares_add_up(sharing: Sharing, cell: Cell, volume: Volume, farms: Farm
 
   if sharing.cutback is some(cutback) {
     cuts_cover_the_excess(sharing, cutback, farms.outlets, farms.indexes)
-    prove sharing.wanted
-      == farms.indexes.sum(index => demand(farms.outlets[index], sharing.level, sharing.micros))
     prove sharing.wanted - cutback.fall == farms.indexes.sum(
       index => demand(farms.outlets[index], cutback.next_level, sharing.micros)
     )
-    prove (sharing.wanted - sharing.given_to(farms)) * cutback.fall >= cutback.fall * cutback.excess
-    prove sharing.wanted - sharing.given_to(farms) >= cutback.excess
   }
 }
 

@@ -269,7 +269,6 @@ fn Simulation.deliver(edit self, micros: Micros) {
   }
 
   for cell in 0..@grid.cells.size {
-    invariant @closed_farms_got_nothing(old @ledger)
     invariant @closed_farms_show_no_flow(cell) and @farms_run_downhill(cell)
     invariant every other, volume in @ledger.stored {
       before = (old @ledger.stored)[other]

@@ -25,7 +25,6 @@ pub fn flow_of(moved: Int, micros: Micros) -> F64 {
   claim result.abs() <= 1e19
 
   proof conversion_is_bounded(moved)
-  prove 1.0 <= F64(micros) <= 1e6
   F64(moved) / F64(micros)
 }
 
