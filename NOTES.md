@@ -17,6 +17,8 @@ None.
 9. Once a canal has settled, each sluice and offtake passes what its opening and the two levels in its
    reading call for, to within 1%, apart from rounding to whole milliliters. The 1% is against the
    library's own gate law, which stays as it is, and not against Henry's exact solution.
+10. A good setting is accepted, and moves just that gate and no water.
+11. No plan, setting or advance aborts the trainer, or runs forever.
 
 ## Other rules
 - If the canal stands higher than its source, water runs back through an open headgate, and comes off

@@ -68,19 +68,41 @@ one is changing it.
   step, so a reach of only a few meters slows the whole canal.
 
 ## What's proved
-These hold for every call that returns.
-- The accounts balance to the milliliter: what the canal began with and was supplied is what's
+These hold for every plan, and after any sequence of calls.
+- **No call panics or runs forever.** Every index is in range, every total fits in 64 bits, and a
+  second takes at most a million steps. That says little about how long an advance takes. The
+  program still aborts if `Canal_new`, `Canal_profile` or a `describe_` call runs out of memory, or
+  if a `describe_` call is given a value that isn't one of its type's.
+- **The accounts balance** to the milliliter: what the canal began with and was supplied is what's
   stored, delivered, spilled or passed on. None of those four is ever negative.
-- Two advances leave a canal exactly as one advance of their total does.
-- After each step, no cell is over its banks, and any that spilled in it is full to them. A farm
-  whose gate was closed got nothing.
-- The gate law passes nothing through a closed gate, and nothing uphill. It calls an open gate clear
-  exactly when the lip is at or above both levels. A free gate's flow doesn't depend on the level
-  below it, and raising a clear gate changes nothing.
-- The amount that's worked out for a sluice or a weir never leaves the side that it comes from at or
-  below the other side, or the sill, by the levels that it expects once the farms have drawn. That
-  the readings then show those levels is only tested.
-- A refused setting or advance changes nothing.
+- **Fast-forwarding changes nothing.** Two advances leave a canal exactly as one of their total does.
+- **Nothing runs uphill at a gate.** By the readings, the water at every sluice, weir and offtake
+  comes from the higher side, and from above the sill or crest. A farm never gives any back. In open
+  channel, momentum can carry water uphill.
+- **A closed gate passes nothing** in any step of an advance. A closed farm's total stays as it was,
+  and so does the supply while the headgate is closed. A gate's flow reads 0 from the first whole
+  second after it's closed. Until then, it reads what it last passed.
+- **Water spills only at the banks.** A cell's spill grows in an advance only if one of that advance's
+  steps left it full. A full cell's level is within 0.1 mm of its banks, and no level is ever further
+  over them than that, or under the bed.
+- **A plan is accepted** exactly when its numbers are in their ranges, it has a headgate, no reach
+  starts over its banks, its offtakes are on the canal, and it's within the limits on size. The canal
+  then has a sluice for just the reaches that were given one, and as many offtakes as the plan.
+- **A setting is accepted** exactly when that gate exists and the opening is from 0 to 20 m. It
+  changes that gate's opening, and no other gate, level, flow or total. An advance is accepted unless
+  it's negative or goes past 1,000 days, and it moves no gate. A refused call changes nothing.
+- **A gate's regime** is the one that the gate law gives for its reading's own levels, which are the
+  profile's wherever they're in the canal. The law calls an open gate clear exactly when the lip is at
+  or above both levels. A free gate's flow doesn't depend on the level below it, and raising a clear
+  gate changes nothing.
+- **No speed becomes infinite or NaN.** The proof's bound is far above any real speed, so it doesn't
+  show that the scheme is stable. It doesn't look inside the cube root, whose result the code holds
+  to its true range.
+- **A gate's flow is capped** at 100,000 m³/s, which is what keeps the totals in range. The gate law
+  stays under that for any gate up to 200 m wide, under up to 20.1 m of water. That no canal has a
+  larger gate is only tested, as are openings and depths under 1e-20 m.
+
+A canal whose water never moved would keep all of these rules, so that it moves is left to the tests.
 
 ## What's only tested
 - That the water behaves as it should: still pools, dam breaks onto wet and dry beds, the speeds of
@@ -88,9 +110,11 @@ These hold for every call that returns.
   are compared with exact solutions, and none with a real canal.
 - Where a gate turns from free to drowned, how much it passes, and that backing it up slows it. The
   distance from Henry's solution is measured on a grid over the whole drowned range, and at random.
-- That by the readings, every sluice, weir and offtake runs downhill, and passes what the gate law
-  gives for its levels, apart from rounding. Random canals are held to this after every second.
+- That by the readings, every sluice, weir and offtake passes what the gate law gives for its levels,
+  apart from rounding. Random canals are held to this after every second. The proof stops at the
+  search for a sluice's or a weir's volume, which finds the one that its levels call for.
+- That the flows which are shown add up to each cell's gain.
 - That the order of the farms in a plan changes nothing, to the milliliter.
-- That bad plans and settings are refused, and that the readings show the canal's state.
-- That the scheme stays stable, on random canals from the whole of each range. Indexes and sums are
-  checked as the library runs, and a failed check aborts the program.
+- That beds, sills, crests and offtakes are where the plan puts them, that every gate starts closed,
+  and that a refusal names the right fault.
+- That the scheme stays stable, on random canals from the whole of each range.
