@@ -37,7 +37,7 @@ test "closing a check gate backs up the canal, which drowns the headgate and slo
   expect canal.offtake(0).gate.flow > 1.2 * farm.flow
 }
 
-test "one long advance with the check and a farm shut spills only above the check, and feeds neither" {
+test "in one long advance, a shut check and a shut farm pass nothing, and the canal spills" {
   var plan = two_farms()
   plan.reaches[0].slope = 0.002
   var canal = Canal(plan)

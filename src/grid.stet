@@ -281,6 +281,7 @@ fn make_cell(
 ) -> Cell {
   proved require reach.is_sound(), head_bed.abs() <= 1.5e7, 0.0 <= along <= reach.length
 
+  // The proof steps show that the cell meets its type's `where`.
   lowest_bed = head_bed - max(0.0, reach.slope * reach.length)
   bed = head_bed - reach.slope * along
   prove bed >= lowest_bed

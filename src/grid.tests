@@ -41,7 +41,7 @@ test "an offtake at the end of a reach stays above the next gate" {
   expect Grid(two_farms()).outlets.map(outlet => outlet.cell) == [5, 11]
 }
 
-test "an offtake is in the cell that it's beside, with its sill above that bed and its ditch above that" {
+test "an offtake's sill is above the bed of its own cell, and its ditch is above that sill" {
   (distance, cell) = each((0.0, 2), (49.9, 2), (50.0, 3), (99.9, 3), (150.0, 5), (200.0, 5))
   farm = Offtake { reach: 1, distance, width: 0.6, sill_height: 0.25, ditch_depth: 0.5 }
   reaches = [gated(100.0), channel(200.0)]

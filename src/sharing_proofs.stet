@@ -59,6 +59,9 @@ proof fn shares_add_up(sharing: Sharing, cell: Cell, volume: Volume, farms: Farm
     prove sharing.wanted - cutback.fall == farms.indexes.sum(
       index => demand(farms.outlets[index], cutback.next_level, sharing.micros)
     )
+
+    // The farms' own falls add up to the whole fall, so their cuts add up to the excess at least.
+    prove sharing.wanted - sharing.given_to(farms) >= cutback.excess
   }
 }
 

@@ -1,4 +1,6 @@
-// The time in one step is counted in whole microseconds, as the lesson's clock is. A cubic meter a
+// The units and limits of one step.
+//
+// Its time is counted in whole microseconds, as the lesson's clock is. A cubic meter a
 // second is a milliliter a microsecond, so a flow times a step's length is a volume.
 
 pub const micros_per_second = 1_000_000
