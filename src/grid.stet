@@ -106,8 +106,14 @@ spec fn are_grouped(outlets: [Outlet], by_cell: [List<Size>]) -> Bool {
 }
 
 // The outlets of one cell.
-pub data Farms { outlets: [Outlet], indexes: [Size] }
-  where indexes.size <= max_offtakes and indexes.all(index => index < outlets.size)
+pub type Farms { pub readonly outlets: [Outlet], pub readonly indexes: [Size] }
+  claim @indexes.size <= max_offtakes and every index in @indexes { index < @outlets.size }
+
+pub fn Farms.new(outlets: [Outlet], indexes: [Size]) -> Farms {
+  proved require indexes.size <= max_offtakes, every index in indexes { index < outlets.size }
+
+  Farms { outlets, indexes }
+}
 
 // Whether no farm's sill is below a cell's bed.
 pub spec fn Farms.stand_on(self, cell: Cell) -> Bool {
@@ -118,7 +124,7 @@ pub fn Grid.farms(self, cell: Size) -> Farms {
   proved require cell < @cells.size
   claim result.stand_on(@cells[cell])
 
-  Farms { outlets: @outlets, indexes: @outlets_by_cell[cell] }
+  Farms(@outlets, @outlets_by_cell[cell])
 }
 
 pub fn Farms.sum(self, amount: fn(Outlet) -> Passed) -> Demand {

@@ -1,8 +1,6 @@
 import ./samples { square_meter }
 
-fn tank(liters: Int) -> Pool {
-  :cell(square_meter(), liters * 1000, Farms { outlets: [], indexes: [] })
-}
+fn tank(liters: Int) -> Pool { :cell(square_meter(), liters * 1000, Farms([], [])) }
 
 test "between fixed levels, a gate passes what its law says" {
   gate = Gate { width: 1.0, sill: 0.0, opening: 0.3 }

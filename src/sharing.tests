@@ -7,7 +7,7 @@ fn farm(width: F64, ditch_level: F64) -> Outlet {
 
 fn shares(volume: Int, outlets: [Outlet]) -> List<Passed> {
   indexes = List<Size>.filled_by(outlets.size, index => index)
-  sharing = Sharing(square_meter(), volume, Farms { outlets, indexes }, 1_000_000)
+  sharing = Sharing(square_meter(), volume, Farms(outlets, indexes), 1_000_000)
   outlets.map(outlet => sharing.share(outlet))
 }
 
