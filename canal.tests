@@ -255,3 +255,18 @@ test "nothing goes over the tail weir while a farm holds the water below its cre
   expect canal.sluice(0).flow.is_near(0.641, 0.001)
   expect canal.offtake(0).gate.flow.is_near(canal.sluice(0).flow, 1e-5)
 }
+
+test "a farm's gate that its ditch covers is drowned all the while that the canal fills" {
+  farm = Offtake { reach: 0, distance: 500.0, width: 1.0, ditch_depth: 1.0 }
+  var canal = farms_at_the_tail([farm], 3.0, 50.0)
+  canal.set_sluice(0, 0.1)
+  canal.set_offtake(0, 0.1)
+  while canal.offtake(0).delivered == 0 {
+    expect canal.offtake(0).gate.regime == :drowned
+    canal.run(1m)
+  }
+
+  // Its lip can still be raised clear of the ditch.
+  canal.set_offtake(0, 1.5)
+  expect canal.offtake(0).gate.regime == :clear
+}
