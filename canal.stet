@@ -365,6 +365,12 @@ export fn Canal.offtake(self, offtake: Int) -> OfftakeReading fails BadRequest {
   claim succeeds == (0 <= offtake < @simulation.grid.outlets.size)
   claim if succeeds { result.gate.has_its_regime() }
 
+  // It's only called free while the canal stands over its lip, with a fall toward the farm.
+  claim if succeeds and result.gate.regime is :free {
+    gate = result.gate
+    gate.upstream_level > gate.downstream_level and gate.upstream_level - gate.sill > gate.opening
+  }
+
   // It shows the same water as the profile and the accounts do.
   claim if succeeds {
     identical(result.gate.upstream_level, @profile()[@simulation.grid.outlets[offtake].cell].level)
