@@ -28,6 +28,7 @@ None.
 - The water moves each time that the clock reaches a whole second. A gate moves at once, and a
   setting made partway through a second counts for all of that second.
 - A gate that's shut has a fourth regime, closed. An open one with no water at it is clear.
+- An open offtake whose ditch stands over its lip and over the canal is drowned, and passes nothing.
 - Water never goes over the top of a gate. It goes over the banks instead, as soon as it tops them.
 - A sill's height is measured from the bed at the middle of the neighboring cell, the higher one if
   there are two. The headgate's is from the plan's bed level, unless the first cell is higher.

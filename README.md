@@ -55,7 +55,9 @@ one is changing it.
 - Channels are rectangular, with Manning's friction. The shallow-water equations are stepped by
   first-order finite volumes on a staggered grid.
 - A gate is **clear** if its lip is above the water on both sides, **drowned** if the water below
-  would push the hydraulic jump back onto it, and otherwise **free**.
+  would push the hydraulic jump back onto it, and otherwise **free**. A sluice that runs backward is
+  judged from its higher side. An offtake never runs backward, so a ditch that covers its lip and
+  stands above the canal drowns it.
 - A drowned gate passes from 0 to 14% more than the exact solution of Henry's equations, which the
   gate law smooths so that gates don't chatter. The gap is widest (13.9%) just after a gate drowns at
   an opening of 0.4 of the depth above it. It's nearly as wide (13.4%) when the lip is just under
@@ -92,7 +94,8 @@ These hold for every plan, and after any sequence of calls.
   changes that gate's opening, and no other gate, level, flow or total. An advance is accepted unless
   it's negative or goes past 1,000 days, and it moves no gate. A refused call changes nothing.
 - **A gate's regime** is the one that the gate law gives for its reading's own levels, which are the
-  profile's wherever they're in the canal. The law calls an open gate clear exactly when the lip is at
+  profile's wherever they're in the canal. The exception is an offtake that its ditch drowns, since
+  one is only free while the canal falls toward the farm. The law calls an open gate clear exactly when the lip is at
   or above both levels. A free gate's flow doesn't depend on the level below it, and raising a clear
   gate changes nothing.
 - **No speed becomes infinite or NaN.** The proof's bound is far above any real speed, so it doesn't

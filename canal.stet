@@ -329,6 +329,13 @@ spec fn GateReading.has_its_regime(self) -> Bool {
   )
 }
 
+// Whether an open gate is called drowned, with water below that's over its lip and holds it back.
+spec fn GateReading.is_drowned_by_its_ditch(self) -> Bool {
+  @regime is :drowned
+    and not @upstream_level > @downstream_level
+    and not (@opening <= 0.0 or @downstream_level - @sill <= @opening)
+}
+
 // An offtake's gate, and what its farm has had since the lesson began.
 pub data OfftakeReading { gate: GateReading, delivered: Int }
 
@@ -357,18 +364,21 @@ export fn Canal.sluice(self, reach: Int) -> GateReading fails BadRequest {
 
   (face, gate) = @find_sluice(reach)
   (above, below) = (@simulation.level_above(face), @simulation.level(face))
-  read_gate(gate, above, below, @simulation.motions[face].flow)
+  read_gate(gate, gate.regime(above, below), above, below, @simulation.motions[face].flow)
 }
 
 // Reads an offtake.
 export fn Canal.offtake(self, offtake: Int) -> OfftakeReading fails BadRequest {
   claim succeeds == (0 <= offtake < @simulation.grid.outlets.size)
-  claim if succeeds { result.gate.has_its_regime() }
+  claim if succeeds {
+    result.gate.has_its_regime() or result.gate.is_drowned_by_its_ditch()
+  }
 
   // It's only called free while the canal stands over its lip, with a fall toward the farm.
   claim if succeeds and result.gate.regime is :free {
     gate = result.gate
-    gate.upstream_level > gate.downstream_level and gate.upstream_level - gate.sill > gate.opening
+    gate.upstream_level > gate.downstream_level
+      and not gate.upstream_level - gate.sill <= gate.opening
   }
 
   // It shows the same water as the profile and the accounts do.
@@ -386,15 +396,20 @@ export fn Canal.offtake(self, offtake: Int) -> OfftakeReading fails BadRequest {
   }
 
   outlet = @simulation.grid.outlets.get(offtake) else fail :no_such_offtake
-  flow = @simulation.offtake_flows[offtake]
+  (level, flow) = (@simulation.level(outlet.cell), @simulation.offtake_flows[offtake])
   OfftakeReading {
-    gate: read_gate(outlet.gate, @simulation.level(outlet.cell), outlet.ditch_level, flow),
+    gate: read_gate(outlet.gate, outlet.regime(level), level, outlet.ditch_level, flow),
     delivered: @simulation.ledger.delivered[offtake],
   }
 }
 
-fn read_gate(gate: Gate, upstream_level: F64, downstream_level: F64, flow: F64) -> GateReading {
-  regime = gate.regime(upstream_level, downstream_level)
+fn read_gate(
+  gate: Gate,
+  regime: Regime,
+  upstream_level: F64,
+  downstream_level: F64,
+  flow: F64,
+) -> GateReading {
   GateReading {
     regime,
     opening: gate.opening,

@@ -2,7 +2,7 @@
 // lies just upstream of cell n. Each cell has a level bed, at the height of the canal's at its
 // middle.
 import ./balance { Demand }
-import ./gate { Gate, weir }
+import ./gate { Gate, Regime, weir }
 import ./ledger { Milliliters, milliliters_per_cubic_meter }
 import ./plan { BadPlan, Offtake, Plan, Reach, Sluice, max_cells, max_offtakes }
 import ./units { Passed, conversion_is_bounded }
@@ -66,6 +66,13 @@ pub spec fn Cell.fits_between(self, upper: Face, lower: Face) -> Bool {
 
 // An offtake, in its place on the grid.
 pub data Outlet { cell: Size, gate: Gate, ditch_level: F64 }
+
+// `level` is the canal's. A ditch gives nothing back, so where a sluice would flow freely the other
+// way, an offtake is just covered.
+pub fn Outlet.regime(self, level: F64) -> Regime {
+  regime = @gate.regime(level, @ditch_level)
+  if regime is :free and not level > @ditch_level { :drowned } else { regime }
+}
 
 pub type Grid {
   pub readonly source_level: F64,
