@@ -270,3 +270,42 @@ test "a farm's gate that its ditch covers is drowned all the while that the cana
   canal.set_offtake(0, 1.5)
   expect canal.offtake(0).gate.regime == :clear
 }
+
+// A smooth, flat reach that's 2 m wide.
+fn flume(length: F64, headgate_width: F64) -> Reach {
+  sluice = Sluice { width: headgate_width }
+  Reach { length, width: 2.0, slope: 0.0, bank_height: 2.5, roughness: 0.013, sluice }
+}
+
+test "a headgate that's wider than its canal doesn't make it surge over banks above the source" {
+  var canal = Canal(Plan {
+    reaches: [flume(100.0, 4.0)],
+    offtakes: [Offtake { reach: 0, distance: 0.0, width: 1.5 }],
+    source_depth: 1.5,
+    tail_weir_height: 9.0,
+    cell_length: each(10.0, 50.0),
+  })
+
+  canal.set_sluice(0, 2.0)
+  canal.set_offtake(0, 2.0)
+  canal.run(8h)
+  for _ in 0..100 {
+    canal.run(1s)
+    expect canal.profile().all(cell => 1.4 < cell.level <= 1.501)
+  }
+
+  expect canal.accounts().spilled == 0
+}
+
+test "nor does it lift a steady flow above the source" {
+  basin = Reach { ..flume(100.0, 1.0), width: 4.0, sluice: none }
+  reaches: List<Reach> = [flume(20.0, 6.0), basin]
+  var canal = Canal(Plan { reaches, source_depth: 1.5, tail_weir_height: 0.4, cell_length: 10.0 })
+  canal.set_sluice(0, 2.0)
+  canal.run(1h)
+
+  expect canal.profile().all(cell => cell.level < 1.5)
+
+  // That's the most that a channel 2 m wide can carry from a head of 1.5 m.
+  expect 5.0 < canal.sluice(0).flow <= 1.705 * 2.0 * 1.5.pow(1.5)
+}
