@@ -187,6 +187,33 @@ test "under fixed settings, an everyday canal settles and no gate hunts" (seed: 
   }
 }
 
+// Its sluice may be anything from half as wide as it is to four times.
+fn draw_gated_reach(edit rng: random.Rng) -> Reach {
+  reach = draw_usual_reach(edit rng, true)
+  sluice = Sluice { width: reach.width * (0.5 + 3.5 * rng.float()) }
+  Reach { ..reach, slope: reach.slope / 4.0, bank_height: 3.0, drop: 0.0, sluice }
+}
+
+// A cell's head is the level that its water could rise to, if it lost none of its energy.
+test "in a settled canal, no water has more head than it had above its sluice" (seed: u32) {
+  var rng = random.new(seed)
+  reaches = List.filled_by(1 + rng.below(3), _ => draw_gated_reach(edit rng))
+  tail_weir_height = 0.5 + 0.5 * rng.float()
+  var lesson = Canal(Plan { reaches, source_depth: 1.5, tail_weir_height, cell_length: 20.0 })
+  for index in 0..reaches.size { lesson.set_sluice(index, 0.3 + 2.0 * rng.float()) }
+  lesson.advance(4_000_000_000)
+
+  // The water is still speeding up in the first cell below a wide sluice.
+  cells = lesson.profile()
+  for index in 1..cells.size {
+    cell = cells[index]
+    if cell.reach != cells[index - 1].reach { continue }
+
+    speed = cell.outflow / (reaches[cell.reach].width * (cell.level - cell.bed))
+    expect cell.level + speed * speed / (2.0 * 9.81) <= lesson.sluice(cell.reach).upstream_level
+  }
+}
+
 fn move_every_gate(edit rng: random.Rng, edit lesson: Canal, plan: Plan) {
   for index, reach in plan.reaches {
     if reach.sluice is not none { lesson.set_sluice(index, draw_opening(edit rng)) }
