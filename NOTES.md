@@ -33,6 +33,7 @@ None.
 - A sill's height is measured from the bed at the middle of the neighboring cell, the higher one if
   there are two. The headgate's is from the plan's bed level, unless the first cell is higher.
 - A gate that's clear still costs a little head, as its frame would.
+- A sluice may be wider than its channel. The water then narrows, and falls, just past the first cell.
 - A step in the bed with no sluice, and the tail, are weirs. Water ponds behind one until it can pass,
   even at the foot of a steep reach.
 - Water under 0.1 mm deep doesn't run along the canal, so a drained reach keeps a film, as stored.

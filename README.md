@@ -116,6 +116,7 @@ A canal whose water never moved would keep all of these rules, so that it moves 
 - That by the readings, every sluice, weir and offtake passes what the gate law gives for its levels,
   apart from rounding. Random canals are held to this after every second. The proof stops at the
   search for a sluice's or a weir's volume, which finds the one that its levels call for.
+- That no sluice gives the water energy, even one that's wider than its channel.
 - That the flows which are shown add up to each cell's gain.
 - That the order of the farms in a plan changes nothing, to the milliliter.
 - That beds, sills, crests and offtakes are where the plan puts them, that every gate starts closed,

@@ -3,7 +3,7 @@
 // Gravity acts on the slope of the surface, so a level pool stays still on any bed, and momentum is
 // carried along with the water, so a bore travels at the right speed.
 import ./gate { gravity }
-import ./grid { Section, Width }
+import ./grid { Face, Section, Width }
 
 // A film that's thinner than this, in meters, stays where it is.
 const film_depth = 1e-4
@@ -17,6 +17,19 @@ const speed_bound = 2e8
 
 pub spec fn Motion.is_bounded(self) -> Bool {
   @velocity.abs() <= speed_bound and @flow.abs() <= 1e19
+}
+
+// Returns the part of the motion at a face that's in line with a cell beside it. Water is slower in
+// a sluice that's wider than the cell, and has to gain the rest of its speed by falling, as it does
+// at any other narrowing.
+pub fn Motion.in_line_with(self, cell_width: Width, face: Face) -> Motion {
+  claim if @is_bounded() { result.is_bounded() }
+
+  :sluice(gate) = face else return self
+  if not gate.width > cell_width { return self }
+
+  share = cell_width / gate.width
+  Motion { velocity: @velocity * share, flow: @flow * share }
 }
 
 // One of a face's two cells, and the motion at that cell's other face.

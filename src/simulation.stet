@@ -162,7 +162,9 @@ fn Simulation.accelerate(edit self, micros: Micros) {
 
     now = @motions[face]
     if @grid.faces[face] is :open(section) {
-      (above, below) = (@side(face - 1, previous), @side(face, @motions[face + 1]))
+      from_above = previous.in_line_with(@grid.cells[face - 1].width, @grid.faces[face - 1])
+      from_below = @motions[face + 1].in_line_with(@grid.cells[face].width, @grid.faces[face + 1])
+      (above, below) = (@side(face - 1, from_above), @side(face, from_below))
       @motions[face] = next_motion(section, now, above, below, seconds)
     }
 
