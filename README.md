@@ -93,11 +93,12 @@ These hold for every plan, and after any sequence of calls.
 - **A setting is accepted** exactly when that gate exists and the opening is from 0 to 20 m. It
   changes that gate's opening, and no other gate, level, flow or total. An advance is accepted unless
   it's negative or goes past 1,000 days, and it moves no gate. A refused call changes nothing.
-- **A gate's regime** is the one that the gate law gives for its reading's own levels, which are the
-  profile's wherever they're in the canal. The exception is an offtake that its ditch drowns, since
-  one is only free while the canal falls toward the farm. The law calls an open gate clear exactly when the lip is at
-  or above both levels. A free gate's flow doesn't depend on the level below it, and raising a clear
-  gate changes nothing.
+- **A gate's regime** is the one that the gate law gives for its reading's own levels, unless it's an
+  offtake that its ditch drowns. An offtake is only free while the canal stands over its lip and its
+  ditch. The levels in the canal are the profile's.
+- **By the gate law,** an open gate is clear exactly when its lip is at or above both levels. A free
+  gate's flow doesn't depend on the level on its lower side, and raising a clear gate changes
+  nothing. That the canal's gates follow the law is only tested.
 - **No speed becomes infinite or NaN.** The proof's bound is far above any real speed, so it doesn't
   show that the scheme is stable. It doesn't look inside the cube root, whose result the code holds
   to its true range.
@@ -119,6 +120,8 @@ A canal whose water never moved would keep all of these rules, so that it moves 
 - That no sluice gives the water energy, even one that's wider than its channel.
 - That the flows which are shown add up to each cell's gain.
 - That the order of the farms in a plan changes nothing, to the milliliter.
-- That beds, sills, crests and offtakes are where the plan puts them, that every gate starts closed,
-  and that a refusal names the right fault.
-- That the scheme stays stable, on random canals from the whole of each range.
+- That beds, banks, sills, crests and offtakes are where the plan puts them, and that every gate
+  starts closed.
+- The range of each number in a plan, and that a refusal names the right fault.
+- That no water goes faster than its fall allows, on random canals from the whole of each range.
+- That everyday canals settle under fixed settings. Not every canal does, as "The model" says.
