@@ -1,6 +1,22 @@
 # Notes
 ## Open questions
-None.
+1. **Should fast water run on through a clear gate, over a small step and off the tail?** As built,
+   it ponds at each until its level alone can drive it over. A concrete chute 2 m wide, with a slope
+   of 0.01, carries 2.86 m³/s at a depth of 0.46 m. With banks of 0.7 m, it spills 31% of that at a
+   gate that's lifted right out, at a step of 1 mm, or at a tail with no weir. A real one would spill
+   nothing. The alternative is to count the speed that the water arrives with, which changes the gate
+   law and rule 9.
+2. **May a dead-end pool keep sloshing while the canal spills just above it?** Take 300 m of concrete
+   canal (3 m wide, slope 0.002, banks 1.5 m) and then a closed pool of 200 m (4 m wide, slope 0.0002,
+   banks 2.2 m). A day later the pool still swings by 2 cm at 1.2 m³/s, and by 11 cm at 5.9 m³/s. A
+   spilling cell's level is fixed, so it damps nothing. A farm beside a very wide open sluice can do
+   the same, by about 2 cm. The alternative is a bank that's a true weir, with water standing over it,
+   or a scheme that damps every wave more.
+3. **Should a plan that will mislead be refused?** As built, these are all accepted without a word:
+   - Cells so long that the delay is wrong. A front that takes 238 minutes takes 125 with cells of
+     1,000 m, against rule 5. They also move a sill, by half of a cell's fall.
+   - A sill above the banks, so that its gate can never pass anything.
+   - A reach of 1 m, which makes a day on an 11 km canal take 20 s, and not 1 s.
 
 ## Rules that must always hold
 1. Every drop is stored, delivered, spilled or passed downstream, even when a reach runs dry and
@@ -32,7 +48,8 @@ None.
 - Water never goes over the top of a gate. It goes over the banks instead, as soon as it tops them.
 - A sill's height is measured from the bed at the middle of the neighboring cell, the higher one if
   there are two. The headgate's is from the plan's bed level, unless the first cell is higher.
-- A gate that's clear still costs a little head, as its frame would.
+- A gate that's clear, or a step under water, still costs about the head of the water's speed through
+  it. That's 5 cm at 1 m/s.
 - A sluice may be wider than its channel. The water then narrows, and falls, just past the first cell.
 - A step in the bed with no sluice, and the tail, are weirs. Water ponds behind one until it can pass,
   even at the foot of a steep reach.

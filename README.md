@@ -65,9 +65,14 @@ one is changing it.
 - Each gate's flow is solved for the levels that a step ends with, which are those in its reading.
   The farms in a cell draw at once, together with any sluice or weir beside them.
 - Long cells bring a front early. On 8 km of dry canal it took 238 minutes with cells of 10 m, 232
-  with 50 m and 214 with 200 m.
+  with 50 m, 214 with 200 m and 125 with 1,000 m.
+- Long cells also let too much into a steep, narrow flume. Where 6 m narrowed to 1 m at a slope of
+  0.01, the pool above stood 2% too low with cells of 1 m, 10% with 10 m and 18% with 50 m.
+- Gates and weirs go by levels alone, and ignore the speed that the water arrives with. So fast water
+  ponds at a clear gate, at any step and at the tail, and may spill there when a real canal wouldn't.
+- A dead-end pool just below a spill may keep sloshing under fixed settings, typically by 1 to 10 cm.
 - The sample's 11 km, in cells of 50 m, takes about 1.5 s for a day. The shortest cell sets the time
-  step, so a reach of only a few meters slows the whole canal.
+  step, so a reach of only a few meters slows the whole canal. One of 1 m makes it 20 times slower.
 
 ## What's proved
 These hold for every plan, and after any sequence of calls.

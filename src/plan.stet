@@ -10,7 +10,8 @@ pub data Plan {
   bed_level: F64 = 0.0,
   // How far the river or reservoir behind the headgate stands above that bed.
   source_depth: F64,
-  // The height of the weir that ends the last reach. With 0, the water just falls off the end.
+  // The height of the weir that ends the last reach. With 0, the end of the bed is its crest, so
+  // fast water still ponds there before it falls off.
   tail_weir_height: F64 = 0.0,
   // The longest that a cell may be. Shorter cells give sharper waves, and take more time.
   cell_length: F64 = 50.0,
@@ -48,7 +49,7 @@ pub data Offtake {
   // How far it is from the head of that reach.
   distance: F64,
   width: F64,
-  // The height of its sill above the canal's bed.
+  // The height of its sill above the canal's bed, at the middle of the cell that it's in.
   sill_height: F64 = 0.0,
   // How far the water in the farm's ditch stands above that sill.
   ditch_depth: F64 = 0.0,
