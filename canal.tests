@@ -309,3 +309,25 @@ test "nor does it lift a steady flow above the source" {
   // That's the most that a channel 2 m wide can carry from a head of 1.5 m.
   expect 5.0 < canal.sluice(0).flow <= 1.705 * 2.0 * 1.5.pow(1.5)
 }
+
+// Opens the headgate of one dry reach, and returns the seconds until water first passes the tail.
+fn seconds_to_the_tail(reach: Reach, opening: F64, cell_length: F64) -> F64 {
+  var canal = Canal(Plan { reaches: [reach], source_depth: 2.0, cell_length })
+  canal.set_sluice(0, opening)
+  while canal.accounts().passed == 0 { canal.run(1s) }
+  F64(canal.elapsed()) / 1e6
+}
+
+test "cells over 100 m long are refused, and with 100 m a front takes 191 minutes for 8 km" {
+  reach = Reach { ..gated(8000.0), slope: 0.0005 }
+  expect (seconds_to_the_tail(reach, 0.2, 100.0) / 60.0).is_near(191.0, 2.0)
+
+  for cell_length in [100.001, 1000.0] {
+    var words = "accepted"
+    _ = Canal(Plan { reaches: [reach], source_depth: 2.0, cell_length }) catch problem {
+      words = describe_bad_plan(problem)
+    }
+
+    expect words == "cell_length must be from 1 to 100"
+  }
+}
