@@ -1,4 +1,5 @@
-import ./src/plan { Offtake, Reach, Sluice }
+import random
+import ./src/plan { Field, Offtake, Reach, Sluice }
 import ./src/samples { channel, gated, two_farms }
 
 fn Canal.run(edit self, time: Duration) { @advance(time.micros()) }
@@ -330,4 +331,22 @@ test "cells over 100 m long are refused, and with 100 m a front takes 191 minute
 
     expect words == "cell_length must be from 1 to 100"
   }
+}
+
+// Rule 5 and README.md quote the 600 m.
+test "the longest cells that are allowed bring a front early by under 600 m of its trip" (
+  seed: u32,
+) {
+  var rng = random.new(seed)
+  reach = Reach {
+    ..gated(200.0 + 1800.0 * rng.float()),
+    width: 2.0 + 4.0 * rng.float(),
+    slope: 0.01 * rng.float().powi(4),
+    roughness: 0.012 + 0.02 * rng.float(),
+  }
+
+  opening = 0.1 + 0.5 * rng.float()
+  fine = seconds_to_the_tail(reach, opening, 10.0)
+  coarse = seconds_to_the_tail(reach, opening, Field.cell_length.high)
+  expect 0.0 <= (fine - coarse) / fine * reach.length < 600.0
 }
