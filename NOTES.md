@@ -6,17 +6,6 @@
    gate that's lifted right out, at a step of 1 mm, or at a tail with no weir. A real one would spill
    nothing. The alternative is to count the speed that the water arrives with, which changes the gate
    law and rule 9.
-2. **May a dead-end pool keep sloshing while the canal spills just above it?** Take 300 m of concrete
-   canal (3 m wide, slope 0.002, banks 1.5 m) and then a closed pool of 200 m (4 m wide, slope 0.0002,
-   banks 2.2 m). A day later the pool still swings by 2 cm at 1.2 m³/s, and by 11 cm at 5.9 m³/s. A
-   spilling cell's level is fixed, so it damps nothing. A farm beside a very wide open sluice can do
-   the same, by about 2 cm. The alternative is a bank that's a true weir, with water standing over it,
-   or a scheme that damps every wave more.
-3. **Should a plan that will mislead be refused?** As built, these are all accepted without a word:
-   - Cells so long that the delay is wrong. A front that takes 238 minutes takes 125 with cells of
-     1,000 m, against rule 5. They also move a sill, by half of a cell's fall.
-   - A sill above the banks, so that its gate can never pass anything.
-   - A reach of 1 m, which makes a day on an 11 km canal take 20 s, and not 1 s.
 
 ## Rules that must always hold
 1. Every drop is stored, delivered, spilled or passed downstream, even when a reach runs dry and
@@ -27,6 +16,9 @@
 4. A closed gate passes nothing. By the levels that the trainer is shown, no gate passes water uphill,
    and no weir passes it from below its crest, to within 0.1 mm.
 5. A move takes as long to reach the far end as it would in a real canal, and still water stays still.
+   The cells may bring a front early, by the time that it takes to run 6 of them, or up to 8 on a
+   canal that's flat for tens of kilometers. So no cell may be over 100 m long, which makes that 600
+   to 800 m of its trip.
 6. Water spills only where the canal is full to its banks.
 7. A bad number from the trainer is refused, and changes nothing.
 8. A farm's water doesn't depend on its place in the plan's list, even when water is short.
@@ -56,3 +48,7 @@
 - Water under 0.1 mm deep doesn't run along the canal, so a drained reach keeps a film, as stored.
 - Offtakes in the same cell draw at one level. Each one's water is rounded down to whole milliliters
   in each step, and what's left over stays in the canal.
+- A dead-end pool just below a spill may keep sloshing under fixed settings. So may the water at a
+  farm beside a very wide open sluice, by about 2 cm.
+- A sill above the banks is accepted, though its gate can never pass anything.
+- A reach as short as 1 m is accepted, though it slows the whole canal.

@@ -64,13 +64,17 @@ one is changing it.
   water that's almost level.
 - Each gate's flow is solved for the levels that a step ends with, which are those in its reading.
   The farms in a cell draw at once, together with any sluice or weir beside them.
-- Long cells bring a front early. On 8 km of dry canal it took 238 minutes with cells of 10 m, 232
-  with 50 m, 214 with 200 m and 125 with 1,000 m.
+- Long cells bring a front early, so a `cell_length` over 100 m is refused. A front may still be early
+  by the time that it takes to run 6 cells, or up to 8 on a canal that's flat for tens of kilometers.
+  On 8 km of dry canal it took 202 minutes with cells of 10 m, 197 with 50 m and 190 with 100 m. The
+  same lead counts for more on a short canal. With cells of 100 m it's about 13% of the delay on
+  4 km, 40% on 1 km and nearly all of it on 200 m, so give a short canal short cells.
 - Long cells also let too much into a steep, narrow flume. Where 6 m narrowed to 1 m at a slope of
   0.01, the pool above stood 2% too low with cells of 1 m, 10% with 10 m and 18% with 50 m.
 - Gates and weirs go by levels alone, and ignore the speed that the water arrives with. So fast water
   ponds at a clear gate, at any step and at the tail, and may spill there when a real canal wouldn't.
 - A dead-end pool just below a spill may keep sloshing under fixed settings, typically by 1 to 10 cm.
+- A sill may be above the banks, and its gate then never passes anything.
 - The sample's 11 km, in cells of 50 m, takes about 1.5 s for a day. The shortest cell sets the time
   step, so a reach of only a few meters slows the whole canal. One of 1 m makes it 20 times slower.
 
@@ -117,6 +121,7 @@ A canal whose water never moved would keep all of these rules, so that it moves 
 - That the water behaves as it should: still pools, dam breaks onto wet and dry beds, the speeds of
   ripples and fronts, Manning's depth, backwater curves, narrowings, and drying and refilling. Most
   are compared with exact solutions, and none with a real canal.
+- How early the longest cells bring a front, on random canals of up to 2 km and on one of 8 km.
 - Where a gate turns from free to drowned, how much it passes, and that backing it up slows it. The
   distance from Henry's solution is measured on a grid over the whole drowned range, and at random.
 - That by the readings, every sluice, weir and offtake passes what the gate law gives for its levels,

@@ -6,7 +6,7 @@ fn Canal.run(edit self, time: Duration) { @advance(time.micros()) }
 
 test "open the headgate at dawn, and the far farm sees nothing for hours" {
   farm = Offtake { reach: 0, distance: 7800.0, width: 0.6 }
-  plan = Plan { reaches: [gated(8000.0)], offtakes: [farm], source_depth: 2.0, cell_length: 200.0 }
+  plan = Plan { reaches: [gated(8000.0)], offtakes: [farm], source_depth: 2.0, cell_length: 100.0 }
   var canal = Canal(plan)
   canal.set_sluice(0, 0.2)
   canal.set_offtake(0, 0.2)

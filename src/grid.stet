@@ -9,9 +9,9 @@ import ./units { Passed, conversion_is_bounded }
 
 // These ranges follow from those of a plan, with room for rounding.
 pub type Elevation = F64 where -2e7 <= it <= 2e7
-pub type Length = F64 where 0.49 <= it <= 1001.0
+pub type Length = F64 where 0.49 <= it <= 101.0
 pub type Width = F64 where 0.1 <= it <= 200.0
-pub const max_capacity = 4_100_000_000_000
+pub const max_capacity = 410_000_000_000
 
 pub data Cell {
   reach: Size,
@@ -35,7 +35,7 @@ pub data Section {
   // The higher of the two beds.
   bed: Elevation,
   // The distance between the cells' middles.
-  span: F64 where 0.4 <= it <= 1100.0,
+  span: F64 where 0.4 <= it <= 110.0,
   roughness: F64 where 0.0009 <= it <= 0.22,
 }
 
@@ -270,9 +270,9 @@ fn lay(edit cells: List<Cell>, edit faces: List<Face>, head: Face, stretch: [Cel
 
 // `distance` and `head_bed` say where the reach begins.
 fn divide(reach: Reach, index: Size, distance: F64, head_bed: F64, cell_length: F64) -> List<Cell> {
-  proved require reach.is_sound(), 1.0 <= cell_length <= 1000.0, head_bed.abs() <= 1.5e7
+  proved require reach.is_sound(), 1.0 <= cell_length <= 100.0, head_bed.abs() <= 1.5e7
   claim result.size == reach.cells_needed(cell_length)
-  claim reach.length <= 1002.0 * F64(result.size)
+  claim reach.length <= 102.0 * F64(result.size)
 
   count = reach.cell_count(cell_length)
   length = reach.length / F64(count)
@@ -301,7 +301,7 @@ fn make_cell(
   start_depth = max(0.0, reach.start_depth - (bed - lowest_bed))
   prove 0.0 <= start_depth <= reach.bank_height
   area = length * reach.width
-  prove 0.0 <= area * start_depth <= area * reach.bank_height <= 4.01e6
+  prove 0.0 <= area * start_depth <= area * reach.bank_height <= 4.05e5
   proof rounding_keeps_order(area * start_depth, area * reach.bank_height)
   proof capacity_is_close(area, reach.bank_height)
   Cell {
@@ -386,7 +386,7 @@ fn to_milliliters(volume: F64) -> Int {
 }
 
 proof fn rounding_keeps_order(less: F64, more: F64) {
-  require 0.0 <= less <= more <= 4.01e6
+  require 0.0 <= less <= more <= 4.05e5
   claim 0 <= to_milliliters(less) <= to_milliliters(more) <= max_capacity
 
   prove less * 1e6 <= more * 1e6
@@ -394,7 +394,7 @@ proof fn rounding_keeps_order(less: F64, more: F64) {
 }
 
 proof fn capacity_is_close(area: F64, height: F64) {
-  require 0.048 <= area <= 200_300.0, 0.1 <= height <= 20.0
+  require 0.048 <= area <= 20_300.0, 0.1 <= height <= 20.0
   claim (F64(to_milliliters(area * height)) / (area * 1e6) - height).abs() <= 2e-5
 }
 

@@ -13,7 +13,8 @@ pub data Plan {
   // The height of the weir that ends the last reach. With 0, the end of the bed is its crest, so
   // fast water still ponds there before it falls off.
   tail_weir_height: F64 = 0.0,
-  // The longest that a cell may be. Shorter cells give sharper waves, and take more time.
+  // The longest that a cell may be. Shorter cells give sharper waves, and take more time. A front
+  // comes early by about five cells, so longer ones than 100 m would teach the wrong delay.
   cell_length: F64 = 50.0,
 }
 
@@ -66,7 +67,7 @@ pub table Field       | low: F64    | high: F64 {
   bed_level           | -1e4        | 1e4
   source_depth        | 0.0         | max_height
   tail_weir_height    | 0.0         | max_height
-  cell_length         | 1.0         | 1000.0
+  cell_length         | 1.0         | 100.0
   reach_length        | 1.0         | 1e6
   reach_width         | 0.1         | max_width
   reach_slope         | -0.1        | 0.1
@@ -217,7 +218,7 @@ pub fn Reach.cell_count(self, cell_length: F64) -> Size {
   proved require @is_sound(), Field.cell_length.allows(cell_length)
   claim result == @cells_needed(cell_length)
   claim result <= 1_000_001
-  claim 0.49 <= @length / F64(result) <= 1001.0
+  claim 0.49 <= @length / F64(result) <= 101.0
 
   max(2, (@length / cell_length).ceil().to_int() else never)
 }

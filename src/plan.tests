@@ -39,7 +39,7 @@ test "each number has the range that trainers were given" {
   field = each(Field.all)
   expect (field.low, field.high) == match field {
     :bed_level => (-10_000.0, 10_000.0)
-    :cell_length => (1.0, 1000.0)
+    :cell_length => (1.0, 100.0)
     :reach_length => (1.0, 1e6)
     :reach_width => (0.1, 200.0)
     :reach_slope => (-0.1, 0.1)
@@ -84,7 +84,7 @@ test "a refusal says what's wrong" {
     ),
     (
       BadPlan.out_of_range(BadNumber { field: :cell_length, index: none }),
-      "cell_length must be from 1 to 1000",
+      "cell_length must be from 1 to 100",
     ),
     (BadPlan.no_headgate, "the canal must begin with a reach that has a sluice"),
     (BadPlan.starts_over_banks(2), "reach 2 starts with water above its banks"),

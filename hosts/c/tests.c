@@ -120,19 +120,19 @@ static void test_largest_canal(void) {
   canal_Reach reaches[REACHES];
   for (int index = 0; index < REACHES; index++) {
     reaches[index] = (canal_Reach){
-      .length = 1e6, .width = 200, .bank_height = 20, .roughness = 0.02, .start_depth = 20,
+      .length = 1e5, .width = 200, .bank_height = 20, .roughness = 0.02, .start_depth = 20,
       .sluice = {.is_some = true, .value = {.width = 200}},
     };
   }
   canal_Offtake farms[FARMS];
   for (int index = 0; index < FARMS; index++) {
-    farms[index] = (canal_Offtake){.reach = index % REACHES, .distance = 1e6, .width = 200};
+    farms[index] = (canal_Offtake){.reach = index % REACHES, .distance = 1e5, .width = 200};
   }
   canal_Plan plan = {
     .reaches = {.data = reaches, .size = REACHES},
     .offtakes = {.data = farms, .size = FARMS},
     .source_depth = 20,
-    .cell_length = 1000,
+    .cell_length = 100,
   };
   canal_CanalOrBadPlan made = canal_Canal_new(&plan);
   EXPECT(made.kind == canal_CanalOrBadPlan_ok);
@@ -155,7 +155,7 @@ static void test_largest_canal(void) {
 // The widest farms there are, all at one place in a full canal.
 static canal_CanalOrBadPlan try_build_crowd(int farm_count) {
   canal_Reach reach = {
-    .length = 2000, .width = 200, .bank_height = 20, .roughness = 0.02, .start_depth = 20,
+    .length = 200, .width = 200, .bank_height = 20, .roughness = 0.02, .start_depth = 20,
     .sluice = {.is_some = true, .value = {.width = 200}},
   };
   canal_Offtake *farms = malloc(farm_count * sizeof *farms);
@@ -164,7 +164,7 @@ static canal_CanalOrBadPlan try_build_crowd(int farm_count) {
   canal_Plan plan = {
     .reaches = {.data = &reach, .size = 1},
     .offtakes = {.data = farms, .size = farm_count},
-    .cell_length = 1000,
+    .cell_length = 100,
   };
   canal_CanalOrBadPlan made = canal_Canal_new(&plan);
   free(farms);
