@@ -1,5 +1,7 @@
 // Plays lessons on canals that are steep enough for their water to run fast.
+import random
 import ../canal { Canal, CellReading }
+import ./gate { Gate }
 import ./plan { Plan, Reach, Sluice }
 
 fn Canal.run(edit self, time: Duration) { @advance(time.micros()) }
@@ -118,4 +120,116 @@ test "slow water still loses head at a clear gate" {
   gate = canal.sluice(1)
   expect gate.flow.is_near(2.864, 0.001)
   expect (gate.upstream_level - gate.sill).is_near(0.782, 0.001)
+}
+
+// A steep channel and its steady flow, which is worked out here from the textbook's formulas.
+data Chute { reach: Reach, opening: F64, flow: F64, depth: F64, energy: F64, cell_length: F64 }
+
+fn draw_chute(edit rng: random.Rng) -> Chute {
+  (width, slope) = (1.5 + 2.0 * rng.float(), 0.008 + 0.07 * rng.float().powi(2))
+  opening = 0.1 + 0.3 * rng.float()
+  flow = Gate { width, sill: 0.0, opening }.flow(2.0, 0.0)
+
+  var depth = 0.3
+  for _ in 0..30 {
+    depth = (0.015 * flow / slope.sqrt()).pow(0.6) * (width + 2.0 * depth).pow(0.4) / width
+  }
+
+  energy = depth + (flow / (width * depth)).powi(2) / (2.0 * 9.81)
+  reach = Reach { length: 150.0, width, slope, bank_height: 4.0, roughness: 0.015 }
+  Chute { reach, opening, flow, depth, energy, cell_length: 15.0 + 35.0 * rng.float() }
+}
+
+// Returns the energy that it takes to carry the flow through some width.
+fn Chute.energy_needed(self, width: F64) -> F64 { 1.5 * ((@flow / width).powi(2) / 9.81).cbrt() }
+
+// Returns the settled canal. Any sluice below the chute has been shut for a while, and lifted out.
+fn Chute.settle(self, below: Reach?, tail_weir_height: F64) -> Canal {
+  var reaches: List<Reach> = [Reach { ..@reach, sluice: Sluice { width: @reach.width } }, @reach]
+  if below is some(reach) { reaches.push(reach) }
+
+  var canal =
+    Canal(Plan { reaches, source_depth: 2.0, tail_weir_height, cell_length: @cell_length })
+  canal.set_sluice(0, @opening)
+  canal.run(5m)
+  if below?.sluice is not none { canal.set_sluice(2, 5.0) }
+  canal.run(30m)
+  canal
+}
+
+// A floor that's some height over the chute's bed, at the tail, at a step or in a sluice.
+fn Chute.settle_at_sill(self, edit rng: random.Rng, width: F64, height: F64) -> Canal {
+  if width != @reach.width {
+    return @settle(Reach { ..@reach, sluice: Sluice { width, sill_height: height } }, 0.0)
+  }
+
+  if rng.below(2) == 0 { return @settle(none, height) }
+  cell_fall = @reach.slope * 150.0 / (150.0 / @cell_length).ceil()
+  @settle(Reach { ..@reach, drop: -cell_fall - height }, 0.0)
+}
+
+fn Chute.draw_width(self, edit rng: random.Rng, narrowest: F64, widest: F64) -> F64 {
+  if rng.below(2) == 0 { @reach.width } else { narrowest + (widest - narrowest) * rng.float() }
+}
+
+test "any fast water runs on through any width and over any sill that it has the energy for" (
+  seed: u32,
+) {
+  var rng = random.new(seed)
+  chute = draw_chute(edit rng)
+  narrowest = chute.flow / (9.81 * (0.98 * chute.energy / 1.5).powi(3)).sqrt()
+  width = chute.draw_width(edit rng, narrowest, 1.5 * chute.reach.width)
+  height = (0.98 * chute.energy - chute.energy_needed(width)) * rng.float()
+  canal = chute.settle_at_sill(edit rng, width, height)
+
+  // It can't run uphill, so its last cell has to stand as high as the sill and the water below.
+  foot = canal.foot_of_chute()
+  below = canal.profile().first_where(cell => cell.reach == 2)?.level else foot.bed
+  expect foot.outflow.is_near(chute.flow, 0.01 * chute.flow)
+  expect foot.depth().is_near(max(chute.depth, max(height, below - foot.bed)), 0.02)
+}
+
+test "where it hasn't the energy, it ponds until the gate law lets it all through" (seed: u32) {
+  var rng = random.new(seed)
+  chute = draw_chute(edit rng)
+  width = chute.draw_width(edit rng, 0.4 * chute.reach.width, chute.reach.width)
+  height = max(0.0, 1.02 * chute.energy - chute.energy_needed(width)) + 0.2 * rng.float()
+  foot = chute.settle_at_sill(edit rng, width, height).foot_of_chute()
+
+  by_law = Gate { width, sill: foot.bed + height, opening: 5.0 }.flow(foot.level, foot.bed)
+  expect foot.outflow.is_near(chute.flow, 0.01 * chute.flow)
+  expect by_law.is_near(chute.flow, 0.01 * chute.flow)
+}
+
+// The reach below is flat and smooth, so that no fall or friction hides a gain.
+test "water comes out of a chute with no more head than it had, whatever is at its foot" (
+  seed: u32,
+) {
+  var rng = random.new(seed)
+  chute = draw_chute(edit rng)
+  width = chute.reach.width * (0.6 + rng.float())
+  sluice = Sluice { width: width * (0.6 + 2.0 * rng.float()), sill_height: 0.2 * rng.float() }
+  basin = Reach {
+    ..chute.reach,
+    length: 60.0,
+    width,
+    slope: 0.0,
+    roughness: 0.008,
+    drop: 0.2 - (0.4 + chute.reach.slope * chute.cell_length) * rng.float(),
+    sluice: if rng.below(2) == 0 { sluice } else { none },
+  }
+
+  canal = chute.settle(basin, 0.5 * rng.float().powi(2))
+  foot = canal.foot_of_chute()
+  head_above = max(foot.bed + chute.energy, foot.head(chute.reach.width))
+
+  // The water is still speeding up in the first cell below a wide sluice.
+  for cell in canal.profile().filter(cell => cell.reach == 2)[1..] {
+    expect cell.head(width) <= head_above + 0.001
+  }
+}
+
+// Returns the level that a cell's water could rise to, if it lost none of its energy.
+fn CellReading.head(self, width: F64) -> F64 {
+  @level + (@outflow / (width * @depth())).powi(2) / (2.0 * 9.81)
 }
