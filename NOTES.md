@@ -1,11 +1,16 @@
 # Notes
 ## Open questions
-1. **Should fast water run on through a clear gate, over a small step and off the tail?** As built,
-   it ponds at each until its level alone can drive it over. A concrete chute 2 m wide, with a slope
-   of 0.01, carries 2.86 m³/s at a depth of 0.46 m. With banks of 0.7 m, it spills 31% of that at a
-   gate that's lifted right out, at a step of 1 mm, or at a tail with no weir. A real one would spill
-   nothing. The alternative is to count the speed that the water arrives with, which changes the gate
-   law and rule 9.
+1. **How high must the water below be, to back fast water up?** As built, it's backed up once slow
+   water below stands higher than the fast water's own surface, since running on would then be uphill.
+   A real chute holds out until that water is deep enough to push a jump up it. For a chute that runs
+   0.46 m deep, that's 0.75 m. In between, the trainer shows a pond, and perhaps a spill, that a real
+   canal wouldn't have. The alternative is to let the last cell rise to the level below.
+2. **May a gate hunt when fast water is on the very edge of being backed up?** A pond that spills
+   passes less, so the water below falls, and the gate has to guess whether the whole flow would back
+   it up again. Where it guesses too high, the pond stays, though the same settings would run on from
+   dry. Where it guesses too low, the pond comes and goes under fixed settings. With a pool below that
+   a second gate throttles, that took place over about 15 cm of the pool's level, and elsewhere in 2 of
+   4,000 random canals. The alternative is a gate that remembers its failed tries.
 
 ## Rules that must always hold
 1. Every drop is stored, delivered, spilled or passed downstream, even when a reach runs dry and
@@ -24,9 +29,15 @@
 8. A farm's water doesn't depend on its place in the plan's list, even when water is short.
 9. Once a canal has settled, each sluice and offtake passes what its opening and the two levels in its
    reading call for, to within 1%, apart from rounding to whole milliliters. The 1% is against the
-   library's own gate law, which stays as it is, and not against Henry's exact solution.
+   library's own gate law, which stays as it is, and not against Henry's exact solution. The one
+   exception is that where fast water runs on, a clear gate passes what arrives.
 10. A good setting is accepted, and moves just that gate and no water.
 11. No plan, setting or advance aborts the trainer, or runs forever.
+12. Fast water with nothing in its way doesn't pond or spill. It runs on through a clear gate, over a
+    step and off the tail whenever its energy can carry its whole flow through that width and over that
+    sill or crest. That makes no water and no energy, and rule 4 still holds.
+13. A lip in the water, a crest too high, a gate too narrow or water backed up from below holds fast
+    water back, and its pond settles by the gate law. When the obstruction goes, the pond drains.
 
 ## Other rules
 - If the canal stands higher than its source, water runs back through an open headgate, and comes off
@@ -40,11 +51,18 @@
 - Water never goes over the top of a gate. It goes over the banks instead, as soon as it tops them.
 - A sill's height is measured from the bed at the middle of the neighboring cell, the higher one if
   there are two. The headgate's is from the plan's bed level, unless the first cell is higher.
-- A gate that's clear, or a step under water, still costs about the head of the water's speed through
-  it. That's 5 cm at 1 m/s.
+- Water is fast when it runs faster than a ripple could travel up it. Its energy is its depth plus the
+  head of its speed. Only water that's going downstream runs on, and never into an offtake.
+- Where fast water runs on over a sill that's higher than its surface, or into fast water that is, its
+  last cell rises to just that level, to keep rule 4.
+- A lip that's in the pond is still in the water, even if it would clear the fast water. The pond
+  drains once the gate reads clear.
+- Fast water's whole flow includes what the farms in its last cell, or in its pond, are about to take.
+- Fast water keeps its speed below a gate or a step, and gains none by the drop. Where the water below
+  is deep enough to hold a jump, its speed is spent at once.
 - A sluice may be wider than its channel. The water then narrows, and falls, just past the first cell.
-- A step in the bed with no sluice, and the tail, are weirs. Water ponds behind one until it can pass,
-  even at the foot of a steep reach.
+- A step in the bed with no sluice, and the tail, are weirs. Slow water ponds behind one until it can
+  pass.
 - Water under 0.1 mm deep doesn't run along the canal, so a drained reach keeps a film, as stored.
 - Offtakes in the same cell draw at one level. Each one's water is rounded down to whole milliliters
   in each step, and what's left over stays in the canal.

@@ -71,8 +71,13 @@ one is changing it.
   4 km, 40% on 1 km and nearly all of it on 200 m, so give a short canal short cells.
 - Long cells also let too much into a steep, narrow flume. Where 6 m narrowed to 1 m at a slope of
   0.01, the pool above stood 2% too low with cells of 1 m, 10% with 10 m and 18% with 50 m.
-- Gates and weirs go by levels alone, and ignore the speed that the water arrives with. So fast water
-  ponds at a clear gate, at any step and at the tail, and may spill there when a real canal wouldn't.
+- **Fast water,** which outruns a ripple, runs on through a clear gate, over a step and off the tail,
+  if its depth plus the head of its speed can carry its whole flow through. A lip in the water, a crest
+  too high, a gate too narrow, or slow water below that stands over its surface holds it back. It then
+  ponds until the gate law lets it by, and drains when the obstruction goes. On the very edge of being
+  backed up, a pond may linger, or come and go.
+- Slow water goes by its levels alone, so it still loses some head at a clear gate or a step. That's
+  about the head of its speed, which is 5 cm at 1 m/s.
 - A dead-end pool just below a spill may keep sloshing under fixed settings, typically by 1 to 10 cm.
 - A sill may be above the banks, and its gate then never passes anything.
 - The sample's 11 km, in cells of 50 m, takes about 1.5 s for a day. The shortest cell sets the time
@@ -125,9 +130,12 @@ A canal whose water never moved would keep all of these rules, so that it moves 
 - Where a gate turns from free to drowned, how much it passes, and that backing it up slows it. The
   distance from Henry's solution is measured on a grid over the whole drowned range, and at random.
 - That by the readings, every sluice, weir and offtake passes what the gate law gives for its levels,
-  apart from rounding. Random canals are held to this after every second. The proof stops at the
-  search for a sluice's or a weir's volume, which finds the one that its levels call for.
-- That no sluice gives the water energy, even one that's wider than its channel.
+  apart from rounding, or more if it's clear and below fast water. Random canals are held to this after
+  every second. The proof stops at the search for a sluice's or a weir's volume. That finds the one
+  that its levels call for, or a greater one only if it's told of fast water and ends clear.
+- That fast water runs on just when it has the energy, and that its pond drains, on random chutes.
+- That no sluice gives the water energy, even one that's wider than its channel, and that fast water
+  gains none by running on.
 - That the flows which are shown add up to each cell's gain.
 - That the order of the farms in a plan changes nothing, to the milliliter.
 - That beds, banks, sills, crests and offtakes are where the plan puts them, and that every gate

@@ -9,7 +9,12 @@ import ./grid { Face, Section, Width }
 const film_depth = 1e-4
 
 // How water is crossing a face, in meters and cubic meters a second. Downstream is positive.
-pub data Motion { velocity: F64 = 0.0, flow: F64 = 0.0 }
+pub data Motion {
+  velocity: F64 = 0.0,
+  flow: F64 = 0.0,
+  // Whether it's fast water that shoots through a gate with the speed that it came with.
+  is_shooting: Bool = false,
+}
 
 // No water comes near this speed. It's only the one that friction is proved to hold any water to,
 // which shows that the scheme can't run away to infinity or NaN.
@@ -21,12 +26,12 @@ pub spec fn Motion.is_bounded(self) -> Bool {
 
 // Returns the part of the motion at a face that's in line with a cell beside it. Water is slower in
 // a sluice that's wider than the cell, and has to gain the rest of its speed by falling, as it does
-// at any other narrowing.
+// at any other narrowing. Water that shoots through has no time to spread and slow.
 pub fn Motion.in_line_with(self, cell_width: Width, face: Face) -> Motion {
   claim if @is_bounded() { result.is_bounded() }
 
   :sluice(gate) = face else return self
-  if not gate.width > cell_width { return self }
+  if @is_shooting or not gate.width > cell_width { return self }
 
   share = cell_width / gate.width
   Motion { velocity: @velocity * share, flow: @flow * share }

@@ -14,7 +14,7 @@ pub type Regime =
   // It's shut, and passes nothing.
   | closed
   // Its lip is above the water on both sides, so raising it further does nothing. The sill acts as
-  // a weir, which high water below can still hold back.
+  // a weir, which high water below can still hold back, and which fast water may run on over.
   | clear
   // The jet shoots out from under the lip, and the level below has no effect on the flow.
   | free

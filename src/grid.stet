@@ -2,7 +2,7 @@
 // lies just upstream of cell n. Each cell has a level bed, at the height of the canal's at its
 // middle.
 import ./balance { Demand }
-import ./gate { Gate, Regime, weir }
+import ./gate { Gate, Regime, gravity, weir }
 import ./ledger { Milliliters, milliliters_per_cubic_meter }
 import ./plan { BadPlan, Offtake, Plan, Reach, Sluice, max_cells, max_offtakes }
 import ./units { Passed, conversion_is_bounded }
@@ -37,6 +37,8 @@ pub data Section {
   // The distance between the cells' middles.
   span: F64 where 0.4 <= it <= 110.0,
   roughness: F64 where 0.0009 <= it <= 0.22,
+  // Whether the bed falls enough that some flow would run fast down it.
+  may_be_steep: Bool = false,
 }
 
 pub type Face = open(Section) | sluice(Gate) | weir(Gate)
@@ -341,11 +343,18 @@ fn open_face(above: Cell, below: Cell) -> Face {
   claim result is :open(_) and result.stands_on(above) and result.stands_on(below)
 
   lengths = above.length + below.length
+  width = min(above.width, below.width)
+  roughness = (above.roughness * above.length + below.roughness * below.length) / lengths
+
+  // By Manning's formula, this is the least slope that keeps water at a ripple's speed. It's the
+  // one for a depth of a sixth of the width.
+  critical_slope = 8.0 / 3.0 * gravity * roughness * roughness / width.cbrt()
   :open(Section {
-    width: min(above.width, below.width),
+    width,
     bed: max(above.bed, below.bed),
     span: lengths / 2.0,
-    roughness: (above.roughness * above.length + below.roughness * below.length) / lengths,
+    roughness,
+    may_be_steep: above.bed - below.bed > critical_slope * lengths / 2.0,
   })
 }
 

@@ -1,6 +1,6 @@
 // Plays lessons on random canals. The odd ones use the whole of each range that a plan allows.
 import random
-import ../canal { Canal, GateReading }
+import ../canal { Canal, CellReading, GateReading }
 import ./gate { Gate, weir }
 import ./plan { Field, Offtake, Plan, Reach, Sluice }
 import ./simulation { Simulation }
@@ -223,7 +223,25 @@ fn move_every_gate(edit rng: random.Rng, edit lesson: Canal, plan: Plan) {
 }
 
 // A sluice, a weir or an offtake, as the trainer sees it.
-data Sighting { gate: Gate, above: F64, below: F64, flow: F64, is_one_way: Bool = false }
+data Sighting {
+  gate: Gate,
+  above: F64,
+  below: F64,
+  flow: F64,
+  is_one_way: Bool = false,
+  is_below_fast_water: Bool = false,
+}
+
+// Whether any of the water in some cells is fast, or on a bed that's steep enough to make it so.
+fn has_fast_water(cells: [CellReading], plan: Plan) -> Bool {
+  cells.any(cell => {
+    (reach, flow) = (plan.reaches[cell.reach], max(cell.inflow, cell.outflow))
+    critical_depth = ((flow / reach.width).powi(2) / 9.81).cbrt()
+    radius = reach.width * critical_depth / (reach.width + 2.0 * critical_depth)
+    critical_slope = 9.81 * critical_depth * reach.roughness.powi(2) / radius.pow(4.0 / 3.0)
+    flow > 0.0 and (cell.level - cell.bed < critical_depth or reach.slope > critical_slope)
+  })
+}
 
 fn sighting(reading: GateReading, width: F64) -> Sighting {
   Sighting {
@@ -243,10 +261,11 @@ fn sightings(lesson: Canal, plan: Plan) -> List<Sighting> {
 
   cells = lesson.profile()
   for index, reach in plan.reaches {
+    head = cells.count(cell => cell.reach < index)
+    is_below_fast_water = has_fast_water(cells[..head], plan)
     if reach.sluice is some(sluice) {
-      found.push(sighting(lesson.sluice(index), sluice.width))
+      found.push(Sighting { ..sighting(lesson.sluice(index), sluice.width), is_below_fast_water })
     } else if reach.drop != 0.0 {
-      head = cells.count(cell => cell.reach < index)
       (upper, lower) = (cells[head - 1], cells[head])
       step = weir(min(reach.width, plan.reaches[index - 1].width), max(upper.bed, lower.bed))
       found.push(Sighting {
@@ -254,13 +273,21 @@ fn sightings(lesson: Canal, plan: Plan) -> List<Sighting> {
         above: upper.level,
         below: lower.level,
         flow: lower.inflow,
+        is_below_fast_water,
       })
     }
   }
 
   last = cells[cells.size - 1]
   tail = weir(plan.reaches[last.reach].width, last.bed + plan.tail_weir_height)
-  found.push(Sighting { gate: tail, above: last.level, below: last.bed, flow: last.outflow })
+  found.push(Sighting {
+    gate: tail,
+    above: last.level,
+    below: last.bed,
+    flow: last.outflow,
+    is_below_fast_water: has_fast_water(cells, plan),
+  })
+
   found
 }
 
@@ -274,7 +301,8 @@ fn Sighting.follows_its_levels(self, level_error: F64, flow_error: F64) -> Bool 
   least = @gate.flow(@above - level_error, @below + level_error)
   most = @gate.flow(@above + level_error, @below - level_error)
   if @is_one_way and most <= 0.0 { return @flow == 0.0 }
-  least - flow_error <= @flow <= most + flow_error
+  may_run_on = @is_below_fast_water and @flow > 0.0 and @gate.regime(@above, @below) is :clear
+  least - flow_error <= @flow and (@flow <= most + flow_error or may_run_on)
 }
 
 // Looks at every gate in every second, so it doesn't wait for the canal to settle.

@@ -3,6 +3,7 @@
 // The gate's law is applied to the levels at the end of the step, once the farms on either side
 // have drawn. Applied to those at the start, it would overshoot and rattle, since a drowned gate's
 // flow changes without limit as the levels meet.
+import ./approach { Approach }
 import ./balance { Demand, balance_point, max_demand }
 import ./gate { Gate }
 import ./grid { Cell, Farms }
@@ -25,7 +26,8 @@ pub fn Pool.final_level(self, gained: Gain, micros: Micros) -> F64 {
   }
 }
 
-// Returns the milliliters that pass downstream, which are negative if they go the other way.
+// Returns the milliliters that the law passes downstream, which are negative if they go the other
+// way.
 pub fn volume_through(gate: Gate, above: Pool, below: Pool, micros: Micros) -> Int {
   // A closed gate passes nothing, and no gate passes water uphill.
   claim if gate.opening <= 0.0 { result == 0 }
@@ -80,4 +82,44 @@ fn volume_downhill(gate: Gate, high: Pool, low: Pool, first: Passed, micros: Mic
 // Returns what the step's final levels call for, if `moved` milliliters go through.
 fn volume_after(gate: Gate, giver: Pool, taker: Pool, moved: Demand, micros: Micros) -> Passed {
   gate.volume(giver.final_level(-moved, micros), taker.final_level(moved, micros), micros)
+}
+
+// Returns the milliliters that pass downstream, counting any fast water that comes to the gate.
+pub fn volume_passed(gate: Gate, fast: Approach?, above: Pool, below: Pool, micros: Micros) -> Int {
+  // It only passes more than the law where fast water runs on, downhill and clear of the lip.
+  claim result == volume_through(gate, above, below, micros)
+    or (fast is not none
+      and max(0, volume_through(gate, above, below, micros)) < result <= max_flow * micros
+      and is_left_clear(gate, above, below, result, micros)
+      and gate.runs_downhill(above.final_level(-result, micros), below.final_level(result, micros)))
+
+  by_law = volume_through(gate, above, below, micros)
+  approach = fast else return by_law
+
+  // The lip is judged afterward, since the water may only touch it until this step's share has
+  // left.
+  running = balance_point(
+    running_after(gate, approach, above, below, 0, micros),
+    moved => running_after(gate, approach, above, below, moved, micros),
+  )
+
+  runs_on = running > max(0, by_law) and is_left_clear(gate, above, below, running, micros)
+  if runs_on { running } else { by_law }
+}
+
+// Returns what would run on at the step's final levels, if `moved` milliliters go through.
+fn running_after(
+  gate: Gate,
+  approach: Approach,
+  above: Pool,
+  below: Pool,
+  moved: Demand,
+  micros: Micros,
+) -> Passed {
+  approach.volume(gate, above.final_level(-moved, micros), below.final_level(moved, micros), micros)
+}
+
+// Whether a gate ends the step clear of the water, if `moved` milliliters go through.
+pub fn is_left_clear(gate: Gate, above: Pool, below: Pool, moved: Gain, micros: Micros) -> Bool {
+  gate.regime(above.final_level(-moved, micros), below.final_level(moved, micros)) is :clear
 }

@@ -1,13 +1,15 @@
 // Steps the water in a canal forward, a second at a time.
 part simulation_rules
 
+import ./approach { Approach, Tailwater, approach }
 import ./channel { Motion, Side, next_motion }
 import ./gate { Gate, gravity }
 import ./grid { Grid, max_capacity }
 import ./ledger { Ledger, max_water, milliliters_per_cubic_meter }
-import ./passage { Pool, volume_through }
+import ./passage { Pool, is_left_clear, volume_passed }
 import ./plan { BadPlan, Plan, max_cells }
 import ./sharing { Sharing, farms_draw_downhill, shares_so_far, volume_left }
+import ./stream { Stream, follow, may_begin }
 import ./units { Micros, flow_of, max_flow, micros_per_second, to_seconds }
 
 // The share of a cell that the fastest wave may cross in one step.
@@ -199,6 +201,8 @@ fn Simulation.cross_gates(edit self, micros: Micros) {
   claim @closed_sluices_show_no_flow(@grid.faces.size)
   claim every face in 0..@grid.faces.size { @will_run_downhill(face, micros) }
 
+  // This is any fast water in the cell above the face.
+  var stream: Stream? = none
   for face in 0..@grid.faces.size {
     invariant @closed_sluices_show_no_flow(face)
     invariant if @grid.is_closed(0) { @ledger.supplied == old @ledger.supplied }
@@ -206,13 +210,46 @@ fn Simulation.cross_gates(edit self, micros: Micros) {
     invariant every done in 0..face { @will_run_downhill(done, micros) }
 
     match @grid.faces[face] {
-      :open(_) => {}
-      :sluice(gate) | :weir(gate) => @cross_gate(face, gate, micros)
+      :open(section) => if stream is not none or may_begin(section, @motions[face]) {
+        (above, below) = (@grid.cells[face - 1], @grid.cells[face])
+        stream = follow(stream, section, @motions[face], above, @ledger.stored[face - 1], below)
+      }
+      :sluice(gate) | :weir(gate) => {
+        stream = @cross_gate(face, gate, @approach(face, gate, stream), micros)
+      }
     }
   }
 }
 
-fn Simulation.cross_gate(edit self, face: Size, gate: Gate, micros: Micros) {
+fn Simulation.approach(self, face: Size, gate: Gate, stream: Stream?) -> Approach? {
+  proved require face < @grid.faces.size
+  claim if face == 0 { result is none }
+
+  if face == 0 { return none }
+  approach(try stream, @grid.cells[face - 1], gate, @tailwater(face))
+}
+
+// Returns the water below a gate, or none at the tail.
+fn Simulation.tailwater(self, face: Size) -> Tailwater? {
+  second = try @grid.cells.get(face + 1)
+  Tailwater {
+    cell: @grid.cells[face],
+    inflow: @motions[face].flow,
+    outflow: @motions[face + 1].flow,
+    depth: second.depth(@ledger.stored[face + 1]),
+  }
+}
+
+// A gate passes what its law says, or more where fast water runs on. Returns the stream in the cell
+// below. That goes on under water that's backing the gate up, so that a pond there can drain first.
+fn Simulation.cross_gate(
+  edit self,
+  face: Size,
+  gate: Gate,
+  arriving: Approach?,
+  micros: Micros,
+) -> Stream? {
+  proved require if face == 0 { arriving is none }
   proved require face < @grid.faces.size, if face == 0 { @has_room_for(micros) }
   proved require @grid.faces[face] is :sluice(own) | :weir(own) and identical(own, gate)
   claim @gained_at_most(old @ledger, if face == 0 { micros } else { 0 })
@@ -228,7 +265,8 @@ fn Simulation.cross_gate(edit self, face: Size, gate: Gate, micros: Micros) {
   }
 
   (above, below) = (@pool_above(face), @pool_below(face))
-  wanted = volume_through(gate, above, below, micros)
+  wanted = volume_passed(gate, arriving, above, below, micros)
+  is_clear = arriving is not none and is_left_clear(gate, above, below, wanted, micros)
 
   // The water stays over the sill, so there's enough for all that's wanted.
   prove if wanted > 0 and face > 0 { wanted <= @ledger.stored[face - 1] }
@@ -238,6 +276,17 @@ fn Simulation.cross_gate(edit self, face: Size, gate: Gate, micros: Micros) {
   prove moved == wanted
   flow = flow_of(moved, micros)
   @motions[face] = Motion { velocity: @exit_velocity(face, flow, micros), flow }
+
+  fast = try arriving
+  if not is_clear { return none }
+
+  // Its speed is the one that it really came with, and not the stream's, so a pond gains nothing.
+  velocity = @motions[face - 1].velocity
+  if moved > 0 and fast.stays_fast and velocity > @motions[face].velocity {
+    @motions[face] = Motion { velocity, flow, is_shooting: true }
+  }
+
+  fast.onward
 }
 
 // Returns how fast a gate's flow enters the cell that receives it. The jet spends itself close to

@@ -1,0 +1,89 @@
+// Follows fast water down the canal.
+//
+// Fast water outruns its own ripples, so it's set by what lies above it. But a pond hides it from
+// the gate below, and would last for ever if the gate went by the water beside it. So the stream is
+// followed through any pond, by its energy, as it would run if the pond weren't there.
+import ./channel { Motion }
+import ./gate { gravity }
+import ./grid { Cell, Section }
+
+// Fast water on its way downstream.
+pub data Stream { flow: F64, speed: F64, depth: F64 }
+
+pub fn Stream.new(flow: F64, speed: F64, width: F64) -> Stream {
+  Stream { flow, speed, depth: flow / (width * speed) }
+}
+
+// Whether water runs downstream faster than a ripple could travel up it.
+fn is_fast(flow: F64, speed: F64, width: F64) -> Bool {
+  speed * speed * speed * width > gravity * flow and flow > 0.0
+}
+
+// Returns a flow at just the speed of a ripple, where it has the least energy that can carry it.
+fn critical_stream(flow: F64, width: F64) -> Stream {
+  Stream(flow, (gravity * flow / width).cbrt(), width)
+}
+
+// Returns its depth plus the head of its speed.
+pub fn Stream.energy(self) -> F64 { @depth + @speed * @speed / (2.0 * gravity) }
+
+// Returns the depth that a hydraulic jump would take it to. It sweeps any shallower water away.
+pub fn Stream.jump_depth(self) -> F64 {
+  ((@depth * (@depth + 8.0 * @speed * @speed / gravity)).sqrt() - @depth) / 2.0
+}
+
+// Whether a stream could begin at an open face. That's quick to tell, and in most canals none can.
+pub fn may_begin(section: Section, motion: Motion) -> Bool {
+  section.may_be_steep or is_fast(motion.flow, motion.velocity, section.width)
+}
+
+// Returns the stream in the cell below an open face, given any that's in the cell above.
+pub fn follow(
+  stream: Stream?,
+  section: Section,
+  motion: Motion,
+  above: Cell,
+  volume_above: Int,
+  below: Cell,
+) -> Stream? {
+  var energy = 0.0
+  start = if is_fast(motion.flow, motion.velocity, section.width) {
+    // Water begins to slow before it reaches a pond, so the stream may have more energy than shows.
+    if stream is some(known) { energy = known.energy() }
+    Stream(motion.flow, motion.velocity, section.width)
+  } else if stream is some(hidden) and above.depth(volume_above) > hidden.depth {
+    // This is a pond. Shallower water would only mean that the stream hasn't come this far yet.
+    hidden
+  } else if section.may_be_steep and motion.flow > 0.0 {
+    // Water turns fast at the head of a chute, or would if a pond didn't cover it.
+    critical_stream(motion.flow, above.width)
+  } else {
+    return none
+  }
+
+  friction = section.roughness * section.roughness * section.span
+  start.carried(max(energy, start.energy()) + (above.bed - below.bed), below.width, friction)
+}
+
+// Returns what the stream becomes in a channel where it has `energy`, less what friction takes on
+// the way, or none if that can't keep it fast. `friction` is the distance times Manning's n
+// squared.
+//
+// This is Newton's method. The energy that fast water needs is convex in its speed, so after the
+// first try it closes in from above, and only ends up slow if there's no answer.
+pub fn Stream.carried(self, energy: F64, width: F64, friction: F64) -> Stream? {
+  var speed = if is_fast(@flow, @speed, width) { @speed } else { (2.0 * gravity * energy).sqrt() }
+  for _ in 0..50 {
+    if not is_fast(@flow, speed, width) { return none }
+
+    guess = Stream(@flow, speed, width)
+    radius = width * guess.depth / (width + 2.0 * guess.depth)
+    loss = friction * speed * speed / (radius * radius.cbrt())
+    growth = speed * speed / gravity - guess.depth + loss * (2.0 + 4.0 / 3.0 * radius / guess.depth)
+    correction = (guess.energy() + loss - energy) / growth
+    speed -= correction * speed
+    if correction.abs() < 1e-4 { break }
+  }
+
+  if is_fast(@flow, speed, width) { Stream(@flow, speed, width) } else { none }
+}
