@@ -56,7 +56,7 @@
 - Where fast water runs on over a sill that's higher than its surface, or into fast water that is, its
   last cell rises to just that level, to keep rule 4.
 - A lip that's in the pond is still in the water, even if it would clear the fast water. The pond
-  drains once the gate reads clear.
+  drains once the gate reads clear, and slowly if the water has little energy to spare.
 - Fast water's whole flow includes what the farms in its last cell, or in its pond, are about to take.
 - Fast water keeps its speed below a gate or a step, and gains none by the drop. Where the water below
   is deep enough to hold a jump, its speed is spent at once.

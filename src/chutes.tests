@@ -122,6 +122,70 @@ test "slow water still loses head at a clear gate" {
   expect (gate.upstream_level - gate.sill).is_near(0.782, 0.001)
 }
 
+test "a lip that only just clears fast water lets it by" {
+  var canal = ChuteLesson { below: behind_sluice(2.0) }.start(each(10.0, 50.0))
+  canal.set_sluice(2, 0.47)
+  canal.expect_to_run_on()
+  expect canal.accounts().spilled == 0
+}
+
+// Shuts the sluice below the chute until it has ponded, and then lifts it out for a while.
+fn Canal.pond_and_release(edit self) {
+  @set_sluice(2, 0.0)
+  @run(2m)
+  @set_sluice(2, 5.0)
+  @run(10m)
+}
+
+test "a pond drains even if it covers all of a short chute, or its gate is wider than the chute" {
+  (length, width) = each((10.0, 2.0), (100.0, 6.0))
+  upper = Reach { ..behind_sluice(2.0), length, bank_height: 2.0 }
+  lower = Reach { ..behind_sluice(width), length: 20.0 }
+  reaches: List<Reach> = [upper, Reach { ..upper, sluice: none }, lower]
+  var canal = Canal(Plan { reaches, source_depth: 2.0, cell_length: 4.0 })
+  canal.set_sluice(0, 0.4)
+  canal.pond_and_release()
+  canal.expect_to_run_on()
+}
+
+test "it drains across a flat apron, which it had flooded too" {
+  chute = Reach { ..concrete(0.8), length: 100.0, slope: 0.05 }
+  apron = Reach { ..behind_sluice(2.0), length: 20.0, slope: 0.0 }
+  reaches: List<Reach> = [Reach { ..chute, sluice: Sluice { width: 2.0 } }, chute, apron]
+  var canal = Canal(Plan { reaches, source_depth: 2.0, cell_length: 10.0 })
+  canal.set_sluice(0, 0.4)
+  canal.pond_and_release()
+
+  expect canal.spill_over(100s) == 0.0
+  expect canal.profile().all(cell => cell.reach == 0 or cell.depth() < 0.4)
+}
+
+test "a slow canal below either backs it up or lets it all by, and the gate doesn't hunt" {
+  set_time_limit(120s)
+  (drop, flow) = each((0.0, 1.556), (0.4, 1.976), (0.5, 1.976), (0.6, 2.864), (1.0, 2.864))
+  below = Reach { ..behind_sluice(2.0), slope: 0.001, drop }
+  var canal = ChuteLesson { below }.start(10.0)
+  for _ in 0..60 {
+    expect canal.spill_over(10s).is_near(2.864 - flow, 0.002)
+    expect canal.sluice(2).flow.is_near(flow, 0.002)
+  }
+}
+
+test "the tail feels nothing of a fast front until it arrives" {
+  // A trickle is slow on this slope, and a full flow is fast.
+  reach = Reach { ..behind_sluice(2.0), length: 1000.0, slope: 0.005 }
+  var canal = Canal(Plan { reaches: [reach], source_depth: 2.0, cell_length: 20.0 })
+  canal.set_sluice(0, 0.001)
+  canal.run(2h)
+  trickle = canal.profile()[49].outflow
+
+  canal.set_sluice(0, 0.2)
+  while canal.profile()[45].outflow < 2.0 * trickle {
+    expect canal.profile()[49].outflow.is_near(trickle, 0.01 * trickle)
+    canal.run(1s)
+  }
+}
+
 // A steep channel and its steady flow, which is worked out here from the textbook's formulas.
 data Chute { reach: Reach, opening: F64, flow: F64, depth: F64, energy: F64, cell_length: F64 }
 
@@ -153,7 +217,9 @@ fn Chute.settle(self, below: Reach?, tail_weir_height: F64) -> Canal {
   canal.set_sluice(0, @opening)
   canal.run(5m)
   if below?.sluice is not none { canal.set_sluice(2, 5.0) }
-  canal.run(30m)
+
+  // With only 2% of its energy to spare, a pond can take most of an hour to drain.
+  canal.run(90m)
   canal
 }
 
@@ -177,9 +243,12 @@ test "any fast water runs on through any width and over any sill that it has the
 ) {
   var rng = random.new(seed)
   chute = draw_chute(edit rng)
-  narrowest = chute.flow / (9.81 * (0.98 * chute.energy / 1.5).powi(3)).sqrt()
+
+  // It's left 2% of its energy to spare, or half of the little that it has if it's barely fast.
+  usable = max(0.98 * chute.energy, (chute.energy + chute.energy_needed(chute.reach.width)) / 2.0)
+  narrowest = chute.flow / (9.81 * (usable / 1.5).powi(3)).sqrt()
   width = chute.draw_width(edit rng, narrowest, 1.5 * chute.reach.width)
-  height = (0.98 * chute.energy - chute.energy_needed(width)) * rng.float()
+  height = (usable - chute.energy_needed(width)) * rng.float()
   canal = chute.settle_at_sill(edit rng, width, height)
 
   // It can't run uphill, so its last cell has to stand as high as the sill and the water below.

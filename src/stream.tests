@@ -1,0 +1,32 @@
+type Percent = Int where 1 <= it <= 100
+
+test "a stream is carried to the depth that plain bisection finds, if there's a fast one" (
+  flow_share: Percent,
+  speed_share: Percent,
+  width_share: Percent,
+  energy_share: Percent,
+  friction_share: Percent,
+) {
+  (flow, width) = (F64(flow_share) / 10.0, F64(width_share) / 10.0)
+  (energy, friction) = (F64(energy_share) / 20.0, F64(friction_share - 1) / 2000.0)
+  stream = Stream(flow, F64(speed_share) / 5.0, 2.0)
+
+  critical_depth = ((flow / width).powi(2) / 9.81).cbrt()
+  var shallow = 0.0, deep = critical_depth
+  for _ in 0..60 {
+    depth = (shallow + deep) / 2.0
+    (speed, radius) = (flow / (width * depth), width * depth / (width + 2.0 * depth))
+    needed = depth + speed * speed * (1.0 / (2.0 * 9.81) + friction / radius.pow(4.0 / 3.0))
+    if needed > energy { shallow = depth } else { deep = depth }
+  }
+
+  found = stream.carried(energy, width, friction)
+  expect (found is none) == (deep == critical_depth)
+  if found is some(carried) { expect carried.depth.is_near(deep, 0.001 * deep) }
+}
+
+test "a stream's depth, energy and jump are the textbook's" {
+  stream = Stream(2.864, 3.093, 2.0)
+  expect stream.depth.is_near(0.463, 0.001) and stream.energy().is_near(0.951, 0.001)
+  expect stream.jump_depth().is_near(0.746, 0.001)
+}
