@@ -271,9 +271,7 @@ test "where it hasn't the energy, it ponds until the gate law lets it all throug
 }
 
 // The reach below is flat and smooth, so that no fall or friction hides a gain.
-test "water comes out of a chute with no more head than it had, whatever is at its foot" (
-  seed: u32,
-) {
+fn expect_no_gain_of_head(seed: u32) {
   var rng = random.new(seed)
   chute = draw_chute(edit rng)
   width = chute.reach.width * (0.6 + rng.float())
@@ -296,6 +294,16 @@ test "water comes out of a chute with no more head than it had, whatever is at i
   for cell in canal.profile().filter(cell => cell.reach == 2)[1..] {
     expect cell.head(width) <= head_above + 0.001
   }
+}
+
+test "water comes out of a chute with no more head than it had, whatever is at its foot" (
+  seed: u32,
+) {
+  expect_no_gain_of_head(seed)
+}
+
+test "fast water pays for a high step up, even with long cells" {
+  expect_no_gain_of_head(1_140_738_047)
 }
 
 // Returns the level that a cell's water could rise to, if it lost none of its energy.
