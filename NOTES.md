@@ -58,8 +58,8 @@
 - A lip that's in the pond is still in the water, even if it would clear the fast water. The pond
   drains once the gate reads clear, and slowly if the water has little energy to spare.
 - Fast water's whole flow includes what the farms in its last cell, or in its pond, are about to take.
-- Fast water keeps its speed below a gate or a step, and gains none by the drop. Where the water below
-  is deep enough to hold a jump, its speed is spent at once.
+- Fast water keeps its speed below a gate or a step. It pays for a step up, and gains nothing by a drop.
+  Where the water below is deep enough to hold a jump, its speed is spent at once.
 - A sluice may be wider than its channel. The water then narrows, and falls, just past the first cell.
 - A step in the bed with no sluice, and the tail, are weirs. Slow water ponds behind one until it can
   pass.

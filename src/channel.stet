@@ -12,7 +12,7 @@ const film_depth = 1e-4
 pub data Motion {
   velocity: F64 = 0.0,
   flow: F64 = 0.0,
-  // Whether it's fast water that shoots through a gate with the speed that it came with.
+  // Whether it's fast water that shoots through a gate, and keeps its speed.
   is_shooting: Bool = false,
 }
 

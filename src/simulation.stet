@@ -278,15 +278,16 @@ fn Simulation.cross_gate(
   @motions[face] = Motion { velocity: @exit_velocity(face, flow, micros), flow }
 
   fast = try arriving
+  onward = try fast.onward
   if not is_clear { return none }
 
-  // Its speed is the one that it really came with, and not the stream's, so a pond gains nothing.
-  velocity = @motions[face - 1].velocity
+  // It leaves no faster than it really came, so a pond gains nothing, and pays for any step up.
+  velocity = min(@motions[face - 1].velocity, onward.speed)
   if moved > 0 and fast.stays_fast and velocity > @motions[face].velocity {
     @motions[face] = Motion { velocity, flow, is_shooting: true }
   }
 
-  fast.onward
+  onward
 }
 
 // Returns how fast a gate's flow enters the cell that receives it. The jet spends itself close to
