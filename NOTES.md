@@ -1,10 +1,11 @@
 # Notes
 ## Open questions
-1. **How high must the water below be, to back fast water up?** As built, it's backed up once slow
-   water below stands higher than the fast water's own surface, since running on would then be uphill.
-   A real chute holds out until that water is deep enough to push a jump up it. For a chute that runs
-   0.46 m deep, that's 0.75 m. In between, the trainer shows a pond, and perhaps a spill, that a real
-   canal wouldn't have. The alternative is to let the last cell rise to the level below.
+1. **How high must the water below be, to back fast water up?** As built, it's backed up once water
+   that's too deep to be swept away stands higher than the fast water's own surface, since running on
+   would then be uphill. A real chute holds out until that water is high enough to push a jump up it.
+   For a chute that runs 0.46 m deep, that's 0.75 m over its bed. In between, as at a small drop into a
+   deep canal, the trainer shows a pond, and perhaps a spill, that a real canal wouldn't have. The
+   alternative is to let the last cell rise to the level below.
 2. **May a gate hunt when fast water is on the very edge of being backed up?** A pond that spills
    passes less, so the water below falls, and the gate has to guess whether the whole flow would back
    it up again. Where it guesses too high, the pond stays, though the same settings would run on from
@@ -53,8 +54,8 @@
   there are two. The headgate's is from the plan's bed level, unless the first cell is higher.
 - Water is fast when it runs faster than a ripple could travel up it. Its energy is its depth plus the
   head of its speed. Only water that's going downstream runs on, and never into an offtake.
-- Where fast water runs on over a sill that's higher than its surface, or into fast water that is, its
-  last cell rises to just that level, to keep rule 4.
+- Where fast water runs on over a sill that's higher than its surface, or sweeps away water below that
+  is, its last cell rises to just that level, to keep rule 4.
 - A lip that's in the pond is still in the water, even if it would clear the fast water. The pond
   drains once the gate reads clear, and slowly if the water has little energy to spare.
 - Fast water's whole flow includes what the farms in its last cell, or in its pond, are about to take.

@@ -73,7 +73,7 @@ one is changing it.
   0.01, the pool above stood 2% too low with cells of 1 m, 10% with 10 m and 18% with 50 m.
 - **Fast water,** which outruns a ripple, runs on through a clear gate, over a step and off the tail,
   if its depth plus the head of its speed can carry its whole flow through. A lip in the water, a crest
-  too high, a gate too narrow, or slow water below that stands over its surface holds it back. It then
+  too high, a gate too narrow, or deep water below that stands over its surface holds it back. It then
   ponds until the gate law lets it by, and drains when the obstruction goes. On the very edge of being
   backed up, a pond may linger, or come and go.
 - Slow water goes by its levels alone, so it still loses some head at a clear gate or a step. That's
@@ -82,6 +82,7 @@ one is changing it.
 - A sill may be above the banks, and its gate then never passes anything.
 - The sample's 11 km, in cells of 50 m, takes about 1.5 s for a day. The shortest cell sets the time
   step, so a reach of only a few meters slows the whole canal. One of 1 m makes it 20 times slower.
+  A cell of fast water takes about two thirds longer than one of slow water.
 
 ## What's proved
 These hold for every plan, and after any sequence of calls.
