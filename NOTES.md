@@ -1,26 +1,18 @@
 # Notes
 ## Open questions
-1. **How high must the water below be, to back fast water up?** As built, it's backed up once water
-   that's too deep to be swept away stands higher than the fast water's own surface, since running on
-   would then be uphill. A real chute holds out until that water is high enough to push a jump up it.
-   For a chute that runs 0.46 m deep, that's 0.75 m over its bed. In between, as at a small drop into a
-   deep canal, the trainer shows a pond, and perhaps a spill, that a real canal wouldn't have. The
-   alternative is to let the last cell rise to the level below.
-2. **May a gate hunt when fast water is on the very edge of being backed up?** A pond that spills
-   passes less, so the water below falls, and the gate has to guess whether the whole flow would back
-   it up again. Where it guesses too high, the pond stays, though the same settings would run on from
-   dry. Where it guesses too low, the pond comes and goes under fixed settings. With a pool below that
-   a second gate throttles, that took place over about 15 cm of the pool's level, and elsewhere in 2 of
-   4,000 random canals. The alternative is a gate that remembers its failed tries.
+None.
 
 ## Rules that must always hold
 1. Every drop is stored, delivered, spilled or passed downstream, even when a reach runs dry and
    refills. No place ever holds less than nothing.
 2. Fast-forwarding a lesson doesn't change how it ends.
 3. A gate is free, drowned or clear of the water according to the levels on its two sides. Backing
-   up the canal slows a drowned gate, and leaves a free one alone.
-4. A closed gate passes nothing. By the levels that the trainer is shown, no gate passes water uphill,
-   and no weir passes it from below its crest, to within 0.1 mm.
+   up the canal slows a drowned gate, and leaves a free one alone. So it is with boards, which are dry
+   if neither level is over their top, drowned if the lower one is over it by more than about 0.717 of
+   the higher one's depth there, and otherwise free.
+4. A closed gate passes nothing itself, though its boards may. By the levels that the trainer is shown,
+   no gate or boards pass water uphill, and no weir or boards pass it from below their top, to within
+   0.1 mm. After a setting, a flow reads what last passed until the water next moves.
 5. A move takes as long to reach the far end as it would in a real canal, and still water stays still.
    The cells may bring a front early, by the time that it takes to run 6 of them, or up to 8 on a
    canal that's flat for tens of kilometers. So no cell may be over 100 m long, which makes that 600
@@ -30,15 +22,21 @@
 8. A farm's water doesn't depend on its place in the plan's list, even when water is short.
 9. Once a canal has settled, each sluice and offtake passes what its opening and the two levels in its
    reading call for, to within 1%, apart from rounding to whole milliliters. The 1% is against the
-   library's own gate law, which stays as it is, and not against Henry's exact solution. The one
-   exception is that where fast water runs on, a clear gate passes what arrives.
-10. A good setting is accepted, and moves just that gate and no water.
+   library's own gate law, which stays as it is, and not against Henry's exact solution. Boards pass
+   what that law gives for a weir of their width at their top, in either direction. The one exception
+   is that where fast water runs on, a clear gate or a weir passes what arrives. That never covers a
+   check's boards, or a gate that water reaches slowly, even below a chute.
+10. A good setting is accepted, and moves just that gate or those boards, and no water.
 11. No plan, setting or advance aborts the trainer, or runs forever.
 12. Fast water with nothing in its way doesn't pond or spill. It runs on through a clear gate, over a
     step and off the tail whenever its energy can carry its whole flow through that width and over that
     sill or crest. That makes no water and no energy, and rule 4 still holds.
 13. A lip in the water, a crest too high, a gate too narrow or water backed up from below holds fast
     water back, and its pond settles by the gate law. When the obstruction goes, the pond drains.
+14. What passes a check is what goes under its gate plus what goes over its boards, and the two never
+    run opposite ways. It all stays in the canal. Together they may be wider than the channel, and add
+    no energy.
+15. Boards that the water never tops change nothing, to the milliliter.
 
 ## Other rules
 - If the canal stands higher than its source, water runs back through an open headgate, and comes off
@@ -54,14 +52,22 @@
   there are two. The headgate's is from the plan's bed level, unless the first cell is higher.
 - Water is fast when it runs faster than a ripple could travel up it. Its energy is its depth plus the
   head of its speed. Only water that's going downstream runs on, and never into an offtake.
+- Fast water is backed up once water below that's too deep to be swept away stands over its surface,
+  though a real chute would hold out until a jump was pushed up it. In between, it ponds and may spill.
+- On the very edge of being backed up, a pond may linger, or come and go under fixed settings. A gate
+  doesn't remember its failed tries.
 - Where fast water runs on over a sill that's higher than its surface, or sweeps away water below that
   is, its last cell rises to just that level, to keep rule 4.
 - A lip that's in the pond is still in the water, even if it would clear the fast water. The pond
   drains once the gate reads clear, and slowly if the water has little energy to spare.
-- Fast water's whole flow includes what the farms in its last cell, or in its pond, are about to take.
+- Fast water's whole flow includes what the farms in its last cell, or in its pond, are about to take,
+  and what's about to go over the boards. So boards don't help it through a gate that's too narrow.
+- Boards that are lower than fast water's surface draw its last cell down, and the rest runs on.
 - Fast water keeps its speed below a gate or a step. It pays for a step up, and gains nothing by a drop.
   Where the water below is deep enough to hold a jump, its speed is spent at once.
 - A sluice may be wider than its channel. The water then narrows, and falls, just past the first cell.
+  So does water from boards, or from a gate and boards that are wider together.
+- The tail weir has calls of its own, and doesn't go by a reach. A step in the bed can't be set.
 - A step in the bed with no sluice, and the tail, are weirs. Slow water ponds behind one until it can
   pass.
 - Water under 0.1 mm deep doesn't run along the canal, so a drained reach keeps a film, as stored.

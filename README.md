@@ -76,6 +76,9 @@ one is changing it.
   too high, a gate too narrow, or deep water below that stands over its surface holds it back. It then
   ponds until the gate law lets it by, and drains when the obstruction goes. On the very edge of being
   backed up, a pond may linger, or come and go.
+- **Give a chute high banks at its foot where it meets deep water.** It ponds there sooner than a real
+  one would. A chute that runs 0.46 m deep is backed up by water 0.46 m over its bed, where a real one
+  holds out to 0.75 m, so low banks may show a spill that a real canal wouldn't have.
 - Slow water goes by its levels alone, so it still loses some head at a clear gate or a step. That's
   about the head of its speed, which is 5 cm at 1 m/s.
 - A dead-end pool just below a spill may keep sloshing under fixed settings, typically by 1 to 10 cm.
