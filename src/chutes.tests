@@ -122,6 +122,28 @@ test "slow water still loses head at a clear gate" {
   expect (gate.upstream_level - gate.sill).is_near(0.782, 0.001)
 }
 
+test "so does water that has slowed since it left a chute" {
+  set_time_limit(120s)
+  chute = Reach {
+    ..behind_sluice(2.0),
+    length: 300.0,
+    slope: 0.02,
+    roughness: 0.014,
+    bank_height: 3.0,
+  }
+
+  slow = Reach { length: 1500.0, width: 3.0, slope: 0.0005, bank_height: 3.0, roughness: 0.022 }
+  reaches: List<Reach> = [chute, slow, Reach { ..slow, drop: 1.5, sluice: Sluice { width: 2.0 } }]
+  var canal = Canal(Plan { reaches, source_depth: 2.0 })
+  canal.set_sluice(0, 0.2)
+  canal.set_sluice(2, 9.0)
+  canal.run(6h)
+
+  gate = canal.sluice(2)
+  expect gate.flow.is_near(1.481, 0.001)
+  expect (gate.upstream_level - gate.sill).is_near(0.578, 0.002)
+}
+
 test "a lip that only just clears fast water lets it by" {
   var canal = ChuteLesson { below: behind_sluice(2.0) }.start(each(10.0, 50.0))
   canal.set_sluice(2, 0.47)

@@ -229,18 +229,58 @@ data Sighting {
   below: F64,
   flow: F64,
   is_one_way: Bool = false,
-  is_below_fast_water: Bool = false,
+  meets_fast_water: Bool = false,
 }
 
-// Whether any of the water in some cells is fast, or on a bed that's steep enough to make it so.
-fn has_fast_water(cells: [CellReading], plan: Plan) -> Bool {
-  cells.any(cell => {
-    (reach, flow) = (plan.reaches[cell.reach], max(cell.inflow, cell.outflow))
-    critical_depth = ((flow / reach.width).powi(2) / 9.81).cbrt()
-    radius = reach.width * critical_depth / (reach.width + 2.0 * critical_depth)
-    critical_slope = 9.81 * critical_depth * reach.roughness.powi(2) / radius.pow(4.0 / 3.0)
-    flow > 0.0 and (cell.level - cell.bed < critical_depth or reach.slope > critical_slope)
-  })
+// Returns the depth at which a flow runs at the speed of a ripple.
+fn critical_depth(reach: Reach, flow: F64) -> F64 { ((flow / reach.width).powi(2) / 9.81).cbrt() }
+
+// Returns the slope that keeps it there. Faster water loses more than that to friction.
+fn critical_slope(reach: Reach, flow: F64) -> F64 {
+  depth = critical_depth(reach, flow)
+  radius = reach.width * depth / (reach.width + 2.0 * depth)
+  9.81 * depth * reach.roughness.powi(2) / radius.pow(4.0 / 3.0)
+}
+
+// Whether a flow that leaves the first cell has the energy to be fast in the last, even if a pond
+// hides it. Slow water is taken at a ripple's speed, from which a steep bed or a widening makes it
+// fast.
+fn may_stay_fast(cells: [CellReading], flow: F64, plan: Plan) -> Bool {
+  reach = plan.reaches[cells[0].reach]
+  depth = min(cells[0].level - cells[0].bed, critical_depth(reach, flow))
+  if cells.size == 1 { return depth < critical_depth(reach, flow) }
+
+  var energy = depth + (flow / (reach.width * depth)).powi(2) / (2.0 * 9.81)
+  for index in 1..cells.size {
+    (upper, lower) = (cells[index - 1], cells[index])
+    channel = plan.reaches[lower.reach]
+
+    // It crosses a sluice or a step with no friction, and gains nothing by a drop.
+    if lower.reach != upper.reach and (channel.sluice is not none or channel.drop != 0.0) {
+      energy -= max(0.0, lower.bed - upper.bed)
+    } else {
+      roughness = min(channel.roughness, plan.reaches[upper.reach].roughness)
+      friction = critical_slope(Reach { ..channel, roughness }, flow)
+      energy += upper.bed - lower.bed - friction * (lower.distance - upper.distance)
+    }
+
+    if energy < 1.5 * critical_depth(channel, flow) { return false }
+  }
+
+  true
+}
+
+// Whether fast water may reach the end of some cells.
+fn ends_in_fast_water(cells: [CellReading], plan: Plan) -> Bool {
+  for start, cell in cells {
+    if [cell.inflow, cell.outflow].any(
+      flow => flow > 0.0 and may_stay_fast(cells[start..], flow, plan)
+    ) {
+      return true
+    }
+  }
+
+  false
 }
 
 fn sighting(reading: GateReading, width: F64) -> Sighting {
@@ -262,9 +302,9 @@ fn sightings(lesson: Canal, plan: Plan) -> List<Sighting> {
   cells = lesson.profile()
   for index, reach in plan.reaches {
     head = cells.count(cell => cell.reach < index)
-    is_below_fast_water = has_fast_water(cells[..head], plan)
+    meets_fast_water = ends_in_fast_water(cells[..head], plan)
     if reach.sluice is some(sluice) {
-      found.push(Sighting { ..sighting(lesson.sluice(index), sluice.width), is_below_fast_water })
+      found.push(Sighting { ..sighting(lesson.sluice(index), sluice.width), meets_fast_water })
     } else if reach.drop != 0.0 {
       (upper, lower) = (cells[head - 1], cells[head])
       step = weir(min(reach.width, plan.reaches[index - 1].width), max(upper.bed, lower.bed))
@@ -273,7 +313,7 @@ fn sightings(lesson: Canal, plan: Plan) -> List<Sighting> {
         above: upper.level,
         below: lower.level,
         flow: lower.inflow,
-        is_below_fast_water,
+        meets_fast_water,
       })
     }
   }
@@ -285,7 +325,7 @@ fn sightings(lesson: Canal, plan: Plan) -> List<Sighting> {
     above: last.level,
     below: last.bed,
     flow: last.outflow,
-    is_below_fast_water: has_fast_water(cells, plan),
+    meets_fast_water: ends_in_fast_water(cells, plan),
   })
 
   found
@@ -301,7 +341,7 @@ fn Sighting.follows_its_levels(self, level_error: F64, flow_error: F64) -> Bool 
   least = @gate.flow(@above - level_error, @below + level_error)
   most = @gate.flow(@above + level_error, @below - level_error)
   if @is_one_way and most <= 0.0 { return @flow == 0.0 }
-  may_run_on = @is_below_fast_water and @flow > 0.0 and @gate.regime(@above, @below) is :clear
+  may_run_on = @meets_fast_water and @flow > 0.0 and @gate.regime(@above, @below) is :clear
   least - flow_error <= @flow and (@flow <= most + flow_error or may_run_on)
 }
 
@@ -328,10 +368,18 @@ fn watch_the_gates(edit rng: random.Rng, plan: Plan, seconds: Int) {
   }
 }
 
-test "every gate of an odd canal runs downhill, at the rate that its levels call for" (seed: u32) {
+fn watch_an_odd_canal(seed: u32) {
   var rng = random.new(seed)
   plan = draw_crowded_plan(edit rng)
   watch_the_gates(edit rng, plan, 60)
+}
+
+test "every gate of an odd canal runs downhill, at the rate that its levels call for" (seed: u32) {
+  watch_an_odd_canal(seed)
+}
+
+test "water that turns fast where a smooth canal widens runs on off the tail" {
+  watch_an_odd_canal(1_579_440_106)
 }
 
 test "so does every gate of an everyday canal that has farms on both sides of each" (seed: u32) {
@@ -352,6 +400,14 @@ test "so does every gate of an everyday canal that has farms on both sides of ea
   cell_length = 10.0 + 40.0 * rng.float()
   plan = Plan { reaches, offtakes, source_depth: 1.5, tail_weir_height: rng.float(), cell_length }
   watch_the_gates(edit rng, plan, 900)
+}
+
+test "so does every gate of a slow canal below a chute" (seed: u32) {
+  var rng = random.new(seed)
+  chute = Reach { ..draw_usual_reach(edit rng, true), slope: 0.01 + 0.04 * rng.float() }
+  pool = Reach { ..draw_usual_reach(edit rng, false), length: 20.0 + 300.0 * rng.float() }
+  reaches: List<Reach> = [chute, pool, draw_usual_reach(edit rng, false)]
+  watch_the_gates(edit rng, Plan { reaches, source_depth: 1.5, cell_length: 25.0 }, 900)
 }
 
 // Its cells are so long that each second is one step, which is the one that the flows are from.
