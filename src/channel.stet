@@ -3,7 +3,7 @@
 // Gravity acts on the slope of the surface, so a level pool stays still on any bed, and momentum is
 // carried along with the water, so a bore travels at the right speed.
 import ./gate { gravity }
-import ./grid { Face, Section, Width }
+import ./grid { Section, Width }
 
 // A film that's thinner than this, in meters, stays where it is.
 const film_depth = 1e-4
@@ -12,8 +12,9 @@ const film_depth = 1e-4
 pub data Motion {
   velocity: F64 = 0.0,
   flow: F64 = 0.0,
-  // Whether it's fast water that shoots through a gate, and keeps its speed.
-  is_shooting: Bool = false,
+  // The width that a sluice spreads the water over. It's 0 at any other face, and for fast water
+  // that shoots through, which has no time to spread and slow.
+  spread: F64 = 0.0,
 }
 
 // No water comes near this speed. It's only the one that friction is proved to hold any water to,
@@ -26,14 +27,13 @@ pub spec fn Motion.is_bounded(self) -> Bool {
 
 // Returns the part of the motion at a face that's in line with a cell beside it. Water is slower in
 // a sluice that's wider than the cell, and has to gain the rest of its speed by falling, as it does
-// at any other narrowing. Water that shoots through has no time to spread and slow.
-pub fn Motion.in_line_with(self, cell_width: Width, face: Face) -> Motion {
+// at any other narrowing.
+pub fn Motion.in_line_with(self, cell_width: Width) -> Motion {
   claim if @is_bounded() { result.is_bounded() }
 
-  :sluice(gate) = face else return self
-  if @is_shooting or not gate.width > cell_width { return self }
+  if not @spread > cell_width { return self }
 
-  share = cell_width / gate.width
+  share = cell_width / @spread
   Motion { velocity: @velocity * share, flow: @flow * share }
 }
 

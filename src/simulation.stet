@@ -164,8 +164,8 @@ fn Simulation.accelerate(edit self, micros: Micros) {
 
     now = @motions[face]
     if @grid.faces[face] is :open(section) {
-      from_above = previous.in_line_with(@grid.cells[face - 1].width, @grid.faces[face - 1])
-      from_below = @motions[face + 1].in_line_with(@grid.cells[face].width, @grid.faces[face + 1])
+      from_above = previous.in_line_with(@grid.cells[face - 1].width)
+      from_below = @motions[face + 1].in_line_with(@grid.cells[face].width)
       (above, below) = (@side(face - 1, from_above), @side(face, from_below))
       @motions[face] = next_motion(section, now, above, below, seconds)
     }
@@ -275,7 +275,8 @@ fn Simulation.cross_gate(
   moved = @ledger.cross(face, wanted)
   prove moved == wanted
   flow = flow_of(moved, micros)
-  @motions[face] = Motion { velocity: @exit_velocity(face, flow, micros), flow }
+  spread = if @grid.faces[face] is :sluice(_) { gate.width } else { 0.0 }
+  @motions[face] = Motion { velocity: @exit_velocity(face, flow, micros), flow, spread }
 
   fast = try arriving
   onward = try fast.onward
@@ -284,7 +285,7 @@ fn Simulation.cross_gate(
   // It leaves no faster than it really came, so a pond gains nothing, and pays for any step up.
   velocity = min(@motions[face - 1].velocity, onward.speed)
   if moved > 0 and fast.stays_fast and velocity > @motions[face].velocity {
-    @motions[face] = Motion { velocity, flow, is_shooting: true }
+    @motions[face] = Motion { velocity, flow }
   }
 
   onward
