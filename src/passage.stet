@@ -1,15 +1,16 @@
-// Works out how much water gets through a sluice or over a weir in one step.
+// Works out how much water gets through a sluice and its boards, or over a weir, in one step.
 //
 // The gate's law is applied to the levels at the end of the step, once the farms on either side
 // have drawn. Applied to those at the start, it would overshoot and rattle, since a drowned gate's
 // flow changes without limit as the levels meet.
 import ./approach { Approach }
 import ./balance { Demand, balance_point, max_demand }
+import ./crossing { Call, Crossing, divide }
 import ./gate { Gate }
 import ./grid { Cell, Farms }
 import ./ledger { max_water }
 import ./sharing { volume_left }
-import ./units { Micros, Passed, max_flow, max_passed }
+import ./units { Micros, Passed, max_flow }
 
 pub type Stored = Int where 0 <= it <= max_water
 pub type Gain = Int where -max_demand <= it <= max_demand
@@ -26,97 +27,184 @@ pub fn Pool.final_level(self, gained: Gain, micros: Micros) -> F64 {
   }
 }
 
-// Returns the milliliters that the law passes downstream, which are negative if they go the other
-// way.
-pub fn volume_through(gate: Gate, above: Pool, below: Pool, micros: Micros) -> Int {
-  // A closed gate passes nothing, and no gate passes water uphill.
-  claim if gate.opening <= 0.0 { result == 0 }
-  claim if result > 0 { above.final_level(0, micros) > below.final_level(0, micros) }
-  claim if result < 0 { above.final_level(0, micros) < below.final_level(0, micros) }
+// Returns what the law passes under a gate, and over the weir that any boards make beside it.
+pub fn volume_through(
+  gate: Gate,
+  boards: Gate?,
+  above: Pool,
+  below: Pool,
+  micros: Micros,
+) -> Crossing {
+  // A closed gate passes nothing, and nothing passes water uphill.
+  claim if gate.opening <= 0.0 { result.under == 0 }
+  claim if result.total() > 0 { above.final_level(0, micros) > below.final_level(0, micros) }
+  claim if result.total() < 0 { above.final_level(0, micros) < below.final_level(0, micros) }
 
-  // Nor does it pass so much that the water ends up uphill, or at or below the sill.
-  claim if result > 0 {
-    gate.runs_downhill(above.final_level(-result, micros), below.final_level(result, micros))
-  }
+  // Nor does so much pass that the water ends up uphill, or at or below the sill or the top.
+  claim ends_downhill(gate, boards, above, below, result, micros)
 
-  claim if result < 0 {
-    gate.runs_downhill(below.final_level(result, micros), above.final_level(-result, micros))
-  }
-
-  // It passes what the final levels call for, to the milliliter.
+  // Each passes what the final levels call for, to the milliliter.
   claim if above.final_level(0, micros) > below.final_level(0, micros) {
-    is_called_for(gate, above, below, result, micros)
+    is_called_for(gate, boards, above, below, result, micros)
   } else {
-    is_called_for(gate, below, above, -result, micros)
+    is_called_for(gate, boards, below, above, result.reversed(), micros)
   }
 
-  claim result.abs() <= max_flow * micros
+  claim result.under.abs() <= max_flow * micros
 
   (upstream, downstream) = (above.final_level(0, micros), below.final_level(0, micros))
   if upstream > downstream {
-    volume_downhill(gate, above, below, gate.volume(upstream, downstream, micros), micros)
+    first = call_at(gate, boards, upstream, downstream, micros)
+    volume_downhill(gate, boards, above, below, first, micros)
   } else {
-    -volume_downhill(gate, below, above, gate.volume(downstream, upstream, micros), micros)
+    first = call_at(gate, boards, downstream, upstream, micros)
+    volume_downhill(gate, boards, below, above, first, micros).reversed()
   }
+}
+
+// Whether gate and boards run the same way, and each goes with the levels that the step ends with.
+pub spec fn ends_downhill(
+  gate: Gate,
+  boards: Gate?,
+  above: Pool,
+  below: Pool,
+  moved: Crossing,
+  micros: Micros,
+) -> Bool {
+  upstream = above.final_level(-moved.total(), micros)
+  downstream = below.final_level(moved.total(), micros)
+  (if moved.under > 0 { gate.runs_downhill(upstream, downstream) })
+    and (if moved.under < 0 { gate.runs_downhill(downstream, upstream) })
+    and (if moved.over > 0 {
+      boards is some(weir) and weir.runs_downhill(upstream, downstream)
+    })
+    and (if moved.over < 0 {
+      boards is some(weir) and weir.runs_downhill(downstream, upstream)
+    })
 }
 
 // Whether the levels that `moved` leaves call for just that much, or else call for more, when one
 // more milliliter would be too much.
-spec fn is_called_for(gate: Gate, high: Pool, low: Pool, moved: Int, micros: Micros) -> Bool {
-  0 <= moved <= max_passed
-    and (volume_after(gate, high, low, moved, micros) == moved
-      or volume_after(gate, high, low, moved + 1, micros)
-        <= moved
-        < volume_after(gate, high, low, moved, micros))
+spec fn is_called_for(
+  gate: Gate,
+  boards: Gate?,
+  high: Pool,
+  low: Pool,
+  moved: Crossing,
+  micros: Micros,
+) -> Bool {
+  moved.total() >= 0
+    and moved.answers(
+      call_after(gate, boards, high, low, moved.total(), micros),
+      call_after(gate, boards, high, low, moved.total() + 1, micros),
+    )
 }
 
-// `first` is what the gate would pass with nothing moved.
-fn volume_downhill(gate: Gate, high: Pool, low: Pool, first: Passed, micros: Micros) -> Passed {
-  proved require first == volume_after(gate, high, low, 0, micros)
-  claim is_called_for(gate, high, low, result, micros)
-  claim if first == 0 { result == 0 }
+// `first` is what they would pass with nothing moved.
+fn volume_downhill(
+  gate: Gate,
+  boards: Gate?,
+  high: Pool,
+  low: Pool,
+  first: Call,
+  micros: Micros,
+) -> Crossing {
+  proved require first == call_after(gate, boards, high, low, 0, micros)
+  claim is_called_for(gate, boards, high, low, result, micros)
+  claim if first.total() == 0 { result.total() == 0 }
 
-  balance_point(first, moved => volume_after(gate, high, low, moved, micros))
+  balance(first, boards is not none, moved => call_after(gate, boards, high, low, moved, micros))
+}
+
+// Solves for gate and boards at once, since each draws down the level that the other goes by.
+fn balance(first: Call, has_boards: Bool, call: fn(Demand) -> Call) -> Crossing {
+  moved = balance_point(first.total(), amount => call(amount).total())
+  if not has_boards { return Crossing { under: moved } }
+
+  now = call(moved)
+  if now.total() == moved { return Crossing { under: now.under, over: now.over } }
+  divide(moved, now, call(moved + 1))
 }
 
 // Returns what the step's final levels call for, if `moved` milliliters go through.
-fn volume_after(gate: Gate, giver: Pool, taker: Pool, moved: Demand, micros: Micros) -> Passed {
-  gate.volume(giver.final_level(-moved, micros), taker.final_level(moved, micros), micros)
+fn call_after(
+  gate: Gate,
+  boards: Gate?,
+  giver: Pool,
+  taker: Pool,
+  moved: Demand,
+  micros: Micros,
+) -> Call {
+  call_at(gate, boards, giver.final_level(-moved, micros), taker.final_level(moved, micros), micros)
 }
 
-// Returns the milliliters that pass downstream, counting any fast water that comes to the gate.
-pub fn volume_passed(gate: Gate, fast: Approach?, above: Pool, below: Pool, micros: Micros) -> Int {
-  // It only passes more than the law where fast water runs on, downhill and clear of the lip.
-  claim result == volume_through(gate, above, below, micros)
-    or (fast is not none
-      and max(0, volume_through(gate, above, below, micros)) < result <= max_flow * micros
-      and is_left_clear(gate, above, below, result, micros)
-      and gate.runs_downhill(above.final_level(-result, micros), below.final_level(result, micros)))
+fn call_at(gate: Gate, boards: Gate?, from_level: F64, to_level: F64, micros: Micros) -> Call {
+  Call {
+    under: gate.volume(from_level, to_level, micros),
+    over: volume_over(boards, from_level, to_level, micros),
+  }
+}
 
-  by_law = volume_through(gate, above, below, micros)
+fn volume_over(boards: Gate?, from_level: F64, to_level: F64, micros: Micros) -> Passed {
+  if boards is some(weir) { weir.volume(from_level, to_level, micros) } else { 0 }
+}
+
+// Returns what passes, counting any fast water that comes to the gate.
+pub fn volume_passed(
+  gate: Gate,
+  boards: Gate?,
+  fast: Approach?,
+  above: Pool,
+  below: Pool,
+  micros: Micros,
+) -> Crossing {
+  // It only passes more than the law where fast water runs on, downhill and clear of the lip. The
+  // boards go by the levels even then.
+  spec lawful = volume_through(gate, boards, above, below, micros)
+  claim result == lawful
+    or (fast is some(approach)
+      and max(0, lawful.total()) < result.total()
+      and is_left_clear(gate, above, below, result.total(), micros)
+      and result.answers(
+        running_after(gate, boards, approach, above, below, result.total(), micros),
+        running_after(gate, boards, approach, above, below, result.total() + 1, micros),
+      ))
+  claim ends_downhill(gate, boards, above, below, result, micros)
+  claim if gate.opening <= 0.0 { result.under == 0 }
+  claim result.under.abs() <= max_flow * micros
+
+  by_law = volume_through(gate, boards, above, below, micros)
   approach = fast else return by_law
 
   // The lip is judged afterward, since the water may only touch it until this step's share has
   // left.
-  running = balance_point(
-    running_after(gate, approach, above, below, 0, micros),
-    moved => running_after(gate, approach, above, below, moved, micros),
+  running = balance(
+    running_after(gate, boards, approach, above, below, 0, micros),
+    boards is not none,
+    moved => running_after(gate, boards, approach, above, below, moved, micros),
   )
 
-  runs_on = running > max(0, by_law) and is_left_clear(gate, above, below, running, micros)
+  runs_on = running.total() > max(0, by_law.total())
+    and is_left_clear(gate, above, below, running.total(), micros)
   if runs_on { running } else { by_law }
 }
 
-// Returns what would run on at the step's final levels, if `moved` milliliters go through.
+// Returns what would run on, and go over the boards, at the step's final levels, if `moved`
+// milliliters go through.
 fn running_after(
   gate: Gate,
+  boards: Gate?,
   approach: Approach,
   above: Pool,
   below: Pool,
   moved: Demand,
   micros: Micros,
-) -> Passed {
-  approach.volume(gate, above.final_level(-moved, micros), below.final_level(moved, micros), micros)
+) -> Call {
+  (upstream, downstream) = (above.final_level(-moved, micros), below.final_level(moved, micros))
+  Call {
+    under: approach.volume(gate, upstream, downstream, micros),
+    over: volume_over(boards, upstream, downstream, micros),
+  }
 }
 
 // Whether a gate ends the step clear of the water, if `moved` milliliters go through.

@@ -265,7 +265,7 @@ fn Simulation.cross_gate(
   }
 
   (above, below) = (@pool_above(face), @pool_below(face))
-  wanted = volume_passed(gate, arriving, above, below, micros)
+  wanted = volume_passed(gate, none, arriving, above, below, micros).total()
   is_clear = arriving is not none and is_left_clear(gate, above, below, wanted, micros)
 
   // The water stays over the sill, so there's enough for all that's wanted.

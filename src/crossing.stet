@@ -1,0 +1,38 @@
+// Divides the water that passes a check between its gate and its boards, in whole milliliters.
+import ./balance { Demand }
+import ./units { Passed, max_passed }
+
+// What goes under a gate and over any boards beside it, in one step. Downstream is positive.
+pub data Crossing {
+  under: Int where -max_passed <= it <= max_passed = 0,
+  over: Int where -max_passed <= it <= max_passed = 0,
+}
+
+pub fn Crossing.total(self) -> Int { @under + @over }
+
+pub fn Crossing.reversed(self) -> Crossing { Crossing { under: -@under, over: -@over } }
+
+// What each would pass from one side to the other, if their levels held.
+pub data Call { under: Passed, over: Passed }
+
+pub fn Call.total(self) -> Demand { @under + @over }
+
+// Whether gate and boards each pass what `now` calls for, where `now` is for the levels that they
+// leave. If one more milliliter would be too much, they may fall short, though neither by more than
+// that milliliter would change its own call, to `next`.
+pub spec fn Crossing.answers(self, now: Call, next: Call) -> Bool {
+  min(now.under, next.under) <= @under <= now.under
+    and min(now.over, next.over) <= @over <= now.over
+    and (@total() == now.total() or next.total() <= @total())
+}
+
+// A level moves by whole milliliters, so the levels that `moved` leaves may call for more than it.
+// The boards give up no more than their own part of that, and nor does the gate, so wide boards
+// that are barely flowing don't short a small gate.
+pub fn divide(moved: Demand, now: Call, next: Call) -> Crossing {
+  proved require next.total() <= moved < now.total()
+  claim result.total() == moved and result.answers(now, next)
+
+  over = max(moved - now.under, min(now.over, next.over))
+  Crossing { under: moved - over, over }
+}
