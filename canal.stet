@@ -9,6 +9,7 @@ must terminate
 
 import ./src/gate { Gate, Regime }
 import ./src/ledger { Ledger, max_water, total }
+import ./src/passage { volume_passed }
 import ./src/plan { BadPlan, Plan, max_height }
 import ./src/simulation { Simulation }
 import ./src/units
@@ -108,7 +109,7 @@ fn check_opening(opening: F64) fails BadRequest {
 // Returns the sluice at the head of a reach, and its face.
 fn Canal.find_sluice(self, reach: Int) -> (Size, Gate) fails BadRequest {
   face = @simulation.grid.heads.get(reach) else fail :no_such_sluice
-  :sluice(gate) = @simulation.grid.faces[face] else fail :no_such_sluice
+  :sluice(gate, _) = @simulation.grid.faces[face] else fail :no_such_sluice
   (face, gate)
 }
 
@@ -124,7 +125,14 @@ export fn Canal.advance(edit self, microseconds: Int) fails BadRequest {
   // A closed gate passes nothing in any step, and reads no flow once the water has moved.
   spec has_moved = old @micros % micros_per_second + microseconds >= micros_per_second
   claim before Ledger.cross(_, face, wanted) {
-    if (old @simulation).grid.is_closed(face) { wanted == 0 }
+    if (old @simulation).grid.is_closed(face)
+        and (old @simulation).grid.faces[face] is :sluice(_, none) {
+      wanted == 0
+    }
+  }
+
+  claim every volume_passed(gate) returned crossing {
+    if gate.opening <= 0.0 { crossing.under == 0 }
   }
 
   claim if @sluice(0) returns headgate and headgate.regime is :closed {
@@ -263,7 +271,7 @@ pub data CellReading {
   bed: F64,
   bank: F64,
   level: F64,
-  // The flows at the cell's upper and lower ends. Downstream is positive.
+  // The flows at the cell's upper and lower ends, counting any boards. Downstream is positive.
   inflow: F64,
   outflow: F64,
   // What has gone over its banks since the lesson began.
@@ -339,7 +347,7 @@ spec fn GateReading.is_drowned_by_its_ditch(self) -> Bool {
 // An offtake's gate, and what its farm has had since the lesson began.
 pub data OfftakeReading { gate: GateReading, delivered: Int }
 
-// Reads the sluice at the head of a reach.
+// Reads the sluice at the head of a reach. Its flow is only what goes under its gate.
 export fn Canal.sluice(self, reach: Int) -> GateReading fails BadRequest {
   claim succeeds == @simulation.grid.has_sluice(reach)
   claim if succeeds { result.has_its_regime() }
@@ -350,7 +358,7 @@ export fn Canal.sluice(self, reach: Int) -> GateReading fails BadRequest {
     above = if face == 0 { @simulation.grid.source_level } else { cells[face - 1].level }
     identical(result.upstream_level, above)
       and identical(result.downstream_level, cells[face].level)
-      and identical(result.flow, cells[face].inflow)
+      and if not @simulation.grid.has_boards(reach) { result.flow == cells[face].inflow }
   }
 
   // Whichever way the water runs, it comes from the higher side, and from above the sill.
@@ -364,7 +372,7 @@ export fn Canal.sluice(self, reach: Int) -> GateReading fails BadRequest {
 
   (face, gate) = @find_sluice(reach)
   (above, below) = (@simulation.level_above(face), @simulation.level(face))
-  read_gate(gate, gate.regime(above, below), above, below, @simulation.motions[face].flow)
+  read_gate(gate, gate.regime(above, below), above, below, @simulation.gate_flows[face].under)
 }
 
 // Reads an offtake.

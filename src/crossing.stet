@@ -1,6 +1,6 @@
 // Divides the water that passes a check between its gate and its boards, in whole milliliters.
 import ./balance { Demand }
-import ./units { Passed, max_passed }
+import ./units { Micros, Passed, flow_of, max_passed }
 
 // What goes under a gate and over any boards beside it, in one step. Downstream is positive.
 pub data Crossing {
@@ -11,6 +11,15 @@ pub data Crossing {
 pub fn Crossing.total(self) -> Int { @under + @over }
 
 pub fn Crossing.reversed(self) -> Crossing { Crossing { under: -@under, over: -@over } }
+
+// The same, in cubic meters a second. All that a weir passes counts as under its gate.
+pub data Flows { under: F64 = 0.0, over: F64 = 0.0 }
+
+pub fn Crossing.flows(self, micros: Micros) -> Flows {
+  Flows { under: flow_of(@under, micros), over: flow_of(@over, micros) }
+}
+
+pub fn Flows.total(self) -> F64 { @under + @over }
 
 // What each would pass from one side to the other, if their levels held.
 pub data Call { under: Passed, over: Passed }

@@ -74,6 +74,12 @@ pub spec fn Gate.runs_downhill(self, from_level: F64, to_level: F64) -> Bool {
   from_level > to_level and from_level > @sill
 }
 
+// The same, for a flow that's negative if it goes upstream.
+pub spec fn Gate.allows(self, flow: F64, above: F64, below: F64) -> Bool {
+  (if flow > 0.0 { @runs_downhill(above, below) })
+    and (if flow < 0.0 { @runs_downhill(below, above) })
+}
+
 // Returns the depths over the sill on the higher side and on the lower.
 fn Gate.depths(self, upstream: F64, downstream: F64) -> (F64, F64) {
   (above, below) = (upstream - @sill, downstream - @sill)

@@ -2,9 +2,10 @@
 // lies just upstream of cell n. Each cell has a level bed, at the height of the canal's at its
 // middle.
 import ./balance { Demand }
+import ./crossing { Flows }
 import ./gate { Gate, Regime, gravity, weir }
 import ./ledger { Milliliters, milliliters_per_cubic_meter }
-import ./plan { BadPlan, Offtake, Plan, Reach, Sluice, max_cells, max_offtakes }
+import ./plan { BadPlan, Boards, Offtake, Plan, Reach, Sluice, max_cells, max_offtakes }
 import ./units { Passed, conversion_is_bounded }
 
 // These ranges follow from those of a plan, with room for rounding.
@@ -41,13 +42,25 @@ pub data Section {
   may_be_steep: Bool = false,
 }
 
-pub type Face = open(Section) | sluice(Gate) | weir(Gate)
+pub type Face = open(Section) | sluice(Gate, Boards?) | weir(Gate)
+
+// Returns the weir that boards make beside a gate.
+pub fn weir_beside(gate: Gate, boards: Boards) -> Gate {
+  weir(boards.width, gate.sill + boards.height)
+}
+
+// Returns the weir that the face's boards make, if it has any.
+pub fn Face.boards(self) -> Gate? {
+  :sluice(gate, some(boards)) = self else return none
+  weir_beside(gate, boards)
+}
 
 // Whether the face's floor is at or above a cell's bed.
 pub spec fn Face.stands_on(self, cell: Cell) -> Bool {
   match self {
     :open(section) => section.bed >= cell.bed
-    :sluice(gate) | :weir(gate) => gate.sill >= cell.bed
+    :sluice(gate, boards) => gate.sill >= cell.bed and if boards is some(own) { own.height >= 0.0 }
+    :weir(gate) => gate.sill >= cell.bed
   }
 }
 
@@ -56,8 +69,18 @@ pub spec fn Face.stands_on(self, cell: Cell) -> Bool {
 pub spec fn Face.runs_downhill(self, flow: F64, above: F64, below: F64) -> Bool {
   match self {
     :open(_) => true
-    :sluice(gate) | :weir(gate) => (if flow > 0.0 { gate.runs_downhill(above, below) })
-      and (if flow < 0.0 { gate.runs_downhill(below, above) })
+    :sluice(gate, _) | :weir(gate) => gate.allows(flow, above, below)
+  }
+}
+
+// Whether a sluice's flow is what goes under its gate plus what goes over any boards, and both of
+// those go with the levels too.
+pub spec fn Face.divides(self, flow: F64, parts: Flows, above: F64, below: F64) -> Bool {
+  if self is :sluice(gate, boards) {
+    flow == parts.under + parts.over
+      and gate.allows(parts.under, above, below)
+      and gate.allows(parts.over, above, below)
+      and if boards is none { parts.over == 0.0 }
   }
 }
 
@@ -87,7 +110,7 @@ pub type Grid {
   pub readonly outlets_by_cell: List<List<Size>>,
 }
   claim 0 < @cells.size <= max_cells and @faces.size == @cells.size + 1
-  claim @faces[0] is :sluice(_) and @faces[@cells.size] is :weir(_)
+  claim @faces[0] is :sluice(_, none) and @faces[@cells.size] is :weir(_)
   claim every index, cell in @cells { cell.fits_between(@faces[index], @faces[index + 1]) }
   claim are_heads(@heads, @cells.size) and @heads.first() == 0
   claim @outlets.size <= max_offtakes and every outlet in @outlets { outlet.is_in(@cells) }
@@ -141,11 +164,11 @@ pub fn Farms.sum(self, amount: fn(Outlet) -> Passed) -> Demand {
 }
 
 pub fn Grid.set_sluice(edit self, face: Size, opening: F64) {
-  proved require face < @faces.size and @faces[face] is :sluice(_)
+  proved require face < @faces.size and @faces[face] is :sluice(_, _)
   claim @moved_only_sluice(old self, face, opening)
 
-  :sluice(gate) = @faces[face] else never
-  @faces[face] = :sluice(Gate { ..gate, opening })
+  :sluice(gate, boards) = @faces[face] else never
+  @faces[face] = :sluice(Gate { ..gate, opening }, boards)
 }
 
 pub fn Grid.set_offtake(edit self, offtake: Size, opening: F64) {
@@ -159,8 +182,11 @@ pub fn Grid.set_offtake(edit self, offtake: Size, opening: F64) {
 pub spec fn Grid.moved_only_sluice(self, before: Grid, face: Int, opening: F64) -> Bool {
   @has_layout_of(before)
     and identical(@outlets, before.outlets)
-    and before.faces.get(face) is some(:sluice(gate))
-    and identical(@faces, before.faces.with_item_at(face, :sluice(Gate { ..gate, opening })))
+    and before.faces.get(face) is some(:sluice(gate, boards))
+    and identical(
+      @faces,
+      before.faces.with_item_at(face, :sluice(Gate { ..gate, opening }, boards)),
+    )
 }
 
 // The same, for an offtake.
@@ -182,19 +208,25 @@ spec fn Grid.has_layout_of(self, other: Grid) -> Bool {
 }
 
 pub spec fn Grid.is_closed(self, face: Int) -> Bool {
-  @faces.get(face) is some(:sluice(gate)) and gate.opening <= 0.0
+  @faces.get(face) is some(:sluice(gate, _)) and gate.opening <= 0.0
 }
 
 pub spec fn Grid.has_sluice(self, reach: Int) -> Bool {
-  0 <= reach < @heads.size and @faces[@heads[reach]] is :sluice(_)
+  0 <= reach < @heads.size and @faces[@heads[reach]] is :sluice(_, _)
 }
 
-// Whether the grid has a sluice for just the reaches that a plan gives one, and all of its
-// offtakes.
+pub spec fn Grid.has_boards(self, reach: Int) -> Bool {
+  0 <= reach < @heads.size and @faces[@heads[reach]] is :sluice(_, some(_))
+}
+
+// Whether the grid has a sluice, and boards, for just the reaches that a plan gives them, and all
+// of its offtakes.
 pub spec fn Grid.has_gates_of(self, plan: Plan) -> Bool {
   @outlets.size == plan.offtakes.size
     and @heads.size == plan.reaches.size
-    and every index, reach in plan.reaches { @has_sluice(index) == (reach.sluice is not none) }
+    and every index, reach in plan.reaches {
+      @has_sluice(index) == (reach.sluice is not none) and @has_boards(index) == reach.has_boards()
+    }
 }
 
 // Lays out a plan, with all of its gates closed.
@@ -215,7 +247,8 @@ pub fn Grid.new(plan: Plan) -> Grid fails BadPlan {
     invariant index == 0 or heads[0] == 0
     invariant every done, head in heads {
       head + plan.reaches[done].cells_needed(plan.cell_length) <= cells.size
-        and (faces[head] is :sluice(_)) == (plan.reaches[done].sluice is not none)
+        and (faces[head] is :sluice(_, _)) == (plan.reaches[done].sluice is not none)
+        and (faces[head] is :sluice(_, some(_))) == plan.reaches[done].has_boards()
     }
 
     heads.push(cells.size)
@@ -244,7 +277,7 @@ pub fn Grid.new(plan: Plan) -> Grid fails BadPlan {
 spec fn are_laid(cells: [Cell], faces: [Face]) -> Bool {
   faces.size == cells.size
     and if cells.size > 0 {
-      faces[0] is :sluice(_)
+      faces[0] is :sluice(_, none)
         and faces[cells.size - 1] is :open(_)
         and faces[cells.size - 1].stands_on(cells[cells.size - 1])
         and every index in 0..cells.size - 1 {
@@ -259,7 +292,7 @@ fn lay(edit cells: List<Cell>, edit faces: List<Face>, head: Face, stretch: [Cel
   proved require if cells.last() is some(above) {
     head.stands_on(above)
   } else {
-    head is :sluice(_)
+    head is :sluice(_, none)
   }
 
   claim are_laid(cells, faces) and cells.size == (old cells).size + stretch.size
@@ -324,7 +357,8 @@ fn make_cell(
 fn join(above: Cell, below: Cell, reach: Reach) -> Face {
   proved require reach.is_sound()
   claim result.stands_on(above) and result.stands_on(below)
-  claim (result is :sluice(_)) == (reach.sluice is not none)
+  claim (result is :sluice(_, _)) == (reach.sluice is not none)
+  claim (result is :sluice(_, some(_))) == reach.has_boards()
 
   if reach.sluice is some(sluice) { return sluice_face(sluice, above.bed, below) }
   if reach.drop == 0.0 { return open_face(above, below) }
@@ -333,9 +367,13 @@ fn join(above: Cell, below: Cell, reach: Reach) -> Face {
 
 fn sluice_face(sluice: Sluice, bed_above: Elevation, below: Cell) -> Face {
   proved require 0.0 <= sluice.sill_height <= 20.0
-  claim result is :sluice(gate) and gate.sill >= bed_above and gate.sill >= below.bed
+  claim result is :sluice(gate, boards)
+    and gate.sill >= bed_above
+    and gate.sill >= below.bed
+    and identical(boards, sluice.boards)
 
-  :sluice(Gate { width: sluice.width, sill: max(bed_above, below.bed) + sluice.sill_height })
+  sill = max(bed_above, below.bed) + sluice.sill_height
+  :sluice(Gate { width: sluice.width, sill }, sluice.boards)
 }
 
 fn open_face(above: Cell, below: Cell) -> Face {

@@ -4,7 +4,7 @@ fn kinds(grid: Grid) -> Text {
   grid.faces
     .map(face => match face {
       :open(_) => "."
-      :sluice(_) => "S"
+      :sluice(_, _) => "S"
       :weir(_) => "W"
     })
     .join("")
@@ -25,8 +25,8 @@ test "the bed follows the slopes and the drops, and a sill is on the higher side
   expect grid.source_level == 11.0
   expect grid.cells.map(cell => cell.distance) == [25.0, 75.0, 125.0, 175.0]
   expect grid.cells.map(cell => cell.bed) == [9.75, 9.25, 6.75, 6.25]
-  expect grid.faces[0] == :sluice(Gate { width: 2.0, sill: 10.0, opening: 0.0 })
-  expect grid.faces[2] == :sluice(Gate { width: 1.0, sill: 9.375, opening: 0.0 })
+  expect grid.faces[0] == :sluice(Gate { width: 2.0, sill: 10.0, opening: 0.0 }, none)
+  expect grid.faces[2] == :sluice(Gate { width: 1.0, sill: 9.375, opening: 0.0 }, none)
 }
 
 test "a reach starts as a level pool at its lower end" {

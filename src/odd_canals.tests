@@ -73,7 +73,7 @@ fn draw_opening(edit rng: random.Rng) -> F64 {
 
 fn move_gates(edit rng: random.Rng, edit canal: Simulation) {
   for face in 0..canal.grid.faces.size {
-    if canal.grid.faces[face] is :sluice(_) { canal.set_sluice(face, draw_opening(edit rng)) }
+    if canal.grid.faces[face] is :sluice(_, _) { canal.set_sluice(face, draw_opening(edit rng)) }
   }
 
   for offtake in 0..canal.grid.outlets.size { canal.set_offtake(offtake, draw_opening(edit rng)) }
@@ -107,7 +107,7 @@ fn play_odd_lesson(seed: u32) {
 
     for index, cell in canal.grid.cells {
       expect ledger.stored[index] <= cell.capacity
-      if canal.grid.faces[index] is :sluice(gate) and gate.opening == 0.0 {
+      if canal.grid.faces[index] is :sluice(gate, _) and gate.opening == 0.0 {
         expect canal.motions[index].flow == 0.0
       }
     }
@@ -140,7 +140,7 @@ test "listing the farms in another order changes nothing, to the milliliter" (se
     if second % 20 == 0 {
       move_gates(edit rng, edit canal)
       for index, face in canal.grid.faces {
-        if face is :sluice(gate) { shuffled.set_sluice(index, gate.opening) }
+        if face is :sluice(gate, _) { shuffled.set_sluice(index, gate.opening) }
       }
 
       for place, farm in order {

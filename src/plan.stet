@@ -40,6 +40,15 @@ pub data Sluice {
   width: F64,
   // The height of its sill above the higher of the beds on its two sides.
   sill_height: F64 = 0.0,
+  // Any sluice but the headgate may have them.
+  boards: Boards? = none,
+}
+
+// A weir beside a sluice, between the same two pools, whose height the trainer can set.
+pub data Boards {
+  width: F64,
+  // How far their top is above the sluice's sill.
+  height: F64,
 }
 
 // A gate in the bank, which leads to a farm.
@@ -79,6 +88,8 @@ pub table Field       | low: F64    | high: F64 {
   offtake_width       | 0.01        | max_width
   offtake_sill_height | 0.0         | max_height
   offtake_ditch_depth | 0.0         | max_height
+  boards_width        | 0.01        | max_width
+  boards_height       | 0.0         | max_height
 }
 
 // `index` is that of the reach or the offtake that has the field. It's none for the plan's own.
@@ -95,6 +106,7 @@ pub type BadPlan =
   | offtake_off_canal(Int)
   | too_many_cells
   | too_many_offtakes
+  | boards_at_headgate
 
 BadPlan is Shown {
   fn text(self) -> Text {
@@ -108,6 +120,7 @@ BadPlan is Shown {
       :offtake_off_canal(offtake) => "offtake {offtake} isn't at a point on any reach"
       :too_many_cells => "the canal needs more than {max_cells} cells, so raise cell_length"
       :too_many_offtakes => "a canal can't have more than {max_offtakes} offtakes"
+      :boards_at_headgate => "the headgate can't have boards"
     }
   }
 }
@@ -122,6 +135,7 @@ pub spec fn Plan.is_sound(self) -> Bool {
     and Field.cell_length.allows(@cell_length)
     and @reaches.size > 0
     and @reaches[0].sluice is not none
+    and not @reaches[0].has_boards()
     and every reach in @reaches { reach.is_sound() }
     and @reaches.sum(reach => reach.cells_needed(@cell_length)) <= max_cells
     and @offtakes.size <= max_offtakes
@@ -140,8 +154,13 @@ pub spec fn Reach.is_sound(self) -> Bool {
     and if @sluice is some(sluice) {
       Field.sluice_width.allows(sluice.width)
         and Field.sluice_sill_height.allows(sluice.sill_height)
+        and if sluice.boards is some(boards) {
+          Field.boards_width.allows(boards.width) and Field.boards_height.allows(boards.height)
+        }
     }
 }
+
+pub spec fn Reach.has_boards(self) -> Bool { @sluice is some(sluice) and sluice.boards is not none }
 
 pub spec fn Offtake.is_sound(self, reaches: [Reach]) -> Bool {
   0 <= @reach < reaches.size
@@ -164,7 +183,9 @@ pub fn Plan.check(self) fails BadPlan {
   check_range(:source_depth, @source_depth)
   check_range(:tail_weir_height, @tail_weir_height)
   check_range(:cell_length, @cell_length)
-  if @reaches.is_empty() or @reaches[0].sluice is none { fail :no_headgate }
+  if @reaches.is_empty() { fail :no_headgate }
+  headgate = @reaches[0].sluice else fail :no_headgate
+  if headgate.boards is not none { fail :boards_at_headgate }
 
   var cell_count = 0
   for index, reach in @reaches {
@@ -194,6 +215,10 @@ fn Reach.check(self, index: Int) fails BadPlan {
   if @sluice is some(sluice) {
     check_range(:sluice_width, sluice.width, index)
     check_range(:sluice_sill_height, sluice.sill_height, index)
+    if sluice.boards is some(boards) {
+      check_range(:boards_width, boards.width, index)
+      check_range(:boards_height, boards.height, index)
+    }
   }
 }
 

@@ -2,6 +2,8 @@ import ./samples { channel, gated, two_farms }
 
 test "a sound plan is accepted" { expect two_farms().check() succeeds }
 
+fn with_boards(boards: Boards) -> Sluice { Sluice { width: 1.0, boards } }
+
 fn with_number(field: Field, value: F64) -> Plan {
   var plan = two_farms()
   match field {
@@ -21,6 +23,8 @@ fn with_number(field: Field, value: F64) -> Plan {
     :offtake_width => plan.offtakes[1].width = value
     :offtake_sill_height => plan.offtakes[1].sill_height = value
     :offtake_ditch_depth => plan.offtakes[1].ditch_depth = value
+    :boards_width => plan.reaches[1].sluice = with_boards(Boards { width: value, height: 1.0 })
+    :boards_height => plan.reaches[1].sluice = with_boards(Boards { width: 3.0, height: value })
   }
 
   plan
@@ -46,8 +50,8 @@ test "each number has the range that trainers were given" {
     :reach_bank_height => (0.1, 20.0)
     :reach_roughness => (0.001, 0.2)
     :reach_drop => (-20.0, 20.0)
-    :sluice_width | :offtake_width => (0.01, 200.0)
-    :source_depth | :reach_start_depth | :offtake_ditch_depth => (0.0, 20.0)
+    :sluice_width | :offtake_width | :boards_width => (0.01, 200.0)
+    :source_depth | :reach_start_depth | :offtake_ditch_depth | :boards_height => (0.0, 20.0)
     :tail_weir_height | :sluice_sill_height | :offtake_sill_height => (0.0, 20.0)
   }
 }
@@ -55,6 +59,18 @@ test "each number has the range that trainers were given" {
 test "a canal needs a headgate" {
   expect Plan { reaches: [], source_depth: 1.0 }.check() fails :no_headgate
   expect Plan { reaches: [channel(100.0)], source_depth: 1.0 }.check() fails :no_headgate
+}
+
+test "the headgate can't have boards" {
+  var plan = two_farms()
+  plan.reaches[0].sluice = with_boards(Boards { width: 3.0, height: 1.0 })
+  expect plan.check() fails :boards_at_headgate
+}
+
+test "boards may be at either end of their ranges, even above the banks, but need some width" {
+  field = each(Field.boards_width, Field.boards_height)
+  expect with_number(field, each(field.low, field.high)).check() succeeds
+  expect with_number(:boards_width, 0.0).check() fails :out_of_range(_)
 }
 
 test "a reach can start full, but no fuller" {
@@ -91,6 +107,7 @@ test "a refusal says what's wrong" {
     (BadPlan.offtake_off_canal(4), "offtake 4 isn't at a point on any reach"),
     (BadPlan.too_many_cells, "the canal needs more than 100000 cells, so raise cell_length"),
     (BadPlan.too_many_offtakes, "a canal can't have more than 1000000 offtakes"),
+    (BadPlan.boards_at_headgate, "the headgate can't have boards"),
   )
 
   expect "{problem}" == words

@@ -3,6 +3,7 @@ part simulation_rules
 
 import ./approach { Approach, Tailwater, approach }
 import ./channel { Motion, Side, next_motion }
+import ./crossing { Flows }
 import ./gate { Gate, gravity }
 import ./grid { Grid, max_capacity }
 import ./ledger { Ledger, max_water, milliliters_per_cubic_meter }
@@ -20,12 +21,15 @@ pub type Simulation {
   pub readonly ledger: Ledger,
   // For each face, in the latest step.
   pub readonly motions: List<Motion>,
+  // For each face, how that flow was divided if it has a gate.
+  pub readonly gate_flows: List<Flows>,
   // For each offtake, in the latest step.
   pub readonly offtake_flows: List<F64>,
 }
   claim @ledger.stored.size == @grid.cells.size
   claim @ledger.delivered.size == @grid.outlets.size
   claim @motions.size == @grid.faces.size and @offtake_flows.size == @grid.outlets.size
+  claim @gate_flows.size == @grid.faces.size
   claim every motion in @motions { motion.is_bounded() }
 
 pub fn Simulation.new(plan: Plan) -> Simulation fails BadPlan {
@@ -39,8 +43,9 @@ pub fn Simulation.new(plan: Plan) -> Simulation fails BadPlan {
   grid = Grid(plan)
   ledger = Ledger(grid.cells.map(cell => cell.start_volume), grid.outlets.size)
   motions = List.filled(grid.faces.size, Motion {})
+  gate_flows = List.filled(grid.faces.size, Flows {})
   offtake_flows = List.filled(grid.outlets.size, 0.0)
-  Simulation { grid, ledger, motions, offtake_flows }
+  Simulation { grid, ledger, motions, gate_flows, offtake_flows }
 }
 
 pub fn Simulation.level(self, cell: Size) -> F64 {
@@ -77,7 +82,7 @@ fn Simulation.pool(self, cell: Size) -> Pool {
 }
 
 pub fn Simulation.set_sluice(edit self, face: Size, opening: F64) {
-  proved require face < @grid.faces.size and @grid.faces[face] is :sluice(_)
+  proved require face < @grid.faces.size and @grid.faces[face] is :sluice(_, _)
   claim @grid.moved_only_sluice(old @grid, face, opening) and @has_water_of(old self)
   claim if (old self).runs_downhill() { @runs_downhill() }
 
@@ -214,7 +219,7 @@ fn Simulation.cross_gates(edit self, micros: Micros) {
         (above, below) = (@grid.cells[face - 1], @grid.cells[face])
         stream = follow(stream, section, @motions[face], above, @ledger.stored[face - 1], below)
       }
-      :sluice(gate) | :weir(gate) => {
+      :sluice(gate, _) | :weir(gate) => {
         stream = @cross_gate(face, gate, @approach(face, gate, stream), micros)
       }
     }
@@ -240,7 +245,8 @@ fn Simulation.tailwater(self, face: Size) -> Tailwater? {
   }
 }
 
-// A gate passes what its law says, or more where fast water runs on. Returns the stream in the cell
+// A gate passes what its law says, or more where fast water runs on. So do its boards, but never
+// more. Returns the stream in the cell
 // below. That goes on under water that's backing the gate up, so that a pond there can drain first.
 fn Simulation.cross_gate(
   edit self,
@@ -251,13 +257,17 @@ fn Simulation.cross_gate(
 ) -> Stream? {
   proved require if face == 0 { arriving is none }
   proved require face < @grid.faces.size, if face == 0 { @has_room_for(micros) }
-  proved require @grid.faces[face] is :sluice(own) | :weir(own) and identical(own, gate)
+  proved require @grid.faces[face] is :sluice(own, _) | :weir(own) and identical(own, gate)
   claim @gained_at_most(old @ledger, if face == 0 { micros } else { 0 })
   claim if face > 0 or gate.opening <= 0.0 { @ledger.supplied == old @ledger.supplied }
-  claim if gate.opening <= 0.0 { @motions[face].flow == 0.0 }
+  claim if gate.opening <= 0.0 { @gate_flows[face].under == 0.0 }
   claim @will_run_downhill(face, micros)
   claim every other, motion in @motions {
     other == face or identical(motion, (old @motions)[other])
+  }
+
+  claim every other, flows in @gate_flows {
+    other == face or identical(flows, (old @gate_flows)[other])
   }
 
   claim every cell, volume in @ledger.stored {
@@ -265,7 +275,9 @@ fn Simulation.cross_gate(
   }
 
   (above, below) = (@pool_above(face), @pool_below(face))
-  wanted = volume_passed(gate, none, arriving, above, below, micros).total()
+  boards = @grid.faces[face].boards()
+  crossing = volume_passed(gate, boards, arriving, above, below, micros)
+  wanted = crossing.total()
   is_clear = arriving is not none and is_left_clear(gate, above, below, wanted, micros)
 
   // The water stays over the sill, so there's enough for all that's wanted.
@@ -274,8 +286,10 @@ fn Simulation.cross_gate(
 
   moved = @ledger.cross(face, wanted)
   prove moved == wanted
-  flow = flow_of(moved, micros)
-  spread = if @grid.faces[face] is :sluice(_) { gate.width } else { 0.0 }
+  flows = crossing.flows(micros)
+  @gate_flows[face] = flows
+  flow = flows.total()
+  spread = if @grid.faces[face] is :sluice(_, _) { gate.width } else { 0.0 }
   @motions[face] = Motion { velocity: @exit_velocity(face, flow, micros), flow, spread }
 
   fast = try arriving

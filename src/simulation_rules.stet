@@ -5,6 +5,7 @@ part of simulation
 pub spec fn Simulation.has_water_of(self, other: Simulation) -> Bool {
   identical(@ledger, other.ledger)
     and identical(@motions, other.motions)
+    and identical(@gate_flows, other.gate_flows)
     and identical(@offtake_flows, other.offtake_flows)
 }
 
@@ -25,7 +26,8 @@ pub spec fn Simulation.runs_downhill(self) -> Bool {
 
 spec fn Simulation.faces_run_downhill(self) -> Bool {
   every index, face in @grid.faces {
-    face.runs_downhill(@motions[index].flow, @level_above(index), @level_below(index))
+    (flow, above, below) = (@motions[index].flow, @level_above(index), @level_below(index))
+    face.runs_downhill(flow, above, below) and face.divides(flow, @gate_flows[index], above, below)
   }
 }
 
@@ -57,6 +59,7 @@ spec fn Simulation.will_run_downhill(self, face: Int, micros: Micros) -> Bool {
   }
 
   @grid.faces[face].runs_downhill(@motions[face].flow, above, below)
+    and @grid.faces[face].divides(@motions[face].flow, @gate_flows[face], above, below)
 }
 
 spec fn Simulation.final_level(self, cell: Int, micros: Micros) -> F64 {
@@ -111,8 +114,8 @@ pub spec fn Simulation.closed_gates_show_no_flow(self) -> Bool {
 
 // This and the next are about the gates above `end`, which is a face or a cell.
 spec fn Simulation.closed_sluices_show_no_flow(self, end: Int) -> Bool {
-  every face, motion in @motions {
-    if face < end and @grid.is_closed(face) { motion.flow == 0.0 }
+  every face, flows in @gate_flows {
+    if face < end and @grid.is_closed(face) { flows.under == 0.0 }
   }
 }
 
