@@ -1,16 +1,18 @@
 // Simulates water moving through an irrigation canal, for a training program in C.
 //
 // Lengths and levels are in meters, flows in cubic meters a second, and volumes in milliliters.
-// A sluice goes by the index of the reach that it heads, and an offtake by its index in the plan.
+// A sluice and its boards go by the index of the reach that they head, and an offtake by its index
+// in the plan.
 
 // A panic would abort the trainer in the middle of a lesson.
 must not panic
 must terminate
 
-import ./src/gate { Gate, Regime }
+import ./src/gate { BoardsState, Gate, Regime, weir }
+import ./src/grid { weir_beside }
 import ./src/ledger { Ledger, max_water, total }
 import ./src/passage { volume_passed }
-import ./src/plan { BadPlan, Plan, max_height }
+import ./src/plan { BadPlan, Boards, Plan, max_height }
 import ./src/simulation { Simulation }
 import ./src/units
 
@@ -32,6 +34,7 @@ pub type BadRequest =
   | bad_opening
   | negative_time
   | lesson_too_long
+  | no_such_boards
 
 BadRequest is Shown {
   fn text(self) -> Text {
@@ -41,6 +44,7 @@ BadRequest is Shown {
       :bad_opening => "an opening must be from 0 to {max_height} meters"
       :negative_time => "time can't go backward"
       :lesson_too_long => "a lesson can't last more than {max_days} days"
+      :no_such_boards => "there are no boards at the head of that reach"
     }
   }
 }
@@ -111,6 +115,13 @@ fn Canal.find_sluice(self, reach: Int) -> (Size, Gate) fails BadRequest {
   face = @simulation.grid.heads.get(reach) else fail :no_such_sluice
   :sluice(gate, _) = @simulation.grid.faces[face] else fail :no_such_sluice
   (face, gate)
+}
+
+// Returns the boards at the head of a reach, with their face and the gate beside them.
+fn Canal.find_boards(self, reach: Int) -> (Size, Gate, Boards) fails BadRequest {
+  face = @simulation.grid.heads.get(reach) else fail :no_such_boards
+  :sluice(gate, some(boards)) = @simulation.grid.faces[face] else fail :no_such_boards
+  (face, gate, boards)
 }
 
 // Lets time pass. The water moves each time that the lesson's clock reaches a whole second, so it
@@ -422,6 +433,76 @@ fn read_gate(
     regime,
     opening: gate.opening,
     sill: gate.sill,
+    upstream_level,
+    downstream_level,
+    flow,
+  }
+}
+
+// Boards, and the water at them.
+pub data BoardsReading {
+  state: BoardsState,
+  height: F64,
+  // The level of their top.
+  top: F64,
+  upstream_level: F64,
+  downstream_level: F64,
+  // What goes over them. Downstream is positive.
+  flow: F64,
+}
+
+// Whether the state is the one that the reading's own numbers give. The width plays no part in it.
+spec fn BoardsReading.has_its_state(self) -> Bool {
+  @state == weir(1.0, @top).state_as_boards(@upstream_level, @downstream_level)
+}
+
+// Reads the boards beside the sluice at the head of a reach.
+export fn Canal.boards(self, reach: Int) -> BoardsReading fails BadRequest {
+  claim succeeds == @simulation.grid.has_boards(reach)
+  claim if succeeds { result.has_its_state() }
+
+  // They stand on the sluice's sill, between the same two levels.
+  claim if succeeds {
+    gate = @sluice(reach)
+    identical(result.top, gate.sill + result.height)
+      and identical(result.upstream_level, gate.upstream_level)
+      and identical(result.downstream_level, gate.downstream_level)
+  }
+
+  // What passes the check is what goes under plus what goes over, and they never run opposite ways.
+  claim if succeeds {
+    (under, over) = (@sluice(reach).flow, result.flow)
+    @profile()[@simulation.grid.heads[reach]].inflow == under + over
+      and not (under > 0.0 and over < 0.0)
+      and not (under < 0.0 and over > 0.0)
+  }
+
+  // Whichever way the water runs, it comes from the higher side.
+  claim if succeeds and result.flow > 0.0 { result.upstream_level > result.downstream_level }
+  claim if succeeds and result.flow < 0.0 { result.downstream_level > result.upstream_level }
+
+  (face, gate, boards) = @find_boards(reach)
+  (above, below) = (@simulation.level_above(face), @simulation.level(face))
+  read_boards(
+    weir_beside(gate, boards),
+    boards.height,
+    above,
+    below,
+    @simulation.gate_flows[face].over,
+  )
+}
+
+fn read_boards(
+  crest: Gate,
+  height: F64,
+  upstream_level: F64,
+  downstream_level: F64,
+  flow: F64,
+) -> BoardsReading {
+  BoardsReading {
+    state: crest.state_as_boards(upstream_level, downstream_level),
+    height,
+    top: crest.sill,
     upstream_level,
     downstream_level,
     flow,

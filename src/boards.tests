@@ -1,5 +1,6 @@
 // Plays lessons on canals whose checks have boards.
 import ../canal { Canal }
+import ./gate { weir }
 import ./plan { Boards, Offtake, Plan, Reach, Sluice }
 
 fn Canal.run(edit self, time: Duration) { @advance(time.micros()) }
@@ -33,7 +34,8 @@ test "the whole flow goes over the boards beside a closed gate, and none of it i
   canal.run(6h)
 
   expect (canal.sluice(1).regime, canal.sluice(1).flow) == (:closed, 0.0)
-  expect is_about(canal.profile()[40].inflow, 1.481)
+  expect canal.boards(1).state == :free and is_about(canal.boards(1).flow, 1.481)
+  expect canal.profile()[40].inflow == canal.boards(1).flow
   expect canal.pool(0).is_near(1.441, 0.002)
   expect canal.accounts().spilled == 0
 }
@@ -49,4 +51,96 @@ test "it all spills without boards, and just the same with boards above the bank
   bare.run(100s)
   expect is_about(F64(bare.accounts().spilled - before) / 100e6, 1.481)
   expect bare.pool(0).is_near(1.8, 0.002)
+}
+
+// The check's gate is open too, and there's a farm just above it.
+fn shared_check() -> Canal {
+  farm = Offtake { reach: 0, distance: 2000.0, width: 0.6, sill_height: 0.8 }
+  var canal = checked_canal(usual_boards, [farm])
+  canal.set_offtake(0, 0.2)
+  canal.set_sluice(1, 0.3)
+  canal.run(6h)
+  canal
+}
+
+fn Canal.expect_shares(self, pool: F64, under: F64, over: F64, farm: F64) {
+  expect @pool(0).is_near(pool, 0.002)
+  expect @sluice(1).regime == :free and is_about(@sluice(1).flow, under)
+  expect @boards(1).state == :free and is_about(@boards(1).flow, over)
+  expect @offtake(0).gate.regime == :free and is_about(@offtake(0).gate.flow, farm)
+}
+
+test "gate, boards and farm draw at one level, and the boards take most of any extra water" {
+  set_time_limit(120s)
+  var canal = shared_check()
+  canal.expect_shares(1.210, 0.821, 0.486, 0.174)
+
+  (cells, boards) = (canal.profile(), canal.boards(1))
+  expect is_about(cells[40].inflow, 1.307)
+  expect (boards.height, boards.top) == (1.0, cells[39].bed + 1.0)
+  expect (boards.upstream_level, boards.downstream_level) == (cells[39].level, cells[40].level)
+
+  canal.set_sluice(0, 0.24)
+  canal.run(6h)
+  canal.expect_shares(1.274, 0.847, 0.727, 0.192)
+}
+
+// A chute that carries 2.864 m³/s at a depth of 0.463 m, and ends at a check with wide boards.
+fn checked_chute(height: F64, cell_length: F64) -> Canal {
+  chute = Reach { length: 500.0, width: 2.0, slope: 0.01, bank_height: 1.5, roughness: 0.015 }
+  reaches: List<Reach> = [
+    Reach { ..chute, sluice: Sluice { width: 2.0 } },
+    Reach { ..chute, bank_height: 0.9 },
+    Reach {
+      ..chute,
+      drop: 1.0,
+      sluice: Sluice { width: 2.0, boards: Boards { width: 8.0, height } },
+    },
+  ]
+
+  var canal = Canal(Plan { reaches, source_depth: 2.0, cell_length })
+  canal.set_sluice(0, 0.4)
+  canal
+}
+
+fn Canal.expect_no_spill(edit self) {
+  before = @accounts().spilled
+  @run(100s)
+  expect @accounts().spilled == before
+}
+
+test "boards take what a lip holds back of a chute, which runs on when the gate is lifted" {
+  set_time_limit(120s)
+  var canal = checked_chute(0.5, each(10.0, 50.0))
+  canal.set_sluice(2, 0.2)
+  canal.run(1h)
+  expect canal.pool(1).is_near(0.779, 0.002)
+  expect is_about(canal.sluice(2).flow, 0.876) and is_about(canal.boards(2).flow, 1.988)
+  canal.expect_no_spill()
+
+  canal.set_sluice(2, 5.0)
+  canal.run(1h)
+  expect canal.sluice(2).regime == :clear and is_about(canal.sluice(2).flow, 2.864)
+  expect canal.pool(1).is_near(0.463, 0.002)
+  expect (canal.boards(2).state, canal.boards(2).flow) == (:dry, 0.0)
+  canal.expect_no_spill()
+}
+
+test "boards that are lower than fast water go by its level, and the rest runs on" {
+  set_time_limit(120s)
+  var canal = checked_chute(each(0.0, 0.3), each(10.0, 50.0))
+  canal.set_sluice(2, 5.0)
+  canal.run(1h)
+
+  (gate, boards) = (canal.sluice(2), canal.boards(2))
+  expect is_about(
+    boards.flow,
+    weir(8.0, boards.top).flow(boards.upstream_level, boards.downstream_level),
+  )
+  expect is_about(gate.flow + boards.flow, 2.864)
+
+  // It keeps the chute's speed, and gains no more than it would by falling to the cell's depth.
+  speed = gate.flow / (2.0 * canal.pool(1))
+  expect speed >= 2.864 / (2.0 * 0.463)
+  expect canal.pool(1) + speed * speed / (2.0 * 9.81) <= 0.951
 }

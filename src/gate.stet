@@ -21,6 +21,16 @@ pub type Regime =
   // The water below covers the jet, so the higher it stands, the less gets through.
   | drowned
 
+// How boards meet the water.
+pub type BoardsState =
+  // Neither level is over their top, and they pass nothing.
+  | dry
+  // The water falls over them, and the lower level has no effect on the flow.
+  | free
+  // The lower level is over their top by more than about 0.717 of the higher one's depth there, and
+  // holds the flow back.
+  | drowned
+
 // A vertical sluice gate. `sill` is a level, and `opening` is the gap between the sill and the lip.
 pub data Gate { width: F64, sill: F64, opening: F64 = 0.0 }
 
@@ -36,6 +46,18 @@ pub fn Gate.regime(self, upstream: F64, downstream: F64) -> Regime {
   (head, tail) = @depths(upstream, downstream)
   if @opening <= 0.0 { return :closed }
   if head <= @opening { return :clear }
+  if tail > drowning_depth(head, @jet_depth(head)) { :drowned } else { :free }
+}
+
+// Judges a weir, whose regime as a gate is always clear.
+pub fn Gate.state_as_boards(self, upstream: F64, downstream: F64) -> BoardsState {
+  claim (result is :dry) == not (upstream > @sill or downstream > @sill)
+  claim if result is :drowned { upstream > @sill and downstream > @sill }
+
+  if not (upstream > @sill or downstream > @sill) { return :dry }
+  if not (upstream > @sill and downstream > @sill) { return :free }
+
+  (head, tail) = @depths(upstream, downstream)
   if tail > drowning_depth(head, @jet_depth(head)) { :drowned } else { :free }
 }
 

@@ -182,3 +182,27 @@ test "a vanishing opening or depth passes nothing" {
   tail = each(-1.0, -tiny / 4.0, 0.0, tiny / 2.0, head / 2.0, 0.99 * head)
   expect Gate { width: 200.0, sill: 0.0, opening }.volume(head, tail, 1_000_000) == 0
 }
+
+test "boards are dry, free or drowned by the levels on both sides, whichever is higher" {
+  (high, low, state) = each(
+    (10.0, 10.0, BoardsState.dry),
+    (9.9, 5.0, BoardsState.dry),
+    (10.001, 10.0, BoardsState.free),
+    (12.0, 5.0, BoardsState.free),
+    (12.0, 11.433, BoardsState.free),
+    (12.0, 11.435, BoardsState.drowned),
+    (10.1, 10.1, BoardsState.drowned),
+  )
+
+  boards = weir(3.0, 10.0)
+  expect (boards.state_as_boards(high, low), boards.state_as_boards(low, high)) == (state, state)
+}
+
+test "backing boards up slows them just when they read drowned" {
+  boards = weir(3.0, 0.0)
+  for millimeters in 0..=1000 {
+    tail = F64(millimeters) / 1000.0
+    is_held_back = boards.flow(1.0, tail) < boards.flow(1.0, -1.0)
+    expect is_held_back == (boards.state_as_boards(1.0, tail) is :drowned)
+  }
+}
