@@ -26,6 +26,10 @@ const max_micros = max_days * 86_400 * micros_per_second
 pub type Canal { simulation: Simulation, micros: Int where 0 <= it <= max_micros }
   claim @simulation.is_within_banks() and @simulation.runs_downhill()
   claim @simulation.has_room_for(max_micros - @micros / micros_per_second * micros_per_second)
+  // Only a new height can leave water shown crossing boards from below their top.
+  claim every pub method except [set_boards] {
+    if (old @simulation).tops_its_boards() { @simulation.tops_its_boards() }
+  }
 
 // Why a call on a canal was refused. The canal is left as it was.
 pub type BadRequest =
@@ -35,6 +39,7 @@ pub type BadRequest =
   | negative_time
   | lesson_too_long
   | no_such_boards
+  | bad_height
 
 BadRequest is Shown {
   fn text(self) -> Text {
@@ -45,6 +50,7 @@ BadRequest is Shown {
       :negative_time => "time can't go backward"
       :lesson_too_long => "a lesson can't last more than {max_days} days"
       :no_such_boards => "there are no boards at the head of that reach"
+      :bad_height => "a height must be from 0 to {max_height} meters"
     }
   }
 }
@@ -58,7 +64,9 @@ export fn describe_bad_request(problem: BadRequest) -> Text { "{problem}" }
 // Builds a canal, with all of its gates closed and its water at rest. It keeps none of the plan.
 export fn Canal.new(plan: Plan) -> Canal fails BadPlan {
   claim succeeds == plan.is_sound()
-  claim if succeeds { result.simulation.grid.has_gates_of(plan) }
+  claim if succeeds {
+    result.simulation.grid.has_gates_of(plan) and result.simulation.tops_its_boards()
+  }
 
   Canal { simulation: Simulation(plan), micros: 0 }
 }
@@ -87,6 +95,25 @@ export fn Canal.set_sluice(edit self, reach: Int, opening: F64) fails BadRequest
   @simulation.set_sluice(face, opening)
 }
 
+// Sets how far the top of a check's boards is above the sill of its sluice.
+export fn Canal.set_boards(edit self, reach: Int, height: F64) fails BadRequest {
+  spec before = old @simulation
+  claim succeeds == (before.grid.has_boards(reach) and 0.0 <= height <= 20.0)
+  claim if fails { identical(self, old self) }
+
+  // It moves just those boards, and no water.
+  claim @simulation.has_water_of(before) and @micros == old @micros
+  claim if succeeds {
+    @simulation.grid.moved_only_boards(before.grid, before.grid.heads[reach], height)
+  }
+
+  claim if succeeds { identical(@boards(reach).height, height) }
+
+  (face, _, _) = @find_boards(reach)
+  check_height(height)
+  @simulation.set_boards(face, height)
+}
+
 // Sets the gap under an offtake's gate.
 export fn Canal.set_offtake(edit self, offtake: Int, opening: F64) fails BadRequest {
   spec before = old @simulation
@@ -108,6 +135,10 @@ export fn Canal.set_offtake(edit self, offtake: Int, opening: F64) fails BadRequ
 
 fn check_opening(opening: F64) fails BadRequest {
   if not 0.0 <= opening <= max_height { fail :bad_opening }
+}
+
+fn check_height(height: F64) fails BadRequest {
+  if not 0.0 <= height <= max_height { fail :bad_height }
 }
 
 // Returns the sluice at the head of a reach, and its face.
@@ -163,6 +194,9 @@ export fn Canal.advance(edit self, microseconds: Int) fails BadRequest {
     }
   }
 
+  // Once the water has moved, none is shown crossing boards from below their top.
+  claim if succeeds and has_moved { @simulation.tops_its_boards() }
+
   // A cell's spill only grows if some step of this advance left it full to its banks.
   claim @simulation.spilled_only_in_full_steps(old @simulation.ledger)
 
@@ -185,6 +219,7 @@ export fn Canal.advance(edit self, microseconds: Int) fails BadRequest {
     invariant @simulation.spilled_only_in_full_steps(old @simulation.ledger)
     invariant @simulation.is_within_banks() and @simulation.runs_downhill()
     invariant done == 0 or @simulation.closed_gates_show_no_flow()
+    invariant done == 0 or @simulation.tops_its_boards()
 
     @simulation.run_second()
   }
@@ -439,7 +474,8 @@ fn read_gate(
   }
 }
 
-// Boards, and the water at them.
+// Boards, and the water at them. A new setting shows at once in `height`, `top` and `state`, and in
+// `flow` once the water has moved.
 pub data BoardsReading {
   state: BoardsState,
   height: F64,
@@ -480,6 +516,12 @@ export fn Canal.boards(self, reach: Int) -> BoardsReading fails BadRequest {
   // Whichever way the water runs, it comes from the higher side.
   claim if succeeds and result.flow > 0.0 { result.upstream_level > result.downstream_level }
   claim if succeeds and result.flow < 0.0 { result.downstream_level > result.upstream_level }
+
+  // Unless a height was set since the water last moved, it comes from above their top too.
+  claim if succeeds and @simulation.tops_its_boards() {
+    (if result.flow > 0.0 { result.upstream_level > result.top })
+      and (if result.flow < 0.0 { result.downstream_level > result.top })
+  }
 
   (face, gate, boards) = @find_boards(reach)
   (above, below) = (@simulation.level_above(face), @simulation.level(face))

@@ -129,6 +129,7 @@ test "a refused request is put into words" {
     (BadRequest.negative_time, "time can't go backward"),
     (BadRequest.lesson_too_long, "a lesson can't last more than 1000 days"),
     (BadRequest.no_such_boards, "there are no boards at the head of that reach"),
+    (BadRequest.bad_height, "a height must be from 0 to 20 meters"),
   )
 
   expect describe_bad_request(problem) == words

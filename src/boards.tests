@@ -1,5 +1,5 @@
 // Plays lessons on canals whose checks have boards.
-import ../canal { Canal }
+import ../canal { BoardsReading, Canal }
 import ./gate { weir }
 import ./plan { Boards, Offtake, Plan, Reach, Sluice }
 
@@ -83,6 +83,74 @@ test "gate, boards and farm draw at one level, and the boards take most of any e
   canal.set_sluice(0, 0.24)
   canal.run(6h)
   canal.expect_shares(1.274, 0.847, 0.727, 0.192)
+}
+
+test "a new height shows at once and moves no water, and then the pool rises to it" {
+  set_time_limit(120s)
+  var canal = shared_check()
+  before = copy canal
+  canal.set_boards(1, 1.4)
+
+  top = before.sluice(1).sill + 1.4
+  expect canal.boards(1) == BoardsReading { ..before.boards(1), height: 1.4, top, state: :dry }
+  expect (canal.sluice(1), canal.offtake(0)) == (before.sluice(1), before.offtake(0))
+  expect (canal.profile(), canal.accounts()) == (before.profile(), before.accounts())
+
+  var skipped = copy canal
+  canal.run(1s)
+  expect canal.boards(1).flow == 0.0
+
+  for _ in 0..30_000 { canal.run(700ms) }
+  canal.run(599s)
+  canal.expect_shares(1.545, 0.946, 0.279, 0.256)
+
+  skipped.run(6h)
+  expect skipped == canal
+}
+
+test "water runs back over boards until it's down to their top, or level" {
+  set_time_limit(120s)
+  flat = Reach { length: 500.0, width: 3.0, slope: 0.0, bank_height: 1.8, roughness: 0.02 }
+  reaches: List<Reach> = [
+    Reach { ..flat, start_depth: 0.2, sluice: Sluice { width: 2.0 } },
+    Reach { ..flat, start_depth: 1.4, sluice: Sluice { width: 1.0, boards: usual_boards } },
+  ]
+
+  var canal = Canal(Plan { reaches, source_depth: 2.0, tail_weir_height: 3.0 })
+  canal.run(10s)
+  expect canal.boards(1).state == :free and canal.boards(1).flow < 0.0
+
+  canal.run(6h)
+  expect canal.boards(1).upstream_level.is_near(0.6, 0.005)
+  expect canal.boards(1).downstream_level.is_near(1.0, 0.005)
+
+  canal.set_boards(1, 0.5)
+  canal.run(6h)
+  expect canal.boards(1).state == :drowned
+  expect canal.boards(1).upstream_level.is_near(0.8, 0.01)
+  expect canal.boards(1).downstream_level.is_near(0.8, 0.01)
+  expect canal.accounts().stored == canal.accounts().initial
+}
+
+test "a bad height is refused, as are boards that aren't there, and nothing changes" {
+  var canal = checked_chute(0.5, 50.0)
+  before = copy canal
+  for height in [-0.001, 20.001, F64.nan(), F64.infinity()] {
+    expect canal.set_boards(2, height) fails :bad_height
+  }
+
+  for reach in [-1, 0, 1, 3] {
+    expect canal.set_boards(reach, 1.0) fails :no_such_boards
+    expect canal.boards(reach) fails :no_such_boards
+  }
+
+  expect canal == before
+  expect checked_canal(none).boards(1) fails :no_such_boards
+
+  for height in [0.0, 20.0] {
+    canal.set_boards(2, height)
+    expect canal.boards(2).height == height
+  }
 }
 
 // A chute that carries 2.864 m³/s at a depth of 0.463 m, and ends at a check with wide boards.

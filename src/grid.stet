@@ -84,6 +84,11 @@ pub spec fn Face.divides(self, flow: F64, parts: Flows, above: F64, below: F64) 
   }
 }
 
+// Whether what goes over any boards comes from above their top.
+pub spec fn Face.is_topped_by(self, parts: Flows, above: F64, below: F64) -> Bool {
+  if @boards() is some(crest) { crest.allows(parts.over, above, below) }
+}
+
 // Whether a cell can lie between two faces. It can't have a gate at both ends.
 pub spec fn Cell.fits_between(self, upper: Face, lower: Face) -> Bool {
   upper.stands_on(self) and lower.stands_on(self) and (upper is :open(_) or lower is :open(_))
@@ -171,6 +176,14 @@ pub fn Grid.set_sluice(edit self, face: Size, opening: F64) {
   @faces[face] = :sluice(Gate { ..gate, opening }, boards)
 }
 
+pub fn Grid.set_boards(edit self, face: Size, height: F64) {
+  proved require face < @faces.size and @faces[face] is :sluice(_, some(_)), height >= 0.0
+  claim @moved_only_boards(old self, face, height)
+
+  :sluice(gate, some(boards)) = @faces[face] else never
+  @faces[face] = :sluice(gate, Boards { ..boards, height })
+}
+
 pub fn Grid.set_offtake(edit self, offtake: Size, opening: F64) {
   proved require offtake < @outlets.size
   claim @moved_only_offtake(old self, offtake, opening)
@@ -187,6 +200,17 @@ pub spec fn Grid.moved_only_sluice(self, before: Grid, face: Int, opening: F64) 
       @faces,
       before.faces.with_item_at(face, :sluice(Gate { ..gate, opening }, boards)),
     )
+}
+
+// The same, for the height of its boards.
+pub spec fn Grid.moved_only_boards(self, before: Grid, face: Int, height: F64) -> Bool {
+  @has_layout_of(before)
+    and identical(@outlets, before.outlets)
+    and before.faces.get(face) is some(:sluice(gate, some(boards)))
+    and identical(@faces, before.faces.with_item_at(face, :sluice(gate, Boards {
+      ..boards,
+      height,
+    })))
 }
 
 // The same, for an offtake.

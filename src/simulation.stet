@@ -35,7 +35,7 @@ pub type Simulation {
 pub fn Simulation.new(plan: Plan) -> Simulation fails BadPlan {
   claim succeeds == plan.is_sound()
   claim if succeeds { result.grid.has_gates_of(plan) and result.is_within_banks() }
-  claim if succeeds { result.runs_downhill() }
+  claim if succeeds { result.runs_downhill() and result.tops_its_boards() }
   claim if succeeds {
     result.ledger.initial <= max_cells * max_capacity and result.ledger.supplied == 0
   }
@@ -85,14 +85,24 @@ pub fn Simulation.set_sluice(edit self, face: Size, opening: F64) {
   proved require face < @grid.faces.size and @grid.faces[face] is :sluice(_, _)
   claim @grid.moved_only_sluice(old @grid, face, opening) and @has_water_of(old self)
   claim if (old self).runs_downhill() { @runs_downhill() }
+  claim if (old self).tops_its_boards() { @tops_its_boards() }
 
   @grid.set_sluice(face, opening)
+}
+
+pub fn Simulation.set_boards(edit self, face: Size, height: F64) {
+  proved require face < @grid.faces.size and @grid.faces[face] is :sluice(_, some(_)), height >= 0.0
+  claim @grid.moved_only_boards(old @grid, face, height) and @has_water_of(old self)
+  claim if (old self).runs_downhill() { @runs_downhill() }
+
+  @grid.set_boards(face, height)
 }
 
 pub fn Simulation.set_offtake(edit self, offtake: Size, opening: F64) {
   proved require offtake < @grid.outlets.size
   claim @grid.moved_only_offtake(old @grid, offtake, opening) and @has_water_of(old self)
   claim if (old self).runs_downhill() { @runs_downhill() }
+  claim if (old self).tops_its_boards() { @tops_its_boards() }
 
   @grid.set_offtake(offtake, opening)
 }
@@ -102,7 +112,7 @@ pub fn Simulation.run_second(edit self) {
   proved require @has_room_for(micros_per_second)
   claim @gained_at_most(old @ledger, micros_per_second)
   claim identical(@grid, old @grid)
-  claim @runs_downhill()
+  claim @runs_downhill() and @tops_its_boards()
   claim @is_within_banks() and @spilled_only_in_full_steps(old @ledger)
   claim @closed_gates_passed_nothing(old @ledger) and @closed_gates_show_no_flow()
 
@@ -114,6 +124,7 @@ pub fn Simulation.run_second(edit self) {
     invariant left == micros_per_second or @closed_gates_show_no_flow()
     invariant @spilled_only_in_full_steps(old @ledger)
     invariant left == micros_per_second or (@is_within_banks() and @runs_downhill())
+    invariant left == micros_per_second or @tops_its_boards()
     decreases left
 
     micros = step_length(left, @crossing_rate())
@@ -151,7 +162,7 @@ fn Simulation.step(edit self, micros: Micros) {
   claim @gained_at_most(old @ledger, micros)
   claim @spilled_only_when_full(old @ledger)
   claim @closed_gates_passed_nothing(old @ledger) and @closed_gates_show_no_flow()
-  claim @runs_downhill()
+  claim @runs_downhill() and @tops_its_boards()
 
   @accelerate(micros)
   @cross_open_faces(micros)

@@ -31,6 +31,14 @@ spec fn Simulation.faces_run_downhill(self) -> Bool {
   }
 }
 
+// Whether what's shown going over boards comes from above their top. Raising them undoes this until
+// the water next moves.
+pub spec fn Simulation.tops_its_boards(self) -> Bool {
+  every index, face in @grid.faces {
+    face.is_topped_by(@gate_flows[index], @level_above(index), @level_below(index))
+  }
+}
+
 spec fn Simulation.level_below(self, face: Int) -> F64 {
   require 0 <= face <= @grid.cells.size
 
@@ -60,6 +68,7 @@ spec fn Simulation.will_run_downhill(self, face: Int, micros: Micros) -> Bool {
 
   @grid.faces[face].runs_downhill(@motions[face].flow, above, below)
     and @grid.faces[face].divides(@motions[face].flow, @gate_flows[face], above, below)
+    and @grid.faces[face].is_topped_by(@gate_flows[face], above, below)
 }
 
 spec fn Simulation.final_level(self, cell: Int, micros: Micros) -> F64 {
