@@ -27,7 +27,7 @@ pub type Canal { simulation: Simulation, micros: Int where 0 <= it <= max_micros
   claim @simulation.is_within_banks() and @simulation.runs_downhill()
   claim @simulation.has_room_for(max_micros - @micros / micros_per_second * micros_per_second)
   // Only a new height can leave water shown crossing boards from below their top.
-  claim every pub method except [set_boards] {
+  claim every pub method except [set_boards, set_tail_weir] {
     if (old @simulation).tops_its_boards() { @simulation.tops_its_boards() }
   }
 
@@ -112,6 +112,21 @@ export fn Canal.set_boards(edit self, reach: Int, height: F64) fails BadRequest 
   (face, _, _) = @find_boards(reach)
   check_height(height)
   @simulation.set_boards(face, height)
+}
+
+// Sets how far the tail weir's crest is above the last cell's bed.
+export fn Canal.set_tail_weir(edit self, height: F64) fails BadRequest {
+  spec before = old @simulation
+  claim succeeds == (0.0 <= height <= 20.0)
+  claim if fails { identical(self, old self) }
+
+  // It moves just that weir, and no water.
+  claim @simulation.has_water_of(before) and @micros == old @micros
+  claim if succeeds { @simulation.grid.moved_only_tail_weir(before.grid, height) }
+  claim if succeeds { identical(@tail_weir().height, height) }
+
+  check_height(height)
+  @simulation.set_tail_weir(height)
 }
 
 // Sets the gap under an offtake's gate.
@@ -340,10 +355,15 @@ export fn Canal.profile(self) -> List<CellReading> {
       and if @simulation.is_full(index) { cell.level >= cell.bank - 1e-4 }
   }
 
-  // The sluice or weir below each cell runs downhill, and from above its sill or crest.
+  // The sluice or weir below each cell runs downhill, and from above its sill or crest. For
+  // the tail weir's crest, that's unless a height was set since the water last moved.
   claim every index, cell in result {
     below = if index + 1 < result.size { result[index + 1].level } else { cell.bed }
-    @simulation.grid.faces[index + 1].runs_downhill(cell.outflow, cell.level, below)
+    if index + 1 < result.size or @simulation.tops_its_boards() {
+      @simulation.grid.faces[index + 1].runs_downhill(cell.outflow, cell.level, below)
+    } else {
+      not cell.outflow < 0.0 and if cell.outflow > 0.0 { cell.level > below }
+    }
   }
 
   claim every index in 1..result.size { identical(result[index].inflow, result[index - 1].outflow) }
@@ -532,6 +552,29 @@ export fn Canal.boards(self, reach: Int) -> BoardsReading fails BadRequest {
     below,
     @simulation.gate_flows[face].over,
   )
+}
+
+// Reads the tail weir, as boards. Its lower level is the last cell's bed.
+export fn Canal.tail_weir(self) -> BoardsReading {
+  claim result.has_its_state() and result.state is not :drowned
+
+  // It shows the same water as the profile does.
+  spec last_cell = @profile()[@simulation.grid.cells.size - 1]
+  claim identical(result.top, last_cell.bed + result.height)
+  claim identical(result.upstream_level, last_cell.level)
+  claim identical(result.downstream_level, last_cell.bed)
+  claim identical(result.flow, last_cell.outflow)
+
+  // Unless a height was set since the water last moved, its water comes from above its top.
+  claim if @simulation.tops_its_boards() and result.flow > 0.0 {
+    result.upstream_level > result.top
+  }
+
+  grid = @simulation.grid
+  face = grid.cells.size
+  :weir(crest) = grid.faces[face] else never
+  (above, below) = (@simulation.level_above(face), grid.cells[face - 1].bed)
+  read_boards(crest, grid.tail_weir_height, above, below, @simulation.motions[face].flow)
 }
 
 fn read_boards(

@@ -108,6 +108,30 @@ test "a new height shows at once and moves no water, and then the pool rises to 
   expect skipped == canal
 }
 
+test "the tail weir is set and read as boards are" {
+  set_time_limit(120s)
+  var canal = checked_canal(usual_boards)
+  expect (canal.tail_weir().height, canal.tail_weir().state) == (0.5, :dry)
+  canal.run(6h)
+  expect canal.tail_weir().state == :free and is_about(canal.tail_weir().flow, 1.481)
+  expect canal.pool(1).is_near(0.941, 0.002)
+
+  before = copy canal
+  canal.set_tail_weir(1.2)
+  bed = canal.profile()[79].bed
+  expect canal.tail_weir()
+    == BoardsReading { ..before.tail_weir(), height: 1.2, top: bed + 1.2, state: :dry }
+  expect canal.tail_weir().downstream_level == bed
+  expect (canal.profile(), canal.boards(1)) == (before.profile(), before.boards(1))
+
+  canal.run(1s)
+  expect (canal.tail_weir().state, canal.tail_weir().flow) == (:dry, 0.0)
+
+  canal.run(6h)
+  expect canal.tail_weir().state == :free and is_about(canal.tail_weir().flow, 1.481)
+  expect canal.pool(1).is_near(1.641, 0.002)
+}
+
 test "water runs back over boards until it's down to their top, or level" {
   set_time_limit(120s)
   flat = Reach { length: 500.0, width: 3.0, slope: 0.0, bank_height: 1.8, roughness: 0.02 }
@@ -137,6 +161,7 @@ test "a bad height is refused, as are boards that aren't there, and nothing chan
   before = copy canal
   for height in [-0.001, 20.001, F64.nan(), F64.infinity()] {
     expect canal.set_boards(2, height) fails :bad_height
+    expect canal.set_tail_weir(height) fails :bad_height
   }
 
   for reach in [-1, 0, 1, 3] {
@@ -149,7 +174,8 @@ test "a bad height is refused, as are boards that aren't there, and nothing chan
 
   for height in [0.0, 20.0] {
     canal.set_boards(2, height)
-    expect canal.boards(2).height == height
+    canal.set_tail_weir(height)
+    expect (canal.boards(2).height, canal.tail_weir().height) == (height, height)
   }
 }
 

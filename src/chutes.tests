@@ -93,6 +93,17 @@ test "it ponds at a crest that's too high for its energy, or a gate that's too n
   expect canal.accounts().spilled == 0
 }
 
+test "it ponds when the tail weir is raised, and runs on when that's lowered again" {
+  var canal = ChuteLesson { bank_height: 2.0 }.start(50.0)
+  canal.set_tail_weir(0.3)
+  canal.run(1h)
+  expect canal.foot_of_chute().depth().is_near(1.196, 0.01)
+
+  canal.set_tail_weir(0.01)
+  canal.run(1h)
+  canal.expect_to_run_on()
+}
+
 test "a full pool below backs it up, and it all spills" {
   below = Reach { ..behind_sluice(2.0), length: 100.0, slope: 0.0, bank_height: 3.0 }
   var canal = ChuteLesson { below, tail_weir_height: 5.0 }.start(each(10.0, 50.0))

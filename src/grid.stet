@@ -49,6 +49,9 @@ pub fn weir_beside(gate: Gate, boards: Boards) -> Gate {
   weir(boards.width, gate.sill + boards.height)
 }
 
+// Returns the weir that ends a canal.
+fn weir_below(last: Cell, height: F64) -> Gate { weir(last.width, last.bed + height) }
+
 // Returns the weir that the face's boards make, if it has any.
 pub fn Face.boards(self) -> Gate? {
   :sluice(gate, some(boards)) = self else return none
@@ -106,6 +109,8 @@ pub fn Outlet.regime(self, level: F64) -> Regime {
 
 pub type Grid {
   pub readonly source_level: F64,
+  // How far the last face's crest is above the last cell's bed.
+  pub readonly tail_weir_height: F64,
   pub readonly cells: List<Cell>,
   pub readonly faces: List<Face>,
   // The face at the head of each reach.
@@ -116,6 +121,10 @@ pub type Grid {
 }
   claim 0 < @cells.size <= max_cells and @faces.size == @cells.size + 1
   claim @faces[0] is :sluice(_, none) and @faces[@cells.size] is :weir(_)
+  claim identical(
+    @faces[@cells.size],
+    :weir(weir_below(@cells[@cells.size - 1], @tail_weir_height)),
+  )
   claim every index, cell in @cells { cell.fits_between(@faces[index], @faces[index + 1]) }
   claim are_heads(@heads, @cells.size) and @heads.first() == 0
   claim @outlets.size <= max_offtakes and every outlet in @outlets { outlet.is_in(@cells) }
@@ -184,6 +193,14 @@ pub fn Grid.set_boards(edit self, face: Size, height: F64) {
   @faces[face] = :sluice(gate, Boards { ..boards, height })
 }
 
+pub fn Grid.set_tail_weir(edit self, height: F64) {
+  proved require height >= 0.0
+  claim @moved_only_tail_weir(old self, height)
+
+  @tail_weir_height = height
+  @faces[@cells.size] = :weir(weir_below(@cells[@cells.size - 1], height))
+}
+
 pub fn Grid.set_offtake(edit self, offtake: Size, opening: F64) {
   proved require offtake < @outlets.size
   claim @moved_only_offtake(old self, offtake, opening)
@@ -195,6 +212,7 @@ pub fn Grid.set_offtake(edit self, offtake: Size, opening: F64) {
 pub spec fn Grid.moved_only_sluice(self, before: Grid, face: Int, opening: F64) -> Bool {
   @has_layout_of(before)
     and identical(@outlets, before.outlets)
+    and identical(@tail_weir_height, before.tail_weir_height)
     and before.faces.get(face) is some(:sluice(gate, boards))
     and identical(
       @faces,
@@ -206,6 +224,7 @@ pub spec fn Grid.moved_only_sluice(self, before: Grid, face: Int, opening: F64) 
 pub spec fn Grid.moved_only_boards(self, before: Grid, face: Int, height: F64) -> Bool {
   @has_layout_of(before)
     and identical(@outlets, before.outlets)
+    and identical(@tail_weir_height, before.tail_weir_height)
     and before.faces.get(face) is some(:sluice(gate, some(boards)))
     and identical(@faces, before.faces.with_item_at(face, :sluice(gate, Boards {
       ..boards,
@@ -213,10 +232,19 @@ pub spec fn Grid.moved_only_boards(self, before: Grid, face: Int, height: F64) -
     })))
 }
 
+// The same, for the tail weir, whose crest goes with its height.
+pub spec fn Grid.moved_only_tail_weir(self, before: Grid, height: F64) -> Bool {
+  @has_layout_of(before)
+    and identical(@outlets, before.outlets)
+    and identical(@tail_weir_height, height)
+    and identical(@faces, before.faces.with_item_at(@cells.size, @faces[@cells.size]))
+}
+
 // The same, for an offtake.
 pub spec fn Grid.moved_only_offtake(self, before: Grid, offtake: Int, opening: F64) -> Bool {
   @has_layout_of(before)
     and identical(@faces, before.faces)
+    and identical(@tail_weir_height, before.tail_weir_height)
     and before.outlets.get(offtake) is some(outlet)
     and identical(@outlets, before.outlets.with_item_at(offtake, Outlet {
       ..outlet,
@@ -288,13 +316,13 @@ pub fn Grid.new(plan: Plan) -> Grid fails BadPlan {
     bed -= reach.slope * reach.length
   }
 
-  last = cells[cells.size - 1]
-  faces.push(:weir(weir(last.width, last.bed + plan.tail_weir_height)))
+  tail_weir_height = plan.tail_weir_height
+  faces.push(:weir(weir_below(cells[cells.size - 1], tail_weir_height)))
 
   outlets = plan.offtakes.map(offtake => place_offtake(offtake, plan, cells, heads))
   outlets_by_cell = group_outlets(outlets, cells.size)
   source_level = plan.bed_level + plan.source_depth
-  Grid { source_level, cells, faces, heads, outlets, outlets_by_cell }
+  Grid { source_level, tail_weir_height, cells, faces, heads, outlets, outlets_by_cell }
 }
 
 // Whether some whole reaches have been laid, with a face above each of their cells.

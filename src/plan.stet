@@ -10,7 +10,7 @@ pub data Plan {
   bed_level: F64 = 0.0,
   // How far the river or reservoir behind the headgate stands above that bed.
   source_depth: F64,
-  // The height of the weir that ends the last reach. With 0, the end of the bed is its crest.
+  // The starting height of the weir that ends the last reach. With 0, the bed's end is its crest.
   tail_weir_height: F64 = 0.0,
   // The longest that a cell may be. Shorter cells give sharper waves, and take more time. A front
   // comes early by about five cells, so longer ones than 100 m would teach the wrong delay.

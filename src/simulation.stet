@@ -98,6 +98,14 @@ pub fn Simulation.set_boards(edit self, face: Size, height: F64) {
   @grid.set_boards(face, height)
 }
 
+pub fn Simulation.set_tail_weir(edit self, height: F64) {
+  proved require height >= 0.0
+  claim @grid.moved_only_tail_weir(old @grid, height) and @has_water_of(old self)
+  claim if (old self).runs_downhill() { @runs_downhill() }
+
+  @grid.set_tail_weir(height)
+}
+
 pub fn Simulation.set_offtake(edit self, offtake: Size, opening: F64) {
   proved require offtake < @grid.outlets.size
   claim @grid.moved_only_offtake(old @grid, offtake, opening) and @has_water_of(old self)

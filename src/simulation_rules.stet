@@ -20,6 +20,7 @@ pub spec fn Simulation.gained_at_most(self, before: Ledger, micros: Int) -> Bool
 }
 
 // Whether every sluice, weir and offtake runs downhill, by the flows and levels that are shown.
+// The tops that can be set are left to `tops_its_boards`.
 pub spec fn Simulation.runs_downhill(self) -> Bool {
   @faces_run_downhill() and @farms_run_downhill(@grid.cells.size)
 }
@@ -27,15 +28,22 @@ pub spec fn Simulation.runs_downhill(self) -> Bool {
 spec fn Simulation.faces_run_downhill(self) -> Bool {
   every index, face in @grid.faces {
     (flow, above, below) = (@motions[index].flow, @level_above(index), @level_below(index))
-    face.runs_downhill(flow, above, below) and face.divides(flow, @gate_flows[index], above, below)
+    if index < @grid.cells.size {
+      face.runs_downhill(flow, above, below)
+        and face.divides(flow, @gate_flows[index], above, below)
+    } else {
+      not flow < 0.0 and if flow > 0.0 { above > below }
+    }
   }
 }
 
-// Whether what's shown going over boards comes from above their top. Raising them undoes this until
-// the water next moves.
+// Whether what's shown going over boards, or the tail weir, comes from above their top. Raising
+// them may undo this until the water next moves.
 pub spec fn Simulation.tops_its_boards(self) -> Bool {
   every index, face in @grid.faces {
-    face.is_topped_by(@gate_flows[index], @level_above(index), @level_below(index))
+    (above, below) = (@level_above(index), @level_below(index))
+    face.is_topped_by(@gate_flows[index], above, below)
+      and if index == @grid.cells.size { face.runs_downhill(@motions[index].flow, above, below) }
   }
 }
 
