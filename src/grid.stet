@@ -58,6 +58,17 @@ pub fn Face.boards(self) -> Gate? {
   weir_beside(gate, boards)
 }
 
+// Returns the width that a sluice spreads its water over, or 0 at any other face. With boards, it's
+// the one width that gives the water the momentum of its two parts. That's at most their sum, and
+// it doesn't jump when the boards begin to flow.
+pub fn Face.spread(self, flows: Flows) -> F64 {
+  :sluice(gate, beside) = self else return 0.0
+  boards = beside else return gate.width
+  if flows.over == 0.0 { return gate.width }
+
+  flows.total().powi(2) / (flows.under.powi(2) / gate.width + flows.over.powi(2) / boards.width)
+}
+
 // Whether the face's floor is at or above a cell's bed.
 pub spec fn Face.stands_on(self, cell: Cell) -> Bool {
   match self {

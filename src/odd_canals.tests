@@ -2,7 +2,7 @@
 import random
 import ../canal { Canal, CellReading, GateReading }
 import ./gate { Gate, weir }
-import ./plan { Field, Offtake, Plan, Reach, Sluice }
+import ./plan { Boards, Field, Offtake, Plan, Reach, Sluice }
 import ./simulation { Simulation }
 
 // Returns a value for a field. It's often at an end of the range, and otherwise near `usual`.
@@ -195,13 +195,15 @@ fn draw_gated_reach(edit rng: random.Rng) -> Reach {
 }
 
 // A cell's head is the level that its water could rise to, if it lost none of its energy.
-test "in a settled canal, no water has more head than it had above its sluice" (seed: u32) {
-  var rng = random.new(seed)
-  reaches = List.filled_by(1 + rng.below(3), _ => draw_gated_reach(edit rng))
+fn expect_no_gain_of_head(edit rng: random.Rng, reaches: List<Reach>, time: Duration) {
   tail_weir_height = 0.5 + 0.5 * rng.float()
   var lesson = Canal(Plan { reaches, source_depth: 1.5, tail_weir_height, cell_length: 20.0 })
-  for index in 0..reaches.size { lesson.set_sluice(index, 0.3 + 2.0 * rng.float()) }
-  lesson.advance(4_000_000_000)
+  for index, reach in reaches {
+    is_shut = reach.sluice?.boards is not none and rng.below(3) == 0
+    lesson.set_sluice(index, if is_shut { 0.0 } else { 0.3 + 2.0 * rng.float() })
+  }
+
+  lesson.advance(time.micros())
 
   // The water is still speeding up in the first cell below a wide sluice.
   cells = lesson.profile()
@@ -212,6 +214,24 @@ test "in a settled canal, no water has more head than it had above its sluice" (
     speed = cell.outflow / (reaches[cell.reach].width * (cell.level - cell.bed))
     expect cell.level + speed * speed / (2.0 * 9.81) <= lesson.sluice(cell.reach).upstream_level
   }
+}
+
+test "in a settled canal, no water has more head than it had above its sluice" (seed: u32) {
+  var rng = random.new(seed)
+  reaches = List.filled_by(1 + rng.below(3), _ => draw_gated_reach(edit rng))
+  expect_no_gain_of_head(edit rng, reaches, 4000s)
+}
+
+test "nor has it below a gate and boards, however wide they are together" (seed: u32) {
+  var rng = random.new(seed)
+  var reaches = List.filled_by(2 + rng.below(2), _ => draw_gated_reach(edit rng))
+  for edit reach in reaches[1..] {
+    boards = Boards { width: reach.width * 20.0 * rng.float().powi(2) + 0.01, height: rng.float() }
+    reach.sluice = Sluice { width: reach.width * (0.2 + 1.5 * rng.float()), boards }
+  }
+
+  // Narrow boards beside a shut gate are almost a dead end, whose sloshing takes a while to stop.
+  expect_no_gain_of_head(edit rng, reaches, 12_000s)
 }
 
 fn move_every_gate(edit rng: random.Rng, edit lesson: Canal, plan: Plan) {

@@ -308,7 +308,7 @@ fn Simulation.cross_gate(
   flows = crossing.flows(micros)
   @gate_flows[face] = flows
   flow = flows.total()
-  spread = if @grid.faces[face] is :sluice(_, _) { gate.width } else { 0.0 }
+  spread = @grid.faces[face].spread(flows)
   @motions[face] = Motion { velocity: @exit_velocity(face, flow, micros), flow, spread }
 
   fast = try arriving
