@@ -2,7 +2,7 @@
 import random
 import ../canal { Canal, CellReading }
 import ./gate { Gate }
-import ./plan { Plan, Reach, Sluice }
+import ./plan { Boards, Plan, Reach, Sluice }
 
 fn Canal.run(edit self, time: Duration) { @advance(time.micros()) }
 
@@ -304,11 +304,16 @@ test "where it hasn't the energy, it ponds until the gate law lets it all throug
 }
 
 // The reach below is flat and smooth, so that no fall or friction hides a gain.
-fn expect_no_gain_of_head(seed: u32) {
+fn expect_no_gain_of_head(seed: u32, boards: Boards? = none) {
   var rng = random.new(seed)
   chute = draw_chute(edit rng)
   width = chute.reach.width * (0.6 + rng.float())
-  sluice = Sluice { width: width * (0.6 + 2.0 * rng.float()), sill_height: 0.2 * rng.float() }
+  sluice = Sluice {
+    width: width * (0.6 + 2.0 * rng.float()),
+    sill_height: 0.2 * rng.float(),
+    boards,
+  }
+
   basin = Reach {
     ..chute.reach,
     length: 60.0,
@@ -316,7 +321,7 @@ fn expect_no_gain_of_head(seed: u32) {
     slope: 0.0,
     roughness: 0.008,
     drop: 0.2 - (0.4 + chute.reach.slope * chute.cell_length) * rng.float(),
-    sluice: if rng.below(2) == 0 { sluice } else { none },
+    sluice: if rng.below(2) == 0 or boards is not none { sluice } else { none },
   }
 
   canal = chute.settle(basin, 0.5 * rng.float().powi(2))
@@ -333,6 +338,13 @@ test "water comes out of a chute with no more head than it had, whatever is at i
   seed: u32,
 ) {
   expect_no_gain_of_head(seed)
+}
+
+test "nor does it gain any at a check with boards" (seed: u32, width: u8, height: u8) {
+  expect_no_gain_of_head(seed, Boards {
+    width: 0.1 + F64(width) / 10.0,
+    height: F64(height) / 500.0,
+  })
 }
 
 test "fast water pays for a high step up, even with long cells" {

@@ -66,6 +66,18 @@ fn draw_crowded_plan(edit rng: random.Rng) -> Plan {
   plan
 }
 
+// Gives most of a plan's checks boards.
+fn add_boards(edit rng: random.Rng, edit plan: Plan) {
+  for edit reach in plan.reaches[1..] {
+    boards = Boards {
+      width: draw(edit rng, :boards_width, 3.0),
+      height: draw(edit rng, :boards_height, 0.4),
+    }
+
+    if edit reach.sluice is some(sluice) and rng.below(5) > 0 { sluice.boards = boards }
+  }
+}
+
 fn draw_opening(edit rng: random.Rng) -> F64 {
   openings = [0.0, 0.0, 1e-300, 0.01, 0.3, 1.0, 20.0]
   openings[rng.below(7)]
@@ -90,9 +102,11 @@ fn speed_limit(canal: Simulation) -> F64 {
   2.0 * (9.81 * (top - bottom)).sqrt()
 }
 
-fn play_odd_lesson(seed: u32) {
+fn play_odd_lesson(seed: u32, has_boards: Bool = false) {
   var rng = random.new(seed)
-  var canal = Simulation(draw_plan(edit rng))
+  var plan = draw_plan(edit rng)
+  if has_boards { add_boards(edit rng, edit plan) }
+  var canal = Simulation(plan)
   limit = speed_limit(canal)
 
   for second in 0..200 {
@@ -107,8 +121,9 @@ fn play_odd_lesson(seed: u32) {
 
     for index, cell in canal.grid.cells {
       expect ledger.stored[index] <= cell.capacity
-      if canal.grid.faces[index] is :sluice(gate, _) and gate.opening == 0.0 {
-        expect canal.motions[index].flow == 0.0
+      if canal.grid.faces[index] is :sluice(gate, boards) and gate.opening == 0.0 {
+        expect canal.gate_flows[index].under == 0.0
+        expect boards is not none or canal.motions[index].flow == 0.0
       }
     }
 
@@ -122,6 +137,8 @@ test "no canal loses water, overfills, leaks at a closed gate or blows up" (seed
   play_odd_lesson(seed)
 }
 
+test "nor does one with boards" (seed: u32) { play_odd_lesson(seed, has_boards: true) }
+
 test "a gate that floods a small ditch doesn't speed it up" { play_odd_lesson(25) }
 
 test "a great change of width adds no energy" {
@@ -130,7 +147,8 @@ test "a great change of width adds no energy" {
 
 test "listing the farms in another order changes nothing, to the milliliter" (seed: u32) {
   var rng = random.new(seed)
-  plan = draw_crowded_plan(edit rng)
+  var plan = draw_crowded_plan(edit rng)
+  if each(false, true) { add_boards(edit rng, edit plan) }
   var order = List.filled_by(plan.offtakes.size, index => index)
   rng.shuffle(edit order)
   var canal = Simulation(plan)
@@ -168,9 +186,18 @@ fn draw_usual_reach(edit rng: random.Rng, is_first: Bool) -> Reach {
   }
 }
 
+// Gives every check boards of an everyday size.
+fn add_usual_boards(edit rng: random.Rng, edit reaches: List<Reach>) {
+  for edit reach in reaches[1..] {
+    boards = Boards { width: reach.width * (0.3 + 2.0 * rng.float()), height: rng.float() }
+    if edit reach.sluice is some(sluice) { sluice.boards = boards }
+  }
+}
+
 test "under fixed settings, an everyday canal settles and no gate hunts" (seed: u32) {
   var rng = random.new(seed)
-  reaches = List.filled_by(3, index => draw_usual_reach(edit rng, index == 0))
+  var reaches = List.filled_by(3, index => draw_usual_reach(edit rng, index == 0))
+  if each(false, true) { add_usual_boards(edit rng, edit reaches) }
   offtakes: List<Offtake> = [Offtake { reach: rng.below(3), distance: 40.0, width: 0.6 }]
   var canal = Simulation(Plan { reaches, offtakes, source_depth: 1.5, tail_weir_height: 0.3 })
   canal.set_offtake(0, 0.3 * rng.float())
@@ -240,9 +267,16 @@ fn move_every_gate(edit rng: random.Rng, edit lesson: Canal, plan: Plan) {
   }
 
   for offtake in 0..plan.offtakes.size { lesson.set_offtake(offtake, draw_opening(edit rng)) }
+
+  // In a lesson with boards, the tail weir moves too.
+  for index, reach in plan.reaches {
+    if reach.sluice?.boards is none { continue }
+    lesson.set_boards(index, draw(edit rng, :boards_height, 0.4))
+    lesson.set_tail_weir(draw(edit rng, :tail_weir_height, 0.3))
+  }
 }
 
-// A sluice, a weir or an offtake, as the trainer sees it.
+// A sluice, its boards, a weir or an offtake, as the trainer sees it.
 data Sighting {
   gate: Gate,
   above: F64,
@@ -325,6 +359,17 @@ fn sightings(lesson: Canal, plan: Plan) -> List<Sighting> {
     meets_fast_water = ends_in_fast_water(cells[..head], plan)
     if reach.sluice is some(sluice) {
       found.push(Sighting { ..sighting(lesson.sluice(index), sluice.width), meets_fast_water })
+      if sluice.boards is some(boards) {
+        reading = lesson.boards(index)
+        expect lesson.sluice(index).flow + reading.flow == cells[head].inflow
+        expect lesson.sluice(index).flow * reading.flow >= 0.0
+        found.push(Sighting {
+          gate: weir(boards.width, lesson.sluice(index).sill + reading.height),
+          above: reading.upstream_level,
+          below: reading.downstream_level,
+          flow: reading.flow,
+        })
+      }
     } else if reach.drop != 0.0 {
       (upper, lower) = (cells[head - 1], cells[head])
       step = weir(min(reach.width, plan.reaches[index - 1].width), max(upper.bed, lower.bed))
@@ -339,7 +384,7 @@ fn sightings(lesson: Canal, plan: Plan) -> List<Sighting> {
   }
 
   last = cells[cells.size - 1]
-  tail = weir(plan.reaches[last.reach].width, last.bed + plan.tail_weir_height)
+  tail = weir(plan.reaches[last.reach].width, last.bed + lesson.tail_weir().height)
   found.push(Sighting {
     gate: tail,
     above: last.level,
@@ -398,16 +443,51 @@ test "every gate of an odd canal runs downhill, at the rate that its levels call
   watch_an_odd_canal(seed)
 }
 
+test "so do the gates and the boards of an odd canal that has boards" (seed: u32) {
+  var rng = random.new(seed)
+  var plan = draw_crowded_plan(edit rng)
+  add_boards(edit rng, edit plan)
+  watch_the_gates(edit rng, plan, 60)
+}
+
+test "boards that the water never tops change nothing, to the milliliter" (seed: u32) {
+  var rng = random.new(seed)
+  var plan = draw_crowded_plan(edit rng)
+  for edit reach in plan.reaches {
+    reach.bank_height = min(reach.bank_height, 19.0)
+    reach.start_depth = min(reach.start_depth, 19.0)
+  }
+
+  var bare = Canal(plan)
+  add_boards(edit rng, edit plan)
+  var boarded = Canal(plan)
+  for _ in 0..3 {
+    for index, reach in plan.reaches {
+      if reach.sluice is none { continue }
+      opening = draw_opening(edit rng)
+      bare.set_sluice(index, opening)
+      boarded.set_sluice(index, opening)
+      if reach.sluice?.boards is not none { boarded.set_boards(index, 20.0) }
+    }
+
+    bare.advance(20_000_000)
+    boarded.advance(20_000_000)
+    expect (boarded.profile(), boarded.accounts()) == (bare.profile(), bare.accounts())
+  }
+}
+
 test "water that turns fast where a smooth canal widens runs on off the tail" {
   watch_an_odd_canal(1_579_440_106)
 }
 
 test "so does every gate of an everyday canal that has farms on both sides of each" (seed: u32) {
   var rng = random.new(seed)
-  reaches = List.filled_by(3, index => Reach {
+  var reaches = List.filled_by(3, index => Reach {
     ..draw_usual_reach(edit rng, index == 0),
     start_depth: rng.float(),
   })
+
+  if each(false, true) { add_usual_boards(edit rng, edit reaches) }
 
   offtakes = List.filled_by(9, index => Offtake {
     reach: index % 3,
@@ -426,18 +506,21 @@ test "so does every gate of a slow canal below a chute" (seed: u32) {
   var rng = random.new(seed)
   chute = Reach { ..draw_usual_reach(edit rng, true), slope: 0.01 + 0.04 * rng.float() }
   pool = Reach { ..draw_usual_reach(edit rng, false), length: 20.0 + 300.0 * rng.float() }
-  reaches: List<Reach> = [chute, pool, draw_usual_reach(edit rng, false)]
+  var reaches: List<Reach> = [chute, pool, draw_usual_reach(edit rng, false)]
+  if each(false, true) { add_usual_boards(edit rng, edit reaches) }
   watch_the_gates(edit rng, Plan { reaches, source_depth: 1.5, cell_length: 25.0 }, 900)
 }
 
 // Its cells are so long that each second is one step, which is the one that the flows are from.
 test "the flows that are shown account for each cell's gain, to the milliliter" (seed: u32) {
   var rng = random.new(seed)
-  reaches = List.filled_by(3, index => Reach {
+  var reaches = List.filled_by(3, index => Reach {
     ..draw_usual_reach(edit rng, index == 0),
     length: 100.0,
     start_depth: F64(rng.below(2)),
   })
+
+  if each(false, true) { add_usual_boards(edit rng, edit reaches) }
 
   offtakes = List.filled_by(4, _ => Offtake { reach: rng.below(3), distance: 0.0, width: 0.6 })
   plan = Plan { reaches, offtakes, source_depth: 2.0 }
@@ -471,10 +554,12 @@ test "a level pool stays still in any everyday canal, whatever is done with its 
     reaches.push(Reach { ..reach, bank_height: 10.0, start_depth: 0.5 - bed })
   }
 
+  if each(false, true) { add_usual_boards(edit rng, edit reaches) }
   plan = Plan { reaches, source_depth: 0.5, tail_weir_height: 20.0, cell_length: 20.0 }
   var lesson = Canal(plan)
   for _ in 0..5 {
     move_every_gate(edit rng, edit lesson, plan)
+    lesson.set_tail_weir(20.0)
     lesson.advance(60_000_000)
     for cell in lesson.profile() {
       expect cell.level.is_near(0.5, 1e-6) and cell.outflow.abs() <= 1e-4
