@@ -16,6 +16,16 @@ pub fn Crossing.reversed(self) -> Crossing { Crossing { under: -@under, over: -@
 pub data Flows { under: F64 = 0.0, over: F64 = 0.0 }
 
 pub fn Crossing.flows(self, micros: Micros) -> Flows {
+  claim (result.under > 0.0) == (@under > 0) and (result.under < 0.0) == (@under < 0)
+  claim (result.over > 0.0) == (@over > 0) and (result.over < 0.0) == (@over < 0)
+  claim if result.total() > 0.0 { @under > 0 or @over > 0 }
+  claim if result.total() < 0.0 { @under < 0 or @over < 0 }
+  claim if @under == 0 { result.under == 0.0 }
+  claim if @over == 0 { result.over == 0.0 and result.total() == result.under }
+  claim result.total().abs() <= 1e19
+
+  prove F64(@under).abs() <= 2e11 and F64(@over).abs() <= 2e11
+  prove flow_of(@under, micros).abs() <= 3e11 and flow_of(@over, micros).abs() <= 3e11
   Flows { under: flow_of(@under, micros), over: flow_of(@over, micros) }
 }
 

@@ -94,13 +94,19 @@ pub spec fn Face.divides(self, flow: F64, parts: Flows, above: F64, below: F64) 
     flow == parts.under + parts.over
       and gate.allows(parts.under, above, below)
       and gate.allows(parts.over, above, below)
-      and if boards is none { parts.over == 0.0 }
+      and if boards is none { parts.over == 0.0 and flow == parts.under }
   }
 }
 
 // Whether what goes over any boards comes from above their top.
 pub spec fn Face.is_topped_by(self, parts: Flows, above: F64, below: F64) -> Bool {
   if @boards() is some(crest) { crest.allows(parts.over, above, below) }
+}
+
+pub proof fn boards_stand_on_the_sill(face: Face, cell: Cell) {
+  require face.stands_on(cell)
+
+  claim if face is :sluice(gate, _) and face.boards() is some(crest) { crest.sill >= gate.sill }
 }
 
 // Whether a cell can lie between two faces. It can't have a gate at both ends.

@@ -5,7 +5,7 @@ import ./approach { Approach, Tailwater, approach }
 import ./channel { Motion, Side, next_motion }
 import ./crossing { Flows }
 import ./gate { Gate, gravity }
-import ./grid { Grid, max_capacity }
+import ./grid { Grid, boards_stand_on_the_sill, max_capacity }
 import ./ledger { Ledger, max_water, milliliters_per_cubic_meter }
 import ./passage { Pool, is_left_clear, volume_passed }
 import ./plan { BadPlan, Plan, max_cells }
@@ -300,6 +300,11 @@ fn Simulation.cross_gate(
   is_clear = arriving is not none and is_left_clear(gate, above, below, wanted, micros)
 
   // The water stays over the sill, so there's enough for all that's wanted.
+  proof boards_stand_on_the_sill(@grid.faces[face], @grid.cells[min(face, @grid.cells.size - 1)])
+  spec (upstream, downstream) =
+    (above.final_level(-wanted, micros), below.final_level(wanted, micros))
+  prove if crossing.under > 0 or crossing.over > 0 { gate.runs_downhill(upstream, downstream) }
+  prove if crossing.under < 0 or crossing.over < 0 { gate.runs_downhill(downstream, upstream) }
   prove if wanted > 0 and face > 0 { wanted <= @ledger.stored[face - 1] }
   prove if wanted < 0 { face < @grid.cells.size and -wanted <= @ledger.stored[face] }
 
