@@ -113,8 +113,40 @@ static void test_refusals(void) {
   canal_drop_Canal(&canal);
 }
 
+static void test_boards(void) {
+  canal_Reach checked = EARTH_REACH;
+  checked.sluice.value.boards = (canal_BoardsOrNone){.is_some = true, .value = {.width = 0, .height = 0.5}};
+  canal_CanalOrBadPlan made = try_build(checked, 50);
+  EXPECT(made.kind == canal_CanalOrBadPlan_failed);
+  EXPECT(says(canal_describe_bad_plan(&made.failed), "boards_width[1] must be from 0.01 to 200"));
+
+  checked.sluice.value.boards.value.width = 3;
+  canal_Canal canal = build(checked, 50);
+  EXPECT(is_refused(canal_Canal_set_boards(&canal, 0, 1), canal_BadRequest_no_such_boards));
+  EXPECT(is_refused(canal_Canal_set_boards(&canal, INT64_MIN, 1), canal_BadRequest_no_such_boards));
+  EXPECT(is_refused(canal_Canal_set_boards(&canal, 1, NAN), canal_BadRequest_bad_height));
+  EXPECT(is_refused(canal_Canal_set_tail_weir(&canal, NAN), canal_BadRequest_bad_height));
+  EXPECT(canal_Canal_boards(&canal, 2).kind == canal_BoardsReadingOrBadRequest_failed);
+
+  SUCCEEDS(canal_Canal_set_sluice(&canal, 0, 0.1));
+  SUCCEEDS(canal_Canal_advance(&canal, 10000 * SECOND));
+  canal_BoardsReading boards = canal_Canal_boards(&canal, 1).ok, tail = canal_Canal_tail_weir(&canal);
+  double supply = canal_Canal_sluice(&canal, 0).ok.flow;
+  EXPECT(boards.state == canal_BoardsState_free && fabs(boards.flow - supply) < 0.001);
+  EXPECT(tail.state == canal_BoardsState_free && fabs(tail.flow - supply) < 0.001 && tail.height == 0.2);
+  EXPECT(canal_Canal_sluice(&canal, 1).ok.flow == 0);
+
+  SUCCEEDS(canal_Canal_set_boards(&canal, 1, 20));
+  SUCCEEDS(canal_Canal_set_tail_weir(&canal, 20));
+  SUCCEEDS(canal_Canal_advance(&canal, SECOND));
+  boards = canal_Canal_boards(&canal, 1).ok, tail = canal_Canal_tail_weir(&canal);
+  EXPECT(boards.state == canal_BoardsState_dry && boards.flow == 0 && boards.height == 20);
+  EXPECT(tail.state == canal_BoardsState_dry && tail.flow == 0 && is_balanced(&canal));
+  canal_drop_Canal(&canal);
+}
+
 // It has the most cells that are allowed, all as large as they can be, and they start full.
-// Two farms share the end of each reach.
+// Two farms share the end of each reach, and every other check has the widest boards.
 static void test_largest_canal(void) {
   enum { REACHES = 100, FARMS = 2 * REACHES };
   canal_Reach reaches[REACHES];
@@ -123,6 +155,7 @@ static void test_largest_canal(void) {
       .length = 1e5, .width = 200, .bank_height = 20, .roughness = 0.02, .start_depth = 20,
       .sluice = {.is_some = true, .value = {.width = 200}},
     };
+    reaches[index].sluice.value.boards = (canal_BoardsOrNone){.is_some = index % 2, .value = {.width = 200}};
   }
   canal_Offtake farms[FARMS];
   for (int index = 0; index < FARMS; index++) {
@@ -193,6 +226,7 @@ static void test_most_farms(void) {
 int main(void) {
   test_fast_forwarding();
   test_refusals();
+  test_boards();
   test_largest_canal();
   test_most_farms();
   puts("The C tests passed.");
