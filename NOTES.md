@@ -66,7 +66,7 @@ None.
 - Fast water keeps its speed below a gate or a step. It pays for a step up, and gains nothing by a drop.
   Where the water below is deep enough to hold a jump, its speed is spent at once.
 - A sluice may be wider than its channel. The water then narrows, and falls, just past the first cell.
-  So does water from boards, or from a gate and boards that are wider together.
+  So it does below boards, or a gate and boards that are wider together.
 - The tail weir has calls of its own, and doesn't go by a reach. A step in the bed can't be set.
 - A step in the bed with no sluice, and the tail, are weirs. Slow water ponds behind one until it can
   pass.

@@ -40,9 +40,11 @@ int main(void) {
 |-|-|
 | `Canal_new` | Builds a canal from a plan, with every gate closed |
 | `Canal_set_sluice`, `Canal_set_offtake` | Sets a gate's opening. A sluice goes by the reach that it heads, so 0 is the headgate |
+| `Canal_set_boards`, `Canal_set_tail_weir` | Sets the height of a check's boards, by their reach, or of the tail weir |
 | `Canal_advance`, `Canal_elapsed` | Lets some microseconds pass, and reads the lesson's clock |
 | `Canal_profile` | Gives each cell's bed, bank, level, flows and spill, for a side view |
 | `Canal_sluice`, `Canal_offtake` | Gives a gate's regime, levels and flow, and a farm's total |
+| `Canal_boards`, `Canal_tail_weir` | Gives their height, top, state, levels and flow |
 | `Canal_accounts` | Totals what was supplied, stored, delivered, spilled and passed on |
 | `describe_bad_plan`, `describe_bad_request` | Puts a refusal into words |
 
@@ -50,6 +52,36 @@ Lengths are in meters, flows in cubic meters a second, and volumes in whole mill
 explains each field, and [src/plan.stet](src/plan.stet) has their ranges. A canal may have 100,000
 cells and 1,000,000 offtakes, and a lesson may last 1,000 days. Don't use a canal on two threads while
 one is changing it.
+
+## Boards
+Any sluice but the headgate may have boards beside it, from 0.01 to 200 m wide, with their top from 0
+to 20 m over its sill. Water goes under the gate and over the boards. Boards hold a pool much steadier
+than a gate does when the flow changes. A `canal_Sluice` whose `boards` is left zero has none.
+
+```c
+// In the plan, reach 1 has a gate 1 m wide, beside boards that are 3 m wide and 1 m high.
+reaches[1].sluice.value = (canal_Sluice){
+  .width = 1, .boards = {.is_some = true, .value = {.width = 3, .height = 1}}};
+
+// In the lesson, the operator adds a board, and raises the tail weir.
+if (canal_Canal_set_boards(&canal, 1, 1.2).kind != canal_NothingOrBadRequest_ok) return 1;
+if (canal_Canal_set_tail_weir(&canal, 0.8).kind != canal_NothingOrBadRequest_ok) return 1;
+if (canal_Canal_advance(&canal, ten_minutes).kind != canal_NothingOrBadRequest_ok) return 1;
+
+canal_BoardsReadingOrBadRequest boards = canal_Canal_boards(&canal, 1);
+if (boards.kind == canal_BoardsReadingOrBadRequest_ok && boards.ok.state != canal_BoardsState_dry) {
+  printf("%.2f over, %.2f under\n", boards.ok.flow, canal_Canal_sluice(&canal, 1).ok.flow);
+}
+printf("%.2f over the tail\n", canal_Canal_tail_weir(&canal).flow);
+```
+
+- Boards are **dry** if neither level is over their top, **drowned** if the lower one is over it by
+  more than about 0.717 of the higher one's depth there, and otherwise **free**. Their flow is negative
+  if it runs upstream. Boards above the banks pass nothing.
+- A sluice's reading gives only what goes under its gate. The profile gives both flows together.
+- A new height and state show at once. The flow reads what last passed until the water next moves.
+- The tail weir starts at the plan's `tail_weir_height`. It's never drowned, and its lower level reads
+  as the last cell's bed.
 
 ## The model
 - Channels are rectangular, with Manning's friction. The shallow-water equations are stepped by
@@ -63,7 +95,7 @@ one is changing it.
   an opening of 0.4 of the depth above it. It's nearly as wide (13.4%) when the lip is just under
   water that's almost level.
 - Each gate's flow is solved for the levels that a step ends with, which are those in its reading.
-  The farms in a cell draw at once, together with any sluice or weir beside them.
+  The farms in a cell draw at once, together with any sluice, boards or weir beside them.
 - Long cells bring a front early, so a `cell_length` over 100 m is refused. A front may still be early
   by the time that it takes to run 6 cells, or up to 8 on a canal that's flat for tens of kilometers.
   On 8 km of dry canal it took 202 minutes with cells of 10 m, 197 with 50 m and 190 with 100 m. The
@@ -75,7 +107,7 @@ one is changing it.
   if its depth plus the head of its speed can carry its whole flow through. A lip in the water, a crest
   too high, a gate too narrow, or deep water below that stands over its surface holds it back. It then
   ponds until the gate law lets it by, and drains when the obstruction goes. On the very edge of being
-  backed up, a pond may linger, or come and go.
+  backed up, a pond may linger, or come and go. A check's boards go by the levels alone, even then.
 - **Give a chute high banks at its foot where it meets deep water.** It ponds there sooner than a real
   one would. A chute that runs 0.46 m deep is backed up by water 0.46 m over its bed, where a real one
   holds out to 0.75 m, so low banks may show a spill that a real canal wouldn't have.
@@ -99,21 +131,32 @@ These hold for every plan, and after any sequence of calls.
 - **Nothing runs uphill at a gate.** By the readings, the water at every sluice, weir and offtake
   comes from the higher side, and from above the sill or crest. A farm never gives any back. In open
   channel, momentum can carry water uphill.
-- **A closed gate passes nothing** in any step of an advance. A closed farm's total stays as it was,
-  and so does the supply while the headgate is closed. A gate's flow reads 0 from the first whole
-  second after it's closed. Until then, it reads what it last passed.
+- **Nor over boards.** Their water comes from the higher side, and from above their top. The exception
+  is that once boards or the tail weir are raised, their flow reads what last passed, over the old
+  top, until the water next moves.
+- **A check's flow in the profile** is exactly what its sluice and its boards read, added together, and
+  those two never run opposite ways.
+- **A closed gate passes nothing** in any step of an advance, though its boards may. A closed farm's
+  total stays as it was, and so does the supply while the headgate is closed. A gate's flow reads 0
+  from the first whole second after it's closed. Until then, it reads what it last passed. Where there
+  are boards, the proof covers each step's share for the gate. That the cells then gain just the
+  boards' share is only tested.
 - **Water spills only at the banks.** A cell's spill grows in an advance only if one of that advance's
   steps left it full. A full cell's level is within 0.1 mm of its banks, and no level is ever further
   over them than that, or under the bed.
-- **A plan is accepted** exactly when its numbers are in their ranges, it has a headgate, no reach
-  starts over its banks, its offtakes are on the canal, and it's within the limits on size. The canal
-  then has a sluice for just the reaches that were given one, and as many offtakes as the plan.
+- **A plan is accepted** exactly when its numbers are in their ranges, it has a headgate with no
+  boards, no reach starts over its banks, its offtakes are on the canal, and it's within the limits on
+  size. The canal then has a sluice, and boards, for just the reaches that were given them, and as many
+  offtakes as the plan.
 - **A setting is accepted** exactly when that gate exists and the opening is from 0 to 20 m. It
-  changes that gate's opening, and no other gate, level, flow or total. An advance is accepted unless
+  changes that gate's opening, and no other gate, level, flow or total. The same goes for the height of
+  boards or the tail weir. An advance is accepted unless
   it's negative or goes past 1,000 days, and it moves no gate. A refused call changes nothing.
 - **A gate's regime** is the one that the gate law gives for its reading's own levels, unless it's an
   offtake that its ditch drowns. An offtake is only free while the canal stands over its lip and its
   ditch. The levels in the canal are the profile's.
+- **Boards read dry** exactly when neither level in their reading is over their top, and drowned only
+  if both are. The tail weir is never drowned. Where free turns to drowned is only tested.
 - **By the gate law,** an open gate is clear exactly when its lip is at or above both levels. A free
   gate's flow doesn't depend on the level on its lower side, and raising a clear gate changes
   nothing. That the canal's gates follow the law is only tested.
@@ -133,16 +176,18 @@ A canal whose water never moved would keep all of these rules, so that it moves 
 - How early the longest cells bring a front, on random canals of up to 2 km and on one of 8 km.
 - Where a gate turns from free to drowned, how much it passes, and that backing it up slows it. The
   distance from Henry's solution is measured on a grid over the whole drowned range, and at random.
-- That by the readings, every sluice, weir and offtake passes what the gate law gives for its levels,
-  apart from rounding, or more if it's clear and below fast water. Random canals are held to this after
-  every second. The proof stops at the search for a sluice's or a weir's volume. That finds the one
-  that its levels call for, or a greater one only if it's told of fast water and ends clear.
+- That by the readings, every sluice, set of boards, weir and offtake passes what the gate law gives
+  for its levels, apart from rounding. A clear gate or a weir may pass more if fast water has the energy
+  to reach it. Random canals are held to this after every second. The proof stops at the search for the
+  volumes under a gate and over its boards. That finds those that the levels call for, or a greater one
+  under the gate only if it's told of fast water and ends clear.
+- That boards which the water never tops change nothing, to the milliliter.
 - That fast water runs on just when it has the energy, and that its pond drains, on random chutes.
-- That no sluice gives the water energy, even one that's wider than its channel, and that fast water
-  gains none by running on.
+- That no sluice gives the water energy, even one that's wider than its channel, alone or with its
+  boards, and that fast water gains none by running on.
 - That the flows which are shown add up to each cell's gain.
 - That the order of the farms in a plan changes nothing, to the milliliter.
-- That beds, banks, sills, crests and offtakes are where the plan puts them, and that every gate
+- That beds, banks, sills, crests, boards and offtakes are where the plan puts them, and that every gate
   starts closed.
 - The range of each number in a plan, and that a refusal names the right fault.
 - That no water goes faster than its fall allows, on random canals from the whole of each range.
