@@ -138,9 +138,7 @@ These hold for every plan, and after any sequence of calls.
   those two never run opposite ways.
 - **A closed gate passes nothing** in any step of an advance, though its boards may. A closed farm's
   total stays as it was, and so does the supply while the headgate is closed. A gate's flow reads 0
-  from the first whole second after it's closed. Until then, it reads what it last passed. Where there
-  are boards, the proof covers each step's share for the gate. That the cells then gain just the
-  boards' share is only tested.
+  from the first whole second after it's closed. Until then, it reads what it last passed.
 - **Water spills only at the banks.** A cell's spill grows in an advance only if one of that advance's
   steps left it full. A full cell's level is within 0.1 mm of its banks, and no level is ever further
   over them than that, or under the bed.

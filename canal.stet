@@ -11,7 +11,6 @@ must terminate
 import ./src/gate { BoardsState, Gate, Regime, weir }
 import ./src/grid { weir_beside }
 import ./src/ledger { Ledger, max_water, total }
-import ./src/passage { volume_passed }
 import ./src/plan { BadPlan, Boards, Plan, max_height }
 import ./src/simulation { Simulation }
 import ./src/units
@@ -179,17 +178,14 @@ export fn Canal.advance(edit self, microseconds: Int) fails BadRequest {
   // No gate moves by itself.
   claim identical(@simulation.grid, old @simulation.grid)
 
-  // A closed gate passes nothing in any step, and reads no flow once the water has moved.
+  // A closed gate passes nothing in any step, and reads no flow once the water has moved. For one
+  // with boards, `Simulation.cross_gate` claims that only their share is moved.
   spec has_moved = old @micros % micros_per_second + microseconds >= micros_per_second
   claim before Ledger.cross(_, face, wanted) {
     if (old @simulation).grid.is_closed(face)
         and (old @simulation).grid.faces[face] is :sluice(_, none) {
       wanted == 0
     }
-  }
-
-  claim every volume_passed(gate) returned crossing {
-    if gate.opening <= 0.0 { crossing.under == 0 }
   }
 
   claim if @sluice(0) returns headgate and headgate.regime is :closed {

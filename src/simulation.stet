@@ -280,6 +280,10 @@ fn Simulation.cross_gate(
   claim @gained_at_most(old @ledger, if face == 0 { micros } else { 0 })
   claim if face > 0 or gate.opening <= 0.0 { @ledger.supplied == old @ledger.supplied }
   claim if gate.opening <= 0.0 { @gate_flows[face].under == 0.0 }
+  claim before Ledger.cross(_, _, amount) {
+    if gate.opening <= 0.0 { last volume_passed returned parts and amount == parts.over }
+  }
+
   claim @will_run_downhill(face, micros)
   claim every other, motion in @motions {
     other == face or identical(motion, (old @motions)[other])
