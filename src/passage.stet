@@ -113,7 +113,25 @@ fn volume_downhill(
   claim is_called_for(gate, boards, high, low, result, micros)
   claim if first.total() == 0 { result.total() == 0 }
 
-  balance(first, boards is not none, moved => call_after(gate, boards, high, low, moved, micros))
+  // Most gates have no boards, and their search is quicker if it doesn't ask.
+  if boards is none {
+    under = balance_point(
+      first.under,
+      moved => gate.volume(
+        high.final_level(-moved, micros),
+        low.final_level(moved, micros),
+        micros,
+      ),
+    )
+
+    return Crossing { under }
+  }
+
+  balance(
+    first,
+    has_boards: true,
+    call: moved => call_after(gate, boards, high, low, moved, micros),
+  )
 }
 
 // Solves for gate and boards at once, since each draws down the level that the other goes by.
