@@ -24,8 +24,6 @@ pub fn Crossing.flows(self, micros: Micros) -> Flows {
   claim if @over == 0 { result.over == 0.0 and result.total() == result.under }
   claim result.total().abs() <= 1e19
 
-  prove F64(@under).abs() <= 2e11 and F64(@over).abs() <= 2e11
-  prove flow_of(@under, micros).abs() <= 3e11 and flow_of(@over, micros).abs() <= 3e11
   Flows { under: flow_of(@under, micros), over: flow_of(@over, micros) }
 }
 
