@@ -1,6 +1,8 @@
 # Notes
 ## Open questions
-None.
+- What should the headgate's flow read just after the source is set to a level that couldn't have
+  passed it, as when the river drops below the canal or the sill? The new level shows at once, so what
+  last passed would be shown running uphill, against rule 4. For now it reads 0 until the water moves.
 
 ## Rules that must always hold
 1. Every drop is stored, delivered, spilled or passed downstream, even when a reach runs dry and
@@ -12,7 +14,8 @@ None.
    the higher one's depth there, and otherwise free.
 4. A closed gate passes nothing itself, though its boards may. By the levels that the trainer is shown,
    no gate or boards pass water uphill, and no weir or boards pass it from below their top, to within
-   0.1 mm. After a setting, a flow reads what last passed until the water next moves.
+   0.1 mm. After a setting, a flow reads what last passed until the water next moves. But the headgate's
+   reads 0 while a new source level would show it running uphill, or from below its sill.
 5. A move takes as long to reach the far end as it would in a real canal, and still water stays still.
    The cells may bring a front early, by the time that it takes to run 6 of them, or up to 8 on a
    canal that's flat for tens of kilometers. So no cell may be over 100 m long, which makes that 600
@@ -26,7 +29,7 @@ None.
    what that law gives for a weir of their width at their top, in either direction. The one exception
    is that where fast water runs on, a clear gate or a weir passes what arrives. That never covers a
    check's boards, or a gate that water reaches slowly, even below a chute.
-10. A good setting is accepted, and moves just that gate or those boards, and no water.
+10. A good setting is accepted, and moves just that gate, those boards or the source, and no water.
 11. No plan, setting or advance aborts the trainer, or runs forever.
 12. Fast water with nothing in its way doesn't pond or spill. It runs on through a clear gate, over a
     step and off the tail whenever its energy can carry its whole flow through that width and over that
@@ -37,14 +40,20 @@ None.
     run opposite ways. It all stays in the canal. Together they may be wider than the channel, and add
     no energy.
 15. Boards that the water never tops change nothing, to the milliliter.
+16. Any depth of the source from 0 to 20 m is accepted, whatever the canal is doing. It changes no level
+    in the canal and no total, and shows at once in the headgate's upstream level and regime.
+17. A source that's set before any time has passed gives exactly the lesson that a plan with that depth
+    does.
 
 ## Other rules
 - If the canal stands higher than its source, water runs back through an open headgate, and comes off
   what was supplied.
-- The source and the farm ditches keep their levels, a ditch gives nothing back, and nothing backs up
-  the tail weir.
-- The water moves each time that the clock reaches a whole second. A gate moves at once, and a
-  setting made partway through a second counts for all of that second.
+- The source keeps its level until it's set again, however much the canal takes or gives back.
+- The farm ditches keep the plan's levels, a ditch gives nothing back, and nothing backs up the tail
+  weir.
+- The water moves each time that the clock reaches a whole second. A gate or the source moves at once.
+  A setting made partway through a second counts for all of that second, and the last of several is the
+  one that counts.
 - A gate that's shut has a fourth regime, closed. An open one with no water at it is clear.
 - An open offtake whose ditch stands over its lip and over the canal is drowned, and passes nothing.
 - Water never goes over the top of a gate. It goes over the banks instead, as soon as it tops them.
