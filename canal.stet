@@ -63,6 +63,7 @@ export fn describe_bad_request(problem: BadRequest) -> Text { "{problem}" }
 // Builds a canal, with all of its gates closed and its water at rest. It keeps none of the plan.
 export fn Canal.new(plan: Plan) -> Canal fails BadPlan {
   claim succeeds == plan.is_sound()
+  claim if succeeds { result.simulation.grid.has_source_of(plan) }
   claim if succeeds {
     result.simulation.grid.has_gates_of(plan) and result.simulation.tops_its_boards()
   }
@@ -283,6 +284,13 @@ pub fn splitting_time_changes_nothing(canal: Canal, first: Size, second: Size) -
 // Returns how many microseconds the lesson has run.
 export fn Canal.elapsed(self) -> Int { @micros }
 
+// Returns how far the source stands above the plan's bed level.
+export fn Canal.source_depth(self) -> F64 {
+  claim identical(@sluice(0).upstream_level, @simulation.grid.bed_level + result)
+
+  @simulation.grid.source_depth
+}
+
 // Where all the water has gone since the lesson began, in milliliters. The first two add up to
 // exactly the other four.
 pub data Accounts {
@@ -417,7 +425,7 @@ export fn Canal.sluice(self, reach: Int) -> GateReading fails BadRequest {
   // It shows the same water as the profile does.
   claim if succeeds {
     (cells, face) = (@profile(), @simulation.grid.heads[reach])
-    above = if face == 0 { @simulation.grid.source_level } else { cells[face - 1].level }
+    above = if face == 0 { @simulation.grid.source_level() } else { cells[face - 1].level }
     identical(result.upstream_level, above)
       and identical(result.downstream_level, cells[face].level)
       and if not @simulation.grid.has_boards(reach) { result.flow == cells[face].inflow }

@@ -125,7 +125,9 @@ pub fn Outlet.regime(self, level: F64) -> Regime {
 }
 
 pub type Grid {
-  pub readonly source_level: F64,
+  // The plan's level for the bed at the headgate, and how far the source stands above that.
+  pub readonly bed_level: F64,
+  pub readonly source_depth: F64,
   // How far the last face's crest is above the last cell's bed.
   pub readonly tail_weir_height: F64,
   pub readonly cells: List<Cell>,
@@ -167,6 +169,8 @@ spec fn are_grouped(outlets: [Outlet], by_cell: [List<Size>]) -> Bool {
       outlet.cell < by_cell.size and by_cell[outlet.cell].has(index)
     }
 }
+
+pub fn Grid.source_level(self) -> F64 { @bed_level + @source_depth }
 
 // The outlets of one cell.
 pub type Farms { pub readonly outlets: [Outlet], pub readonly indexes: [Size] }
@@ -270,7 +274,8 @@ pub spec fn Grid.moved_only_offtake(self, before: Grid, offtake: Int, opening: F
 }
 
 spec fn Grid.has_layout_of(self, other: Grid) -> Bool {
-  identical(@source_level, other.source_level)
+  identical(@bed_level, other.bed_level)
+    and identical(@source_depth, other.source_depth)
     and identical(@cells, other.cells)
     and @heads == other.heads
     and @outlets_by_cell == other.outlets_by_cell
@@ -298,10 +303,14 @@ pub spec fn Grid.has_gates_of(self, plan: Plan) -> Bool {
     }
 }
 
+pub spec fn Grid.has_source_of(self, plan: Plan) -> Bool {
+  identical(@bed_level, plan.bed_level) and identical(@source_depth, plan.source_depth)
+}
+
 // Lays out a plan, with all of its gates closed.
 pub fn Grid.new(plan: Plan) -> Grid fails BadPlan {
   claim succeeds == plan.is_sound()
-  claim if succeeds { result.has_gates_of(plan) }
+  claim if succeeds { result.has_gates_of(plan) and result.has_source_of(plan) }
 
   plan.check()
 
@@ -338,8 +347,8 @@ pub fn Grid.new(plan: Plan) -> Grid fails BadPlan {
 
   outlets = plan.offtakes.map(offtake => place_offtake(offtake, plan, cells, heads))
   outlets_by_cell = group_outlets(outlets, cells.size)
-  source_level = plan.bed_level + plan.source_depth
-  Grid { source_level, tail_weir_height, cells, faces, heads, outlets, outlets_by_cell }
+  (bed_level, source_depth) = (plan.bed_level, plan.source_depth)
+  Grid { bed_level, source_depth, tail_weir_height, cells, faces, heads, outlets, outlets_by_cell }
 }
 
 // Whether some whole reaches have been laid, with a face above each of their cells.

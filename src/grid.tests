@@ -22,7 +22,7 @@ test "the bed follows the slopes and the drops, and a sill is on the higher side
   upper = Reach { ..gated(100.0), slope: 0.01 }
   lower = Reach { ..upper, drop: 2.0, sluice: Sluice { width: 1.0, sill_height: 0.125 } }
   grid = Grid(Plan { reaches: [upper, lower], bed_level: 10.0, source_depth: 1.0 })
-  expect grid.source_level == 11.0
+  expect grid.source_level() == 11.0
   expect grid.cells.map(cell => cell.distance) == [25.0, 75.0, 125.0, 175.0]
   expect grid.cells.map(cell => cell.bed) == [9.75, 9.25, 6.75, 6.25]
   expect grid.faces[0] == :sluice(Gate { width: 2.0, sill: 10.0, opening: 0.0 }, none)

@@ -94,7 +94,7 @@ fn move_gates(edit rng: random.Rng, edit canal: Simulation) {
 // The speed of a dam break's front, if it had the canal's whole height to fall from. No water can
 // go faster unless the scheme is making energy.
 fn speed_limit(canal: Simulation) -> F64 {
-  var top = canal.grid.source_level, bottom = canal.grid.source_level
+  var top = canal.grid.source_level(), bottom = canal.grid.source_level()
   for cell in canal.grid.cells {
     (top, bottom) = (max(top, cell.bed + cell.bank_height), min(bottom, cell.bed))
   }

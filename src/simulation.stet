@@ -35,6 +35,7 @@ pub type Simulation {
 pub fn Simulation.new(plan: Plan) -> Simulation fails BadPlan {
   claim succeeds == plan.is_sound()
   claim if succeeds { result.grid.has_gates_of(plan) and result.is_within_banks() }
+  claim if succeeds { result.grid.has_source_of(plan) }
   claim if succeeds { result.runs_downhill() and result.tops_its_boards() }
   claim if succeeds {
     result.ledger.initial <= max_cells * max_capacity and result.ledger.supplied == 0
@@ -58,14 +59,14 @@ pub fn Simulation.level(self, cell: Size) -> F64 {
 pub fn Simulation.level_above(self, face: Size) -> F64 {
   proved require face < @grid.faces.size
 
-  if face == 0 { @grid.source_level } else { @level(face - 1) }
+  if face == 0 { @grid.source_level() } else { @level(face - 1) }
 }
 
 // Returns the water just upstream of a face.
 fn Simulation.pool_above(self, face: Size) -> Pool {
   proved require face < @grid.faces.size
 
-  if face == 0 { :fixed(@grid.source_level) } else { @pool(face - 1) }
+  if face == 0 { :fixed(@grid.source_level()) } else { @pool(face - 1) }
 }
 
 // Returns the water just downstream of a face. Beyond the tail, it falls away to the canal's bed.

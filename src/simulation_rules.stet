@@ -67,7 +67,7 @@ spec fn Simulation.farms_run_downhill(self, end: Int) -> Bool {
 spec fn Simulation.will_run_downhill(self, face: Int, micros: Micros) -> Bool {
   require 0 <= face < @grid.faces.size
 
-  above = if face == 0 { @grid.source_level } else { @final_level(face - 1, micros) }
+  above = if face == 0 { @grid.source_level() } else { @final_level(face - 1, micros) }
   below = if face == @grid.cells.size {
     @grid.cells[face - 1].bed
   } else {
