@@ -39,6 +39,7 @@ pub type BadRequest =
   | lesson_too_long
   | no_such_boards
   | bad_height
+  | bad_source_depth
 
 BadRequest is Shown {
   fn text(self) -> Text {
@@ -50,6 +51,7 @@ BadRequest is Shown {
       :lesson_too_long => "a lesson can't last more than {max_days} days"
       :no_such_boards => "there are no boards at the head of that reach"
       :bad_height => "a height must be from 0 to {max_height} meters"
+      :bad_source_depth => "the source's depth must be from 0 to {max_height} meters"
     }
   }
 }
@@ -146,6 +148,21 @@ export fn Canal.set_offtake(edit self, offtake: Int, opening: F64) fails BadRequ
   if not 0 <= offtake < @simulation.grid.outlets.size { fail :no_such_offtake }
   check_opening(opening)
   @simulation.set_offtake(offtake, opening)
+}
+
+// Sets how far the source stands above the plan's bed level. It stays there until it's set again.
+export fn Canal.set_source_depth(edit self, depth: F64) fails BadRequest {
+  spec before = old @simulation
+  claim succeeds == (0.0 <= depth <= 20.0)
+  claim if fails { identical(self, old self) }
+
+  // It moves just the source, and no water in the canal.
+  claim @simulation.has_water_of(before) and @micros == old @micros
+  claim if succeeds { @simulation.grid.moved_only_source(before.grid, depth) }
+  claim if succeeds { identical(@source_depth(), depth) }
+
+  if not 0.0 <= depth <= max_height { fail :bad_source_depth }
+  @simulation.set_source_depth(depth)
 }
 
 fn check_opening(opening: F64) fails BadRequest {

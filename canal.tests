@@ -130,6 +130,7 @@ test "a refused request is put into words" {
     (BadRequest.lesson_too_long, "a lesson can't last more than 1000 days"),
     (BadRequest.no_such_boards, "there are no boards at the head of that reach"),
     (BadRequest.bad_height, "a height must be from 0 to 20 meters"),
+    (BadRequest.bad_source_depth, "the source's depth must be from 0 to 20 meters"),
   )
 
   expect describe_bad_request(problem) == words

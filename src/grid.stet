@@ -229,9 +229,16 @@ pub fn Grid.set_offtake(edit self, offtake: Size, opening: F64) {
   @outlets[offtake].gate.opening = opening
 }
 
+pub fn Grid.set_source_depth(edit self, depth: F64) {
+  claim @moved_only_source(old self, depth)
+
+  @source_depth = depth
+}
+
 // Whether the grid is as it was, except that the sluice at a face has a new opening.
 pub spec fn Grid.moved_only_sluice(self, before: Grid, face: Int, opening: F64) -> Bool {
   @has_layout_of(before)
+    and identical(@source_depth, before.source_depth)
     and identical(@outlets, before.outlets)
     and identical(@tail_weir_height, before.tail_weir_height)
     and before.faces.get(face) is some(:sluice(gate, boards))
@@ -244,6 +251,7 @@ pub spec fn Grid.moved_only_sluice(self, before: Grid, face: Int, opening: F64) 
 // The same, for the height of its boards.
 pub spec fn Grid.moved_only_boards(self, before: Grid, face: Int, height: F64) -> Bool {
   @has_layout_of(before)
+    and identical(@source_depth, before.source_depth)
     and identical(@outlets, before.outlets)
     and identical(@tail_weir_height, before.tail_weir_height)
     and before.faces.get(face) is some(:sluice(gate, some(boards)))
@@ -256,6 +264,7 @@ pub spec fn Grid.moved_only_boards(self, before: Grid, face: Int, height: F64) -
 // The same, for the tail weir, whose crest goes with its height.
 pub spec fn Grid.moved_only_tail_weir(self, before: Grid, height: F64) -> Bool {
   @has_layout_of(before)
+    and identical(@source_depth, before.source_depth)
     and identical(@outlets, before.outlets)
     and identical(@tail_weir_height, height)
     and identical(@faces, before.faces.with_item_at(@cells.size, @faces[@cells.size]))
@@ -264,6 +273,7 @@ pub spec fn Grid.moved_only_tail_weir(self, before: Grid, height: F64) -> Bool {
 // The same, for an offtake.
 pub spec fn Grid.moved_only_offtake(self, before: Grid, offtake: Int, opening: F64) -> Bool {
   @has_layout_of(before)
+    and identical(@source_depth, before.source_depth)
     and identical(@faces, before.faces)
     and identical(@tail_weir_height, before.tail_weir_height)
     and before.outlets.get(offtake) is some(outlet)
@@ -273,9 +283,17 @@ pub spec fn Grid.moved_only_offtake(self, before: Grid, offtake: Int, opening: F
     }))
 }
 
+// The same, for the source's depth.
+pub spec fn Grid.moved_only_source(self, before: Grid, depth: F64) -> Bool {
+  @has_layout_of(before)
+    and identical(@source_depth, depth)
+    and identical(@faces, before.faces)
+    and identical(@outlets, before.outlets)
+    and identical(@tail_weir_height, before.tail_weir_height)
+}
+
 spec fn Grid.has_layout_of(self, other: Grid) -> Bool {
   identical(@bed_level, other.bed_level)
-    and identical(@source_depth, other.source_depth)
     and identical(@cells, other.cells)
     and @heads == other.heads
     and @outlets_by_cell == other.outlets_by_cell

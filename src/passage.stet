@@ -15,7 +15,7 @@ import ./units { Micros, Passed, max_flow }
 pub type Stored = Int where 0 <= it <= max_water
 pub type Gain = Int where -max_demand <= it <= max_demand
 
-// The water on one side of a gate. The source is so large that its level doesn't change.
+// The water on one side of a gate. The source is so large that no flow changes its level.
 pub type Pool = fixed(F64) | cell(Cell, Stored, Farms)
 
 // Returns the level that the pool ends a step with, if the gate gives it some milliliters, or takes

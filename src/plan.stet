@@ -8,7 +8,7 @@ pub data Plan {
   offtakes: List<Offtake> = [],
   // The level of the bed at the headgate. Every level in a reading is on the same datum.
   bed_level: F64 = 0.0,
-  // How far the river or reservoir behind the headgate stands above that bed.
+  // How far the river or reservoir behind the headgate starts above that bed.
   source_depth: F64,
   // The starting height of the weir that ends the last reach. With 0, the bed's end is its crest.
   tail_weir_height: F64 = 0.0,

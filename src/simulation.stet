@@ -116,6 +116,12 @@ pub fn Simulation.set_offtake(edit self, offtake: Size, opening: F64) {
   @grid.set_offtake(offtake, opening)
 }
 
+pub fn Simulation.set_source_depth(edit self, depth: F64) {
+  claim @grid.moved_only_source(old @grid, depth) and @has_water_of(old self)
+
+  @grid.set_source_depth(depth)
+}
+
 // Runs one second, in as many steps as stability needs. Their lengths depend only on the water.
 pub fn Simulation.run_second(edit self) {
   proved require @has_room_for(micros_per_second)

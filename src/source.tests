@@ -1,6 +1,10 @@
 // Plays lessons in which the river rises and falls.
-import ../canal { Canal }
+import ../canal { Canal, GateReading }
 import ./plan { Plan, Reach, Sluice }
+
+fn Canal.run(edit self, time: Duration) { @advance(time.micros()) }
+
+fn is_about(flow: F64, expected: F64) -> Bool { flow.is_near(expected, 0.01 * expected) }
 
 const usual_reach = Reach {
   length: 2000.0,
@@ -19,4 +23,115 @@ test "the source starts at the plan's depth, above the plan's bed level" {
   reach = Reach { ..usual_reach, drop: each(-1.0, 0.0, 1.0) }
   canal = Canal(Plan { ..usual_plan(), reaches: [reach], bed_level: 350.0, source_depth: 1.2 })
   expect (canal.source_depth(), canal.sluice(0).upstream_level) == (1.2, 351.2)
+}
+
+// Opens the headgate, and waits. By the usual plan, it and the tail then both pass 1.481 m³/s.
+fn settled(take canal: Canal) -> Canal {
+  canal.set_sluice(0, 0.2)
+  canal.run(6h)
+  canal
+}
+
+test "a lower river shows at once, slows the headgate in a second, and reaches the tail later" {
+  var canal = settled(Canal(usual_plan()))
+  expect canal.source_depth() == 2.0
+  before = copy canal
+  canal.set_source_depth(1.2)
+
+  headgate = canal.sluice(0)
+  expect canal.source_depth() == 1.2
+  expect headgate == GateReading { ..before.sluice(0), upstream_level: 1.2 }
+  expect (headgate.regime, headgate.opening) == (:free, 0.2) and is_about(headgate.flow, 1.481)
+  expect (canal.profile(), canal.accounts()) == (before.profile(), before.accounts())
+
+  canal.run(1s)
+  expect is_about(canal.sluice(0).flow, 1.122)
+
+  canal.run(5m)
+  expect is_about(canal.tail_weir().flow, 1.481)
+
+  canal.run(6h)
+  last = canal.profile()[39]
+  expect is_about(canal.tail_weir().flow, 1.122) and (last.level - last.bed).is_near(0.866, 0.002)
+  expect canal.source_depth() == 1.2
+}
+
+test "a much lower river drowns the headgate at once, until the canal has fallen too" {
+  var canal = settled(Canal(usual_plan()))
+  canal.set_source_depth(0.7)
+  expect (canal.sluice(0).regime, canal.sluice(0).upstream_level) == (:drowned, 0.7)
+  expect canal.sluice(0).downstream_level.is_near(0.540, 0.002)
+
+  canal.run(6h)
+  expect canal.sluice(0).regime == :free and is_about(canal.sluice(0).flow, 0.822)
+}
+
+test "a source that's set before any time has passed gives the lesson of a plan with that depth" {
+  plan = Plan { ..usual_plan(), bed_level: 350.0 }
+  var canal = Canal(plan)
+  canal.set_source_depth(3.0)
+  expect (canal.source_depth(), canal.sluice(0).upstream_level) == (3.0, 353.0)
+
+  canal = settled(canal)
+  expect is_about(canal.sluice(0).flow, 1.834)
+  expect canal == settled(Canal(Plan { ..plan, source_depth: 3.0 }))
+}
+
+test "the last depth that's set in a second counts for all of that second" {
+  var canal = settled(Canal(usual_plan()))
+  var set_once = copy canal
+  canal.run(400ms)
+  canal.set_source_depth(each(3.0, 0.0))
+  canal.run(300ms)
+  canal.set_source_depth(1.2)
+  canal.run(3_599_300ms)
+
+  set_once.set_source_depth(1.2)
+  set_once.run(1h)
+  expect canal == set_once
+}
+
+test "a bad depth is refused, and changes nothing" {
+  var canal = settled(Canal(usual_plan()))
+  before = copy canal
+  for depth in [-0.001, 20.001, F64.infinity(), -F64.infinity(), F64.nan()] {
+    expect canal.set_source_depth(depth) fails :bad_source_depth
+    expect canal == before
+  }
+}
+
+test "both ends of the range are accepted, and an empty river supplies nothing" {
+  var canal = Canal(usual_plan())
+  canal.set_sluice(0, 0.2)
+  for depth in [20.0, 0.0] {
+    canal.set_source_depth(depth)
+    expect canal.source_depth() == depth
+  }
+
+  canal.run(1h)
+  expect canal.profile().all(cell => cell.level == cell.bed)
+  expect canal.accounts().supplied == 0
+}
+
+// A flat reach that holds 2,100 m³, behind a closed headgate and a high tail weir.
+fn full_pool() -> Canal {
+  reach = Reach { ..usual_reach, length: 500.0, slope: 0.0, start_depth: 1.4 }
+  Canal(Plan { reaches: [reach], source_depth: 2.0, tail_weir_height: 3.0 })
+}
+
+test "a canal drains back into a fallen river, but only once the headgate is opened" {
+  var canal = full_pool()
+  canal.run(1m)
+  canal.set_source_depth(0.8)
+  canal.run(1m)
+  expect canal.accounts().stored == 2_100_000_000
+
+  canal.set_sluice(0, 0.2)
+  canal.run(10s)
+  expect canal.sluice(0).regime == :drowned and canal.sluice(0).flow < 0.0
+
+  canal.run(6h)
+  expect canal.profile().all(cell => (cell.level - cell.bed).is_near(0.8, 0.002))
+  expect (F64(canal.accounts().supplied) / 1e6).is_near(-900.0, 3.0)
+  expect canal.source_depth() == 0.8
 }
