@@ -23,8 +23,12 @@ const max_micros = max_days * 86_400 * micros_per_second
 
 // A canal, its gate settings and its water, at some time into a lesson.
 pub type Canal { simulation: Simulation, micros: Int where 0 <= it <= max_micros }
-  claim @simulation.is_within_banks() and @simulation.runs_downhill()
+  claim @simulation.is_within_banks() and @simulation.runs_downhill_past_the_headgate()
   claim @simulation.has_room_for(max_micros - @micros / micros_per_second * micros_per_second)
+  // Only a new source depth can leave the headgate's last flow at odds with its levels.
+  claim every pub method except [set_source_depth] {
+    if (old @simulation).runs_downhill() { @simulation.runs_downhill() }
+  }
   // Only a new height can leave water shown crossing boards from below their top.
   claim every pub method except [set_boards, set_tail_weir] {
     if (old @simulation).tops_its_boards() { @simulation.tops_its_boards() }
@@ -65,7 +69,10 @@ export fn describe_bad_request(problem: BadRequest) -> Text { "{problem}" }
 // Builds a canal, with all of its gates closed and its water at rest. It keeps none of the plan.
 export fn Canal.new(plan: Plan) -> Canal fails BadPlan {
   claim succeeds == plan.is_sound()
-  claim if succeeds { result.simulation.grid.has_source_of(plan) }
+  claim if succeeds {
+    result.simulation.grid.has_source_of(plan) and result.simulation.runs_downhill()
+  }
+
   claim if succeeds {
     result.simulation.grid.has_gates_of(plan) and result.simulation.tops_its_boards()
   }
@@ -226,6 +233,9 @@ export fn Canal.advance(edit self, microseconds: Int) fails BadRequest {
   // Once the water has moved, none is shown crossing boards from below their top.
   claim if succeeds and has_moved { @simulation.tops_its_boards() }
 
+  // And what really passed the headgate goes with its levels, so that's what it reads.
+  claim if succeeds and has_moved { @simulation.runs_downhill() }
+
   // A cell's spill only grows if some step of this advance left it full to its banks.
   claim @simulation.spilled_only_in_full_steps(old @simulation.ledger)
 
@@ -246,7 +256,8 @@ export fn Canal.advance(edit self, microseconds: Int) fails BadRequest {
     invariant @simulation.gained_at_most(old @simulation.ledger, done * micros_per_second)
     invariant @simulation.closed_gates_passed_nothing(old @simulation.ledger)
     invariant @simulation.spilled_only_in_full_steps(old @simulation.ledger)
-    invariant @simulation.is_within_banks() and @simulation.runs_downhill()
+    invariant @simulation.is_within_banks() and @simulation.runs_downhill_past_the_headgate()
+    invariant done == 0 or @simulation.runs_downhill()
     invariant done == 0 or @simulation.closed_gates_show_no_flow()
     invariant done == 0 or @simulation.tops_its_boards()
 
@@ -365,8 +376,10 @@ export fn Canal.profile(self) -> List<CellReading> {
   claim result.size == @simulation.grid.cells.size
   claim every index, cell in result {
     identical(cell.level, @simulation.level(index))
-      and identical(cell.inflow, @simulation.motions[index].flow)
       and cell.spilled == @simulation.ledger.spilled[index]
+      and if index > 0 or @simulation.runs_downhill() {
+        identical(cell.inflow, @simulation.motions[index].flow)
+      }
   }
 
   // The water is between the bed and the top of the banks, and at the top if the cell is full. The
@@ -397,7 +410,11 @@ export fn Canal.profile(self) -> List<CellReading> {
       bed: cell.bed,
       bank: cell.bed + cell.bank_height,
       level: @simulation.level(index),
-      inflow: @simulation.motions[index].flow,
+      inflow: if index == 0 {
+        @simulation.headgate_flow()
+      } else {
+        @simulation.motions[index].flow
+      },
       outflow: @simulation.motions[index + 1].flow,
       spilled: @simulation.ledger.spilled[index],
     }
@@ -405,7 +422,9 @@ export fn Canal.profile(self) -> List<CellReading> {
 }
 
 // A gate, and the water at it. A new setting shows at once in `opening` and `regime`, and in `flow`
-// once the water has moved.
+// once the water has moved. A new source depth shows at once in the headgate's `upstream_level` and
+// `regime`. If its last flow would then run uphill, or from below the sill, `flow` reads 0
+// meanwhile.
 pub data GateReading {
   regime: Regime,
   opening: F64,
@@ -448,6 +467,13 @@ export fn Canal.sluice(self, reach: Int) -> GateReading fails BadRequest {
       and if not @simulation.grid.has_boards(reach) { result.flow == cells[face].inflow }
   }
 
+  // The headgate reads what last passed if its levels allow that, and otherwise nothing.
+  claim if succeeds and reach == 0 {
+    (headgate, passed) = (@simulation.grid.faces[0], @simulation.motions[0].flow)
+    is_allowed = headgate.runs_downhill(passed, result.upstream_level, result.downstream_level)
+    result.flow == if is_allowed { passed } else { 0.0 }
+  }
+
   // Whichever way the water runs, it comes from the higher side, and from above the sill.
   claim if succeeds and result.flow > 0.0 {
     result.upstream_level > result.downstream_level and result.upstream_level > result.sill
@@ -459,7 +485,8 @@ export fn Canal.sluice(self, reach: Int) -> GateReading fails BadRequest {
 
   (face, gate) = @find_sluice(reach)
   (above, below) = (@simulation.level_above(face), @simulation.level(face))
-  read_gate(gate, gate.regime(above, below), above, below, @simulation.gate_flows[face].under)
+  flow = if face == 0 { @simulation.headgate_flow() } else { @simulation.gate_flows[face].under }
+  read_gate(gate, gate.regime(above, below), above, below, flow)
 }
 
 // Reads an offtake.

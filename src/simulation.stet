@@ -62,6 +62,20 @@ pub fn Simulation.level_above(self, face: Size) -> F64 {
   if face == 0 { @grid.source_level() } else { @level(face - 1) }
 }
 
+// Returns the flow that's shown at the headgate. That's what last passed, unless the source has
+// since been set to a level that would show it running uphill, or from below the sill. The water
+// itself keeps its motion, so a setting that's taken back leaves no trace.
+pub fn Simulation.headgate_flow(self) -> F64 {
+  claim if @runs_downhill() { identical(result, @motions[0].flow) }
+  claim identical(result, @motions[0].flow) or result == 0.0
+
+  :sluice(gate, _) = @grid.faces[0] else never
+  (flow, source, canal) = (@motions[0].flow, @grid.source_level(), @level(0))
+  if flow > 0.0 and not (source > canal and source > gate.sill) { return 0.0 }
+  if flow < 0.0 and not (canal > source and canal > gate.sill) { return 0.0 }
+  flow
+}
+
 // Returns the water just upstream of a face.
 fn Simulation.pool_above(self, face: Size) -> Pool {
   proved require face < @grid.faces.size
@@ -86,6 +100,7 @@ pub fn Simulation.set_sluice(edit self, face: Size, opening: F64) {
   proved require face < @grid.faces.size and @grid.faces[face] is :sluice(_, _)
   claim @grid.moved_only_sluice(old @grid, face, opening) and @has_water_of(old self)
   claim if (old self).runs_downhill() { @runs_downhill() }
+  claim if (old self).runs_downhill_past_the_headgate() { @runs_downhill_past_the_headgate() }
   claim if (old self).tops_its_boards() { @tops_its_boards() }
 
   @grid.set_sluice(face, opening)
@@ -95,6 +110,7 @@ pub fn Simulation.set_boards(edit self, face: Size, height: F64) {
   proved require face < @grid.faces.size and @grid.faces[face] is :sluice(_, some(_)), height >= 0.0
   claim @grid.moved_only_boards(old @grid, face, height) and @has_water_of(old self)
   claim if (old self).runs_downhill() { @runs_downhill() }
+  claim if (old self).runs_downhill_past_the_headgate() { @runs_downhill_past_the_headgate() }
 
   @grid.set_boards(face, height)
 }
@@ -103,6 +119,7 @@ pub fn Simulation.set_tail_weir(edit self, height: F64) {
   proved require height >= 0.0
   claim @grid.moved_only_tail_weir(old @grid, height) and @has_water_of(old self)
   claim if (old self).runs_downhill() { @runs_downhill() }
+  claim if (old self).runs_downhill_past_the_headgate() { @runs_downhill_past_the_headgate() }
 
   @grid.set_tail_weir(height)
 }
@@ -111,6 +128,7 @@ pub fn Simulation.set_offtake(edit self, offtake: Size, opening: F64) {
   proved require offtake < @grid.outlets.size
   claim @grid.moved_only_offtake(old @grid, offtake, opening) and @has_water_of(old self)
   claim if (old self).runs_downhill() { @runs_downhill() }
+  claim if (old self).runs_downhill_past_the_headgate() { @runs_downhill_past_the_headgate() }
   claim if (old self).tops_its_boards() { @tops_its_boards() }
 
   @grid.set_offtake(offtake, opening)
@@ -118,6 +136,7 @@ pub fn Simulation.set_offtake(edit self, offtake: Size, opening: F64) {
 
 pub fn Simulation.set_source_depth(edit self, depth: F64) {
   claim @grid.moved_only_source(old @grid, depth) and @has_water_of(old self)
+  claim if (old self).runs_downhill_past_the_headgate() { @runs_downhill_past_the_headgate() }
 
   @grid.set_source_depth(depth)
 }

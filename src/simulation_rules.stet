@@ -19,21 +19,30 @@ pub spec fn Simulation.gained_at_most(self, before: Ledger, micros: Int) -> Bool
   @ledger.initial == before.initial and @ledger.supplied <= before.supplied + max_flow * micros
 }
 
-// Whether every sluice, weir and offtake runs downhill, by the flows and levels that are shown.
-// The tops that can be set are left to `tops_its_boards`.
+// Whether what last passed every sluice, weir and offtake runs downhill, by the levels that are
+// shown. The tops that can be set are left to `tops_its_boards`.
 pub spec fn Simulation.runs_downhill(self) -> Bool {
-  @faces_run_downhill() and @farms_run_downhill(@grid.cells.size)
+  @faces_run_downhill(0) and @farms_run_downhill(@grid.cells.size)
 }
 
-spec fn Simulation.faces_run_downhill(self) -> Bool {
+// This much of that holds whatever the source is set to.
+pub spec fn Simulation.runs_downhill_past_the_headgate(self) -> Bool {
+  @faces_run_downhill(1)
+    and @farms_run_downhill(@grid.cells.size)
+    and @motions[0].flow == @gate_flows[0].under
+}
+
+// This is about the faces from `start` on.
+spec fn Simulation.faces_run_downhill(self, start: Int) -> Bool {
   every index, face in @grid.faces {
     (flow, above, below) = (@motions[index].flow, @level_above(index), @level_below(index))
-    if index < @grid.cells.size {
-      face.runs_downhill(flow, above, below)
-        and face.divides(flow, @gate_flows[index], above, below)
-    } else {
-      not flow < 0.0 and if flow > 0.0 { above > below }
-    }
+    index < start
+      or if index < @grid.cells.size {
+        face.runs_downhill(flow, above, below)
+          and face.divides(flow, @gate_flows[index], above, below)
+      } else {
+        not flow < 0.0 and if flow > 0.0 { above > below }
+      }
   }
 }
 

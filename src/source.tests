@@ -135,3 +135,44 @@ test "a canal drains back into a fallen river, but only once the headgate is ope
   expect (F64(canal.accounts().supplied) / 1e6).is_near(-900.0, 3.0)
   expect canal.source_depth() == 0.8
 }
+
+test "a river that's dropped below the canal isn't shown feeding it" {
+  var canal = settled(Canal(usual_plan()))
+  before = copy canal
+  canal.set_source_depth(each(0.0, 0.3, before.sluice(0).downstream_level))
+  canal.run(999ms)
+
+  var cells = before.profile()
+  cells[0].inflow = 0.0
+  expect canal.sluice(0).flow == 0.0
+  expect (canal.profile(), canal.accounts()) == (cells, before.accounts())
+
+  canal.set_source_depth(2.0)
+  expect (canal.sluice(0), canal.profile()) == (before.sluice(0), before.profile())
+}
+
+test "nor is one that's dropped to the sill, though it's still above the canal" {
+  reach = Reach { ..usual_reach, sluice: Sluice { width: 2.0, sill_height: 1.0 } }
+  var canal = settled(Canal(Plan { ..usual_plan(), reaches: [reach] }))
+  expect canal.sluice(0).flow > 0.0 and canal.sluice(0).downstream_level < 0.9
+
+  canal.set_source_depth(each(0.9, 1.0))
+  expect (canal.sluice(0).flow, canal.profile()[0].inflow) == (0.0, 0.0)
+}
+
+test "a canal isn't shown draining into a river that has risen above it" {
+  var canal = full_pool()
+  canal.set_source_depth(0.8)
+  canal.set_sluice(0, 0.2)
+  canal.run(10s)
+  backflow = canal.sluice(0).flow
+
+  canal.set_source_depth(0.0)
+  expect backflow < 0.0 and canal.sluice(0).flow == backflow
+
+  canal.set_source_depth(2.0)
+  expect (canal.sluice(0).flow, canal.profile()[0].inflow) == (0.0, 0.0)
+
+  canal.run(1s)
+  expect canal.sluice(0).flow > 0.0
+}
