@@ -309,6 +309,22 @@ pub fn splitting_time_changes_nothing(canal: Canal, first: Size, second: Size) -
   proof_only(identical(watched, skipped))
 }
 
+// A depth that's set partway through a second counts for all of it, and the last of several is the
+// one that counts: the canal is exactly as if that one had been set at the start.
+pub fn the_last_depth_counts(canal: Canal, first: F64, pause: Size, last: F64) -> ProofOnly<Bool> {
+  require 0.0 <= first <= 20.0, 0.0 <= last <= 20.0, canal.micros + pause <= max_micros
+  require canal.micros % micros_per_second + pause < micros_per_second
+  claim succeeds and result
+
+  var set_twice = copy canal, set_once = copy canal
+  set_twice.set_source_depth(first)
+  set_twice.advance(pause)
+  set_twice.set_source_depth(last)
+  set_once.set_source_depth(last)
+  set_once.advance(pause)
+  proof_only(identical(set_twice, set_once))
+}
+
 // Returns how many microseconds the lesson has run.
 export fn Canal.elapsed(self) -> Int { @micros }
 
