@@ -102,15 +102,20 @@ fn speed_limit(canal: Simulation) -> F64 {
   2.0 * (9.81 * (top - bottom)).sqrt()
 }
 
-fn play_odd_lesson(seed: u32, has_boards: Bool = false) {
+fn play_odd_lesson(seed: u32, has_boards: Bool = false, moves_source: Bool = false) {
   var rng = random.new(seed)
   var plan = draw_plan(edit rng)
   if has_boards { add_boards(edit rng, edit plan) }
   var canal = Simulation(plan)
-  limit = speed_limit(canal)
+  var limit = speed_limit(canal)
 
   for second in 0..200 {
     if second % 50 == 0 { move_gates(edit rng, edit canal) }
+    if moves_source and second % 7 == 0 {
+      canal.set_source_depth(draw(edit rng, :source_depth, 2.0))
+      limit = max(limit, speed_limit(canal))
+    }
+
     before = copy canal.ledger
     canal.run_second()
 
@@ -138,6 +143,21 @@ test "no canal loses water, overfills, leaks at a closed gate or blows up" (seed
 }
 
 test "nor does one with boards" (seed: u32) { play_odd_lesson(seed, has_boards: true) }
+
+test "nor does one whose river rises and falls" (seed: u32) {
+  play_odd_lesson(seed, has_boards: each(false, true), moves_source: true)
+}
+
+test "any new canal whose source is set is exactly the one for a plan with that depth" (seed: u32) {
+  var rng = random.new(seed)
+  var plan = draw_plan(edit rng)
+  add_boards(edit rng, edit plan)
+  source_depth = draw(edit rng, :source_depth, 2.0)
+
+  var lesson = Canal(plan)
+  lesson.set_source_depth(source_depth)
+  expect lesson == Canal(Plan { ..plan, source_depth })
+}
 
 test "a gate that floods a small ditch doesn't speed it up" { play_odd_lesson(25) }
 
@@ -411,7 +431,7 @@ fn Sighting.follows_its_levels(self, level_error: F64, flow_error: F64) -> Bool 
 }
 
 // Looks at every gate in every second, so it doesn't wait for the canal to settle.
-fn watch_the_gates(edit rng: random.Rng, plan: Plan, seconds: Int) {
+fn watch_the_gates(edit rng: random.Rng, plan: Plan, seconds: Int, moves_source: Bool = false) {
   // The rounding is a milliliter for each gate at a cell, and a milliliter in each step.
   start = Simulation(plan)
   var level_error = 0.0, steps_per_second = 1.0
@@ -424,6 +444,11 @@ fn watch_the_gates(edit rng: random.Rng, plan: Plan, seconds: Int) {
   var lesson = Canal(plan)
   for second in 0..seconds {
     if second % (seconds / 3) == 0 { move_every_gate(edit rng, edit lesson, plan) }
+    if moves_source and second % 4 == 0 {
+      lesson.set_source_depth(draw(edit rng, :source_depth, 2.0))
+      expect sighting(lesson.sluice(0), 1.0).runs_downhill()
+    }
+
     lesson.advance(1_000_000)
 
     seen = sightings(lesson, plan)
@@ -448,6 +473,13 @@ test "so do the gates and the boards of an odd canal that has boards" (seed: u32
   var plan = draw_crowded_plan(edit rng)
   add_boards(edit rng, edit plan)
   watch_the_gates(edit rng, plan, 60)
+}
+
+test "so do those of an odd canal whose river rises and falls" (seed: u32) {
+  var rng = random.new(seed)
+  var plan = draw_crowded_plan(edit rng)
+  add_boards(edit rng, edit plan)
+  watch_the_gates(edit rng, plan, 60, moves_source: true)
 }
 
 test "boards that the water never tops change nothing, to the milliliter" (seed: u32) {
