@@ -145,6 +145,28 @@ static void test_boards(void) {
   canal_drop_Canal(&canal);
 }
 
+static void test_source(void) {
+  canal_Canal canal = build(EARTH_REACH, 50);
+  const double bad_depths[] = {-0.001, 20.001, INFINITY, NAN};
+  for (int index = 0; index < 4; index++) {
+    EXPECT(is_refused(canal_Canal_set_source_depth(&canal, bad_depths[index]), canal_BadRequest_bad_source_depth));
+  }
+  EXPECT(canal_Canal_source_depth(&canal) == 2);
+  EXPECT(says(canal_describe_bad_request(canal_BadRequest_bad_source_depth),
+              "the source's depth must be from 0 to 20 meters"));
+
+  SUCCEEDS(canal_Canal_set_sluice(&canal, 0, 0.2));
+  SUCCEEDS(canal_Canal_advance(&canal, 60 * SECOND));
+  SUCCEEDS(canal_Canal_set_source_depth(&canal, 1.2));
+  canal_GateReading headgate = canal_Canal_sluice(&canal, 0).ok;
+  EXPECT(canal_Canal_source_depth(&canal) == 1.2 && headgate.upstream_level == 1.2);
+  EXPECT(headgate.regime == canal_Regime_free && fabs(headgate.flow - 1.481) < 0.001);
+
+  SUCCEEDS(canal_Canal_advance(&canal, SECOND));
+  EXPECT(fabs(canal_Canal_sluice(&canal, 0).ok.flow - 1.122) < 0.001 && is_balanced(&canal));
+  canal_drop_Canal(&canal);
+}
+
 // It has the most cells that are allowed, all as large as they can be, and they start full.
 // Two farms share the end of each reach, and every other check has the widest boards.
 static void test_largest_canal(void) {
@@ -178,6 +200,15 @@ static void test_largest_canal(void) {
     int64_t delivered = canal_Canal_offtake(&made.ok, index).ok.delivered;
     EXPECT(delivered > 0 && delivered == canal_Canal_offtake(&made.ok, index + REACHES).ok.delivered);
   }
+
+  SUCCEEDS(canal_Canal_set_source_depth(&made.ok, 0));
+  SUCCEEDS(canal_Canal_advance(&made.ok, 10 * SECOND));
+  EXPECT(is_balanced(&made.ok) && canal_Canal_sluice(&made.ok, 0).ok.flow < 0);
+
+  // The water that's rushing upstream takes about 14 s to turn.
+  SUCCEEDS(canal_Canal_set_source_depth(&made.ok, 20));
+  SUCCEEDS(canal_Canal_advance(&made.ok, 20 * SECOND));
+  EXPECT(is_balanced(&made.ok) && canal_Canal_sluice(&made.ok, 0).ok.flow > 0);
 
   canal_CellReadingList cells = canal_Canal_profile(&made.ok);
   EXPECT(cells.size == 100000);
@@ -227,6 +258,7 @@ int main(void) {
   test_fast_forwarding();
   test_refusals();
   test_boards();
+  test_source();
   test_largest_canal();
   test_most_farms();
   puts("The C tests passed.");
