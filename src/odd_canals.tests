@@ -319,7 +319,8 @@ fn critical_slope(reach: Reach, flow: F64) -> F64 {
 // Whether a flow that leaves the first cell has the energy to be fast in the last, even if a pond
 // hides it. Slow water is taken at a ripple's speed, from which a steep bed or a widening makes it
 // fast.
-fn may_stay_fast(cells: [CellReading], flow: F64, plan: Plan) -> Bool {
+fn may_stay_fast(cells: [CellReading], first_flow: F64, plan: Plan) -> Bool {
+  var flow = first_flow
   reach = plan.reaches[cells[0].reach]
   depth = min(cells[0].level - cells[0].bed, critical_depth(reach, flow))
   if cells.size == 1 { return depth < critical_depth(reach, flow) }
@@ -328,6 +329,13 @@ fn may_stay_fast(cells: [CellReading], flow: F64, plan: Plan) -> Bool {
   for index in 1..cells.size {
     (upper, lower) = (cells[index - 1], cells[index])
     channel = plan.reaches[lower.reach]
+
+    // If only part of it goes on, and that part is seen to be fast, it keeps the energy of the
+    // whole.
+    entry_depth = upper.level - max(upper.bed, lower.bed)
+    if 0.0 < lower.inflow < flow and 0.0 < entry_depth < critical_depth(channel, lower.inflow) {
+      flow = lower.inflow
+    }
 
     // It crosses a sluice or a step with no friction, and gains nothing by a drop.
     if lower.reach != upper.reach and (channel.sluice is not none or channel.drop != 0.0) {
@@ -475,11 +483,15 @@ test "so do the gates and the boards of an odd canal that has boards" (seed: u32
   watch_the_gates(edit rng, plan, 60)
 }
 
-test "so do those of an odd canal whose river rises and falls" (seed: u32) {
+fn watch_a_moving_river(seed: u32) {
   var rng = random.new(seed)
   var plan = draw_crowded_plan(edit rng)
   add_boards(edit rng, edit plan)
   watch_the_gates(edit rng, plan, 60, moves_source: true)
+}
+
+test "so do those of an odd canal whose river rises and falls" (seed: u32) {
+  watch_a_moving_river(seed)
 }
 
 test "boards that the water never tops change nothing, to the milliliter" (seed: u32) {
@@ -510,6 +522,10 @@ test "boards that the water never tops change nothing, to the milliliter" (seed:
 
 test "water that turns fast where a smooth canal widens runs on off the tail" {
   watch_an_odd_canal(1_579_440_106)
+}
+
+test "what's left of a fast flood that has mostly spilled runs on off the tail" {
+  watch_a_moving_river(2465)
 }
 
 test "so does every gate of an everyday canal that has farms on both sides of each" (seed: u32) {
