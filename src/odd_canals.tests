@@ -319,26 +319,59 @@ fn critical_slope(reach: Reach, flow: F64) -> F64 {
 // Whether a flow that leaves the first cell has the energy to be fast in the last, even if a pond
 // hides it. Slow water is taken at a ripple's speed, from which a steep bed or a widening makes it
 // fast.
-fn may_stay_fast(cells: [CellReading], first_flow: F64, plan: Plan) -> Bool {
-  var flow = first_flow
+fn may_stay_fast(cells: [CellReading], flow: F64, plan: Plan) -> Bool {
   reach = plan.reaches[cells[0].reach]
   depth = min(cells[0].level - cells[0].bed, critical_depth(reach, flow))
   if cells.size == 1 { return depth < critical_depth(reach, flow) }
 
-  var energy = depth + (flow / (reach.width * depth)).powi(2) / (2.0 * 9.81)
+  keeps_enough_energy(cells, flow, energy_at(reach, flow, depth), plan)
+}
+
+// The same, for water that's fast as it enters the first cell from open channel. At a narrowing or
+// on a rising bed, neither cell's own depth shows that.
+fn enters_fast(above: CellReading, cells: [CellReading], plan: Plan) -> Bool {
+  (cell, reach) = (cells[0], plan.reaches[cells[0].reach])
+  if is_gate_or_step(above, cell, plan) or not is_fast_between(above, cell, reach) { return false }
+
+  fall = max(0.0, above.bed - cell.bed)
+  energy = energy_at(reach, cell.inflow, entry_depth(above, cell)) + fall
+  keeps_enough_energy(cells, cell.inflow, energy, plan)
+}
+
+fn energy_at(reach: Reach, flow: F64, depth: F64) -> F64 {
+  depth + (flow / (reach.width * depth)).powi(2) / (2.0 * 9.81)
+}
+
+fn entry_depth(upper: CellReading, lower: CellReading) -> F64 {
+  upper.level - max(upper.bed, lower.bed)
+}
+
+fn is_fast_between(upper: CellReading, lower: CellReading, channel: Reach) -> Bool {
+  lower.inflow > 0.0 and 0.0 < entry_depth(upper, lower) < critical_depth(channel, lower.inflow)
+}
+
+fn is_gate_or_step(upper: CellReading, lower: CellReading, plan: Plan) -> Bool {
+  reach = plan.reaches[lower.reach]
+  lower.reach != upper.reach and (reach.sluice is not none or reach.drop != 0.0)
+}
+
+fn keeps_enough_energy(
+  cells: [CellReading],
+  first_flow: F64,
+  first_energy: F64,
+  plan: Plan,
+) -> Bool {
+  var flow = first_flow, energy = first_energy
   for index in 1..cells.size {
     (upper, lower) = (cells[index - 1], cells[index])
     channel = plan.reaches[lower.reach]
 
     // If only part of it goes on, and that part is seen to be fast, it keeps the energy of the
     // whole.
-    entry_depth = upper.level - max(upper.bed, lower.bed)
-    if 0.0 < lower.inflow < flow and 0.0 < entry_depth < critical_depth(channel, lower.inflow) {
-      flow = lower.inflow
-    }
+    if lower.inflow < flow and is_fast_between(upper, lower, channel) { flow = lower.inflow }
 
     // It crosses a sluice or a step with no friction, and gains nothing by a drop.
-    if lower.reach != upper.reach and (channel.sluice is not none or channel.drop != 0.0) {
+    if is_gate_or_step(upper, lower, plan) {
       energy -= max(0.0, lower.bed - upper.bed)
     } else {
       roughness = min(channel.roughness, plan.reaches[upper.reach].roughness)
@@ -355,6 +388,7 @@ fn may_stay_fast(cells: [CellReading], first_flow: F64, plan: Plan) -> Bool {
 // Whether fast water may reach the end of some cells.
 fn ends_in_fast_water(cells: [CellReading], plan: Plan) -> Bool {
   for start, cell in cells {
+    if start > 0 and enters_fast(cells[start - 1], cells[start..], plan) { return true }
     if [cell.inflow, cell.outflow].any(
       flow => flow > 0.0 and may_stay_fast(cells[start..], flow, plan)
     ) {
@@ -526,6 +560,10 @@ test "water that turns fast where a smooth canal widens runs on off the tail" {
 
 test "what's left of a fast flood that has mostly spilled runs on off the tail" {
   watch_a_moving_river(2465)
+}
+
+test "water that's fast only at a narrowing, or up a rising bed, runs on too" {
+  watch_a_moving_river(each(13_288, 26_223))
 }
 
 test "so does every gate of an everyday canal that has farms on both sides of each" (seed: u32) {
