@@ -41,6 +41,7 @@ int main(void) {
 | `Canal_new` | Builds a canal from a plan, with every gate closed |
 | `Canal_set_sluice`, `Canal_set_offtake` | Sets a gate's opening. A sluice goes by the reach that it heads, so 0 is the headgate |
 | `Canal_set_boards`, `Canal_set_tail_weir` | Sets the height of a check's boards, by their reach, or of the tail weir |
+| `Canal_set_source_depth`, `Canal_source_depth` | Sets and reads the depth of the river behind the headgate |
 | `Canal_advance`, `Canal_elapsed` | Lets some microseconds pass, and reads the lesson's clock |
 | `Canal_profile` | Gives each cell's bed, bank, level, flows and spill, for a side view |
 | `Canal_sluice`, `Canal_offtake` | Gives a gate's regime, levels and flow, and a farm's total |
@@ -82,6 +83,33 @@ printf("%.2f over the tail\n", canal_Canal_tail_weir(&canal).flow);
 - A new height and state show at once. The flow reads what last passed until the water next moves.
 - The tail weir starts at the plan's `tail_weir_height`. It's never drowned, and its lower level reads
   as the last cell's bed.
+
+## The river
+The source starts at the plan's `source_depth`, and can be set at any time to any depth from 0 to 20 m
+over the plan's `bed_level`. Any other number is refused as `bad_source_depth`. With the river down from
+2 m to 1.2 m, the same opening passes a quarter less water, until the operator resets the headgate.
+
+```c
+// The river drops overnight.
+if (canal_Canal_set_source_depth(&canal, 1.2).kind != canal_NothingOrBadRequest_ok) return 1;
+
+// The side view can be redrawn while the lesson is paused.
+canal_GateReading headgate = canal_Canal_sluice(&canal, 0).ok;
+printf("%.2f m deep, at level %.2f\n", canal_Canal_source_depth(&canal), headgate.upstream_level);
+
+if (canal_Canal_advance(&canal, ten_minutes).kind != canal_NothingOrBadRequest_ok) return 1;
+printf("%.2f before, %.2f now\n", headgate.flow, canal_Canal_sluice(&canal, 0).ok.flow);
+```
+
+- The source keeps its level until it's set again, however much the canal takes or gives back. For a
+  gradual rise or fall, set it a little at a time between advances. The farm ditches don't follow it.
+- The headgate's upstream level and regime change at once. Its flow reads what last passed until the
+  water next moves, or 0 if the new level would show that running uphill, or from below the sill. So
+  does the first cell's `inflow`.
+- A depth that's set partway through a second counts for all of that second, and the last of several
+  is the one that counts.
+- If the river falls below the canal, water runs back through an open headgate. Its flow is then
+  negative, and comes off what was supplied.
 
 ## The model
 - Channels are rectangular, with Manning's friction. The shallow-water equations are stepped by
@@ -130,7 +158,9 @@ These hold for every plan, and after any sequence of calls.
 - **Fast-forwarding changes nothing.** Two advances leave a canal exactly as one of their total does.
 - **Nothing runs uphill at a gate.** By the readings, the water at every sluice, weir and offtake
   comes from the higher side, and from above the sill or crest. A farm never gives any back. In open
-  channel, momentum can carry water uphill.
+  channel, momentum can carry water uphill. Between a new source depth and the water's next move,
+  that's checked on every reading of the headgate, whose flow reads 0 if it wouldn't hold. At all other
+  times, the headgate reads what really passed.
 - **Nor over boards.** Their water comes from the higher side, and from above their top. The exception
   is that once boards or the tail weir are raised, their flow reads what last passed, over the old
   top, until the water next moves.
@@ -150,6 +180,10 @@ These hold for every plan, and after any sequence of calls.
   changes that gate's opening, and no other gate, level, flow or total. The same goes for the height of
   boards or the tail weir. An advance is accepted unless
   it's negative or goes past 1,000 days, and it moves no gate. A refused call changes nothing.
+- **A source depth is accepted** exactly when it's from 0 to 20 m. It moves no gate, boards or water,
+  and changes no total. It starts as the plan's, and reads back exactly until it's set again. The
+  headgate's upstream level is always the plan's bed level plus that depth. Two depths that are set
+  within one second of the clock leave a canal exactly as if the last had been set in place of the first.
 - **A gate's regime** is the one that the gate law gives for its reading's own levels, unless it's an
   offtake that its ditch drowns. An offtake is only free while the canal stands over its lip and its
   ditch. The levels in the canal are the profile's.
@@ -176,9 +210,11 @@ A canal whose water never moved would keep all of these rules, so that it moves 
   distance from Henry's solution is measured on a grid over the whole drowned range, and at random.
 - That by the readings, every sluice, set of boards, weir and offtake passes what the gate law gives
   for its levels, apart from rounding. A clear gate or a weir may pass more if fast water has the energy
-  to reach it. Random canals are held to this after every second. The proof stops at the search for the
-  volumes under a gate and over its boards. That finds those that the levels call for, or a greater one
-  under the gate only if it's told of fast water and ends clear.
+  to reach it. Random canals are held to this after every second, even as the river rises and falls. The
+  proof stops at the search for the volumes under a gate and over its boards. That finds those that the
+  levels call for, or a greater one under the gate only if it's told of fast water and ends clear.
+- That a source which is set before any time has passed gives exactly the canal that a plan with that
+  depth does, on random plans.
 - That boards which the water never tops change nothing, to the milliliter.
 - That fast water runs on just when it has the energy, and that its pond drains, on random chutes.
 - That no sluice gives the water energy, even one that's wider than its channel, alone or with its
