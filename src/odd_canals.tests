@@ -480,7 +480,7 @@ fn watch_the_gates(edit rng: random.Rng, plan: Plan, seconds: Int, moves_source:
   for index, cell in start.grid.cells {
     milliliters = F64(2 + start.grid.outlets.count(outlet => outlet.cell == index))
     level_error = max(level_error, milliliters * 1e-6 / (cell.length * cell.width))
-    steps_per_second = max(steps_per_second, 4.0 * speed_limit(start) / cell.length)
+    steps_per_second = max(steps_per_second, (4.0 * speed_limit(start) / cell.length).ceil())
   }
 
   var lesson = Canal(plan)
@@ -564,6 +564,10 @@ test "what's left of a fast flood that has mostly spilled runs on off the tail" 
 
 test "water that's fast only at a narrowing, or up a rising bed, runs on too" {
   watch_a_moving_river(each(13_288, 26_223))
+}
+
+test "a farm is short by under a milliliter in each of a flood's many steps" {
+  watch_an_odd_canal(23_694)
 }
 
 test "so does every gate of an everyday canal that has farms on both sides of each" (seed: u32) {
