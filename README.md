@@ -156,14 +156,12 @@ These hold for every plan, and after any sequence of calls.
 - **The accounts balance** to the milliliter: what the canal began with and was supplied is what's
   stored, delivered, spilled or passed on. None of those four is ever negative.
 - **Fast-forwarding changes nothing.** Two advances leave a canal exactly as one of their total does.
-- **Nothing runs uphill at a gate.** By the readings, the water at every sluice, weir and offtake
-  comes from the higher side, and from above the sill or crest. A farm never gives any back. In open
-  channel, momentum can carry water uphill. Between a new source depth and the water's next move,
-  that's checked on every reading of the headgate, whose flow reads 0 if it wouldn't hold. At all other
-  times, the headgate reads what really passed.
-- **Nor over boards.** Their water comes from the higher side, and from above their top. The exception
-  is that once boards or the tail weir are raised, their flow reads what last passed, over the old
-  top, until the water next moves.
+- **Nothing runs uphill at a gate.** By the readings, the water at every sluice, set of boards, weir and
+  offtake comes from the higher side, and from above the sill or top. A farm never gives any back. In
+  open channel, momentum can carry water uphill. Two cases differ, until the water next moves:
+  - Boards or a tail weir that were just raised still read what last passed over the old top.
+  - After a new source depth, the rule is checked on every reading of the headgate, whose flow reads 0
+    if it would break the rule. No flow is hidden that way at any other time.
 - **A check's flow in the profile** is exactly what its sluice and its boards read, added together, and
   those two never run opposite ways.
 - **A closed gate passes nothing** in any step of an advance, though its boards may. A closed farm's
@@ -178,20 +176,22 @@ These hold for every plan, and after any sequence of calls.
   offtakes as the plan.
 - **A setting is accepted** exactly when that gate exists and the opening is from 0 to 20 m. It
   changes that gate's opening, and no other gate, level, flow or total. The same goes for the height of
-  boards or the tail weir. An advance is accepted unless
-  it's negative or goes past 1,000 days, and it moves no gate. A refused call changes nothing.
+  boards or the tail weir.
+- **An advance is accepted** unless it's negative or goes past 1,000 days. It moves no gate.
 - **A source depth is accepted** exactly when it's from 0 to 20 m. It moves no gate, boards or water,
   and changes no total. It starts as the plan's, and reads back exactly until it's set again. The
-  headgate's upstream level is always the plan's bed level plus that depth. Two depths that are set
-  within one second of the clock leave a canal exactly as if the last had been set in place of the first.
-- **A gate's regime** is the one that the gate law gives for its reading's own levels, unless it's an
-  offtake that its ditch drowns. An offtake is only free while the canal stands over its lip and its
-  ditch. The levels in the canal are the profile's.
+  headgate's upstream level is always the plan's bed level plus that depth. If it's set twice before
+  the water next moves, the first depth leaves no trace.
+- **A refused call changes nothing.**
+- **A gate's regime** is the one that the gate law gives for its reading's levels, which in the canal
+  are the profile's. The exception is an offtake that its ditch drowns. An offtake is only free while
+  the canal stands over its lip and its ditch.
+- **An open gate is clear** exactly when its lip is at or above both levels. That doesn't show that
+  fast water fits under the lip, and over a raised sill it may not ([REVIEWS.md](REVIEWS.md), bug 1).
 - **Boards read dry** exactly when neither level in their reading is over their top, and drowned only
-  if both are. The tail weir is never drowned. Where free turns to drowned is only tested.
-- **By the gate law,** an open gate is clear exactly when its lip is at or above both levels. A free
-  gate's flow doesn't depend on the level on its lower side, and raising a clear gate changes
-  nothing. That the canal's gates follow the law is only tested.
+  if both are. The tail weir is never drowned.
+- **By the gate law,** a free gate's flow doesn't depend on the level on its lower side, and raising a
+  clear gate changes nothing.
 - **No speed becomes infinite or NaN.** The proof's bound is far above any real speed, so it doesn't
   show that the scheme is stable. It doesn't look inside the cube root, whose result the code holds
   to its true range.
@@ -199,7 +199,12 @@ These hold for every plan, and after any sequence of calls.
   stays under that for any gate up to 200 m wide, under up to 20.1 m of water. That no canal has a
   larger gate is only tested, as are openings and depths under 1e-20 m.
 
-A canal whose water never moved would keep all of these rules, so that it moves is left to the tests.
+These rules leave three things to the tests.
+- **How much water moves,** and so whether the canal's gates follow the gate law. A canal whose water
+  never moved would keep every rule above.
+- **The size of a flow in a reading.** Its direction at a gate is proved, but not that it matches the
+  water that the accounts moved.
+- **Where free turns to drowned,** for gates and boards alike.
 
 ## What's only tested
 - That the water behaves as it should: still pools, dam breaks onto wet and dry beds, the speeds of
@@ -210,9 +215,7 @@ A canal whose water never moved would keep all of these rules, so that it moves 
   distance from Henry's solution is measured on a grid over the whole drowned range, and at random.
 - That by the readings, every sluice, set of boards, weir and offtake passes what the gate law gives
   for its levels, apart from rounding. A clear gate or a weir may pass more if fast water has the energy
-  to reach it. Random canals are held to this after every second, even as the river rises and falls. The
-  proof stops at the search for the volumes under a gate and over its boards. That finds those that the
-  levels call for, or a greater one under the gate only if it's told of fast water and ends clear.
+  to reach it. Random canals are held to this after every second, even as the river rises and falls.
 - That a source which is set before any time has passed gives exactly the canal that a plan with that
   depth does, on random plans.
 - That boards which the water never tops change nothing, to the milliliter.
@@ -225,4 +228,5 @@ A canal whose water never moved would keep all of these rules, so that it moves 
   starts closed.
 - The range of each number in a plan, and that a refusal names the right fault.
 - That no water goes faster than its fall allows, on random canals from the whole of each range.
-- That everyday canals settle under fixed settings. Not every canal does, as "The model" says.
+- That everyday canals settle under fixed settings. Not every canal does, as "The model" and
+  REVIEWS.md say.
