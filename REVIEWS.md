@@ -68,3 +68,64 @@ README.md or NOTES.md allows each of these, but they could teach an operator the
   both still read 1.481 m³/s.
 - **A dead end below a spill keeps sloshing,** by 6 cm on one mild canal.
 - **One reach of 1 m** took a day on 11 km from 1.8 s to 35 s.
+
+## 2027-01-06, a second review, at c8a4536
+Two more bugs, both on mild slopes. The code hasn't changed, so bugs 1 to 4 are still open.
+
+### What was tried
+Everything went through the released C library. Only the first two items found a bug.
+- 4,000 random mild canals, with reaches from 0.5 to 20 m wide, drops, boards and farms. They were
+  watched for surges, for water above the river, and for shown flows that don't match the accounts.
+- Fronts on 66 canals of 8 to 20 reaches, joined by drops, checks, boards or nothing.
+- Hundreds of canals with cells of 5 and 50 m, and 500 that were drained, refilled and timed.
+- Short flumes, starting pools, and the refusal of NaN in each field of a reach.
+- A C host with four canals on four threads, another rounding mode, float traps, a plan that's freed at
+  once, junk in an absent sluice, and 450,000 frames. The totals were identical, and memory didn't grow.
+
+### Bugs
+Unless it says otherwise, a reach has 1.8 m banks and starts dry, the source is 2 m deep, and sills,
+drops and the tail weir are 0.
+
+**5. A basin that's fed by a narrow ditch surges for ever, and can spill a third of its water.**
+- Input: a ditch 200 m long and 1 m wide, and then a basin 20 m long and 20 m wide with no sluice. Both
+  have a slope of 0.001 and roughness 0.014, in cells of 50 m. The tail weir is 0.3 m high. The headgate
+  is 1 m wide. Open it 0.5 m, advance 10 days, and then read the tail every second.
+- Right: a steady 1.759 m³/s comes in and no setting changes, so the tail passes a steady 1.759. It does
+  with cells of 1, 2 or 5 m, and spills nothing even if the basin's banks are only 0.45 m high.
+- Seen: the tail **swings from 0.51 to 3.03 m³/s** every 24 s, or from 0.29 to 3.31 with cells of 10 m.
+  With those low banks, 152 m³ spills every hour. With cells of 25 m that's 28% of the supply, and
+  **with 10 m it's 32%**. There's no chute, dead end or farm, so it isn't sloshing that NOTES.md allows.
+- It takes a great widening, and a basin 12 m wide settles. The seven worst random canals swung by 11
+  to 35 cm, and each widened at least tenfold somewhere. Some still surged with cells of 5 m.
+
+**6. With many drops or checks, a front is twice as early as rule 5 allows, or nearly two hours late.**
+- Input: 20 reaches, each 500 m long and 3 m wide, with roughness 0.02. The headgate is 2 m wide, and
+  the other 19 reaches begin as in the table. Open the headgate 0.05 m, and time the tail's first flow.
+- Right: NOTES.md's rule 5 and README.md let the cells bring a front early by the time that it takes
+  to run 6 of them, or 8 on a far longer and flatter canal. Neither lets it come late.
+- Seen, in minutes, where only the first row keeps the rule:
+
+| At the head of each reach | Slope | Cells of 2 m | 50 m | 100 m | Error, in cells |
+|-|-|-|-|-|-|
+| Nothing | 0.0005 | 373 | 365 | 357 | 4 to 5 early |
+| A drop of 0.3 m | 0.0005 | 347 | 325 | 305 | **12 to 13 early** |
+| A sluice 3 m wide, open 3 m | 0.0005 | 377 | 357 | 333 | **11 to 12 early** |
+| That sluice shut, with boards 3 m wide and 1 m high | 0.002 | 870 | 924 | 982 | **13 late** |
+
+The error grows with their number: with a drop every 1,000 m, the front is 8 cells early. Nor is it
+only the first trickle. In the second row, half of the full flow arrives 9 to 10 cells early.
+
+### For the owner to decide
+- **A narrow gate ignores a wide pool that covers it.** A headgate 0.5 m wide and open 0.5 m, into a
+  flat reach 10 m wide, read free and passed 0.879 m³/s whether the pool was 0.18 or 1.24 m deep. The
+  gate law takes no account of the pool's width. As a submerged orifice, it would pass about 0.59.
+- **The cell length can decide whether a farm gets water,** since heights go by the middle of a cell.
+  Take two reaches of the table's last row, with a farm at the very head that's 1 m wide, with a sill
+  of 0.3 m and open 0.3 m. It got nothing with cells of 1 or 5 m, and 11% of the supply with 100 m.
+- **A short flume passes more than its energy allows, even with cells of 1 m.** One that's 2 m long and
+  1 m wide, in a mild canal 3 m wide, passed 0.926 m³/s from a pool whose head could carry 0.80.
+- **A small starting pool can vanish.** At a slope of 0.02, in a reach 3 m wide, a `start_depth` of
+  0.5 m holds 18.75 m³ with cells of 1 m, and nothing with 50 m.
+- **README.md's `600 * canal_micros_per_second` is a trap to copy.** The constant is a C `int`, so the
+  caller's product overflows past 2,147 s. With 21,600 s in an `int` variable, `cc -Wall -Wextra` gave
+  no warning, and six hours advanced the lesson by 125 s. hosts/c/lesson.c has the cast that it needs.
