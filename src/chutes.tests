@@ -1,7 +1,7 @@
 // Plays lessons on canals that are steep enough for their water to run fast.
 import random
 import ../canal { Canal, CellReading }
-import ./gate { Gate }
+import ./gate { Gate, Regime }
 import ./plan { Boards, Plan, Reach, Sluice }
 
 fn Canal.run(edit self, time: Duration) { @advance(time.micros()) }
@@ -354,4 +354,52 @@ test "fast water pays for a high step up, even with long cells" {
 // Returns the level that a cell's water could rise to, if it lost none of its energy.
 fn CellReading.head(self, width: F64) -> F64 {
   @level + (@outflow / (width * @depth())).powi(2) / (2.0 * 9.81)
+}
+
+// Its water runs 0.128 m deep, and carries 1.481 m³/s. The sluice is at `opening` after 10 minutes.
+fn chute_with_a_sill(sill_height: F64, first: F64, opening: F64, cell_length: F64) -> Canal {
+  chute = Reach { length: 200.0, width: 3.0, slope: 0.05, bank_height: 1.8, roughness: 0.014 }
+  reaches: List<Reach> = [
+    Reach { ..chute, sluice: Sluice { width: 2.0 } },
+    Reach { ..chute, sluice: Sluice { width: 3.0, sill_height } },
+  ]
+
+  var canal = Canal(Plan { reaches, source_depth: 2.0, cell_length })
+  canal.set_sluice(0, 0.2)
+  canal.set_sluice(1, first)
+  canal.run(10m)
+  canal.set_sluice(1, opening)
+  canal.run(1h)
+  canal
+}
+
+// Checks the sluice of that chute, and that the rest of the water goes over the banks above it.
+fn Canal.expect_to_pass(edit self, regime: Regime, flow: F64, spill: F64) {
+  expect @sluice(1).regime == regime
+  expect @sluice(1).flow.is_near(flow, 0.01 * flow)
+
+  before = @accounts().spilled
+  @run(1m)
+  expect (F64(@accounts().spilled - before) / 60e6).is_near(spill, 0.01 * spill)
+  foot = @profile().last_where(cell => cell.reach == 0) else never
+  expect foot.level.is_near(foot.bank, 1e-4) == (spill > 0.0)
+}
+
+test "fast water that doesn't fit under a lip is held back, however high the sill is" {
+  set_time_limit(120s)
+  (sill_height, opening, flow, spill) =
+    each((0.2, 0.001, 0.0103, 1.471), (0.2, 0.1, 1.006, 0.475), (0.1, 0.05, 0.524, 0.957))
+  var canal = chute_with_a_sill(sill_height, each(1.0, opening), opening, each(2.0, 10.0, 50.0))
+  canal.expect_to_pass(:free, flow, spill)
+
+  canal.set_sluice(1, 5.0)
+  canal.run(1h)
+  canal.expect_to_pass(:clear, 1.481, 0.0)
+}
+
+test "fast water that fits between a sill and a lip runs on" {
+  set_time_limit(120s)
+  var canal = chute_with_a_sill(each(0.1, 0.2), 1.0, 0.3, each(2.0, 10.0, 50.0))
+  canal.expect_to_pass(:clear, 1.481, 0.0)
+  expect canal.accounts().spilled == 0
 }
