@@ -1,6 +1,6 @@
 // Plays lessons on canals that are steep enough for their water to run fast.
 import random
-import ../canal { Canal, CellReading }
+import ../canal { Canal, CellReading, GateReading }
 import ./gate { Gate, Regime }
 import ./plan { Boards, Plan, Reach, Sluice }
 
@@ -301,6 +301,91 @@ test "where it hasn't the energy, it ponds until the gate law lets it all throug
   by_law = Gate { width, sill: foot.bed + height, opening: 5.0 }.flow(foot.level, foot.bed)
   expect foot.outflow.is_near(chute.flow, 0.01 * chute.flow)
   expect by_law.is_near(chute.flow, 0.01 * chute.flow)
+}
+
+// A sluice at the foot of a chute, whose water has the energy to cross it, at some depth.
+data Throat { chute: Chute, sluice: Sluice, depth: F64 }
+
+fn draw_throat(edit rng: random.Rng) -> Throat {
+  var chute = draw_chute(edit rng)
+  while 0.9 * chute.energy < chute.energy_needed(chute.reach.width) { chute = draw_chute(edit rng) }
+
+  usable = 0.9 * chute.energy
+  narrowest = chute.flow / (9.81 * (usable / 1.5).powi(3)).sqrt()
+  width = chute.draw_width(edit rng, narrowest, 1.5 * chute.reach.width)
+  sill_height = (usable - chute.energy_needed(width)) * rng.float()
+
+  var depth = 0.0
+  for _ in 0..100 {
+    depth = chute.flow / (width * (2.0 * 9.81 * (chute.energy - sill_height - depth)).sqrt())
+  }
+
+  Throat { chute, sluice: Sluice { width, sill_height }, depth }
+}
+
+// Returns the canal once the water has come, with the sluice at some opening all along.
+fn Throat.start(self, opening: F64) -> Canal {
+  chute = @chute.reach
+  reaches: List<Reach> = [
+    Reach { ..chute, sluice: Sluice { width: chute.width } },
+    chute,
+    Reach { ..chute, drop: 2.0, sluice: @sluice },
+  ]
+
+  var canal = Canal(Plan { reaches, source_depth: 2.0, cell_length: @chute.cell_length })
+  canal.set_sluice(0, @chute.opening)
+  canal.set_sluice(2, opening)
+  canal.run(10m)
+  canal
+}
+
+// Watches the sluice at a new opening. Any flow beyond the gate law's has to fit under its lip,
+// with the energy that the water has. A little more arrives just after a pond is let go, and its
+// energy grows at most in proportion.
+fn Throat.watch(self, edit canal: Canal, opening: F64, seconds: Int) {
+  canal.set_sluice(2, opening)
+  for _ in 0..seconds {
+    canal.run(1s)
+
+    surge = max(1.0, canal.foot_of_chute().inflow / @chute.flow)
+    head = @chute.energy * surge - @sluice.sill_height
+    depth = min(opening, 2.0 / 3.0 * head)
+    most = @sluice.width * depth * (2.0 * 9.81 * (head - depth)).sqrt()
+    expect canal.sluice(2).flow <= 1.01 * max(most, @flow_by_law(canal.sluice(2)))
+  }
+}
+
+fn Throat.flow_by_law(self, reading: GateReading) -> F64 {
+  gate = Gate { width: @sluice.width, sill: reading.sill, opening: reading.opening }
+  gate.flow(reading.upstream_level, reading.downstream_level)
+}
+
+test "no sluice passes more fast water than fits under its lip, and the rest ponds" (seed: u32) {
+  var rng = random.new(seed)
+  throat = draw_throat(edit rng)
+  opening = throat.depth * (0.98 - 0.979 * rng.float().powi(2))
+  var canal = throat.start(each(5.0, opening))
+  throat.watch(edit canal, opening, 600)
+
+  gate = canal.sluice(2)
+  expect gate.regime == :free
+  expect gate.flow.is_near(throat.flow_by_law(gate), 0.01 * gate.flow)
+}
+
+test "any fast water that fits runs on, and so does no more of a pond than fits" (seed: u32) {
+  var rng = random.new(seed)
+  throat = draw_throat(edit rng)
+
+  // With a wide sluice, it's the water beside the gate that has to clear the lip.
+  least = max(throat.depth, throat.chute.depth - throat.sluice.sill_height)
+  opening = least * (1.05 + rng.float().powi(2))
+  var canal = throat.start(each(5.0, opening))
+  throat.watch(edit canal, opening, 300)
+  expect canal.sluice(2).regime == :clear
+  expect canal.sluice(2).flow.is_near(throat.chute.flow, 0.01 * throat.chute.flow)
+
+  throat.watch(edit canal, 0.0, 1 + rng.below(3))
+  throat.watch(edit canal, opening, 60)
 }
 
 // The reach below is flat and smooth, so that no fall or friction hides a gain.
