@@ -32,10 +32,12 @@
 10. A good setting is accepted, and moves just that gate, those boards or the source, and no water.
 11. No plan, setting or advance aborts the trainer, or runs forever.
 12. Fast water with nothing in its way doesn't pond or spill. It runs on through a clear gate, over a
-    step and off the tail whenever its energy can carry its whole flow through that width and over that
-    sill or crest. That makes no water and no energy, and rule 4 still holds.
-13. A lip in the water, a crest too high, a gate too narrow or water backed up from below holds fast
-    water back, and its pond settles by the gate law. When the obstruction goes, the pond drains.
+    step and off the tail whenever its energy can carry its whole flow through that width, over that
+    sill or crest and under that lip. That makes no water and no energy, and rule 4 still holds.
+13. No gate passes more fast water than fits under its lip. The water fits if the opening is at least as
+    deep as it is on crossing the sill. A lip that it doesn't fit under or that's in the water, a crest
+    too high, a gate too narrow or water backed up from below holds it back, whether that came before or
+    after the water, and its pond settles by the gate law. When the obstruction goes, the pond drains.
 14. What passes a check is what goes under its gate plus what goes over its boards, and the two never
     run opposite ways. It all stays in the canal. Together they may be wider than the channel, and add
     no energy.
@@ -68,9 +70,11 @@
 - Where fast water runs on over a sill that's higher than its surface, or sweeps away water below that
   is, its last cell rises to just that level, to keep rule 4.
 - A lip that's in the pond is still in the water, even if it would clear the fast water. The pond
-  drains once the gate reads clear, and slowly if the water has little energy to spare.
+  drains once the gate reads clear, and slowly if the water has little energy to spare. A front is a
+  little deeper than the flow behind it, so it can start such a pond at a lip with under 5% to spare.
 - Fast water's whole flow includes what the farms in its last cell, or in its pond, are about to take,
-  and what's about to go over the boards. So boards don't help it through a gate that's too narrow.
+  and what's about to go over the boards. So boards don't help it through a gate that's too narrow or
+  too low. Its depth on crossing a sill is for that whole flow, spread over the gate's width.
 - Boards that are lower than fast water's surface draw its last cell down, and the rest runs on.
 - Fast water keeps its speed below a gate or a step. It pays for a step up, and gains nothing by a drop.
   Where the water below is deep enough to hold a jump, its speed is spent at once.

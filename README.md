@@ -132,8 +132,9 @@ printf("%.2f before, %.2f now\n", headgate.flow, canal_Canal_sluice(&canal, 0).o
 - Long cells also let too much into a steep, narrow flume. Where 6 m narrowed to 1 m at a slope of
   0.01, the pool above stood 2% too low with cells of 1 m, 10% with 10 m and 18% with 50 m.
 - **Fast water,** which outruns a ripple, runs on through a clear gate, over a step and off the tail,
-  if its depth plus the head of its speed can carry its whole flow through. A lip in the water, a crest
-  too high, a gate too narrow, or deep water below that stands over its surface holds it back. It then
+  if its depth plus the head of its speed can carry its whole flow through. It has to fit under the lip,
+  and it's deeper on a raised sill or in a narrow gate than in its channel. A lip too low, a crest too
+  high, a gate too narrow, or deep water below that stands over its surface holds it back. It then
   ponds until the gate law lets it by, and drains when the obstruction goes. On the very edge of being
   backed up, a pond may linger, or come and go. A check's boards go by the levels alone, even then.
 - **Give a chute high banks at its foot where it meets deep water.** It ponds there sooner than a real
@@ -186,8 +187,8 @@ These hold for every plan, and after any sequence of calls.
 - **A gate's regime** is the one that the gate law gives for its reading's levels, which in the canal
   are the profile's. The exception is an offtake that its ditch drowns. An offtake is only free while
   the canal stands over its lip and its ditch.
-- **An open gate is clear** exactly when its lip is at or above both levels. That doesn't show that
-  fast water fits under the lip, and over a raised sill it may not ([REVIEWS.md](REVIEWS.md), bug 1).
+- **An open gate is clear** exactly when its lip is at or above both levels. That fast water has to fit
+  under the lip is only tested.
 - **Boards read dry** exactly when neither level in their reading is over their top, and drowned only
   if both are. The tail weir is never drowned.
 - **By the gate law,** a free gate's flow doesn't depend on the level on its lower side, and raising a
@@ -220,6 +221,7 @@ These rules leave three things to the tests.
   depth does, on random plans.
 - That boards which the water never tops change nothing, to the milliliter.
 - That fast water runs on just when it has the energy, and that its pond drains, on random chutes.
+- That no sluice passes more fast water than fits under its lip, in any second, on random chutes.
 - That no sluice gives the water energy, even one that's wider than its channel, alone or with its
   boards, and that fast water gains none by running on.
 - That the flows which are shown add up to each cell's gain.

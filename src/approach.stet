@@ -21,8 +21,8 @@ pub data Approach {
   stays_fast: Bool = false,
 }
 
-// Returns none if the gate is too narrow for the stream's energy, or its sill is too high. There's
-// no tailwater at the tail.
+// Returns none if the gate is too narrow for the stream's energy, its sill is too high or its lip
+// is too low. There's no tailwater at the tail.
 pub fn approach(stream: Stream, cell: Cell, gate: Gate, tailwater: Tailwater?) -> Approach? {
   if not capacity(gate, cell.bed + stream.energy(), gate.sill) >= stream.flow { return none }
 
@@ -64,7 +64,7 @@ fn Tailwater.rise_with(self, flow: F64) -> F64 {
 // Returns the whole milliliters that run on in a step, if the gate is clear and the levels hold.
 //
 // The cell empties at the stream's speed, so it passes what arrives once it's at the stream's
-// depth, and a pond drains, as fast as the water's energy allows.
+// depth, and a pond drains, as fast as the water's energy and the lip allow.
 pub fn Approach.volume(self, gate: Gate, above: F64, below: F64, micros: Micros) -> Passed {
   claim if result > 0 { gate.runs_downhill(above, below) }
   claim result <= max_flow * micros
@@ -80,10 +80,10 @@ pub fn Approach.volume(self, gate: Gate, above: F64, below: F64, micros: Micros)
 }
 
 // Returns the most that can pass a clear gate, with no loss, from water whose head is at some
-// level.
+// level. It crosses the sill no deeper than the opening, however low the level beside the gate is.
 fn capacity(gate: Gate, head: F64, level_below: F64) -> F64 {
   energy = head - gate.sill
-  depth = max(2.0 / 3.0 * energy, level_below - gate.sill)
+  depth = min(max(2.0 / 3.0 * energy, level_below - gate.sill), gate.opening)
   if not 0.0 < depth < energy { return 0.0 }
   gate.width * depth * (2.0 * gravity * (energy - depth)).sqrt()
 }
