@@ -1,5 +1,7 @@
 // Plays lessons on pools that a jet of water runs into, from a narrow ditch or a chute.
+import random
 import ../canal { Canal, CellReading }
+import ./gate { weir }
 import ./plan { Offtake, Plan, Reach, Sluice }
 
 fn Canal.run(edit self, time: Duration) { @advance(time.micros()) }
@@ -65,4 +67,74 @@ test "a pool below a chute settles, and its farm gets all of the water" {
   }
 
   expect canal.accounts().spilled == spilled
+}
+
+// Returns a number from a range, with each tenfold part of it as likely as another.
+fn draw(edit rng: random.Rng, low: F64, high: F64) -> F64 { low * (high / low).pow(rng.float()) }
+
+// Watches for five minutes, and returns whether every depth and flow stayed as it was.
+fn Canal.holds_steady(edit self) -> Bool {
+  before = @profile()
+  for _ in 0..300 {
+    @run(1s)
+    for index, cell in @profile() {
+      if not cell.level.is_near(before[index].level, 0.001) { return false }
+      if not cell.outflow.is_near(before[index].outflow, 0.01 * before[0].inflow) { return false }
+    }
+  }
+
+  true
+}
+
+// Whether the tail weir lets fast water run on in some seconds, and holds it back in others.
+fn Canal.is_on_the_edge_of_running_on(edit self, width: F64) -> Bool {
+  var seconds_running = 0
+  for _ in 0..300 {
+    @run(1s)
+    tail = @tail_weir()
+    by_law = weir(width, tail.top).flow(tail.upstream_level, tail.downstream_level)
+    if tail.flow > 1.01 * by_law { seconds_running += 1 }
+  }
+
+  0 < seconds_running < 300
+}
+
+// Gives a channel a headgate, and leads it into a pool with a farm somewhere and a weir at its end.
+fn expect_to_settle(edit rng: random.Rng, channel: Reach, pool_width: F64) {
+  pool = Reach { ..concrete(draw(edit rng, 10.0, 100.0), pool_width), bank_height: 4.0 }
+  farm = Offtake {
+    reach: 1,
+    distance: pool.length * rng.float(),
+    width: 1.0,
+    sill_height: 0.4 * rng.float(),
+  }
+
+  var canal = Canal(Plan {
+    reaches: [Reach { ..channel, bank_height: 4.0, sluice: Sluice { width: channel.width } }, pool],
+    offtakes: [farm],
+    source_depth: 2.0,
+    tail_weir_height: 1.5 * rng.float(),
+    cell_length: draw(edit rng, 10.0, 100.0),
+  })
+
+  canal.set_sluice(0, 0.1 + 0.4 * rng.float())
+  canal.set_offtake(0, F64(rng.below(3)) / 5.0)
+  while canal.elapsed() < 24h.micros() and not canal.holds_steady() { canal.run(20m) }
+
+  // A pond that comes and goes on that edge is another matter, and a rare one.
+  expect canal.holds_steady() or canal.is_on_the_edge_of_running_on(pool_width)
+  expect canal.accounts().spilled == 0
+}
+
+test "any basin that's fed steadily by a ditch settles, however much wider it is" (seed: u32) {
+  var rng = random.new(seed)
+  ditch = concrete(draw(edit rng, 50.0, 200.0), draw(edit rng, 0.5, 2.0))
+  expect_to_settle(edit rng, ditch, ditch.width * draw(edit rng, 3.0, 40.0))
+}
+
+test "so does any pool that's fed steadily by a chute" (seed: u32) {
+  var rng = random.new(seed)
+  channel = concrete(draw(edit rng, 50.0, 400.0), draw(edit rng, 1.0, 4.0))
+  chute = Reach { ..channel, slope: draw(edit rng, 0.01, 0.1) }
+  expect_to_settle(edit rng, chute, chute.width * draw(edit rng, 1.0, 4.0))
 }
