@@ -46,6 +46,8 @@
     in the canal and no total, and shows at once in the headgate's upstream level and regime.
 17. A source that's set before any time has passed gives exactly the lesson that a plan with that depth
     does.
+18. A pool that's fed steadily under fixed settings settles, with any allowed cell length, however narrow
+    or steep the channel that feeds it. The exceptions are the sloshing and the edges under "Other rules".
 
 ## Other rules
 - If the canal stands higher than its source, water runs back through an open headgate, and comes off
@@ -65,8 +67,9 @@
   head of its speed. Only water that's going downstream runs on, and never into an offtake.
 - Fast water is backed up once water below that's too deep to be swept away stands over its surface,
   though a real chute would hold out until a jump was pushed up it. In between, it ponds and may spill.
-- On the very edge of being backed up, a pond may linger, or come and go under fixed settings. A gate
-  doesn't remember its failed tries.
+- On the very edge of being backed up, or of having the energy to pass, a pond may linger, or come and
+  go under fixed settings. So may a jump just below a gate or a step that fast water runs on through. A
+  gate doesn't remember its failed tries.
 - Where fast water runs on over a sill that's higher than its surface, or sweeps away water below that
   is, its last cell rises to just that level, to keep rule 4.
 - A lip that's in the pond is still in the water, even if it would clear the fast water. The pond

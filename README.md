@@ -142,7 +142,14 @@ printf("%.2f before, %.2f now\n", headgate.flow, canal_Canal_sluice(&canal, 0).o
   holds out to 0.75 m, so low banks may show a spill that a real canal wouldn't have.
 - Slow water goes by its levels alone, so it still loses some head at a clear gate or a step. That's
   about the head of its speed, which is 5 cm at 1 m/s.
-- A dead-end pool just below a spill may keep sloshing under fixed settings, typically by 1 to 10 cm.
+- **A pool that's fed steadily settles,** with any cell length, even below a chute or a narrow ditch.
+  Three kinds of canal may still keep moving under fixed settings.
+  - A dead-end pool just below a spill may slosh, typically by 1 to 10 cm. Raise the banks that spill,
+    or give the pool a way out.
+  - Fast water that only just runs on through a gate, a step or the tail weir, or only just sweeps away
+    the water below one, may pulse by several centimeters. That was about one random canal with a chute
+    in 2,000. Use cells of 5 m or less, or move the flow or that gate by a fifth, to get off the edge.
+  - The water at a farm beside a very wide open sluice may slosh by about 2 cm.
 - A sill may be above the banks, and its gate then never passes anything.
 - The sample's 11 km, in cells of 50 m, takes about 1.5 s for a day. The shortest cell sets the time
   step, so a reach of only a few meters slows the whole canal. One of 1 m makes it 20 times slower.
@@ -230,5 +237,5 @@ These rules leave three things to the tests.
   starts closed.
 - The range of each number in a plan, and that a refusal names the right fault.
 - That no water goes faster than its fall allows, on random canals from the whole of each range.
-- That everyday canals settle under fixed settings. Not every canal does, as "The model" and
-  REVIEWS.md say.
+- That everyday canals settle under fixed settings, and so do random pools that a ditch or a chute feeds.
+  Not every canal does, as "The model" says.

@@ -37,11 +37,15 @@ pub fn Motion.in_line_with(self, cell_width: Width) -> Motion {
   Motion { velocity: @velocity * share, flow: @flow * share }
 }
 
-// One of a face's two cells, and the motion at that cell's other face.
-pub data Side { level: F64, width: Width, volume: F64, beyond: Motion }
+// One of a face's two cells, and the motion at that cell's other face. `gain` is how fast the cell
+// filled in the latest step, in cubic meters a second.
+pub data Side { level: F64, width: Width, volume: F64, gain: F64 = 0.0, beyond: Motion = Motion {} }
 
 pub spec fn Side.is_bounded(self, section: Section) -> Bool {
-  -2e7 <= @level <= section.bed + 20.01 and 0.0 <= @volume <= 1e14 and @beyond.is_bounded()
+  -2e7 <= @level <= section.bed + 20.01
+    and 0.0 <= @volume <= 1e14
+    and @beyond.is_bounded()
+    and @gain.abs() <= 1e19
 }
 
 // Returns the motion at an open face after a step of `seconds`.
@@ -79,14 +83,38 @@ fn carried_velocity(section: Section, now: Motion, above: Side, below: Side, sec
   // Only the share of a wider cell that's in line with the face counts. That gives Bernoulli's drop
   // where the canal narrows, and keeps a change of width from adding energy.
   (above_share, below_share) = (section.width / above.width, section.width / below.width)
-  from_above = max(0.0, (above.beyond.flow * above_share + now.flow) / 2.0) * seconds
-  from_below = max(0.0, -(below.beyond.flow * below_share + now.flow) / 2.0) * seconds
+  from_above = arriving_flow(
+    above.beyond.flow * above_share + now.flow,
+    above.gain * above_share,
+    is_slowing: above.beyond.velocity > now.velocity,
+  )
+
+  from_below = arriving_flow(
+    -(below.beyond.flow * below_share + now.flow),
+    below.gain * below_share,
+    is_slowing: now.velocity > below.beyond.velocity,
+  )
+
   own_volume = (above.volume * above_share + below.volume * below_share) / 2.0
   mixed_velocity(
     Water { volume: own_volume, velocity: now.velocity },
-    Water { volume: from_above, velocity: above.beyond.velocity },
-    Water { volume: from_below, velocity: below.beyond.velocity },
+    Water { volume: from_above * seconds, velocity: above.beyond.velocity },
+    Water { volume: from_below * seconds, velocity: below.beyond.velocity },
   )
+}
+
+// Returns the flow that brings a face the velocity from the far end of a cell. `both_ends` is the
+// sum of the flows toward the face at the cell's two ends.
+//
+// Their mean alone would make a pool surge where a jet slows in it, since the more that left, the
+// more of the jet's speed it would take along. Counting the cell's gain cancels that, and changes
+// no steady flow. A cell that's filling mixes both of its faces alike, so a bore keeps its
+// momentum.
+fn arriving_flow(both_ends: F64, gain: F64, is_slowing: Bool) -> F64 {
+  proved require both_ends.abs() <= 1e23, gain.abs() <= 1e23
+  claim 0.0 <= result <= 1e24
+
+  max(0.0, max(0.0, both_ends) + if is_slowing { gain } else { 0.0 }) / 2.0
 }
 
 data Water { volume: F64, velocity: F64 }

@@ -6,7 +6,7 @@ import ./channel { Motion, Side, next_motion }
 import ./crossing { Flows }
 import ./gate { Gate, gravity }
 import ./grid { Grid, boards_stand_on_the_sill, max_capacity }
-import ./ledger { Ledger, max_water, milliliters_per_cubic_meter }
+import ./ledger { Ledger, Milliliters, max_water, milliliters_per_cubic_meter }
 import ./passage { Pool, is_left_clear, volume_passed }
 import ./plan { BadPlan, Plan, max_cells }
 import ./sharing { Sharing, farms_draw_downhill, shares_so_far, volume_left }
@@ -25,11 +25,14 @@ pub type Simulation {
   pub readonly gate_flows: List<Flows>,
   // For each offtake, in the latest step.
   pub readonly offtake_flows: List<F64>,
+  // What each cell held before the latest step, and how long that step was.
+  stored_before: List<Milliliters>,
+  latest_step: Micros = micros_per_second,
 }
   claim @ledger.stored.size == @grid.cells.size
   claim @ledger.delivered.size == @grid.outlets.size
   claim @motions.size == @grid.faces.size and @offtake_flows.size == @grid.outlets.size
-  claim @gate_flows.size == @grid.faces.size
+  claim @gate_flows.size == @grid.faces.size and @stored_before.size == @grid.cells.size
   claim every motion in @motions { motion.is_bounded() }
 
 pub fn Simulation.new(plan: Plan) -> Simulation fails BadPlan {
@@ -46,7 +49,8 @@ pub fn Simulation.new(plan: Plan) -> Simulation fails BadPlan {
   motions = List.filled(grid.faces.size, Motion {})
   gate_flows = List.filled(grid.faces.size, Flows {})
   offtake_flows = List.filled(grid.outlets.size, 0.0)
-  Simulation { grid, ledger, motions, gate_flows, offtake_flows }
+  stored_before = copy ledger.stored
+  Simulation { grid, ledger, motions, gate_flows, offtake_flows, stored_before }
 }
 
 pub fn Simulation.level(self, cell: Size) -> F64 {
@@ -199,6 +203,7 @@ fn Simulation.step(edit self, micros: Micros) {
   claim @runs_downhill() and @tops_its_boards()
 
   @accelerate(micros)
+  @note_start(micros)
   @cross_open_faces(micros)
   @cross_gates(micros)
   @deliver(micros)
@@ -208,27 +213,33 @@ fn Simulation.step(edit self, micros: Micros) {
 // Finds the motion at every open face, from the state at the start of the step.
 fn Simulation.accelerate(edit self, micros: Micros) {
   seconds = to_seconds(micros)
-  var previous = @motions[0]
+  var previous = @motions[0], upper = @side(0)
   for face in 1..@grid.cells.size {
-    invariant previous.is_bounded()
+    invariant previous.is_bounded() and identical(upper, @side(face - 1))
 
-    now = @motions[face]
+    (now, lower) = (@motions[face], @side(face))
     if @grid.faces[face] is :open(section) {
-      from_above = previous.in_line_with(@grid.cells[face - 1].width)
-      from_below = @motions[face + 1].in_line_with(@grid.cells[face].width)
-      (above, below) = (@side(face - 1, from_above), @side(face, from_below))
+      above = Side { ..upper, beyond: previous.in_line_with(upper.width) }
+      below = Side { ..lower, beyond: @motions[face + 1].in_line_with(lower.width) }
       @motions[face] = next_motion(section, now, above, below, seconds)
     }
 
-    previous = now
+    (previous, upper) = (now, lower)
   }
 }
 
-fn Simulation.side(self, cell: Size, beyond: Motion) -> Side {
+fn Simulation.side(self, cell: Size) -> Side {
   proved require cell < @grid.cells.size
 
   volume = F64(@ledger.stored[cell]) / milliliters_per_cubic_meter
-  Side { level: @level(cell), width: @grid.cells[cell].width, volume, beyond }
+  gain = flow_of(@ledger.stored[cell] - @stored_before[cell], @latest_step)
+  Side { level: @level(cell), width: @grid.cells[cell].width, volume, gain }
+}
+
+// Keeps what the next step needs to tell how fast each cell filled in this one.
+fn Simulation.note_start(edit self, micros: Micros) {
+  for cell, volume in @ledger.stored { @stored_before[cell] = volume }
+  @latest_step = micros
 }
 
 fn Simulation.cross_open_faces(edit self, micros: Micros) {

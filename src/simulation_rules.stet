@@ -7,6 +7,8 @@ pub spec fn Simulation.has_water_of(self, other: Simulation) -> Bool {
     and identical(@motions, other.motions)
     and identical(@gate_flows, other.gate_flows)
     and identical(@offtake_flows, other.offtake_flows)
+    and identical(@stored_before, other.stored_before)
+    and @latest_step == other.latest_step
 }
 
 // Whether the accounts would still fit in 64 bits if the headgate ran at its most for some time.

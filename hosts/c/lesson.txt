@@ -18,4 +18,4 @@ m3/s   headgate      upper check   lower check   near farm   far farm  spilled m
 21:00  1.03 drowned  0.00 closed   0.37 clear         0.30       0.45        8119
 22:00  1.03 drowned  0.00 closed   0.24 clear         0.30       0.42       10741
 23:00  1.03 drowned  0.00 closed   0.15 clear         0.30       0.38       13364
-Of 78506 m3 supplied, 12440 is stored, 31690 was delivered, 13364 spilled and 21012 passed on.
+Of 78506 m3 supplied, 12440 is stored, 31689 was delivered, 13364 spilled and 21013 passed on.
