@@ -488,3 +488,36 @@ test "fast water that fits between a sill and a lip runs on" {
   canal.expect_to_pass(:clear, 1.481, 0.0)
   expect canal.accounts().spilled == 0
 }
+
+// Plays an hour with the last reach's sluice lifted out, and then shuts it for a minute. An hour
+// after it's lifted again, the water has to be as it was. Returns that sluice's first reading.
+fn expect_to_drain(reaches: List<Reach>, opening: F64, cell_length: F64) -> GateReading {
+  last = reaches.size - 1
+  var canal = Canal(Plan { reaches, source_depth: 2.0, cell_length })
+  canal.set_sluice(0, opening)
+  canal.set_sluice(last, 5.0)
+  canal.run(1h)
+  before = canal.sluice(last)
+
+  canal.set_sluice(last, 0.0)
+  canal.run(1m)
+  canal.set_sluice(last, 5.0)
+  canal.run(1h)
+
+  after = canal.sluice(last)
+  expect after.regime == :clear and after.flow.is_near(before.flow, 0.01 * before.flow)
+  expect after.upstream_level.is_near(before.upstream_level, 0.01)
+  before
+}
+
+test "the pond on a short chute drains, even if it reaches the chute's first cell" {
+  chute = Reach { length: 50.0, width: 3.0, slope: 0.03, bank_height: 1.8, roughness: 0.014 }
+  reaches: List<Reach> = [
+    Reach { ..chute, sluice: Sluice { width: 2.0 } },
+    Reach { ..chute, slope: 0.02, sluice: Sluice { width: 1.8 } },
+  ]
+
+  gate = expect_to_drain(reaches, 0.4, each(10.0, 25.0, 50.0))
+  expect gate.flow.is_near(2.864, 0.01 * 2.864)
+  expect (gate.upstream_level - gate.sill).is_near(0.246, 0.01)
+}
