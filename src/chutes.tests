@@ -521,3 +521,45 @@ test "the pond on a short chute drains, even if it reaches the chute's first cel
   expect gate.flow.is_near(2.864, 0.01 * 2.864)
   expect (gate.upstream_level - gate.sill).is_near(0.246, 0.01)
 }
+
+// Returns a chute of a few cells, and whatever feeds it: a headgate, or a canal with or without a
+// drop, which may be wider or narrower, and mild or nearly as steep.
+fn draw_short_chute(edit rng: random.Rng) -> List<Reach> {
+  chute = Reach {
+    length: 30.0 + 70.0 * rng.float(),
+    width: 1.5 + 2.5 * rng.float(),
+    slope: 0.015 + 0.08 * rng.float(),
+    bank_height: 3.0,
+    roughness: 0.012 + 0.006 * rng.float(),
+  }
+
+  sluice = Sluice { width: chute.width * (0.5 + rng.float()) }
+  canal = Reach { ..chute, length: 100.0, slope: 0.001, sluice }
+  match rng.below(5) {
+    0 => [Reach { ..chute, sluice }]
+    1 => [canal, chute]
+    2 => [canal, Reach { ..chute, drop: rng.float() }]
+    3 => [Reach { ..canal, width: chute.width * (0.7 + rng.float()) }, chute]
+    else => [Reach { ..canal, slope: 0.8 * chute.slope * rng.float() }, chute]
+  }
+}
+
+test "on any short chute, water that ran on through a gate does so again after it has ponded" (
+  seed: u32,
+) {
+  var rng = random.new(seed)
+  reaches = draw_short_chute(edit rng)
+  (opening, cell_length) = (0.1 + 0.3 * rng.float(), 15.0 + 85.0 * rng.float().powi(2))
+  var free = Canal(Plan { reaches, source_depth: 2.0, cell_length })
+  free.set_sluice(0, opening)
+  free.run(20m)
+
+  // The gate leaves it the energy for 6% more flow than it has when nothing is in its way.
+  (chute, foot) = (reaches[reaches.size - 1], free.profile().last() else never)
+  energy = foot.head(chute.width) - foot.bed
+  width = 1.06 * foot.outflow / (9.81 * (energy / 1.5).powi(3)).sqrt()
+  below = Reach { ..chute, drop: 2.0, sluice: Sluice { width } }
+
+  gate = expect_to_drain(reaches + [below], opening, cell_length)
+  expect gate.upstream_level.is_near(foot.level, 0.01)
+}
