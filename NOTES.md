@@ -70,6 +70,9 @@
 - On the very edge of being backed up, or of having the energy to pass, a pond may linger, or come and
   go under fixed settings. So may a jump just below a gate or a step that fast water runs on through. A
   gate doesn't remember its failed tries.
+- Whether a pond drains goes by the energy that the water would have without it, which is an estimate.
+  So one on a chute of a few cells may stay if that would carry under about 5% more than its flow, or
+  up to 15% more on a chute under 20 m long that an open canal feeds.
 - Where fast water runs on over a sill that's higher than its surface, or sweeps away water below that
   is, its last cell rises to just that level, to keep rule 4.
 - A lip that's in the pond is still in the water, even if it would clear the fast water. The pond

@@ -137,6 +137,8 @@ printf("%.2f before, %.2f now\n", headgate.flow, canal_Canal_sluice(&canal, 0).o
   high, a gate too narrow, or deep water below that stands over its surface holds it back. It then
   ponds until the gate law lets it by, and drains when the obstruction goes. On the very edge of being
   backed up, a pond may linger, or come and go. A check's boards go by the levels alone, even then.
+- A pond on a chute of a few cells may also stay if the water only just has the energy for its gate.
+  Make the gate 6% wider than the water needs, or 20% on a chute under 20 m long.
 - **Give a chute high banks at its foot where it meets deep water.** It ponds there sooner than a real
   one would. A chute that runs 0.46 m deep is backed up by water 0.46 m over its bed, where a real one
   holds out to 0.75 m, so low banks may show a spill that a real canal wouldn't have.
@@ -227,7 +229,8 @@ These rules leave three things to the tests.
 - That a source which is set before any time has passed gives exactly the canal that a plan with that
   depth does, on random plans.
 - That boards which the water never tops change nothing, to the milliliter.
-- That fast water runs on just when it has the energy, and that its pond drains, on random chutes.
+- That fast water runs on just when it has the energy, and that its pond drains, on random chutes
+  both long and short.
 - That no sluice passes more fast water than fits under its lip, in any second, on random chutes.
 - That no sluice gives the water energy, even one that's wider than its channel, alone or with its
   boards, and that fast water gains none by running on.

@@ -324,7 +324,14 @@ fn may_stay_fast(cells: [CellReading], flow: F64, plan: Plan) -> Bool {
   depth = min(cells[0].level - cells[0].bed, critical_depth(reach, flow))
   if cells.size == 1 { return depth < critical_depth(reach, flow) }
 
-  keeps_enough_energy(cells, flow, energy_at(reach, flow, depth), plan)
+  // A chute falls for half a cell above its first cell's middle, and for half below its last one's.
+  var least = 1.5 * critical_depth(reach, flow)
+  if cells[1].reach == cells[0].reach {
+    cell_length = cells[1].distance - cells[0].distance
+    least += (reach.slope - critical_slope(reach, flow)) * cell_length
+  }
+
+  keeps_enough_energy(cells, flow, max(energy_at(reach, flow, depth), least), plan)
 }
 
 // The same, for water that's fast as it enters the first cell from open channel. At a narrowing or

@@ -5,7 +5,7 @@ import ./approach { Approach, Tailwater, approach }
 import ./channel { Motion, Side, next_motion }
 import ./crossing { Flows }
 import ./gate { Gate, gravity }
-import ./grid { Grid, boards_stand_on_the_sill, max_capacity }
+import ./grid { Grid, Section, boards_stand_on_the_sill, max_capacity }
 import ./ledger { Ledger, Milliliters, max_water, milliliters_per_cubic_meter }
 import ./passage { Pool, is_left_clear, volume_passed }
 import ./plan { BadPlan, Plan, max_cells }
@@ -273,13 +273,23 @@ fn Simulation.cross_gates(edit self, micros: Micros) {
     match @grid.faces[face] {
       :open(section) => if stream is not none or may_begin(section, @motions[face]) {
         (above, below) = (@grid.cells[face - 1], @grid.cells[face])
-        stream = follow(stream, section, @motions[face], above, @ledger.stored[face - 1], below)
+        inlet = if @is_head_of_a_chute(face, section) { @motions[face - 1] } else { none }
+        stream =
+          follow(stream, section, @motions[face], inlet, above, @ledger.stored[face - 1], below)
       }
       :sluice(gate, _) | :weir(gate) => {
         stream = @cross_gate(face, gate, @approach(face, gate, stream), micros)
       }
     }
   }
+}
+
+// The bed can only steepen at a reach's first two faces, since the first spans half of its first
+// cell.
+fn Simulation.is_head_of_a_chute(self, face: Size, section: Section) -> Bool {
+  proved require face < @grid.cells.size
+
+  section.may_be_steep and (face < 2 or @grid.cells[face - 2].reach != @grid.cells[face].reach)
 }
 
 fn Simulation.approach(self, face: Size, gate: Gate, stream: Stream?) -> Approach? {

@@ -7,8 +7,9 @@ import ./channel { Motion }
 import ./gate { gravity }
 import ./grid { Cell, Section }
 
-// Fast water on its way downstream.
-pub data Stream { flow: F64, speed: F64, depth: F64 }
+// Fast water on its way downstream. At the head of a chute, `entry_speed` is how fast it came into
+// its cell, or would have with no pond.
+pub data Stream { flow: F64, speed: F64, depth: F64, entry_speed: F64? = none }
 
 pub fn Stream.new(flow: F64, speed: F64, width: F64) -> Stream {
   Stream { flow, speed, depth: flow / (width * speed) }
@@ -37,11 +38,13 @@ pub fn may_begin(section: Section, motion: Motion) -> Bool {
   section.may_be_steep or is_fast(motion.flow, motion.velocity, section.width)
 }
 
-// Returns the stream in the cell below an open face, given any that's in the cell above.
+// Returns the stream in the cell below an open face, given any that's in the cell above. At the
+// head of a chute, `inlet` is the motion at the face before.
 pub fn follow(
   stream: Stream?,
   section: Section,
   motion: Motion,
+  inlet: Motion?,
   above: Cell,
   volume_above: Int,
   below: Cell,
@@ -61,8 +64,64 @@ pub fn follow(
     return none
   }
 
-  friction = section.roughness * section.roughness * section.span
-  start.carried(max(energy, start.energy()) + (above.bed - below.bed), below.width, friction)
+  (fall, friction) = (above.bed - below.bed, section.roughness * section.roughness * section.span)
+  energy = max(energy, start.energy())
+
+  before = inlet else return start.carried(energy + fall, below.width, friction)
+
+  // A face's velocity has already gained from the fall across it. A pond hides that gain, and at
+  // the head of a chute the stream from above doesn't have it either.
+  entering = entering_motion(stream, start.flow, before, above, section)
+  speed = speed_without_a_pond(entering, start.flow, section.width, fall, friction)
+  if is_fast(start.flow, speed, section.width) {
+    energy = max(energy, Stream(start.flow, speed, section.width).energy())
+  }
+
+  onward = try start.carried(energy + fall, below.width, friction)
+  Stream { ..onward, entry_speed: max(speed, motion.velocity) }
+}
+
+// Returns how a flow would enter the cell above a face, if no pond covered it. Water that isn't
+// fast yet, or that a narrowing chokes, is taken to come at a ripple's speed.
+fn entering_motion(
+  stream: Stream?,
+  flow: F64,
+  inlet: Motion,
+  above: Cell,
+  face: Section,
+) -> Motion {
+  if stream is some(known) and face.width == above.width {
+    return Motion { velocity: known.entry_speed else known.speed, flow }
+  }
+
+  velocity = critical_stream(flow, above.width).speed
+  Motion { velocity, flow, spread: inlet.spread }.in_line_with(above.width)
+}
+
+// Returns the velocity that `next_motion` settles on at a face, if the water is as deep below it as
+// above. The fall then pays for friction, and for speeding up the water that enters.
+//
+// This is Newton's method, from the answer with no friction or a little more.
+fn speed_without_a_pond(entering: Motion, flow: F64, width: F64, fall: F64, friction: F64) -> F64 {
+  share = (entering.flow + flow) / (2.0 * flow)
+  var speed = entering.velocity + (gravity * fall / share).sqrt()
+  for _ in 0..50 {
+    (loss, loss_growth) = Stream(flow, speed, width).loss(width, friction)
+    needed = share * speed * (speed - entering.velocity) / gravity + loss
+    growth = share * speed * (2.0 * speed - entering.velocity) / gravity + loss_growth
+    correction = (needed - fall) / growth
+    speed -= correction * speed
+    if correction.abs() < 1e-4 { break }
+  }
+
+  speed
+}
+
+// Returns the head that friction takes from it, and how fast that grows with its speed's logarithm.
+fn Stream.loss(self, width: F64, friction: F64) -> (F64, F64) {
+  radius = width * @depth / (width + 2.0 * @depth)
+  loss = friction * @speed * @speed / (radius * radius.cbrt())
+  (loss, loss * (2.0 + 4.0 / 3.0 * radius / @depth))
 }
 
 // Returns what the stream becomes in a channel where it has `energy`, less what friction takes on
@@ -77,9 +136,8 @@ pub fn Stream.carried(self, energy: F64, width: F64, friction: F64) -> Stream? {
     if not is_fast(@flow, speed, width) { return none }
 
     guess = Stream(@flow, speed, width)
-    radius = width * guess.depth / (width + 2.0 * guess.depth)
-    loss = friction * speed * speed / (radius * radius.cbrt())
-    growth = speed * speed / gravity - guess.depth + loss * (2.0 + 4.0 / 3.0 * radius / guess.depth)
+    (loss, loss_growth) = guess.loss(width, friction)
+    growth = speed * speed / gravity - guess.depth + loss_growth
     correction = (guess.energy() + loss - energy) / growth
     speed -= correction * speed
     if correction.abs() < 1e-4 { break }
