@@ -1,8 +1,12 @@
 # Notes
 ## Open questions
-- What should the headgate's flow read just after the source is set to a level that couldn't have
-  passed it, as when the river drops below the canal or the sill? The new level shows at once, so what
-  last passed would be shown running uphill, against rule 4. For now it reads 0 until the water moves.
+- Should rule 5 keep its exception for deep ponds? The owner asked for one cell at each sluice or step,
+  with none. But five sets of boards 1 m high, 500 m apart on a slope of 0.005, make a small flow 8 cells
+  late. A sill is measured from the middle of its cell, so long cells put it too high, and its pond takes
+  longer to fill. Measuring from the cell's end would move settled levels by far more than the 1 cm that
+  the owner allows. For now the levels stay, and README.md gives the exception.
+- Does fast water have to fit under a lip with the part that a farm or boards beside the gate are about
+  to take? For now it does, as it has to at a gate that's too narrow.
 
 ## Rules that must always hold
 1. Every drop is stored, delivered, spilled or passed downstream, even when a reach runs dry and
@@ -18,8 +22,10 @@
    reads 0 while a new source level would show it running uphill, or from below its sill.
 5. A move takes as long to reach the far end as it would in a real canal, and still water stays still.
    The cells may bring a front early, by the time that it takes to run 6 of them, or up to 8 on a
-   canal that's flat for tens of kilometers. So no cell may be over 100 m long, which makes that 600
-   to 800 m of its trip.
+   canal that's flat for tens of kilometers. Each sluice or step after the headgate may put it out by one
+   more cell, early or late. A cell's time is the whole trip's, divided by the number of cells, and no
+   cell may be over 100 m long. The exception is a canal whose deepest pond is over twice its mean depth
+   as the front arrives, where each sluice or step may count for as many cells as that ratio.
 6. Water spills only where the canal is full to its banks.
 7. A bad number from the trainer is refused, and changes nothing.
 8. A farm's water doesn't depend on its place in the plan's list, even when water is short.

@@ -129,6 +129,16 @@ printf("%.2f before, %.2f now\n", headgate.flow, canal_Canal_sluice(&canal, 0).o
   On 8 km of dry canal it took 202 minutes with cells of 10 m, 197 with 50 m and 190 with 100 m. The
   same lead counts for more on a short canal. With cells of 100 m it's about 13% of the delay on
   4 km, 40% on 1 km and nearly all of it on 200 m, so give a short canal short cells.
+- **Each sluice or step after the headgate may put a front out by one more cell,** early or late. A
+  cell's time is the whole trip's, divided by the number of cells. So with `n` of them, a delay is right
+  to within `(6 + n) * cell_length / canal_length` of itself. For 5%, use cells no longer than
+  `0.05 * canal_length / (6 + n)`. On 10 km with 19 checks, that's 20 m. Cells of 10 m are then within
+  2.5%, 50 m within 12.5% and 100 m within 25%.
+- **Deep ponds on a shallow canal need shorter cells than that,** as with high boards or sills, a steep
+  bed and a small flow. When the front reaches the tail, divide the profile's greatest depth by its mean
+  depth. If that's over 2, each sluice or step may count for that many cells, and usually for about half
+  as many, so divide the cell length by it. Five sets of boards 1 m high, 500 m apart on a slope of
+  0.005, gave 3.6. A front that took 127 minutes with cells of 5 m took 159 with 100 m.
 - Long cells also let too much into a steep, narrow flume. Where 6 m narrowed to 1 m at a slope of
   0.01, the pool above stood 2% too low with cells of 1 m, 10% with 10 m and 18% with 50 m.
 - **Fast water,** which outruns a ripple, runs on through a clear gate, over a step and off the tail,
@@ -221,6 +231,8 @@ These rules leave three things to the tests.
   ripples and fronts, Manning's depth, backwater curves, narrowings, and drying and refilling. Most
   are compared with exact solutions, and none with a real canal.
 - How early the longest cells bring a front, on random canals of up to 2 km and on one of 8 km.
+- How far drops, sluices and boards put a front out, on random canals with up to 10 of them and on three
+  with 19.
 - Where a gate turns from free to drowned, how much it passes, and that backing it up slows it. The
   distance from Henry's solution is measured on a grid over the whole drowned range, and at random.
 - That by the readings, every sluice, set of boards, weir and offtake passes what the gate law gives

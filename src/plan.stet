@@ -13,7 +13,8 @@ pub data Plan {
   // The starting height of the weir that ends the last reach. With 0, the bed's end is its crest.
   tail_weir_height: F64 = 0.0,
   // The longest that a cell may be. Shorter cells give sharper waves, and take more time. A front
-  // comes early by about five cells, so longer ones than 100 m would teach the wrong delay.
+  // comes early by about five cells, so longer ones than 100 m would teach the wrong delay. Each
+  // sluice or step may put it out by one more, either way.
   cell_length: F64 = 50.0,
 }
 
