@@ -159,8 +159,8 @@ printf("%.2f before, %.2f now\n", headgate.flow, canal_Canal_sluice(&canal, 0).o
   - A dead-end pool just below a spill may slosh, typically by 1 to 10 cm. Raise the banks that spill,
     or give the pool a way out.
   - Fast water that only just runs on through a gate, a step or the tail weir, or only just sweeps away
-    the water below one, may pulse by several centimeters. That was about one random canal with a chute
-    in 2,000. Use cells of 5 m or less, or move the flow or that gate by a fifth, to get off the edge.
+    the water below one, may pulse. About one random canal with a chute in 2,000 did, by up to 26 cm.
+    Use cells of 5 m or less, or change the flow by a fifth, to get off that edge.
   - The water at a farm beside a very wide open sluice may slosh by about 2 cm.
 - A sill may be above the banks, and its gate then never passes anything.
 - The sample's 11 km, in cells of 50 m, takes about 1.5 s for a day. The shortest cell sets the time
