@@ -72,7 +72,7 @@ pub fn follow(
   // A face's velocity has already gained from the fall across it. A pond hides that gain, and at
   // the head of a chute the stream from above doesn't have it either.
   entering = entering_motion(stream, start.flow, before, above, section)
-  speed = speed_without_a_pond(entering, start.flow, section.width, fall, friction)
+  speed = start.speed_without_a_pond(entering, section.width, fall, friction)
   if is_fast(start.flow, speed, section.width) {
     energy = max(energy, Stream(start.flow, speed, section.width).energy())
   }
@@ -101,12 +101,18 @@ fn entering_motion(
 // Returns the velocity that `next_motion` settles on at a face, if the water is as deep below it as
 // above. The fall then pays for friction, and for speeding up the water that enters.
 //
-// This is Newton's method, from the answer with no friction or a little more.
-fn speed_without_a_pond(entering: Motion, flow: F64, width: F64, fall: F64, friction: F64) -> F64 {
-  share = (entering.flow + flow) / (2.0 * flow)
-  var speed = entering.velocity + (gravity * fall / share).sqrt()
+// This is Newton's method, as in `carried`. Water that's near its full speed takes one try.
+fn Stream.speed_without_a_pond(
+  self,
+  entering: Motion,
+  width: F64,
+  fall: F64,
+  friction: F64,
+) -> F64 {
+  share = (entering.flow + @flow) / (2.0 * @flow)
+  var speed = max(@speed, entering.velocity)
   for _ in 0..50 {
-    (loss, loss_growth) = Stream(flow, speed, width).loss(width, friction)
+    (loss, loss_growth) = Stream(@flow, speed, width).loss(width, friction)
     needed = share * speed * (speed - entering.velocity) / gravity + loss
     growth = share * speed * (2.0 * speed - entering.velocity) / gravity + loss_growth
     correction = (needed - fall) / growth
