@@ -336,7 +336,7 @@ test "cells over 100 m long are refused, and with 100 m a front takes 191 minute
   }
 }
 
-// Rule 5 and README.md quote the 600 m.
+// Those are the 6 cells that rule 5 and README.md quote.
 test "the longest cells that are allowed bring a front early by under 600 m of its trip" (
   seed: u32,
 ) {
