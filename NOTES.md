@@ -1,13 +1,4 @@
 # Notes
-## Open questions
-- Should rule 5 keep its exception for deep ponds? The owner asked for one cell at each sluice or step,
-  with none. But five sets of boards 1 m high, 500 m apart on a slope of 0.005, make a small flow 8 cells
-  late. A sill is measured from the middle of its cell, so long cells put it too high, and its pond takes
-  longer to fill. Measuring from the cell's end would move settled levels by far more than the 1 cm that
-  the owner allows. For now the levels stay, and README.md gives the exception.
-- Does fast water have to fit under a lip with the part that a farm or boards beside the gate are about
-  to take? For now it does, as it has to at a gate that's too narrow.
-
 ## Rules that must always hold
 1. Every drop is stored, delivered, spilled or passed downstream, even when a reach runs dry and
    refills. No place ever holds less than nothing.
@@ -31,74 +22,61 @@
 8. A farm's water doesn't depend on its place in the plan's list, even when water is short.
 9. Once a canal has settled, each sluice and offtake passes what its opening and the two levels in its
    reading call for, to within 1%, apart from rounding to whole milliliters. The 1% is against the
-   library's own gate law, which stays as it is, and not against Henry's exact solution. Boards pass
-   what that law gives for a weir of their width at their top, in either direction. The one exception
-   is that where fast water runs on, a clear gate or a weir passes what arrives. That never covers a
-   check's boards, or a gate that water reaches slowly, even below a chute.
-10. A good setting is accepted, and moves just that gate, those boards or the source, and no water.
+   library's own gate law, and not Henry's exact solution, so a change to that law changes this rule.
+   Boards pass what that law gives for a weir of their width at their top, in either direction. The one
+   exception is that where fast water runs on, a clear gate or a weir passes what arrives. That never
+   covers a check's boards, or a gate that water reaches slowly, even below a chute.
+10. A good setting is accepted, whatever the canal is doing. It moves just that gate, those boards or the
+    source, and changes no level in the canal and no total. Any depth of the source from 0 to 20 m is
+    good, and shows at once in the headgate's upstream level and regime. One that's set before any time
+    has passed gives exactly the lesson that a plan with that depth does.
 11. No plan, setting or advance aborts the trainer, or runs forever.
-12. Fast water with nothing in its way doesn't pond or spill. It runs on through a clear gate, over a
-    step and off the tail whenever its energy can carry its whole flow through that width, over that
-    sill or crest and under that lip. That makes no water and no energy, and rule 4 still holds.
-13. No gate passes more fast water than fits under its lip. The water fits if the opening is at least as
-    deep as it is on crossing the sill. A lip that it doesn't fit under or that's in the water, a crest
-    too high, a gate too narrow or water backed up from below holds it back, whether that came before or
-    after the water, and its pond settles by the gate law. When the obstruction goes, the pond drains.
-14. What passes a check is what goes under its gate plus what goes over its boards, and the two never
+12. Fast water runs on through a clear gate, over a step and off the tail, and doesn't pond or spill,
+    whenever its energy can carry its whole flow through that width, over that sill or crest and under
+    that lip. That makes no water and no energy, and rule 4 still holds. No gate passes more of it than
+    fits under its lip, and it fits if the opening is at least as deep as it is on crossing the sill. A
+    lip that it doesn't fit under or that's in the water, a crest too high, a gate too narrow or water
+    backed up from below holds it back, whether that came before or after the water, and its pond settles
+    by the gate law. When the obstruction goes, the pond drains.
+13. What passes a check is what goes under its gate plus what goes over its boards, and the two never
     run opposite ways. It all stays in the canal. Together they may be wider than the channel, and add
-    no energy.
-15. Boards that the water never tops change nothing, to the milliliter.
-16. Any depth of the source from 0 to 20 m is accepted, whatever the canal is doing. It changes no level
-    in the canal and no total, and shows at once in the headgate's upstream level and regime.
-17. A source that's set before any time has passed gives exactly the lesson that a plan with that depth
-    does.
-18. A pool that's fed steadily under fixed settings settles, with any allowed cell length, however narrow
-    or steep the channel that feeds it. The exceptions are the sloshing and the edges under "Other rules".
+    no energy. Boards that the water never tops change nothing, to the milliliter.
+14. A pool that's fed steadily under fixed settings settles, with any allowed cell length, however narrow
+    or steep the channel that feeds it. The exceptions are the sloshing and pulsing that README.md lists.
 
 ## Other rules
-- If the canal stands higher than its source, water runs back through an open headgate, and comes off
-  what was supplied.
-- The source keeps its level until it's set again, however much the canal takes or gives back.
-- The farm ditches keep the plan's levels, a ditch gives nothing back, and nothing backs up the tail
-  weir.
-- The water moves each time that the clock reaches a whole second. A gate or the source moves at once.
-  A setting made partway through a second counts for all of that second, and the last of several is the
-  one that counts.
+- A farm's ditch stays at the plan's level.
+- The water moves each time that the clock reaches a whole second. A gate moves at once. A setting made
+  partway through a second counts for all of that second, and the last of several is the one that counts.
 - A gate that's shut has a fourth regime, closed. An open one with no water at it is clear.
-- An open offtake whose ditch stands over its lip and over the canal is drowned, and passes nothing.
 - Water never goes over the top of a gate. It goes over the banks instead, as soon as it tops them.
 - A sill's height is measured from the bed at the middle of the neighboring cell, the higher one if
   there are two. The headgate's is from the plan's bed level, unless the first cell is higher.
-- Water is fast when it runs faster than a ripple could travel up it. Its energy is its depth plus the
-  head of its speed. Only water that's going downstream runs on, and never into an offtake.
-- Fast water is backed up once water below that's too deep to be swept away stands over its surface,
-  though a real chute would hold out until a jump was pushed up it. In between, it ponds and may spill.
-- On the very edge of being backed up, or of having the energy to pass, a pond may linger, or come and
-  go under fixed settings. So may a jump just below a gate or a step that fast water runs on through. A
-  gate doesn't remember its failed tries.
+- A step in the bed with no sluice, and the tail, are weirs. Slow water ponds behind one until it can
+  pass. A step can't be set.
+- A sluice may be wider than its channel. The water then narrows, and falls, just past the first cell.
+  So it does below boards, or a gate and boards that are wider together.
+- Water under 0.1 mm deep doesn't run along the canal, so a drained reach keeps a film, as stored.
+- Each offtake's water is rounded down to whole milliliters in each step, and what's left over stays in
+  the canal.
+
+### Fast water
+- Only water that's going downstream runs on, and never into an offtake.
+- Its whole flow includes what the farms in its last cell, or in its pond, are about to take, and what's
+  about to go over the boards. All of that has to fit under the lip, so boards don't help it through a
+  gate that's too narrow or too low. Its depth on crossing a sill is for that whole flow, spread over the
+  gate's width.
+- Boards that are lower than its surface draw its last cell down, and the rest runs on.
+- It keeps its speed below a gate or a step. It pays for a step up, and gains nothing by a drop. Where
+  the water below is deep enough to hold a jump, its speed is spent at once. Only water that deep can
+  back it up.
+- Where it runs on over a sill that's higher than its surface, or sweeps away water below that is, its
+  last cell rises to just that level, to keep rule 4.
 - Whether a pond drains goes by the energy that the water would have without it, which is an estimate.
   So one on a chute of a few cells may stay if that would carry under about 5% more than its flow, or
   up to 15% more on a chute under 20 m long that an open canal feeds.
-- Where fast water runs on over a sill that's higher than its surface, or sweeps away water below that
-  is, its last cell rises to just that level, to keep rule 4.
 - A lip that's in the pond is still in the water, even if it would clear the fast water. The pond
   drains once the gate reads clear, and slowly if the water has little energy to spare. A front is a
   little deeper than the flow behind it, so it can start such a pond at a lip with under 5% to spare.
-- Fast water's whole flow includes what the farms in its last cell, or in its pond, are about to take,
-  and what's about to go over the boards. So boards don't help it through a gate that's too narrow or
-  too low. Its depth on crossing a sill is for that whole flow, spread over the gate's width.
-- Boards that are lower than fast water's surface draw its last cell down, and the rest runs on.
-- Fast water keeps its speed below a gate or a step. It pays for a step up, and gains nothing by a drop.
-  Where the water below is deep enough to hold a jump, its speed is spent at once.
-- A sluice may be wider than its channel. The water then narrows, and falls, just past the first cell.
-  So it does below boards, or a gate and boards that are wider together.
-- The tail weir has calls of its own, and doesn't go by a reach. A step in the bed can't be set.
-- A step in the bed with no sluice, and the tail, are weirs. Slow water ponds behind one until it can
-  pass.
-- Water under 0.1 mm deep doesn't run along the canal, so a drained reach keeps a film, as stored.
-- Offtakes in the same cell draw at one level. Each one's water is rounded down to whole milliliters
-  in each step, and what's left over stays in the canal.
-- A dead-end pool just below a spill may keep sloshing under fixed settings. So may the water at a
-  farm beside a very wide open sluice, by about 2 cm.
-- A sill above the banks is accepted, though its gate can never pass anything.
-- A reach as short as 1 m is accepted, though it slows the whole canal.
+- A gate doesn't remember its failed tries. So on the very edge of having the energy to pass, a pond may
+  linger, or come and go, and so may a jump just below a gate or a step.

@@ -107,7 +107,7 @@ test "each sluice or step puts a front out by at most one more cell, unless its 
   expect -6.0 - allowed <= coarse.cells_late(fine.true_minutes(coarse)) <= allowed
 }
 
-// NOTES.md's open question quotes this canal.
+// README.md quotes this canal, as an example of rule 5's exception.
 test "five deep ponds on a steep, shallow canal make a front 8 cells late" {
   set_time_limit(120s)
   reaches = in_a_row(boarded(0.005), 6)
