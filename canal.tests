@@ -1,8 +1,7 @@
 import random
+import ./src/lessons { depth_of, is_about, run }
 import ./src/plan { Field, Offtake, Reach, Sluice }
 import ./src/samples { channel, gated, two_farms }
-
-fn Canal.run(edit self, time: Duration) { @advance(time.micros()) }
 
 test "open the headgate at dawn, and the far farm sees nothing for hours" {
   farm = Offtake { reach: 0, distance: 7800.0, width: 0.6 }
@@ -11,11 +10,11 @@ test "open the headgate at dawn, and the far farm sees nothing for hours" {
   canal.set_sluice(0, 0.2)
   canal.set_offtake(0, 0.2)
 
-  canal.run(3h)
+  run(edit canal, 3h)
   expect canal.offtake(0).delivered == 0
   expect canal.accounts().stored == canal.accounts().supplied
 
-  canal.run(3h)
+  run(edit canal, 3h)
   expect canal.offtake(0).gate.flow > 0.05
   expect canal.offtake(0).delivered == canal.accounts().delivered
 }
@@ -27,12 +26,12 @@ test "closing a check gate backs up the canal, which drowns the headgate and slo
   canal.set_sluice(0, 0.15)
   canal.set_sluice(1, 1.5)
   canal.set_offtake(0, 0.1)
-  canal.run(2h)
+  run(edit canal, 2h)
   (headgate, farm) = (canal.sluice(0), canal.offtake(0).gate)
   expect (headgate.regime, canal.sluice(1).regime) == (:free, :clear)
 
   canal.set_sluice(1, 0.1)
-  canal.run(2h)
+  run(edit canal, 2h)
   expect canal.sluice(0).regime == :drowned
   expect canal.sluice(0).flow < 0.8 * headgate.flow
   expect canal.offtake(0).gate.flow > 1.2 * farm.flow
@@ -44,7 +43,7 @@ test "in one long advance, a shut check and a shut farm pass nothing, and the ca
   var canal = Canal(plan)
   canal.set_sluice(0, 0.2)
   canal.set_offtake(1, 0.2)
-  canal.run(2h)
+  run(edit canal, 2h)
 
   (cells, water) = (canal.profile(), canal.accounts())
   expect water.spilled > 0 and cells[5].spilled == water.spilled
@@ -57,7 +56,7 @@ test "water runs back through an open headgate, and comes off what was supplied"
   reach = Reach { ..gated(200.0), start_depth: 1.7 }
   var canal = Canal(Plan { reaches: [reach], source_depth: 1.0, tail_weir_height: 3.0 })
   canal.set_sluice(0, 0.2)
-  canal.run(1m)
+  run(edit canal, 1m)
 
   (headgate, water) = (canal.sluice(0), canal.accounts())
   expect headgate.flow < 0.0 and headgate.upstream_level == 1.0
@@ -68,7 +67,7 @@ test "the readings agree with each other" {
   var canal = Canal(Plan { ..two_farms(), bed_level: 100.0 })
   canal.set_sluice(0, 0.3)
   canal.set_sluice(1, 0.2)
-  canal.run(30m)
+  run(edit canal, 30m)
 
   (cells, check) = (canal.profile(), canal.sluice(1))
   expect canal.sluice(0).upstream_level == 102.0
@@ -79,7 +78,7 @@ test "the readings agree with each other" {
   expect cells[6].bank.is_near(101.67, 1e-9)
 
   var cubic_meters = 0.0
-  for cell in cells { cubic_meters += (cell.level - cell.bed) * 3.0 * 100.0 }
+  for cell in cells { cubic_meters += depth_of(cell) * 3.0 * 100.0 }
   expect (cubic_meters * 1e6).is_near(F64(canal.accounts().stored), 1.0)
 }
 
@@ -116,7 +115,7 @@ test "a bad request is refused, and changes nothing" {
   }
 
   expect canal.advance(-1) fails :negative_time
-  expect canal.run(24h * 1000) fails :lesson_too_long
+  expect run(edit canal, 24h * 1000) fails :lesson_too_long
   expect canal.advance(Int.max_value()) fails :lesson_too_long
   expect canal == before
 }
@@ -143,7 +142,7 @@ test "a new setting shows at once in its gate's opening and regime, and in no ot
     canal.set_offtake(index, 0.1)
   }
 
-  canal.run(30m)
+  run(edit canal, 30m)
   before = copy canal
   canal.set_sluice(1, 0.0)
   canal.set_offtake(0, 20.0)
@@ -167,7 +166,7 @@ fn settled_neighbors(widths: [F64], cell_length: F64) -> Canal {
   var canal = farms_at_the_tail(farms, 3.0, cell_length)
   canal.set_sluice(0, 0.1)
   for farm in 0..farms.size { canal.set_offtake(farm, 0.5) }
-  canal.run(12h)
+  run(edit canal, 12h)
   canal
 }
 
@@ -208,7 +207,7 @@ fn CheckLesson.settled_check(self, cell_length: F64) -> GateReading {
   canal.set_sluice(1, @check_opening)
   canal.set_offtake(0, 0.4)
   canal.set_offtake(1, @far_opening)
-  canal.run(12h)
+  run(edit canal, 12h)
   canal.sluice(1)
 }
 
@@ -241,7 +240,7 @@ test "a check gate with a farm just below it passes what its levels call for" {
   gate = Gate { width: 3.0, sill: 0.0, opening: 0.3 }
   expected = gate.flow(check.upstream_level, check.downstream_level)
   expect check.flow > 1.0
-  expect check.flow.is_near(expected, 0.01 * expected)
+  expect is_about(check.flow, expected)
 }
 
 test "nothing goes over the tail weir while a farm holds the water below its crest" {
@@ -250,12 +249,12 @@ test "nothing goes over the tail weir while a farm holds the water below its cre
   var canal = farms_at_the_tail([farm], 0.53, each(10.0, 50.0))
   canal.set_sluice(0, 0.085)
   canal.set_offtake(0, 1.0)
-  canal.run(12h)
+  run(edit canal, 12h)
 
   cells = canal.profile()
   tail = cells[cells.size - 1]
   expect tail.outflow == 0.0
-  expect (tail.level - tail.bed).is_near(0.525, 0.001)
+  expect depth_of(tail).is_near(0.525, 0.001)
   expect canal.sluice(0).flow.is_near(0.641, 0.001)
   expect canal.offtake(0).gate.flow.is_near(canal.sluice(0).flow, 1e-5)
 }
@@ -267,7 +266,7 @@ test "a farm's gate that its ditch covers is drowned all the while that the cana
   canal.set_offtake(0, 0.1)
   while canal.offtake(0).delivered == 0 {
     expect canal.offtake(0).gate.regime == :drowned
-    canal.run(1m)
+    run(edit canal, 1m)
   }
 
   // Its lip can still be raised clear of the ditch.
@@ -292,9 +291,9 @@ test "a headgate that's wider than its canal doesn't make it surge over banks ab
 
   canal.set_sluice(0, 2.0)
   canal.set_offtake(0, 2.0)
-  canal.run(8h)
+  run(edit canal, 8h)
   for _ in 0..100 {
-    canal.run(1s)
+    run(edit canal, 1s)
     expect canal.profile().all(cell => 1.4 < cell.level <= 1.501)
   }
 
@@ -306,7 +305,7 @@ test "nor does it lift a steady flow above the source" {
   reaches: List<Reach> = [flume(20.0, 6.0), basin]
   var canal = Canal(Plan { reaches, source_depth: 1.5, tail_weir_height: 0.4, cell_length: 10.0 })
   canal.set_sluice(0, 2.0)
-  canal.run(1h)
+  run(edit canal, 1h)
 
   expect canal.profile().all(cell => cell.level < 1.5)
 
@@ -318,7 +317,7 @@ test "nor does it lift a steady flow above the source" {
 fn seconds_to_the_tail(reach: Reach, opening: F64, cell_length: F64) -> F64 {
   var canal = Canal(Plan { reaches: [reach], source_depth: 2.0, cell_length })
   canal.set_sluice(0, opening)
-  while canal.accounts().passed == 0 { canal.run(1s) }
+  while canal.accounts().passed == 0 { run(edit canal, 1s) }
   F64(canal.elapsed()) / 1e6
 }
 

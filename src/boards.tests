@@ -1,17 +1,11 @@
 // Plays lessons on canals whose checks have boards.
 import ../canal { BoardsReading, Canal }
 import ./gate { weir }
+import ./lessons { depth_of, is_about, last_cell, run, spill_over }
 import ./plan { Boards, Offtake, Plan, Reach, Sluice }
 
-fn Canal.run(edit self, time: Duration) { @advance(time.micros()) }
-
 // Returns the depth of a reach's last cell.
-fn Canal.pool(self, reach: Int) -> F64 {
-  cell = @profile().last_where(cell => cell.reach == reach) else panic("there's no such reach")
-  cell.level - cell.bed
-}
-
-fn is_about(flow: F64, expected: F64) -> Bool { flow.is_near(expected, 0.01 * expected) }
+fn Canal.pool(self, reach: Int) -> F64 { depth_of(last_cell(self, reach)) }
 
 const usual_boards = Boards { width: 3.0, height: 1.0 }
 
@@ -31,7 +25,7 @@ fn checked_canal(boards: Boards?, offtakes: List<Offtake> = []) -> Canal {
 test "the whole flow goes over the boards beside a closed gate, and none of it is spill" {
   set_time_limit(120s)
   var canal = checked_canal(usual_boards)
-  canal.run(6h)
+  run(edit canal, 6h)
 
   expect (canal.sluice(1).regime, canal.sluice(1).flow) == (:closed, 0.0)
   expect canal.boards(1).state == :free and is_about(canal.boards(1).flow, 1.481)
@@ -43,13 +37,11 @@ test "the whole flow goes over the boards beside a closed gate, and none of it i
 test "it all spills without boards, and just the same with boards above the banks" {
   set_time_limit(120s)
   var bare = checked_canal(none), boarded = checked_canal(Boards { width: 3.0, height: 20.0 })
-  bare.run(6h)
-  boarded.run(6h)
+  run(edit bare, 6h)
+  run(edit boarded, 6h)
   expect (boarded.profile(), boarded.accounts()) == (bare.profile(), bare.accounts())
 
-  before = bare.accounts().spilled
-  bare.run(100s)
-  expect is_about(F64(bare.accounts().spilled - before) / 100e6, 1.481)
+  expect is_about(spill_over(edit bare, 100s), 1.481)
   expect bare.pool(0).is_near(1.8, 0.002)
 }
 
@@ -59,7 +51,7 @@ fn shared_check() -> Canal {
   var canal = checked_canal(usual_boards, [farm])
   canal.set_offtake(0, 0.2)
   canal.set_sluice(1, 0.3)
-  canal.run(6h)
+  run(edit canal, 6h)
   canal
 }
 
@@ -81,7 +73,7 @@ test "gate, boards and farm draw at one level, and the boards take most of any e
   expect (boards.upstream_level, boards.downstream_level) == (cells[39].level, cells[40].level)
 
   canal.set_sluice(0, 0.24)
-  canal.run(6h)
+  run(edit canal, 6h)
   canal.expect_shares(1.274, 0.847, 0.727, 0.192)
 }
 
@@ -97,14 +89,14 @@ test "a new height shows at once and moves no water, and then the pool rises to 
   expect (canal.profile(), canal.accounts()) == (before.profile(), before.accounts())
 
   var skipped = copy canal
-  canal.run(1s)
+  run(edit canal, 1s)
   expect canal.boards(1).flow == 0.0
 
-  for _ in 0..30_000 { canal.run(700ms) }
-  canal.run(599s)
+  for _ in 0..30_000 { run(edit canal, 700ms) }
+  run(edit canal, 599s)
   canal.expect_shares(1.545, 0.946, 0.279, 0.256)
 
-  skipped.run(6h)
+  run(edit skipped, 6h)
   expect skipped == canal
 }
 
@@ -112,7 +104,7 @@ test "the tail weir is set and read as boards are" {
   set_time_limit(120s)
   var canal = checked_canal(usual_boards)
   expect (canal.tail_weir().height, canal.tail_weir().state) == (0.5, :dry)
-  canal.run(6h)
+  run(edit canal, 6h)
   expect canal.tail_weir().state == :free and is_about(canal.tail_weir().flow, 1.481)
   expect canal.pool(1).is_near(0.941, 0.002)
 
@@ -124,10 +116,10 @@ test "the tail weir is set and read as boards are" {
   expect canal.tail_weir().downstream_level == bed
   expect (canal.profile(), canal.boards(1)) == (before.profile(), before.boards(1))
 
-  canal.run(1s)
+  run(edit canal, 1s)
   expect (canal.tail_weir().state, canal.tail_weir().flow) == (:dry, 0.0)
 
-  canal.run(6h)
+  run(edit canal, 6h)
   expect canal.tail_weir().state == :free and is_about(canal.tail_weir().flow, 1.481)
   expect canal.pool(1).is_near(1.641, 0.002)
 }
@@ -141,15 +133,15 @@ test "water runs back over boards until it's down to their top, or level" {
   ]
 
   var canal = Canal(Plan { reaches, source_depth: 2.0, tail_weir_height: 3.0 })
-  canal.run(10s)
+  run(edit canal, 10s)
   expect canal.boards(1).state == :free and canal.boards(1).flow < 0.0
 
-  canal.run(6h)
+  run(edit canal, 6h)
   expect canal.boards(1).upstream_level.is_near(0.6, 0.005)
   expect canal.boards(1).downstream_level.is_near(1.0, 0.005)
 
   canal.set_boards(1, 0.5)
-  canal.run(6h)
+  run(edit canal, 6h)
   expect canal.boards(1).state == :drowned
   expect canal.boards(1).upstream_level.is_near(0.8, 0.01)
   expect canal.boards(1).downstream_level.is_near(0.8, 0.01)
@@ -197,34 +189,28 @@ fn checked_chute(height: F64, cell_length: F64) -> Canal {
   canal
 }
 
-fn Canal.expect_no_spill(edit self) {
-  before = @accounts().spilled
-  @run(100s)
-  expect @accounts().spilled == before
-}
-
 test "boards take what a lip holds back of a chute, which runs on when the gate is lifted" {
   set_time_limit(120s)
   var canal = checked_chute(0.5, each(10.0, 50.0))
   canal.set_sluice(2, 0.2)
-  canal.run(1h)
+  run(edit canal, 1h)
   expect canal.pool(1).is_near(0.779, 0.002)
   expect is_about(canal.sluice(2).flow, 0.876) and is_about(canal.boards(2).flow, 1.988)
-  canal.expect_no_spill()
+  expect spill_over(edit canal, 100s) == 0.0
 
   canal.set_sluice(2, 5.0)
-  canal.run(1h)
+  run(edit canal, 1h)
   expect canal.sluice(2).regime == :clear and is_about(canal.sluice(2).flow, 2.864)
   expect canal.pool(1).is_near(0.463, 0.002)
   expect (canal.boards(2).state, canal.boards(2).flow) == (:dry, 0.0)
-  canal.expect_no_spill()
+  expect spill_over(edit canal, 100s) == 0.0
 }
 
 test "boards that are lower than fast water go by its level, and the rest runs on" {
   set_time_limit(120s)
   var canal = checked_chute(each(0.0, 0.3), each(10.0, 50.0))
   canal.set_sluice(2, 5.0)
-  canal.run(1h)
+  run(edit canal, 1h)
 
   (gate, boards) = (canal.sluice(2), canal.boards(2))
   expect is_about(

@@ -2,9 +2,8 @@
 import random
 import ../canal { Canal, CellReading, GateReading }
 import ./gate { Gate, Regime }
+import ./lessons { depth_of, is_about, last_cell, run }
 import ./plan { Boards, Plan, Reach, Sluice }
-
-fn Canal.run(edit self, time: Duration) { @advance(time.micros()) }
 
 // In every lesson here, the chute is reach 1.
 fn Canal.foot_of_chute(self) -> CellReading {
@@ -12,12 +11,10 @@ fn Canal.foot_of_chute(self) -> CellReading {
   cells[cells.count(cell => cell.reach <= 1) - 1]
 }
 
-fn CellReading.depth(self) -> F64 { @level - @bed }
-
 // Lets some time pass, and returns the mean flow over the chute's banks.
 fn Canal.spill_over(edit self, time: Duration) -> F64 {
   before = @profile().sum(cell => if cell.reach == 1 { cell.spilled } else { 0 })
-  @run(time)
+  run(edit self, time)
   after = @profile().sum(cell => if cell.reach == 1 { cell.spilled } else { 0 })
   F64(after - before) / F64(time.micros())
 }
@@ -40,15 +37,15 @@ fn ChuteLesson.start(self, cell_length: F64) -> Canal {
     Canal(Plan { reaches, source_depth: 2.0, tail_weir_height: @tail_weir_height, cell_length })
   canal.set_sluice(0, 0.4)
   if @below?.sluice is not none { canal.set_sluice(2, 5.0) }
-  canal.run(1h)
+  run(edit canal, 1h)
   canal
 }
 
 fn Canal.expect_to_run_on(edit self) {
   for _ in 0..100 {
     expect @spill_over(1s) == 0.0
-    expect @foot_of_chute().outflow.is_near(2.864, 0.01 * 2.864)
-    expect @foot_of_chute().depth().is_near(0.463, 0.05)
+    expect is_about(@foot_of_chute().outflow, 2.864)
+    expect depth_of(@foot_of_chute()).is_near(0.463, 0.05)
   }
 }
 
@@ -70,14 +67,14 @@ test "it runs on through a clear gate, is held back by its lip, and runs on when
   canal.expect_to_run_on()
 
   canal.set_sluice(2, 0.2)
-  canal.run(1h)
+  run(edit canal, 1h)
   expect canal.sluice(2).regime == :free
   expect canal.sluice(2).flow.is_near(0.822, 0.001)
-  expect canal.foot_of_chute().depth().is_near(0.7, 1e-4)
+  expect depth_of(canal.foot_of_chute()).is_near(0.7, 1e-4)
   expect canal.spill_over(100s).is_near(2.043, 0.001)
 
   canal.set_sluice(2, 5.0)
-  canal.run(1h)
+  run(edit canal, 1h)
   expect canal.sluice(2).regime == :clear
   canal.expect_to_run_on()
 }
@@ -89,25 +86,25 @@ test "it ponds at a crest that's too high for its energy, or a gate that's too n
   )
 
   canal = lesson.start(each(10.0, 50.0))
-  expect canal.foot_of_chute().depth().is_near(depth, 0.01)
+  expect depth_of(canal.foot_of_chute()).is_near(depth, 0.01)
   expect canal.accounts().spilled == 0
 }
 
 test "it ponds when the tail weir is raised, and runs on when that's lowered again" {
   var canal = ChuteLesson { bank_height: 2.0 }.start(50.0)
   canal.set_tail_weir(0.3)
-  canal.run(1h)
-  expect canal.foot_of_chute().depth().is_near(1.196, 0.01)
+  run(edit canal, 1h)
+  expect depth_of(canal.foot_of_chute()).is_near(1.196, 0.01)
 
   canal.set_tail_weir(0.01)
-  canal.run(1h)
+  run(edit canal, 1h)
   canal.expect_to_run_on()
 }
 
 test "a full pool below backs it up, and it all spills" {
   below = Reach { ..behind_sluice(2.0), length: 100.0, slope: 0.0, bank_height: 3.0 }
   var canal = ChuteLesson { below, tail_weir_height: 5.0 }.start(each(10.0, 50.0))
-  expect canal.foot_of_chute().depth().is_near(0.7, 1e-4)
+  expect depth_of(canal.foot_of_chute()).is_near(0.7, 1e-4)
 
   var spill = 0.0
   for _ in 0..600 {
@@ -116,7 +113,7 @@ test "a full pool below backs it up, and it all spills" {
     expect gate.flow * (gate.upstream_level - gate.downstream_level) >= 0.0
   }
 
-  expect spill.is_near(2.864, 0.01 * 2.864)
+  expect is_about(spill, 2.864)
 }
 
 test "slow water still loses head at a clear gate" {
@@ -126,7 +123,7 @@ test "slow water still loses head at a clear gate" {
   var canal = Canal(Plan { reaches, source_depth: 2.0 })
   canal.set_sluice(0, 0.4)
   canal.set_sluice(1, 5.0)
-  canal.run(9h)
+  run(edit canal, 9h)
 
   gate = canal.sluice(1)
   expect gate.flow.is_near(2.864, 0.001)
@@ -148,7 +145,7 @@ test "so does water that has slowed since it left a chute" {
   var canal = Canal(Plan { reaches, source_depth: 2.0 })
   canal.set_sluice(0, 0.2)
   canal.set_sluice(2, 9.0)
-  canal.run(6h)
+  run(edit canal, 6h)
 
   gate = canal.sluice(2)
   expect gate.flow.is_near(1.481, 0.001)
@@ -165,9 +162,9 @@ test "a lip that only just clears fast water lets it by" {
 // Shuts the sluice below the chute until it has ponded, and then lifts it out for a while.
 fn Canal.pond_and_release(edit self) {
   @set_sluice(2, 0.0)
-  @run(2m)
+  run(edit self, 2m)
   @set_sluice(2, 5.0)
-  @run(10m)
+  run(edit self, 10m)
 }
 
 test "a pond drains even if it covers all of a short chute, or its gate is wider than the chute" {
@@ -190,7 +187,7 @@ test "it drains across a flat apron, which it had flooded too" {
   canal.pond_and_release()
 
   expect canal.spill_over(100s) == 0.0
-  expect canal.profile().all(cell => cell.reach == 0 or cell.depth() < 0.4)
+  expect canal.profile().all(cell => cell.reach == 0 or depth_of(cell) < 0.4)
 }
 
 test "a slow canal below either backs it up or lets it all by, and the gate doesn't hunt" {
@@ -209,13 +206,13 @@ test "the tail feels nothing of a fast front until it arrives" {
   reach = Reach { ..behind_sluice(2.0), length: 1000.0, slope: 0.005 }
   var canal = Canal(Plan { reaches: [reach], source_depth: 2.0, cell_length: 20.0 })
   canal.set_sluice(0, 0.001)
-  canal.run(2h)
+  run(edit canal, 2h)
   trickle = canal.profile()[49].outflow
 
   canal.set_sluice(0, 0.2)
   while canal.profile()[45].outflow < 2.0 * trickle {
-    expect canal.profile()[49].outflow.is_near(trickle, 0.01 * trickle)
-    canal.run(1s)
+    expect is_about(canal.profile()[49].outflow, trickle)
+    run(edit canal, 1s)
   }
 }
 
@@ -248,11 +245,11 @@ fn Chute.settle(self, below: Reach?, tail_weir_height: F64) -> Canal {
   var canal =
     Canal(Plan { reaches, source_depth: 2.0, tail_weir_height, cell_length: @cell_length })
   canal.set_sluice(0, @opening)
-  canal.run(5m)
+  run(edit canal, 5m)
   if below?.sluice is not none { canal.set_sluice(2, 5.0) }
 
   // With only 2% of its energy to spare, a pond can take most of an hour to drain.
-  canal.run(90m)
+  run(edit canal, 90m)
   canal
 }
 
@@ -287,8 +284,8 @@ test "any fast water runs on through any width and over any sill that it has the
   // It can't run uphill, so its last cell has to stand as high as the sill and the water below.
   foot = canal.foot_of_chute()
   below = canal.profile().first_where(cell => cell.reach == 2)?.level else foot.bed
-  expect foot.outflow.is_near(chute.flow, 0.01 * chute.flow)
-  expect foot.depth().is_near(max(chute.depth, max(height, below - foot.bed)), 0.02)
+  expect is_about(foot.outflow, chute.flow)
+  expect depth_of(foot).is_near(max(chute.depth, max(height, below - foot.bed)), 0.02)
 }
 
 test "where it hasn't the energy, it ponds until the gate law lets it all through" (seed: u32) {
@@ -299,8 +296,8 @@ test "where it hasn't the energy, it ponds until the gate law lets it all throug
   foot = chute.settle_at_sill(edit rng, width, height).foot_of_chute()
 
   by_law = Gate { width, sill: foot.bed + height, opening: 5.0 }.flow(foot.level, foot.bed)
-  expect foot.outflow.is_near(chute.flow, 0.01 * chute.flow)
-  expect by_law.is_near(chute.flow, 0.01 * chute.flow)
+  expect is_about(foot.outflow, chute.flow)
+  expect is_about(by_law, chute.flow)
 }
 
 // A sluice at the foot of a chute, whose water has the energy to cross it, at some depth.
@@ -335,7 +332,7 @@ fn Throat.start(self, opening: F64) -> Canal {
   var canal = Canal(Plan { reaches, source_depth: 2.0, cell_length: @chute.cell_length })
   canal.set_sluice(0, @chute.opening)
   canal.set_sluice(2, opening)
-  canal.run(10m)
+  run(edit canal, 10m)
   canal
 }
 
@@ -345,7 +342,7 @@ fn Throat.start(self, opening: F64) -> Canal {
 fn Throat.watch(self, edit canal: Canal, opening: F64, seconds: Int) {
   canal.set_sluice(2, opening)
   for _ in 0..seconds {
-    canal.run(1s)
+    run(edit canal, 1s)
 
     surge = max(1.0, canal.foot_of_chute().inflow / @chute.flow)
     head = @chute.energy * surge - @sluice.sill_height
@@ -382,7 +379,7 @@ test "any fast water that fits runs on, and so does no more of a pond than fits"
   var canal = throat.start(each(5.0, opening))
   throat.watch(edit canal, opening, 300)
   expect canal.sluice(2).regime == :clear
-  expect canal.sluice(2).flow.is_near(throat.chute.flow, 0.01 * throat.chute.flow)
+  expect is_about(canal.sluice(2).flow, throat.chute.flow)
 
   throat.watch(edit canal, 0.0, 1 + rng.below(3))
   throat.watch(edit canal, opening, 60)
@@ -438,7 +435,7 @@ test "fast water pays for a high step up, even with long cells" {
 
 // Returns the level that a cell's water could rise to, if it lost none of its energy.
 fn CellReading.head(self, width: F64) -> F64 {
-  @level + (@outflow / (width * @depth())).powi(2) / (2.0 * 9.81)
+  @level + (@outflow / (width * depth_of(self))).powi(2) / (2.0 * 9.81)
 }
 
 // Its water runs 0.128 m deep, and carries 1.481 m³/s. The sluice is at `opening` after 10 minutes.
@@ -452,21 +449,21 @@ fn chute_with_a_sill(sill_height: F64, first: F64, opening: F64, cell_length: F6
   var canal = Canal(Plan { reaches, source_depth: 2.0, cell_length })
   canal.set_sluice(0, 0.2)
   canal.set_sluice(1, first)
-  canal.run(10m)
+  run(edit canal, 10m)
   canal.set_sluice(1, opening)
-  canal.run(1h)
+  run(edit canal, 1h)
   canal
 }
 
 // Checks the sluice of that chute, and that the rest of the water goes over the banks above it.
 fn Canal.expect_to_pass(edit self, regime: Regime, flow: F64, spill: F64) {
   expect @sluice(1).regime == regime
-  expect @sluice(1).flow.is_near(flow, 0.01 * flow)
+  expect is_about(@sluice(1).flow, flow)
 
   before = @accounts().spilled
-  @run(1m)
+  run(edit self, 1m)
   expect (F64(@accounts().spilled - before) / 60e6).is_near(spill, 0.01 * spill)
-  foot = @profile().last_where(cell => cell.reach == 0) else never
+  foot = last_cell(self, 0)
   expect foot.level.is_near(foot.bank, 1e-4) == (spill > 0.0)
 }
 
@@ -478,7 +475,7 @@ test "fast water that doesn't fit under a lip is held back, however high the sil
   canal.expect_to_pass(:free, flow, spill)
 
   canal.set_sluice(1, 5.0)
-  canal.run(1h)
+  run(edit canal, 1h)
   canal.expect_to_pass(:clear, 1.481, 0.0)
 }
 
@@ -496,13 +493,13 @@ fn expect_to_drain(reaches: List<Reach>, opening: F64, cell_length: F64) -> Gate
   var canal = Canal(Plan { reaches, source_depth: 2.0, cell_length })
   canal.set_sluice(0, opening)
   canal.set_sluice(last, 5.0)
-  canal.run(1h)
+  run(edit canal, 1h)
   before = canal.sluice(last)
 
   canal.set_sluice(last, 0.0)
-  canal.run(1m)
+  run(edit canal, 1m)
   canal.set_sluice(last, 5.0)
-  canal.run(1h)
+  run(edit canal, 1h)
 
   after = canal.sluice(last)
   expect after.regime == :clear and after.flow.is_near(before.flow, 0.01 * before.flow)
@@ -518,7 +515,7 @@ test "the pond on a short chute drains, even if it reaches the chute's first cel
   ]
 
   gate = expect_to_drain(reaches, 0.4, each(10.0, 25.0, 50.0))
-  expect gate.flow.is_near(2.864, 0.01 * 2.864)
+  expect is_about(gate.flow, 2.864)
   expect (gate.upstream_level - gate.sill).is_near(0.246, 0.01)
 }
 
@@ -552,7 +549,7 @@ test "on any short chute, water that ran on through a gate does so again after i
   (opening, cell_length) = (0.1 + 0.3 * rng.float(), 15.0 + 85.0 * rng.float().powi(2))
   var free = Canal(Plan { reaches, source_depth: 2.0, cell_length })
   free.set_sluice(0, opening)
-  free.run(20m)
+  run(edit free, 20m)
 
   // The gate leaves it the energy for 6% more flow than it has when nothing is in its way.
   (chute, foot) = (reaches[reaches.size - 1], free.profile().last() else never)

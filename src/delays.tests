@@ -1,6 +1,7 @@
 // Times fronts on canals with many drops, sluices and boards, and holds them to rule 5 of NOTES.md.
 import random
 import ../canal { Canal }
+import ./lessons { depth_of, run }
 import ./plan { Boards, Plan, Reach, Sluice }
 
 // A front's trip down a dry canal, and the depths behind it when it first passed the tail.
@@ -14,11 +15,8 @@ fn time_the_front(reaches: List<Reach>, opening: F64, cell_length: F64) -> Trip 
   }
 
   canal.set_sluice(0, opening)
-  while canal.accounts().passed == 0 { canal.advance(1_000_000) }
-  Trip {
-    minutes: F64(canal.elapsed()) / 60e6,
-    depths: canal.profile().map(cell => cell.level - cell.bed),
-  }
+  while canal.accounts().passed == 0 { run(edit canal, 1s) }
+  Trip { minutes: F64(canal.elapsed()) / 60e6, depths: canal.profile().map(cell => depth_of(cell)) }
 }
 
 // It's negative for a front that's early.

@@ -2,6 +2,7 @@
 import random
 import ../canal { Canal, CellReading, GateReading }
 import ./gate { Gate, weir }
+import ./lessons { depth_of, run }
 import ./plan { Boards, Field, Offtake, Plan, Reach, Sluice }
 import ./simulation { Simulation }
 
@@ -250,7 +251,7 @@ fn expect_no_gain_of_head(edit rng: random.Rng, reaches: List<Reach>, time: Dura
     lesson.set_sluice(index, if is_shut { 0.0 } else { 0.3 + 2.0 * rng.float() })
   }
 
-  lesson.advance(time.micros())
+  run(edit lesson, time)
 
   // The water is still speeding up in the first cell below a wide sluice.
   cells = lesson.profile()
@@ -258,7 +259,7 @@ fn expect_no_gain_of_head(edit rng: random.Rng, reaches: List<Reach>, time: Dura
     cell = cells[index]
     if cell.reach != cells[index - 1].reach { continue }
 
-    speed = cell.outflow / (reaches[cell.reach].width * (cell.level - cell.bed))
+    speed = cell.outflow / (reaches[cell.reach].width * depth_of(cell))
     expect cell.level + speed * speed / (2.0 * 9.81) <= lesson.sluice(cell.reach).upstream_level
   }
 }
@@ -321,7 +322,7 @@ fn critical_slope(reach: Reach, flow: F64) -> F64 {
 // fast.
 fn may_stay_fast(cells: [CellReading], flow: F64, plan: Plan) -> Bool {
   reach = plan.reaches[cells[0].reach]
-  depth = min(cells[0].level - cells[0].bed, critical_depth(reach, flow))
+  depth = min(depth_of(cells[0]), critical_depth(reach, flow))
   if cells.size == 1 { return depth < critical_depth(reach, flow) }
 
   // A chute falls for half a cell above its first cell's middle, and for half below its last one's.
@@ -498,7 +499,7 @@ fn watch_the_gates(edit rng: random.Rng, plan: Plan, seconds: Int, moves_source:
       expect sighting(lesson.sluice(0), 1.0).runs_downhill()
     }
 
-    lesson.advance(1_000_000)
+    run(edit lesson, 1s)
 
     seen = sightings(lesson, plan)
     expect seen.filter(one => not one.runs_downhill()) == []
@@ -555,8 +556,8 @@ test "boards that the water never tops change nothing, to the milliliter" (seed:
       if reach.sluice?.boards is not none { boarded.set_boards(index, 20.0) }
     }
 
-    bare.advance(20_000_000)
-    boarded.advance(20_000_000)
+    run(edit bare, 20s)
+    run(edit boarded, 20s)
     expect (boarded.profile(), boarded.accounts()) == (bare.profile(), bare.accounts())
   }
 }
@@ -625,7 +626,7 @@ test "the flows that are shown account for each cell's gain, to the milliliter" 
   for second in 0..300 {
     if second % 100 == 0 { move_every_gate(edit rng, edit lesson, plan) }
     before = lesson.profile()
-    lesson.advance(1_000_000)
+    run(edit lesson, 1s)
 
     for index, cell in lesson.profile() {
       var net_flow = cell.inflow - cell.outflow
@@ -657,7 +658,7 @@ test "a level pool stays still in any everyday canal, whatever is done with its 
   for _ in 0..5 {
     move_every_gate(edit rng, edit lesson, plan)
     lesson.set_tail_weir(20.0)
-    lesson.advance(60_000_000)
+    run(edit lesson, 1m)
     for cell in lesson.profile() {
       expect cell.level.is_near(0.5, 1e-6) and cell.outflow.abs() <= 1e-4
     }

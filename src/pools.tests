@@ -1,12 +1,9 @@
 // Plays lessons on pools that a jet of water runs into, from a narrow ditch or a chute.
 import random
-import ../canal { Canal, CellReading }
+import ../canal { Canal }
 import ./gate { weir }
+import ./lessons { depth_of, is_about, last_cell, run }
 import ./plan { Offtake, Plan, Reach, Sluice }
-
-fn Canal.run(edit self, time: Duration) { @advance(time.micros()) }
-
-fn CellReading.depth(self) -> F64 { @level - @bed }
 
 fn concrete(length: F64, width: F64) -> Reach {
   Reach { length, width, slope: 0.001, bank_height: 1.8, roughness: 0.014 }
@@ -24,13 +21,13 @@ test "a basin that's fed by a narrow ditch settles, and spills nothing" {
   })
 
   canal.set_sluice(0, 0.5)
-  canal.run(6h)
+  run(edit canal, 6h)
 
   spilled = canal.accounts().spilled
   for _ in 0..300 {
-    canal.run(1s)
-    last = canal.profile().last() else never
-    expect last.outflow.is_near(1.759, 0.01 * 1.759) and last.depth().is_near(0.440, 0.01)
+    run(edit canal, 1s)
+    last = last_cell(canal, 1)
+    expect is_about(last.outflow, 1.759) and depth_of(last).is_near(0.440, 0.01)
   }
 
   expect canal.accounts().spilled == spilled
@@ -56,14 +53,14 @@ test "a pool below a chute settles, and its farm gets all of the water" {
 
   canal.set_sluice(0, 0.1)
   canal.set_offtake(0, 0.3)
-  canal.run(6h)
+  run(edit canal, 6h)
 
   spilled = canal.accounts().spilled
   for _ in 0..300 {
-    canal.run(1s)
-    last = canal.profile().last() else never
-    expect last.depth().is_near(1.345, 0.01)
-    expect canal.offtake(0).gate.flow.is_near(0.752, 0.01 * 0.752)
+    run(edit canal, 1s)
+    last = last_cell(canal, 1)
+    expect depth_of(last).is_near(1.345, 0.01)
+    expect is_about(canal.offtake(0).gate.flow, 0.752)
   }
 
   expect canal.accounts().spilled == spilled
@@ -76,7 +73,7 @@ fn draw(edit rng: random.Rng, low: F64, high: F64) -> F64 { low * (high / low).p
 fn Canal.holds_steady(edit self) -> Bool {
   before = @profile()
   for _ in 0..300 {
-    @run(1s)
+    run(edit self, 1s)
     for index, cell in @profile() {
       if not cell.level.is_near(before[index].level, 0.001) { return false }
       if not cell.outflow.is_near(before[index].outflow, 0.01 * before[0].inflow) { return false }
@@ -90,7 +87,7 @@ fn Canal.holds_steady(edit self) -> Bool {
 fn Canal.is_on_the_edge_of_running_on(edit self, width: F64) -> Bool {
   var seconds_running = 0
   for _ in 0..300 {
-    @run(1s)
+    run(edit self, 1s)
     tail = @tail_weir()
     by_law = weir(width, tail.top).flow(tail.upstream_level, tail.downstream_level)
     if tail.flow > 1.01 * by_law { seconds_running += 1 }
@@ -119,7 +116,7 @@ fn expect_to_settle(edit rng: random.Rng, channel: Reach, pool_width: F64) {
 
   canal.set_sluice(0, 0.1 + 0.4 * rng.float())
   canal.set_offtake(0, F64(rng.below(3)) / 5.0)
-  while canal.elapsed() < 24h.micros() and not canal.holds_steady() { canal.run(20m) }
+  while canal.elapsed() < 24h.micros() and not canal.holds_steady() { run(edit canal, 20m) }
 
   // A pond that comes and goes on that edge is another matter, and a rare one.
   expect canal.holds_steady() or canal.is_on_the_edge_of_running_on(pool_width)

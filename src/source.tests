@@ -1,10 +1,7 @@
 // Plays lessons in which the river rises and falls.
 import ../canal { Canal, GateReading }
+import ./lessons { depth_of, is_about, run }
 import ./plan { Plan, Reach, Sluice }
-
-fn Canal.run(edit self, time: Duration) { @advance(time.micros()) }
-
-fn is_about(flow: F64, expected: F64) -> Bool { flow.is_near(expected, 0.01 * expected) }
 
 const usual_reach = Reach {
   length: 2000.0,
@@ -28,7 +25,7 @@ test "the source starts at the plan's depth, above the plan's bed level" {
 // Opens the headgate, and waits. By the usual plan, it and the tail then both pass 1.481 m³/s.
 fn settled(take canal: Canal) -> Canal {
   canal.set_sluice(0, 0.2)
-  canal.run(6h)
+  run(edit canal, 6h)
   canal
 }
 
@@ -44,15 +41,15 @@ test "a lower river shows at once, slows the headgate in a second, and reaches t
   expect (headgate.regime, headgate.opening) == (:free, 0.2) and is_about(headgate.flow, 1.481)
   expect (canal.profile(), canal.accounts()) == (before.profile(), before.accounts())
 
-  canal.run(1s)
+  run(edit canal, 1s)
   expect is_about(canal.sluice(0).flow, 1.122)
 
-  canal.run(5m)
+  run(edit canal, 5m)
   expect is_about(canal.tail_weir().flow, 1.481)
 
-  canal.run(6h)
+  run(edit canal, 6h)
   last = canal.profile()[39]
-  expect is_about(canal.tail_weir().flow, 1.122) and (last.level - last.bed).is_near(0.866, 0.002)
+  expect is_about(canal.tail_weir().flow, 1.122) and depth_of(last).is_near(0.866, 0.002)
   expect canal.source_depth() == 1.2
 }
 
@@ -62,7 +59,7 @@ test "a much lower river drowns the headgate at once, until the canal has fallen
   expect (canal.sluice(0).regime, canal.sluice(0).upstream_level) == (:drowned, 0.7)
   expect canal.sluice(0).downstream_level.is_near(0.540, 0.002)
 
-  canal.run(6h)
+  run(edit canal, 6h)
   expect canal.sluice(0).regime == :free and is_about(canal.sluice(0).flow, 0.822)
 }
 
@@ -80,14 +77,14 @@ test "a source that's set before any time has passed gives the lesson of a plan 
 test "the last depth that's set in a second counts for all of that second" {
   var canal = settled(Canal(usual_plan()))
   var set_once = copy canal
-  canal.run(400ms)
+  run(edit canal, 400ms)
   canal.set_source_depth(each(3.0, 0.0))
-  canal.run(300ms)
+  run(edit canal, 300ms)
   canal.set_source_depth(1.2)
-  canal.run(3_599_300ms)
+  run(edit canal, 3_599_300ms)
 
   set_once.set_source_depth(1.2)
-  set_once.run(1h)
+  run(edit set_once, 1h)
   expect canal == set_once
 }
 
@@ -108,7 +105,7 @@ test "both ends of the range are accepted, and an empty river supplies nothing" 
     expect canal.source_depth() == depth
   }
 
-  canal.run(1h)
+  run(edit canal, 1h)
   expect canal.profile().all(cell => cell.level == cell.bed)
   expect canal.accounts().supplied == 0
 }
@@ -121,17 +118,17 @@ fn full_pool() -> Canal {
 
 test "a canal drains back into a fallen river, but only once the headgate is opened" {
   var canal = full_pool()
-  canal.run(1m)
+  run(edit canal, 1m)
   canal.set_source_depth(0.8)
-  canal.run(1m)
+  run(edit canal, 1m)
   expect canal.accounts().stored == 2_100_000_000
 
   canal.set_sluice(0, 0.2)
-  canal.run(10s)
+  run(edit canal, 10s)
   expect canal.sluice(0).regime == :drowned and canal.sluice(0).flow < 0.0
 
-  canal.run(6h)
-  expect canal.profile().all(cell => (cell.level - cell.bed).is_near(0.8, 0.002))
+  run(edit canal, 6h)
+  expect canal.profile().all(cell => depth_of(cell).is_near(0.8, 0.002))
   expect (F64(canal.accounts().supplied) / 1e6).is_near(-900.0, 3.0)
   expect canal.source_depth() == 0.8
 }
@@ -140,7 +137,7 @@ test "a river that's dropped below the canal isn't shown feeding it" {
   var canal = settled(Canal(usual_plan()))
   before = copy canal
   canal.set_source_depth(each(0.0, 0.3, before.sluice(0).downstream_level))
-  canal.run(999ms)
+  run(edit canal, 999ms)
 
   var cells = before.profile()
   cells[0].inflow = 0.0
@@ -164,7 +161,7 @@ test "a canal isn't shown draining into a river that has risen above it" {
   var canal = full_pool()
   canal.set_source_depth(0.8)
   canal.set_sluice(0, 0.2)
-  canal.run(10s)
+  run(edit canal, 10s)
   backflow = canal.sluice(0).flow
 
   canal.set_source_depth(0.0)
@@ -173,6 +170,6 @@ test "a canal isn't shown draining into a river that has risen above it" {
   canal.set_source_depth(2.0)
   expect (canal.sluice(0).flow, canal.profile()[0].inflow) == (0.0, 0.0)
 
-  canal.run(1s)
+  run(edit canal, 1s)
   expect canal.sluice(0).flow > 0.0
 }

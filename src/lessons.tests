@@ -1,0 +1,20 @@
+// Helpers for the tests that play a lesson, as a trainer would.
+import ../canal { Canal, CellReading }
+
+pub fn run(edit canal: Canal, time: Duration) { canal.advance(time.micros()) }
+
+// Lets some time pass, and returns the mean flow over all of the banks.
+pub fn spill_over(edit canal: Canal, time: Duration) -> F64 {
+  before = canal.accounts().spilled
+  run(edit canal, time)
+  F64(canal.accounts().spilled - before) / F64(time.micros())
+}
+
+pub fn last_cell(canal: Canal, reach: Int) -> CellReading {
+  canal.profile().last_where(cell => cell.reach == reach) else panic("there's no such reach")
+}
+
+pub fn depth_of(cell: CellReading) -> F64 { cell.level - cell.bed }
+
+// Whether a flow is within 1% of what's expected.
+pub fn is_about(flow: F64, expected: F64) -> Bool { flow.is_near(expected, 0.01 * expected) }
