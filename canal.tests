@@ -2,6 +2,7 @@ import random
 import ./src/lessons { depth_of, is_about, run }
 import ./src/plan { Field, Offtake, Reach, Sluice }
 import ./src/samples { channel, gated, two_farms }
+import ./src/textbook { critical_flow }
 
 test "open the headgate at dawn, and the far farm sees nothing for hours" {
   farm = Offtake { reach: 0, distance: 7800.0, width: 0.6 }
@@ -310,7 +311,7 @@ test "nor does it lift a steady flow above the source" {
   expect canal.profile().all(cell => cell.level < 1.5)
 
   // That's the most that a channel 2 m wide can carry from a head of 1.5 m.
-  expect 5.0 < canal.sluice(0).flow <= 1.705 * 2.0 * 1.5.pow(1.5)
+  expect 5.0 < canal.sluice(0).flow <= critical_flow(1.5, 2.0)
 }
 
 // Opens the headgate of one dry reach, and returns the seconds until water first passes the tail.

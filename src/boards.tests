@@ -3,6 +3,7 @@ import ../canal { BoardsReading, Canal }
 import ./gate { weir }
 import ./lessons { depth_of, is_about, last_cell, run, spill_over }
 import ./plan { Boards, Offtake, Plan, Reach, Sluice }
+import ./textbook { head_of_speed }
 
 // Returns the depth of a reach's last cell.
 fn Canal.pool(self, reach: Int) -> F64 { depth_of(last_cell(self, reach)) }
@@ -222,5 +223,5 @@ test "boards that are lower than fast water go by its level, and the rest runs o
   // It keeps the chute's speed, and gains no more than it would by falling to the cell's depth.
   speed = gate.flow / (2.0 * canal.pool(1))
   expect speed >= 2.864 / (2.0 * 0.463)
-  expect canal.pool(1) + speed * speed / (2.0 * 9.81) <= 0.951
+  expect canal.pool(1) + head_of_speed(speed) <= 0.951
 }

@@ -2,8 +2,9 @@
 import random
 import ../canal { Canal, CellReading, GateReading }
 import ./gate { Gate, Regime }
-import ./lessons { depth_of, is_about, last_cell, run }
+import ./lessons { depth_of, head_of, is_about, last_cell, run }
 import ./plan { Boards, Plan, Reach, Sluice }
+import ./textbook { critical_energy, critical_width, energy_at, normal_depth, speed_of_head }
 
 // In every lesson here, the chute is reach 1.
 fn Canal.foot_of_chute(self) -> CellReading {
@@ -216,26 +217,21 @@ test "the tail feels nothing of a fast front until it arrives" {
   }
 }
 
-// A steep channel and its steady flow, which is worked out here from the textbook's formulas.
+// A steep channel and its steady flow, by the textbook's formulas.
 data Chute { reach: Reach, opening: F64, flow: F64, depth: F64, energy: F64, cell_length: F64 }
 
 fn draw_chute(edit rng: random.Rng) -> Chute {
   (width, slope) = (1.5 + 2.0 * rng.float(), 0.008 + 0.07 * rng.float().powi(2))
   opening = 0.1 + 0.3 * rng.float()
   flow = Gate { width, sill: 0.0, opening }.flow(2.0, 0.0)
-
-  var depth = 0.3
-  for _ in 0..30 {
-    depth = (0.015 * flow / slope.sqrt()).pow(0.6) * (width + 2.0 * depth).pow(0.4) / width
-  }
-
-  energy = depth + (flow / (width * depth)).powi(2) / (2.0 * 9.81)
   reach = Reach { length: 150.0, width, slope, bank_height: 4.0, roughness: 0.015 }
+  depth = normal_depth(reach, flow)
+  energy = energy_at(flow, width, depth)
   Chute { reach, opening, flow, depth, energy, cell_length: 15.0 + 35.0 * rng.float() }
 }
 
 // Returns the energy that it takes to carry the flow through some width.
-fn Chute.energy_needed(self, width: F64) -> F64 { 1.5 * ((@flow / width).powi(2) / 9.81).cbrt() }
+fn Chute.energy_needed(self, width: F64) -> F64 { critical_energy(@flow, width) }
 
 // Returns the settled canal. Any sluice below the chute has been shut for a while, and lifted out.
 fn Chute.settle(self, below: Reach?, tail_weir_height: F64) -> Canal {
@@ -276,7 +272,7 @@ test "any fast water runs on through any width and over any sill that it has the
 
   // It's left 2% of its energy to spare, or half of the little that it has if it's barely fast.
   usable = max(0.98 * chute.energy, (chute.energy + chute.energy_needed(chute.reach.width)) / 2.0)
-  narrowest = chute.flow / (9.81 * (usable / 1.5).powi(3)).sqrt()
+  narrowest = critical_width(chute.flow, usable)
   width = chute.draw_width(edit rng, narrowest, 1.5 * chute.reach.width)
   height = (usable - chute.energy_needed(width)) * rng.float()
   canal = chute.settle_at_sill(edit rng, width, height)
@@ -308,13 +304,13 @@ fn draw_throat(edit rng: random.Rng) -> Throat {
   while 0.9 * chute.energy < chute.energy_needed(chute.reach.width) { chute = draw_chute(edit rng) }
 
   usable = 0.9 * chute.energy
-  narrowest = chute.flow / (9.81 * (usable / 1.5).powi(3)).sqrt()
+  narrowest = critical_width(chute.flow, usable)
   width = chute.draw_width(edit rng, narrowest, 1.5 * chute.reach.width)
   sill_height = (usable - chute.energy_needed(width)) * rng.float()
 
   var depth = 0.0
   for _ in 0..100 {
-    depth = chute.flow / (width * (2.0 * 9.81 * (chute.energy - sill_height - depth)).sqrt())
+    depth = chute.flow / (width * speed_of_head(chute.energy - sill_height - depth))
   }
 
   Throat { chute, sluice: Sluice { width, sill_height }, depth }
@@ -347,7 +343,7 @@ fn Throat.watch(self, edit canal: Canal, opening: F64, seconds: Int) {
     surge = max(1.0, canal.foot_of_chute().inflow / @chute.flow)
     head = @chute.energy * surge - @sluice.sill_height
     depth = min(opening, 2.0 / 3.0 * head)
-    most = @sluice.width * depth * (2.0 * 9.81 * (head - depth)).sqrt()
+    most = @sluice.width * depth * speed_of_head(head - depth)
     expect canal.sluice(2).flow <= 1.01 * max(most, @flow_by_law(canal.sluice(2)))
   }
 }
@@ -386,7 +382,7 @@ test "any fast water that fits runs on, and so does no more of a pond than fits"
 }
 
 // The reach below is flat and smooth, so that no fall or friction hides a gain.
-fn expect_no_gain_of_head(seed: u32, boards: Boards? = none) {
+fn expect_to_leave_with_no_more_head(seed: u32, boards: Boards? = none) {
   var rng = random.new(seed)
   chute = draw_chute(edit rng)
   width = chute.reach.width * (0.6 + rng.float())
@@ -408,34 +404,29 @@ fn expect_no_gain_of_head(seed: u32, boards: Boards? = none) {
 
   canal = chute.settle(basin, 0.5 * rng.float().powi(2))
   foot = canal.foot_of_chute()
-  head_above = max(foot.bed + chute.energy, foot.head(chute.reach.width))
+  head_above = max(foot.bed + chute.energy, head_of(foot, chute.reach.width))
 
   // The water is still speeding up in the first cell below a wide sluice.
   for cell in canal.profile().filter(cell => cell.reach == 2)[1..] {
-    expect cell.head(width) <= head_above + 0.001
+    expect head_of(cell, width) <= head_above + 0.001
   }
 }
 
 test "water comes out of a chute with no more head than it had, whatever is at its foot" (
   seed: u32,
 ) {
-  expect_no_gain_of_head(seed)
+  expect_to_leave_with_no_more_head(seed)
 }
 
 test "nor does it gain any at a check with boards" (seed: u32, width: u8, height: u8) {
-  expect_no_gain_of_head(seed, Boards {
+  expect_to_leave_with_no_more_head(seed, Boards {
     width: 0.1 + F64(width) / 10.0,
     height: F64(height) / 500.0,
   })
 }
 
 test "fast water pays for a high step up, even with long cells" {
-  expect_no_gain_of_head(1_140_738_047)
-}
-
-// Returns the level that a cell's water could rise to, if it lost none of its energy.
-fn CellReading.head(self, width: F64) -> F64 {
-  @level + (@outflow / (width * depth_of(self))).powi(2) / (2.0 * 9.81)
+  expect_to_leave_with_no_more_head(1_140_738_047)
 }
 
 // Its water runs 0.128 m deep, and carries 1.481 m³/s. The sluice is at `opening` after 10 minutes.
@@ -553,8 +544,8 @@ test "on any short chute, water that ran on through a gate does so again after i
 
   // The gate leaves it the energy for 6% more flow than it has when nothing is in its way.
   (chute, foot) = (reaches[reaches.size - 1], free.profile().last() else never)
-  energy = foot.head(chute.width) - foot.bed
-  width = 1.06 * foot.outflow / (9.81 * (energy / 1.5).powi(3)).sqrt()
+  energy = head_of(foot, chute.width) - foot.bed
+  width = critical_width(1.06 * foot.outflow, energy)
   below = Reach { ..chute, drop: 2.0, sluice: Sluice { width } }
 
   gate = expect_to_drain(reaches + [below], opening, cell_length)

@@ -1,3 +1,5 @@
+import ./textbook { critical_flow, speed_of_head }
+
 fn opened(opening: F64) -> Gate { Gate { width: 1.0, sill: 0.0, opening } }
 
 fn is_within(share: F64, value: F64, expected: F64) -> Bool {
@@ -38,13 +40,13 @@ test "a gate works the same way in both directions" {
 test "a free gate is within 5% of the textbook's discharge coefficient" {
   opening = each(0.05, 0.3, 0.6, 1.0)
   coefficient = 0.61 / (1.0 + 0.61 * opening / 2.0).sqrt()
-  expected = coefficient * opening * (2.0 * 9.81 * 2.0).sqrt()
+  expected = coefficient * opening * speed_of_head(2.0)
   expect is_within(0.05, opened(opening).flow(2.0, 0.0), expected)
 }
 
 test "a clear gate passes what a broad-crested weir does" {
   head = each(0.01, 0.4, 2.0)
-  expect is_within(0.011, weir(3.0, 0.0).flow(head, -1.0), 1.705 * 3.0 * head.pow(1.5))
+  expect is_within(0.011, weir(3.0, 0.0).flow(head, -1.0), critical_flow(head, 3.0))
 }
 
 // At these small openings, the gap narrows as the water below rises.
@@ -54,7 +56,7 @@ test "a drowned gate is close to the exact solution of Henry's equations" {
   jet = 0.61 * opening
   k = 4.0 * jet * (1.0 - jet / tail)
   over_jet = k / 2.0 + (k * k / 4.0 - k * 2.0 + tail * tail).sqrt()
-  expected = jet * (2.0 * 9.81 * (2.0 - over_jet)).sqrt()
+  expected = jet * speed_of_head(2.0 - over_jet)
   expect is_within(gap, opened(opening).flow(2.0, tail), expected)
 }
 
@@ -73,7 +75,7 @@ fn henrys_flow(opening: F64, head: F64, tail: F64) -> F64 {
     if surplus > 0.0 { deep = over_jet } else { shallow = over_jet }
   }
 
-  jet * (2.0 * 9.81 * (head - deep)).sqrt()
+  jet * speed_of_head(head - deep)
 }
 
 // Returns the share by which a drowned gate passes more than Henry's equations give.

@@ -1,5 +1,6 @@
 // Helpers for the tests that play a lesson, as a trainer would.
 import ../canal { Canal, CellReading }
+import ./textbook { head_of_speed }
 
 pub fn run(edit canal: Canal, time: Duration) { canal.advance(time.micros()) }
 
@@ -15,6 +16,11 @@ pub fn last_cell(canal: Canal, reach: Int) -> CellReading {
 }
 
 pub fn depth_of(cell: CellReading) -> F64 { cell.level - cell.bed }
+
+// Returns the level that a cell's water could rise to, if it lost none of its energy.
+pub fn head_of(cell: CellReading, width: F64) -> F64 {
+  cell.level + head_of_speed(cell.outflow / (width * depth_of(cell)))
+}
 
 // Whether a flow is within 1% of what's expected.
 pub fn is_about(flow: F64, expected: F64) -> Bool { flow.is_near(expected, 0.01 * expected) }

@@ -2,12 +2,13 @@
 import random
 import ../canal { Canal, CellReading, GateReading }
 import ./gate { Gate, weir }
-import ./lessons { depth_of, run }
+import ./lessons { depth_of, head_of, run }
 import ./plan { Boards, Field, Offtake, Plan, Reach, Sluice }
 import ./simulation { Simulation }
+import ./textbook { critical_depth, critical_energy, critical_slope, energy_at, ripple_speed }
 
 // Returns a value for a field. It's often at an end of the range, and otherwise near `usual`.
-fn draw(edit rng: random.Rng, field: Field, usual: F64) -> F64 {
+fn draw_field(edit rng: random.Rng, field: Field, usual: F64) -> F64 {
   match rng.below(8) {
     0 => field.low
     1 => field.high
@@ -16,19 +17,19 @@ fn draw(edit rng: random.Rng, field: Field, usual: F64) -> F64 {
 }
 
 fn draw_reach(edit rng: random.Rng, cell_length: F64, is_first: Bool) -> Reach {
-  bank_height = draw(edit rng, :reach_bank_height, 1.5)
+  bank_height = draw_field(edit rng, :reach_bank_height, 1.5)
   sluice = Sluice {
-    width: draw(edit rng, :sluice_width, 2.0),
-    sill_height: draw(edit rng, :sluice_sill_height, 0.05),
+    width: draw_field(edit rng, :sluice_width, 2.0),
+    sill_height: draw_field(edit rng, :sluice_sill_height, 0.05),
   }
 
   Reach {
     length: max(1.0, cell_length * 6.0 * rng.float()),
-    width: draw(edit rng, :reach_width, 3.0),
-    slope: draw(edit rng, :reach_slope, 0.001),
+    width: draw_field(edit rng, :reach_width, 3.0),
+    slope: draw_field(edit rng, :reach_slope, 0.001),
     bank_height,
-    roughness: draw(edit rng, :reach_roughness, 0.02),
-    drop: if rng.below(3) == 0 { draw(edit rng, :reach_drop, 0.3) } else { 0.0 },
+    roughness: draw_field(edit rng, :reach_roughness, 0.02),
+    drop: if rng.below(3) == 0 { draw_field(edit rng, :reach_drop, 0.3) } else { 0.0 },
     start_depth: bank_height * F64(rng.below(3)) / 2.0,
     sluice: if is_first or rng.below(2) == 0 { sluice } else { none },
   }
@@ -39,23 +40,23 @@ fn draw_offtake(edit rng: random.Rng, reaches: [Reach]) -> Offtake {
   Offtake {
     reach,
     distance: reaches[reach].length * F64(rng.below(3)) / 2.0,
-    width: draw(edit rng, :offtake_width, 0.5),
-    sill_height: draw(edit rng, :offtake_sill_height, 0.1),
-    ditch_depth: draw(edit rng, :offtake_ditch_depth, 0.2),
+    width: draw_field(edit rng, :offtake_width, 0.5),
+    sill_height: draw_field(edit rng, :offtake_sill_height, 0.1),
+    ditch_depth: draw_field(edit rng, :offtake_ditch_depth, 0.2),
   }
 }
 
 fn draw_plan(edit rng: random.Rng) -> Plan {
-  cell_length = draw(edit rng, :cell_length, 20.0)
+  cell_length = draw_field(edit rng, :cell_length, 20.0)
   reaches = List.filled_by(1 + rng.below(4), index => draw_reach(edit rng, cell_length, index == 0))
   offtakes = List.filled_by(rng.below(4), _ => draw_offtake(edit rng, reaches))
 
   Plan {
     reaches,
     offtakes,
-    bed_level: draw(edit rng, :bed_level, 100.0),
-    source_depth: draw(edit rng, :source_depth, 2.0),
-    tail_weir_height: draw(edit rng, :tail_weir_height, 0.3),
+    bed_level: draw_field(edit rng, :bed_level, 100.0),
+    source_depth: draw_field(edit rng, :source_depth, 2.0),
+    tail_weir_height: draw_field(edit rng, :tail_weir_height, 0.3),
     cell_length,
   }
 }
@@ -71,8 +72,8 @@ fn draw_crowded_plan(edit rng: random.Rng) -> Plan {
 fn add_boards(edit rng: random.Rng, edit plan: Plan) {
   for edit reach in plan.reaches[1..] {
     boards = Boards {
-      width: draw(edit rng, :boards_width, 3.0),
-      height: draw(edit rng, :boards_height, 0.4),
+      width: draw_field(edit rng, :boards_width, 3.0),
+      height: draw_field(edit rng, :boards_height, 0.4),
     }
 
     if edit reach.sluice is some(sluice) and rng.below(5) > 0 { sluice.boards = boards }
@@ -100,7 +101,7 @@ fn speed_limit(canal: Simulation) -> F64 {
     (top, bottom) = (max(top, cell.bed + cell.bank_height), min(bottom, cell.bed))
   }
 
-  2.0 * (9.81 * (top - bottom)).sqrt()
+  2.0 * ripple_speed(top - bottom)
 }
 
 fn play_odd_lesson(seed: u32, has_boards: Bool = false, moves_source: Bool = false) {
@@ -113,7 +114,7 @@ fn play_odd_lesson(seed: u32, has_boards: Bool = false, moves_source: Bool = fal
   for second in 0..200 {
     if second % 50 == 0 { move_gates(edit rng, edit canal) }
     if moves_source and second % 7 == 0 {
-      canal.set_source_depth(draw(edit rng, :source_depth, 2.0))
+      canal.set_source_depth(draw_field(edit rng, :source_depth, 2.0))
       limit = max(limit, speed_limit(canal))
     }
 
@@ -153,7 +154,7 @@ test "any new canal whose source is set is exactly the one for a plan with that 
   var rng = random.new(seed)
   var plan = draw_plan(edit rng)
   add_boards(edit rng, edit plan)
-  source_depth = draw(edit rng, :source_depth, 2.0)
+  source_depth = draw_field(edit rng, :source_depth, 2.0)
 
   var lesson = Canal(plan)
   lesson.set_source_depth(source_depth)
@@ -242,8 +243,7 @@ fn draw_gated_reach(edit rng: random.Rng) -> Reach {
   Reach { ..reach, slope: reach.slope / 4.0, bank_height: 3.0, drop: 0.0, sluice }
 }
 
-// A cell's head is the level that its water could rise to, if it lost none of its energy.
-fn expect_no_gain_of_head(edit rng: random.Rng, reaches: List<Reach>, time: Duration) {
+fn expect_sluices_to_add_no_head(edit rng: random.Rng, reaches: List<Reach>, time: Duration) {
   tail_weir_height = 0.5 + 0.5 * rng.float()
   var lesson = Canal(Plan { reaches, source_depth: 1.5, tail_weir_height, cell_length: 20.0 })
   for index, reach in reaches {
@@ -259,15 +259,14 @@ fn expect_no_gain_of_head(edit rng: random.Rng, reaches: List<Reach>, time: Dura
     cell = cells[index]
     if cell.reach != cells[index - 1].reach { continue }
 
-    speed = cell.outflow / (reaches[cell.reach].width * depth_of(cell))
-    expect cell.level + speed * speed / (2.0 * 9.81) <= lesson.sluice(cell.reach).upstream_level
+    expect head_of(cell, reaches[cell.reach].width) <= lesson.sluice(cell.reach).upstream_level
   }
 }
 
 test "in a settled canal, no water has more head than it had above its sluice" (seed: u32) {
   var rng = random.new(seed)
   reaches = List.filled_by(1 + rng.below(3), _ => draw_gated_reach(edit rng))
-  expect_no_gain_of_head(edit rng, reaches, 4000s)
+  expect_sluices_to_add_no_head(edit rng, reaches, 4000s)
 }
 
 test "nor has it below a gate and boards, however wide they are together" (seed: u32) {
@@ -279,7 +278,7 @@ test "nor has it below a gate and boards, however wide they are together" (seed:
   }
 
   // Narrow boards beside a shut gate are almost a dead end, whose sloshing takes a while to stop.
-  expect_no_gain_of_head(edit rng, reaches, 12_000s)
+  expect_sluices_to_add_no_head(edit rng, reaches, 12_000s)
 }
 
 fn move_every_gate(edit rng: random.Rng, edit lesson: Canal, plan: Plan) {
@@ -292,8 +291,8 @@ fn move_every_gate(edit rng: random.Rng, edit lesson: Canal, plan: Plan) {
   // In a lesson with boards, the tail weir moves too.
   for index, reach in plan.reaches {
     if reach.sluice?.boards is none { continue }
-    lesson.set_boards(index, draw(edit rng, :boards_height, 0.4))
-    lesson.set_tail_weir(draw(edit rng, :tail_weir_height, 0.3))
+    lesson.set_boards(index, draw_field(edit rng, :boards_height, 0.4))
+    lesson.set_tail_weir(draw_field(edit rng, :tail_weir_height, 0.3))
   }
 }
 
@@ -307,32 +306,22 @@ data Sighting {
   meets_fast_water: Bool = false,
 }
 
-// Returns the depth at which a flow runs at the speed of a ripple.
-fn critical_depth(reach: Reach, flow: F64) -> F64 { ((flow / reach.width).powi(2) / 9.81).cbrt() }
-
-// Returns the slope that keeps it there. Faster water loses more than that to friction.
-fn critical_slope(reach: Reach, flow: F64) -> F64 {
-  depth = critical_depth(reach, flow)
-  radius = reach.width * depth / (reach.width + 2.0 * depth)
-  9.81 * depth * reach.roughness.powi(2) / radius.pow(4.0 / 3.0)
-}
-
 // Whether a flow that leaves the first cell has the energy to be fast in the last, even if a pond
 // hides it. Slow water is taken at a ripple's speed, from which a steep bed or a widening makes it
 // fast.
 fn may_stay_fast(cells: [CellReading], flow: F64, plan: Plan) -> Bool {
   reach = plan.reaches[cells[0].reach]
-  depth = min(depth_of(cells[0]), critical_depth(reach, flow))
-  if cells.size == 1 { return depth < critical_depth(reach, flow) }
+  depth = min(depth_of(cells[0]), critical_depth(flow, reach.width))
+  if cells.size == 1 { return depth < critical_depth(flow, reach.width) }
 
   // A chute falls for half a cell above its first cell's middle, and for half below its last one's.
-  var least = 1.5 * critical_depth(reach, flow)
+  var least = critical_energy(flow, reach.width)
   if cells[1].reach == cells[0].reach {
     cell_length = cells[1].distance - cells[0].distance
     least += (reach.slope - critical_slope(reach, flow)) * cell_length
   }
 
-  keeps_enough_energy(cells, flow, max(energy_at(reach, flow, depth), least), plan)
+  keeps_enough_energy(cells, flow, max(energy_at(flow, reach.width, depth), least), plan)
 }
 
 // The same, for water that's fast as it enters the first cell from open channel. At a narrowing or
@@ -342,12 +331,8 @@ fn enters_fast(above: CellReading, cells: [CellReading], plan: Plan) -> Bool {
   if is_gate_or_step(above, cell, plan) or not is_fast_between(above, cell, reach) { return false }
 
   fall = max(0.0, above.bed - cell.bed)
-  energy = energy_at(reach, cell.inflow, entry_depth(above, cell)) + fall
+  energy = energy_at(cell.inflow, reach.width, entry_depth(above, cell)) + fall
   keeps_enough_energy(cells, cell.inflow, energy, plan)
-}
-
-fn energy_at(reach: Reach, flow: F64, depth: F64) -> F64 {
-  depth + (flow / (reach.width * depth)).powi(2) / (2.0 * 9.81)
 }
 
 fn entry_depth(upper: CellReading, lower: CellReading) -> F64 {
@@ -355,7 +340,8 @@ fn entry_depth(upper: CellReading, lower: CellReading) -> F64 {
 }
 
 fn is_fast_between(upper: CellReading, lower: CellReading, channel: Reach) -> Bool {
-  lower.inflow > 0.0 and 0.0 < entry_depth(upper, lower) < critical_depth(channel, lower.inflow)
+  lower.inflow > 0.0
+    and 0.0 < entry_depth(upper, lower) < critical_depth(lower.inflow, channel.width)
 }
 
 fn is_gate_or_step(upper: CellReading, lower: CellReading, plan: Plan) -> Bool {
@@ -387,7 +373,7 @@ fn keeps_enough_energy(
       energy += upper.bed - lower.bed - friction * (lower.distance - upper.distance)
     }
 
-    if energy < 1.5 * critical_depth(channel, flow) { return false }
+    if energy < critical_energy(flow, channel.width) { return false }
   }
 
   true
@@ -495,7 +481,7 @@ fn watch_the_gates(edit rng: random.Rng, plan: Plan, seconds: Int, moves_source:
   for second in 0..seconds {
     if second % (seconds / 3) == 0 { move_every_gate(edit rng, edit lesson, plan) }
     if moves_source and second % 4 == 0 {
-      lesson.set_source_depth(draw(edit rng, :source_depth, 2.0))
+      lesson.set_source_depth(draw_field(edit rng, :source_depth, 2.0))
       expect sighting(lesson.sluice(0), 1.0).runs_downhill()
     }
 

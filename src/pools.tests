@@ -5,14 +5,14 @@ import ./gate { weir }
 import ./lessons { depth_of, is_about, last_cell, run }
 import ./plan { Offtake, Plan, Reach, Sluice }
 
-fn concrete(length: F64, width: F64) -> Reach {
+fn mild_channel(length: F64, width: F64) -> Reach {
   Reach { length, width, slope: 0.001, bank_height: 1.8, roughness: 0.014 }
 }
 
 test "a basin that's fed by a narrow ditch settles, and spills nothing" {
   set_time_limit(120s)
-  ditch = Reach { ..concrete(200.0, 1.0), sluice: Sluice { width: 1.0 } }
-  basin = Reach { ..concrete(20.0, 20.0), bank_height: each(1.8, 0.45) }
+  ditch = Reach { ..mild_channel(200.0, 1.0), sluice: Sluice { width: 1.0 } }
+  basin = Reach { ..mild_channel(20.0, 20.0), bank_height: each(1.8, 0.45) }
   var canal = Canal(Plan {
     reaches: [ditch, basin],
     source_depth: 2.0,
@@ -36,13 +36,13 @@ test "a basin that's fed by a narrow ditch settles, and spills nothing" {
 test "a pool below a chute settles, and its farm gets all of the water" {
   set_time_limit(120s)
   chute = Reach {
-    ..concrete(400.0, 3.0),
+    ..mild_channel(400.0, 3.0),
     slope: 0.05,
     bank_height: 2.5,
     sluice: Sluice { width: 2.0 },
   }
 
-  pool = Reach { ..concrete(20.0, 3.0), bank_height: each(1.8, 1.45) }
+  pool = Reach { ..mild_channel(20.0, 3.0), bank_height: each(1.8, 1.45) }
   var canal = Canal(Plan {
     reaches: [chute, pool],
     offtakes: [Offtake { reach: 1, distance: 20.0, width: 1.0, sill_height: 0.3 }],
@@ -67,7 +67,9 @@ test "a pool below a chute settles, and its farm gets all of the water" {
 }
 
 // Returns a number from a range, with each tenfold part of it as likely as another.
-fn draw(edit rng: random.Rng, low: F64, high: F64) -> F64 { low * (high / low).pow(rng.float()) }
+fn draw_between(edit rng: random.Rng, low: F64, high: F64) -> F64 {
+  low * (high / low).pow(rng.float())
+}
 
 // Watches for five minutes, and returns whether every depth and flow stayed as it was.
 fn Canal.holds_steady(edit self) -> Bool {
@@ -98,7 +100,7 @@ fn Canal.is_on_the_edge_of_running_on(edit self, width: F64) -> Bool {
 
 // Gives a channel a headgate, and leads it into a pool with a farm somewhere and a weir at its end.
 fn expect_to_settle(edit rng: random.Rng, channel: Reach, pool_width: F64) {
-  pool = Reach { ..concrete(draw(edit rng, 10.0, 100.0), pool_width), bank_height: 4.0 }
+  pool = Reach { ..mild_channel(draw_between(edit rng, 10.0, 100.0), pool_width), bank_height: 4.0 }
   farm = Offtake {
     reach: 1,
     distance: pool.length * rng.float(),
@@ -111,7 +113,7 @@ fn expect_to_settle(edit rng: random.Rng, channel: Reach, pool_width: F64) {
     offtakes: [farm],
     source_depth: 2.0,
     tail_weir_height: 1.5 * rng.float(),
-    cell_length: draw(edit rng, 10.0, 100.0),
+    cell_length: draw_between(edit rng, 10.0, 100.0),
   })
 
   canal.set_sluice(0, 0.1 + 0.4 * rng.float())
@@ -125,13 +127,13 @@ fn expect_to_settle(edit rng: random.Rng, channel: Reach, pool_width: F64) {
 
 test "any basin that's fed steadily by a ditch settles, however much wider it is" (seed: u32) {
   var rng = random.new(seed)
-  ditch = concrete(draw(edit rng, 50.0, 200.0), draw(edit rng, 0.5, 2.0))
-  expect_to_settle(edit rng, ditch, ditch.width * draw(edit rng, 3.0, 40.0))
+  ditch = mild_channel(draw_between(edit rng, 50.0, 200.0), draw_between(edit rng, 0.5, 2.0))
+  expect_to_settle(edit rng, ditch, ditch.width * draw_between(edit rng, 3.0, 40.0))
 }
 
 test "so does any pool that's fed steadily by a chute" (seed: u32) {
   var rng = random.new(seed)
-  channel = concrete(draw(edit rng, 50.0, 400.0), draw(edit rng, 1.0, 4.0))
-  chute = Reach { ..channel, slope: draw(edit rng, 0.01, 0.1) }
-  expect_to_settle(edit rng, chute, chute.width * draw(edit rng, 1.0, 4.0))
+  channel = mild_channel(draw_between(edit rng, 50.0, 400.0), draw_between(edit rng, 1.0, 4.0))
+  chute = Reach { ..channel, slope: draw_between(edit rng, 0.01, 0.1) }
+  expect_to_settle(edit rng, chute, chute.width * draw_between(edit rng, 1.0, 4.0))
 }

@@ -1,5 +1,6 @@
 import ./plan { Reach, Sluice }
 import ./samples { channel, gated, two_farms }
+import ./textbook { critical_energy, friction_slope, head_of_speed, ripple_speed }
 
 fn Simulation.run(edit self, seconds: Int) {
   for _ in 0..seconds { @run_second() }
@@ -34,7 +35,7 @@ test "a dam break onto a dry bed follows Ritter's solution" {
   var canal = dam_break(1.0, 0.0)
   canal.run(20)
 
-  celerity = 9.81.sqrt()
+  celerity = ripple_speed(1.0)
   for index, cell in canal.grid.cells {
     speed = ((cell.distance - 200.0) / 20.0).clamp(-celerity, 2.0 * celerity)
     expect canal.depth(index).is_near((2.0 * celerity - speed).powi(2) / (9.0 * 9.81), 0.03)
@@ -62,13 +63,6 @@ test "a ripple travels at the square root of g times the depth" {
 fn Simulation.is_steady(self, share: F64) -> Bool {
   flow = @motions[0].flow
   flow > 0.0 and @motions.all(motion => motion.flow.is_near(flow, share * flow))
-}
-
-// The slope that Manning's formula needs to carry a flow at a depth.
-fn friction_slope(reach: Reach, flow: F64, depth: F64) -> F64 {
-  area = reach.width * depth
-  radius = area / (reach.width + 2.0 * depth)
-  (reach.roughness * flow / (area * radius.pow(2.0 / 3.0))).powi(2)
 }
 
 test "a long reach settles at Manning's depth, whether it's mild or steep" {
@@ -108,10 +102,10 @@ test "the pool behind a weir follows the backwater equation" {
   // This walks upstream from the last cell, a meter at a time.
   flow = canal.motions[0].flow
   var depth = canal.depth(19)
-  expect depth.is_near(0.8 + (flow / (1.705 * 3.0)).pow(2.0 / 3.0), 0.005)
+  expect depth.is_near(0.8 + critical_energy(flow, 3.0), 0.005)
   for cell in reverse 0..19 {
     for _ in 0..50 {
-      froude_squared = (flow / 3.0).powi(2) / (9.81 * depth.powi(3))
+      froude_squared = (flow / (3.0 * depth) / ripple_speed(depth)).powi(2)
       depth -= (reach.slope - friction_slope(reach, flow, depth)) / (1.0 - froude_squared)
     }
 
@@ -130,7 +124,7 @@ test "the surface dips by Bernoulli's amount where the canal narrows" {
 
   flow = canal.motions[0].flow
   (slow, fast) = (flow / (6.0 * canal.depth(5)), flow / (2.0 * canal.depth(15)))
-  dip = (fast * fast - slow * slow) / (2.0 * 9.81)
+  dip = head_of_speed(fast) - head_of_speed(slow)
   expect (canal.level(5) - canal.level(15)).is_near(dip, 0.1 * dip)
 }
 
@@ -229,7 +223,7 @@ test "a step is never shorter than a microsecond" {
 test "the fastest wave is carried by the current, in either direction" {
   var canal = basin([gated(100.0)], 50.0)
   canal.motions[1].velocity = each(-3.0, 3.0)
-  expect canal.crossing_rate().is_near((3.0 + (9.81 * 1.8).sqrt()) / 50.0, 1e-12)
+  expect canal.crossing_rate().is_near((3.0 + ripple_speed(1.8)) / 50.0, 1e-12)
 }
 
 test "water that runs back through a sluice does just what it would going forward" {

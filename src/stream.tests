@@ -1,3 +1,5 @@
+import ./textbook { critical_depth, head_of_speed }
+
 type Percent = Int where 1 <= it <= 100
 
 test "a stream is carried to the depth that plain bisection finds, if there's a fast one" (
@@ -11,17 +13,16 @@ test "a stream is carried to the depth that plain bisection finds, if there's a 
   (energy, friction) = (F64(energy_share) / 20.0, F64(friction_share - 1) / 2000.0)
   stream = Stream(flow, F64(speed_share) / 5.0, 2.0)
 
-  critical_depth = ((flow / width).powi(2) / 9.81).cbrt()
-  var shallow = 0.0, deep = critical_depth
+  var shallow = 0.0, deep = critical_depth(flow, width)
   for _ in 0..60 {
     depth = (shallow + deep) / 2.0
     (speed, radius) = (flow / (width * depth), width * depth / (width + 2.0 * depth))
-    needed = depth + speed * speed * (1.0 / (2.0 * 9.81) + friction / radius.pow(4.0 / 3.0))
+    needed = depth + head_of_speed(speed) + friction * speed * speed / radius.pow(4.0 / 3.0)
     if needed > energy { shallow = depth } else { deep = depth }
   }
 
   found = stream.carried(energy, width, friction)
-  expect (found is none) == (deep == critical_depth)
+  expect (found is none) == (deep == critical_depth(flow, width))
   if found is some(carried) { expect carried.depth.is_near(deep, 0.001 * deep) }
 }
 
