@@ -1,6 +1,5 @@
-import random
 import ./src/lessons { depth_of, is_about, run }
-import ./src/plan { Field, Offtake, Reach, Sluice }
+import ./src/plan { Offtake, Reach, Sluice }
 import ./src/samples { channel, gated, two_farms }
 import ./src/textbook { critical_flow }
 
@@ -312,44 +311,4 @@ test "nor does it lift a steady flow above the source" {
 
   // That's the most that a channel 2 m wide can carry from a head of 1.5 m.
   expect 5.0 < canal.sluice(0).flow <= critical_flow(1.5, 2.0)
-}
-
-// Opens the headgate of one dry reach, and returns the seconds until water first passes the tail.
-fn seconds_to_the_tail(reach: Reach, opening: F64, cell_length: F64) -> F64 {
-  var canal = Canal(Plan { reaches: [reach], source_depth: 2.0, cell_length })
-  canal.set_sluice(0, opening)
-  while canal.accounts().passed == 0 { run(edit canal, 1s) }
-  F64(canal.elapsed()) / 1e6
-}
-
-test "cells over 100 m long are refused, and with 100 m a front takes 191 minutes for 8 km" {
-  reach = Reach { ..gated(8000.0), slope: 0.0005 }
-  expect (seconds_to_the_tail(reach, 0.2, 100.0) / 60.0).is_near(191.0, 2.0)
-
-  for cell_length in [100.001, 1000.0] {
-    var words = "accepted"
-    _ = Canal(Plan { reaches: [reach], source_depth: 2.0, cell_length }) catch problem {
-      words = describe_bad_plan(problem)
-    }
-
-    expect words == "cell_length must be from 1 to 100"
-  }
-}
-
-// Those are the 6 cells that rule 5 and README.md quote.
-test "the longest cells that are allowed bring a front early by under 600 m of its trip" (
-  seed: u32,
-) {
-  var rng = random.new(seed)
-  reach = Reach {
-    ..gated(200.0 + 1800.0 * rng.float()),
-    width: 2.0 + 4.0 * rng.float(),
-    slope: 0.01 * rng.float().powi(4),
-    roughness: 0.012 + 0.02 * rng.float(),
-  }
-
-  opening = 0.1 + 0.5 * rng.float()
-  fine = seconds_to_the_tail(reach, opening, 10.0)
-  coarse = seconds_to_the_tail(reach, opening, Field.cell_length.high)
-  expect 0.0 <= (fine - coarse) / fine * reach.length < 600.0
 }

@@ -1,13 +1,14 @@
-// Times fronts on canals with many drops, sluices and boards, and holds them to rule 5 of NOTES.md.
+// Times fronts on dry canals, and holds them to rule 5 of NOTES.md.
 import random
-import ../canal { Canal }
+import ../canal { Canal, describe_bad_plan }
 import ./lessons { depth_of, run }
-import ./plan { Boards, Plan, Reach, Sluice }
+import ./plan { Boards, Field, Plan, Reach, Sluice }
+import ./samples { gated }
 
 // A front's trip down a dry canal, and the depths behind it when it first passed the tail.
 data Trip { minutes: F64, depths: List<F64> }
 
-// A sluice with boards stays shut, and any other is opened 3 m.
+// `opening` is the headgate's. A sluice with boards stays shut, and any other is opened 3 m.
 fn time_the_front(reaches: List<Reach>, opening: F64, cell_length: F64) -> Trip {
   var canal = Canal(Plan { reaches, source_depth: 2.0, cell_length })
   for index, reach in reaches {
@@ -33,6 +34,38 @@ fn Trip.true_minutes(self, coarse: Trip) -> F64 {
 // Returns the deepest water's depth over the mean depth.
 fn Trip.pond_ratio(self) -> F64 {
   (@depths.max() else never) / (@depths.sum() / F64(@depths.size))
+}
+
+test "cells over 100 m long are refused, and with 100 m a front takes 191 minutes for 8 km" {
+  reach = Reach { ..gated(8000.0), slope: 0.0005 }
+  expect time_the_front([reach], 0.2, 100.0).minutes.is_near(191.0, 2.0)
+
+  for cell_length in [100.001, 1000.0] {
+    var words = "accepted"
+    _ = Canal(Plan { reaches: [reach], source_depth: 2.0, cell_length }) catch problem {
+      words = describe_bad_plan(problem)
+    }
+
+    expect words == "cell_length must be from 1 to 100"
+  }
+}
+
+// Those are the 6 cells that rule 5 and README.md quote.
+test "the longest cells that are allowed bring a front early by under 600 m of its trip" (
+  seed: u32,
+) {
+  var rng = random.new(seed)
+  reach = Reach {
+    ..gated(200.0 + 1800.0 * rng.float()),
+    width: 2.0 + 4.0 * rng.float(),
+    slope: 0.01 * rng.float().powi(4),
+    roughness: 0.012 + 0.02 * rng.float(),
+  }
+
+  opening = 0.1 + 0.5 * rng.float()
+  fine = time_the_front([reach], opening, 10.0).minutes
+  coarse = time_the_front([reach], opening, Field.cell_length.high).minutes
+  expect 0.0 <= (fine - coarse) / fine * reach.length < 600.0
 }
 
 fn earth(slope: F64) -> Reach {
