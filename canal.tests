@@ -1,6 +1,6 @@
-import ./src/lessons { depth_of, is_about, run }
+import ./src/lessons { depth_of, is_about, run, spill_over }
 import ./src/plan { Offtake, Reach, Sluice }
-import ./src/samples { channel, gated, two_farms }
+import ./src/samples { channel, gated, two_farms, usual_reach }
 import ./src/textbook { critical_flow }
 
 test "open the headgate at dawn, and the far farm sees nothing for hours" {
@@ -152,6 +152,62 @@ test "a new setting shows at once in its gate's opening and regime, and in no ot
     == GateReading { ..before.offtake(0).gate, opening: 20.0, regime: :clear }
   expect (canal.sluice(0), canal.offtake(1)) == (before.sluice(0), before.offtake(1))
   expect (canal.profile(), canal.accounts()) == (before.profile(), before.accounts())
+}
+
+fn one_reach() -> Canal {
+  Canal(Plan { reaches: [usual_reach(2000.0)], source_depth: 2.0 })
+}
+
+test "a gate that's opened at the very end of a second is open for all of it" {
+  var canal = one_reach()
+  canal.advance(999_999)
+  canal.set_sluice(0, 0.2)
+  canal.advance(1)
+  expect canal.accounts().supplied == 1_481_109
+}
+
+test "a gate that's shut at the very end of a second is shut for all of it" {
+  var canal = one_reach()
+  canal.set_sluice(0, 0.2)
+  canal.advance(999_999)
+  canal.set_sluice(0, 0.0)
+  canal.advance(1)
+  expect canal.accounts().supplied == 0
+}
+
+test "a gate that's just been shut reads its last flow until the next whole second" {
+  var canal = one_reach()
+  canal.set_sluice(0, 0.2)
+  run(edit canal, 1h)
+  supplied = canal.accounts().supplied
+  canal.set_sluice(0, 0.0)
+
+  canal.advance(999_999)
+  expect canal.sluice(0).regime == :closed and is_about(canal.sluice(0).flow, 1.481)
+
+  canal.advance(1)
+  expect (canal.sluice(0).flow, canal.accounts().supplied) == (0.0, supplied)
+}
+
+test "a sluice whose sill is above the banks is accepted, reads clear and passes nothing" {
+  upper = usual_reach(500.0)
+  lower = Reach { ..upper, sluice: Sluice { width: 2.0, sill_height: 2.0 } }
+  var canal = Canal(Plan { reaches: [upper, lower], source_depth: 2.0 })
+  canal.set_sluice(0, 0.2)
+  canal.set_sluice(1, 1.0)
+  run(edit canal, 6h)
+
+  expect (canal.sluice(1).regime, canal.sluice(1).flow) == (:clear, 0.0)
+  expect canal.profile().all(cell => cell.reach == 0 or depth_of(cell) == 0.0)
+  expect canal.sluice(0).regime == :drowned and is_about(canal.sluice(0).flow, 0.986)
+  expect is_about(spill_over(edit canal, 1m), 0.986)
+}
+
+test "a starting pool that doesn't reach the middle of a cell holds nothing" {
+  (cell_length, milliliters) = each((1.0, 18_750_000), (50.0, 0))
+  reach = Reach { ..usual_reach(200.0), slope: 0.02, start_depth: 0.5 }
+  canal = Canal(Plan { reaches: [reach], source_depth: 2.0, cell_length })
+  expect canal.accounts().initial == milliliters
 }
 
 // One reach that starts dry, with some farms at its end.

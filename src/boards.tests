@@ -3,6 +3,7 @@ import ../canal { BoardsReading, Canal }
 import ./gate { weir }
 import ./lessons { depth_of, is_about, last_cell, run, spill_over }
 import ./plan { Boards, Offtake, Plan, Reach, Sluice }
+import ./samples { usual_reach }
 import ./textbook { head_of_speed }
 
 // Returns the depth of a reach's last cell.
@@ -12,9 +13,9 @@ const usual_boards = Boards { width: 3.0, height: 1.0 }
 
 // Two reaches with a check between them, which start dry. The headgate passes 1.481 m³/s.
 fn checked_canal(boards: Boards?, offtakes: List<Offtake> = []) -> Canal {
-  reach = Reach { length: 2000.0, width: 3.0, slope: 0.001, bank_height: 1.8, roughness: 0.02 }
+  reach = usual_reach(2000.0)
   reaches: List<Reach> = [
-    Reach { ..reach, sluice: Sluice { width: 2.0 } },
+    reach,
     Reach { ..reach, drop: 1.0, sluice: Sluice { width: 1.0, boards } },
   ]
 

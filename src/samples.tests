@@ -10,6 +10,11 @@ pub fn channel(length: F64) -> Reach {
 // The same, with a sluice at its head.
 pub fn gated(length: F64) -> Reach { Reach { ..channel(length), sluice: Sluice { width: 2.0 } } }
 
+// A dry channel that's steeper and smoother than those, behind a sluice of the same width.
+pub fn usual_reach(length: F64) -> Reach {
+  Reach { ..gated(length), slope: 0.001, roughness: 0.02 }
+}
+
 // Two reaches, with a farm just above the check gate between them and another near the tail.
 pub fn two_farms() -> Plan {
   Plan {

@@ -2,22 +2,14 @@
 import ../canal { Canal, GateReading }
 import ./lessons { depth_of, is_about, run }
 import ./plan { Plan, Reach, Sluice }
-
-const usual_reach = Reach {
-  length: 2000.0,
-  width: 3.0,
-  slope: 0.001,
-  bank_height: 1.8,
-  roughness: 0.02,
-  sluice: Sluice { width: 2.0 },
-}
+import ./samples { usual_reach }
 
 fn usual_plan() -> Plan {
-  Plan { reaches: [usual_reach], source_depth: 2.0, tail_weir_height: 0.5 }
+  Plan { reaches: [usual_reach(2000.0)], source_depth: 2.0, tail_weir_height: 0.5 }
 }
 
 test "the source starts at the plan's depth, above the plan's bed level" {
-  reach = Reach { ..usual_reach, drop: each(-1.0, 0.0, 1.0) }
+  reach = Reach { ..usual_reach(2000.0), drop: each(-1.0, 0.0, 1.0) }
   canal = Canal(Plan { ..usual_plan(), reaches: [reach], bed_level: 350.0, source_depth: 1.2 })
   expect (canal.source_depth(), canal.sluice(0).upstream_level) == (1.2, 351.2)
 }
@@ -112,7 +104,7 @@ test "both ends of the range are accepted, and an empty river supplies nothing" 
 
 // A flat reach that holds 2,100 m³, behind a closed headgate and a high tail weir.
 fn full_pool() -> Canal {
-  reach = Reach { ..usual_reach, length: 500.0, slope: 0.0, start_depth: 1.4 }
+  reach = Reach { ..usual_reach(500.0), slope: 0.0, start_depth: 1.4 }
   Canal(Plan { reaches: [reach], source_depth: 2.0, tail_weir_height: 3.0 })
 }
 
@@ -149,7 +141,7 @@ test "a river that's dropped below the canal isn't shown feeding it" {
 }
 
 test "nor is one that's dropped to the sill, though it's still above the canal" {
-  reach = Reach { ..usual_reach, sluice: Sluice { width: 2.0, sill_height: 1.0 } }
+  reach = Reach { ..usual_reach(2000.0), sluice: Sluice { width: 2.0, sill_height: 1.0 } }
   var canal = settled(Canal(Plan { ..usual_plan(), reaches: [reach] }))
   expect canal.sluice(0).flow > 0.0 and canal.sluice(0).downstream_level < 0.9
 
