@@ -1,89 +1,16 @@
 // Plays lessons on random canals. The odd ones use the whole of each range that a plan allows.
 import random
-import ../canal { Canal, CellReading, GateReading }
+import ../canal { Canal, GateReading }
+import ./fast_water_model { ends_in_fast_water }
 import ./gate { Gate, weir }
 import ./lessons { depth_of, head_of, run }
-import ./plan { Boards, Field, Offtake, Plan, Reach, Sluice }
+import ./plan { Boards, Offtake, Plan, Reach, Sluice }
+import ./random_plans {
+  add_odd_boards, add_everyday_boards, draw_crowded_plan, draw_field, draw_opening, draw_odd_plan,
+  draw_everyday_reach, move_every_gate,
+}
 import ./simulation { Simulation }
-import ./textbook { critical_depth, critical_energy, critical_slope, energy_at, ripple_speed }
-
-// Returns a value for a field. It's often at an end of the range, and otherwise near `usual`.
-fn draw_field(edit rng: random.Rng, field: Field, usual: F64) -> F64 {
-  match rng.below(8) {
-    0 => field.low
-    1 => field.high
-    else => (usual * (4.0 * rng.float() - 2.0).exp()).clamp(field.low, field.high)
-  }
-}
-
-fn draw_reach(edit rng: random.Rng, cell_length: F64, is_first: Bool) -> Reach {
-  bank_height = draw_field(edit rng, :reach_bank_height, 1.5)
-  sluice = Sluice {
-    width: draw_field(edit rng, :sluice_width, 2.0),
-    sill_height: draw_field(edit rng, :sluice_sill_height, 0.05),
-  }
-
-  Reach {
-    length: max(1.0, cell_length * 6.0 * rng.float()),
-    width: draw_field(edit rng, :reach_width, 3.0),
-    slope: draw_field(edit rng, :reach_slope, 0.001),
-    bank_height,
-    roughness: draw_field(edit rng, :reach_roughness, 0.02),
-    drop: if rng.below(3) == 0 { draw_field(edit rng, :reach_drop, 0.3) } else { 0.0 },
-    start_depth: bank_height * F64(rng.below(3)) / 2.0,
-    sluice: if is_first or rng.below(2) == 0 { sluice } else { none },
-  }
-}
-
-fn draw_offtake(edit rng: random.Rng, reaches: [Reach]) -> Offtake {
-  reach = rng.below(reaches.size)
-  Offtake {
-    reach,
-    distance: reaches[reach].length * F64(rng.below(3)) / 2.0,
-    width: draw_field(edit rng, :offtake_width, 0.5),
-    sill_height: draw_field(edit rng, :offtake_sill_height, 0.1),
-    ditch_depth: draw_field(edit rng, :offtake_ditch_depth, 0.2),
-  }
-}
-
-fn draw_plan(edit rng: random.Rng) -> Plan {
-  cell_length = draw_field(edit rng, :cell_length, 20.0)
-  reaches = List.filled_by(1 + rng.below(4), index => draw_reach(edit rng, cell_length, index == 0))
-  offtakes = List.filled_by(rng.below(4), _ => draw_offtake(edit rng, reaches))
-
-  Plan {
-    reaches,
-    offtakes,
-    bed_level: draw_field(edit rng, :bed_level, 100.0),
-    source_depth: draw_field(edit rng, :source_depth, 2.0),
-    tail_weir_height: draw_field(edit rng, :tail_weir_height, 0.3),
-    cell_length,
-  }
-}
-
-// It has so many farms that most share a cell, or stand beside a gate.
-fn draw_crowded_plan(edit rng: random.Rng) -> Plan {
-  var plan = draw_plan(edit rng)
-  for _ in 0..5 * plan.reaches.size { plan.offtakes.push(draw_offtake(edit rng, plan.reaches)) }
-  plan
-}
-
-// Gives most of a plan's checks boards.
-fn add_boards(edit rng: random.Rng, edit plan: Plan) {
-  for edit reach in plan.reaches[1..] {
-    boards = Boards {
-      width: draw_field(edit rng, :boards_width, 3.0),
-      height: draw_field(edit rng, :boards_height, 0.4),
-    }
-
-    if edit reach.sluice is some(sluice) and rng.below(5) > 0 { sluice.boards = boards }
-  }
-}
-
-fn draw_opening(edit rng: random.Rng) -> F64 {
-  openings = [0.0, 0.0, 1e-300, 0.01, 0.3, 1.0, 20.0]
-  openings[rng.below(7)]
-}
+import ./textbook { ripple_speed }
 
 fn move_gates(edit rng: random.Rng, edit canal: Simulation) {
   for face in 0..canal.grid.faces.size {
@@ -106,8 +33,8 @@ fn speed_limit(canal: Simulation) -> F64 {
 
 fn play_odd_lesson(seed: u32, has_boards: Bool = false, moves_source: Bool = false) {
   var rng = random.new(seed)
-  var plan = draw_plan(edit rng)
-  if has_boards { add_boards(edit rng, edit plan) }
+  var plan = draw_odd_plan(edit rng)
+  if has_boards { add_odd_boards(edit rng, edit plan) }
   var canal = Simulation(plan)
   var limit = speed_limit(canal)
 
@@ -152,8 +79,8 @@ test "nor does one whose river rises and falls" (seed: u32) {
 
 test "any new canal whose source is set is exactly the one for a plan with that depth" (seed: u32) {
   var rng = random.new(seed)
-  var plan = draw_plan(edit rng)
-  add_boards(edit rng, edit plan)
+  var plan = draw_odd_plan(edit rng)
+  add_odd_boards(edit rng, edit plan)
   source_depth = draw_field(edit rng, :source_depth, 2.0)
 
   var lesson = Canal(plan)
@@ -170,7 +97,7 @@ test "a great change of width adds no energy" {
 test "listing the farms in another order changes nothing, to the milliliter" (seed: u32) {
   var rng = random.new(seed)
   var plan = draw_crowded_plan(edit rng)
-  if each(false, true) { add_boards(edit rng, edit plan) }
+  if each(false, true) { add_odd_boards(edit rng, edit plan) }
   var order = List.filled_by(plan.offtakes.size, index => index)
   rng.shuffle(edit order)
   var canal = Simulation(plan)
@@ -195,31 +122,10 @@ test "listing the farms in another order changes nothing, to the milliliter" (se
   }
 }
 
-fn draw_usual_reach(edit rng: random.Rng, is_first: Bool) -> Reach {
-  width = 1.5 + 3.0 * rng.float()
-  Reach {
-    length: 40.0 + 100.0 * rng.float(),
-    width,
-    slope: 0.004 * rng.float().powi(2),
-    bank_height: 1.0 + rng.float(),
-    roughness: 0.015 + 0.02 * rng.float(),
-    drop: if rng.below(3) == 0 { rng.float() } else { 0.0 },
-    sluice: if is_first or rng.below(2) == 0 { Sluice { width: width * 0.7 } } else { none },
-  }
-}
-
-// Gives every check boards of an everyday size.
-fn add_usual_boards(edit rng: random.Rng, edit reaches: List<Reach>) {
-  for edit reach in reaches[1..] {
-    boards = Boards { width: reach.width * (0.3 + 2.0 * rng.float()), height: rng.float() }
-    if edit reach.sluice is some(sluice) { sluice.boards = boards }
-  }
-}
-
 test "under fixed settings, an everyday canal settles and no gate hunts" (seed: u32) {
   var rng = random.new(seed)
-  var reaches = List.filled_by(3, index => draw_usual_reach(edit rng, index == 0))
-  if each(false, true) { add_usual_boards(edit rng, edit reaches) }
+  var reaches = List.filled_by(3, index => draw_everyday_reach(edit rng, index == 0))
+  if each(false, true) { add_everyday_boards(edit rng, edit reaches) }
   offtakes: List<Offtake> = [Offtake { reach: rng.below(3), distance: 40.0, width: 0.6 }]
   var canal = Simulation(Plan { reaches, offtakes, source_depth: 1.5, tail_weir_height: 0.3 })
   canal.set_offtake(0, 0.3 * rng.float())
@@ -238,7 +144,7 @@ test "under fixed settings, an everyday canal settles and no gate hunts" (seed: 
 
 // Its sluice may be anything from half as wide as it is to four times.
 fn draw_gated_reach(edit rng: random.Rng) -> Reach {
-  reach = draw_usual_reach(edit rng, true)
+  reach = draw_everyday_reach(edit rng, true)
   sluice = Sluice { width: reach.width * (0.5 + 3.5 * rng.float()) }
   Reach { ..reach, slope: reach.slope / 4.0, bank_height: 3.0, drop: 0.0, sluice }
 }
@@ -281,21 +187,6 @@ test "nor has it below a gate and boards, however wide they are together" (seed:
   expect_sluices_to_add_no_head(edit rng, reaches, 12_000s)
 }
 
-fn move_every_gate(edit rng: random.Rng, edit lesson: Canal, plan: Plan) {
-  for index, reach in plan.reaches {
-    if reach.sluice is not none { lesson.set_sluice(index, draw_opening(edit rng)) }
-  }
-
-  for offtake in 0..plan.offtakes.size { lesson.set_offtake(offtake, draw_opening(edit rng)) }
-
-  // In a lesson with boards, the tail weir moves too.
-  for index, reach in plan.reaches {
-    if reach.sluice?.boards is none { continue }
-    lesson.set_boards(index, draw_field(edit rng, :boards_height, 0.4))
-    lesson.set_tail_weir(draw_field(edit rng, :tail_weir_height, 0.3))
-  }
-}
-
 // A sluice, its boards, a weir or an offtake, as the trainer sees it.
 data Sighting {
   gate: Gate,
@@ -304,93 +195,6 @@ data Sighting {
   flow: F64,
   is_one_way: Bool = false,
   meets_fast_water: Bool = false,
-}
-
-// Whether a flow that leaves the first cell has the energy to be fast in the last, even if a pond
-// hides it. Slow water is taken at a ripple's speed, from which a steep bed or a widening makes it
-// fast.
-fn may_stay_fast(cells: [CellReading], flow: F64, plan: Plan) -> Bool {
-  reach = plan.reaches[cells[0].reach]
-  depth = min(depth_of(cells[0]), critical_depth(flow, reach.width))
-  if cells.size == 1 { return depth < critical_depth(flow, reach.width) }
-
-  // A chute falls for half a cell above its first cell's middle, and for half below its last one's.
-  var least = critical_energy(flow, reach.width)
-  if cells[1].reach == cells[0].reach {
-    cell_length = cells[1].distance - cells[0].distance
-    least += (reach.slope - critical_slope(reach, flow)) * cell_length
-  }
-
-  keeps_enough_energy(cells, flow, max(energy_at(flow, reach.width, depth), least), plan)
-}
-
-// The same, for water that's fast as it enters the first cell from open channel. At a narrowing or
-// on a rising bed, neither cell's own depth shows that.
-fn enters_fast(above: CellReading, cells: [CellReading], plan: Plan) -> Bool {
-  (cell, reach) = (cells[0], plan.reaches[cells[0].reach])
-  if is_gate_or_step(above, cell, plan) or not is_fast_between(above, cell, reach) { return false }
-
-  fall = max(0.0, above.bed - cell.bed)
-  energy = energy_at(cell.inflow, reach.width, entry_depth(above, cell)) + fall
-  keeps_enough_energy(cells, cell.inflow, energy, plan)
-}
-
-fn entry_depth(upper: CellReading, lower: CellReading) -> F64 {
-  upper.level - max(upper.bed, lower.bed)
-}
-
-fn is_fast_between(upper: CellReading, lower: CellReading, channel: Reach) -> Bool {
-  lower.inflow > 0.0
-    and 0.0 < entry_depth(upper, lower) < critical_depth(lower.inflow, channel.width)
-}
-
-fn is_gate_or_step(upper: CellReading, lower: CellReading, plan: Plan) -> Bool {
-  reach = plan.reaches[lower.reach]
-  lower.reach != upper.reach and (reach.sluice is not none or reach.drop != 0.0)
-}
-
-fn keeps_enough_energy(
-  cells: [CellReading],
-  first_flow: F64,
-  first_energy: F64,
-  plan: Plan,
-) -> Bool {
-  var flow = first_flow, energy = first_energy
-  for index in 1..cells.size {
-    (upper, lower) = (cells[index - 1], cells[index])
-    channel = plan.reaches[lower.reach]
-
-    // If only part of it goes on, and that part is seen to be fast, it keeps the energy of the
-    // whole.
-    if lower.inflow < flow and is_fast_between(upper, lower, channel) { flow = lower.inflow }
-
-    // It crosses a sluice or a step with no friction, and gains nothing by a drop.
-    if is_gate_or_step(upper, lower, plan) {
-      energy -= max(0.0, lower.bed - upper.bed)
-    } else {
-      roughness = min(channel.roughness, plan.reaches[upper.reach].roughness)
-      friction = critical_slope(Reach { ..channel, roughness }, flow)
-      energy += upper.bed - lower.bed - friction * (lower.distance - upper.distance)
-    }
-
-    if energy < critical_energy(flow, channel.width) { return false }
-  }
-
-  true
-}
-
-// Whether fast water may reach the end of some cells.
-fn ends_in_fast_water(cells: [CellReading], plan: Plan) -> Bool {
-  for start, cell in cells {
-    if start > 0 and enters_fast(cells[start - 1], cells[start..], plan) { return true }
-    if [cell.inflow, cell.outflow].any(
-      flow => flow > 0.0 and may_stay_fast(cells[start..], flow, plan)
-    ) {
-      return true
-    }
-  }
-
-  false
 }
 
 fn sighting(reading: GateReading, width: F64) -> Sighting {
@@ -507,14 +311,14 @@ test "every gate of an odd canal runs downhill, at the rate that its levels call
 test "so do the gates and the boards of an odd canal that has boards" (seed: u32) {
   var rng = random.new(seed)
   var plan = draw_crowded_plan(edit rng)
-  add_boards(edit rng, edit plan)
+  add_odd_boards(edit rng, edit plan)
   watch_the_gates(edit rng, plan, 60)
 }
 
 fn watch_a_moving_river(seed: u32) {
   var rng = random.new(seed)
   var plan = draw_crowded_plan(edit rng)
-  add_boards(edit rng, edit plan)
+  add_odd_boards(edit rng, edit plan)
   watch_the_gates(edit rng, plan, 60, moves_source: true)
 }
 
@@ -531,7 +335,7 @@ test "boards that the water never tops change nothing, to the milliliter" (seed:
   }
 
   var bare = Canal(plan)
-  add_boards(edit rng, edit plan)
+  add_odd_boards(edit rng, edit plan)
   var boarded = Canal(plan)
   for _ in 0..3 {
     for index, reach in plan.reaches {
@@ -567,11 +371,11 @@ test "a farm is short by under a milliliter in each of a flood's many steps" {
 test "so does every gate of an everyday canal that has farms on both sides of each" (seed: u32) {
   var rng = random.new(seed)
   var reaches = List.filled_by(3, index => Reach {
-    ..draw_usual_reach(edit rng, index == 0),
+    ..draw_everyday_reach(edit rng, index == 0),
     start_depth: rng.float(),
   })
 
-  if each(false, true) { add_usual_boards(edit rng, edit reaches) }
+  if each(false, true) { add_everyday_boards(edit rng, edit reaches) }
 
   offtakes = List.filled_by(9, index => Offtake {
     reach: index % 3,
@@ -588,10 +392,10 @@ test "so does every gate of an everyday canal that has farms on both sides of ea
 
 test "so does every gate of a slow canal below a chute" (seed: u32) {
   var rng = random.new(seed)
-  chute = Reach { ..draw_usual_reach(edit rng, true), slope: 0.01 + 0.04 * rng.float() }
-  pool = Reach { ..draw_usual_reach(edit rng, false), length: 20.0 + 300.0 * rng.float() }
-  var reaches: List<Reach> = [chute, pool, draw_usual_reach(edit rng, false)]
-  if each(false, true) { add_usual_boards(edit rng, edit reaches) }
+  chute = Reach { ..draw_everyday_reach(edit rng, true), slope: 0.01 + 0.04 * rng.float() }
+  pool = Reach { ..draw_everyday_reach(edit rng, false), length: 20.0 + 300.0 * rng.float() }
+  var reaches: List<Reach> = [chute, pool, draw_everyday_reach(edit rng, false)]
+  if each(false, true) { add_everyday_boards(edit rng, edit reaches) }
   watch_the_gates(edit rng, Plan { reaches, source_depth: 1.5, cell_length: 25.0 }, 900)
 }
 
@@ -599,12 +403,12 @@ test "so does every gate of a slow canal below a chute" (seed: u32) {
 test "the flows that are shown account for each cell's gain, to the milliliter" (seed: u32) {
   var rng = random.new(seed)
   var reaches = List.filled_by(3, index => Reach {
-    ..draw_usual_reach(edit rng, index == 0),
+    ..draw_everyday_reach(edit rng, index == 0),
     length: 100.0,
     start_depth: F64(rng.below(2)),
   })
 
-  if each(false, true) { add_usual_boards(edit rng, edit reaches) }
+  if each(false, true) { add_everyday_boards(edit rng, edit reaches) }
 
   offtakes = List.filled_by(4, _ => Offtake { reach: rng.below(3), distance: 0.0, width: 0.6 })
   plan = Plan { reaches, offtakes, source_depth: 2.0 }
@@ -633,12 +437,12 @@ test "a level pool stays still in any everyday canal, whatever is done with its 
   var rng = random.new(seed)
   var reaches = List<Reach>(), bed = 0.0
   for index in 0..4 {
-    reach = draw_usual_reach(edit rng, index == 0)
+    reach = draw_everyday_reach(edit rng, index == 0)
     bed -= reach.drop + reach.slope * reach.length
     reaches.push(Reach { ..reach, bank_height: 10.0, start_depth: 0.5 - bed })
   }
 
-  if each(false, true) { add_usual_boards(edit rng, edit reaches) }
+  if each(false, true) { add_everyday_boards(edit rng, edit reaches) }
   plan = Plan { reaches, source_depth: 0.5, tail_weir_height: 20.0, cell_length: 20.0 }
   var lesson = Canal(plan)
   for _ in 0..5 {
