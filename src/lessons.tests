@@ -1,6 +1,7 @@
 // Helpers for the tests that play a lesson, as a trainer would.
 import ../canal { Canal, CellReading }
-import ./textbook { head_of_speed }
+import ./simulation { Simulation }
+import ./textbook { head_of_speed, ripple_speed }
 
 pub fn run(edit canal: Canal, time: Duration) { canal.advance(time.micros()) }
 
@@ -24,3 +25,14 @@ pub fn head_of(cell: CellReading, width: F64) -> F64 {
 
 // Whether a flow is within 1% of what's expected.
 pub fn is_about(flow: F64, expected: F64) -> Bool { flow.is_near(expected, 0.01 * expected) }
+
+// Returns the speed of a dam break's front, if it had the canal's whole height to fall from. No
+// water can go faster unless the scheme is making energy.
+pub fn speed_limit(canal: Simulation) -> F64 {
+  var top = canal.grid.source_level(), bottom = canal.grid.source_level()
+  for cell in canal.grid.cells {
+    (top, bottom) = (max(top, cell.bed + cell.bank_height), min(bottom, cell.bed))
+  }
+
+  2.0 * ripple_speed(top - bottom)
+}
