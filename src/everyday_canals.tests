@@ -2,7 +2,7 @@
 import random
 import ../canal { Canal }
 import ./gate_watch { watch_the_gates }
-import ./lessons { head_of, run }
+import ./lessons { head_of, holds_steady, run }
 import ./plan { Boards, Offtake, Plan, Reach, Sluice }
 import ./random_plans { add_everyday_boards, draw_everyday_reach, move_every_gate }
 import ./simulation { Simulation }
@@ -44,6 +44,11 @@ fn expect_sluices_to_add_no_head(edit rng: random.Rng, reaches: List<Reach>, tim
 
   run(edit lesson, time)
 
+  // Near a dead end the water loses only a micrometer of head, and a slosh that size would hide it.
+  while lesson.elapsed() < 12h.micros() and not holds_steady(edit lesson, 1e-6) {
+    run(edit lesson, 20m)
+  }
+
   // The water is still speeding up in the first cell below a wide sluice.
   cells = lesson.profile()
   for index in 1..cells.size {
@@ -60,7 +65,7 @@ test "in a settled canal, no water has more head than it had above its sluice" (
   expect_sluices_to_add_no_head(edit rng, reaches, 4000s)
 }
 
-test "nor has it below a gate and boards, however wide they are together" (seed: u32) {
+fn expect_checks_to_add_no_head(seed: u32) {
   var rng = random.new(seed)
   var reaches = List.filled_by(2 + rng.below(2), _ => draw_gated_reach(edit rng))
   for edit reach in reaches[1..] {
@@ -70,6 +75,14 @@ test "nor has it below a gate and boards, however wide they are together" (seed:
 
   // Narrow boards beside a shut gate are almost a dead end, whose sloshing takes a while to stop.
   expect_sluices_to_add_no_head(edit rng, reaches, 12_000s)
+}
+
+test "nor has it below a gate and boards, however wide they are together" (seed: u32) {
+  expect_checks_to_add_no_head(seed)
+}
+
+test "the water above a shut gate with very narrow boards gains no head, once it stops sloshing" {
+  expect_checks_to_add_no_head(196_708)
 }
 
 test "so does every gate of an everyday canal that has farms on both sides of each" (seed: u32) {

@@ -12,6 +12,21 @@ pub fn spill_over(edit canal: Canal, time: Duration) -> F64 {
   F64(canal.accounts().spilled - before) / F64(time.micros())
 }
 
+// Watches for five minutes, and returns whether every level stayed within `tolerance` of where it
+// was, and every flow within 1% of the supply.
+pub fn holds_steady(edit canal: Canal, tolerance: F64) -> Bool {
+  before = canal.profile()
+  for _ in 0..300 {
+    run(edit canal, 1s)
+    for index, cell in canal.profile() {
+      if not cell.level.is_near(before[index].level, tolerance) { return false }
+      if not cell.outflow.is_near(before[index].outflow, 0.01 * before[0].inflow) { return false }
+    }
+  }
+
+  true
+}
+
 pub fn last_cell(canal: Canal, reach: Int) -> CellReading {
   canal.profile().last_where(cell => cell.reach == reach) else panic("there's no such reach")
 }

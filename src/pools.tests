@@ -2,7 +2,7 @@
 import random
 import ../canal { Canal }
 import ./gate { weir }
-import ./lessons { depth_of, is_about, last_cell, run }
+import ./lessons { depth_of, holds_steady, is_about, last_cell, run }
 import ./plan { Offtake, Plan, Reach, Sluice }
 
 fn mild_channel(length: F64, width: F64) -> Reach {
@@ -71,20 +71,6 @@ fn draw_between(edit rng: random.Rng, low: F64, high: F64) -> F64 {
   low * (high / low).pow(rng.float())
 }
 
-// Watches for five minutes, and returns whether every depth and flow stayed as it was.
-fn Canal.holds_steady(edit self) -> Bool {
-  before = @profile()
-  for _ in 0..300 {
-    run(edit self, 1s)
-    for index, cell in @profile() {
-      if not cell.level.is_near(before[index].level, 0.001) { return false }
-      if not cell.outflow.is_near(before[index].outflow, 0.01 * before[0].inflow) { return false }
-    }
-  }
-
-  true
-}
-
 // Whether the tail weir lets fast water run on in some seconds, and holds it back in others.
 fn Canal.is_on_the_edge_of_running_on(edit self, width: F64) -> Bool {
   var seconds_running = 0
@@ -118,10 +104,12 @@ fn expect_to_settle(edit rng: random.Rng, channel: Reach, pool_width: F64) {
 
   canal.set_sluice(0, 0.1 + 0.4 * rng.float())
   canal.set_offtake(0, F64(rng.below(3)) / 5.0)
-  while canal.elapsed() < 24h.micros() and not canal.holds_steady() { run(edit canal, 20m) }
+  while canal.elapsed() < 24h.micros() and not holds_steady(edit canal, 0.001) {
+    run(edit canal, 20m)
+  }
 
   // A pond that comes and goes on that edge is another matter, and a rare one.
-  expect canal.holds_steady() or canal.is_on_the_edge_of_running_on(pool_width)
+  expect holds_steady(edit canal, 0.001) or canal.is_on_the_edge_of_running_on(pool_width)
   expect canal.accounts().spilled == 0
 }
 
