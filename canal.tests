@@ -277,13 +277,13 @@ test "the water falls across a check gate that has a farm just above it" {
   expect check.flow.is_near(0.092, 0.001)
 }
 
-test "it falls further across that check at a smaller opening" {
+test "the water falls further across a check gate at a smaller opening, with a farm just above" {
   set_time_limit(120s)
   check = CheckLesson { check_opening: 0.1 }.settled_check(each(10.0, 50.0))
   expect 0.011 <= check.fall() <= 0.0125
 }
 
-test "it stands level across that check when nothing is drawn below" {
+test "the water stands level across a check gate when only the farm just above it draws" {
   set_time_limit(120s)
   check = CheckLesson { far_opening: 0.0 }.settled_check(each(10.0, 50.0))
   expect check.fall().abs() <= 0.0001
@@ -356,7 +356,7 @@ test "a headgate that's wider than its canal doesn't make it surge over banks ab
   expect canal.accounts().spilled == 0
 }
 
-test "nor does it lift a steady flow above the source" {
+test "a headgate that's wider than its canal doesn't lift a steady flow above the source" {
   basin = Reach { ..flume(100.0, 1.0), width: 4.0, sluice: none }
   reaches: List<Reach> = [flume(20.0, 6.0), basin]
   var canal = Canal(Plan { reaches, source_depth: 1.5, tail_weir_height: 0.4, cell_length: 10.0 })

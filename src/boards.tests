@@ -36,7 +36,7 @@ test "the whole flow goes over the boards beside a closed gate, and none of it i
   expect canal.accounts().spilled == 0
 }
 
-test "it all spills without boards, and just the same with boards above the banks" {
+test "a closed check spills the whole flow if it has no boards, or they're above the banks" {
   set_time_limit(120s)
   var bare = checked_canal(none), boarded = checked_canal(Boards { width: 3.0, height: 20.0 })
   run(edit bare, 6h)

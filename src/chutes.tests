@@ -55,13 +55,13 @@ test "fast water runs on off the tail, and over a weir that it has the energy fo
   canal.expect_to_run_on()
 }
 
-test "it runs on over a drop" {
+test "fast water runs on over a drop" {
   below = Reach { ..concrete(1.5), drop: each(0.001, 1.0) }
   var canal = ChuteLesson { below }.start(each(10.0, 50.0))
   canal.expect_to_run_on()
 }
 
-test "it runs on through a clear gate, is held back by its lip, and runs on when that's lifted" {
+test "fast water runs on through a clear gate, ponds at its lip, and runs on when that's lifted" {
   set_time_limit(120s)
   var canal = ChuteLesson { below: behind_sluice(2.0) }.start(each(10.0, 50.0))
   expect canal.sluice(2).regime == :clear
@@ -80,7 +80,7 @@ test "it runs on through a clear gate, is held back by its lip, and runs on when
   canal.expect_to_run_on()
 }
 
-test "it ponds at a crest that's too high for its energy, or a gate that's too narrow" {
+test "fast water ponds at a crest that's too high for its energy, or a gate that's too narrow" {
   (lesson, depth) = each(
     (ChuteLesson { bank_height: 2.0, tail_weir_height: 0.3 }, 1.196),
     (ChuteLesson { bank_height: 2.0, below: behind_sluice(1.0) }, 1.423),
@@ -91,7 +91,7 @@ test "it ponds at a crest that's too high for its energy, or a gate that's too n
   expect canal.accounts().spilled == 0
 }
 
-test "it ponds when the tail weir is raised, and runs on when that's lowered again" {
+test "fast water ponds when the tail weir is raised, and runs on when that's lowered again" {
   var canal = ChuteLesson { bank_height: 2.0 }.start(50.0)
   canal.set_tail_weir(0.3)
   run(edit canal, 1h)
@@ -102,7 +102,7 @@ test "it ponds when the tail weir is raised, and runs on when that's lowered aga
   canal.expect_to_run_on()
 }
 
-test "a full pool below backs it up, and it all spills" {
+test "a full pool backs up the chute above it, and the whole flow spills" {
   below = Reach { ..behind_sluice(2.0), length: 100.0, slope: 0.0, bank_height: 3.0 }
   var canal = ChuteLesson { below, tail_weir_height: 5.0 }.start(each(10.0, 50.0))
   expect depth_of(canal.foot_of_chute()).is_near(0.7, 1e-4)
@@ -117,7 +117,7 @@ test "a full pool below backs it up, and it all spills" {
   expect is_about(spill, 2.864)
 }
 
-test "slow water still loses head at a clear gate" {
+test "slow water loses head at a clear gate" {
   set_time_limit(120s)
   mild = Reach { ..behind_sluice(2.0), length: 3000.0, width: 3.0, slope: 0.001, bank_height: 2.5 }
   reaches: List<Reach> = [mild, Reach { ..mild, sluice: Sluice { width: 3.0 } }]
@@ -131,7 +131,7 @@ test "slow water still loses head at a clear gate" {
   expect (gate.upstream_level - gate.sill).is_near(0.782, 0.001)
 }
 
-test "so does water that has slowed since it left a chute" {
+test "water that has slowed since it left a chute loses head at a clear gate" {
   set_time_limit(120s)
   chute = Reach {
     ..behind_sluice(2.0),
@@ -179,7 +179,7 @@ test "a pond drains even if it covers all of a short chute, or its gate is wider
   canal.expect_to_run_on()
 }
 
-test "it drains across a flat apron, which it had flooded too" {
+test "a chute's pond drains across a flat apron, which it had flooded too" {
   chute = Reach { ..concrete(0.8), length: 100.0, slope: 0.05 }
   apron = Reach { ..behind_sluice(2.0), length: 20.0, slope: 0.0 }
   reaches: List<Reach> = [Reach { ..chute, sluice: Sluice { width: 2.0 } }, chute, apron]
@@ -191,7 +191,7 @@ test "it drains across a flat apron, which it had flooded too" {
   expect canal.profile().all(cell => cell.reach == 0 or depth_of(cell) < 0.4)
 }
 
-test "a slow canal below either backs it up or lets it all by, and the gate doesn't hunt" {
+test "a slow canal either backs up a chute or lets it all by, and the gate doesn't hunt" {
   set_time_limit(120s)
   (drop, flow) = each((0.0, 1.556), (0.4, 1.976), (0.5, 1.976), (0.6, 2.864), (1.0, 2.864))
   below = Reach { ..behind_sluice(2.0), slope: 0.001, drop }
@@ -284,7 +284,7 @@ test "any fast water runs on through any width and over any sill that it has the
   expect depth_of(foot).is_near(max(chute.depth, max(height, below - foot.bed)), 0.02)
 }
 
-test "where it hasn't the energy, it ponds until the gate law lets it all through" (seed: u32) {
+test "fast water that lacks the energy ponds until the gate law lets it all by" (seed: u32) {
   var rng = random.new(seed)
   chute = draw_chute(edit rng)
   width = chute.draw_width(edit rng, 0.4 * chute.reach.width, chute.reach.width)
@@ -365,7 +365,9 @@ test "no sluice passes more fast water than fits under its lip, and the rest pon
   expect gate.flow.is_near(throat.flow_by_law(gate), 0.01 * gate.flow)
 }
 
-test "any fast water that fits runs on, and so does no more of a pond than fits" (seed: u32) {
+test "any fast water that fits under a lip runs on, and its pond leaves no faster than fits" (
+  seed: u32,
+) {
   var rng = random.new(seed)
   throat = draw_throat(edit rng)
 
@@ -418,7 +420,11 @@ test "water comes out of a chute with no more head than it had, whatever is at i
   expect_to_leave_with_no_more_head(seed)
 }
 
-test "nor does it gain any at a check with boards" (seed: u32, width: u8, height: u8) {
+test "water that comes out of a chute gains no head at a check with boards" (
+  seed: u32,
+  width: u8,
+  height: u8,
+) {
   expect_to_leave_with_no_more_head(seed, Boards {
     width: 0.1 + F64(width) / 10.0,
     height: F64(height) / 500.0,

@@ -3,7 +3,7 @@ test "wide boards that are barely flowing don't short a small gate" {
   expect moved == Crossing { under: 100, over: 500 }
 }
 
-test "nor does a wide gate short small boards" {
+test "a wide gate that's barely flowing doesn't short small boards" {
   moved = divide(600, Call { under: 900, over: 100 }, Call { under: 0, over: 99 })
   expect moved == Crossing { under: 501, over: 99 }
 }

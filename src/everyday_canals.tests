@@ -77,7 +77,9 @@ fn expect_checks_to_add_no_head(seed: u32) {
   expect_sluices_to_add_no_head(edit rng, reaches, 12_000s)
 }
 
-test "nor has it below a gate and boards, however wide they are together" (seed: u32) {
+test "settled water gains no head at a gate and boards, however wide they are together" (
+  seed: u32,
+) {
   expect_checks_to_add_no_head(seed)
 }
 
@@ -85,7 +87,9 @@ test "the water above a shut gate with very narrow boards gains no head, once it
   expect_checks_to_add_no_head(196_708)
 }
 
-test "so does every gate of an everyday canal that has farms on both sides of each" (seed: u32) {
+test "a gate with farms on both sides runs downhill, at the rate that its levels call for" (
+  seed: u32,
+) {
   var rng = random.new(seed)
   var reaches = List.filled_by(3, index => Reach {
     ..draw_everyday_reach(edit rng, index == 0),
@@ -107,7 +111,9 @@ test "so does every gate of an everyday canal that has farms on both sides of ea
   watch_the_gates(edit rng, plan, 900)
 }
 
-test "so does every gate of a slow canal below a chute" (seed: u32) {
+test "a gate in slow water below a chute runs downhill, at the rate that its levels call for" (
+  seed: u32,
+) {
   var rng = random.new(seed)
   chute = Reach { ..draw_everyday_reach(edit rng, true), slope: 0.01 + 0.04 * rng.float() }
   pool = Reach { ..draw_everyday_reach(edit rng, false), length: 20.0 + 300.0 * rng.float() }

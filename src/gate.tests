@@ -115,7 +115,7 @@ test "over the whole drowned range, a gate passes from 0 to 14% more than Henry'
 
 type Millionths = Int where 1 <= it < 1_000_000
 
-test "so does a drowned gate of any size, on a sill at any level" (
+test "a drowned gate of any size, at any level, passes 0 to 14% more than Henry's equations give" (
   size: Millionths,
   lift: Millionths,
   submergence: Millionths,

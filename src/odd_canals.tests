@@ -51,13 +51,15 @@ fn play_odd_lesson(seed: u32, has_boards: Bool = false, moves_source: Bool = fal
   }
 }
 
-test "no canal loses water, overfills, leaks at a closed gate or blows up" (seed: u32) {
+test "no odd canal loses water, overfills, leaks at a closed gate or blows up" (seed: u32) {
   play_odd_lesson(seed)
 }
 
-test "nor does one with boards" (seed: u32) { play_odd_lesson(seed, has_boards: true) }
+test "no odd canal with boards loses water, overfills, leaks or blows up" (seed: u32) {
+  play_odd_lesson(seed, has_boards: true)
+}
 
-test "nor does one whose river rises and falls" (seed: u32) {
+test "no odd canal whose river moves loses water, overfills, leaks or blows up" (seed: u32) {
   play_odd_lesson(seed, has_boards: each(false, true), moves_source: true)
 }
 
@@ -116,7 +118,9 @@ test "every gate of an odd canal runs downhill, at the rate that its levels call
   watch_an_odd_canal(seed)
 }
 
-test "so do the gates and the boards of an odd canal that has boards" (seed: u32) {
+test "the gates and boards of an odd canal run downhill, at the rate that their levels call for" (
+  seed: u32,
+) {
   var rng = random.new(seed)
   var plan = draw_crowded_plan(edit rng)
   add_odd_boards(edit rng, edit plan)
@@ -130,7 +134,9 @@ fn watch_a_moving_river(seed: u32) {
   watch_the_gates(edit rng, plan, 60, moves_source: true)
 }
 
-test "so do those of an odd canal whose river rises and falls" (seed: u32) {
+test "as its river moves, an odd canal's gates run downhill at the rate that their levels call for" (
+  seed: u32,
+) {
   watch_a_moving_river(seed)
 }
 
@@ -168,7 +174,7 @@ test "what's left of a fast flood that has mostly spilled runs on off the tail" 
   watch_a_moving_river(2465)
 }
 
-test "water that's fast only at a narrowing, or up a rising bed, runs on too" {
+test "water that's fast only at a narrowing, or up a rising bed, runs on" {
   watch_a_moving_river(each(13_288, 26_223))
 }
 

@@ -119,7 +119,7 @@ test "any basin that's fed steadily by a ditch settles, however much wider it is
   expect_to_settle(edit rng, ditch, ditch.width * draw_between(edit rng, 3.0, 40.0))
 }
 
-test "so does any pool that's fed steadily by a chute" (seed: u32) {
+test "any pool that's fed steadily by a chute settles" (seed: u32) {
   var rng = random.new(seed)
   channel = mild_channel(draw_between(edit rng, 50.0, 400.0), draw_between(edit rng, 1.0, 4.0))
   chute = Reach { ..channel, slope: draw_between(edit rng, 0.01, 0.1) }

@@ -140,7 +140,7 @@ test "a river that's dropped below the canal isn't shown feeding it" {
   expect (canal.sluice(0), canal.profile()) == (before.sluice(0), before.profile())
 }
 
-test "nor is one that's dropped to the sill, though it's still above the canal" {
+test "a river that's dropped to the sill isn't shown feeding the canal, though it's above it" {
   reach = Reach { ..usual_reach(2000.0), sluice: Sluice { width: 2.0, sill_height: 1.0 } }
   var canal = settled(Canal(Plan { ..usual_plan(), reaches: [reach] }))
   expect canal.sluice(0).flow > 0.0 and canal.sluice(0).downstream_level < 0.9
