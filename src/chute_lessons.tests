@@ -70,6 +70,17 @@ pub fn ChuteLesson.hold_sluice(edit self, opening: F64, time: Duration) {
   run(edit @canal, time)
 }
 
+// Lets some time pass, and returns the mean flow over the banks of the reach that ends at the foot.
+pub fn ChuteLesson.spill_at_foot(edit self, time: Duration) -> F64 {
+  before = @spilled_at_foot()
+  run(edit @canal, time)
+  F64(@spilled_at_foot() - before) / F64(time.micros())
+}
+
+fn ChuteLesson.spilled_at_foot(self) -> Int {
+  @canal.profile().sum(cell => if cell.reach == @plan.above.size - 1 { cell.spilled } else { 0 })
+}
+
 // Plays an hour with the sluice lifted out, and then shuts it for a minute. An hour after it's
 // lifted again, the water has to be as it was. Returns the sluice's first reading.
 pub fn ChutePlan.expect_to_drain(self) -> GateReading {
