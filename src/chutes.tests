@@ -2,7 +2,7 @@
 import ./chute_lessons { ChuteLesson, ChutePlan, lifted, with_sluice }
 import ./gate { Regime }
 import ./lessons { depth_of, is_about, run, spill_over }
-import ./plan { Reach, Sluice }
+import ./plan { Offtake, Reach, Sluice }
 
 // It carries 2.864 m³/s at a depth of 0.463 m, with 0.95 m of energy.
 const concrete = Reach {
@@ -232,4 +232,42 @@ test "the pond on a short chute drains, even if it reaches the chute's first cel
   gate = plan.expect_to_drain()
   expect is_about(gate.flow, 2.864)
   expect (gate.upstream_level - gate.sill).is_near(0.246, 0.01)
+}
+
+test "fast water never runs on into an offtake, even with the energy to climb its sill" {
+  farm = Offtake { reach: 0, distance: 300.0, width: 1.0 }
+  plan = ChutePlan {
+    above: [with_sluice(Reach { ..steep, length: 400.0 }, 2.0)],
+    offtakes: [Offtake { ..farm, distance: 200.0, sill_height: 0.3 }, farm],
+    headgate_opening: 0.2,
+    cell_length: 10.0,
+  }
+
+  var canal = plan.start().canal
+  for offtake in 0..2 { canal.set_offtake(offtake, 0.5) }
+  run(edit canal, 1h)
+
+  (raised, level) = (canal.offtake(0), canal.offtake(1))
+  expect (raised.gate.regime, raised.delivered) == (:clear, 0)
+  expect level.gate.regime == :clear and is_about(level.gate.flow, 0.0729)
+  expect is_about(canal.tail_weir().flow, 1.408)
+}
+
+test "a lip that cleared fast water stays in the pond that a moment's closing starts" {
+  chute = with_sluice(Reach { ..steep, length: 300.0, slope: 0.03 }, 3.0)
+  plan = ChutePlan {
+    above: [Reach { ..chute, bank_height: 1.2 }],
+    below: chute,
+    headgate_opening: 0.35,
+  }
+
+  var lesson = plan.play(1h, opening: 0.4)
+  lesson.expect_to_pass(:clear, 3.792, 0.0)
+
+  lesson.hold_sluice(0.0, 1m)
+  lesson.hold_sluice(0.4, 1h)
+  lesson.expect_to_pass(:free, 3.170, 0.622)
+
+  lesson.hold_sluice(lifted, 1h)
+  lesson.expect_to_pass(:clear, 3.792, 0.0)
 }
