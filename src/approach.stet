@@ -1,7 +1,7 @@
 // Judges whether fast water runs on through a gate or over a weir, and how much of it does.
 import ./gate { Gate, gravity }
 import ./grid { Cell }
-import ./stream { Stream }
+import ./stream { Course, Stream }
 import ./units { Micros, Passed, max_flow }
 
 // The water below a gate. `cell` is the first one, and the flows are at its two ends. `depth` is
@@ -37,7 +37,7 @@ pub fn approach(stream: Stream, cell: Cell, gate: Gate, tailwater: Tailwater?) -
 
   // It pays for any step up, and gains nothing by falling off a step down.
   climb = max(0.0, below.cell.bed - cell.bed)
-  onward = stream.carried(stream.energy() - climb, below.cell.width, 0.0)
+  onward = stream.carried(stream.energy() - climb, Course { width: below.cell.width })
   if onward is some(jet) and below.is_swept_away_by(jet) {
     return Approach { ..unhindered, onward, stays_fast: true }
   }

@@ -10,7 +10,7 @@ import ./ledger { Ledger, Milliliters, max_water, milliliters_per_cubic_meter }
 import ./passage { Pool, is_left_clear, volume_passed }
 import ./plan { BadPlan, Plan, max_cells }
 import ./sharing { Sharing, farms_draw_downhill, shares_so_far, volume_left }
-import ./stream { Stream, follow, may_begin }
+import ./stream { Leg, Stream, may_begin }
 import ./units { Micros, flow_of, max_flow, micros_per_second, to_seconds }
 
 // The share of a cell that the fastest wave may cross in one step.
@@ -272,10 +272,19 @@ fn Simulation.cross_gates(edit self, micros: Micros) {
 
     match @grid.faces[face] {
       :open(section) => if stream is not none or may_begin(section, @motions[face]) {
-        (above, below) = (@grid.cells[face - 1], @grid.cells[face])
-        inlet = if @is_head_of_a_chute(face, section) { @motions[face - 1] } else { none }
-        stream =
-          follow(stream, section, @motions[face], inlet, above, @ledger.stored[face - 1], below)
+        leg = Leg {
+          section,
+          motion: @motions[face],
+          above: @grid.cells[face - 1],
+          below: @grid.cells[face],
+          volume_above: @ledger.stored[face - 1],
+        }
+
+        stream = if @is_head_of_a_chute(face, section) {
+          leg.follow_into_chute(stream, @motions[face - 1])
+        } else {
+          leg.follow(stream)
+        }
       }
       :sluice(gate, _) | :weir(gate) => {
         stream = @cross_gate(face, gate, @approach(face, gate, stream), micros)

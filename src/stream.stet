@@ -38,81 +38,119 @@ pub fn may_begin(section: Section, motion: Motion) -> Bool {
   section.may_be_steep or is_fast(motion.flow, motion.velocity, section.width)
 }
 
-// Returns the stream in the cell below an open face, given any that's in the cell above. At the
-// head of a chute, `inlet` is the motion at the face before.
-pub fn follow(
-  stream: Stream?,
-  section: Section,
-  motion: Motion,
-  inlet: Motion?,
-  above: Cell,
+// A stream's way across an open face, from the middle of one cell to the middle of the next.
+pub data Leg {
+  section: read Section,
+  motion: read Motion,
+  above: read Cell,
+  below: read Cell,
   volume_above: Int,
-  below: Cell,
-) -> Stream? {
+}
+
+fn Leg.fall(self) -> F64 { @above.bed - @below.bed }
+
+// Returns the leg as a channel of some width.
+fn Leg.course(self, width: F64) -> Course {
+  Course { width, length: @section.span, roughness: @section.roughness }
+}
+
+// Returns the stream in the cell below, given any that's in the cell above.
+pub fn Leg.follow(self, stream: Stream?) -> Stream? {
+  (start, energy) = try @departure(stream)
+  start.carried(energy + @fall(), @course(@below.width))
+}
+
+// Follows a stream at the head of a chute, where `inlet` is the motion at the face before.
+//
+// A face's velocity has already gained from the fall across it. A pond hides that gain, and here
+// the stream from above doesn't have it either, so it has to be worked out.
+pub fn Leg.follow_into_chute(self, stream: Stream?, inlet: Motion) -> Stream? {
+  (start, known_energy) = try @departure(stream)
+  entering = @entering_motion(stream, start.flow, inlet)
+  speed = start.speed_without_a_pond(entering, @fall(), @course(@section.width))
+
+  var energy = known_energy
+  if is_fast(start.flow, speed, @section.width) {
+    energy = max(energy, Stream(start.flow, speed, @section.width).energy())
+  }
+
+  onward = try start.carried(energy + @fall(), @course(@below.width))
+  Stream { ..onward, entry_speed: max(speed, @motion.velocity) }
+}
+
+// Returns the stream that leaves the cell above, and its energy, or none if no fast water does.
+fn Leg.departure(self, stream: Stream?) -> (Stream, F64)? {
   var energy = 0.0
-  start = if is_fast(motion.flow, motion.velocity, section.width) {
+  start = if is_fast(@motion.flow, @motion.velocity, @section.width) {
     // Water begins to slow before it reaches a pond, so the stream may have more energy than shows.
     if stream is some(known) { energy = known.energy() }
-    Stream(motion.flow, motion.velocity, section.width)
-  } else if stream is some(hidden) and above.depth(volume_above) > hidden.depth {
+    Stream(@motion.flow, @motion.velocity, @section.width)
+  } else if stream is some(hidden) and @above.depth(@volume_above) > hidden.depth {
     // This is a pond. Shallower water would only mean that the stream hasn't come this far yet.
     hidden
-  } else if section.may_be_steep and motion.flow > 0.0 {
+  } else if @section.may_be_steep and @motion.flow > 0.0 {
     // Water turns fast at the head of a chute, or would if a pond didn't cover it.
-    critical_stream(motion.flow, above.width)
+    critical_stream(@motion.flow, @above.width)
   } else {
     return none
   }
 
-  (fall, friction) = (above.bed - below.bed, section.roughness * section.roughness * section.span)
-  energy = max(energy, start.energy())
-
-  before = inlet else return start.carried(energy + fall, below.width, friction)
-
-  // A face's velocity has already gained from the fall across it. A pond hides that gain, and at
-  // the head of a chute the stream from above doesn't have it either.
-  entering = entering_motion(stream, start.flow, before, above, section)
-  speed = start.speed_without_a_pond(entering, section.width, fall, friction)
-  if is_fast(start.flow, speed, section.width) {
-    energy = max(energy, Stream(start.flow, speed, section.width).energy())
-  }
-
-  onward = try start.carried(energy + fall, below.width, friction)
-  Stream { ..onward, entry_speed: max(speed, motion.velocity) }
+  (start, max(energy, start.energy()))
 }
 
-// Returns how a flow would enter the cell above a face, if no pond covered it. Water that isn't
-// fast yet, or that a narrowing chokes, is taken to come at a ripple's speed.
-fn entering_motion(
-  stream: Stream?,
-  flow: F64,
-  inlet: Motion,
-  above: Cell,
-  face: Section,
-) -> Motion {
-  if stream is some(known) and face.width == above.width {
+// Returns how a flow would enter the cell above, if no pond covered it. Water that isn't fast yet,
+// or that a narrowing chokes, is taken to come at a ripple's speed.
+fn Leg.entering_motion(self, stream: Stream?, flow: F64, inlet: Motion) -> Motion {
+  if stream is some(known) and @section.width == @above.width {
     return Motion { velocity: known.entry_speed else known.speed, flow }
   }
 
-  velocity = critical_stream(flow, above.width).speed
-  Motion { velocity, flow, spread: inlet.spread }.in_line_with(above.width)
+  velocity = critical_stream(flow, @above.width).speed
+  Motion { velocity, flow, spread: inlet.spread }.in_line_with(@above.width)
+}
+
+// A stretch of channel that a stream runs along. One with no length takes nothing in friction.
+pub data Course { width: F64, length: F64 = 0.0, roughness: F64 = 0.0 }
+
+// Returns the head that friction takes from a stream, by Manning's formula, and how fast that grows
+// with the logarithm of its speed.
+fn Course.friction_loss(self, stream: Stream) -> (F64, F64) {
+  radius = @width * stream.depth / (@width + 2.0 * stream.depth)
+  loss = @roughness * @roughness * @length * stream.speed * stream.speed / (radius * radius.cbrt())
+  (loss, loss * (2.0 + 4.0 / 3.0 * radius / stream.depth))
+}
+
+// Returns what the stream becomes at the end of a course, where it has `energy` less what friction
+// takes on the way, or none if that can't keep it fast.
+//
+// This is Newton's method. The energy that fast water needs is convex in its speed, so after the
+// first try it closes in from above, and only ends up slow if there's no answer.
+pub fn Stream.carried(self, energy: F64, course: Course) -> Stream? {
+  width = course.width
+  var speed = if is_fast(@flow, @speed, width) { @speed } else { (2.0 * gravity * energy).sqrt() }
+  for _ in 0..50 {
+    if not is_fast(@flow, speed, width) { return none }
+
+    guess = Stream(@flow, speed, width)
+    (loss, loss_growth) = course.friction_loss(guess)
+    growth = speed * speed / gravity - guess.depth + loss_growth
+    correction = (guess.energy() + loss - energy) / growth
+    speed -= correction * speed
+    if correction.abs() < 1e-4 { break }
+  }
+
+  if is_fast(@flow, speed, width) { Stream(@flow, speed, width) } else { none }
 }
 
 // Returns the velocity that `next_motion` settles on at a face, if the water is as deep below it as
 // above. The fall then pays for friction, and for speeding up the water that enters.
 //
 // This is Newton's method, as in `carried`. Water that's near its full speed takes one try.
-fn Stream.speed_without_a_pond(
-  self,
-  entering: Motion,
-  width: F64,
-  fall: F64,
-  friction: F64,
-) -> F64 {
+fn Stream.speed_without_a_pond(self, entering: Motion, fall: F64, course: Course) -> F64 {
   share = (entering.flow + @flow) / (2.0 * @flow)
   var speed = max(@speed, entering.velocity)
   for _ in 0..50 {
-    (loss, loss_growth) = Stream(@flow, speed, width).loss(width, friction)
+    (loss, loss_growth) = course.friction_loss(Stream(@flow, speed, course.width))
     needed = share * speed * (speed - entering.velocity) / gravity + loss
     growth = share * speed * (2.0 * speed - entering.velocity) / gravity + loss_growth
     correction = (needed - fall) / growth
@@ -121,33 +159,4 @@ fn Stream.speed_without_a_pond(
   }
 
   speed
-}
-
-// Returns the head that friction takes from it, and how fast that grows with its speed's logarithm.
-fn Stream.loss(self, width: F64, friction: F64) -> (F64, F64) {
-  radius = width * @depth / (width + 2.0 * @depth)
-  loss = friction * @speed * @speed / (radius * radius.cbrt())
-  (loss, loss * (2.0 + 4.0 / 3.0 * radius / @depth))
-}
-
-// Returns what the stream becomes in a channel where it has `energy`, less what friction takes on
-// the way, or none if that can't keep it fast. `friction` is the distance times Manning's n
-// squared.
-//
-// This is Newton's method. The energy that fast water needs is convex in its speed, so after the
-// first try it closes in from above, and only ends up slow if there's no answer.
-pub fn Stream.carried(self, energy: F64, width: F64, friction: F64) -> Stream? {
-  var speed = if is_fast(@flow, @speed, width) { @speed } else { (2.0 * gravity * energy).sqrt() }
-  for _ in 0..50 {
-    if not is_fast(@flow, speed, width) { return none }
-
-    guess = Stream(@flow, speed, width)
-    (loss, loss_growth) = guess.loss(width, friction)
-    growth = speed * speed / gravity - guess.depth + loss_growth
-    correction = (guess.energy() + loss - energy) / growth
-    speed -= correction * speed
-    if correction.abs() < 1e-4 { break }
-  }
-
-  if is_fast(@flow, speed, width) { Stream(@flow, speed, width) } else { none }
 }
