@@ -1,9 +1,9 @@
 // Steps the water in a canal forward, a second at a time.
-part simulation_rules
+part fast_water, simulation_rules
 
 import ./approach { Approach, Tailwater, approach }
 import ./channel { Motion, Side, next_motion }
-import ./crossing { Flows }
+import ./crossing { Crossing, Flows }
 import ./gate { Gate, gravity }
 import ./grid { Grid, Section, boards_stand_on_the_sill, max_capacity }
 import ./ledger { Ledger, Milliliters, max_water, milliliters_per_cubic_meter }
@@ -255,6 +255,7 @@ fn Simulation.cross_open_faces(edit self, micros: Micros) {
   }
 }
 
+// Goes down the canal in order, so that each gate knows of any fast water that comes to it.
 fn Simulation.cross_gates(edit self, micros: Micros) {
   proved require @has_room_for(micros)
   claim @gained_at_most(old @ledger, micros)
@@ -271,66 +272,19 @@ fn Simulation.cross_gates(edit self, micros: Micros) {
     invariant every done in 0..face { @will_run_downhill(done, micros) }
 
     match @grid.faces[face] {
-      :open(section) => if stream is not none or may_begin(section, @motions[face]) {
-        leg = Leg {
-          section,
-          motion: @motions[face],
-          above: @grid.cells[face - 1],
-          below: @grid.cells[face],
-          volume_above: @ledger.stored[face - 1],
-        }
-
-        stream = if @is_head_of_a_chute(face, section) {
-          leg.follow_into_chute(stream, @motions[face - 1])
-        } else {
-          leg.follow(stream)
-        }
-      }
+      :open(section) => stream = @follow_stream(face, section, stream)
       :sluice(gate, _) | :weir(gate) => {
-        stream = @cross_gate(face, gate, @approach(face, gate, stream), micros)
+        arriving = @approach(face, gate, stream)
+        @cross_gate(face, gate, arriving, micros)
+        stream = if arriving is some(fast) { @run_on(face, gate, fast, micros) } else { none }
       }
     }
   }
 }
 
-// The bed can only steepen at a reach's first two faces, since the first spans half of its first
-// cell.
-fn Simulation.is_head_of_a_chute(self, face: Size, section: Section) -> Bool {
-  proved require face < @grid.cells.size
-
-  section.may_be_steep and (face < 2 or @grid.cells[face - 2].reach != @grid.cells[face].reach)
-}
-
-fn Simulation.approach(self, face: Size, gate: Gate, stream: Stream?) -> Approach? {
-  proved require face < @grid.faces.size
-  claim if face == 0 { result is none }
-
-  if face == 0 { return none }
-  approach(try stream, @grid.cells[face - 1], gate, @tailwater(face))
-}
-
-// Returns the water below a gate, or none at the tail.
-fn Simulation.tailwater(self, face: Size) -> Tailwater? {
-  second = try @grid.cells.get(face + 1)
-  Tailwater {
-    cell: @grid.cells[face],
-    inflow: @motions[face].flow,
-    outflow: @motions[face + 1].flow,
-    depth: second.depth(@ledger.stored[face + 1]),
-  }
-}
-
-// A gate passes what its law says, or more where fast water runs on. So do its boards, but never
-// more. Returns the stream in the cell
-// below. That goes on under water that's backing the gate up, so that a pond there can drain first.
-fn Simulation.cross_gate(
-  edit self,
-  face: Size,
-  gate: Gate,
-  arriving: Approach?,
-  micros: Micros,
-) -> Stream? {
-  proved require if face == 0 { arriving is none }
+// Moves one step's water through a gate and over any boards. The gate passes what its law says, or
+// more where fast water runs on. The boards always go by the law.
+fn Simulation.cross_gate(edit self, face: Size, gate: Gate, arriving: Approach?, micros: Micros) {
   proved require face < @grid.faces.size, if face == 0 { @has_room_for(micros) }
   proved require @grid.faces[face] is :sluice(own, _) | :weir(own) and identical(own, gate)
   claim @gained_at_most(old @ledger, if face == 0 { micros } else { 0 })
@@ -357,7 +311,6 @@ fn Simulation.cross_gate(
   boards = @grid.faces[face].boards()
   crossing = volume_passed(gate, boards, arriving, above, below, micros)
   wanted = crossing.total()
-  is_clear = arriving is not none and is_left_clear(gate, above, below, wanted, micros)
 
   // The water stays over the sill, so there's enough for all that's wanted.
   proof boards_stand_on_the_sill(@grid.faces[face], @grid.cells[min(face, @grid.cells.size - 1)])
@@ -370,23 +323,18 @@ fn Simulation.cross_gate(
 
   moved = @ledger.cross(face, wanted)
   prove moved == wanted
+  @record_crossing(face, crossing, micros)
+}
+
+// Keeps the flows that a gate's reading shows, and the motion that it gives the water beside it.
+fn Simulation.record_crossing(edit self, face: Size, crossing: Crossing, micros: Micros) {
+  proved require face < @grid.faces.size
+
   flows = crossing.flows(micros)
   @gate_flows[face] = flows
   flow = flows.total()
   spread = @grid.faces[face].spread(flows)
   @motions[face] = Motion { velocity: @exit_velocity(face, flow, micros), flow, spread }
-
-  fast = try arriving
-  onward = try fast.onward
-  if not is_clear { return none }
-
-  // It leaves no faster than it really came, so a pond gains nothing, and pays for any step up.
-  velocity = min(@motions[face - 1].velocity, onward.speed)
-  if moved > 0 and fast.stays_fast and velocity > @motions[face].velocity {
-    @motions[face] = Motion { velocity, flow }
-  }
-
-  onward
 }
 
 // Returns how fast a gate's flow enters the cell that receives it. The jet spends itself close to
