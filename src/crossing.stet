@@ -29,15 +29,15 @@ pub fn Crossing.flows(self, micros: Micros) -> Flows {
 
 pub fn Flows.total(self) -> F64 { @under + @over }
 
-// What each would pass from one side to the other, if their levels held.
-pub data Call { under: Passed, over: Passed }
+// The milliliters that a gate and its boards would each pass in a step, if their levels held.
+pub data WantedVolumes { under: Passed, over: Passed }
 
-pub fn Call.total(self) -> Demand { @under + @over }
+pub fn WantedVolumes.total(self) -> Demand { @under + @over }
 
-// Whether gate and boards each pass what `now` calls for, where `now` is for the levels that they
-// leave. If one more milliliter would be too much, they may fall short, though neither by more than
-// that milliliter would change its own call, to `next`.
-pub spec fn Crossing.answers(self, now: Call, next: Call) -> Bool {
+// Whether gate and boards each pass what's wanted `now`, at the levels that they leave. `next` is
+// what would be wanted after one more milliliter. If that milliliter would be too much, they may
+// fall short, though each still passes at least its part of `next`.
+pub spec fn Crossing.supplies(self, now: WantedVolumes, next: WantedVolumes) -> Bool {
   min(now.under, next.under) <= @under <= now.under
     and min(now.over, next.over) <= @over <= now.over
     and (@total() == now.total() or next.total() <= @total())
@@ -46,9 +46,9 @@ pub spec fn Crossing.answers(self, now: Call, next: Call) -> Bool {
 // A level moves by whole milliliters, so the levels that `moved` leaves may call for more than it.
 // The boards give up no more than their own part of that, and nor does the gate, so wide boards
 // that are barely flowing don't short a small gate.
-pub fn divide(moved: Demand, now: Call, next: Call) -> Crossing {
+pub fn divide(moved: Demand, now: WantedVolumes, next: WantedVolumes) -> Crossing {
   proved require next.total() <= moved < now.total()
-  claim result.total() == moved and result.answers(now, next)
+  claim result.total() == moved and result.supplies(now, next)
 
   over = max(moved - now.under, min(now.over, next.over))
   Crossing { under: moved - over, over }

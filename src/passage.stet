@@ -5,7 +5,7 @@
 // flow changes without limit as the levels meet.
 import ./approach { Approach }
 import ./balance { Demand, balance_point, max_demand }
-import ./crossing { Call, Crossing, divide }
+import ./crossing { WantedVolumes, Crossing, divide }
 import ./gate { Gate }
 import ./grid { Cell, Farms }
 import ./ledger { max_water }
@@ -28,7 +28,7 @@ pub fn Pool.final_level(self, gained: Gain, micros: Micros) -> F64 {
 }
 
 // Returns what the law passes under a gate, and over the weir that any boards make beside it.
-pub fn volume_through(
+pub fn crossing_by_law(
   gate: Gate,
   boards: Gate?,
   above: Pool,
@@ -45,20 +45,20 @@ pub fn volume_through(
 
   // Each passes what the final levels call for, to the milliliter.
   claim if above.final_level(0, micros) > below.final_level(0, micros) {
-    is_called_for(gate, boards, above, below, result, micros)
+    follows_the_law(gate, boards, above, below, result, micros)
   } else {
-    is_called_for(gate, boards, below, above, result.reversed(), micros)
+    follows_the_law(gate, boards, below, above, result.reversed(), micros)
   }
 
   claim result.under.abs() <= max_flow * micros
 
   (upstream, downstream) = (above.final_level(0, micros), below.final_level(0, micros))
   if upstream > downstream {
-    first = call_at(gate, boards, upstream, downstream, micros)
-    volume_downhill(gate, boards, above, below, first, micros)
+    first = wanted_at(gate, boards, upstream, downstream, micros)
+    downhill_crossing_by_law(gate, boards, above, below, first, micros)
   } else {
-    first = call_at(gate, boards, downstream, upstream, micros)
-    volume_downhill(gate, boards, below, above, first, micros).reversed()
+    first = wanted_at(gate, boards, downstream, upstream, micros)
+    downhill_crossing_by_law(gate, boards, below, above, first, micros).reversed()
   }
 }
 
@@ -85,7 +85,7 @@ pub spec fn ends_downhill(
 
 // Whether the levels that `moved` leaves call for just that much, or else call for more, when one
 // more milliliter would be too much.
-spec fn is_called_for(
+spec fn follows_the_law(
   gate: Gate,
   boards: Gate?,
   high: Pool,
@@ -94,23 +94,23 @@ spec fn is_called_for(
   micros: Micros,
 ) -> Bool {
   moved.total() >= 0
-    and moved.answers(
-      call_after(gate, boards, high, low, moved.total(), micros),
-      call_after(gate, boards, high, low, moved.total() + 1, micros),
+    and moved.supplies(
+      wanted_by_law(gate, boards, high, low, moved.total(), micros),
+      wanted_by_law(gate, boards, high, low, moved.total() + 1, micros),
     )
 }
 
 // `first` is what they would pass with nothing moved.
-fn volume_downhill(
+fn downhill_crossing_by_law(
   gate: Gate,
   boards: Gate?,
   high: Pool,
   low: Pool,
-  first: Call,
+  first: WantedVolumes,
   micros: Micros,
 ) -> Crossing {
-  proved require first == call_after(gate, boards, high, low, 0, micros)
-  claim is_called_for(gate, boards, high, low, result, micros)
+  proved require first == wanted_by_law(gate, boards, high, low, 0, micros)
+  claim follows_the_law(gate, boards, high, low, result, micros)
   claim if first.total() == 0 { result.total() == 0 }
 
   // Most gates have no boards, and their search is quicker if it doesn't ask.
@@ -130,45 +130,61 @@ fn volume_downhill(
   balance(
     first,
     has_boards: true,
-    call: moved => call_after(gate, boards, high, low, moved, micros),
+    wanted: moved => wanted_by_law(gate, boards, high, low, moved, micros),
   )
 }
 
 // Solves for gate and boards at once, since each draws down the level that the other goes by.
-fn balance(first: Call, has_boards: Bool, call: fn(Demand) -> Call) -> Crossing {
-  moved = balance_point(first.total(), amount => call(amount).total())
+fn balance(
+  first: WantedVolumes,
+  has_boards: Bool,
+  wanted: fn(Demand) -> WantedVolumes,
+) -> Crossing {
+  moved = balance_point(first.total(), amount => wanted(amount).total())
   if not has_boards { return Crossing { under: moved } }
 
-  now = call(moved)
+  now = wanted(moved)
   if now.total() == moved { return Crossing { under: now.under, over: now.over } }
-  divide(moved, now, call(moved + 1))
+  divide(moved, now, wanted(moved + 1))
 }
 
 // Returns what the step's final levels call for, if `moved` milliliters go through.
-fn call_after(
+fn wanted_by_law(
   gate: Gate,
   boards: Gate?,
   giver: Pool,
   taker: Pool,
   moved: Demand,
   micros: Micros,
-) -> Call {
-  call_at(gate, boards, giver.final_level(-moved, micros), taker.final_level(moved, micros), micros)
+) -> WantedVolumes {
+  wanted_at(
+    gate,
+    boards,
+    giver.final_level(-moved, micros),
+    taker.final_level(moved, micros),
+    micros,
+  )
 }
 
-fn call_at(gate: Gate, boards: Gate?, from_level: F64, to_level: F64, micros: Micros) -> Call {
-  Call {
+fn wanted_at(
+  gate: Gate,
+  boards: Gate?,
+  from_level: F64,
+  to_level: F64,
+  micros: Micros,
+) -> WantedVolumes {
+  WantedVolumes {
     under: gate.volume(from_level, to_level, micros),
-    over: volume_over(boards, from_level, to_level, micros),
+    over: volume_over_boards(boards, from_level, to_level, micros),
   }
 }
 
-fn volume_over(boards: Gate?, from_level: F64, to_level: F64, micros: Micros) -> Passed {
+fn volume_over_boards(boards: Gate?, from_level: F64, to_level: F64, micros: Micros) -> Passed {
   if boards is some(weir) { weir.volume(from_level, to_level, micros) } else { 0 }
 }
 
 // Returns what passes, counting any fast water that comes to the gate.
-pub fn volume_passed(
+pub fn crossing_with_fast_water(
   gate: Gate,
   boards: Gate?,
   fast: Approach?,
@@ -178,28 +194,28 @@ pub fn volume_passed(
 ) -> Crossing {
   // It only passes more than the law where fast water runs on, downhill and clear of the lip. The
   // boards go by the levels even then.
-  spec lawful = volume_through(gate, boards, above, below, micros)
+  spec lawful = crossing_by_law(gate, boards, above, below, micros)
   claim result == lawful
     or (fast is some(approach)
       and max(0, lawful.total()) < result.total()
       and is_left_clear(gate, above, below, result.total(), micros)
-      and result.answers(
-        running_after(gate, boards, approach, above, below, result.total(), micros),
-        running_after(gate, boards, approach, above, below, result.total() + 1, micros),
+      and result.supplies(
+        wanted_with_fast_water(gate, boards, approach, above, below, result.total(), micros),
+        wanted_with_fast_water(gate, boards, approach, above, below, result.total() + 1, micros),
       ))
   claim ends_downhill(gate, boards, above, below, result, micros)
   claim if gate.opening <= 0.0 { result.under == 0 }
   claim result.under.abs() <= max_flow * micros
 
-  by_law = volume_through(gate, boards, above, below, micros)
+  by_law = crossing_by_law(gate, boards, above, below, micros)
   approach = fast else return by_law
 
   // The lip is judged afterward, since the water may only touch it until this step's share has
   // left.
   running = balance(
-    running_after(gate, boards, approach, above, below, 0, micros),
+    wanted_with_fast_water(gate, boards, approach, above, below, 0, micros),
     boards is not none,
-    moved => running_after(gate, boards, approach, above, below, moved, micros),
+    moved => wanted_with_fast_water(gate, boards, approach, above, below, moved, micros),
   )
 
   runs_on = running.total() > max(0, by_law.total())
@@ -209,7 +225,7 @@ pub fn volume_passed(
 
 // Returns what would run on, and go over the boards, at the step's final levels, if `moved`
 // milliliters go through.
-fn running_after(
+fn wanted_with_fast_water(
   gate: Gate,
   boards: Gate?,
   approach: Approach,
@@ -217,11 +233,11 @@ fn running_after(
   below: Pool,
   moved: Demand,
   micros: Micros,
-) -> Call {
+) -> WantedVolumes {
   (upstream, downstream) = (above.final_level(-moved, micros), below.final_level(moved, micros))
-  Call {
+  WantedVolumes {
     under: approach.volume(gate, upstream, downstream, micros),
-    over: volume_over(boards, upstream, downstream, micros),
+    over: volume_over_boards(boards, upstream, downstream, micros),
   }
 }
 

@@ -5,14 +5,14 @@ fn tank(liters: Int) -> Pool { :cell(square_meter(), liters * 1000, Farms([], []
 
 test "between fixed levels, a gate passes what its law says" {
   gate = Gate { width: 1.0, sill: 0.0, opening: 0.3 }
-  moved = volume_through(gate, none, :fixed(2.0), :fixed(1.5), 500_000).total()
+  moved = crossing_by_law(gate, none, :fixed(2.0), :fixed(1.5), 500_000).total()
   expect F64(moved).is_near(gate.flow(2.0, 1.5) * 0.5e6, 1.0)
-  expect volume_through(gate, none, :fixed(1.5), :fixed(2.0), 500_000).total() == -moved
+  expect crossing_by_law(gate, none, :fixed(1.5), :fixed(2.0), 500_000).total() == -moved
 }
 
 test "a huge gate levels two small pools, and goes no further" {
   gate = Gate { width: 200.0, sill: 0.0, opening: 5.0 }
-  expect volume_through(gate, none, tank(1000), tank(0), 1_000_000).total() is 499_000..=500_000
+  expect crossing_by_law(gate, none, tank(1000), tank(0), 1_000_000).total() is 499_000..=500_000
 }
 
 type Liters = Int where 0 <= it <= 2500
@@ -34,16 +34,16 @@ test "the search agrees with plain bisection" (
     if flow * 1e6 >= F64(more) { expected = more }
   }
 
-  expect (volume_through(gate, none, above, below, 1_000_000).total() - expected).abs() <= 1
+  expect (crossing_by_law(gate, none, above, below, 1_000_000).total() - expected).abs() <= 1
 }
 
 test "between fixed levels, a gate and its boards each pass what they would alone" {
   (gate, boards) =
     (Gate { width: 1.0, sill: 0.0, opening: each(0.0, 0.3) }, weir(3.0, each(1.0, 2.5)))
-  moved = volume_through(gate, boards, :fixed(2.0), :fixed(1.5), 500_000)
+  moved = crossing_by_law(gate, boards, :fixed(2.0), :fixed(1.5), 500_000)
   expect F64(moved.under).is_near(gate.flow(2.0, 1.5) * 0.5e6, 1.0)
   expect F64(moved.over).is_near(boards.flow(2.0, 1.5) * 0.5e6, 1.0)
-  expect volume_through(gate, boards, :fixed(1.5), :fixed(2.0), 500_000) == moved.reversed()
+  expect crossing_by_law(gate, boards, :fixed(1.5), :fixed(2.0), 500_000) == moved.reversed()
 }
 
 test "between small pools, each passes what the levels that they leave call for" (
@@ -55,7 +55,7 @@ test "between small pools, each passes what the levels that they leave call for"
 ) {
   gate = Gate { width: 0.2, sill: 0.0, opening: F64(opening) / 100.0 }
   boards = weir(F64(width + 1) / 10.0, F64(top) / 100.0)
-  moved = volume_through(gate, boards, tank(upper), tank(lower), 1_000_000)
+  moved = crossing_by_law(gate, boards, tank(upper), tank(lower), 1_000_000)
   above = tank(upper).final_level(-moved.total(), 1_000_000)
   below = tank(lower).final_level(moved.total(), 1_000_000)
 

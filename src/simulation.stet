@@ -7,7 +7,7 @@ import ./crossing { Crossing, Flows }
 import ./gate { Gate, gravity }
 import ./grid { Grid, Section, boards_stand_on_the_sill, max_capacity }
 import ./ledger { Ledger, Milliliters, max_water, milliliters_per_cubic_meter }
-import ./passage { Pool, is_left_clear, volume_passed }
+import ./passage { Pool, is_left_clear, crossing_with_fast_water }
 import ./plan { BadPlan, Plan, max_cells }
 import ./sharing { Sharing, farms_draw_downhill, shares_so_far, volume_left }
 import ./stream { Leg, Stream, may_begin }
@@ -291,7 +291,9 @@ fn Simulation.cross_gate(edit self, face: Size, gate: Gate, arriving: Approach?,
   claim if face > 0 or gate.opening <= 0.0 { @ledger.supplied == old @ledger.supplied }
   claim if gate.opening <= 0.0 { @gate_flows[face].under == 0.0 }
   claim before Ledger.cross(_, _, amount) {
-    if gate.opening <= 0.0 { last volume_passed returned parts and amount == parts.over }
+    if gate.opening <= 0.0 {
+      last crossing_with_fast_water returned parts and amount == parts.over
+    }
   }
 
   claim @will_run_downhill(face, micros)
@@ -309,7 +311,7 @@ fn Simulation.cross_gate(edit self, face: Size, gate: Gate, arriving: Approach?,
 
   (above, below) = (@pool_above(face), @pool_below(face))
   boards = @grid.faces[face].boards()
-  crossing = volume_passed(gate, boards, arriving, above, below, micros)
+  crossing = crossing_with_fast_water(gate, boards, arriving, above, below, micros)
   wanted = crossing.total()
 
   // The water stays over the sill, so there's enough for all that's wanted.
