@@ -8,7 +8,7 @@ part of simulation
 fn Simulation.follow_stream(self, face: Size, section: Section, stream: Stream?) -> Stream? {
   proved require 0 < face < @grid.cells.size
 
-  if stream is none and not may_begin(section, @motions[face]) { return none }
+  if not may_begin(section, @motions[face]) and stream is none { return none }
 
   leg = Leg {
     section,

@@ -3,6 +3,8 @@
 // The gate's law is applied to the levels at the end of the step, once the farms on either side
 // have drawn. Applied to those at the start, it would overshoot and rattle, since a drowned gate's
 // flow changes without limit as the levels meet.
+part passage_rules
+
 import ./approach { Approach }
 import ./balance { Demand, balance_point, max_demand }
 import ./crossing { WantedVolumes, Crossing, divide }
@@ -54,133 +56,27 @@ pub fn crossing_by_law(
 
   (upstream, downstream) = (above.final_level(0, micros), below.final_level(0, micros))
   if upstream > downstream {
-    first = wanted_at(gate, boards, upstream, downstream, micros)
-    downhill_crossing_by_law(gate, boards, above, below, first, micros)
+    downhill_crossing_by_law(gate, boards, above, below, (upstream, downstream), micros)
   } else {
-    first = wanted_at(gate, boards, downstream, upstream, micros)
-    downhill_crossing_by_law(gate, boards, below, above, first, micros).reversed()
+    downhill_crossing_by_law(gate, boards, below, above, (downstream, upstream), micros).reversed()
   }
 }
 
-// Whether gate and boards run the same way, and each goes with the levels that the step ends with.
-pub spec fn ends_downhill(
-  gate: Gate,
-  boards: Gate?,
-  above: Pool,
-  below: Pool,
-  moved: Crossing,
-  micros: Micros,
-) -> Bool {
-  upstream = above.final_level(-moved.total(), micros)
-  downstream = below.final_level(moved.total(), micros)
-  (if moved.under > 0 { gate.runs_downhill(upstream, downstream) })
-    and (if moved.under < 0 { gate.runs_downhill(downstream, upstream) })
-    and (if moved.over > 0 {
-      boards is some(weir) and weir.runs_downhill(upstream, downstream)
-    })
-    and (if moved.over < 0 {
-      boards is some(weir) and weir.runs_downhill(downstream, upstream)
-    })
-}
-
-// Whether the levels that `moved` leaves call for just that much, or else call for more, when one
-// more milliliter would be too much.
-spec fn follows_the_law(
-  gate: Gate,
-  boards: Gate?,
-  high: Pool,
-  low: Pool,
-  moved: Crossing,
-  micros: Micros,
-) -> Bool {
-  moved.total() >= 0
-    and moved.supplies(
-      wanted_by_law(gate, boards, high, low, moved.total(), micros),
-      wanted_by_law(gate, boards, high, low, moved.total() + 1, micros),
-    )
-}
-
-// `first` is what they would pass with nothing moved.
+// Returns what the law passes from the higher pool to the lower, which are at `levels` if none
+// does.
 fn downhill_crossing_by_law(
   gate: Gate,
   boards: Gate?,
   high: Pool,
   low: Pool,
-  first: WantedVolumes,
+  levels: (F64, F64),
   micros: Micros,
 ) -> Crossing {
-  proved require first == wanted_by_law(gate, boards, high, low, 0, micros)
+  proved require identical(levels, (high.final_level(0, micros), low.final_level(0, micros)))
   claim follows_the_law(gate, boards, high, low, result, micros)
-  claim if first.total() == 0 { result.total() == 0 }
+  claim if wanted_by_law(gate, boards, high, low, 0, micros).total() == 0 { result.total() == 0 }
 
-  // Most gates have no boards, and their search is quicker if it doesn't ask.
-  if boards is none {
-    under = balance_point(
-      first.under,
-      moved => gate.volume(
-        high.final_level(-moved, micros),
-        low.final_level(moved, micros),
-        micros,
-      ),
-    )
-
-    return Crossing { under }
-  }
-
-  balance(
-    first,
-    has_boards: true,
-    wanted: moved => wanted_by_law(gate, boards, high, low, moved, micros),
-  )
-}
-
-// Solves for gate and boards at once, since each draws down the level that the other goes by.
-fn balance(
-  first: WantedVolumes,
-  has_boards: Bool,
-  wanted: fn(Demand) -> WantedVolumes,
-) -> Crossing {
-  moved = balance_point(first.total(), amount => wanted(amount).total())
-  if not has_boards { return Crossing { under: moved } }
-
-  now = wanted(moved)
-  if now.total() == moved { return Crossing { under: now.under, over: now.over } }
-  divide(moved, now, wanted(moved + 1))
-}
-
-// Returns what the step's final levels call for, if `moved` milliliters go through.
-fn wanted_by_law(
-  gate: Gate,
-  boards: Gate?,
-  giver: Pool,
-  taker: Pool,
-  moved: Demand,
-  micros: Micros,
-) -> WantedVolumes {
-  wanted_at(
-    gate,
-    boards,
-    giver.final_level(-moved, micros),
-    taker.final_level(moved, micros),
-    micros,
-  )
-}
-
-fn wanted_at(
-  gate: Gate,
-  boards: Gate?,
-  from_level: F64,
-  to_level: F64,
-  micros: Micros,
-) -> WantedVolumes {
-  WantedVolumes {
-    under: gate.volume(from_level, to_level, micros),
-    over: volume_over_boards(boards, from_level, to_level, micros),
-  }
-}
-
-fn volume_over_boards(boards: Gate?, from_level: F64, to_level: F64, micros: Micros) -> Passed {
-  if boards is some(weir) { weir.volume(from_level, to_level, micros) } else { 0 }
+  balance(boards, high, low, levels, micros, (from, to) => gate.volume(from, to, micros))
 }
 
 // Returns what passes, counting any fast water that comes to the gate.
@@ -210,38 +106,66 @@ pub fn crossing_with_fast_water(
   by_law = crossing_by_law(gate, boards, above, below, micros)
   approach = fast else return by_law
 
-  // The lip is judged afterward, since the water may only touch it until this step's share has
-  // left.
+  levels = (above.final_level(0, micros), below.final_level(0, micros))
   running = balance(
-    wanted_with_fast_water(gate, boards, approach, above, below, 0, micros),
-    boards is not none,
-    moved => wanted_with_fast_water(gate, boards, approach, above, below, moved, micros),
+    boards,
+    above,
+    below,
+    levels,
+    micros,
+    (from, to) => approach.volume(gate, from, to, micros),
   )
 
+  // The lip is judged last, since the water may only touch it until this step's share has left.
   runs_on = running.total() > max(0, by_law.total())
     and is_left_clear(gate, above, below, running.total(), micros)
   if runs_on { running } else { by_law }
 }
 
-// Returns what would run on, and go over the boards, at the step's final levels, if `moved`
-// milliliters go through.
-fn wanted_with_fast_water(
-  gate: Gate,
-  boards: Gate?,
-  approach: Approach,
-  above: Pool,
-  below: Pool,
-  moved: Demand,
-  micros: Micros,
-) -> WantedVolumes {
-  (upstream, downstream) = (above.final_level(-moved, micros), below.final_level(moved, micros))
-  WantedVolumes {
-    under: approach.volume(gate, upstream, downstream, micros),
-    over: volume_over_boards(boards, upstream, downstream, micros),
-  }
-}
-
 // Whether a gate ends the step clear of the water, if `moved` milliliters go through.
 pub fn is_left_clear(gate: Gate, above: Pool, below: Pool, moved: Gain, micros: Micros) -> Bool {
   gate.regime(above.final_level(-moved, micros), below.final_level(moved, micros)) is :clear
+}
+
+// Solves for gate and boards at once, since each draws down the level that the other goes by.
+// `levels` are the pools' if nothing moves, and `under` gives the gate's volume between two levels.
+fn balance(
+  boards: Gate?,
+  giver: Pool,
+  taker: Pool,
+  levels: (F64, F64),
+  micros: Micros,
+  under: fn(F64, F64) -> Passed,
+) -> Crossing {
+  first_under = under(levels.0, levels.1)
+
+  // Most gates have no boards, and their search is quicker if it doesn't ask.
+  weir = boards else return Crossing {
+    under: balance_point(
+      first_under,
+      amount => under(giver.final_level(-amount, micros), taker.final_level(amount, micros)),
+    ),
+  }
+
+  moved = balance_point(
+    first_under + weir.volume(levels.0, levels.1, micros),
+    amount => wanted_after(amount, weir, giver, taker, micros, under).total(),
+  )
+
+  now = wanted_after(moved, weir, giver, taker, micros, under)
+  if now.total() == moved { return Crossing { under: now.under, over: now.over } }
+  divide(moved, now, wanted_after(moved + 1, weir, giver, taker, micros, under))
+}
+
+// Returns what a gate and its boards want at the step's final levels, if `moved` milliliters pass.
+fn wanted_after(
+  moved: Demand,
+  weir: Gate,
+  giver: Pool,
+  taker: Pool,
+  micros: Micros,
+  under: fn(F64, F64) -> Passed,
+) -> WantedVolumes {
+  (from, to) = (giver.final_level(-moved, micros), taker.final_level(moved, micros))
+  WantedVolumes { under: under(from, to), over: weir.volume(from, to, micros) }
 }
