@@ -8,8 +8,8 @@
 must not panic
 must terminate
 
+import ./src/face { weir_beside }
 import ./src/gate { BoardsState, Gate, Regime, weir }
-import ./src/grid { weir_beside }
 import ./src/ledger { Ledger, max_water, total }
 import ./src/plan { BadPlan, Boards, Plan, max_height }
 import ./src/simulation { Simulation }

@@ -1,6 +1,6 @@
 // Judges whether fast water runs on through a gate or over a weir, and how much of it does.
+import ./cell { Cell }
 import ./gate { Gate, gravity }
-import ./grid { Cell }
 import ./stream { Course, Stream }
 import ./units { Micros, Passed, max_flow }
 

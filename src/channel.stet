@@ -2,8 +2,9 @@
 // 2003). Each face has a velocity, which belongs to the water between the middles of its two cells.
 // Gravity acts on the slope of the surface, so a level pool stays still on any bed, and momentum is
 // carried along with the water, so a bore travels at the right speed.
+import ./cell { Width }
+import ./face { Section }
 import ./gate { gravity }
-import ./grid { Section, Width }
 
 // A film that's thinner than this, in meters, stays where it is.
 const film_depth = 1e-4

@@ -1,128 +1,10 @@
 // Divides a plan into cells, which hold water, and the faces between them, which pass it. Face n
-// lies just upstream of cell n. Each cell has a level bed, at the height of the canal's at its
-// middle.
-import ./balance { Demand }
-import ./crossing { Flows }
-import ./gate { Gate, Regime, gravity, weir }
-import ./ledger { Milliliters, milliliters_per_cubic_meter }
+// lies just upstream of cell n.
+import ./cell { Cell, Elevation, Length, capacity_is_close, rounding_keeps_order, to_milliliters }
+import ./face { Face, Section, fits_between, weir_below }
+import ./farms { Farms, Outlet }
+import ./gate { Gate, gravity, weir }
 import ./plan { BadPlan, Boards, Offtake, Plan, Reach, Sluice, max_cells, max_offtakes }
-import ./units { Passed, conversion_is_bounded }
-
-// These ranges follow from those of a plan, with room for rounding.
-pub type Elevation = F64 where -2e7 <= it <= 2e7
-pub type Length = F64 where 0.49 <= it <= 101.0
-pub type Width = F64 where 0.1 <= it <= 200.0
-pub const max_capacity = 410_000_000_000
-
-pub data Cell {
-  reach: Size,
-  // From the headgate to the cell's middle.
-  distance: F64,
-  length: Length,
-  width: Width,
-  bed: Elevation,
-  bank_height: F64 where 0.1 <= it <= 20.0,
-  roughness: F64 where 0.001 <= it <= 0.2,
-  // What it holds when it's full to its banks.
-  capacity: Milliliters,
-  start_volume: Milliliters,
-}
-  where start_volume <= capacity <= max_capacity
-    and (F64(capacity) / (length * width * milliliters_per_cubic_meter) - bank_height).abs() <= 2e-5
-
-// The channel where two cells meet with nothing between them.
-pub data Section {
-  width: Width,
-  // The higher of the two beds.
-  bed: Elevation,
-  // The distance between the cells' middles.
-  span: F64 where 0.4 <= it <= 110.0,
-  roughness: F64 where 0.0009 <= it <= 0.22,
-  // Whether the bed falls enough that some flow would run fast down it.
-  may_be_steep: Bool = false,
-}
-
-pub type Face = open(Section) | sluice(Gate, Boards?) | weir(Gate)
-
-// Returns the weir that boards make beside a gate.
-pub fn weir_beside(gate: Gate, boards: Boards) -> Gate {
-  weir(boards.width, gate.sill + boards.height)
-}
-
-// Returns the weir that ends a canal.
-fn weir_below(last: Cell, height: F64) -> Gate { weir(last.width, last.bed + height) }
-
-// Returns the weir that the face's boards make, if it has any.
-pub fn Face.boards(self) -> Gate? {
-  :sluice(gate, some(boards)) = self else return none
-  weir_beside(gate, boards)
-}
-
-// Returns the width that a sluice spreads its water over, or 0 at any other face. With boards, it's
-// the one width that gives the water the momentum of its two parts. That's at most their sum, and
-// it doesn't jump when the boards begin to flow.
-pub fn Face.spread(self, flows: Flows) -> F64 {
-  :sluice(gate, beside) = self else return 0.0
-  boards = beside else return gate.width
-  if flows.over == 0.0 { return gate.width }
-
-  flows.total().powi(2) / (flows.under.powi(2) / gate.width + flows.over.powi(2) / boards.width)
-}
-
-// Whether the face's floor is at or above a cell's bed.
-pub spec fn Face.stands_on(self, cell: Cell) -> Bool {
-  match self {
-    :open(section) => section.bed >= cell.bed
-    :sluice(gate, boards) => gate.sill >= cell.bed and if boards is some(own) { own.height >= 0.0 }
-    :weir(gate) => gate.sill >= cell.bed
-  }
-}
-
-// Whether a flow across the face goes with the levels on its two sides. In open channel, momentum
-// can carry water uphill.
-pub spec fn Face.runs_downhill(self, flow: F64, above: F64, below: F64) -> Bool {
-  match self {
-    :open(_) => true
-    :sluice(gate, _) | :weir(gate) => gate.allows(flow, above, below)
-  }
-}
-
-// Whether a sluice's flow is what goes under its gate plus what goes over any boards, and both of
-// those go with the levels too.
-pub spec fn Face.divides(self, flow: F64, parts: Flows, above: F64, below: F64) -> Bool {
-  if self is :sluice(gate, boards) {
-    flow == parts.under + parts.over
-      and gate.allows(parts.under, above, below)
-      and gate.allows(parts.over, above, below)
-      and if boards is none { parts.over == 0.0 and flow == parts.under }
-  }
-}
-
-// Whether what goes over any boards comes from above their top.
-pub spec fn Face.is_topped_by(self, parts: Flows, above: F64, below: F64) -> Bool {
-  if @boards() is some(crest) { crest.allows(parts.over, above, below) }
-}
-
-pub proof fn boards_stand_on_the_sill(face: Face, cell: Cell) {
-  require face.stands_on(cell)
-
-  claim if face is :sluice(gate, _) and face.boards() is some(crest) { crest.sill >= gate.sill }
-}
-
-// Whether a cell can lie between two faces. It can't have a gate at both ends.
-pub spec fn Cell.fits_between(self, upper: Face, lower: Face) -> Bool {
-  upper.stands_on(self) and lower.stands_on(self) and (upper is :open(_) or lower is :open(_))
-}
-
-// An offtake, in its place on the grid.
-pub data Outlet { cell: Size, gate: Gate, ditch_level: F64 }
-
-// `level` is the canal's. A ditch gives nothing back, so where a sluice would flow freely the other
-// way, an offtake is just covered.
-pub fn Outlet.regime(self, level: F64) -> Regime {
-  regime = @gate.regime(level, @ditch_level)
-  if regime is :free and not level > @ditch_level { :drowned } else { regime }
-}
 
 pub type Grid {
   // The plan's level for the bed at the headgate, and how far the source stands above that.
@@ -144,7 +26,7 @@ pub type Grid {
     @faces[@cells.size],
     :weir(weir_below(@cells[@cells.size - 1], @tail_weir_height)),
   )
-  claim every index, cell in @cells { cell.fits_between(@faces[index], @faces[index + 1]) }
+  claim every index, cell in @cells { fits_between(cell, @faces[index], @faces[index + 1]) }
   claim are_heads(@heads, @cells.size) and @heads.first() == 0
   claim @outlets.size <= max_offtakes and every outlet in @outlets { outlet.is_in(@cells) }
   claim @outlets_by_cell.size == @cells.size and are_grouped(@outlets, @outlets_by_cell)
@@ -153,10 +35,6 @@ spec fn are_heads(heads: [Size], cell_count: Int) -> Bool {
   every index, head in heads {
     head < cell_count and every other in 0..index { heads[other] < head }
   }
-}
-
-spec fn Outlet.is_in(self, cells: [Cell]) -> Bool {
-  @cell < cells.size and @gate.sill >= cells[@cell].bed
 }
 
 // Whether each outlet is listed under its own cell, and no other.
@@ -172,30 +50,11 @@ spec fn are_grouped(outlets: [Outlet], by_cell: [List<Size>]) -> Bool {
 
 pub fn Grid.source_level(self) -> F64 { @bed_level + @source_depth }
 
-// The outlets of one cell.
-pub type Farms { pub readonly outlets: [Outlet], pub readonly indexes: [Size] }
-  claim @indexes.size <= max_offtakes and every index in @indexes { index < @outlets.size }
-
-pub fn Farms.new(outlets: [Outlet], indexes: [Size]) -> Farms {
-  proved require indexes.size <= max_offtakes, every index in indexes { index < outlets.size }
-
-  Farms { outlets, indexes }
-}
-
-// Whether no farm's sill is below a cell's bed.
-pub spec fn Farms.stand_on(self, cell: Cell) -> Bool {
-  every index in @indexes { @outlets[index].gate.sill >= cell.bed }
-}
-
 pub fn Grid.farms(self, cell: Size) -> Farms {
   proved require cell < @cells.size
   claim result.stand_on(@cells[cell])
 
   Farms(@outlets, @outlets_by_cell[cell])
-}
-
-pub fn Farms.sum(self, amount: fn(Outlet) -> Passed) -> Demand {
-  @indexes.sum(index => amount(@outlets[index]))
 }
 
 pub fn Grid.set_sluice(edit self, face: Size, opening: F64) {
@@ -377,7 +236,7 @@ spec fn are_laid(cells: [Cell], faces: [Face]) -> Bool {
         and faces[cells.size - 1] is :open(_)
         and faces[cells.size - 1].stands_on(cells[cells.size - 1])
         and every index in 0..cells.size - 1 {
-          cells[index].fits_between(faces[index], faces[index + 1])
+          fits_between(cells[index], faces[index], faces[index + 1])
         }
     }
 }
@@ -519,56 +378,4 @@ fn group_outlets(outlets: [Outlet], cell_count: Size) -> List<List<Size>> {
   for index, outlet in outlets { by_cell[outlet.cell].push(index) }
 
   by_cell
-}
-
-// Rounds a number of cubic meters.
-fn to_milliliters(volume: F64) -> Int {
-  proved require 0.0 <= volume <= 1e12
-
-  (volume * milliliters_per_cubic_meter).round().to_int() else never
-}
-
-proof fn rounding_keeps_order(less: F64, more: F64) {
-  require 0.0 <= less <= more <= 4.05e5
-  claim 0 <= to_milliliters(less) <= to_milliliters(more) <= max_capacity
-
-  prove less * 1e6 <= more * 1e6
-  prove (less * 1e6).round() <= (more * 1e6).round()
-}
-
-proof fn capacity_is_close(area: F64, height: F64) {
-  require 0.048 <= area <= 20_300.0, 0.1 <= height <= 20.0
-  claim (F64(to_milliliters(area * height)) / (area * 1e6) - height).abs() <= 2e-5
-}
-
-pub fn Cell.depth(self, volume: Int) -> F64 {
-  F64(volume) / (@length * @width * milliliters_per_cubic_meter)
-}
-
-// Water that's beyond the cell's capacity is on its way over the banks, and doesn't raise the
-// level.
-pub fn Cell.level(self, volume: Int) -> F64 {
-  claim if volume >= 0 { result >= @bed }
-  claim if volume <= 0 { result <= @bed }
-  claim -1e15 <= result <= @bed + @bank_height + 1e-4
-  claim if volume >= @capacity { result >= @bed + @bank_height - 1e-4 }
-
-  spec area = @length * @width * milliliters_per_cubic_meter
-  prove -2e7 <= @bed <= 2e7 and 48_000.0 <= area <= 2.1e11 and 0.1 <= @bank_height <= 20.0
-  proof conversion_is_bounded(min(volume, @capacity))
-  prove -9.3e18 <= F64(min(volume, @capacity)) <= F64(@capacity) <= 5e12
-  prove -2e14 <= @depth(min(volume, @capacity)) <= F64(@capacity) / area <= @bank_height + 3e-5
-  @bed + @depth(min(volume, @capacity))
-}
-
-pub proof fn more_water_stands_higher(cell: Cell, less: Int, more: Int) {
-  require -(1 << 62) <= less <= more < 1 << 63
-
-  claim cell.level(less) <= cell.level(more)
-
-  (low, high) = (min(less, cell.capacity), min(more, cell.capacity))
-  prove -5e18 <= F64(low) <= F64(high) <= 5e12
-  prove 48_000.0 <= cell.length * cell.width * milliliters_per_cubic_meter <= 2.1e11
-  prove -2e14 <= cell.depth(low) <= cell.depth(high) <= 2e14
-  prove -2e7 <= cell.bed <= 2e7
 }

@@ -7,9 +7,10 @@ part passage_rules
 
 import ./approach { Approach }
 import ./balance { Demand, balance_point, max_demand }
+import ./cell { Cell }
 import ./crossing { WantedVolumes, Crossing, divide }
+import ./farms { Farms }
 import ./gate { Gate }
-import ./grid { Cell, Farms }
 import ./ledger { max_water }
 import ./sharing { volume_left }
 import ./units { Micros, Passed, max_flow }

@@ -1,5 +1,5 @@
 // Canals that the tests share.
-import ./grid { Cell }
+import ./cell { Cell }
 import ./plan { Offtake, Plan, Reach, Sluice }
 
 // A dry earth channel, with no gate.

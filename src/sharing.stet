@@ -5,7 +5,8 @@
 part sharing_proofs
 
 import ./balance { Demand, balance_point, max_demand }
-import ./grid { Cell, Farms, Outlet, more_water_stands_higher }
+import ./cell { Cell, more_water_stands_higher }
+import ./farms { Farms, Outlet }
 import ./ledger { max_water }
 import ./units { Micros, Passed }
 

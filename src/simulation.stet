@@ -2,10 +2,12 @@
 part fast_water, simulation_rules
 
 import ./approach { Approach, Tailwater, approach }
+import ./cell { max_capacity }
 import ./channel { Motion, Side, next_motion }
 import ./crossing { Crossing, Flows }
+import ./face { Section, boards_stand_on_the_sill }
 import ./gate { Gate, gravity }
-import ./grid { Grid, Section, boards_stand_on_the_sill, max_capacity }
+import ./grid { Grid }
 import ./ledger { Ledger, Milliliters, max_water, milliliters_per_cubic_meter }
 import ./passage { Pool, is_left_clear, crossing_with_fast_water }
 import ./plan { BadPlan, Plan, max_cells }

@@ -3,9 +3,10 @@
 // Fast water outruns its own ripples, so it's set by what lies above it. But a pond hides it from
 // the gate below, and would last for ever if the gate went by the water beside it. So the stream is
 // followed through any pond, by its energy, as it would run if the pond weren't there.
+import ./cell { Cell }
 import ./channel { Motion }
+import ./face { Section }
 import ./gate { gravity }
-import ./grid { Cell, Section }
 
 // Fast water on its way downstream. At the head of a chute, `entry_speed` is how fast it came into
 // its cell, or would have with no pond.
