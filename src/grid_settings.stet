@@ -38,66 +38,34 @@ pub fn Grid.set_source_depth(edit self, depth: F64) {
   @source_depth = depth
 }
 
-// Whether the grid is as it was, except that the sluice at a face has a new opening.
+// Whether the grid is exactly as it was, except that the sluice at a face has a new opening.
 pub spec fn Grid.moved_only_sluice(self, before: Grid, face: Int, opening: F64) -> Bool {
-  @has_layout_of(before)
-    and identical(@source_depth, before.source_depth)
-    and identical(@outlets, before.outlets)
-    and identical(@tail_weir_height, before.tail_weir_height)
-    and before.faces.get(face) is some(:sluice(gate, boards))
-    and identical(
-      @faces,
-      before.faces.with_item_at(face, :sluice(Gate { ..gate, opening }, boards)),
-    )
+  before.faces.get(face) is some(:sluice(gate, boards))
+    and @replaced_only_face(before, face, :sluice(Gate { ..gate, opening }, boards))
 }
 
 // The same, for the height of its boards.
 pub spec fn Grid.moved_only_boards(self, before: Grid, face: Int, height: F64) -> Bool {
-  @has_layout_of(before)
-    and identical(@source_depth, before.source_depth)
-    and identical(@outlets, before.outlets)
-    and identical(@tail_weir_height, before.tail_weir_height)
-    and before.faces.get(face) is some(:sluice(gate, some(boards)))
-    and identical(@faces, before.faces.with_item_at(face, :sluice(gate, Boards {
-      ..boards,
-      height,
-    })))
+  before.faces.get(face) is some(:sluice(gate, some(boards)))
+    and @replaced_only_face(before, face, :sluice(gate, Boards { ..boards, height }))
 }
 
-// The same, for the tail weir, whose crest goes with its height.
+spec fn Grid.replaced_only_face(self, before: Grid, face: Int, replacement: Face) -> Bool {
+  identical(self, Grid { ..before, faces: before.faces.with_item_at(face, replacement) })
+}
+
+// The tail weir's face moves too, since a claim on Grid ties its crest to its height.
 pub spec fn Grid.moved_only_tail_weir(self, before: Grid, height: F64) -> Bool {
-  @has_layout_of(before)
-    and identical(@source_depth, before.source_depth)
-    and identical(@outlets, before.outlets)
-    and identical(@tail_weir_height, height)
-    and identical(@faces, before.faces.with_item_at(@cells.size, @faces[@cells.size]))
+  faces = before.faces.with_item_at(@cells.size, @faces[@cells.size])
+  identical(self, Grid { ..before, tail_weir_height: height, faces })
 }
 
-// The same, for an offtake.
 pub spec fn Grid.moved_only_offtake(self, before: Grid, offtake: Int, opening: F64) -> Bool {
-  @has_layout_of(before)
-    and identical(@source_depth, before.source_depth)
-    and identical(@faces, before.faces)
-    and identical(@tail_weir_height, before.tail_weir_height)
-    and before.outlets.get(offtake) is some(outlet)
-    and identical(@outlets, before.outlets.with_item_at(offtake, Outlet {
-      ..outlet,
-      gate: Gate { ..outlet.gate, opening },
-    }))
+  outlet = before.outlets.get(offtake) else return false
+  moved = Outlet { ..outlet, gate: Gate { ..outlet.gate, opening } }
+  identical(self, Grid { ..before, outlets: before.outlets.with_item_at(offtake, moved) })
 }
 
-// The same, for the source's depth.
 pub spec fn Grid.moved_only_source(self, before: Grid, depth: F64) -> Bool {
-  @has_layout_of(before)
-    and identical(@source_depth, depth)
-    and identical(@faces, before.faces)
-    and identical(@outlets, before.outlets)
-    and identical(@tail_weir_height, before.tail_weir_height)
-}
-
-spec fn Grid.has_layout_of(self, other: Grid) -> Bool {
-  identical(@bed_level, other.bed_level)
-    and identical(@cells, other.cells)
-    and @heads == other.heads
-    and @outlets_by_cell == other.outlets_by_cell
+  identical(self, Grid { ..before, source_depth: depth })
 }
