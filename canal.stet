@@ -267,7 +267,9 @@ export fn Canal.advance(edit self, microseconds: Int) fails BadRequest {
   @micros = end
 }
 
-// Only claims call this, since they can't call a method that edits. A canal always passes its test.
+// Returns a simulation after one more second. Claims can't call a method that edits, so they call
+// this in place of `run_second`. That requires room in the accounts, which is what the `if` tests.
+// Canal's claims show that there always is room, so no second of a lesson is skipped.
 fn a_second_later(take simulation: Simulation) -> Simulation {
   claim never panics
   claim terminates
@@ -279,6 +281,7 @@ fn a_second_later(take simulation: Simulation) -> Simulation {
   simulation
 }
 
+// Returns a simulation after some whole seconds.
 spec fn after(start: Simulation, seconds: Int) -> Simulation {
   if seconds <= 0 { start } else { a_second_later(after(start, seconds - 1)) }
 }
@@ -410,7 +413,7 @@ export fn Canal.profile(self) -> List<CellReading> {
   claim every index, cell in result {
     below = if index + 1 < result.size { result[index + 1].level } else { cell.bed }
     if index + 1 < result.size or @simulation.tops_its_boards() {
-      @simulation.grid.faces[index + 1].runs_downhill(cell.outflow, cell.level, below)
+      @simulation.grid.faces[index + 1].allows(cell.outflow, cell.level, below)
     } else {
       not cell.outflow < 0.0 and if cell.outflow > 0.0 { cell.level > below }
     }
@@ -486,7 +489,7 @@ export fn Canal.sluice(self, reach: Int) -> GateReading fails BadRequest {
   // The headgate reads what last passed if its levels allow that, and otherwise nothing.
   claim if succeeds and reach == 0 {
     (headgate, passed) = (@simulation.grid.faces[0], @simulation.motions[0].flow)
-    is_allowed = headgate.runs_downhill(passed, result.upstream_level, result.downstream_level)
+    is_allowed = headgate.allows(passed, result.upstream_level, result.downstream_level)
     result.flow == if is_allowed { passed } else { 0.0 }
   }
 

@@ -54,7 +54,7 @@ pub spec fn Face.stands_on(self, cell: Cell) -> Bool {
 
 // Whether a flow across the face goes with the levels on its two sides. In open channel, momentum
 // can carry water uphill.
-pub spec fn Face.runs_downhill(self, flow: F64, above: F64, below: F64) -> Bool {
+pub spec fn Face.allows(self, flow: F64, above: F64, below: F64) -> Bool {
   match self {
     :open(_) => true
     :sluice(gate, _) | :weir(gate) => gate.allows(flow, above, below)

@@ -12,9 +12,10 @@ pub data Plan {
   source_depth: F64,
   // The starting height of the weir that ends the last reach. With 0, the bed's end is its crest.
   tail_weir_height: F64 = 0.0,
-  // The longest that a cell may be. Shorter cells give sharper waves, and take more time. A front
-  // comes early by about five cells, so longer ones than 100 m would teach the wrong delay. Each
-  // sluice or step may put it out by one more, either way.
+  // The longest that a cell may be, from 1 to 100. Shorter cells give sharper waves and truer
+  // delays, and take more time. A front may come early by up to six cells, or eight on a canal
+  // that's flat for tens of kilometers. Each sluice or step may put it out by one more, either way,
+  // or by several if its pond is deep. README.md says how to choose.
   cell_length: F64 = 50.0,
 }
 

@@ -262,13 +262,13 @@ fn Simulation.cross_gates(edit self, micros: Micros) {
   proved require @has_room_for(micros)
   claim @gained_at_most(old @ledger, micros)
   claim if @grid.is_closed(0) { @ledger.supplied == old @ledger.supplied }
-  claim @closed_sluices_show_no_flow(@grid.faces.size)
+  claim @closed_sluices_show_no_flow_above(@grid.faces.size)
   claim every face in 0..@grid.faces.size { @will_run_downhill(face, micros) }
 
   // This is any fast water in the cell above the face.
   var stream: Stream? = none
   for face in 0..@grid.faces.size {
-    invariant @closed_sluices_show_no_flow(face)
+    invariant @closed_sluices_show_no_flow_above(face)
     invariant if @grid.is_closed(0) { @ledger.supplied == old @ledger.supplied }
     invariant @gained_at_most(old @ledger, if face == 0 { 0 } else { micros })
     invariant every done in 0..face { @will_run_downhill(done, micros) }
@@ -365,14 +365,15 @@ fn Simulation.exit_velocity(self, face: Size, flow: F64, micros: Micros) -> F64 
 
 fn Simulation.deliver(edit self, micros: Micros) {
   claim @closed_farms_got_nothing(old @ledger)
-  claim @closed_farms_show_no_flow(@grid.cells.size) and @farms_run_downhill(@grid.cells.size)
+  claim @closed_farms_show_no_flow_above(@grid.cells.size)
+    and @farms_run_downhill_above(@grid.cells.size)
   claim @ledger.spilled == old @ledger.spilled
   claim every cell, volume in @ledger.stored {
     volume == left_after_farms(@grid, cell, (old @ledger.stored)[cell], micros)
   }
 
   for cell in 0..@grid.cells.size {
-    invariant @closed_farms_show_no_flow(cell) and @farms_run_downhill(cell)
+    invariant @closed_farms_show_no_flow_above(cell) and @farms_run_downhill_above(cell)
     invariant every other, volume in @ledger.stored {
       before = (old @ledger.stored)[other]
       volume == if other < cell { left_after_farms(@grid, other, before, micros) } else { before }

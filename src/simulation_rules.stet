@@ -24,24 +24,25 @@ pub spec fn Simulation.gained_at_most(self, before: Ledger, micros: Int) -> Bool
 // Whether what last passed every sluice, weir and offtake runs downhill, by the levels that are
 // shown. The tops that can be set are left to `tops_its_boards`.
 pub spec fn Simulation.runs_downhill(self) -> Bool {
-  @faces_run_downhill(0) and @farms_run_downhill(@grid.cells.size)
+  @faces_run_downhill_from(0) and @farms_run_downhill_above(@grid.cells.size)
 }
 
-// This much of that holds whatever the source is set to.
+// The same as `runs_downhill`, except that the headgate only has to pass all of its flow under its
+// gate. A new source depth can leave the headgate's last flow running uphill, but no other gate
+// goes by the source's level, so this holds after every setting.
 pub spec fn Simulation.runs_downhill_past_the_headgate(self) -> Bool {
-  @faces_run_downhill(1)
-    and @farms_run_downhill(@grid.cells.size)
+  @faces_run_downhill_from(1)
+    and @farms_run_downhill_above(@grid.cells.size)
     and @motions[0].flow == @gate_flows[0].under
 }
 
-// This is about the faces from `start` on.
-spec fn Simulation.faces_run_downhill(self, start: Int) -> Bool {
+// Whether the flows run downhill at `first_face` and at every face downstream of it.
+spec fn Simulation.faces_run_downhill_from(self, first_face: Int) -> Bool {
   every index, face in @grid.faces {
     (flow, above, below) = (@motions[index].flow, @level_above(index), @level_below(index))
-    index < start
+    index < first_face
       or if index < @grid.cells.size {
-        face.runs_downhill(flow, above, below)
-          and face.divides(flow, @gate_flows[index], above, below)
+        face.allows(flow, above, below) and face.divides(flow, @gate_flows[index], above, below)
       } else {
         not flow < 0.0 and if flow > 0.0 { above > below }
       }
@@ -54,7 +55,7 @@ pub spec fn Simulation.tops_its_boards(self) -> Bool {
   every index, face in @grid.faces {
     (above, below) = (@level_above(index), @level_below(index))
     face.is_topped_by(@gate_flows[index], above, below)
-      and if index == @grid.cells.size { face.runs_downhill(@motions[index].flow, above, below) }
+      and if index == @grid.cells.size { face.allows(@motions[index].flow, above, below) }
   }
 }
 
@@ -64,11 +65,11 @@ spec fn Simulation.level_below(self, face: Int) -> F64 {
   if face == @grid.cells.size { @grid.cells[face - 1].bed } else { @level(face) }
 }
 
-// This is about the farms in the cells above `end`.
-spec fn Simulation.farms_run_downhill(self, end: Int) -> Bool {
+// Whether the flows run downhill at the farms of every cell upstream of `end_cell`.
+spec fn Simulation.farms_run_downhill_above(self, end_cell: Int) -> Bool {
   every index, outlet in @grid.outlets {
     flow = @offtake_flows[index]
-    if outlet.cell < end and flow != 0.0 {
+    if outlet.cell < end_cell and flow != 0.0 {
       flow > 0.0 and outlet.gate.runs_downhill(@level(outlet.cell), outlet.ditch_level)
     }
   }
@@ -85,7 +86,7 @@ spec fn Simulation.will_run_downhill(self, face: Int, micros: Micros) -> Bool {
     @final_level(face, micros)
   }
 
-  @grid.faces[face].runs_downhill(@motions[face].flow, above, below)
+  @grid.faces[face].allows(@motions[face].flow, above, below)
     and @grid.faces[face].divides(@motions[face].flow, @gate_flows[face], above, below)
     and @grid.faces[face].is_topped_by(@gate_flows[face], above, below)
 }
@@ -130,26 +131,26 @@ pub spec fn Simulation.spilled_only_in_full_steps(self, before: Ledger) -> Bool 
   }
 }
 
-// These are the gates that have totals.
+// Whether no closed farm or closed headgate has added to its total. No other gate has one.
 pub spec fn Simulation.closed_gates_passed_nothing(self, before: Ledger) -> Bool {
   @closed_farms_got_nothing(before)
     and if @grid.is_closed(0) { @ledger.supplied == before.supplied }
 }
 
 pub spec fn Simulation.closed_gates_show_no_flow(self) -> Bool {
-  @closed_sluices_show_no_flow(@grid.faces.size) and @closed_farms_show_no_flow(@grid.cells.size)
+  @closed_sluices_show_no_flow_above(@grid.faces.size)
+    and @closed_farms_show_no_flow_above(@grid.cells.size)
 }
 
-// This and the next are about the gates above `end`, which is a face or a cell.
-spec fn Simulation.closed_sluices_show_no_flow(self, end: Int) -> Bool {
+spec fn Simulation.closed_sluices_show_no_flow_above(self, end_face: Int) -> Bool {
   every face, flows in @gate_flows {
-    if face < end and @grid.is_closed(face) { flows.under == 0.0 }
+    if face < end_face and @grid.is_closed(face) { flows.under == 0.0 }
   }
 }
 
-spec fn Simulation.closed_farms_show_no_flow(self, end: Int) -> Bool {
+spec fn Simulation.closed_farms_show_no_flow_above(self, end_cell: Int) -> Bool {
   every index, outlet in @grid.outlets {
-    if outlet.cell < end and outlet.gate.opening <= 0.0 { @offtake_flows[index] == 0.0 }
+    if outlet.cell < end_cell and outlet.gate.opening <= 0.0 { @offtake_flows[index] == 0.0 }
   }
 }
 

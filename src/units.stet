@@ -1,7 +1,8 @@
-// The units and limits of one step.
+// The units of the simulation's time steps, and the most water that a gate can move in one.
 //
-// Its time is counted in whole microseconds, as the lesson's clock is. A cubic meter a
-// second is a milliliter a microsecond, so a flow times a step's length is a volume.
+// Time is counted in whole microseconds, volumes in whole milliliters, and flows in cubic meters a
+// second. One cubic meter a second is exactly one milliliter a microsecond, so a flow times a
+// step's length is the volume that it moves, with no factor to convert.
 
 pub const micros_per_second = 1_000_000
 
