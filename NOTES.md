@@ -46,8 +46,6 @@
 
 ## Other rules
 - A farm's ditch stays at the plan's level.
-- The water moves each time that the clock reaches a whole second. A gate moves at once. A setting made
-  partway through a second counts for all of that second, and the last of several is the one that counts.
 - A gate that's shut has a fourth regime, closed. An open one with no water at it is clear.
 - Water never goes over the top of a gate. It goes over the banks instead, as soon as it tops them.
 - A sill's height is measured from the bed at the middle of the neighboring cell, the higher one if

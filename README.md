@@ -1,40 +1,88 @@
 # Canal
-A library that simulates water moving through an irrigation canal's reaches and gates, for a
-training program in C. You describe a canal, set its gates and let time pass. It gives back levels,
-flows, deliveries and spill, and says whether each gate is free, drowned or clear of the water.
+This library simulates water moving through an irrigation canal. It's for a training program in C,
+called the trainer here, which teaches new operators that a gate opened at dawn may do nothing for the
+far farm until noon. The trainer describes a canal, sets its gates and lets time pass. The library gives
+back levels, flows, deliveries and spill, and says whether each gate is free, drowned or clear of the
+water. Lessons, water orders and the display are left to the trainer.
+
+A canal is a row of **reaches,** each a stretch of rectangular channel. A **sluice** is a gate across the
+head of a reach. The first one is the **headgate,** which lets water in from a river, or **source,** and
+any other is a **check.** An **offtake** is a gate in the bank that leads to a farm. Water passes between
+a gate's floor, or **sill,** and its **lip.** Whatever reaches the far end leaves over the **tail weir.**
+The library divides each reach into **cells,** and keeps one level for each.
 
 ## Building it
     stet release canal.stet --lib c -o out
     cc -O2 -iquote out hosts/c/lesson.c out/libcanal.a -o out/lesson
     out/lesson
 
-That plays a [short lesson](hosts/c/lesson.c), in which the headgate opens at dawn and the far farm
-waits until noon. [lesson.txt](hosts/c/lesson.txt) is what it prints.
+Those commands build the library and play a [sample lesson](hosts/c/lesson.c), in which the headgate
+opens at dawn and the far farm waits until noon. [lesson.txt](hosts/c/lesson.txt) is what it prints. To
+build your own program, put its name in place of hosts/c/lesson.c.
 
-## Calling it
+## Running a lesson
+Build a canal from a plan, open some gates, advance the clock and read the water. You can repeat the
+last three in any order. This program opens a dry canal's gates, and looks at it ten minutes later.
+
 ```c
+#include <inttypes.h>
 #include <stdio.h>
 #include "canal.h"
 
 int main(void) {
-  canal_Reach reach = {.length = 2000, .width = 3, .slope = 0.0005, .bank_height = 1.8, .roughness = 0.025,
+  const int64_t second = canal_micros_per_second;
+
+  canal_Reach reach = {.length = 1000, .width = 3, .slope = 0.001, .bank_height = 1.8, .roughness = 0.02,
                        .sluice = {.is_some = true, .value = {.width = 2}}};
-  canal_Plan plan = {.reaches = {.data = &reach, .size = 1}, .source_depth = 2, .cell_length = 50};
+  canal_Reach reaches[] = {reach, reach};
+  canal_Offtake farm = {.reach = 0, .distance = 200, .width = 0.5};
+  // Changes to the plan go here.
+
+  canal_Plan plan = {.reaches = {.data = reaches, .size = 2}, .offtakes = {.data = &farm, .size = 1},
+                     .source_depth = 2, .cell_length = 10};
   canal_CanalOrBadPlan made = canal_Canal_new(&plan);
   if (made.kind != canal_CanalOrBadPlan_ok) return 1;
+  canal_Canal canal = made.ok;
 
-  if (canal_Canal_set_sluice(&made.ok, 0, 0.2).kind != canal_NothingOrBadRequest_ok) return 1;
-  int64_t ten_minutes = 600 * canal_micros_per_second;
-  if (canal_Canal_advance(&made.ok, ten_minutes).kind != canal_NothingOrBadRequest_ok) return 1;
+  if (canal_Canal_set_sluice(&canal, 0, 0.2).kind != canal_NothingOrBadRequest_ok) return 1;
+  if (canal_Canal_set_sluice(&canal, 1, 0.3).kind != canal_NothingOrBadRequest_ok) return 1;
+  if (canal_Canal_set_offtake(&canal, 0, 0.1).kind != canal_NothingOrBadRequest_ok) return 1;
+  if (canal_Canal_advance(&canal, 600 * second).kind != canal_NothingOrBadRequest_ok) return 1;
 
-  canal_CellReadingList cells = canal_Canal_profile(&made.ok);
-  for (size_t i = 0; i < cells.size; i++) {
+  printf("The clock reads %" PRId64 " microseconds.\n", canal_Canal_elapsed(&canal));
+  printf("The headgate passes %.2f m3/s, and the farm gets %.2f.\n",
+         canal_Canal_sluice(&canal, 0).ok.flow, canal_Canal_offtake(&canal, 0).ok.gate.flow);
+
+  canal_CellReadingList cells = canal_Canal_profile(&canal);
+  for (size_t i = 0; i < cells.size; i += 30) {
     printf("%4.0f m: %.2f m deep\n", cells.data[i].distance, cells.data[i].level - cells.data[i].bed);
   }
   canal_drop_CellReadingList(&cells);
-  canal_drop_Canal(&made.ok);
+
+  // More of the lesson goes here.
+
+  canal_drop_Canal(&canal);
+  return 0;
 }
 ```
+
+It prints these lines, which show that the water has yet to reach the check at 1,000 m.
+
+```text
+The clock reads 600000000 microseconds.
+The headgate passes 1.48 m3/s, and the farm gets 0.09.
+   5 m: 0.54 m deep
+ 305 m: 0.46 m deep
+ 605 m: 0.26 m deep
+ 905 m: 0.00 m deep
+1205 m: 0.00 m deep
+1505 m: 0.00 m deep
+1805 m: 0.00 m deep
+```
+
+**Work out times in `int64_t`,** as the example does with `second`. `canal_micros_per_second` is a C
+`int`, so multiplying it by another `int` overflows past 2,147 seconds, often with no warning.
+`21600 * second` is six hours, and that form is safe for any lesson.
 
 | Call, after `canal_` | What it does |
 |-|-|
@@ -52,22 +100,32 @@ int main(void) {
 Lengths are in meters, flows in cubic meters a second, and volumes in whole milliliters. out/canal.h
 explains each field, and [src/plan.stet](src/plan.stet) has their ranges. A canal may have 100,000
 cells and 1,000,000 offtakes, and a lesson may last 1,000 days. Don't use a canal on two threads while
-one is changing it.
+one is changing it. A bad number is refused with a reason, and changes nothing.
+
+The water moves each time that the clock reaches a whole second. A setting that's made partway through
+a second counts for all of that second, and the last of several is the one that counts. It shows at
+once in a gate's opening and regime, but a flow reads what last passed until the water next moves. So in
+a paused lesson, a gate that's just been closed or a weir that's just been raised may still show a flow.
 
 ## Boards
 Any sluice but the headgate may have boards beside it, from 0.01 to 200 m wide, with their top from 0
 to 20 m over its sill. Water goes under the gate and over the boards. Boards hold a pool much steadier
 than a gate does when the flow changes. A `canal_Sluice` whose `boards` is left zero has none.
+To try them, paste this into the example where it says that changes to the plan go.
 
 ```c
-// In the plan, reach 1 has a gate 1 m wide, beside boards that are 3 m wide and 1 m high.
+// The check is a gate 1 m wide, beside boards that are 3 m wide and 1 m high.
 reaches[1].sluice.value = (canal_Sluice){
   .width = 1, .boards = {.is_some = true, .value = {.width = 3, .height = 1}}};
+```
 
-// In the lesson, the operator adds a board, and raises the tail weir.
+Then paste this where more of the lesson goes.
+
+```c
+// The operator adds a board, and raises the tail weir.
 if (canal_Canal_set_boards(&canal, 1, 1.2).kind != canal_NothingOrBadRequest_ok) return 1;
 if (canal_Canal_set_tail_weir(&canal, 0.8).kind != canal_NothingOrBadRequest_ok) return 1;
-if (canal_Canal_advance(&canal, ten_minutes).kind != canal_NothingOrBadRequest_ok) return 1;
+if (canal_Canal_advance(&canal, 7200 * second).kind != canal_NothingOrBadRequest_ok) return 1;
 
 canal_BoardsReadingOrBadRequest boards = canal_Canal_boards(&canal, 1);
 if (boards.kind == canal_BoardsReadingOrBadRequest_ok && boards.ok.state != canal_BoardsState_dry) {
@@ -88,6 +146,7 @@ printf("%.2f over the tail\n", canal_Canal_tail_weir(&canal).flow);
 The source starts at the plan's `source_depth`, and can be set at any time to any depth from 0 to 20 m
 over the plan's `bed_level`. Any other number is refused as `bad_source_depth`. With the river down from
 2 m to 1.2 m, the same opening passes a quarter less water, until the operator resets the headgate.
+This also goes in the example, where more of the lesson does.
 
 ```c
 // The river drops overnight.
@@ -97,7 +156,7 @@ if (canal_Canal_set_source_depth(&canal, 1.2).kind != canal_NothingOrBadRequest_
 canal_GateReading headgate = canal_Canal_sluice(&canal, 0).ok;
 printf("%.2f m deep, at level %.2f\n", canal_Canal_source_depth(&canal), headgate.upstream_level);
 
-if (canal_Canal_advance(&canal, ten_minutes).kind != canal_NothingOrBadRequest_ok) return 1;
+if (canal_Canal_advance(&canal, 600 * second).kind != canal_NothingOrBadRequest_ok) return 1;
 printf("%.2f before, %.2f now\n", headgate.flow, canal_Canal_sluice(&canal, 0).ok.flow);
 ```
 
@@ -106,8 +165,6 @@ printf("%.2f before, %.2f now\n", headgate.flow, canal_Canal_sluice(&canal, 0).o
 - The headgate's upstream level and regime change at once. Its flow reads what last passed until the
   water next moves, or 0 if the new level would show that running uphill, or from below the sill. So
   does the first cell's `inflow`.
-- A depth that's set partway through a second counts for all of that second, and the last of several
-  is the one that counts.
 - If the river falls below the canal, water runs back through an open headgate. Its flow is then
   negative, and comes off what was supplied.
 
