@@ -42,16 +42,13 @@
     run opposite ways. It all stays in the canal. Together they may be wider than the channel, and add
     no energy. Boards that the water never tops change nothing, to the milliliter.
 14. A pool that's fed steadily under fixed settings settles, with any allowed cell length, however narrow
-    or steep the channel that feeds it. The exceptions are the sloshing and pulsing that README.md lists.
+    or steep the channel that feeds it. The exceptions are README.md's "Canals that don't settle".
 
 ## Other rules
-- A farm's ditch stays at the plan's level.
-- A gate that's shut has a fourth regime, closed. An open one with no water at it is clear.
 - Water never goes over the top of a gate. It goes over the banks instead, as soon as it tops them.
-- A sill's height is measured from the bed at the middle of the neighboring cell, the higher one if
-  there are two. The headgate's is from the plan's bed level, unless the first cell is higher.
-- A step in the bed with no sluice, and the tail, are weirs. Slow water ponds behind one until it can
-  pass. A step can't be set.
+- A sluice's sill is measured from the higher of its two cells' beds. The headgate's is measured from the
+  plan's bed level, unless the first cell is higher.
+- A step in the bed is a weir that can't be set.
 - A sluice may be wider than its channel. The water then narrows, and falls, just past the first cell.
   So it does below boards, or a gate and boards that are wider together.
 - Water under 0.1 mm deep doesn't run along the canal, so a drained reach keeps a film, as stored.
@@ -73,8 +70,3 @@
 - Whether a pond drains goes by the energy that the water would have without it, which is an estimate.
   So one on a chute of a few cells may stay if that would carry under about 5% more than its flow, or
   up to 15% more on a chute under 20 m long that an open canal feeds.
-- A lip that's in the pond is still in the water, even if it would clear the fast water. The pond
-  drains once the gate reads clear, and slowly if the water has little energy to spare. A front is a
-  little deeper than the flow behind it, so it can start such a pond at a lip with under 5% to spare.
-- A gate doesn't remember its failed tries. So on the very edge of having the energy to pass, a pond may
-  linger, or come and go, and so may a jump just below a gate or a step.

@@ -5,11 +5,11 @@ far farm until noon. The trainer describes a canal, sets its gates and lets time
 back levels, flows, deliveries and spill, and says whether each gate is free, drowned or clear of the
 water. Lessons, water orders and the display are left to the trainer.
 
-A canal is a row of **reaches,** each a stretch of rectangular channel. A **sluice** is a gate across the
-head of a reach. The first one is the **headgate,** which lets water in from a river, or **source,** and
-any other is a **check.** An **offtake** is a gate in the bank that leads to a farm. Water passes between
-a gate's floor, or **sill,** and its **lip.** Whatever reaches the far end leaves over the **tail weir.**
-The library divides each reach into **cells,** and keeps one level for each.
+A canal is a row of **reaches,** each a stretch of rectangular channel. A **sluice** is a gate across
+the head of a reach. The first one is the **headgate,** which lets water in from a river, or **source,**
+and any other is a **check.** An **offtake** is a gate in the bank that leads to a farm. Water passes
+between a gate's floor, or **sill,** and its **lip.** Whatever reaches the far end leaves over the
+**tail weir.** The library divides each reach into **cells,** and keeps one level for each.
 
 ## Building it
     stet release canal.stet --lib c -o out
@@ -107,11 +107,49 @@ a second counts for all of that second, and the last of several is the one that 
 once in a gate's opening and regime, but a flow reads what last passed until the water next moves. So in
 a paused lesson, a gate that's just been closed or a weir that's just been raised may still show a flow.
 
+## Choosing the cells
+The plan's `cell_length` is the longest that a cell may be, from 1 to 100 m. Short cells give truer
+delays and levels, and long ones run faster. The front of the water is what long cells get most wrong,
+so choose them by the delay that you want to teach.
+
+1. **Count the sluices and steps in the bed after the headgate,** and call that `n`. For delays that are
+   right to 5%, use cells no longer than `0.05 * canal_length / (6 + n)`. On 10 km with 19 checks,
+   that's 20 m. Cells of 10 m are then within 2.5%, 50 m within 12.5% and 100 m within 25%.
+2. **Shorten them if a shallow canal has deep ponds,** as it does with high boards or sills, a steep bed
+   and a small flow. When the front reaches the tail, divide the profile's greatest depth by its mean
+   depth. If that's over 2, divide the cell length by it.
+3. **Shorten them again for small features.** A narrow flume, a small starting pool, a farm whose sill
+   is near the water's surface and a chute that pulses all need cells of a few meters. "Limits" has
+   each.
+4. **Avoid very short reaches,** since the shortest cell sets the time step, and every reach has at
+   least two. A reach of 1 m is accepted, but it makes the sample lesson's canal 20 times slower.
+
+The first two steps come from how far cells can put a front out. A cell's time is the whole trip's,
+divided by the number of cells.
+- A front may be early by the time that it takes to run 6 cells, or up to 8 on a canal that's flat for
+  tens of kilometers. That's why cells over 100 m are refused. On 8 km of dry canal it took 202 minutes
+  with cells of 10 m, 197 with 50 m and 190 with 100 m.
+- The same lead counts for more on a short canal. With cells of 100 m it's about 13% of the delay on
+  4 km, 40% on 1 km and nearly all of it on 200 m. Even cells of 50 m lose most of the delay on 200 m,
+  where a front took 24 s with those and 124 s with cells of 5 m.
+- Each sluice or step after the headgate may put a front out by one more cell, early or late. So a delay
+  is right to within `(6 + n) * cell_length / canal_length` of itself.
+- Where the greatest depth is over twice the mean, each sluice or step may count for as many cells as
+  that ratio, and usually counts for about half as many. Five sets of boards 1 m high, 500 m apart on a
+  slope of 0.005, had a ratio of 3.6. A front that took 127 minutes with cells of 5 m took 159 with
+  100 m.
+
+The sample's 11 km, in cells of 50 m, takes about 1.5 s to run for a day. A cell of fast water takes
+about two thirds longer than one of slow water. A canal with 100,000 cells of 50 m takes about 1.3 s to
+run for 100 s, and one with a million offtakes beside one check may run slower than real time.
+
 ## Boards
-Any sluice but the headgate may have boards beside it, from 0.01 to 200 m wide, with their top from 0
-to 20 m over its sill. Water goes under the gate and over the boards. Boards hold a pool much steadier
-than a gate does when the flow changes. A `canal_Sluice` whose `boards` is left zero has none.
-To try them, paste this into the example where it says that changes to the plan go.
+Boards are a weir beside a gate, whose height the operator can change. Any sluice but the headgate may
+have them, from 0.01 to 200 m wide, with their top from 0 to 20 m over its sill. Water goes under the
+gate and over the boards. Boards hold a pool much steadier than a gate does when the flow changes. A
+`canal_Sluice` whose `boards` is left zero has none.
+
+To try them, paste this into the example, where it says that changes to the plan go.
 
 ```c
 // The check is a gate 1 m wide, beside boards that are 3 m wide and 1 m high.
@@ -146,7 +184,7 @@ printf("%.2f over the tail\n", canal_Canal_tail_weir(&canal).flow);
 The source starts at the plan's `source_depth`, and can be set at any time to any depth from 0 to 20 m
 over the plan's `bed_level`. Any other number is refused as `bad_source_depth`. With the river down from
 2 m to 1.2 m, the same opening passes a quarter less water, until the operator resets the headgate.
-This also goes in the example, where more of the lesson does.
+To try it, paste this into the example, where more of the lesson goes.
 
 ```c
 // The river drops overnight.
@@ -161,7 +199,8 @@ printf("%.2f before, %.2f now\n", headgate.flow, canal_Canal_sluice(&canal, 0).o
 ```
 
 - The source keeps its level until it's set again, however much the canal takes or gives back. For a
-  gradual rise or fall, set it a little at a time between advances. The farm ditches don't follow it.
+  gradual rise or fall, set it a little at a time between advances. The farm ditches keep the plan's
+  levels.
 - The headgate's upstream level and regime change at once. Its flow reads what last passed until the
   water next moves, or 0 if the new level would show that running uphill, or from below the sill. So
   does the first cell's `inflow`.
@@ -169,63 +208,92 @@ printf("%.2f before, %.2f now\n", headgate.flow, canal_Canal_sluice(&canal, 0).o
   negative, and comes off what was supplied.
 
 ## The model
-- Channels are rectangular, with Manning's friction. The shallow-water equations are stepped by
-  first-order finite volumes on a staggered grid.
-- A gate is **clear** if its lip is above the water on both sides, **drowned** if the water below
-  would push the hydraulic jump back onto it, and otherwise **free**. A sluice that runs backward is
-  judged from its higher side. An offtake never runs backward, so a ditch that covers its lip and
-  stands above the canal drowns it.
-- A drowned gate passes from 0 to 14% more than the exact solution of Henry's equations, which the
+Channels are rectangular, with Manning's friction. The shallow-water equations are stepped by
+first-order finite volumes on a staggered grid. Each cell has a level bed, at the height of the canal's
+at its middle. A step in the bed with no sluice is a weir, as the tail is, and slow water ponds behind
+it until it can pass.
+
+### Gates
+- A gate is **closed** if its opening is 0. It's **clear** if its lip is above the water on both sides,
+  as it is when there's no water at it. It's **drowned** if the water below would push the hydraulic
+  jump back onto it, and otherwise it's **free**.
+- A sluice that runs backward is judged from its higher side. An offtake never runs backward, so a ditch
+  that covers its lip and stands above the canal drowns it, and it passes nothing.
+- The **gate law** gives a gate's flow from its width, its opening and the levels on its two sides. Each
+  flow is solved for the levels that a time step ends with, which are those in the gate's reading. The
+  farms in a cell draw at once and at one level, together with any sluice, boards or weir beside them.
+- A sill may be above the banks, and its gate then never passes anything.
+
+### Fast water
+Water is fast when it outruns a ripple, as it does on a steep reach, or **chute.** Its energy is its
+depth plus the head of its speed. It runs on through a clear gate, over a step and off the tail, if that
+energy can carry its whole flow through. It has to fit under the lip, and it's deeper on a raised sill
+or in a narrow gate than in its channel.
+
+A lip too low, a crest too high, a gate too narrow, or deep water below that stands over its surface
+holds it back. It then ponds until the gate law lets it by, and drains when the obstruction goes. A
+check's boards go by the levels alone, even then.
+
+## Limits
+The model differs from a real canal in these ways, and some of them could teach an operator the wrong
+thing. "Choosing the cells" has the limits on delays.
+
+### At gates and narrowings
+- **A drowned gate passes from 0 to 14% more** than the exact solution of Henry's equations, which the
   gate law smooths so that gates don't chatter. The gap is widest (13.9%) just after a gate drowns at
   an opening of 0.4 of the depth above it. It's nearly as wide (13.4%) when the lip is just under
   water that's almost level.
-- Each gate's flow is solved for the levels that a step ends with, which are those in its reading.
-  The farms in a cell draw at once, together with any sluice, boards or weir beside them.
-- Long cells bring a front early, so a `cell_length` over 100 m is refused. A front may still be early
-  by the time that it takes to run 6 cells, or up to 8 on a canal that's flat for tens of kilometers.
-  On 8 km of dry canal it took 202 minutes with cells of 10 m, 197 with 50 m and 190 with 100 m. The
-  same lead counts for more on a short canal. With cells of 100 m it's about 13% of the delay on
-  4 km, 40% on 1 km and nearly all of it on 200 m, so give a short canal short cells.
-- **Each sluice or step after the headgate may put a front out by one more cell,** early or late. A
-  cell's time is the whole trip's, divided by the number of cells. So with `n` of them, a delay is right
-  to within `(6 + n) * cell_length / canal_length` of itself. For 5%, use cells no longer than
-  `0.05 * canal_length / (6 + n)`. On 10 km with 19 checks, that's 20 m. Cells of 10 m are then within
-  2.5%, 50 m within 12.5% and 100 m within 25%.
-- **Deep ponds on a shallow canal need shorter cells than that,** as with high boards or sills, a steep
-  bed and a small flow. When the front reaches the tail, divide the profile's greatest depth by its mean
-  depth. If that's over 2, each sluice or step may count for that many cells, and usually for about half
-  as many, so divide the cell length by it. Five sets of boards 1 m high, 500 m apart on a slope of
-  0.005, gave 3.6. A front that took 127 minutes with cells of 5 m took 159 with 100 m.
-- Long cells also let too much into a steep, narrow flume. Where 6 m narrowed to 1 m at a slope of
-  0.01, the pool above stood 2% too low with cells of 1 m, 10% with 10 m and 18% with 50 m.
-- **Fast water,** which outruns a ripple, runs on through a clear gate, over a step and off the tail,
-  if its depth plus the head of its speed can carry its whole flow through. It has to fit under the lip,
-  and it's deeper on a raised sill or in a narrow gate than in its channel. A lip too low, a crest too
-  high, a gate too narrow, or deep water below that stands over its surface holds it back. It then
-  ponds until the gate law lets it by, and drains when the obstruction goes. On the very edge of being
-  backed up, a pond may linger, or come and go. A check's boards go by the levels alone, even then.
-- A pond on a chute of a few cells may also stay if the water only just has the energy for its gate.
+- **A narrow gate into a wide pool drowns too late,** since the gate law takes no account of the pool's
+  width. A headgate 0.5 m wide and open 0.5 m, into a reach 10 m wide, read free and passed 0.879 m³/s
+  whether the pool was 0.18 or 1.24 m deep. As a submerged orifice in the deeper one, it would pass
+  about 0.59.
+- **Slow water loses some head at a clear gate or a step,** since it goes by its levels alone. The loss
+  is about the head of its speed, which is 5 cm at 1 m/s.
+- **Any `drop` but exactly 0 makes a weir,** however tiny it is. One of 1e-17 m, which you could get by
+  subtracting two levels, raised the water above it by up to 17 cm on the canals that were tried. Where
+  two reaches should meet smoothly, give exactly 0.
+- **Long cells let too much into a steep, narrow flume.** Where 6 m narrowed to 1 m at a slope of 0.01,
+  the pool above stood 2% too low with cells of 1 m, 10% with 10 m and 18% with 50 m.
+- **A short flume passes more than its energy allows,** even with cells of 1 m. One that's 2 m long and
+  1 m wide, in a mild canal 3 m wide, passed 0.926 m³/s from a pool whose head could carry 0.80.
+
+### Heights go by the middle of a cell
+- **The cell length can decide whether a farm gets water.** A sill's height is measured from the bed at
+  the middle of its cell, so on a slope it moves with the cells. At the head of a reach with a slope of
+  0.002, a farm with a sill of 0.3 m got nothing with cells of 1 or 5 m, and 11% of the supply with
+  100 m.
+- **A small starting pool can vanish,** if it doesn't reach the middle of a cell. At a slope of 0.02, in
+  a reach 3 m wide, a `start_depth` of 0.5 m holds 18.75 m³ with cells of 1 m, and nothing with 50 m.
+
+### On chutes
+- **A chute ponds too soon where it meets deep water,** so give it high banks at its foot. One that runs
+  0.46 m deep is backed up by water 0.46 m over its bed, where a real one holds out to 0.75 m. Low banks
+  may then show a spill that a real canal wouldn't have, which on one canal was 31% of the flow.
+- **A lip that's in a pond stays there,** even if it would clear the fast water, so a moment's closing
+  can start a spill that lasts. One chute ran 3.79 m³/s under a gate that was open 0.4 m. Once the gate
+  had been shut for a minute and put back, it passed 3.17, and the rest spilled. Lift the gate until it
+  reads clear, and the pond drains, though slowly if the water has little energy to spare. A front is a
+  little deeper than the flow behind it, so it can start such a pond at a lip with under 5% to spare.
+- **A pond on a chute of a few cells may stay** if the water only just has the energy for its gate.
   Make the gate 6% wider than the water needs, or 20% on a chute under 20 m long.
-- **Give a chute high banks at its foot where it meets deep water.** It ponds there sooner than a real
-  one would. A chute that runs 0.46 m deep is backed up by water 0.46 m over its bed, where a real one
-  holds out to 0.75 m, so low banks may show a spill that a real canal wouldn't have.
-- Slow water goes by its levels alone, so it still loses some head at a clear gate or a step. That's
-  about the head of its speed, which is 5 cm at 1 m/s.
-- **A pool that's fed steadily settles,** with any cell length, even below a chute or a narrow ditch.
-  Three kinds of canal may still keep moving under fixed settings.
-  - A dead-end pool just below a spill may slosh, typically by 1 to 10 cm. Raise the banks that spill,
-    or give the pool a way out.
-  - Fast water that only just runs on through a gate, a step or the tail weir, or only just sweeps away
-    the water below one, may pulse. About one random canal with a chute in 2,000 did, by up to 26 cm.
-    Use cells of 5 m or less, or change the flow by a fifth, to get off that edge.
-  - The water at a farm beside a very wide open sluice may slosh by about 2 cm.
-- A sill may be above the banks, and its gate then never passes anything.
-- The sample's 11 km, in cells of 50 m, takes about 1.5 s for a day. The shortest cell sets the time
-  step, so a reach of only a few meters slows the whole canal. One of 1 m makes it 20 times slower.
-  A cell of fast water takes about two thirds longer than one of slow water.
+
+### Canals that don't settle
+A pool that's fed steadily settles, with any cell length, even below a chute or a narrow ditch. These
+are the canals that may keep moving under fixed settings.
+- **A dead-end pool just below a spill may slosh,** typically by 1 to 10 cm. Raise the banks that spill,
+  or give the pool a way out.
+- **The water at a farm beside a very wide open sluice may slosh,** by about 2 cm.
+- **A pond may linger, or come and go,** where fast water is on the very edge of being backed up, or of
+  having the energy to pass.
+- **Fast water may pulse** if it only just runs on through a gate, a step or the tail weir, or only just
+  sweeps away the water below one. About one random canal with a chute in 2,000 did, by up to 26 cm.
+  Use cells of 5 m or less, or change the flow by a fifth, to get off that edge.
+- **A tail that was steady may pulse for good once its weir has been raised and lowered.** Below a chute
+  and 100 m of nearly flat channel, in cells of 25 m, one that had passed 8.97 m³/s then swung from
+  about 6.6 to 10, twice a minute. With cells of 5, 10 or 50 m it settled again.
 
 ## What's proved
-These hold for every plan, and after any sequence of calls.
+`stet prove` shows that these hold for every plan, and after any sequence of calls.
 - **No call panics or runs forever.** Every index is in range, every total fits in 64 bits, and a
   second takes at most a million steps. That says little about how long an advance takes. The
   program still aborts if `Canal_new`, `Canal_profile` or a `describe_` call runs out of memory, or
@@ -277,37 +345,49 @@ These hold for every plan, and after any sequence of calls.
   larger gate is only tested, as are openings and depths under 1e-20 m.
 
 These rules leave three things to the tests.
-- **How much water moves,** and so whether the canal's gates follow the gate law. A canal whose water
-  never moved would keep every rule above.
-- **The size of a flow in a reading.** Its direction at a gate is proved, but not that it matches the
-  water that the accounts moved.
-- **Where free turns to drowned,** for gates and boards alike.
+- **They don't say how much water moves,** and so whether the canal's gates follow the gate law. A canal
+  whose water never moved would keep every rule above.
+- **They don't give the size of a flow in a reading.** Its direction at a gate is proved, but not that
+  it matches the water that the accounts moved.
+- **They don't say where free turns to drowned,** for gates or for boards.
 
 ## What's only tested
-- That the water behaves as it should: still pools, dam breaks onto wet and dry beds, the speeds of
-  ripples and fronts, Manning's depth, backwater curves, narrowings, and drying and refilling. Most
-  are compared with exact solutions, and none with a real canal.
-- How early the longest cells bring a front, on random canals of up to 2 km and on one of 8 km.
-- How far drops, sluices and boards put a front out, on random canals with up to 10 of them and on three
-  with 19.
-- Where a gate turns from free to drowned, how much it passes, and that backing it up slows it. The
-  distance from Henry's solution is measured on a grid over the whole drowned range, and at random.
-- That by the readings, every sluice, set of boards, weir and offtake passes what the gate law gives
-  for its levels, apart from rounding. A clear gate or a weir may pass more if fast water has the energy
-  to reach it. Random canals are held to this after every second, even as the river rises and falls.
-- That a source which is set before any time has passed gives exactly the canal that a plan with that
-  depth does, on random plans.
-- That boards which the water never tops change nothing, to the milliliter.
-- That fast water runs on just when it has the energy, and that its pond drains, on random chutes
-  both long and short.
-- That no sluice passes more fast water than fits under its lip, in any second, on random chutes.
-- That no sluice gives the water energy, even one that's wider than its channel, alone or with its
-  boards, and that fast water gains none by running on.
-- That the flows which are shown add up to each cell's gain.
-- That the order of the farms in a plan changes nothing, to the milliliter.
-- That beds, banks, sills, crests, boards and offtakes are where the plan puts them, and that every gate
-  starts closed.
-- The range of each number in a plan, and that a refusal names the right fault.
-- That no water goes faster than its fall allows, on random canals from the whole of each range.
-- That everyday canals settle under fixed settings, and so do random pools that a ditch or a chute feeds.
-  Not every canal does, as "The model" says.
+`stet test --scripts` checks these on chosen and random canals, but nothing proves them.
+- The water behaves as it should in still pools, dam breaks onto wet and dry beds, ripples, fronts,
+  steady flow at Manning's depth, backwater curves, narrowings, and reaches that dry and refill. Most of
+  those are compared with exact solutions, and none with a real canal.
+- The longest cells bring a front no earlier than this page says, on random canals of up to 2 km and on
+  one of 8 km.
+- Drops, sluices and boards put a front out by no more than this page says, on random canals with up to
+  10 of them and on three with 19.
+- A gate turns from free to drowned where it should, passes about what it should, and slows when it's
+  backed up. Its distance from Henry's solution is measured on a grid over the whole drowned range, and
+  at random.
+- By the readings, every sluice, set of boards, weir and offtake passes what the gate law gives for its
+  levels, apart from rounding. A clear gate or a weir may pass more if fast water has the energy to
+  reach it. Random canals are held to this after every second, even as the river rises and falls.
+- A source that's set before any time has passed gives exactly the canal that a plan with that depth
+  does, on random plans.
+- Boards that the water never tops change nothing, to the milliliter.
+- Fast water runs on just when it has the energy, and its pond drains, on random chutes both long and
+  short.
+- No sluice passes more fast water than fits under its lip, in any second, on random chutes.
+- No sluice gives the water energy, even one that's wider than its channel, alone or with its boards.
+  Fast water gains none by running on.
+- The flows that are shown add up to each cell's gain.
+- The order of the farms in a plan changes nothing, to the milliliter.
+- Beds, banks, sills, crests, boards and offtakes are where the plan puts them, and every gate starts
+  closed.
+- Each number in a plan has the range that trainers were given, and a refusal names the right fault.
+- No water goes faster than its fall allows, on random canals from the whole of each range.
+- Everyday canals settle under fixed settings, and so do random pools that a ditch or a chute feeds. Not
+  every canal does, as "Limits" says.
+- The examples on this page compile with no warning, and the first prints what's shown.
+
+Most of the figures in "Limits", and the running times, were measured by hand, and no test holds them.
+
+## Changing the library
+[NOTES.md](NOTES.md) has the rules that any change must keep. [canal.stet](canal.stet) has the calls,
+and [src/simulation.stet](src/simulation.stet) takes the water through a time step, so start with those.
+Each .stet file begins by saying what it's for. The tests share their helpers through src/lessons.tests,
+src/samples.tests, src/random_plans.tests, src/chute_lessons.tests and src/textbook.tests.
