@@ -61,6 +61,8 @@ fn Simulation.run_on(edit self, face: Size, gate: Gate, fast: Approach, micros: 
   claim every index, motion in @motions { identical(motion.flow, (old @motions)[index].flow) }
 
   onward = try fast.onward
+
+  // The pools already count what passed in this step, so no more goes through.
   if not is_left_clear(gate, @pool_above(face), @pool_below(face), 0, micros) { return none }
 
   // It leaves no faster than it really came, so a pond gains nothing, and pays for any step up.

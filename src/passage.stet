@@ -8,7 +8,7 @@ part passage_rules
 import ./approach { Approach }
 import ./balance { Demand, balance_point, max_demand }
 import ./cell { Cell }
-import ./crossing { WantedVolumes, Crossing, divide }
+import ./crossing { Crossing, WantedVolumes, divide }
 import ./farms { Farms }
 import ./gate { Gate }
 import ./ledger { max_water }
@@ -63,8 +63,8 @@ pub fn crossing_by_law(
   }
 }
 
-// Returns what the law passes from the higher pool to the lower, which are at `levels` if none
-// does.
+// Returns what the law passes from the higher pool to the lower. `levels` are those that the two
+// would end the step with if nothing passed.
 fn downhill_crossing_by_law(
   gate: Gate,
   boards: Gate?,

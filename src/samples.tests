@@ -10,7 +10,8 @@ pub fn channel(length: F64) -> Reach {
 // The same, with a sluice at its head.
 pub fn gated(length: F64) -> Reach { Reach { ..channel(length), sluice: Sluice { width: 2.0 } } }
 
-// A dry channel that's steeper and smoother than those, behind a sluice of the same width.
+// A gated channel that's steeper and smoother. Its sluice passes 1.481 m³/s when it's open 0.2 m
+// below a source that's 2 m deep.
 pub fn usual_reach(length: F64) -> Reach {
   Reach { ..gated(length), slope: 0.001, roughness: 0.02 }
 }
